@@ -1,0 +1,25 @@
+# Notes
+
+## Open questions
+- **Does hourly rental count toward a cap?** The spec caps "committed payments", so it doesn't here.
+  A department whose cap covers all hosting has to set aside the rental itself.
+- **May a new contract outlast the planning period?** It may, as the spec only stops it at
+  retirement. Its whole price counts against it and its later months earn nothing, so it's bought
+  only if it pays off inside the period. Its later payments obey any caps given for those years.
+- **Is a fiscal year with no cap unlimited?** It is, and the report says "no cap" beside it.
+- **Is the retirement month still in service?** It is: a contract may end in that month.
+
+## Rules that must always hold
+1. I'm only told to buy whole servers, on terms that I was offered.
+2. Committed payments, old and new together, never exceed a fiscal year's cap.
+3. No new contract runs past its service's retirement month.
+4. Each year's payment total matches the listed contracts to the cent.
+5. Every hour of every scenario counts once, at its probability. Missing demand isn't taken for zero.
+6. The plan never costs more than buying nothing, and the gap never makes it look better than it is.
+
+## Other rules
+- If existing commitments already exceed a cap, there is no plan, even if that year is in the past.
+- An existing commitment may run past its service's retirement. It's still paid for.
+- Every day has 24 hours. There are no time zones or clock changes.
+- Money isn't discounted, and prices don't change over the period.
+- A server committed to one service can't serve another.
