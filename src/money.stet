@@ -1,0 +1,32 @@
+// Amounts of money. Payments are whole cents, and expected costs are exact in a finer unit.
+
+pub type Dollars = Decimal(2)
+pub type Rate = Decimal(6)
+pub type Chance = Decimal(6)
+
+// These ranges are far above any real price. They keep the optimizer's sums inside an i128.
+pub type Price = Dollars where 0 <= it <= 10_000_000
+pub type Cap = Dollars where 0 <= it <= 1_000_000_000_000
+pub type HourlyRate = Rate where 0 <= it <= 10_000
+pub type Probability = Chance where 0 <= it <= 1
+
+pub type Cents = i128
+
+// Trillionths of a dollar, which is the unit of an HourlyRate times a Probability.
+pub type Cost = i128
+
+pub const cent: Cost = 10_000_000_000
+
+pub fn nearest_cents(cost: Cost) -> Cents { (cost + cent / 2).floor_div(cent) }
+
+// Formats an amount as 1,234.50.
+pub fn text(amount: Cents) -> Text {
+  require amount >= 0
+
+  "{(amount / 100).text().with_commas()}.{Int(amount % 100).zero_pad(2)}"
+}
+
+expect text(0) == "0.00"
+expect text(123_456_705) == "1,234,567.05"
+expect nearest_cents(cent + cent / 2 - 1) == 1
+expect nearest_cents(cent + cent / 2) == 2
