@@ -18,7 +18,13 @@ pub fn text(month: Int) -> Text {
 // A fiscal year is named for the calendar year in which it ends.
 pub data FiscalCalendar { start_month: time.Month }
 
+pub spec fn year_start(calendar: FiscalCalendar, year: Int) -> Int {
+  if calendar.start_month == 1 { year * 12 } else { (year - 1) * 12 + calendar.start_month - 1 }
+}
+
 pub fn FiscalCalendar.first_month(self, year: Int) -> Int {
+  claim result == year_start(self, year)
+
   // The year's last month is in the calendar year that names it.
   claim (result + 11).floor_div(12) == year
   claim result.floor_mod(12) + 1 == @start_month
@@ -27,7 +33,7 @@ pub fn FiscalCalendar.first_month(self, year: Int) -> Int {
 }
 
 pub fn FiscalCalendar.year_of(self, month: Int) -> Int {
-  claim @first_month(result) <= month < @first_month(result) + 12
+  claim year_start(self, result) <= month < year_start(self, result + 1)
 
   (month + (13 - @start_month) % 12).floor_div(12)
 }

@@ -1,0 +1,78 @@
+// The payments that a set of contracts commits the department to. Every plan is printed from a
+// Ledger, and a Ledger that breaks a cap can't be made.
+import ./contracts { Contract, billed_between }
+import ./money { Cap, Cents }
+import ./months { FiscalCalendar }
+
+// `caps` is keyed by fiscal year. A year that isn't in it has no cap.
+pub data Budget { calendar: FiscalCalendar, caps: Map<Int, Cap> }
+
+pub data Entry { service: Text, contract: Contract, is_new: Bool }
+
+pub type Ledger { pub readonly budget: Budget, pub readonly entries: List<Entry> }
+  claim is_within_caps(@budget, @entries)
+
+pub data OverCap { year: Int, due: Cents, cap: Cents }
+
+spec fn billed_in(calendar: FiscalCalendar, entries: [Entry], year: Int) -> Int {
+  first = months.year_start(calendar, year)
+  entries.sum(entry => billed_between(entry.contract, first, first + 12))
+}
+
+spec fn is_within_caps(budget: Budget, entries: [Entry]) -> Bool {
+  every year, cap in budget.caps { billed_in(budget.calendar, entries, year) <= cap.units }
+}
+
+fn total_due(calendar: FiscalCalendar, entries: [Entry], year: Int) -> Cents {
+  claim result == billed_in(calendar, entries, year)
+
+  var total: Cents = 0
+  for at, entry in entries {
+    invariant total == billed_in(calendar, entries[..at], year)
+
+    total += entry.contract.due_in(calendar, year)
+  }
+
+  total
+}
+
+pub fn Ledger.new(take budget: Budget, take entries: List<Entry>) -> Ledger {
+  claim succeeds == is_within_caps(old budget, old entries)
+  claim if succeeds {
+    identical(result.budget, old budget) and result.entries == old entries
+  }
+
+  for year, cap in budget.caps {
+    due = total_due(budget.calendar, entries, year)
+    if due > cap.units { fail OverCap { year, due, cap: cap.units } }
+  }
+
+  Ledger { budget, entries }
+}
+
+pub fn Ledger.due_in(self, year: Int) -> Cents {
+  claim result == billed_in(@budget.calendar, @entries, year)
+  claim if @budget.caps.get(year) is some(cap) { result <= cap.units }
+
+  total_due(@budget.calendar, @entries, year)
+}
+
+// What a year's cap leaves to spend, or none if it has no cap.
+pub fn Ledger.room_in(self, year: Int) -> Cents? {
+  claim if result is some(room) { room >= 0 }
+
+  cap = try @budget.caps.get(year)
+  cap.units - @due_in(year)
+}
+
+// The fiscal years that have a cap or a running contract, in order.
+pub fn Ledger.years(self) -> List<Int> {
+  calendar = @budget.calendar
+  var years = Set.of(@budget.caps.keys())
+  for entry in @entries {
+    first = calendar.year_of(entry.contract.start)
+    for year in first..=calendar.year_of(entry.contract.last_month()) { years.add(year) }
+  }
+
+  years.keys().sorted()
+}
