@@ -1,0 +1,137 @@
+// The budget officer's JSON file: the period, caps, scenarios, services, offers and commitments.
+import json { Json }
+import time
+import ./contracts { Contract, Offer, Servers }
+import ./ledger { Budget, Entry }
+import ./money { Cap, HourlyRate, Price, Probability }
+import ./months { FiscalCalendar, Month, MonthCount }
+
+pub data Portfolio {
+  first_month: Month,
+  last_month: Month,
+  budget: Budget,
+  scenarios: List<Scenario>,
+  services: List<Service>,
+}
+
+pub data Scenario is Json { name: Name, probability: Probability }
+
+pub data Service {
+  name: Text,
+  hourly_rate: HourlyRate,
+  retires: Month?,  // This is its last month in service.
+  offers: List<Offer>,
+  commitments: List<Contract>,
+}
+
+pub data Invalid { message: Text }
+
+pub fn Portfolio.month_count(self) -> Int { @last_month - @first_month + 1 }
+
+// How many of the period's months, counted from its first, come before the service has retired.
+pub fn Portfolio.months_in_service(self, service: Service) -> Int {
+  last = min(@last_month, service.retires else @last_month)
+  max(last - @first_month + 1, 0)
+}
+
+pub fn Service.commitment_entries(self) -> List<Entry> {
+  @commitments.map(contract => Entry { service: @name, contract, is_new: false })
+}
+
+type Name = Text where not it.is_blank(), "can't be blank"
+
+data PortfolioFile is Json {
+  first_month: time.YearMonth,
+  last_month: time.YearMonth,
+  fiscal_year_starts: time.Month,
+  caps: List<CapFile>,
+  scenarios: List<Scenario>,
+  services: List<ServiceFile>,
+}
+
+data CapFile is Json { fiscal_year: time.Year, amount: Cap }
+
+data ServiceFile is Json {
+  name: Name,
+  hourly_rate: HourlyRate,
+  retires: time.YearMonth?,
+  offers: List<OfferFile> = [],
+  commitments: List<CommitmentFile> = [],
+}
+
+data OfferFile is Json {
+  name: Name,
+  term_months: MonthCount,
+  upfront: Price = 0,
+  monthly: Price = 0,
+}
+
+data CommitmentFile is Json {
+  name: Name,
+  servers: Servers,
+  start: time.YearMonth,
+  term_months: MonthCount,
+  upfront: Price = 0,
+  monthly: Price = 0,
+}
+
+pub fn read(source: [u8]) -> Portfolio {
+  file = json.decode_strict<PortfolioFile>(source) catch e { fail Invalid { message: "{e}" } }
+  first_month = months.of(file.first_month)
+  last_month = months.of(file.last_month)
+  if last_month < first_month { fail Invalid { message: "last_month is before first_month" } }
+  if last_month - first_month >= months.max_months {
+    fail Invalid { message: "the period is longer than {months.max_months} months" }
+  }
+
+  check_unique(file.caps.map(cap => "{cap.fiscal_year}"), "caps for the fiscal year")
+  check_unique(file.scenarios.map(scenario => "{scenario.name}"), "scenarios named")
+  check_unique(file.services.map(service => "{service.name}"), "services named")
+
+  total = file.scenarios.sum(scenario => money.Chance(scenario.probability))
+  if total != 1 {
+    fail Invalid { message: "the scenarios' probabilities add up to {total}, and not to 1" }
+  }
+
+  budget = Budget {
+    calendar: FiscalCalendar { start_month: file.fiscal_year_starts },
+    caps: Map.of(file.caps, cap => (Int(cap.fiscal_year), cap.amount)),
+  }
+
+  services = file.services.map(service => read_service(service))
+  Portfolio { first_month, last_month, budget, scenarios: file.scenarios, services }
+}
+
+fn read_service(file: ServiceFile) -> Service {
+  check_unique(file.offers.map(offer => "{offer.name}"), "offers for {file.name} named")
+
+  // Both prices are optional, so a forgotten one would otherwise make the servers look free.
+  if file.offers.first_where(offer => offer.upfront == 0 and offer.monthly == 0) is some(free) {
+    fail Invalid { message: "the offer {free.name} for {file.name} has no price" }
+  }
+
+  Service {
+    name: file.name,
+    hourly_rate: file.hourly_rate,
+    retires: file.retires.map(month => months.of(month)),
+    offers: file.offers.map(offer => offer.terms()),
+    commitments: file.commitments.map(commitment => commitment.contract()),
+  }
+}
+
+fn OfferFile.terms(self) -> Offer {
+  Offer { name: @name, term_months: @term_months, upfront: @upfront, monthly: @monthly }
+}
+
+fn CommitmentFile.contract(self) -> Contract {
+  offer = Offer { name: @name, term_months: @term_months, upfront: @upfront, monthly: @monthly }
+  Contract { offer, start: months.of(@start), servers: @servers }
+}
+
+fn check_unique(names: [Text], what: Str) {
+  var seen = Set<Text>()
+  for name in names {
+    if seen.has(name) { fail Invalid { message: "there are two {what} {name}" } }
+    seen.add(name)
+  }
+}

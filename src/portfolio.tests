@@ -1,0 +1,63 @@
+const sample = `
+  {
+    "first_month": "2027-04", "last_month": "2028-03", "fiscal_year_starts": 4,
+    "caps": [{"fiscal_year": 2028, "amount": 5000}, {"fiscal_year": 2029, "amount": 0}],
+    "scenarios": [{"name": "low", "probability": 0.25}, {"name": "high", "probability": 0.75}],
+    "services": [
+      {
+        "name": "portal", "hourly_rate": 0.0416, "retires": "2027-12",
+        "offers": [
+          {"name": "short", "term_months": 6, "monthly": 20.10},
+          {"name": "long", "term_months": 12, "upfront": 200}
+        ],
+        "commitments": [
+          {"name": "old", "servers": 2, "start": "2026-07", "term_months": 24, "monthly": 19.99}
+        ]
+      },
+      {"name": "mail", "hourly_rate": 1}
+    ]
+  }
+  `
+
+// The message for the sample with one piece of text replaced.
+fn complaint(from: Str, to: Str) -> Text {
+  _ = read(sample.replace(from, to)) catch e { return e.message }
+  "accepted"
+}
+
+test "a portfolio is read" {
+  portfolio = read(sample)
+  expect portfolio.month_count() == 12
+  expect portfolio.services.map(service => portfolio.months_in_service(service)) == [9, 12]
+  expect portfolio.budget.caps.get(2028) == 5000
+  portal = portfolio.services[0]
+  expect portal.offers[0] == Offer { name: "short", term_months: 6, upfront: 0, monthly: 20.10 }
+  expect portal.commitments[0].total() == 95_952
+  expect months.text(portal.commitments[0].last_month()) == "2028-06"
+}
+
+test "a service that retired before the period has no months in it" {
+  portfolio = read(sample.replace("2027-12", "2020-01"))
+  expect portfolio.months_in_service(portfolio.services[0]) == 0
+}
+
+test "a file that contradicts itself is refused" {
+  expect complaint("2028-03", "2027-03") == "last_month is before first_month"
+  expect complaint("2028-03", "2077-03") == "accepted"
+  expect complaint("2028-03", "2077-04") == "the period is longer than 600 months"
+  expect complaint("2029", "2028") == "there are two caps for the fiscal year 2028"
+  expect complaint("high", "low") == "there are two scenarios named low"
+  expect complaint("mail", "portal") == "there are two services named portal"
+  expect complaint("long", "short") == "there are two offers for portal named short"
+  expect complaint("0.75", "0.7") == "the scenarios' probabilities add up to 0.950000, and not to 1"
+  expect complaint(`, "upfront": 200`, "") == "the offer long for portal has no price"
+}
+
+test "a misspelled name or a bad value is refused, with its place" {
+  expect complaint("retires", "retire").contains("retire")
+  expect complaint("19.99", "19.999").contains("services[0].commitments[0].monthly")
+  expect complaint("5000", "-1").contains("caps[0].amount")
+  expect complaint(`"servers": 2`, `"servers": 2.5`).contains("commitments[0].servers")
+  expect complaint(`"term_months": 6`, `"term_months": 0`).contains("offers[0].term_months")
+  expect complaint("2026-07", "2026-13").contains("commitments[0].start")
+}
