@@ -10,6 +10,12 @@ pub type MonthCount = Int where 1 <= it <= max_months
 
 pub fn of(month: time.YearMonth) -> Month { month.year * 12 + month.month - 1 }
 
+pub fn in_calendar(month: Month) -> time.YearMonth {
+  claim of(result) == month
+
+  time.YearMonth { year: month / 12, month: month % 12 + 1 }
+}
+
 // Formats a month as 2027-03. It takes any Int, since a contract may end after the last Month.
 pub fn text(month: Int) -> Text {
   "{month.floor_div(12).zero_pad(4)}-{(month.floor_mod(12) + 1).zero_pad(2)}"

@@ -1,0 +1,135 @@
+// The hourly demand file. Each CSV row gives one scenario's demand for one service over a range of
+// days, as hourly values that repeat until the range is full.
+import csv
+import time
+import ./contracts { Servers }
+import ./curve { Curve, Histogram }
+import ./months
+import ./portfolio { Invalid, Portfolio }
+
+const columns: List<Text> = ["scenario", "service", "from", "to"]
+
+// A service's curves, one for each of the period's months until it retires.
+pub type Forecast = List<Curve>
+
+// Returns a forecast for each of the portfolio's services, in order.
+pub fn read(portfolio: Portfolio, text: Str) -> List<Forecast> {
+  var tallies = portfolio.services.map(service => {
+    Tally.new(portfolio, portfolio.months_in_service(service))
+  })
+
+  var reader = csv.reader(text, ',')
+  if not next_row(edit reader) or reader.row.first_items(columns.size) != columns {
+    fail Invalid { message: "the first row must begin with {columns.join(",")}" }
+  }
+
+  while next_row(edit reader) {
+    cells = without_padding(reader.row)
+    if cells.is_empty() { continue }
+    {
+      row = parse_row(portfolio, cells)
+      tallies[row.service].add(portfolio, row)
+    } catch e {
+      fail Invalid { message: "line {reader.line}: {e.message}" }
+    }
+  }
+
+  for at, tally in tallies { tally.check_complete(portfolio, portfolio.services[at].name) }
+
+  tallies.map(tally => tally.histograms.map(histogram => Curve.new(histogram)))
+}
+
+fn next_row(edit reader: csv.Reader) -> Bool {
+  reader.next() catch e { fail Invalid { message: "{e}" } }
+}
+
+// A spreadsheet pads its short rows with empty cells.
+fn without_padding(cells: [Text]) -> [Text] {
+  last = cells.find_last_where(cell => not cell.is_blank()) else return cells[..0]
+  cells[..last + 1]
+}
+
+// `scenario` and `service` are positions in the portfolio.
+data Row { scenario: Int, service: Int, from: time.Date, to: time.Date, pattern: List<Servers> }
+
+fn parse_row(portfolio: Portfolio, cells: [Text]) -> Row {
+  if cells.size <= columns.size {
+    fail Invalid { message: "expected a scenario, a service, two dates and the hourly demand" }
+  }
+
+  scenario = portfolio.scenarios.find_where(each => each.name == cells[0])
+    else fail Invalid { message: "there is no scenario named \"{cells[0]}\"" }
+  service = portfolio.services.find_where(each => each.name == cells[1])
+    else fail Invalid { message: "there is no service named \"{cells[1]}\"" }
+  from = parse_date(cells[2])
+  to = parse_date(cells[3])
+  if to < from { fail Invalid { message: "{to} is before {from}" } }
+
+  // A dropped or extra cell would shift every later day's hours, so only whole days may repeat.
+  pattern = cells[columns.size..].map(cell => parse_servers(cell))
+  if pattern.size != 1 and pattern.size % 24 != 0 {
+    fail Invalid { message: "expected 1 value or a multiple of 24, but there are {pattern.size}" }
+  }
+
+  hours = 24 * (time.days_between(from, to) + 1)
+  if pattern.size > hours {
+    fail Invalid { message: "there are {pattern.size} values for only {hours} hours" }
+  }
+
+  Row { scenario, service, from, to, pattern }
+}
+
+fn parse_date(cell: Str) -> time.Date {
+  time.Date.parse(cell.trim())
+    else fail Invalid { message: "\"{cell}\" isn't a date such as 2027-04-01" }
+}
+
+fn parse_servers(cell: Str) -> Servers {
+  if cell.trim().to_int() is some(number) and Servers.of(number) is some(servers) { return servers }
+  fail Invalid { message: "\"{cell}\" isn't a whole number of servers from 0 to 1,000,000" }
+}
+
+// One service's demand so far. `days` are those that have to be covered, and `is_given` has a flag
+// for each of them in each scenario.
+type Tally { days: List<time.Date>, is_given: List<List<Bool>>, histograms: List<Histogram> }
+
+fn Tally.new(portfolio: Portfolio, month_count: Int) -> Tally {
+  var days = List<time.Date>()
+  for at in 0..month_count {
+    month = months.in_calendar(portfolio.first_month + at)
+    days.append(month.first_day().through(month.last_day()))
+  }
+
+  is_given = List.filled(portfolio.scenarios.size, List.filled(days.size, false))
+  Tally { days, is_given, histograms: List.filled(month_count, Histogram.new()) }
+}
+
+// Days before the period, after it or after the service retires are left out.
+fn Tally.add(edit self, portfolio: Portfolio, row: Row) {
+  probability = portfolio.scenarios[row.scenario].probability
+  first = @days.partition_point(day => day < row.from)
+  end = @days.partition_point(day => day <= row.to)
+  for at in first..end {
+    day = @days[at]
+    if @is_given[row.scenario][at] {
+      fail Invalid { message: "an earlier row already gives this demand for {day}" }
+    }
+
+    @is_given[row.scenario][at] = true
+    edit histogram = @histograms[months.of(day.year_month()) - portfolio.first_month]
+    midnight = 24 * time.days_between(row.from, day)
+    for hour in midnight..midnight + 24 {
+      histogram.add_hour(row.pattern[hour % row.pattern.size], probability)
+    }
+  }
+}
+
+fn Tally.check_complete(self, portfolio: Portfolio, service: Str) {
+  for at, scenario in portfolio.scenarios {
+    if @is_given[at].find(false) is some(missing) {
+      fail Invalid {
+        message: "there is no demand for {service} on {@days[missing]} in the scenario {scenario.name}",
+      }
+    }
+  }
+}
