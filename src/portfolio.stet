@@ -34,6 +34,11 @@ pub fn Portfolio.months_in_service(self, service: Service) -> Int {
   max(last - @first_month + 1, 0)
 }
 
+// The servers that the service's existing commitments provide in a month.
+pub fn Service.committed_in(self, month: Int) -> Int {
+  @commitments.sum(contract => if contract.covers(month) { Int(contract.servers) } else { 0 })
+}
+
 pub fn Service.commitment_entries(self) -> List<Entry> {
   @commitments.map(contract => Entry { service: @name, contract, is_new: false })
 }

@@ -1,0 +1,130 @@
+// One service as the optimizer sees it: the contracts that it may buy, and what a mix of them is
+// expected to cost.
+import ./contracts { Contract, Servers }
+import ./demand { Forecast }
+import ./ledger { Entry }
+import ./money { Cents, Cost, cent }
+import ./portfolio { Portfolio, Service }
+
+// An offer taken up in one particular month.
+pub data Option {
+  contract: Contract,  // It's for one server.
+  from: Int,           // The months from..to of the forecast are the ones that it serves.
+  to: Int,
+  payments: List<Cents>,  // One for each capped year.
+}
+
+// The number of servers to buy on each of a market's options.
+pub type Mix = List<Int>
+
+pub type Market {
+  pub readonly service: Service,
+  pub readonly forecast: Forecast,
+  pub readonly existing: List<Int>,  // The servers already committed in each month of the forecast.
+  pub readonly options: List<Option>,
+}
+  claim every option in @options { is_allowed(@service, option.contract) }
+
+// A new contract is on one of the service's offers, and is running in no month after it retires.
+pub spec fn is_allowed(service: Service, contract: Contract) -> Bool {
+  service.offers.has(contract.offer)
+    and if service.retires is some(last) { contract.start + contract.offer.term_months <= last + 1 }
+}
+
+pub fn Market.new(
+  portfolio: Portfolio,
+  take service: Service,
+  take forecast: Forecast,
+  capped_years: [Int],
+) -> Market {
+  claim result.service == old service
+
+  var options = List<Option>()
+  for from in 0..forecast.size {
+    invariant every option in options { is_allowed(service, option.contract) }
+
+    for offer in service.offers {
+      invariant every option in options { is_allowed(service, option.contract) }
+
+      contract = Contract { offer, start: portfolio.first_month + from, servers: 1 }
+      if service.retires is some(last) and contract.last_month() > last { continue }
+      to = min(from + offer.term_months, forecast.size)
+      payments = capped_years.map(year => contract.due_in(portfolio.budget.calendar, year))
+      options.push(Option { contract, from, to, payments })
+    }
+  }
+
+  existing = List.filled_by(forecast.size, at => service.committed_in(portfolio.first_month + at))
+  Market { service, forecast, existing, options }
+}
+
+// The committed servers in each month of the forecast, old and new.
+pub fn Market.capacity(self, mix: Mix) -> List<Int> {
+  var capacity = copy @existing
+  for at, servers in mix {
+    if servers == 0 { continue }
+    for month in @options[at].from..@options[at].to { capacity[month] += servers }
+  }
+
+  capacity
+}
+
+// The expected cost of renting what the committed servers can't serve in a month.
+pub fn Market.rental(self, month: Int, committed: Int) -> Cost {
+  @forecast[month].rented(committed) * @service.hourly_rate.units
+}
+
+// The rental that the nth committed server saves in a month.
+pub fn Market.saving(self, month: Int, nth: Int) -> Cost {
+  @forecast[month].busy_hours(nth) * @service.hourly_rate.units
+}
+
+// The whole price of the new contracts, plus the expected rental. Existing commitments are left
+// out, as no choice changes them.
+pub fn Market.cost(self, mix: Mix) -> Cost {
+  var cost: Cost = 0
+  for at, servers in mix { cost += @options[at].contract.total() * servers * cent }
+  for month, committed in @capacity(mix) { cost += @rental(month, committed) }
+  cost
+}
+
+// The new contracts' payments in one of the capped years, given by its position.
+pub fn Market.payments(self, mix: Mix, year: Int) -> Cents {
+  var total: Cents = 0
+  for at, servers in mix {
+    if servers > 0 { total += @options[at].payments[year] * servers }
+  }
+
+  total
+}
+
+// Servers beyond this many on an option would be idle in every hour.
+pub fn Market.most_useful(self, option: Option) -> Int {
+  var most = 0
+  for month in option.from..option.to {
+    most = max(most, @forecast[month].peak() - @existing[month])
+  }
+
+  most
+}
+
+pub fn Market.purchases(self, mix: Mix) -> List<Entry> {
+  claim every entry in result { is_purchase_for(@service, entry) }
+
+  var entries = List<Entry>()
+  for at, count in mix {
+    invariant every entry in entries { is_purchase_for(@service, entry) }
+
+    if count == 0 { continue }
+    contract = Contract { ..@options[at].contract, servers: Servers(count) }
+    entries.push(Entry { service: @service.name, contract, is_new: true })
+  }
+
+  entries
+}
+
+pub spec fn is_purchase_for(service: Service, entry: Entry) -> Bool {
+  entry.service == service.name
+    and entry.contract.servers >= 1
+    and is_allowed(service, entry.contract)
+}
