@@ -1,0 +1,50 @@
+import random
+import ./demand
+import ./money { cent }
+import ./portfolio
+import ./worlds
+
+fn list_prices(market: Market) -> List<Cost> {
+  market.options.map(option => option.contract.total() * cent)
+}
+
+test "no mix is cheaper" (seed: u32) {
+  market = worlds.generate(seed).markets()[0]
+  bounds = Bounds.widest(market)
+  best = market.cost(cheapest(market, bounds, list_prices(market), bounds.least))
+  expect worlds.every_mix(market.options.size).map(mix => market.cost(mix)).min() == best
+}
+
+test "no mix inside narrower bounds is cheaper, from any start" (seed: u32) {
+  var rng = random.new(seed)
+  market = worlds.generate(seed).markets()[0]
+  least = market.options.map(_ => rng.below(2))
+  bounds = Bounds { least, most: least.map(servers => servers + rng.below(3)) }
+  found = cheapest(market, bounds, list_prices(market), least.map(_ => rng.below(9)))
+  allowed = worlds.every_mix(least.size).filter(mix => bounds.nearest(mix) == mix)
+  expect allowed.has(found)
+  expect allowed.map(mix => market.cost(mix)).min() == market.cost(found)
+}
+
+test "overlapping contracts follow a step up in demand, at a million servers" {
+  sample = `
+    {
+      "first_month": "2027-01", "last_month": "2027-03", "fiscal_year_starts": 1, "caps": [],
+      "scenarios": [{"name": "base", "probability": 1}],
+      "services": [{
+        "name": "web", "hourly_rate": 1,
+        "offers": [{"name": "two", "term_months": 2, "upfront": 1000}]
+      }]
+    }
+    `
+  rows = """
+    scenario,service,from,to
+    base,web,2027-01-01,2027-01-31,400001
+    base,web,2027-02-01,2027-02-28,1000000
+    base,web,2027-03-01,2027-03-31,599999
+    """
+  given = portfolio.read(sample)
+  market = Market.new(given, given.services[0], demand.read(given, rows)[0], [])
+  bounds = Bounds.widest(market)
+  expect cheapest(market, bounds, list_prices(market), bounds.least) == [400_001, 599_999, 0]
+}
