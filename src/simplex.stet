@@ -1,0 +1,127 @@
+// The revised simplex method for packing problems: choose a weight for each column to get the most
+// gain, without using more than all of any resource.
+//
+// It works in floating point, so its answers only ever guide the exact code that calls it.
+
+// `shares` has the resources that a weight of 1 uses, each with the fraction of it that's used.
+pub data Column { gain: F64, shares: List<(Int, F64)> }
+
+// A resource's price is the gain that more of it would bring, per whole resource.
+pub data Solution { weights: List<F64>, prices: List<F64> }
+
+// Relative differences below this are taken for rounding noise.
+const tolerance = 1e-12
+const smallest_pivot = 1e-10
+
+// Each column has to use some resource.
+pub fn solve(resource_count: Int, columns: [Column]) -> Solution {
+  // A column for each resource's unused part comes first. Those make the starting basis.
+  unused = List.filled_by(resource_count, row => Column { gain: 0.0, shares: [(row, 1.0)] })
+  all = unused + columns.map(column => column.scaled())
+  var basis = Basis.new(resource_count), is_stalled = false
+
+  // Exact arithmetic always finishes, but rounding could go in circles. Every basis is feasible, so
+  // stopping early only gives a less useful answer.
+  for _ in 0..50 * all.size {
+    entering = basis.best_entering(all, is_stalled) else break
+    direction = basis.direction(all[entering])
+    row = basis.leaving_row(direction) else break
+    is_stalled = basis.values[row] <= tolerance
+    basis.pivot(row, entering, direction, basis.net_gain(all[entering]))
+  }
+
+  var weights = List.filled(columns.size, 0.0)
+  for row, member in basis.members {
+    at = member - resource_count
+    if at >= 0 {
+      weights[at] = basis.values[row] / columns[at].largest_share()
+    }
+  }
+
+  Solution { weights, prices: basis.prices }
+}
+
+fn Column.largest_share(self) -> F64 {
+  var largest = 0.0
+  for (_, share) in @shares { largest = max(largest, share) }
+  largest
+}
+
+// With a largest share of 1 in every column, one tolerance suits them all.
+fn Column.scaled(self) -> Column {
+  largest = @largest_share()
+  Column { gain: @gain / largest, shares: @shares.map(((row, share)) => (row, share / largest)) }
+}
+
+// Each row has one member column, with its weight in `values`.
+type Basis { members: List<Int>, values: List<F64>, inverse: List<List<F64>>, prices: List<F64> }
+
+fn Basis.new(size: Int) -> Basis {
+  Basis {
+    members: List.filled_by(size, row => row),
+    values: List.filled(size, 1.0),
+    inverse: List.filled_by(size, row => List.filled_by(size, at => if at == row {
+      1.0
+    } else {
+      0.0
+    })),
+    prices: List.filled(size, 0.0),
+  }
+}
+
+fn Basis.net_gain(self, column: Column) -> F64 {
+  var net = column.gain
+  for (row, share) in column.shares { net -= @prices[row] * share }
+  net
+}
+
+// After a pivot that gained nothing this takes the first column that helps, and not the best.
+// That's Bland's rule, which can't cycle.
+fn Basis.best_entering(self, columns: [Column], is_stalled: Bool) -> Int? {
+  var best: Int? = none, best_gain = 0.0
+  for at, column in columns {
+    net = @net_gain(column)
+    if net <= best_gain or net <= tolerance * column.gain.abs() or @members.has(at) { continue }
+    if is_stalled { return at }
+    (best, best_gain) = (at, net)
+  }
+
+  best
+}
+
+// How fast each member's weight has to fall as this column's rises.
+fn Basis.direction(self, column: Column) -> List<F64> {
+  @inverse.map(line => {
+    var rate = 0.0
+    for (row, share) in column.shares { rate += line[row] * share }
+    rate
+  })
+}
+
+// The row whose weight reaches zero first.
+fn Basis.leaving_row(self, direction: [F64]) -> Int? {
+  falling =
+    List.filled_by(direction.size, row => row).filter(row => direction[row] > smallest_pivot)
+  falling.min_by(row => (@values[row] / direction[row], @members[row]))
+}
+
+fn Basis.pivot(edit self, leaving: Int, entering: Int, direction: [F64], net_gain: F64) {
+  weight = @values[leaving] / direction[leaving]
+  pivot_line = @inverse[leaving].map(entry => entry / direction[leaving])
+  for row, rate in direction {
+    if row == leaving or rate == 0.0 { continue }
+    @values[row] = max(@values[row] - rate * weight, 0.0)
+    add_scaled(edit @inverse[row], pivot_line, -rate)
+  }
+
+  add_scaled(edit @prices, pivot_line, net_gain)
+  @members[leaving] = entering
+  @values[leaving] = weight
+  @inverse[leaving] = pivot_line
+}
+
+fn add_scaled(edit line: [F64], other: [F64], factor: F64) {
+  require line.size == other.size
+
+  for at in 0..line.size { line[at] += factor * other[at] }
+}
