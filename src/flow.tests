@@ -9,7 +9,7 @@ fn list_prices(market: Market) -> List<Cost> {
 }
 
 test "no mix is cheaper" (seed: u32) {
-  market = worlds.generate(seed).markets()[0]
+  market = worlds.generate(seed).problem().markets[0]
   bounds = Bounds.widest(market)
   best = market.cost(cheapest(market, bounds, list_prices(market), bounds.least))
   expect worlds.every_mix(market.options.size).map(mix => market.cost(mix)).min() == best
@@ -17,7 +17,7 @@ test "no mix is cheaper" (seed: u32) {
 
 test "no mix inside narrower bounds is cheaper, from any start" (seed: u32) {
   var rng = random.new(seed)
-  market = worlds.generate(seed).markets()[0]
+  market = worlds.generate(seed).problem().markets[0]
   least = market.options.map(_ => rng.below(2))
   bounds = Bounds { least, most: least.map(servers => servers + rng.below(3)) }
   found = cheapest(market, bounds, list_prices(market), least.map(_ => rng.below(9)))

@@ -88,14 +88,15 @@ pub fn Market.cost(self, mix: Mix) -> Cost {
   cost
 }
 
-// The new contracts' payments in one of the capped years, given by its position.
-pub fn Market.payments(self, mix: Mix, year: Int) -> Cents {
-  var total: Cents = 0
+// The new contracts' payments in each of the capped years.
+pub fn Market.payments(self, mix: Mix, year_count: Int) -> List<Cents> {
+  var totals = List.filled(year_count, Cents(0))
   for at, servers in mix {
-    if servers > 0 { total += @options[at].payments[year] * servers }
+    if servers == 0 { continue }
+    for year, due in @options[at].payments { totals[year] += due * servers }
   }
 
-  total
+  totals
 }
 
 // Servers beyond this many on an option would be idle in every hour.

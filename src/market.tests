@@ -35,7 +35,6 @@ test "a mix costs its contracts in full, plus the rental that's left" {
   mix: Mix = [0, 1, 3]
   expect market.capacity(mix) == [1, 1, 4]
   expect market.cost(mix) == (4 * 4500 + 2 * (720 + 744) * 10) * cent
-  expect market.payments(mix, 0) == 2500
-  expect market.payments(mix, 1) == 2000 + 3 * 4500
+  expect market.payments(mix, 2) == [2500, 2000 + 3 * 4500]
   expect market.purchases(mix).map(entry => entry.contract.servers) == [1, 3]
 }

@@ -39,8 +39,10 @@ pub fn Service.committed_in(self, month: Int) -> Int {
   @commitments.sum(contract => if contract.covers(month) { Int(contract.servers) } else { 0 })
 }
 
-pub fn Service.commitment_entries(self) -> List<Entry> {
-  @commitments.map(contract => Entry { service: @name, contract, is_new: false })
+pub fn Portfolio.commitment_entries(self) -> List<Entry> {
+  @services.flat_map(service => {
+    service.commitments.map(contract => Entry { service: service.name, contract, is_new: false })
+  })
 }
 
 type Name = Text where not it.is_blank(), "can't be blank"

@@ -1,8 +1,8 @@
 // Small random planning problems, written out as the two input files.
 import random
 import ./demand
-import ./market { Market }
 import ./portfolio
+import ./problem { Problem }
 
 // Month 0 is January 2027. The fiscal year 2027 ends with month 1, and 2028 begins with month 2.
 pub const days_in_month: List<Int> = [31, 28, 31, 30]
@@ -10,6 +10,17 @@ pub const days_in_month: List<Int> = [31, 28, 31, 30]
 // Prices are in cents.
 pub data Deal { term: Int, upfront: Int, monthly: Int }
 pub data Holding { deal: Deal, start: Int, servers: Int }
+
+// Adds up the monthly bills in the fiscal year 2027, which is year 0, or in 2028.
+pub fn Holding.due_in(self, year: Int) -> Int {
+  var due = 0
+  for month in @start..@start + @deal.term {
+    if (month >= 2) != (year == 1) { continue }
+    due += @servers * (@deal.monthly + if month == @start { @deal.upfront } else { 0 })
+  }
+
+  due
+}
 
 pub data Site {
   rate: Int,
@@ -24,15 +35,18 @@ pub data World { month_count: Int, caps: List<Int?>, percents: List<Int>, sites:
 
 pub const peak = 3
 
-// There are at most six possible purchases, so a test can try every plan.
+// There are at most six possible purchases, so a test can try every plan. The caps always
+// cover the existing commitments.
 pub fn generate(seed: u32) -> World {
   var rng = random.new(seed)
   (site_count, deal_count, month_count) =
     rng.choice([(1, 2, 3), (2, 1, 3), (1, 1, 4), (3, 1, 2)]) else panic("there are choices")
   var sites = List<Site>(), caps = List<Int?>()
   for _ in 0..site_count { sites.push(random_site(edit rng, deal_count, month_count)) }
-  for _ in 0..2 {
-    caps.push(if rng.chance(0.85) { rng.below(12_000) } else { none })
+  for year in 0..2 {
+    room = if rng.chance(0.1) { 0 } else { rng.below(12_000) }
+    committed = sites.sum(site => site.existing.due_in(year))
+    caps.push(if rng.chance(0.85) { committed + room } else { none })
   }
 
   percent = rng.below(101)
@@ -118,13 +132,9 @@ pub fn World.csv(self) -> Text {
   text
 }
 
-// Both fiscal years count as capped here.
-pub fn World.markets(self) -> List<Market> {
+pub fn World.problem(self) -> Problem {
   given = portfolio.read(@json())
-  forecasts = demand.read(given, @csv())
-  List.filled_by(@sites.size, at => Market.new(given, given.services[at], forecasts[at], [
-    2027, 2028,
-  ]))
+  Problem.new(given, demand.read(given, @csv()))
 }
 
 // Every list of `size` counts from 0 to the peak demand.

@@ -1,0 +1,134 @@
+// The unrounded optimum: the cheapest plan within the caps if servers could be bought in fractions.
+//
+// This is Dantzig-Wolfe decomposition. Put a price on each year's cap, and each service can find
+// its cheapest mix alone. The simplex method blends the mixes found so far to fit the caps, which
+// gives new prices. The blend is optimal once no service has a better mix at those prices.
+import ./flow { Bounds }
+import ./market { Market, Mix }
+import ./money { Cents, Cost, cent }
+import ./problem { Problem }
+import ./simplex { Column }
+
+// One market's purchases, as a weighted average of whole mixes. The weights add up to 1.
+pub data Blend { mixes: List<Mix>, weights: List<F64> }
+
+pub fn Blend.servers(self, option: Int) -> F64 {
+  var servers = 0.0
+  for at, mix in @mixes { servers += @weights[at] * F64(mix[option]) }
+  servers
+}
+
+// No plan within the caps and the bounds costs less than `floor`. It's worked out in integers, and
+// holds for any prices, so a rounding error in the simplex method can only leave it too low.
+pub data Relaxation { floor: Cost, blends: List<Blend> }
+
+// A mix, with its cost and its payments in each capped year.
+data Proposal { mix: Mix, cost: Cost, payments: List<Cents> }
+
+// A market's proposals so far. The first buys the least that its bounds allow.
+data Pool { bounds: Bounds, proposals: List<Proposal> }
+
+// Returns none if even the least that the bounds allow breaks a cap.
+pub fn solve(problem: Problem, bounds: [Bounds]) -> Relaxation? {
+  rooms = problem.rooms_after(bounds.map(each => each.least))
+  if rooms.any(room => room < 0) { return none }
+
+  var pools = List.filled_by(bounds.size, at => Pool.new(problem.markets[at], bounds[at], rooms))
+  loop {
+    (blends, prices) = best_blends(pools, rooms)
+    var floor = -worth(problem.rooms, prices), has_news = false
+    for at, market in problem.markets {
+      best = pools[at].best_proposal(market, prices)
+      floor += best.priced(prices)
+      if pools[at].proposals.has(best) { continue }
+      pools[at].proposals.push(best)
+      has_news = true
+    }
+
+    if not has_news { return Relaxation { floor, blends } }
+  }
+}
+
+// A price is the Cost that's charged for each cent of a year's cap.
+fn worth(amounts: [Cents], prices: [Cost]) -> Cost {
+  var total: Cost = 0
+  for year, amount in amounts { total += amount * prices[year] }
+  total
+}
+
+fn Proposal.new(market: Market, take mix: Mix, year_count: Int) -> Proposal {
+  Proposal { cost: market.cost(mix), payments: market.payments(mix, year_count), mix }
+}
+
+fn Proposal.priced(self, prices: [Cost]) -> Cost { @cost + worth(@payments, prices) }
+
+// A year with no room can't be shared out in fractions, so options that pay in one are ruled out.
+fn Pool.new(market: Market, take bounds: Bounds, rooms: [Cents]) -> Pool {
+  for at, option in market.options {
+    for year, due in option.payments {
+      if due > 0 and rooms[year] == 0 { bounds.most[at] = bounds.least[at] }
+    }
+  }
+
+  Pool { proposals: [Proposal.new(market, bounds.least, rooms.size)], bounds }
+}
+
+// The cheapest mix at these prices. It's only a new one if it beats all of those in the pool.
+fn Pool.best_proposal(self, market: Market, prices: [Cost]) -> Proposal {
+  start = @proposals.min_by(proposal => proposal.priced(prices)) else panic("a pool isn't empty")
+  charges = market.options.map(option => {
+    option.contract.total() * cent + worth(option.payments, prices)
+  })
+
+  Proposal.new(market, flow.cheapest(market, @bounds, charges, start.mix), prices.size)
+}
+
+// The resources are the years' rooms, followed by one for each pool, which its proposals share.
+// Whatever weight they leave goes to the pool's first proposal.
+fn best_blends(pools: [Pool], rooms: [Cents]) -> (List<Blend>, List<Cost>) {
+  var columns = List<Column>()
+  for at, pool in pools {
+    for proposal in pool.proposals[1..] {
+      columns.push(column_for(proposal, pool.proposals[0], rooms, rooms.size + at))
+    }
+  }
+
+  solution = simplex.solve(rooms.size + pools.size, columns)
+  var blends = List<Blend>(), first = 0
+  for pool in pools {
+    end = first + pool.proposals.size - 1
+    blends.push(pool.blend(solution.weights[first..end]))
+    first = end
+  }
+
+  prices = List.filled_by(rooms.size, year => price_per_cent(solution.prices[year], rooms[year]))
+  (blends, prices)
+}
+
+fn column_for(proposal: Proposal, least: Proposal, rooms: [Cents], pool_resource: Int) -> Column {
+  var shares: List<(Int, F64)> = [(pool_resource, 1.0)]
+  for year, room in rooms {
+    extra = proposal.payments[year] - least.payments[year]
+    if extra > 0 { shares.push((year, F64(extra) / F64(room))) }
+  }
+
+  Column { gain: F64(least.cost - proposal.cost), shares }
+}
+
+// The floor holds for any price from zero up, so it's safe to round and clamp one.
+fn price_per_cent(whole_price: F64, room: Cents) -> Cost {
+  if room == 0 { return 0 }
+  (whole_price / F64(room)).round().to_int_clamped(0, Int.max_value())
+}
+
+fn Pool.blend(self, later_weights: [F64]) -> Blend {
+  weights = [1.0 - later_weights.sum()] + later_weights
+  var blend = Blend { mixes: [], weights: [] }
+  for at, weight in weights {
+    if weight <= 0.0 { continue }
+    blend.mixes.push(@proposals[at].mix)
+    blend.weights.push(weight)
+  }
+
+  blend
+}

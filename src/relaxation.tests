@@ -1,0 +1,48 @@
+import ./demand
+import ./portfolio
+import ./worlds
+
+fn solve_widest(problem: Problem) -> Relaxation {
+  solve(problem, problem.markets.map(market => Bounds.widest(market)))
+    else panic("buying nothing is within the caps")
+}
+
+test "the cap buys two and a half servers" {
+  sample = `
+    {
+      "first_month": "2027-04", "last_month": "2027-04", "fiscal_year_starts": 1,
+      "caps": [{"fiscal_year": 2027, "amount": 1000}],
+      "scenarios": [{"name": "base", "probability": 1}],
+      "services": [{
+        "name": "web", "hourly_rate": 1,
+        "offers": [{"name": "one", "term_months": 1, "upfront": 400}]
+      }]
+    }
+    `
+  given = portfolio.read(sample)
+  forecasts = demand.read(given, "scenario,service,from,to\nbase,web,2027-04-01,2027-04-30,5")
+  relaxed = solve_widest(Problem.new(given, forecasts))
+  expect (relaxed.blends[0].servers(0) - 2.5).abs() < 1e-9
+  expect money.nearest_cents(relaxed.floor) == (1000 + 1800) * 100
+}
+
+// A blend costs no more than the average of its mixes, since costs are convex. So if one that fits
+// the caps costs what the floor says, the floor is the optimum and not just a bound on it.
+test "the blend fits the caps, and meets the floor" (seed: u32) {
+  problem = worlds.generate(seed).problem()
+  relaxed = solve_widest(problem)
+  var cost = 0.0, rooms = problem.rooms.map(room => F64(room))
+  for at, blend in relaxed.blends {
+    market = problem.markets[at]
+    expect (blend.weights.sum() - 1.0).abs() < 1e-9
+    for i, mix in blend.mixes {
+      cost += blend.weights[i] * F64(market.cost(mix))
+      for year, due in market.payments(mix, rooms.size) {
+        rooms[year] -= blend.weights[i] * F64(due)
+      }
+    }
+  }
+
+  expect rooms.all(room => room > -1e-6)
+  expect (cost - F64(relaxed.floor)).abs() < 1e-4 * F64(cent)
+}
