@@ -1,0 +1,85 @@
+// Turns fractions of servers into whole ones without breaking a cap.
+import ./market { Market, Mix }
+import ./money { Cents, Cost, cent }
+import ./problem { Problem }
+import ./relaxation { Blend }
+
+// A number of servers that's this close to a whole one is taken to be whole.
+pub const noise = 1e-6
+
+// Rounds every purchase down, and then spends what that frees.
+pub fn round(problem: Problem, blends: [Blend]) -> List<Mix> {
+  var draft = Draft.new(problem)
+  for market, blend in blends {
+    for option in 0..problem.markets[market].options.size {
+      pick = Pick { market, option }
+      wanted = (blend.servers(option) + noise).floor().to_int() else panic("a blend is finite")
+
+      // Floating point can leave a blend just over a cap, so the exact rooms have the last word.
+      servers = draft.affordable(problem, pick, wanted)
+      if servers > 0 { draft.buy(problem, pick, servers) }
+    }
+  }
+
+  draft.top_up(problem)
+  draft.mixes
+}
+
+data Pick { market: Int, option: Int }
+
+// A whole-server plan that's within the caps. `gains` is what one more server would save on each
+// market's options, after paying for it.
+type Draft { mixes: List<Mix>, rooms: List<Cents>, gains: List<List<Cost>> }
+
+fn Draft.new(problem: Problem) -> Draft {
+  mixes = problem.markets.map(market => List.filled(market.options.size, 0))
+  gains = List.filled_by(mixes.size, at => gains_in(problem.markets[at], mixes[at]))
+  Draft { mixes, rooms: problem.rooms, gains }
+}
+
+fn gains_in(market: Market, mix: Mix) -> List<Cost> {
+  var saved_before: List<Cost> = [0]
+  for month, committed in market.capacity(mix) {
+    saved_before.push(saved_before[month] + market.saving(month, committed + 1))
+  }
+
+  market.options.map(option => {
+    saved_before[option.to] - saved_before[option.from] - option.contract.total() * cent
+  })
+}
+
+// How many of the wanted servers the caps have room for.
+fn Draft.affordable(self, problem: Problem, pick: Pick, wanted: Int) -> Int {
+  var servers = wanted
+  for year, due in problem.markets[pick.market].options[pick.option].payments {
+    if due * servers > @rooms[year] { servers = Int(@rooms[year] / due) }
+  }
+
+  servers
+}
+
+fn Draft.buy(edit self, problem: Problem, pick: Pick, servers: Int) {
+  market = problem.markets[pick.market]
+  @mixes[pick.market][pick.option] += servers
+  for year, due in market.options[pick.option].payments { @rooms[year] -= due * servers }
+  @gains[pick.market] = gains_in(market, @mixes[pick.market])
+}
+
+// Keeps buying the affordable server that saves the most, until none saves anything.
+fn Draft.top_up(edit self, problem: Problem) {
+  while @best_addition(problem) is some(pick) { @buy(problem, pick, 1) }
+}
+
+fn Draft.best_addition(self, problem: Problem) -> Pick? {
+  var best: Pick? = none, best_gain: Cost = 0
+  for market, gains in @gains {
+    for option, gain in gains {
+      pick = Pick { market, option }
+      if gain > best_gain and @affordable(problem, pick, 1) == 1 {
+        (best, best_gain) = (pick, gain)
+      }
+    }
+  }
+
+  best
+}
