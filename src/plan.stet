@@ -1,0 +1,96 @@
+// Makes the plan, and gathers all that the report says about it.
+import ./curve { Hours, hour }
+import ./demand { Forecast }
+import ./flow { Bounds }
+import ./ledger { Entry, Ledger }
+import ./market { Market, Mix, is_purchase_for }
+import ./money { Cost }
+import ./months { Month }
+import ./portfolio { Portfolio }
+import ./problem { Problem }
+import ./relaxation
+import ./rounding
+
+// Each cost is for new contracts and expected rental, and leaves out the existing commitments.
+pub data Plan {
+  ledger: Ledger,
+  usage: List<Usage>,
+  cost: Cost,
+  unrounded_cost: Cost,
+  cost_without_purchases: Cost,
+}
+
+// One service's month. `available`, `idle` and `rented` are in server-hours.
+pub data Usage {
+  service: Text,
+  month: Month,
+  committed: Int,
+  available: Hours,
+  idle: Hours,
+  rented: Hours,
+  rental: Cost,
+}
+
+// Fails if the existing commitments already exceed a cap.
+pub fn make(portfolio: Portfolio, forecasts: [Forecast]) -> Plan {
+  claim if succeeds { identical(result.ledger.budget, portfolio.budget) }
+  claim if succeeds { has_only_allowed_purchases(portfolio, result.ledger.entries) }
+
+  problem = Problem.new(portfolio, forecasts)
+  bounds = problem.markets.map(market => Bounds.widest(market))
+  relaxed = relaxation.solve(problem, bounds) else panic("buying nothing is within the caps")
+  mixes = rounding.round(problem, relaxed.blends)
+
+  var entries = portfolio.commitment_entries(), usage = List<Usage>()
+  for at, market in problem.markets {
+    invariant has_only_allowed_purchases(portfolio, entries)
+
+    entries.append(market.purchases(mixes[at]))
+    usage.append(usage_of(portfolio, market, mixes[at]))
+  }
+
+  ledger = Ledger.new(portfolio.budget, entries) catch _ { panic("the optimizer broke a cap") }
+  Plan {
+    ledger,
+    usage,
+    cost: problem.cost(mixes),
+    unrounded_cost: relaxed.floor,
+    cost_without_purchases: problem.cost(bounds.map(each => each.least)),
+  }
+}
+
+spec fn has_only_allowed_purchases(portfolio: Portfolio, entries: [Entry]) -> Bool {
+  every entry in entries {
+    if entry.is_new {
+      any service in portfolio.services { is_purchase_for(service, entry) }
+    }
+  }
+}
+
+fn usage_of(portfolio: Portfolio, market: Market, mix: Mix) -> List<Usage> {
+  var usage = List<Usage>()
+  for at, committed in market.capacity(mix) {
+    curve = market.forecast[at]
+    usage.push(Usage {
+      ..idle_month(market.service.name, portfolio.first_month + at, committed),
+      idle: curve.idle(committed),
+      rented: curve.rented(committed),
+      rental: market.rental(at, committed),
+    })
+  }
+
+  // An existing commitment can outlive its service, and then does nothing.
+  for month in portfolio.first_month + market.forecast.size..=portfolio.last_month {
+    committed = market.service.committed_in(month)
+    if committed > 0 {
+      usage.push(idle_month(market.service.name, month, committed))
+    }
+  }
+
+  usage
+}
+
+fn idle_month(service: Str, month: Month, committed: Int) -> Usage {
+  available = hour * 24 * months.in_calendar(month).last_day().day * committed
+  Usage { service, month, committed, available, idle: available, rented: 0, rental: 0 }
+}
