@@ -1,0 +1,132 @@
+// The plan as text.
+import unicode { Align }
+import ./contracts { Contract }
+import ./curve { Hours, hour }
+import ./ledger { Entry, Ledger }
+import ./money { Cents, nearest_cents }
+import ./months
+import ./plan { Plan, Usage }
+
+pub fn text(plan: Plan) -> Text {
+  entries = plan.ledger.entries.sorted_by(entry => entry.contract.start)
+  sections = [
+    summary(plan),
+    contract_list("Purchase calendar", entries.filter(entry => entry.is_new)),
+    contract_list("Existing commitments", entries.filter(entry => not entry.is_new)),
+    year_totals(plan.ledger),
+    year_details(plan.ledger, entries),
+    idle_capacity(plan.usage),
+  ]
+
+  sections.join("\n")
+}
+
+fn summary(plan: Plan) -> Text {
+  purchases = plan.ledger.entries.filter(entry => entry.is_new).sum(entry => entry.contract.total())
+  cost = nearest_cents(plan.cost)
+  unrounded = nearest_cents(plan.unrounded_cost)
+  without = nearest_cents(plan.cost_without_purchases)
+  rows: List<List<Text>> = [
+    ["New contracts", money.text(purchases)],
+    ["Hourly rental", money.text(cost - purchases)],
+    ["This plan", money.text(cost)],
+    ["Unrounded optimum", money.text(unrounded)],
+    ["Gap", money.text(cost - unrounded), percent(cost - unrounded, unrounded)],
+    ["Buying nothing", money.text(without)],
+    ["Saving", money.text(without - cost), percent(without - cost, without)],
+  ]
+
+  section("Expected cost, apart from existing commitments", rows, text_columns: 1)
+}
+
+fn contract_list(title: Str, entries: [Entry]) -> Text {
+  header: List<Text> = [
+    "Start", "End", "Service", "Contract", "Servers", "Upfront", "Monthly", "Total",
+  ]
+  listing(title, header, entries.map(entry => contract_row(entry.service, entry.contract)), 4)
+}
+
+fn contract_row(service: Str, contract: Contract) -> List<Text> {
+  [
+    months.text(contract.start),
+    months.text(contract.last_month()),
+    service,
+    contract.offer.name,
+    contract.servers.with_commas(),
+    money.text(contract.servers * contract.offer.upfront.units),
+    money.text(contract.servers * contract.offer.monthly.units),
+    money.text(contract.total()),
+  ]
+}
+
+fn year_totals(ledger: Ledger) -> Text {
+  header: List<Text> = ["Year", "Months", "Committed", "Cap", "Left"]
+  rows = ledger.years().map(year => year_row(ledger, year))
+  listing("Committed payments by fiscal year", header, rows, 2)
+}
+
+fn year_row(ledger: Ledger, year: Int) -> List<Text> {
+  first = ledger.budget.calendar.first_month(year)
+  span = "{months.text(first)} to {months.text(first + 11)}"
+  due = ledger.due_in(year)
+  cap = ledger.budget.caps.get(year) else return ["FY{year}", span, money.text(due), "no cap"]
+  ["FY{year}", span, money.text(due), money.text(cap.units), money.text(cap.units - due)]
+}
+
+fn year_details(ledger: Ledger, entries: [Entry]) -> Text {
+  var rows = List<List<Text>>()
+  for year in ledger.years() {
+    for entry in entries {
+      contract = entry.contract
+      due = contract.due_in(ledger.budget.calendar, year)
+      if due == 0 { continue }
+      status = if entry.is_new { "new" } else { "existing" }
+      start = months.text(contract.start)
+      rows.push(["FY{year}", start, entry.service, contract.offer.name, status, money.text(due)])
+    }
+  }
+
+  header: List<Text> = ["Year", "Start", "Service", "Contract", "Status", "Payments"]
+  listing("Committed payments by contract", header, rows, 5)
+}
+
+fn idle_capacity(usage: [Usage]) -> Text {
+  var rows = usage.map(month => {
+    labels: List<Text> = [month.service, months.text(month.month), month.committed.with_commas()]
+    labels + usage_figures([month])
+  })
+
+  if not rows.is_empty() { rows.push(["Total", "", ""] + usage_figures(usage)) }
+  header: List<Text> = ["Service", "Month", "Servers", "Idle", "Idle share", "Rented", "Rental"]
+  listing("Expected idle capacity and rental, in server-hours", header, rows, 2)
+}
+
+fn usage_figures(usage: [Usage]) -> List<Text> {
+  idle = usage.sum(month => month.idle)
+  [
+    hours_text(idle),
+    percent(idle, usage.sum(month => month.available)),
+    hours_text(usage.sum(month => month.rented)),
+    money.text(nearest_cents(usage.sum(month => month.rental))),
+  ]
+}
+
+fn hours_text(hours: Hours) -> Text { ((hours + hour / 2) / hour).text().with_commas() }
+
+fn percent(part: i128, whole: i128) -> Text {
+  if whole == 0 { return "-" }
+  "{(100.0 * F64(part) / F64(whole)).to_fixed(2)}%"
+}
+
+fn listing(title: Str, header: List<Text>, rows: List<List<Text>>, text_columns: Int) -> Text {
+  if rows.is_empty() { "{title}\n  None\n" } else { section(title, [header] + rows, text_columns) }
+}
+
+// The columns after the first `text_columns` hold numbers, and are aligned right.
+fn section(title: Str, rows: [List<Text>], text_columns: Int) -> Text {
+  column_count = rows.map(row => row.size).max() else 0
+  alignments =
+    List.filled_by(column_count, at => if at < text_columns { Align.left } else { :right })
+  lines = unicode.format_table(rows, alignments).lines().map(line => "  {line}\n")
+  "{title}\n{lines.join("")}"
+}
