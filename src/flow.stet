@@ -20,15 +20,21 @@ pub fn Bounds.nearest(self, mix: Mix) -> Mix {
 }
 
 // `charges` is what a server costs on each option. Any `start` gives an answer of the same cost,
-// but one that's close gives it sooner.
-pub fn cheapest(market: Market, bounds: Bounds, charges: [Cost], start: Mix) -> Mix {
+// but one that's close gives it sooner. It adds the number of arcs that it visits to `effort`.
+pub fn cheapest(
+  market: Market,
+  bounds: Bounds,
+  charges: [Cost],
+  start: Mix,
+  edit effort: Int,
+) -> Mix {
   var mix = bounds.nearest(start)
 
   // Swaps grow while they succeed, so that a million servers don't take a million swaps.
   var step = 1
   while step > 0 {
     arcs = possible_arcs(market, bounds, charges, mix, step)
-    if negative_cycle(market.forecast.size + 1, arcs) is some(cycle) {
+    if negative_cycle(market.forecast.size + 1, arcs, edit effort) is some(cycle) {
       for arc in cycle {
         if arc.option is some(at) {
           mix[at] += if arc.from < arc.to { step } else { -step }
@@ -83,10 +89,11 @@ fn possible_arcs(
 }
 
 // Bellman-Ford, which stops as soon as the arcs that last reached each node form a cycle.
-fn negative_cycle(node_count: Int, arcs: [Arc]) -> List<Arc>? {
+fn negative_cycle(node_count: Int, arcs: [Arc], edit effort: Int) -> List<Arc>? {
   var distance = List.filled(node_count, Cost(0))
   var reached_by = List<Arc?>.filled(node_count, none)
   loop {
+    effort += arcs.size
     var has_changed = false
     for arc in arcs {
       through = distance[arc.from] + arc.cost

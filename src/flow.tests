@@ -4,14 +4,16 @@ import ./money { cent }
 import ./portfolio
 import ./worlds
 
-fn list_prices(market: Market) -> List<Cost> {
-  market.options.map(option => option.contract.total() * cent)
+fn at_list_prices(market: Market, bounds: Bounds, start: Mix) -> Mix {
+  var effort = 0
+  charges = market.options.map(option => option.contract.total() * cent)
+  cheapest(market, bounds, charges, start, edit effort)
 }
 
 test "no mix is cheaper" (seed: u32) {
   market = worlds.generate(seed).problem().markets[0]
   bounds = Bounds.widest(market)
-  best = market.cost(cheapest(market, bounds, list_prices(market), bounds.least))
+  best = market.cost(at_list_prices(market, bounds, bounds.least))
   expect worlds.every_mix(market.options.size).map(mix => market.cost(mix)).min() == best
 }
 
@@ -20,7 +22,7 @@ test "no mix inside narrower bounds is cheaper, from any start" (seed: u32) {
   market = worlds.generate(seed).problem().markets[0]
   least = market.options.map(_ => rng.below(2))
   bounds = Bounds { least, most: least.map(servers => servers + rng.below(3)) }
-  found = cheapest(market, bounds, list_prices(market), least.map(_ => rng.below(9)))
+  found = at_list_prices(market, bounds, least.map(_ => rng.below(9)))
   allowed = worlds.every_mix(least.size).filter(mix => bounds.nearest(mix) == mix)
   expect allowed.has(found)
   expect allowed.map(mix => market.cost(mix)).min() == market.cost(found)
@@ -46,5 +48,5 @@ test "overlapping contracts follow a step up in demand, at a million servers" {
   given = portfolio.read(sample)
   market = Market.new(given, given.services[0], demand.read(given, rows)[0], [])
   bounds = Bounds.widest(market)
-  expect cheapest(market, bounds, list_prices(market), bounds.least) == [400_001, 599_999, 0]
+  expect at_list_prices(market, bounds, bounds.least) == [400_001, 599_999, 0]
 }

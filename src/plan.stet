@@ -1,15 +1,13 @@
 // Makes the plan, and gathers all that the report says about it.
 import ./curve { Hours, hour }
 import ./demand { Forecast }
-import ./flow { Bounds }
 import ./ledger { Entry, Ledger }
 import ./market { Market, Mix, is_purchase_for }
 import ./money { Cost }
 import ./months { Month }
 import ./portfolio { Portfolio }
 import ./problem { Problem }
-import ./relaxation
-import ./rounding
+import ./search
 
 // Each cost is for new contracts and expected rental, and leaves out the existing commitments.
 pub data Plan {
@@ -18,6 +16,7 @@ pub data Plan {
   cost: Cost,
   unrounded_cost: Cost,
   cost_without_purchases: Cost,
+  is_cheapest: Bool,  // The search ruled out every other whole-server plan.
 }
 
 // One service's month. `available`, `idle` and `rented` are in server-hours.
@@ -37,25 +36,24 @@ pub fn make(portfolio: Portfolio, forecasts: [Forecast]) -> Plan {
   claim if succeeds { has_only_allowed_purchases(portfolio, result.ledger.entries) }
 
   problem = Problem.new(portfolio, forecasts)
-  bounds = problem.markets.map(market => Bounds.widest(market))
-  relaxed = relaxation.solve(problem, bounds) else panic("buying nothing is within the caps")
-  mixes = rounding.round(problem, relaxed.blends)
+  found = search.best_plan(problem)
 
   var entries = portfolio.commitment_entries(), usage = List<Usage>()
   for at, market in problem.markets {
     invariant has_only_allowed_purchases(portfolio, entries)
 
-    entries.append(market.purchases(mixes[at]))
-    usage.append(usage_of(portfolio, market, mixes[at]))
+    entries.append(market.purchases(found.mixes[at]))
+    usage.append(usage_of(portfolio, market, found.mixes[at]))
   }
 
   ledger = Ledger.new(portfolio.budget, entries) catch _ { panic("the optimizer broke a cap") }
   Plan {
     ledger,
     usage,
-    cost: problem.cost(mixes),
-    unrounded_cost: relaxed.floor,
-    cost_without_purchases: problem.cost(bounds.map(each => each.least)),
+    cost: found.cost,
+    unrounded_cost: found.unrounded_cost,
+    cost_without_purchases: problem.cost(problem.no_purchases()),
+    is_cheapest: found.is_cheapest,
   }
 }
 

@@ -110,9 +110,12 @@ test "a plan is legal, and its figures match the model's" (seed: u32) {
   expect plan.usage.sum(month => month.available) == hour / 100 * available
 }
 
-test "no legal plan beats the unrounded optimum" {
-  world = worlds.generate(u32(each(0..150)))
-  expect world.plan().unrounded_cost <= cheapest_by_trying_all(world)
+test "no legal plan beats the unrounded optimum, or saves a cent on the one that's found" {
+  world = worlds.generate(u32(each(0..400)))
+  plan = world.plan()
+  cheapest = cheapest_by_trying_all(world)
+  expect plan.unrounded_cost <= cheapest
+  expect plan.is_cheapest and cheapest <= plan.cost < cheapest + money.cent
 }
 
 test "without caps, rounding loses nothing" (seed: u32) {

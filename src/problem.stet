@@ -20,6 +20,10 @@ pub fn Problem.new(portfolio: Portfolio, forecasts: [Forecast]) -> Problem {
   Problem { markets, rooms }
 }
 
+pub fn Problem.no_purchases(self) -> List<Mix> {
+  @markets.map(market => List.filled(market.options.size, 0))
+}
+
 // Here and below, `mixes` has one mix for each market.
 pub fn Problem.cost(self, mixes: [Mix]) -> Cost {
   var cost: Cost = 0

@@ -9,6 +9,9 @@ import ./money { Cents, Cost, cent }
 import ./problem { Problem }
 import ./simplex { Column }
 
+// The effort that even the smallest market takes in each round.
+const upkeep = 500
+
 // One market's purchases, as a weighted average of whole mixes. The weights add up to 1.
 pub data Blend { mixes: List<Mix>, weights: List<F64> }
 
@@ -20,7 +23,8 @@ pub fn Blend.servers(self, option: Int) -> F64 {
 
 // No plan within the caps and the bounds costs less than `floor`. It's worked out in integers, and
 // holds for any prices, so a rounding error in the simplex method can only leave it too low.
-pub data Relaxation { floor: Cost, blends: List<Blend> }
+// `effort` is a rough count of the inner loops' steps.
+pub data Relaxation { floor: Cost, blends: List<Blend>, effort: Int }
 
 // A mix, with its cost and its payments in each capped year.
 data Proposal { mix: Mix, cost: Cost, payments: List<Cents> }
@@ -28,24 +32,33 @@ data Proposal { mix: Mix, cost: Cost, payments: List<Cents> }
 // A market's proposals so far. The first buys the least that its bounds allow.
 data Pool { bounds: Bounds, proposals: List<Proposal> }
 
-// Returns none if even the least that the bounds allow breaks a cap.
-pub fn solve(problem: Problem, bounds: [Bounds]) -> Relaxation? {
+// Returns none if even the least that the bounds allow breaks a cap. It's quicker with
+// `hints`, the blends from a solution for similar bounds.
+pub fn solve(problem: Problem, bounds: [Bounds], hints: [Blend] = []) -> Relaxation? {
   rooms = problem.rooms_after(bounds.map(each => each.least))
   if rooms.any(room => room < 0) { return none }
 
   var pools = List.filled_by(bounds.size, at => Pool.new(problem.markets[at], bounds[at], rooms))
+  for at, hint in hints {
+    for mix in hint.mixes {
+      nearest = pools[at].bounds.nearest(mix)
+      pools[at].proposals.push_unique(Proposal.new(problem.markets[at], nearest, rooms.size))
+    }
+  }
+
+  var effort = 0
   loop {
-    (blends, prices) = best_blends(pools, rooms)
+    (blends, prices) = best_blends(pools, rooms, edit effort)
     var floor = -worth(problem.rooms, prices), has_news = false
     for at, market in problem.markets {
-      best = pools[at].best_proposal(market, prices)
+      best = pools[at].best_proposal(market, prices, edit effort)
       floor += best.priced(prices)
       if pools[at].proposals.has(best) { continue }
       pools[at].proposals.push(best)
       has_news = true
     }
 
-    if not has_news { return Relaxation { floor, blends } }
+    if not has_news { return Relaxation { floor, blends, effort } }
   }
 }
 
@@ -74,18 +87,19 @@ fn Pool.new(market: Market, take bounds: Bounds, rooms: [Cents]) -> Pool {
 }
 
 // The cheapest mix at these prices. It's only a new one if it beats all of those in the pool.
-fn Pool.best_proposal(self, market: Market, prices: [Cost]) -> Proposal {
+fn Pool.best_proposal(self, market: Market, prices: [Cost], edit effort: Int) -> Proposal {
+  effort += upkeep + market.options.size * prices.size
   start = @proposals.min_by(proposal => proposal.priced(prices)) else panic("a pool isn't empty")
   charges = market.options.map(option => {
     option.contract.total() * cent + worth(option.payments, prices)
   })
 
-  Proposal.new(market, flow.cheapest(market, @bounds, charges, start.mix), prices.size)
+  Proposal.new(market, flow.cheapest(market, @bounds, charges, start.mix, edit effort), prices.size)
 }
 
 // The resources are the years' rooms, followed by one for each pool, which its proposals share.
 // Whatever weight they leave goes to the pool's first proposal.
-fn best_blends(pools: [Pool], rooms: [Cents]) -> (List<Blend>, List<Cost>) {
+fn best_blends(pools: [Pool], rooms: [Cents], edit effort: Int) -> (List<Blend>, List<Cost>) {
   var columns = List<Column>()
   for at, pool in pools {
     for proposal in pool.proposals[1..] {
@@ -93,7 +107,9 @@ fn best_blends(pools: [Pool], rooms: [Cents]) -> (List<Blend>, List<Cost>) {
     }
   }
 
-  solution = simplex.solve(rooms.size + pools.size, columns)
+  resource_count = rooms.size + pools.size
+  effort += resource_count * (resource_count + columns.size * (rooms.size + 1))
+  solution = simplex.solve(resource_count, columns)
   var blends = List<Blend>(), first = 0
   for pool in pools {
     end = first + pool.proposals.size - 1

@@ -36,7 +36,13 @@ fn summary(plan: Plan) -> Text {
     ["Saving", money.text(without - cost), percent(without - cost, without)],
   ]
 
-  section("Expected cost, apart from existing commitments", rows, text_columns: 1)
+  verdict = if plan.is_cheapest {
+    "No whole-server plan is cheaper."
+  } else {
+    "The search stopped early. A cheaper whole-server plan may exist, within the gap."
+  }
+
+  section("Expected cost, apart from existing commitments", rows, text_columns: 1) + "  {verdict}\n"
 }
 
 fn contract_list(title: Str, entries: [Entry]) -> Text {

@@ -32,7 +32,7 @@ data Pick { market: Int, option: Int }
 type Draft { mixes: List<Mix>, rooms: List<Cents>, gains: List<List<Cost>> }
 
 fn Draft.new(problem: Problem) -> Draft {
-  mixes = problem.markets.map(market => List.filled(market.options.size, 0))
+  mixes = problem.no_purchases()
   gains = List.filled_by(mixes.size, at => gains_in(problem.markets[at], mixes[at]))
   Draft { mixes, rooms: problem.rooms, gains }
 }

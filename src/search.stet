@@ -1,0 +1,102 @@
+// Looks for a cheaper whole-server plan than plain rounding gives, by branch and bound.
+//
+// A purchase of 2.4 servers splits the plans into those with at most 2 and those with at least 3.
+// Each part is solved in fractions and rounded, and is dropped if its floor shows that it can't
+// win.
+import ./flow { Bounds }
+import ./market { Mix }
+import ./money { Cost, cent }
+import ./problem { Problem }
+import ./relaxation { Relaxation }
+import ./rounding
+
+// The work allowed, in the units of `Relaxation.effort`. It takes a few seconds. It isn't a time
+// limit, so that the same input always gives the same plan.
+pub const usual_effort = 500_000_000
+
+// `is_cheapest` says that the search finished, so no whole-server plan saves a cent on this one.
+pub data Outcome { mixes: List<Mix>, cost: Cost, unrounded_cost: Cost, is_cheapest: Bool }
+
+// A narrower range for one option's servers.
+data Cut { market: Int, option: Int, least: Int, most: Int }
+
+data Branch { cuts: List<Cut>, relaxed: Relaxation }
+
+pub fn best_plan(problem: Problem, max_effort: Int = usual_effort) -> Outcome {
+  widest = problem.markets.map(market => Bounds.widest(market))
+  root = relaxation.solve(problem, widest) else panic("buying nothing is within the caps")
+  nothing = problem.no_purchases()
+  var best = Outcome {
+    mixes: nothing,
+    cost: problem.cost(nothing),
+    unrounded_cost: root.floor,
+    is_cheapest: true,
+  }
+
+  best.consider(problem, root)
+  var open = Heap<Branch>(), effort = 0
+  open.push(Branch { cuts: [], relaxed: root }, has_lower_floor)
+  while open.pop(has_lower_floor) is some(branch) and best.may_lose_to(branch.relaxed) {
+    if effort >= max_effort { return Outcome { ..best, is_cheapest: false } }
+    halves = split(problem, narrowed(copy widest, branch.cuts), branch.relaxed)
+
+    // Only floating-point error leaves a floor too low with no fraction to split.
+    if halves.is_empty() { best.is_cheapest = false }
+    for cut in halves {
+      cuts = branch.cuts + [cut]
+      relaxed =
+        relaxation.solve(problem, narrowed(copy widest, cuts), branch.relaxed.blends) else continue
+      effort += relaxed.effort
+      if not best.may_lose_to(relaxed) { continue }
+      best.consider(problem, relaxed)
+      open.push(Branch { cuts, relaxed }, has_lower_floor)
+    }
+  }
+
+  best
+}
+
+fn has_lower_floor(a: Branch, b: Branch) -> Bool { a.relaxed.floor < b.relaxed.floor }
+
+fn Outcome.may_lose_to(self, relaxed: Relaxation) -> Bool { relaxed.floor + cent <= @cost }
+
+fn Outcome.consider(edit self, problem: Problem, relaxed: Relaxation) {
+  mixes = rounding.round(problem, relaxed.blends)
+  cost = problem.cost(mixes)
+  if cost < @cost { (@mixes, @cost) = (mixes, cost) }
+}
+
+fn narrowed(take bounds: List<Bounds>, cuts: [Cut]) -> List<Bounds> {
+  for cut in cuts {
+    bounds[cut.market].least[cut.option] = cut.least
+    bounds[cut.market].most[cut.option] = cut.most
+  }
+
+  bounds
+}
+
+// Splits at the fraction that's worth the most money. Returns no cuts if every purchase is whole.
+fn split(problem: Problem, bounds: [Bounds], relaxed: Relaxation) -> List<Cut> {
+  var halves = List<Cut>(), largest_stake = 0.0
+  for market, blend in relaxed.blends {
+    for option, terms in problem.markets[market].options {
+      servers = blend.servers(option)
+      fraction = (servers - servers.round()).abs()
+      stake = fraction * F64(terms.contract.total())
+      if fraction <= rounding.noise or stake <= largest_stake { continue }
+
+      whole = Cut {
+        market,
+        option,
+        least: bounds[market].least[option],
+        most: bounds[market].most[option],
+      }
+
+      below = servers.floor().to_int(whole.least, whole.most - 1) else continue
+      halves = [Cut { ..whole, most: below }, Cut { ..whole, least: below + 1 }]
+      largest_stake = stake
+    }
+  }
+
+  halves
+}

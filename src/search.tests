@@ -1,0 +1,32 @@
+import ./demand
+import ./portfolio
+
+// A cap of 1,000 buys one server that saves 840 for 600, or two that each save 580 for 500.
+fn knapsack() -> Problem {
+  sample = `
+    {
+      "first_month": "2027-04", "last_month": "2027-04", "fiscal_year_starts": 1,
+      "caps": [{"fiscal_year": 2027, "amount": 1000}],
+      "scenarios": [{"name": "base", "probability": 1}],
+      "services": [
+        {"name": "a", "hourly_rate": 2, "offers": [{"name": "x", "term_months": 1, "upfront": 600}]},
+        {"name": "b", "hourly_rate": 1.5, "offers": [{"name": "x", "term_months": 1, "upfront": 500}]}
+      ]
+    }
+    `
+  rows = "scenario,service,from,to\nbase,a,2027-04-01,2027-04-30,2\nbase,b,2027-04-01,2027-04-30,2"
+  given = portfolio.read(sample)
+  Problem.new(given, demand.read(given, rows))
+}
+
+test "the search finds a plan that rounding misses" {
+  found = best_plan(knapsack())
+  expect found.mixes == [[0], [2]] and found.is_cheapest
+  expect found.cost == (5040 - 1160) * 100 * cent
+  expect money.nearest_cents(found.unrounded_cost) == (5040 - 1400) * 100
+}
+
+test "a search that runs out of effort keeps the rounded plan, and says so" {
+  found = best_plan(knapsack(), max_effort: 0)
+  expect found.mixes == [[1], [0]] and not found.is_cheapest
+}
