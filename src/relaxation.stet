@@ -46,20 +46,44 @@ pub fn solve(problem: Problem, bounds: [Bounds], hints: [Blend] = []) -> Relaxat
     }
   }
 
-  var effort = 0
+  var effort = 0, best: Trial? = none
   loop {
     (blends, prices) = best_blends(pools, rooms, edit effort)
-    var floor = -worth(problem.rooms, prices), has_news = false
-    for at, market in problem.markets {
-      best = pools[at].best_proposal(market, prices, edit effort)
-      floor += best.priced(prices)
-      if pools[at].proposals.has(best) { continue }
-      pools[at].proposals.push(best)
-      has_news = true
+
+    // From a cold start, the simplex method's prices swing widely. Staying near the best prices so
+    // far takes fewer rounds, but only the method's own can show that the blend is optimal.
+    if hints.is_empty() and best is some(center) {
+      trial = try_prices(problem, edit pools, tenth_of_the_way(center.prices, prices), edit effort)
+      has_news = trial.has_news
+      if trial.floor > center.floor { best = trial }
+      if has_news { continue }
     }
 
-    if not has_news { return Relaxation { floor, blends, effort } }
+    trial = try_prices(problem, edit pools, prices, edit effort)
+    floor = max(trial.floor, best?.floor else trial.floor)
+    if not trial.has_news { return Relaxation { floor, blends, effort } }
+    if trial.floor == floor { best = trial }
   }
+}
+
+// The floor that some prices give, and whether any market had a new mix to propose at them.
+data Trial { prices: List<Cost>, floor: Cost, has_news: Bool }
+
+fn try_prices(problem: Problem, edit pools: [Pool], prices: [Cost], edit effort: Int) -> Trial {
+  var floor = -worth(problem.rooms, prices), has_news = false
+  for at, market in problem.markets {
+    best = pools[at].best_proposal(market, prices, edit effort)
+    floor += best.priced(prices)
+    if pools[at].proposals.has(best) { continue }
+    pools[at].proposals.push(best)
+    has_news = true
+  }
+
+  Trial { prices: copy prices, floor, has_news }
+}
+
+fn tenth_of_the_way(from: [Cost], to: [Cost]) -> List<Cost> {
+  List.filled_by(from.size, year => from[year] + (to[year] - from[year]) / 10)
 }
 
 // A price is the Cost that's charged for each cent of a year's cap.
