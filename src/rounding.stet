@@ -65,9 +65,25 @@ fn Draft.buy(edit self, problem: Problem, pick: Pick, servers: Int) {
   @gains[pick.market] = gains_in(market, @mixes[pick.market])
 }
 
-// Keeps buying the affordable server that saves the most, until none saves anything.
+// Keeps buying on the affordable option that saves the most, until none saves anything.
 fn Draft.top_up(edit self, problem: Problem) {
-  while @best_addition(problem) is some(pick) { @buy(problem, pick, 1) }
+  while @best_addition(problem) is some(pick) { @buy(problem, pick, @batch(problem, pick)) }
+}
+
+// The money freed by one dear server may buy a million cheap ones, so they're bought in batches. A
+// batch is at most half of what would pay off, which leaves the other options a turn.
+fn Draft.batch(self, problem: Problem, pick: Pick) -> Int {
+  market = problem.markets[pick.market]
+  option = market.options[pick.option]
+  capacity = market.capacity(@mixes[pick.market])
+  var servers = 1
+  loop {
+    tried = 4 * servers
+    var gain = -option.contract.total() * cent
+    for month in option.from..option.to { gain += market.saving(month, capacity[month] + tried) }
+    if gain <= 0 or @affordable(problem, pick, tried) < tried { return servers }
+    servers *= 2
+  }
 }
 
 fn Draft.best_addition(self, problem: Problem) -> Pick? {

@@ -1,4 +1,6 @@
+import ./demand
 import ./flow { Bounds }
+import ./portfolio
 import ./worlds
 
 fn fits(problem: Problem, mixes: [Mix]) -> Bool {
@@ -28,4 +30,30 @@ test "a blend that is far over the caps is cut down to them" (seed: u32) {
   })
 
   expect fits(problem, round(problem, blends))
+}
+
+// Buying them one at a time once made the search take minutes, as it rounds thousands of times.
+test "money left over from a dear server buys cheap ones in bulk" {
+  sample = `
+    {
+      "first_month": "2027-04", "last_month": "2027-04", "fiscal_year_starts": 1,
+      "caps": [{"fiscal_year": 2027, "amount": 900000.50}],
+      "scenarios": [{"name": "base", "probability": 1}],
+      "services": [
+        {"name": "a", "hourly_rate": 9000, "offers": [{"name": "x", "term_months": 1, "upfront": 1000000}]},
+        {"name": "b", "hourly_rate": 0.002, "offers": [{"name": "x", "term_months": 1, "upfront": 1}]}
+      ]
+    }
+    `
+  rows = """
+    scenario,service,from,to
+    base,a,2027-04-01,2027-04-30,1
+    base,b,2027-04-01,2027-04-30,1000000
+    """
+  given = portfolio.read(sample)
+  problem = Problem.new(given, demand.read(given, rows))
+  var draft = Draft.new(problem)
+  expect draft.batch(problem, Pick { market: 1, option: 0 }) == 262_144
+  draft.top_up(problem)
+  expect draft.mixes == [[0], [900_000]]
 }
