@@ -43,7 +43,7 @@ pub fn best_plan(problem: Problem, max_effort: Int = usual_effort) -> Outcome {
     // Only floating-point error leaves a floor too low with no fraction to split.
     if halves.is_empty() { best.is_cheapest = false }
     for cut in halves {
-      cuts = branch.cuts + [cut]
+      cuts = with_cut(branch.cuts, cut)
       relaxed =
         relaxation.solve(problem, narrowed(copy widest, cuts), branch.relaxed.blends) else continue
       effort += relaxed.effort
@@ -64,6 +64,11 @@ fn Outcome.consider(edit self, problem: Problem, relaxed: Relaxation) {
   mixes = rounding.round(problem, relaxed.blends)
   cost = problem.cost(mixes)
   if cost < @cost { (@mixes, @cost) = (mixes, cost) }
+}
+
+// A branch can split the same option thousands of times, so only its latest cut is kept.
+fn with_cut(cuts: [Cut], cut: Cut) -> List<Cut> {
+  cuts.filter(each => each.market != cut.market or each.option != cut.option) + [cut]
 }
 
 fn narrowed(take bounds: List<Bounds>, cuts: [Cut]) -> List<Bounds> {

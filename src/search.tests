@@ -30,3 +30,15 @@ test "a search that runs out of effort keeps the rounded plan, and says so" {
   found = best_plan(knapsack(), max_effort: 0)
   expect found.mixes == [[1], [0]] and not found.is_cheapest
 }
+
+// Trading January's servers for February's one at a time makes a branch thousands of splits deep,
+// which once used up all the memory.
+test "a deep branch keeps one cut for each option" {
+  other = Cut { market: 1, option: 0, least: 0, most: 5 }
+  var cuts: List<Cut> = [other]
+  for least in 1..=1000 {
+    cuts = with_cut(cuts, Cut { market: 0, option: 0, least, most: 2000 })
+  }
+
+  expect cuts == [other, Cut { market: 0, option: 0, least: 1000, most: 2000 }]
+}
