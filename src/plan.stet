@@ -34,6 +34,11 @@ pub data Usage {
 pub fn make(portfolio: Portfolio, forecasts: [Forecast]) -> Plan {
   claim if succeeds { identical(result.ledger.budget, portfolio.budget) }
   claim if succeeds { has_only_allowed_purchases(portfolio, result.ledger.entries) }
+  claim if succeeds {
+    every entry in portfolio.commitment_entries() { result.ledger.entries.has(entry) }
+  }
+
+  claim if succeeds { result.cost <= result.cost_without_purchases }
 
   problem = Problem.new(portfolio, forecasts)
   found = search.best_plan(problem)

@@ -23,6 +23,9 @@ data Cut { market: Int, option: Int, least: Int, most: Int }
 data Branch { cuts: List<Cut>, relaxed: Relaxation }
 
 pub fn best_plan(problem: Problem, max_effort: Int = usual_effort) -> Outcome {
+  claim result.cost == problem.cost(result.mixes)
+  claim result.cost <= problem.cost(problem.no_purchases())
+
   widest = problem.markets.map(market => Bounds.widest(market))
   root = relaxation.solve(problem, widest) else panic("buying nothing is within the caps")
   nothing = problem.no_purchases()
@@ -61,6 +64,9 @@ fn has_lower_floor(a: Branch, b: Branch) -> Bool { a.relaxed.floor < b.relaxed.f
 fn Outcome.may_lose_to(self, relaxed: Relaxation) -> Bool { relaxed.floor + cent <= @cost }
 
 fn Outcome.consider(edit self, problem: Problem, relaxed: Relaxation) {
+  claim @cost <= old @cost
+  claim if old @cost == problem.cost(old @mixes) { @cost == problem.cost(@mixes) }
+
   mixes = rounding.round(problem, relaxed.blends)
   cost = problem.cost(mixes)
   if cost < @cost { (@mixes, @cost) = (mixes, cost) }
