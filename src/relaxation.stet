@@ -155,10 +155,19 @@ fn column_for(proposal: Proposal, least: Proposal, rooms: [Cents], pool_resource
   Column { gain: F64(least.cost - proposal.cost), shares }
 }
 
-// The floor holds for any price from zero up, so it's safe to round and clamp one.
+// This is more than one server can save at the highest rate over the longest period, so a higher
+// price for a cent would change nothing.
+const prohibitive_price = 1e22
+
+// The floor holds for any price from zero up, so it's safe to round one.
 fn price_per_cent(whole_price: F64, room: Cents) -> Cost {
   if room == 0 { return 0 }
-  (whole_price / F64(room)).round().to_int_clamped(0, Int.max_value())
+  price = (whole_price / F64(room)).clamp(0.0, prohibitive_price)
+
+  // A float only converts to an Int, which is too small, so the price goes over in two parts.
+  high = (price / F64(1 << 32)).to_int() else panic("a price is finite")
+  low = (price - F64(high) * F64(1 << 32)).round().to_int() else panic("a price is finite")
+  Cost(high) * (1 << 32) + low
 }
 
 fn Pool.blend(self, later_weights: [F64]) -> Blend {

@@ -26,6 +26,24 @@ test "the cap buys two and a half servers" {
   expect money.nearest_cents(relaxed.floor) == (1000 + 1800) * 100
 }
 
+test "a cent of the cap can be worth more than an Int holds" {
+  sample = `
+    {
+      "first_month": "2027-01", "last_month": "2027-12", "fiscal_year_starts": 1,
+      "caps": [{"fiscal_year": 2027, "amount": 0.03}],
+      "scenarios": [{"name": "base", "probability": 1}],
+      "services": [{
+        "name": "web", "hourly_rate": 10000,
+        "offers": [{"name": "year", "term_months": 12, "upfront": 0.02}]
+      }]
+    }
+    `
+  given = portfolio.read(sample)
+  forecasts = demand.read(given, "scenario,service,from,to\nbase,web,2027-01-01,2027-12-31,5")
+  relaxed = solve_widest(Problem.new(given, forecasts))
+  expect money.nearest_cents(relaxed.floor) == 3 + 35_000 * 8760 * 100
+}
+
 // A blend costs no more than the average of its mixes, since costs are convex. So if one that fits
 // the caps costs what the floor says, the floor is the optimum and not just a bound on it.
 test "the blend fits the caps, and meets the floor" (seed: u32) {
