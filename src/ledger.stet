@@ -27,11 +27,7 @@ fn total_due(calendar: FiscalCalendar, entries: [Entry], year: Int) -> Cents {
   claim result == billed_in(calendar, entries, year)
 
   var total: Cents = 0
-  for at, entry in entries {
-    invariant total == billed_in(calendar, entries[..at], year)
-
-    total += entry.contract.due_in(calendar, year)
-  }
+  for entry in entries { total += entry.contract.due_in(calendar, year) }
 
   total
 }

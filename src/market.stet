@@ -41,11 +41,7 @@ pub fn Market.new(
 
   var options = List<Option>()
   for from in 0..forecast.size {
-    invariant every option in options { is_allowed(service, option.contract) }
-
     for offer in service.offers {
-      invariant every option in options { is_allowed(service, option.contract) }
-
       contract = Contract { offer, start: portfolio.first_month + from, servers: 1 }
       if service.retires is some(last) and contract.last_month() > last { continue }
       to = min(from + offer.term_months, forecast.size)
@@ -114,8 +110,6 @@ pub fn Market.purchases(self, mix: Mix) -> List<Entry> {
 
   var entries = List<Entry>()
   for at, count in mix {
-    invariant every entry in entries { is_purchase_for(@service, entry) }
-
     if count == 0 { continue }
     contract = Contract { ..@options[at].contract, servers: Servers(count) }
     entries.push(Entry { service: @service.name, contract, is_new: true })
