@@ -119,7 +119,8 @@ pub fn Market.purchases(self, mix: Mix) -> List<Entry> {
 }
 
 pub spec fn is_purchase_for(service: Service, entry: Entry) -> Bool {
-  entry.service == service.name
+  entry.is_new
+    and entry.service == service.name
     and entry.contract.servers >= 1
     and is_allowed(service, entry.contract)
 }

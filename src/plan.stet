@@ -62,10 +62,12 @@ pub fn make(portfolio: Portfolio, forecasts: [Forecast]) -> Plan {
   }
 }
 
+// Each entry is an existing commitment, or a purchase that its service allows.
 spec fn has_only_allowed_purchases(portfolio: Portfolio, entries: [Entry]) -> Bool {
   every entry in entries {
-    if entry.is_new {
-      any service in portfolio.services { is_purchase_for(service, entry) }
+    any service in portfolio.services {
+      is_purchase_for(service, entry)
+        or (not entry.is_new and service.commitments.has(entry.contract))
     }
   }
 }

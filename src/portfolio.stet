@@ -40,6 +40,12 @@ pub fn Service.committed_in(self, month: Int) -> Int {
 }
 
 pub fn Portfolio.commitment_entries(self) -> List<Entry> {
+  claim every service in @services {
+    every contract in service.commitments {
+      result.has(Entry { service: service.name, contract, is_new: false })
+    }
+  }
+
   @services.flat_map(service => {
     service.commitments.map(contract => Entry { service: service.name, contract, is_new: false })
   })
