@@ -23,3 +23,7 @@
 - Every day has 24 hours. There are no time zones or clock changes.
 - Money isn't discounted, and prices don't change over the period.
 - A server committed to one service can't serve another.
+- An offer with no price is refused, as are two caps for a year, and two scenarios, two services or
+  two of a service's offers with the same name.
+- A demand row with more values than its days have hours is refused.
+- The same files always give the same plan.
