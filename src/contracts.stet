@@ -13,6 +13,14 @@ pub fn Contract.last_month(self) -> Int { @start + @offer.term_months - 1 }
 
 pub fn Contract.covers(self, month: Int) -> Bool { @start <= month <= @last_month() }
 
+pub spec fn servers_in(contract: Contract, month: Int) -> Int {
+  if contract.start <= month < contract.start + contract.offer.term_months {
+    contract.servers
+  } else {
+    0
+  }
+}
+
 // The price of the whole term, for all of its servers.
 pub fn Contract.total(self) -> Cents {
   i128(@servers) * (@offer.upfront.units + @offer.monthly.units * @offer.term_months)

@@ -28,7 +28,7 @@ fn purchases_in(world: World, plan: Plan) -> List<Purchase> {
 }
 
 fn due_in(world: World, purchases: [Purchase], year: Int) -> Int {
-  world.sites.sum(site => site.existing.due_in(year))
+  world.sites.sum(site => site.existing.sum(holding => holding.due_in(year)))
     + purchases.sum(purchase => purchase.holding.due_in(year))
 }
 
@@ -51,7 +51,7 @@ fn over_hours(world: World, purchases: [Purchase], amount: fn(Site, Int, Int) ->
   var total = 0
   for at, site in world.sites {
     for month in 0..world.month_count {
-      committed = servers_in(site.existing, month)
+      committed = site.existing.sum(holding => servers_in(holding, month))
         + purchases.sum(each => if each.site == at { servers_in(each.holding, month) } else { 0 })
       for scenario, percent in world.percents {
         for servers in site.demand[scenario][month] {

@@ -1,7 +1,7 @@
 // The budget officer's JSON file: the period, caps, scenarios, services, offers and commitments.
 import json { Json }
 import time
-import ./contracts { Contract, Offer, Servers }
+import ./contracts { Contract, Offer, Servers, servers_in }
 import ./ledger { Budget, Entry }
 import ./money { Cap, HourlyRate, Price, Probability }
 import ./months { FiscalCalendar, Month, MonthCount }
@@ -36,6 +36,8 @@ pub fn Portfolio.months_in_service(self, service: Service) -> Int {
 
 // The servers that the service's existing commitments provide in a month.
 pub fn Service.committed_in(self, month: Int) -> Int {
+  claim result == @commitments.sum(contract => servers_in(contract, month))
+
   @commitments.sum(contract => if contract.covers(month) { Int(contract.servers) } else { 0 })
 }
 

@@ -36,6 +36,13 @@ test "a portfolio is read" {
   expect months.text(portal.commitments[0].last_month()) == "2028-06"
 }
 
+test "overlapping commitments add up, even if they're identical" {
+  twin = `{"name": "twin", "servers": 3, "start": "2028-06", "term_months": 2},`
+  portal = read(sample.replace(`"commitments": [`, `"commitments": [` + twin + twin)).services[0]
+  june = 2028 * 12 + 5
+  expect [-1, 0, 1, 2].map(later => portal.committed_in(june + later)) == [2, 8, 6, 0]
+}
+
 test "a service that retired before the period has no months in it" {
   portfolio = read(sample.replace("2027-12", "2020-01"))
   expect portfolio.months_in_service(portfolio.services[0]) == 0

@@ -26,7 +26,7 @@ pub data Site {
   rate: Int,
   retires: Int,
   deals: List<Deal>,
-  existing: Holding,
+  existing: List<Holding>,
   demand: List<List<List<Int>>>,  // By scenario, month and hour of the day.
 }
 
@@ -45,7 +45,7 @@ pub fn generate(seed: u32) -> World {
   for _ in 0..site_count { sites.push(random_site(edit rng, deal_count, month_count)) }
   for year in 0..2 {
     room = if rng.chance(0.1) { 0 } else { rng.below(12_000) }
-    committed = sites.sum(site => site.existing.due_in(year))
+    committed = sites.sum(site => site.existing.sum(holding => holding.due_in(year)))
     caps.push(if rng.chance(0.85) { committed + room } else { none })
   }
 
@@ -67,9 +67,22 @@ fn random_site(edit rng: random.Rng, deal_count: Int, month_count: Int) -> Site 
     }
   }
 
-  old_deal = Deal { term: 1 + rng.below(4), upfront: rng.below(300), monthly: rng.below(300) }
-  existing = Holding { deal: old_deal, start: rng.below(5) - 2, servers: rng.below(2) }
+  existing = random_holdings(edit rng, month_count)
   Site { rate: 4 + rng.below(12), retires: rng.below(7), deals, existing, demand }
+}
+
+// Existing commitments often overlap, and sometimes two are alike in every way.
+fn random_holdings(edit rng: random.Rng, month_count: Int) -> List<Holding> {
+  var holdings = List<Holding>()
+  for _ in 0..rng.below(3) {
+    term = rng.between(1, month_count + 1)
+    deal = Deal { term, upfront: rng.below(300), monthly: rng.below(300) }
+    holding = Holding { deal, start: rng.between(-2, month_count), servers: rng.below(3) }
+    holdings.push(holding)
+    if rng.chance(0.2) { holdings.push(holding) }
+  }
+
+  holdings
 }
 
 fn dollars(cents: Int) -> Text { "{cents / 100}.{(cents % 100).zero_pad(2)}" }
@@ -82,16 +95,18 @@ fn Deal.fields(self) -> Text {
   "\"term_months\": {@term}, \"upfront\": {dollars(@upfront)}, \"monthly\": {dollars(@monthly)}"
 }
 
+fn Holding.json(self) -> Text {
+  start = month_text(@start)
+  "\{\"name\": \"old\", \"servers\": {@servers}, \"start\": \"{start}\", {@deal.fields()}}"
+}
+
 fn Site.json(self, name: Int) -> Text {
   offers = List.filled_by(@deals.size, at => "\{\"name\": \"{at}\", {@deals[at].fields()}}")
   """
     \{
       "name": "{name}", "hourly_rate": {dollars(@rate)}, "retires": "{month_text(@retires)}",
       "offers": [{offers.join(",")}],
-      "commitments": [\{
-        "name": "old", "servers": {@existing.servers}, "start": "{month_text(@existing.start)}",
-        {@existing.deal.fields()}
-      }]
+      "commitments": [{@existing.map(holding => holding.json()).join(",")}]
     }
     """
 }
