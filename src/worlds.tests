@@ -1,26 +1,13 @@
-// Small random planning problems, written out as the two input files.
+// Random planning problems, written out as the two input files.
 import random
 import ./demand
+import ./plan { Plan }
 import ./portfolio
 import ./problem { Problem }
 
-// Month 0 is January 2027. The fiscal year 2027 ends with month 1, and 2028 begins with month 2.
-pub const days_in_month: List<Int> = [31, 28, 31, 30]
-
-// Prices are in cents.
+// Prices are in cents, and months are counted from the period's first, which is month 0.
 pub data Deal { term: Int, upfront: Int, monthly: Int }
 pub data Holding { deal: Deal, start: Int, servers: Int }
-
-// Adds up the monthly bills in the fiscal year 2027, which is year 0, or in 2028.
-pub fn Holding.due_in(self, year: Int) -> Int {
-  var due = 0
-  for month in @start..@start + @deal.term {
-    if (month >= 2) != (year == 1) { continue }
-    due += @servers * (@deal.monthly + if month == @start { @deal.upfront } else { 0 })
-  }
-
-  due
-}
 
 pub data Site {
   rate: Int,
@@ -30,45 +17,131 @@ pub data Site {
   demand: List<List<List<Int>>>,  // By scenario, month and hour of the day.
 }
 
-// `caps` is for the fiscal years 2027 and 2028, and `percents` for the scenarios.
-pub data World { month_count: Int, caps: List<Int?>, percents: List<Int>, sites: List<Site> }
+// `first_month` is counted from January of the year 0. `caps` is keyed by fiscal year, and
+// `percents` is for the scenarios.
+pub data World {
+  first_month: Int,
+  month_count: Int,
+  fiscal_year_starts: Int,
+  caps: Map<Int, Int> = Map(),
+  percents: List<Int>,
+  sites: List<Site>,
+}
 
 pub const peak = 3
 
-// There are at most six possible purchases, so a test can try every plan. The caps always
-// cover the existing commitments.
+// Every payment in a generated world falls in one of these fiscal years.
+pub const years: List<Int> = [2026, 2027, 2028, 2029, 2030, 2031, 2032, 2033, 2034, 2035]
+
+// The year and the month, from 1 to 12.
+fn World.date(self, month: Int) -> (Int, Int) {
+  ((@first_month + month) / 12, (@first_month + month) % 12 + 1)
+}
+
+pub fn World.days_in(self, month: Int) -> Int {
+  (year, number) = @date(month)
+  if number == 2 and year % 4 == 0 { return 29 }
+  [31, 28, 31, 30, 31, 30, 31, 31, 30, 31, 30, 31][number - 1]
+}
+
+// Adds up a holding's monthly bills in a fiscal year.
+pub fn World.billed(self, holding: Holding, fiscal_year: Int) -> Int {
+  var due = 0
+  for month in holding.start..holding.start + holding.deal.term {
+    (year, number) = @date(month)
+    if year + Int(1 < @fiscal_year_starts <= number) != fiscal_year { continue }
+    upfront = if month == holding.start { holding.deal.upfront } else { 0 }
+    due += holding.servers * (holding.deal.monthly + upfront)
+  }
+
+  due
+}
+
+pub fn World.already_due(self, year: Int) -> Int {
+  @sites.sum(site => site.existing.sum(holding => @billed(holding, year)))
+}
+
+// There are at most six possible purchases, so a test can try every plan. Here and below, the caps
+// always cover the existing commitments.
 pub fn generate(seed: u32) -> World {
   var rng = random.new(seed)
   (site_count, deal_count, month_count) =
     rng.choice([(1, 2, 3), (2, 1, 3), (1, 1, 4), (3, 1, 2)]) else panic("there are choices")
-  var sites = List<Site>(), caps = List<Int?>()
-  for _ in 0..site_count { sites.push(random_site(edit rng, deal_count, month_count)) }
-  for year in 0..2 {
-    room = if rng.chance(0.1) { 0 } else { rng.below(12_000) }
-    committed = sites.sum(site => site.existing.sum(holding => holding.due_in(year)))
-    caps.push(if rng.chance(0.85) { committed + room } else { none })
+  sites = List.filled_by(site_count, _ => random_site(edit rng, deal_count, month_count))
+  percent = rng.below(101)
+  percents: List<Int> = [percent, 100 - percent]
+  var world = World { first_month: 2027 * 12, month_count, fiscal_year_starts: 3, percents, sites }
+  world.add_caps(edit rng, [2027, 2028], 12_000)
+  world
+}
+
+// A period of 14 to 40 months. It may start in any month, and so may its fiscal years.
+pub fn generate_long(seed: u32) -> World {
+  var rng = random.new(seed)
+  month_count = rng.between(14, 40)
+  sites = List.filled_by(rng.between(1, 3), _ => {
+    random_long_site(edit rng, rng.between(1, 3), month_count, [1, 3, 6, 12, 13, 24, 36])
+  })
+
+  long_world(edit rng, month_count, sites, 50_000 * sites.size)
+}
+
+fn long_world(edit rng: random.Rng, month_count: Int, sites: List<Site>, most_room: Int) -> World {
+  percent = rng.below(101)
+  var world = World {
+    first_month: 2027 * 12 + rng.below(12),
+    month_count,
+    fiscal_year_starts: rng.between(1, 12),
+    percents: [percent, 100 - percent],
+    sites,
   }
 
-  percent = rng.below(101)
-  World { month_count, caps, percents: [percent, 100 - percent], sites }
+  world.add_caps(edit rng, years, most_room)
+  world
+}
+
+fn World.add_caps(edit self, edit rng: random.Rng, capped: [Int], most_room: Int) {
+  for year in capped {
+    room = if rng.chance(0.1) { 0 } else { rng.below(most_room) }
+    if rng.chance(0.85) { @caps[year] = @already_due(year) + room }
+  }
 }
 
 fn random_site(edit rng: random.Rng, deal_count: Int, month_count: Int) -> Site {
-  var deals = List<Deal>()
-  for _ in 0..deal_count {
-    term = 1 + rng.below(3)
-    deals.push(Deal { term, upfront: rng.below(1500 * term), monthly: 1 + rng.below(1500) })
-  }
+  deals = List.filled_by(deal_count, _ => random_deal(edit rng, [1, 2, 3]))
+  demand = List.filled_by(2, _ => List.filled_by(month_count, _ => random_day(edit rng, 0, peak)))
+  existing = random_holdings(edit rng, month_count)
+  Site { rate: 4 + rng.below(12), retires: rng.below(7), deals, existing, demand }
+}
 
-  var demand = List.filled(2, List.filled(month_count, List.filled(24, 0)))
-  for edit scenario in demand {
-    for edit day in scenario {
-      for edit servers in day { servers = rng.below(peak + 1) }
+// Demand drifts from month to month, so that it matters when a purchase starts.
+fn random_long_site(edit rng: random.Rng, deal_count: Int, month_count: Int, terms: [Int]) -> Site {
+  deals = List.filled_by(deal_count, _ => random_deal(edit rng, terms))
+  var demand = List.filled(2, List<List<Int>>()), level = rng.below(peak + 1)
+  for _ in 0..month_count {
+    if rng.chance(0.2) { level = rng.below(peak + 1) }
+    for edit scenario in demand {
+      scenario.push(random_day(edit rng, max(level - 1, 0), min(level + 1, peak)))
     }
   }
 
   existing = random_holdings(edit rng, month_count)
-  Site { rate: 4 + rng.below(12), retires: rng.below(7), deals, existing, demand }
+  Site {
+    rate: 3 + rng.below(6),
+    retires: rng.between(10, 2 * month_count),
+    deals,
+    existing,
+    demand,
+  }
+}
+
+fn random_deal(edit rng: random.Rng, terms: [Int]) -> Deal {
+  term = rng.choice(terms) else panic("there are choices")
+  Deal { term, upfront: rng.below(1500 * term), monthly: 1 + rng.below(1500) }
+}
+
+fn random_day(edit rng: random.Rng, least: Int, most: Int) -> List<Int> {
+  List.filled_by(24, _ => rng.between(least, most))
 }
 
 // Existing commitments often overlap, and sometimes two are alike in every way.
@@ -87,48 +160,44 @@ fn random_holdings(edit rng: random.Rng, month_count: Int) -> List<Holding> {
 
 fn dollars(cents: Int) -> Text { "{cents / 100}.{(cents % 100).zero_pad(2)}" }
 
-fn month_text(month: Int) -> Text {
-  if month < 0 { "2026-{13 + month}" } else { "2027-{(month + 1).zero_pad(2)}" }
+pub fn World.month_text(self, month: Int) -> Text {
+  (year, number) = @date(month)
+  "{year}-{number.zero_pad(2)}"
 }
 
 fn Deal.fields(self) -> Text {
   "\"term_months\": {@term}, \"upfront\": {dollars(@upfront)}, \"monthly\": {dollars(@monthly)}"
 }
 
-fn Holding.json(self) -> Text {
-  start = month_text(@start)
+fn Holding.json(self, world: World) -> Text {
+  start = world.month_text(@start)
   "\{\"name\": \"old\", \"servers\": {@servers}, \"start\": \"{start}\", {@deal.fields()}}"
 }
 
-fn Site.json(self, name: Int) -> Text {
+fn Site.json(self, world: World, name: Int) -> Text {
   offers = List.filled_by(@deals.size, at => "\{\"name\": \"{at}\", {@deals[at].fields()}}")
   """
     \{
-      "name": "{name}", "hourly_rate": {dollars(@rate)}, "retires": "{month_text(@retires)}",
+      "name": "{name}", "hourly_rate": {dollars(@rate)},
+      "retires": "{world.month_text(@retires)}",
       "offers": [{offers.join(",")}],
-      "commitments": [{@existing.map(holding => holding.json()).join(",")}]
+      "commitments": [{@existing.map(holding => holding.json(world)).join(",")}]
     }
     """
 }
 
 // Scenarios, services and offers are named by their positions.
 pub fn World.json(self) -> Text {
-  var caps = List<Text>()
-  for at, cap in @caps {
-    if cap is some(cents) {
-      caps.push("\{\"fiscal_year\": {2027 + at}, \"amount\": {dollars(cents)}}")
-    }
-  }
-
+  caps = @caps.map((year, cents) => "\{\"fiscal_year\": {year}, \"amount\": {dollars(cents)}}")
   """
     \{
-      "first_month": "2027-01", "last_month": "{month_text(@month_count - 1)}",
-      "fiscal_year_starts": 3, "caps": [{caps.join(",")}],
+      "first_month": "{@month_text(0)}", "last_month": "{@month_text(@month_count - 1)}",
+      "fiscal_year_starts": {@fiscal_year_starts}, "caps": [{caps.join(",")}],
       "scenarios": [
         \{"name": "0", "probability": {dollars(@percents[0])}},
         \{"name": "1", "probability": {dollars(@percents[1])}}
       ],
-      "services": [{List.filled_by(@sites.size, at => @sites[at].json(at)).join(",")}]
+      "services": [{List.filled_by(@sites.size, at => @sites[at].json(self, at)).join(",")}]
     }
     """
 }
@@ -138,7 +207,7 @@ pub fn World.csv(self) -> Text {
   for name, site in @sites {
     for scenario, days in site.demand {
       for month, day in days {
-        dates = "{month_text(month)}-01,{month_text(month)}-{days_in_month[month]}"
+        dates = "{@month_text(month)}-01,{@month_text(month)}-{@days_in(month)}"
         text.add("{scenario},{name},{dates},{day.map(servers => "{servers}").join(",")}\n")
       }
     }
@@ -150,6 +219,11 @@ pub fn World.csv(self) -> Text {
 pub fn World.problem(self) -> Problem {
   given = portfolio.read(@json())
   Problem.new(given, demand.read(given, @csv()))
+}
+
+pub fn World.plan(self) -> Plan {
+  given = portfolio.read(@json())
+  plan.make(given, demand.read(given, @csv()))
 }
 
 // Every list of `size` counts from 0 to the peak demand.

@@ -1,0 +1,96 @@
+// A slow model of the rules, which goes through the hours and the monthly bills. It calls none of
+// the planner's code.
+import ./money { Cost }
+import ./plan { Plan }
+import ./worlds { Holding, Site, World }
+
+pub data Purchase { site: Int, holding: Holding }
+
+// The model's costs are in hundredths of a cent, as its probabilities are percentages.
+pub const unit: Cost = 100_000_000
+
+pub fn purchases_in(world: World, plan: Plan) -> List<Purchase> {
+  plan.ledger.entries.filter(entry => entry.is_new).map(entry => {
+    site = entry.service.to_int() else panic("a service is named by its position")
+    deal = entry.contract.offer.name.to_int() else panic("so is an offer")
+    holding = Holding {
+      deal: world.sites[site].deals[deal],
+      start: entry.contract.start - world.first_month,
+      servers: entry.contract.servers,
+    }
+
+    Purchase { site, holding }
+  })
+}
+
+pub fn price(holding: Holding) -> Int {
+  holding.servers * (holding.deal.upfront + holding.deal.term * holding.deal.monthly)
+}
+
+pub fn due_in(world: World, purchases: [Purchase], year: Int) -> Int {
+  world.already_due(year) + purchases.sum(purchase => world.billed(purchase.holding, year))
+}
+
+fn is_in_time(world: World, purchase: Purchase) -> Bool {
+  start = purchase.holding.start
+  0 <= start < world.month_count
+    and start + purchase.holding.deal.term - 1 <= world.sites[purchase.site].retires
+}
+
+pub fn is_legal(world: World, purchases: [Purchase]) -> Bool {
+  world.caps.all((year, cap) => due_in(world, purchases, year) <= cap)
+    and purchases.all(purchase => is_in_time(world, purchase))
+}
+
+// Every purchase of one server that's allowed, leaving the caps aside.
+pub fn choices(world: World) -> List<Purchase> {
+  var all = List<Purchase>()
+  for site in 0..world.sites.size {
+    for deal in world.sites[site].deals {
+      for start in 0..world.month_count {
+        all.push(Purchase { site, holding: Holding { deal, start, servers: 1 } })
+      }
+    }
+  }
+
+  all.filter(purchase => is_in_time(world, purchase))
+}
+
+fn servers_in(holding: Holding, month: Int) -> Int {
+  if holding.start <= month < holding.start + holding.deal.term { holding.servers } else { 0 }
+}
+
+pub fn committed(world: World, purchases: [Purchase], site: Int, month: Int) -> Int {
+  world.sites[site].existing.sum(holding => servers_in(holding, month))
+    + purchases.sum(each => if each.site == site { servers_in(each.holding, month) } else { 0 })
+}
+
+// Adds up `amount(demand)` over every hour of a month, weighted by its percentage.
+pub fn over_month(world: World, site: Site, month: Int, amount: fn(Int) -> Int) -> Int {
+  var total = 0
+  for scenario, percent in world.percents {
+    for servers in site.demand[scenario][month] {
+      total += percent * amount(if month <= site.retires { servers } else { 0 })
+    }
+  }
+
+  total * world.days_in(month)
+}
+
+// Adds up `amount(site, demand, committed)` over every hour, weighted by its percentage.
+pub fn over_hours(world: World, purchases: [Purchase], amount: fn(Site, Int, Int) -> Int) -> Int {
+  var total = 0
+  for at, site in world.sites {
+    for month in 0..world.month_count {
+      have = committed(world, purchases, at, month)
+      total += over_month(world, site, month, needed => amount(site, needed, have))
+    }
+  }
+
+  total
+}
+
+pub fn expected_cost(world: World, purchases: [Purchase]) -> Cost {
+  rental = over_hours(world, purchases, (site, needed, have) => site.rate * max(needed - have, 0))
+  unit * (100 * purchases.sum(each => price(each.holding)) + rental)
+}
