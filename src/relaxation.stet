@@ -171,12 +171,15 @@ fn price_per_cent(whole_price: F64, room: Cents) -> Cost {
 }
 
 fn Pool.blend(self, later_weights: [F64]) -> Blend {
-  weights = [1.0 - later_weights.sum()] + later_weights
+  // Rounding error can take the later weights over 1. Left in, that would add a fraction of a
+  // server to a large purchase on which all of the mixes agree.
+  total = max(later_weights.sum(), 1.0)
+  weights = [total - later_weights.sum()] + later_weights
   var blend = Blend { mixes: [], weights: [] }
   for at, weight in weights {
     if weight <= 0.0 { continue }
     blend.mixes.push(@proposals[at].mix)
-    blend.weights.push(weight)
+    blend.weights.push(weight / total)
   }
 
   blend

@@ -42,3 +42,30 @@ test "a deep branch keeps one cut for each option" {
 
   expect cuts == [other, Cut { market: 0, option: 0, least: 1000, most: 2000 }]
 }
+
+// A blend's weights once added up to a little over 1. At a million servers that looked like a
+// fraction of one, on an option that was already fixed, and splitting it stopped the program.
+test "rounding error isn't taken for a fraction of a server" {
+  sample = `
+    {
+      "first_month": "2027-01", "last_month": "2028-12", "fiscal_year_starts": 1,
+      "caps": [
+        {"fiscal_year": 2027, "amount": 904000000},
+        {"fiscal_year": 2028, "amount": 11200000},
+        {"fiscal_year": 2029, "amount": 54600000}
+      ],
+      "scenarios": [{"name": "base", "probability": 1}],
+      "services": [
+        {"name": "web", "hourly_rate": 10, "offers": [{"name": "x", "term_months": 12, "monthly": 3}]}
+      ]
+    }
+    `
+  given = portfolio.read(sample)
+  rows = "scenario,service,from,to\nbase,web,2027-01-01,2028-12-31,1000000"
+  problem = Problem.new(given, demand.read(given, rows))
+  found = best_plan(problem, max_effort: 10_000_000)
+  expect problem.rooms_after(found.mixes).all(room => room >= 0)
+
+  // The plan is within the rental for one server's year of the unrounded optimum.
+  expect 0 <= found.cost - found.unrounded_cost < 8784 * 1000 * cent
+}
