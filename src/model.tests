@@ -60,9 +60,13 @@ fn servers_in(holding: Holding, month: Int) -> Int {
   if holding.start <= month < holding.start + holding.deal.term { holding.servers } else { 0 }
 }
 
+pub fn provided(purchase: Purchase, site: Int, month: Int) -> Int {
+  if purchase.site == site { servers_in(purchase.holding, month) } else { 0 }
+}
+
 pub fn committed(world: World, purchases: [Purchase], site: Int, month: Int) -> Int {
   world.sites[site].existing.sum(holding => servers_in(holding, month))
-    + purchases.sum(each => if each.site == site { servers_in(each.holding, month) } else { 0 })
+    + purchases.sum(purchase => provided(purchase, site, month))
 }
 
 // Adds up `amount(demand)` over every hour of a month, weighted by its percentage.

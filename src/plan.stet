@@ -31,7 +31,11 @@ pub data Usage {
 }
 
 // Fails if the existing commitments already exceed a cap.
-pub fn make(portfolio: Portfolio, forecasts: [Forecast]) -> Plan {
+pub fn make(
+  portfolio: Portfolio,
+  forecasts: [Forecast],
+  max_effort: Int = search.usual_effort,
+) -> Plan {
   claim if succeeds { identical(result.ledger.budget, portfolio.budget) }
   claim if succeeds { has_only_allowed_purchases(portfolio, result.ledger.entries) }
   claim if succeeds {
@@ -41,7 +45,7 @@ pub fn make(portfolio: Portfolio, forecasts: [Forecast]) -> Plan {
   claim if succeeds { result.cost <= result.cost_without_purchases }
 
   problem = Problem.new(portfolio, forecasts)
-  found = search.best_plan(problem)
+  found = search.best_plan(problem, max_effort)
 
   var entries = portfolio.commitment_entries(), usage = List<Usage>()
   for at, market in problem.markets {

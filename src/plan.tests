@@ -1,5 +1,6 @@
 // Checks whole plans against the slow model.
 import ./model { due_in, expected_cost, is_legal, over_hours, purchases_in }
+import ./reference { in_cents }
 import ./worlds { World }
 
 fn cheapest_by_trying_all(world: World) -> Cost {
@@ -17,7 +18,7 @@ fn cheapest_by_trying_all(world: World) -> Cost {
 
 test "a plan is legal, and its figures match the model's" (seed: u32) {
   world = if each(false, true) { worlds.generate_long(seed) } else { worlds.generate(seed) }
-  plan = world.plan()
+  plan = world.plan(max_effort: 1_000_000)
   purchases = purchases_in(world, plan)
   expect is_legal(world, purchases)
   for year in worlds.years {
@@ -39,6 +40,32 @@ test "no legal plan beats the unrounded optimum, or saves a cent on the one that
   cheapest = cheapest_by_trying_all(world)
   expect plan.unrounded_cost <= cheapest
   expect plan.is_cheapest and cheapest <= plan.cost < cheapest + money.cent
+}
+
+test "over several years, the unrounded optimum is that of a plain linear program" (seed: u32) {
+  world = worlds.generate_long(seed)
+  unrounded = in_cents(world.plan(max_effort: 0).unrounded_cost)
+  expect (unrounded - reference.unrounded_cents(world)).abs() < 0.001
+}
+
+test "over several years, a plan that's called the cheapest is, to the cent" {
+  var checked = 0
+  for seed in 0..100 {
+    world = worlds.generate_long(u32(seed))
+    plan = world.plan(max_effort: 200_000)
+    if not plan.is_cheapest { continue }
+    expect not reference.has_whole_plan_below(world, in_cents(plan.cost) - 1.0)
+    checked += 1
+  }
+
+  expect checked >= 50
+}
+
+test "the reference agrees with trying every plan" {
+  world = worlds.generate(u32(each(0..100)))
+  cheapest = in_cents(cheapest_by_trying_all(world))
+  expect reference.has_whole_plan_below(world, cheapest + 0.001)
+  expect not reference.has_whole_plan_below(world, cheapest - 0.001)
 }
 
 test "without caps, rounding loses nothing" (seed: u32) {

@@ -4,6 +4,7 @@ import ./demand
 import ./plan { Plan }
 import ./portfolio
 import ./problem { Problem }
+import ./search
 
 // Prices are in cents, and months are counted from the period's first, which is month 0.
 pub data Deal { term: Int, upfront: Int, monthly: Int }
@@ -221,9 +222,9 @@ pub fn World.problem(self) -> Problem {
   Problem.new(given, demand.read(given, @csv()))
 }
 
-pub fn World.plan(self) -> Plan {
+pub fn World.plan(self, max_effort: Int = search.usual_effort) -> Plan {
   given = portfolio.read(@json())
-  plan.make(given, demand.read(given, @csv()))
+  plan.make(given, demand.read(given, @csv()), max_effort)
 }
 
 // Every list of `size` counts from 0 to the peak demand.
