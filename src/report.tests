@@ -1,0 +1,177 @@
+// Reads the printed report back, and checks it against the input and the slow model.
+import ./model { Purchase }
+import ./worlds { Deal, Holding, World }
+import ./reference
+
+const finished = "No whole-server plan is cheaper."
+const stopped = "The search stopped early. A cheaper whole-server plan may exist, within the gap."
+
+type Row = List<Text>
+
+// A section's rows, as lists of words. The first is its header, or "None".
+fn rows_of(report: Str, title: Str) -> List<Row> {
+  found = report.split_text("\n\n").first_where(part => part.starts_with(title))
+    else panic("the report has no section for {title}")
+  found.lines()[1..].map(line => line.words().map(word => "{word}"))
+}
+
+// Reads an amount of money as cents, or a plain number as itself.
+fn number(cell: Str) -> Int {
+  cell.replace(",", "").replace(".", "").to_int() else panic("{cell} isn't a number")
+}
+
+// The first number on the summary's line for `label`.
+fn summary_figure(report: Str, label: Str) -> Int {
+  row = rows_of(report, "Expected cost").first_where(row => row.join(" ").starts_with(label))
+    else panic("the summary has no line for {label}")
+  number(row[label.words().count()])
+}
+
+fn month_in(world: World, cell: Str) -> Int {
+  12 * number(cell[..4]) + number(cell[5..]) - 1 - world.first_month
+}
+
+// The contract that a row lists, going by the row alone.
+fn listed(world: World, row: Row) -> Purchase {
+  start = month_in(world, row[0])
+  servers = number(row[4])
+  deal = Deal {
+    term: month_in(world, row[1]) - start + 1,
+    upfront: number(row[5]) / max(servers, 1),
+    monthly: number(row[6]) / max(servers, 1),
+  }
+
+  Purchase { site: number(row[2]), holding: Holding { deal, start, servers } }
+}
+
+// The words that should list a contract.
+fn row_for(world: World, site: Int, name: Str, holding: Holding) -> Row {
+  Holding { deal, start, servers } = holding
+  amounts = [servers * deal.upfront, servers * deal.monthly, model.price(holding)]
+  labels: Row = [
+    world.month_text(start),
+    world.month_text(start + deal.term - 1),
+    "{site}",
+    name,
+    "{servers}",
+  ]
+  labels + amounts.map(cents => money.text(cents))
+}
+
+fn purchases_in(world: World, report: Str) -> List<Purchase> {
+  rows_of(report, "Purchase calendar")[1..].map(row => listed(world, row))
+}
+
+fn plan_for(world: World) -> Plan { world.plan(max_effort: 100_000) }
+
+test "the lists have each purchase and each existing commitment once" (seed: u32) {
+  world = worlds.generate_long(seed)
+  plan = plan_for(world)
+  report = text(plan)
+  calendar = rows_of(report, "Purchase calendar")[1..]
+  expect calendar.map(row => row[0]).is_sorted()
+  expect calendar.size == model.purchases_in(world, plan).size
+  expect purchases_in(world, report).all(purchase => model.purchases_in(world, plan).has(purchase))
+  expect model.is_legal(world, purchases_in(world, report))
+  for row in calendar {
+    Purchase { site, holding } = listed(world, row)
+    offered = Holding { ..holding, deal: world.sites[site].deals[number(row[3])] }
+    expect row == row_for(world, site, row[3], offered)
+  }
+
+  var existing = List<Row>()
+  for at, site in world.sites {
+    existing.append(site.existing.map(holding => row_for(world, at, "old", holding)))
+  }
+
+  expect rows_of(report, "Existing commitments")[1..].sorted() == existing.sorted()
+}
+
+test "each year's figures match the listed contracts to the cent" (seed: u32) {
+  world = worlds.generate_long(seed)
+  report = text(plan_for(world))
+  new = rows_of(report, "Purchase calendar")[1..]
+  contracts = new + rows_of(report, "Existing commitments")[1..]
+  var totals = List<Row>(), details = List<Row>()
+  for year in worlds.years {
+    var total = 0
+    for at, row in contracts {
+      due = world.billed(listed(world, row).holding, year)
+      status = if at < new.size { "new" } else { "existing" }
+      if due > 0 {
+        details.push(["FY{year}", row[0], row[2], row[3], status, money.text(due)])
+      }
+
+      total += due
+    }
+
+    if world.caps.get(year) is some(cap) {
+      totals.push(["FY{year}", money.text(total), money.text(cap), money.text(cap - total)])
+    } else if total > 0 {
+      totals.push(["FY{year}", money.text(total), "no", "cap"])
+    }
+  }
+
+  // A year with no cap is also listed if a contract runs in it for free.
+  printed = rows_of(report, "Committed payments by fiscal year")[1..]
+    .map(row => row[..1] + row[4..])
+    .filter(row => row[1..].join(" ") != "0.00 no cap")
+  expect printed == totals
+  expect rows_of(report, "Committed payments by contract")[1..].sorted() == details.sorted()
+}
+
+test "the summary gives the listed purchases' cost, and the true gap" (seed: u32) {
+  world = worlds.generate_long(seed)
+  report = text(plan_for(world))
+  purchases = purchases_in(world, report)
+  prices = purchases.sum(purchase => model.price(purchase.holding))
+  cost = Int(nearest_cents(model.expected_cost(world, purchases)))
+  without = Int(nearest_cents(model.expected_cost(world, [])))
+  expect summary_figure(report, "New contracts") == prices
+  expect summary_figure(report, "Hourly rental") == cost - prices
+  expect summary_figure(report, "This plan") == cost
+  expect summary_figure(report, "Buying nothing") == without
+  expect summary_figure(report, "Saving") == without - cost
+
+  unrounded = summary_figure(report, "Unrounded optimum")
+  expect (F64(unrounded) - reference.unrounded_cents(world)).abs() < 0.501
+  expect summary_figure(report, "Gap") == cost - unrounded
+}
+
+test "each month's idle and rented hours are those of the listed contracts" (seed: u32) {
+  world = worlds.generate_long(seed)
+  report = text(plan_for(world))
+  purchases = purchases_in(world, report)
+  var expected = List<List<Int>>()
+  for at, site in world.sites {
+    for month in 0..world.month_count {
+      have = model.committed(world, purchases, at, month)
+      if month > site.retires and have == 0 { continue }
+      idle = model.over_month(world, site, month, needed => max(have - needed, 0))
+      rented = model.over_month(world, site, month, needed => max(needed - have, 0))
+      rounded = [idle, rented, rented * site.rate].map(hundredths => (hundredths + 50) / 100)
+      expected.push([at, month, have] + rounded)
+    }
+  }
+
+  rows = rows_of(report, "Expected idle capacity")[1..].filter(row => row[0] != "Total")
+  printed = rows.map(row => {
+    [number(row[0]), month_in(world, row[1])] + [2, 3, 5, 6].map(column => number(row[column]))
+  })
+
+  expect printed == expected
+}
+
+test "a search that stopped early isn't reported as the cheapest" {
+  var beaten = 0
+  for seed in 0..100 {
+    world = worlds.generate(u32(seed))
+    (hasty, best) = (world.plan(max_effort: 0), world.plan())
+    expect text(best).contains(finished) and not text(best).contains(stopped)
+    if hasty.cost < best.cost + money.cent { continue }
+    expect text(hasty).contains(stopped) and not text(hasty).contains(finished)
+    beaten += 1
+  }
+
+  expect beaten > 0
+}
