@@ -1,3 +1,4 @@
+import random
 import ./curve { hour }
 
 // February 2028 has 29 days, and the service retires a month before the period ends.
@@ -66,5 +67,89 @@ test "a malformed row is refused, with its line" {
 test "the header is required" {
   expect read(portfolio.read(sample), each("", "low,web,2028-02-01,2028-03-31,0")) fails Invalid {
     message: "the first row must begin with scenario,service,from,to",
+  }
+}
+
+// Days are counted from 1 January 2028, so the sample's February and March are 31..60 and 60..91.
+data Stretch { scenario: Text, from: Int, to: Int, pattern: List<Int> }
+
+fn date_of(day: Int) -> Text {
+  firsts = [0, 31, 60, 91, 121]
+  month = firsts.count(first => first <= day)
+  "2028-0{month}-{(day - firsts[month - 1] + 1).zero_pad(2)}"
+}
+
+fn file_of(stretches: [Stretch]) -> Text {
+  rows = stretches.map(each => {
+    values = each.pattern.map(servers => "{servers}").join(",")
+    "{each.scenario},web,{date_of(each.from)},{date_of(each.to)},{values}\n"
+  })
+
+  "scenario,service,from,to\n" + rows.join("")
+}
+
+// Rows in any order, which cut January to April at random days and repeat patterns of any length.
+fn random_stretches(edit rng: random.Rng) -> List<Stretch> {
+  var stretches = List<Stretch>()
+  for scenario in ["low", "high"] {
+    var from = rng.below(32)
+    while from < 91 {
+      days = rng.between(1, 30)
+      size = if rng.chance(0.2) { 1 } else { 24 * rng.between(1, days) }
+      pattern = List.filled_by(size, _ => rng.below(6))
+      stretches.push(Stretch { scenario, from, to: from + days - 1, pattern })
+      from += days
+    }
+  }
+
+  rng.shuffle(edit stretches)
+  stretches
+}
+
+test "however the rows are cut, every hour counts once, at its probability" (seed: u32) {
+  var rng = random.new(seed)
+  stretches = random_stretches(edit rng)
+  var hours_at = List.filled(2, List.filled(6, i128(0)))
+  for stretch in stretches {
+    weight = if stretch.scenario == "low" { 3 * hour / 4 } else { hour / 4 }
+    for at in 0..24 * (stretch.to - stretch.from + 1) {
+      day = stretch.from + at / 24
+      servers = stretch.pattern[at % stretch.pattern.size]
+      if 31 <= day < 91 { hours_at[Int(day >= 60)][servers] += weight }
+    }
+  }
+
+  curves = read(portfolio.read(sample), file_of(stretches))[0]
+  counted = curves.map(curve => {
+    List.filled_by(6, servers => curve.busy_hours(servers) - curve.busy_hours(servers + 1))
+  })
+
+  expect counted == hours_at
+}
+
+test "any one day that's missing or given twice is refused, in any scenario" {
+  day = each(31..91)
+  (scenario, other) = each(("low", "high"), ("high", "low"))
+  given = portfolio.read(sample)
+  all_days = Stretch { scenario, from: 0, to: 120, pattern: [1] }
+  complete = Stretch { ..all_days, scenario: other }
+
+  gap = [complete, Stretch { ..all_days, to: day - 1 }, Stretch { ..all_days, from: day + 1 }]
+  expect read(given, file_of(gap)) fails Invalid {
+    message: "there is no demand for web on {date_of(day)} in the scenario {scenario}",
+  }
+
+  overlap = [complete, Stretch { ..all_days, to: day }, Stretch { ..all_days, from: day }]
+  expect read(given, file_of(overlap)) fails Invalid {
+    message: "line 4: an earlier row already gives this demand for {date_of(day)}",
+  }
+}
+
+test "a gap is refused in a later service, and in a scenario that can't happen" {
+  two_services = sample.replace(`"2028-03"}`, `"2028-03"}, {"name": "app", "hourly_rate": 1}`)
+  given = portfolio.read(two_services.replace("0.75", "1").replace("0.25", "0"))
+  rows = ["low,web", "high,web", "low,app"].map(row => "{row},2028-02-01,2028-04-30,1\n")
+  expect read(given, "scenario,service,from,to\n" + rows.join("")) fails Invalid {
+    message: "there is no demand for app on 2028-02-01 in the scenario high",
   }
 }
