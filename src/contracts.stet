@@ -70,6 +70,21 @@ proof fn bills_add_up(contract: Contract, from: Int, to: Int) {
   if from < to { bills_add_up(contract, from, to - 1) }
 }
 
+pub proof fn paid_only_while_running(calendar: FiscalCalendar, contract: Contract) {
+  claim every year: Int {
+    first = months.year_start(calendar, year)
+    if first + 12 <= contract.start or contract.last_month() < first {
+      billed_between(contract, first, first + 12) == 0
+    }
+  } by {
+    bills_add_up(
+      contract,
+      months.year_start(calendar, year),
+      months.year_start(calendar, year) + 12,
+    )
+  }
+}
+
 // Splitting a contract's price among fiscal years neither loses a cent nor adds one.
 pub proof fn years_add_up(contract: Contract, from: Int, year_count: Int) {
   require from <= contract.start, contract.last_month() < from + 12 * year_count

@@ -1,6 +1,6 @@
 // The payments that a set of contracts commits the department to. Every plan is printed from a
 // Ledger, and a Ledger that breaks a cap can't be made.
-import ./contracts { Contract, billed_between }
+import ./contracts { Contract, billed_between, paid_only_while_running }
 import ./money { Cap, Cents }
 import ./months { FiscalCalendar }
 
@@ -55,7 +55,10 @@ pub fn Ledger.due_in(self, year: Int) -> Cents {
 
 // What a year's cap leaves to spend, or none if it has no cap.
 pub fn Ledger.room_in(self, year: Int) -> Cents? {
-  claim if result is some(room) { room >= 0 }
+  claim (result is none) == not @budget.caps.has(year)
+  claim if result is some(room) {
+    room >= 0 and room == @budget.caps[year].units - billed_in(@budget.calendar, @entries, year)
+  }
 
   cap = try @budget.caps.get(year)
   cap.units - @due_in(year)
@@ -63,12 +66,36 @@ pub fn Ledger.room_in(self, year: Int) -> Cents? {
 
 // The fiscal years that have a cap or a running contract, in order.
 pub fn Ledger.years(self) -> List<Int> {
+  // No payment or cap is left out, and no year is given twice.
+  claim has_paying_years(@budget.calendar, @entries, result)
+  claim every year, _ in @budget.caps { result.has(year) }
+  claim every at in 1..result.size { result[at - 1] < result[at] }
+
   calendar = @budget.calendar
   var years = Set.of(@budget.caps.keys())
-  for entry in @entries {
+  for at, entry in @entries {
+    invariant has_paying_years(calendar, @entries[..at], years.keys())
+    invariant every year, _ in @budget.caps { years.has(year) }
+
     first = calendar.year_of(entry.contract.start)
-    for year in first..=calendar.year_of(entry.contract.last_month()) { years.add(year) }
+    last = calendar.year_of(entry.contract.last_month())
+    spec before = years
+    for year in first..last + 1 {
+      invariant every other: Int {
+        if before.has(other) or first <= other < year { years.has(other) }
+      }
+
+      years.add(year)
+    }
+
+    proof paid_only_while_running(calendar, entry.contract)
   }
 
   years.keys().sorted()
+}
+
+spec fn has_paying_years(calendar: FiscalCalendar, entries: [Entry], years: [Int]) -> Bool {
+  every year: Int {
+    if billed_in(calendar, entries, year) != 0 { years.has(year) }
+  }
 }
