@@ -12,8 +12,16 @@ const columns: List<Text> = ["scenario", "service", "from", "to"]
 // A service's curves, one for each of the period's months until it retires.
 pub type Forecast = List<Curve>
 
-// Returns a forecast for each of the portfolio's services, in order.
+// There is a forecast for each of the portfolio's services, in order, and it lacks no month.
+pub spec fn covers(portfolio: Portfolio, forecasts: [Forecast]) -> Bool {
+  forecasts.size == portfolio.services.size and every at, service in portfolio.services {
+    forecasts[at].size == portfolio.months_in_service(service)
+  }
+}
+
 pub fn read(portfolio: Portfolio, text: Str) -> List<Forecast> {
+  claim if succeeds { covers(portfolio, result) }
+
   var tallies = portfolio.services.map(service => {
     Tally.new(portfolio, portfolio.months_in_service(service))
   })
@@ -24,6 +32,11 @@ pub fn read(portfolio: Portfolio, text: Str) -> List<Forecast> {
   }
 
   while next_row(edit reader) {
+    invariant tallies.size == portfolio.services.size
+    invariant every at, tally in tallies {
+      tally.histograms.size == portfolio.months_in_service(portfolio.services[at])
+    }
+
     cells = without_padding(reader.row)
     if cells.is_empty() { continue }
     {
@@ -94,6 +107,8 @@ fn parse_servers(cell: Str) -> Servers {
 type Tally { days: List<time.Date>, is_given: List<List<Bool>>, histograms: List<Histogram> }
 
 fn Tally.new(portfolio: Portfolio, month_count: Int) -> Tally {
+  claim result.histograms.size == month_count
+
   var days = List<time.Date>()
   for at in 0..month_count {
     month = months.in_calendar(portfolio.first_month + at)
@@ -106,6 +121,8 @@ fn Tally.new(portfolio: Portfolio, month_count: Int) -> Tally {
 
 // Days before the period, after it or after the service retires are left out.
 fn Tally.add(edit self, portfolio: Portfolio, row: Row) {
+  claim @histograms.size == (old @histograms).size
+
   probability = portfolio.scenarios[row.scenario].probability
   first = @days.partition_point(day => day < row.from)
   end = @days.partition_point(day => day <= row.to)

@@ -4,7 +4,8 @@ import ./contracts { Contract, Servers }
 import ./demand { Forecast }
 import ./ledger { Entry }
 import ./money { Cents, Cost, cent }
-import ./portfolio { Portfolio, Service }
+import ./months { Month }
+import ./portfolio { Portfolio, Service, already_committed }
 
 // An offer taken up in one particular month.
 pub data Option {
@@ -19,16 +20,42 @@ pub type Mix = List<Int>
 
 pub type Market {
   pub readonly service: Service,
+  pub readonly first_month: Month,
   pub readonly forecast: Forecast,
   pub readonly existing: List<Int>,  // The servers already committed in each month of the forecast.
   pub readonly options: List<Option>,
 }
-  claim every option in @options { is_allowed(@service, option.contract) }
+  claim every option in @options { serves_its_term(option, @first_month, @forecast.size) }
+  claim @existing.size == @forecast.size
+  claim every at, servers in @existing { servers == already_committed(@service, @first_month + at) }
 
-// A new contract is on one of the service's offers, and is running in no month after it retires.
-pub spec fn is_allowed(service: Service, contract: Contract) -> Bool {
+pub spec fn serves_its_term(option: Option, first_month: Int, month_count: Int) -> Bool {
+  option.contract.servers == 1
+    and option.contract.start == first_month + option.from
+    and 0 <= option.from < month_count
+    and option.to == min(option.from + option.contract.offer.term_months, month_count)
+}
+
+// A new contract is on one of the service's offers, starts inside the period, and is running in no
+// month after the service retires.
+pub spec fn is_allowed(portfolio: Portfolio, service: Service, contract: Contract) -> Bool {
   service.offers.has(contract.offer)
+    and portfolio.first_month <= contract.start <= portfolio.last_month
     and if service.retires is some(last) { contract.start + contract.offer.term_months <= last + 1 }
+}
+
+pub spec fn is_option_for(option: Option, contract: Contract) -> Bool {
+  option.contract.offer == contract.offer and option.contract.start == contract.start
+}
+
+// The market's options are all of the service's allowed contracts, and no others.
+pub spec fn has_allowed_options(market: Market, portfolio: Portfolio) -> Bool {
+  every option in market.options { is_allowed(portfolio, market.service, option.contract) }
+    and every contract: Contract {
+      if is_allowed(portfolio, market.service, contract) {
+        any option in market.options { is_option_for(option, contract) }
+      }
+    }
 }
 
 pub fn Market.new(
@@ -37,11 +64,30 @@ pub fn Market.new(
   take forecast: Forecast,
   capped_years: [Int],
 ) -> Market {
-  claim result.service == old service
+  proved require forecast.size == portfolio.months_in_service(service)
+  claim result.service == old service and result.first_month == portfolio.first_month
+  claim identical(result.forecast, old forecast)
+  claim has_allowed_options(result, portfolio)
 
   var options = List<Option>()
   for from in 0..forecast.size {
-    for offer in service.offers {
+    invariant every contract: Contract {
+      if is_allowed(portfolio, service, contract)
+          and contract.start < portfolio.first_month + from {
+        any option in options { is_option_for(option, contract) }
+      }
+    }
+
+    for at, offer in service.offers {
+      invariant every contract: Contract {
+        start = portfolio.first_month + from
+        is_done = contract.start < start
+          or (contract.start == start and service.offers[..at].has(contract.offer))
+        if is_allowed(portfolio, service, contract) and is_done {
+          any option in options { is_option_for(option, contract) }
+        }
+      }
+
       contract = Contract { offer, start: portfolio.first_month + from, servers: 1 }
       if service.retires is some(last) and contract.last_month() > last { continue }
       to = min(from + offer.term_months, forecast.size)
@@ -51,7 +97,7 @@ pub fn Market.new(
   }
 
   existing = List.filled_by(forecast.size, at => service.committed_in(portfolio.first_month + at))
-  Market { service, forecast, existing, options }
+  Market { service, first_month: portfolio.first_month, forecast, existing, options }
 }
 
 // The committed servers in each month of the forecast, old and new.
@@ -106,7 +152,12 @@ pub fn Market.most_useful(self, option: Option) -> Int {
 }
 
 pub fn Market.purchases(self, mix: Mix) -> List<Entry> {
-  claim every entry in result { is_purchase_for(@service, entry) }
+  claim every entry in result {
+    entry.is_new
+      and entry.service == @service.name
+      and entry.contract.servers >= 1
+      and any option in @options { is_option_for(option, entry.contract) }
+  }
 
   var entries = List<Entry>()
   for at, count in mix {
@@ -118,9 +169,9 @@ pub fn Market.purchases(self, mix: Mix) -> List<Entry> {
   entries
 }
 
-pub spec fn is_purchase_for(service: Service, entry: Entry) -> Bool {
+pub spec fn is_purchase_for(portfolio: Portfolio, service: Service, entry: Entry) -> Bool {
   entry.is_new
     and entry.service == service.name
     and entry.contract.servers >= 1
-    and is_allowed(service, entry.contract)
+    and is_allowed(portfolio, service, entry.contract)
 }

@@ -36,6 +36,7 @@ pub fn make(
   forecasts: [Forecast],
   max_effort: Int = search.usual_effort,
 ) -> Plan {
+  proved require demand.covers(portfolio, forecasts)
   claim if succeeds { identical(result.ledger.budget, portfolio.budget) }
   claim if succeeds { has_only_allowed_purchases(portfolio, result.ledger.entries) }
   claim if succeeds {
@@ -70,7 +71,7 @@ pub fn make(
 spec fn has_only_allowed_purchases(portfolio: Portfolio, entries: [Entry]) -> Bool {
   every entry in entries {
     any service in portfolio.services {
-      is_purchase_for(service, entry)
+      is_purchase_for(portfolio, service, entry)
         or (not entry.is_new and service.commitments.has(entry.contract))
     }
   }

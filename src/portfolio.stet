@@ -35,8 +35,12 @@ pub fn Portfolio.months_in_service(self, service: Service) -> Int {
 }
 
 // The servers that the service's existing commitments provide in a month.
+pub spec fn already_committed(service: Service, month: Int) -> Int {
+  service.commitments.sum(contract => servers_in(contract, month))
+}
+
 pub fn Service.committed_in(self, month: Int) -> Int {
-  claim result == @commitments.sum(contract => servers_in(contract, month))
+  claim result == already_committed(self, month)
 
   @commitments.sum(contract => if contract.covers(month) { Int(contract.servers) } else { 0 })
 }

@@ -1,7 +1,7 @@
 // The whole planning problem: markets that are independent, except that they share the caps.
 import ./demand { Forecast }
 import ./ledger { Ledger }
-import ./market { Market, Mix }
+import ./market { Market, Mix, has_allowed_options }
 import ./money { Cents, Cost }
 import ./portfolio { Portfolio }
 
@@ -10,6 +10,9 @@ pub data Problem { markets: List<Market>, rooms: List<Cents> }
 
 // Fails if the existing commitments already exceed a cap.
 pub fn Problem.new(portfolio: Portfolio, forecasts: [Forecast]) -> Problem {
+  proved require demand.covers(portfolio, forecasts)
+  claim if succeeds { has_markets_for(result, portfolio, forecasts) }
+
   existing = Ledger.new(portfolio.budget, portfolio.commitment_entries())
   years = portfolio.budget.caps.keys().sorted()
   rooms = years.map(year => existing.room_in(year) else panic("the year has a cap"))
@@ -18,6 +21,16 @@ pub fn Problem.new(portfolio: Portfolio, forecasts: [Forecast]) -> Problem {
   })
 
   Problem { markets, rooms }
+}
+
+pub spec fn has_markets_for(problem: Problem, portfolio: Portfolio, forecasts: [Forecast]) -> Bool {
+  problem.markets.size == portfolio.services.size == forecasts.size
+    and every at, market in problem.markets {
+      market.service == portfolio.services[at]
+        and market.first_month == portfolio.first_month
+        and identical(market.forecast, forecasts[at])
+        and has_allowed_options(market, portfolio)
+    }
 }
 
 pub fn Problem.no_purchases(self) -> List<Mix> {
