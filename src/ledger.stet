@@ -14,12 +14,12 @@ pub type Ledger { pub readonly budget: Budget, pub readonly entries: List<Entry>
 
 pub data OverCap { year: Int, due: Cents, cap: Cents }
 
-spec fn billed_in(calendar: FiscalCalendar, entries: [Entry], year: Int) -> Int {
+pub spec fn billed_in(calendar: FiscalCalendar, entries: [Entry], year: Int) -> Int {
   first = months.year_start(calendar, year)
   entries.sum(entry => billed_between(entry.contract, first, first + 12))
 }
 
-spec fn is_within_caps(budget: Budget, entries: [Entry]) -> Bool {
+pub spec fn is_within_caps(budget: Budget, entries: [Entry]) -> Bool {
   every year, cap in budget.caps { billed_in(budget.calendar, entries, year) <= cap.units }
 }
 

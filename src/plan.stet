@@ -1,7 +1,7 @@
 // Makes the plan, and gathers all that the report says about it.
 import ./curve { Hours, hour }
 import ./demand { Forecast }
-import ./ledger { Entry, Ledger }
+import ./ledger { Entry, Ledger, is_within_caps }
 import ./market { Market, Mix, is_purchase_for }
 import ./money { Cost }
 import ./months { Month }
@@ -40,9 +40,10 @@ pub fn make(
   claim if succeeds { identical(result.ledger.budget, portfolio.budget) }
   claim if succeeds { has_only_allowed_purchases(portfolio, result.ledger.entries) }
   claim if succeeds {
-    every entry in portfolio.commitment_entries() { result.ledger.entries.has(entry) }
+    result.ledger.entries.filter(entry => not entry.is_new) == portfolio.commitment_entries()
   }
 
+  claim succeeds == is_within_caps(portfolio.budget, portfolio.commitment_entries())
   claim if succeeds { result.cost <= result.cost_without_purchases }
 
   problem = Problem.new(portfolio, forecasts)
@@ -51,6 +52,7 @@ pub fn make(
   var entries = portfolio.commitment_entries(), usage = List<Usage>()
   for at, market in problem.markets {
     invariant has_only_allowed_purchases(portfolio, entries)
+    invariant entries.filter(entry => not entry.is_new) == portfolio.commitment_entries()
 
     entries.append(market.purchases(found.mixes[at]))
     usage.append(usage_of(portfolio, market, found.mixes[at]))
@@ -67,12 +69,10 @@ pub fn make(
   }
 }
 
-// Each entry is an existing commitment, or a purchase that its service allows.
 spec fn has_only_allowed_purchases(portfolio: Portfolio, entries: [Entry]) -> Bool {
   every entry in entries {
-    any service in portfolio.services {
-      is_purchase_for(portfolio, service, entry)
-        or (not entry.is_new and service.commitments.has(entry.contract))
+    if entry.is_new {
+      any service in portfolio.services { is_purchase_for(portfolio, service, entry) }
     }
   }
 }

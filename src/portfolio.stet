@@ -45,12 +45,17 @@ pub fn Service.committed_in(self, month: Int) -> Int {
   @commitments.sum(contract => if contract.covers(month) { Int(contract.servers) } else { 0 })
 }
 
+// How many times the portfolio gives this entry as an existing commitment.
+pub spec fn times_given(services: [Service], entry: Entry) -> Int {
+  services.sum(service => {
+    is_owner = not entry.is_new and service.name == entry.service
+    if is_owner { service.commitments.count_of(entry.contract) } else { 0 }
+  })
+}
+
 pub fn Portfolio.commitment_entries(self) -> List<Entry> {
-  claim every service in @services {
-    every contract in service.commitments {
-      result.has(Entry { service: service.name, contract, is_new: false })
-    }
-  }
+  claim every entry: Entry { result.count_of(entry) == times_given(@services, entry) }
+  claim every entry in result { not entry.is_new }
 
   @services.flat_map(service => {
     service.commitments.map(contract => Entry { service: service.name, contract, is_new: false })

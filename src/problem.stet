@@ -1,6 +1,6 @@
 // The whole planning problem: markets that are independent, except that they share the caps.
 import ./demand { Forecast }
-import ./ledger { Ledger }
+import ./ledger { Ledger, is_within_caps }
 import ./market { Market, Mix, has_allowed_options }
 import ./money { Cents, Cost }
 import ./portfolio { Portfolio }
@@ -11,6 +11,7 @@ pub data Problem { markets: List<Market>, rooms: List<Cents> }
 // Fails if the existing commitments already exceed a cap.
 pub fn Problem.new(portfolio: Portfolio, forecasts: [Forecast]) -> Problem {
   proved require demand.covers(portfolio, forecasts)
+  claim succeeds == is_within_caps(portfolio.budget, portfolio.commitment_entries())
   claim if succeeds { has_markets_for(result, portfolio, forecasts) }
 
   existing = Ledger.new(portfolio.budget, portfolio.commitment_entries())
