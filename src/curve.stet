@@ -8,55 +8,137 @@ pub type Hours = i128
 
 pub const hour: Hours = 1_000_000
 
-// The hours that demand is expected to spend at each level.
-pub type Histogram { hours_at: Map<Int, Hours> = Map() }
+// A number of servers, and the hours in which exactly that many are expected to be needed.
+pub type Level = MapEntry<Int, Hours>
 
-pub fn Histogram.new() -> Histogram { Histogram {} }
+// The server-hours that demand is above the committed servers, and below them.
+pub spec fn shortfall(levels: [Level], committed: Int) -> Int {
+  levels.sum(level => max(level.key - committed, 0) * level.value)
+}
+
+pub spec fn surplus(levels: [Level], committed: Int) -> Int {
+  levels.sum(level => max(committed - level.key, 0) * level.value)
+}
+
+// The hours that demand is expected to spend at each level.
+pub type Histogram { pub readonly hours_at: Map<Int, Hours> = Map() }
+  claim every servers, hours in @hours_at { servers >= 0 and hours >= 0 }
+
+pub fn Histogram.new() -> Histogram {
+  claim result.hours_at.is_empty()
+
+  Histogram {}
+}
 
 pub fn Histogram.add_hour(edit self, demand: Servers, probability: Probability) {
+  claim every servers: Int {
+    added = if servers == demand { probability.units } else { 0 }
+    (@hours_at.get(servers) else 0) == ((old @hours_at).get(servers) else 0) + added
+  }
+
   @hours_at.get_or_insert(demand, 0) += probability.units
 }
 
 // Totals over the hours in which at least `servers` are needed.
 data Tail { servers: Int, hours: Hours, server_hours: Hours }
 
-// `tails` has one item for each level of demand, from the highest down.
-pub type Curve { tails: List<Tail> }
-
-pub fn Curve.new(histogram: Histogram) -> Curve {
-  var tails = List<Tail>(), hours: Hours = 0, server_hours: Hours = 0
-  for servers in reverse histogram.hours_at.keys().sorted() {
-    at_level = histogram.hours_at.get(servers) else panic("it's one of the keys")
-    hours += at_level
-    server_hours += at_level * servers
-    tails.push(Tail { servers, hours, server_hours })
+// `tails` has one item for each of the levels, from the highest down.
+pub type Curve { tails: List<Tail>, pub readonly levels: ProofOnly<List<Level>> }
+  claim every level in @levels { level.key >= 0 and level.value >= 0 }
+  claim every i in 0..@levels.size {
+    every j in i..@levels.size { @levels[i].key >= @levels[j].key }
+  }
+  claim @tails.size == @levels.size
+  claim every at, tail in @tails {
+    tail.servers == @levels[at].key and is_total(tail, @levels[..at + 1])
   }
 
-  Curve { tails }
+spec fn is_total(tail: Tail, levels: [Level]) -> Bool {
+  tail.hours == levels.sum(level => level.value)
+    and tail.server_hours == levels.sum(level => level.key * level.value)
+}
+
+pub fn Curve.new(histogram: Histogram) -> Curve {
+  claim is_permutation(result.levels, histogram.hours_at.entry_list())
+
+  levels = histogram.hours_at.entry_list().sorted_by(level => -level.key)
+  var tails = List<Tail>(), hours: Hours = 0, server_hours: Hours = 0
+  for done, level in levels {
+    invariant tails.size == done
+    invariant hours == levels[..done].sum(each => each.value)
+    invariant server_hours == levels[..done].sum(each => each.key * each.value)
+    invariant every at, tail in tails {
+      tail.servers == levels[at].key and is_total(tail, levels[..at + 1])
+    }
+
+    hours += level.value
+    server_hours += level.value * level.key
+    tails.push(Tail { servers: level.key, hours, server_hours })
+  }
+
+  Curve { tails, levels: proof_only(levels) }
 }
 
 fn Curve.tail(self, servers: Int) -> Tail {
+  claim is_total(result, @levels.filter(level => level.key >= servers))
+
   count = @tails.partition_point(tail => tail.servers >= servers)
+  proof filter_all(@levels[..count], level => level.key >= servers)
+  proof filter_none(@levels[count..], level => level.key >= servers)
+  proof filter_join(@levels[..count], @levels[count..], level => level.key >= servers)
+  prove @levels.filter(level => level.key >= servers) == @levels[..count]
   if count == 0 { Tail { servers, hours: 0, server_hours: 0 } } else { @tails[count - 1] }
 }
 
-pub fn Curve.peak(self) -> Int { @tails.first()?.servers else 0 }
+pub fn Curve.peak(self) -> Int {
+  claim every level in @levels { level.key <= result }
+
+  @tails.first()?.servers else 0
+}
 
 // The hours in which the nth committed server is needed, and so the rental that it saves. This
 // never rises with n, which makes the cost curve convex. The optimizer depends on that.
-pub fn Curve.busy_hours(self, nth: Int) -> Hours { @tail(nth).hours }
+pub fn Curve.busy_hours(self, nth: Int) -> Hours {
+  claim result == shortfall(@levels, nth - 1) - shortfall(@levels, nth)
+
+  proof shortfall_from_totals(@levels, nth)
+  @tail(nth).hours
+}
 
 // The server-hours that have to be rented on top of the committed servers.
 pub fn Curve.rented(self, committed: Int) -> Hours {
+  claim result == shortfall(@levels, committed)
+
+  proof shortfall_from_totals(@levels, committed)
   above = @tail(committed)
   above.server_hours - above.hours * committed
 }
 
 // The server-hours in which a committed server has nothing to do.
 pub fn Curve.idle(self, committed: Int) -> Hours {
+  claim result == surplus(@levels, committed)
+
+  proof surplus_from_totals(@levels, committed)
   whole = @tail(0)
   used = whole.server_hours - @rented(committed)
   whole.hours * committed - used
+}
+
+proof fn shortfall_from_totals(levels: [Level], committed: Int) {
+  above = levels.filter(level => level.key >= committed)
+  claim shortfall(levels, committed)
+    == above.sum(level => level.key * level.value) - committed * above.sum(level => level.value)
+  claim shortfall(levels, committed - 1)
+    == shortfall(levels, committed) + above.sum(level => level.value)
+
+  if levels.size > 0 { shortfall_from_totals(levels[..levels.size - 1], committed) }
+}
+
+proof fn surplus_from_totals(levels: [Level], committed: Int) {
+  claim surplus(levels, committed)
+    == committed * levels.sum(level => level.value)
+      - levels.sum(level => level.key * level.value)
+      + shortfall(levels, committed)
 }
 
 type Few = Int where 0 <= it <= 9
