@@ -22,7 +22,14 @@ pub spec fn servers_in(contract: Contract, month: Int) -> Int {
 }
 
 // The price of the whole term, for all of its servers.
+pub spec fn price(contract: Contract) -> Int {
+  contract.servers
+    * (contract.offer.upfront.units + contract.offer.monthly.units * contract.offer.term_months)
+}
+
 pub fn Contract.total(self) -> Cents {
+  claim result == price(self)
+
   i128(@servers) * (@offer.upfront.units + @offer.monthly.units * @offer.term_months)
 }
 

@@ -1,6 +1,8 @@
 // One service as the optimizer sees it: the contracts that it may buy, and what a mix of them is
 // expected to cost.
-import ./contracts { Contract, Servers }
+import ./contracts { Contract, Servers, price }
+import ./costs { servers_bought, service_cost }
+import ./curve { shortfall }
 import ./demand { Forecast }
 import ./ledger { Entry }
 import ./money { Cents, Cost, cent }
@@ -100,12 +102,56 @@ pub fn Market.new(
   Market { service, first_month: portfolio.first_month, forecast, existing, options }
 }
 
+// Adds up something that each server has, such as its price, over a mix.
+pub spec fn over_mix(options: [Option], mix: [Int], each_server: fn(Option) -> Int) -> Int {
+  range_list(0, min(options.size, mix.size)).sum(at => mix[at] * each_server(options[at]))
+}
+
+pub spec fn servers_added(options: [Option], mix: [Int], month: Int) -> Int {
+  over_mix(options, mix, option => if option.from <= month < option.to { 1 } else { 0 })
+}
+
+pub spec fn rental_in(market: Market, month: Int, committed: Int) -> Int {
+  require 0 <= month < market.forecast.size
+
+  shortfall(market.forecast[month].levels, committed) * market.service.hourly_rate.units
+}
+
+pub spec fn mix_rental(market: Market, mix: [Int]) -> Int {
+  range_list(0, market.forecast.size).sum(month => {
+    rental_in(market, month, market.existing[month] + servers_added(market.options, mix, month))
+  })
+}
+
+pub spec fn mix_cost(market: Market, mix: [Int]) -> Int {
+  over_mix(market.options, mix, option => price(option.contract)) * cent + mix_rental(market, mix)
+}
+
 // The committed servers in each month of the forecast, old and new.
 pub fn Market.capacity(self, mix: Mix) -> List<Int> {
+  require mix.size == @options.size
+  claim result.size == @forecast.size
+  claim every month, servers in result {
+    servers == @existing[month] + servers_added(@options, mix, month)
+  }
+
   var capacity = copy @existing
   for at, servers in mix {
+    invariant capacity.size == @forecast.size
+    invariant every month, total in capacity {
+      total == @existing[month] + servers_added(@options, mix[..at], month)
+    }
+
     if servers == 0 { continue }
-    for month in @options[at].from..@options[at].to { capacity[month] += servers }
+    spec before = capacity
+    for month in @options[at].from..@options[at].to {
+      invariant capacity.size == before.size
+      invariant every other, total in capacity {
+        total == before[other] + if @options[at].from <= other < month { servers } else { 0 }
+      }
+
+      capacity[month] += servers
+    }
   }
 
   capacity
@@ -113,6 +159,9 @@ pub fn Market.capacity(self, mix: Mix) -> List<Int> {
 
 // The expected cost of renting what the committed servers can't serve in a month.
 pub fn Market.rental(self, month: Int, committed: Int) -> Cost {
+  require 0 <= month < @forecast.size
+  claim result == rental_in(self, month, committed)
+
   @forecast[month].rented(committed) * @service.hourly_rate.units
 }
 
@@ -124,9 +173,25 @@ pub fn Market.saving(self, month: Int, nth: Int) -> Cost {
 // The whole price of the new contracts, plus the expected rental. Existing commitments are left
 // out, as no choice changes them.
 pub fn Market.cost(self, mix: Mix) -> Cost {
+  require mix.size == @options.size
+  claim result == mix_cost(self, mix)
+
   var cost: Cost = 0
-  for at, servers in mix { cost += @options[at].contract.total() * servers * cent }
-  for month, committed in @capacity(mix) { cost += @rental(month, committed) }
+  for at, servers in mix {
+    invariant cost == over_mix(@options, mix[..at], option => price(option.contract)) * cent
+
+    cost += @options[at].contract.total() * servers * cent
+  }
+
+  spec prices = cost
+  for month, committed in @capacity(mix) {
+    invariant cost
+      == prices + range_list(0, month)
+        .sum(each => rental_in(self, each, @existing[each] + servers_added(@options, mix, each)))
+
+    cost += @rental(month, committed)
+  }
+
   cost
 }
 
@@ -152,21 +217,44 @@ pub fn Market.most_useful(self, option: Option) -> Int {
 }
 
 pub fn Market.purchases(self, mix: Mix) -> List<Entry> {
-  claim every entry in result {
-    entry.is_new
-      and entry.service == @service.name
-      and entry.contract.servers >= 1
-      and any option in @options { is_option_for(option, entry.contract) }
-  }
+  require mix.size == @options.size
+  claim service_cost(@service, @first_month, @forecast, result) == mix_cost(self, mix)
+  claim every entry in result { is_bought_from(self, entry) }
 
   var entries = List<Entry>()
   for at, count in mix {
+    invariant is_listed_by(self, mix[..at], entries)
+
     if count == 0 { continue }
     contract = Contract { ..@options[at].contract, servers: Servers(count) }
     entries.push(Entry { service: @service.name, contract, is_new: true })
   }
 
+  proof costs_agree(self, mix, entries)
   entries
+}
+
+pub spec fn is_bought_from(market: Market, entry: Entry) -> Bool {
+  entry.is_new
+    and entry.service == market.service.name
+    and entry.contract.servers >= 1
+    and any option in market.options { is_option_for(option, entry.contract) }
+}
+
+// The purchases have the mix's price, and its servers in every month.
+pub spec fn is_listed_by(market: Market, mix: [Int], purchases: [Entry]) -> Bool {
+  purchases.sum(entry => price(entry.contract))
+      == over_mix(market.options, mix, option => price(option.contract))
+    and every month in 0..market.forecast.size {
+      servers_bought(purchases, market.first_month + month)
+        == servers_added(market.options, mix, month)
+    }
+}
+
+pub proof fn costs_agree(market: Market, mix: [Int], purchases: [Entry]) {
+  require is_listed_by(market, mix, purchases)
+  claim service_cost(market.service, market.first_month, market.forecast, purchases)
+    == mix_cost(market, mix)
 }
 
 pub spec fn is_purchase_for(portfolio: Portfolio, service: Service, entry: Entry) -> Bool {
@@ -174,4 +262,10 @@ pub spec fn is_purchase_for(portfolio: Portfolio, service: Service, entry: Entry
     and entry.service == service.name
     and entry.contract.servers >= 1
     and is_allowed(portfolio, service, entry.contract)
+}
+
+pub spec fn are_allowed(portfolio: Portfolio, purchases: [Entry]) -> Bool {
+  every entry in purchases {
+    any service in portfolio.services { is_purchase_for(portfolio, service, entry) }
+  }
 }

@@ -1,12 +1,13 @@
 // Makes the plan, and gathers all that the report says about it.
+import ./costs { plan_cost }
 import ./curve { Hours, hour }
 import ./demand { Forecast }
 import ./ledger { Entry, Ledger, is_within_caps }
-import ./market { Market, Mix, is_purchase_for }
+import ./market { Market, Mix, are_allowed }
 import ./money { Cost }
 import ./months { Month }
 import ./portfolio { Portfolio }
-import ./problem { Problem }
+import ./problem { Problem, costs_match }
 import ./search
 
 // Each cost is for new contracts and expected rental, and leaves out the existing commitments.
@@ -37,28 +38,31 @@ pub fn make(
   max_effort: Int = search.usual_effort,
 ) -> Plan {
   proved require demand.covers(portfolio, forecasts)
+  claim succeeds == is_within_caps(portfolio.budget, portfolio.commitment_entries())
   claim if succeeds { identical(result.ledger.budget, portfolio.budget) }
-  claim if succeeds { has_only_allowed_purchases(portfolio, result.ledger.entries) }
+  claim if succeeds { existing_in(result.ledger) == portfolio.commitment_entries() }
+  claim if succeeds { are_allowed(portfolio, new_in(result.ledger)) }
   claim if succeeds {
-    result.ledger.entries.filter(entry => not entry.is_new) == portfolio.commitment_entries()
+    result.cost == plan_cost(portfolio, forecasts, new_in(result.ledger))
   }
 
-  claim succeeds == is_within_caps(portfolio.budget, portfolio.commitment_entries())
+  claim if succeeds {
+    result.cost_without_purchases == plan_cost(portfolio, forecasts, [])
+  }
+
   claim if succeeds { result.cost <= result.cost_without_purchases }
 
   problem = Problem.new(portfolio, forecasts)
   found = search.best_plan(problem, max_effort)
 
-  var entries = portfolio.commitment_entries(), usage = List<Usage>()
-  for at, market in problem.markets {
-    invariant has_only_allowed_purchases(portfolio, entries)
-    invariant entries.filter(entry => not entry.is_new) == portfolio.commitment_entries()
+  purchases = problem.purchases(found.mixes)
+  proof costs_match(problem, portfolio, forecasts, purchases)
+  proof costs_match(problem, portfolio, forecasts, [])
 
-    entries.append(market.purchases(found.mixes[at]))
-    usage.append(usage_of(portfolio, market, found.mixes[at]))
-  }
+  ledger = ledger_for(portfolio, purchases)
 
-  ledger = Ledger.new(portfolio.budget, entries) catch _ { panic("the optimizer broke a cap") }
+  var usage = List<Usage>()
+  for at, market in problem.markets { usage.append(usage_of(portfolio, market, found.mixes[at])) }
   Plan {
     ledger,
     usage,
@@ -69,12 +73,18 @@ pub fn make(
   }
 }
 
-spec fn has_only_allowed_purchases(portfolio: Portfolio, entries: [Entry]) -> Bool {
-  every entry in entries {
-    if entry.is_new {
-      any service in portfolio.services { is_purchase_for(portfolio, service, entry) }
-    }
-  }
+spec fn new_in(ledger: Ledger) -> [Entry] { ledger.entries.filter(entry => entry.is_new) }
+
+spec fn existing_in(ledger: Ledger) -> [Entry] { ledger.entries.filter(entry => not entry.is_new) }
+
+fn ledger_for(portfolio: Portfolio, purchases: [Entry]) -> Ledger {
+  proved require every entry in purchases { entry.is_new }
+  claim identical(result.budget, portfolio.budget)
+  claim identical(existing_in(result), portfolio.commitment_entries())
+  claim identical(new_in(result), purchases)
+
+  entries = portfolio.commitment_entries() + purchases
+  Ledger.new(portfolio.budget, entries) catch _ { panic("the optimizer broke a cap") }
 }
 
 fn usage_of(portfolio: Portfolio, market: Market, mix: Mix) -> List<Usage> {

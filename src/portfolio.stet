@@ -6,13 +6,17 @@ import ./ledger { Budget, Entry }
 import ./money { Cap, HourlyRate, Price, Probability }
 import ./months { FiscalCalendar, Month, MonthCount }
 
-pub data Portfolio {
-  first_month: Month,
-  last_month: Month,
-  budget: Budget,
-  scenarios: List<Scenario>,
-  services: List<Service>,
+pub type Portfolio {
+  pub readonly first_month: Month,
+  pub readonly last_month: Month,
+  pub readonly budget: Budget,
+  pub readonly scenarios: List<Scenario>,
+  pub readonly services: List<Service>,
 }
+  // A contract names its service, so no two may share a name.
+  claim every at, service in @services {
+    every other in 0..at { @services[other].name != service.name }
+  }
 
 pub data Scenario is Json { name: Name, probability: Probability }
 
@@ -127,6 +131,8 @@ pub fn read(source: [u8]) -> Portfolio {
 }
 
 fn read_service(file: ServiceFile) -> Service {
+  claim if succeeds { result.name == file.name }
+
   check_unique(file.offers.map(offer => "{offer.name}"), "offers for {file.name} named")
 
   // Both prices are optional, so a forgotten one would otherwise make the servers look free.
@@ -153,6 +159,10 @@ fn CommitmentFile.contract(self) -> Contract {
 }
 
 fn check_unique(names: [Text], what: Str) {
+  claim if succeeds {
+    every at, name in names { not names[..at].has(name) }
+  }
+
   var seen = Set<Text>()
   for name in names {
     if seen.has(name) { fail Invalid { message: "there are two {what} {name}" } }

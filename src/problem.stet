@@ -1,7 +1,8 @@
 // The whole planning problem: markets that are independent, except that they share the caps.
+import ./costs { bought_for, plan_cost, service_cost }
 import ./demand { Forecast }
-import ./ledger { Ledger, is_within_caps }
-import ./market { Market, Mix, has_allowed_options }
+import ./ledger { Entry, Ledger, is_within_caps }
+import ./market { Market, Mix, costs_agree, has_allowed_options, is_bought_from, mix_cost }
 import ./money { Cents, Cost }
 import ./portfolio { Portfolio }
 
@@ -35,11 +36,27 @@ pub spec fn has_markets_for(problem: Problem, portfolio: Portfolio, forecasts: [
 }
 
 pub fn Problem.no_purchases(self) -> List<Mix> {
+  claim result.size == @markets.size
+  claim total_cost(@markets, result) == cost_of(@markets, [])
+
+  prove every market in @markets {
+    mix_cost(market, List.filled(market.options.size, 0)) == cost_in(market, [])
+  } by {
+    costs_agree(market, List.filled(market.options.size, 0), [])
+  }
+
   @markets.map(market => List.filled(market.options.size, 0))
+}
+
+pub spec fn total_cost(markets: [Market], mixes: [Mix]) -> Int {
+  range_list(0, min(markets.size, mixes.size)).sum(at => mix_cost(markets[at], mixes[at]))
 }
 
 // Here and below, `mixes` has one mix for each market.
 pub fn Problem.cost(self, mixes: [Mix]) -> Cost {
+  require mixes.size == @markets.size
+  claim result == total_cost(@markets, mixes)
+
   var cost: Cost = 0
   for at, market in @markets { cost += market.cost(mixes[at]) }
   cost
@@ -53,4 +70,64 @@ pub fn Problem.rooms_after(self, mixes: [Mix]) -> List<Cents> {
   }
 
   rooms
+}
+
+pub fn Problem.purchases(self, mixes: [Mix]) -> List<Entry> {
+  proved require mixes.size == @markets.size, has_distinct_names(@markets)
+  claim every entry in result {
+    any market in @markets { is_bought_from(market, entry) }
+  }
+
+  claim cost_of(@markets, result) == total_cost(@markets, mixes)
+
+  var entries = List<Entry>()
+  for at, market in @markets {
+    invariant every entry in entries {
+      any done in 0..at { is_bought_from(@markets[done], entry) }
+    }
+
+    invariant every done in 0..at {
+      cost_in(@markets[done], entries) == mix_cost(@markets[done], mixes[done])
+    }
+
+    bought = market.purchases(mixes[at])
+    prove bought_for(market.service, entries + bought) == bought
+    prove every done in 0..at {
+      bought_for(@markets[done].service, entries + bought)
+        == bought_for(@markets[done].service, entries)
+    }
+
+    entries.append(bought)
+  }
+
+  entries
+}
+
+pub spec fn has_distinct_names(markets: [Market]) -> Bool {
+  every at, market in markets {
+    every other in 0..at { markets[other].service.name != market.service.name }
+  }
+}
+
+pub spec fn cost_in(market: Market, purchases: [Entry]) -> Int {
+  service_cost(
+    market.service,
+    market.first_month,
+    market.forecast,
+    bought_for(market.service, purchases),
+  )
+}
+
+pub spec fn cost_of(markets: [Market], purchases: [Entry]) -> Int {
+  range_list(0, markets.size).sum(at => cost_in(markets[at], purchases))
+}
+
+pub proof fn costs_match(
+  problem: Problem,
+  portfolio: Portfolio,
+  forecasts: [Forecast],
+  purchases: [Entry],
+) {
+  require has_markets_for(problem, portfolio, forecasts)
+  claim cost_of(problem.markets, purchases) == plan_cost(portfolio, forecasts, purchases)
 }

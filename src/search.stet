@@ -6,7 +6,7 @@
 import ./flow { Bounds }
 import ./market { Mix }
 import ./money { Cost, cent }
-import ./problem { Problem }
+import ./problem { Problem, cost_of, total_cost }
 import ./relaxation { Relaxation }
 import ./rounding
 
@@ -23,8 +23,9 @@ data Cut { market: Int, option: Int, least: Int, most: Int }
 data Branch { cuts: List<Cut>, relaxed: Relaxation }
 
 pub fn best_plan(problem: Problem, max_effort: Int = usual_effort) -> Outcome {
-  claim result.cost == problem.cost(result.mixes)
-  claim result.cost <= problem.cost(problem.no_purchases())
+  claim result.mixes.size == problem.markets.size
+  claim result.cost == total_cost(problem.markets, result.mixes)
+  claim result.cost <= cost_of(problem.markets, [])
 
   widest = problem.markets.map(market => Bounds.widest(market))
   root = relaxation.solve(problem, widest) else panic("buying nothing is within the caps")
@@ -65,7 +66,10 @@ fn Outcome.may_lose_to(self, relaxed: Relaxation) -> Bool { relaxed.floor + cent
 
 fn Outcome.consider(edit self, problem: Problem, relaxed: Relaxation) {
   claim @cost <= old @cost
-  claim if old @cost == problem.cost(old @mixes) { @cost == problem.cost(@mixes) }
+  claim if (old @mixes).size == problem.markets.size { @mixes.size == problem.markets.size }
+  claim if old @cost == total_cost(problem.markets, old @mixes) {
+    @cost == total_cost(problem.markets, @mixes)
+  }
 
   mixes = rounding.round(problem, relaxed.blends)
   cost = problem.cost(mixes)
