@@ -124,6 +124,21 @@ pub fn Curve.idle(self, committed: Int) -> Hours {
   whole.hours * committed - used
 }
 
+// The curve is convex: it never goes below the line through two neighboring points.
+pub proof fn above_its_slopes(levels: [Level], committed: Int, other: Int) {
+  require every level in levels { level.value >= 0 }
+
+  here = shortfall(levels, committed)
+  claim shortfall(levels, other)
+    >= here - (here - shortfall(levels, committed + 1)) * (other - committed)
+  claim shortfall(levels, other)
+    >= here - (shortfall(levels, committed - 1) - here) * (other - committed)
+
+  if levels.size > 0 {
+    above_its_slopes(levels[..levels.size - 1], committed, other)
+  }
+}
+
 proof fn shortfall_from_totals(levels: [Level], committed: Int) {
   above = levels.filter(level => level.key >= committed)
   claim shortfall(levels, committed)

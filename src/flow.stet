@@ -4,11 +4,36 @@
 // forward adds cover for the months that it spans, by buying or renting, and one that runs back
 // gives cover up. A cycle is then a swap that leaves every month covered. Since rental costs are
 // convex, a mix that no cycle improves is the cheapest, even among mixes with fractions of servers.
-import ./market { Market, Mix }
+part proofs/flow
+
+import ./curve { above_its_slopes, shortfall }
+import ./market { Market, Mix, Option, mix_rental, rental_in, servers_added, serves }
 import ./money { Cost }
 
 // The fewest and the most servers that each option may have.
 pub data Bounds { least: Mix, most: Mix }
+
+pub spec fn is_within(bounds: Bounds, mix: [Int]) -> Bool {
+  bounds.least.size == mix.size == bounds.most.size
+    and every at, servers in mix { bounds.least[at] <= servers <= bounds.most[at] }
+}
+
+// What a mix costs if a server on each option is charged at `charges`.
+pub spec fn charged(market: Market, charges: [Cost], mix: [Int]) -> Int {
+  range_list(0, min(charges.size, mix.size)).sum(at => mix[at] * charges[at])
+    + mix_rental(market, mix)
+}
+
+// Any list of numbers, however large.
+pub spec data Rival { mix: List<Int> }
+
+pub spec fn is_unbeaten(market: Market, bounds: Bounds, charges: [Cost], mix: [Int]) -> Bool {
+  every rival: Rival {
+    if is_within(bounds, rival.mix) {
+      charged(market, charges, mix) <= charged(market, charges, rival.mix)
+    }
+  }
+}
 
 pub fn Bounds.widest(market: Market) -> Bounds {
   most = market.options.map(option => market.most_useful(option))
@@ -28,22 +53,36 @@ pub fn cheapest(
   start: Mix,
   edit effort: Int,
 ) -> Mix {
+  require start.size == charges.size == bounds.least.size == market.options.size
+  claim result.size == market.options.size
+  claim is_unbeaten(market, bounds, charges, result)
+
   var mix = bounds.nearest(start)
 
   // Swaps grow while they succeed, so that a million servers don't take a million swaps.
   var step = 1
   while step > 0 {
-    arcs = possible_arcs(market, bounds, charges, mix, step)
-    if negative_cycle(market.forecast.size + 1, arcs, edit effort) is some(cycle) {
-      for arc in cycle {
-        if arc.option is some(at) {
-          mix[at] += if arc.from < arc.to { step } else { -step }
-        }
-      }
+    invariant mix.size == market.options.size
+    invariant step > 0 or is_unbeaten(market, bounds, charges, mix)
 
-      step *= 2
-    } else {
-      step /= 2
+    arcs = possible_arcs(market, bounds, charges, mix, step)
+    match negative_cycle(market.forecast.size + 1, arcs, edit effort) {
+      :found(cycle) => {
+        for arc in cycle {
+          if arc.option is some(at) {
+            mix[at] += if arc.from < arc.to { step } else { -step }
+          }
+        }
+
+        step *= 2
+      }
+      :ruled_out(distance) => {
+        prove if step == 1 { is_unbeaten(market, bounds, charges, mix) } by {
+          settled_is_unbeaten(market, bounds, charges, mix, arcs, distance)
+        }
+
+        step /= 2
+      }
     }
   }
 
@@ -62,25 +101,41 @@ fn possible_arcs(
   mix: Mix,
   step: Int,
 ) -> List<Arc> {
+  require mix.size == charges.size == market.options.size
+  claim if step == 1 { has_every_arc(market, bounds, charges, mix, result) }
+
   capacity = market.capacity(mix)
   var arcs = List<Arc>()
   for month, committed in capacity {
+    invariant if step == 1 { can_rent_more(market, mix, arcs, month) }
+
     cost = market.saving(month, committed - step + 1)
     arcs.push(Arc { from: month, to: month + 1, cost, option: none })
   }
 
   for at, option in market.options {
+    invariant if step == 1 { can_rent_more(market, mix, arcs, capacity.size) }
+    invariant if step == 1 { can_buy(market, bounds, charges, mix, arcs, at) }
+
     if mix[at] + step > bounds.most[at] { continue }
     arcs.push(Arc { from: option.from, to: option.to, cost: charges[at], option: at })
   }
 
   // Arcs are listed in the order that a path would take them, so that the search needs few passes.
+  spec forward = arcs
   for month, committed in reverse capacity {
+    invariant every arc in forward { arcs.has(arc) }
+    invariant if step == 1 { can_rent_less(market, mix, arcs, month) }
+
     cost = -market.saving(month, committed + step)
     arcs.push(Arc { from: month + 1, to: month, cost, option: none })
   }
 
   for at, option in reverse market.options {
+    invariant every arc in forward { arcs.has(arc) }
+    invariant if step == 1 { can_rent_less(market, mix, arcs, 0) }
+    invariant if step == 1 { can_cancel(market, bounds, charges, mix, arcs, at) }
+
     if mix[at] - step < bounds.least[at] { continue }
     arcs.push(Arc { from: option.to, to: option.from, cost: -charges[at], option: at })
   }
@@ -88,14 +143,23 @@ fn possible_arcs(
   arcs
 }
 
+// A distance for each node, which no arc can shorten, shows that there is no negative cycle.
+type Cycle = found(List<Arc>) | ruled_out(List<Cost>)
+
 // Bellman-Ford, which stops as soon as the arcs that last reached each node form a cycle.
-fn negative_cycle(node_count: Int, arcs: [Arc], edit effort: Int) -> List<Arc>? {
+fn negative_cycle(node_count: Int, arcs: [Arc], edit effort: Int) -> Cycle {
+  claim if result is :ruled_out(distance) {
+    distance.size == node_count and is_settled(arcs, distance)
+  }
+
   var distance = List.filled(node_count, Cost(0))
   var reached_by = List<Arc?>.filled(node_count, none)
   loop {
     effort += arcs.size
     var has_changed = false
-    for arc in arcs {
+    for at, arc in arcs {
+      invariant has_changed or is_settled(arcs[..at], distance)
+
       through = distance[arc.from] + arc.cost
       if through < distance[arc.to] {
         distance[arc.to] = through
@@ -104,8 +168,8 @@ fn negative_cycle(node_count: Int, arcs: [Arc], edit effort: Int) -> List<Arc>? 
       }
     }
 
-    if not has_changed { return none }
-    if node_on_cycle(reached_by) is some(node) { return cycle_through(reached_by, node) }
+    if not has_changed { return :ruled_out(distance) }
+    if node_on_cycle(reached_by) is some(node) { return :found(cycle_through(reached_by, node)) }
   }
 }
 

@@ -108,7 +108,11 @@ pub spec fn over_mix(options: [Option], mix: [Int], each_server: fn(Option) -> I
 }
 
 pub spec fn servers_added(options: [Option], mix: [Int], month: Int) -> Int {
-  over_mix(options, mix, option => if option.from <= month < option.to { 1 } else { 0 })
+  over_mix(options, mix, option => serves(option, month))
+}
+
+pub spec fn serves(option: Option, month: Int) -> Int {
+  if option.from <= month < option.to { 1 } else { 0 }
 }
 
 pub spec fn rental_in(market: Market, month: Int, committed: Int) -> Int {
@@ -167,6 +171,9 @@ pub fn Market.rental(self, month: Int, committed: Int) -> Cost {
 
 // The rental that the nth committed server saves in a month.
 pub fn Market.saving(self, month: Int, nth: Int) -> Cost {
+  require 0 <= month < @forecast.size
+  claim result == rental_in(self, month, nth - 1) - rental_in(self, month, nth)
+
   @forecast[month].busy_hours(nth) * @service.hourly_rate.units
 }
 

@@ -1,0 +1,280 @@
+// Why a mix with no negative cycle is the cheapest.
+//
+// The distances put a value on a server in each month. A server that could be bought is charged at
+// least its months' value, and one that could be canceled at most that. The value also lies between
+// the rental curve's two slopes. So whatever a rival saves in rental, it pays in charges.
+part of flow
+
+spec fn is_settled(arcs: [Arc], distance: [Cost]) -> Bool {
+  every arc in arcs {
+    0 <= arc.from < distance.size
+      and 0 <= arc.to < distance.size
+      and distance[arc.to] <= distance[arc.from] + arc.cost
+  }
+}
+
+spec fn has_arc(arcs: [Arc], from: Int, to: Int, cost: Int) -> Bool {
+  any arc in arcs { arc.from == from and arc.to == to and arc.cost == cost }
+}
+
+// A month's rental with `extra` servers more than the mix has.
+spec fn rental_with(market: Market, mix: [Int], month: Int, extra: Int) -> Int {
+  require 0 <= month < market.forecast.size
+
+  rental_in(
+    market,
+    month,
+    market.existing[month] + servers_added(market.options, mix, month) + extra,
+  )
+}
+
+// Each of these says that one kind of arc is there for one server, up to `end` or from `start` on.
+spec fn can_rent_more(market: Market, mix: [Int], arcs: [Arc], end: Int) -> Bool {
+  every month in 0..min(end, market.forecast.size) {
+    has_arc(
+      arcs,
+      month,
+      month + 1,
+      rental_with(market, mix, month, -1) - rental_with(market, mix, month, 0),
+    )
+  }
+}
+
+spec fn can_rent_less(market: Market, mix: [Int], arcs: [Arc], start: Int) -> Bool {
+  every month in max(start, 0)..market.forecast.size {
+    has_arc(
+      arcs,
+      month + 1,
+      month,
+      rental_with(market, mix, month, 1) - rental_with(market, mix, month, 0),
+    )
+  }
+}
+
+spec fn can_buy(
+  market: Market,
+  bounds: Bounds,
+  charges: [Cost],
+  mix: [Int],
+  arcs: [Arc],
+  end: Int,
+) -> Bool {
+  require mix.size == charges.size == market.options.size
+
+  every at, option in market.options {
+    if at < end and bounds.most.get(at) is some(most) and mix[at] < most {
+      has_arc(arcs, option.from, option.to, charges[at])
+    }
+  }
+}
+
+spec fn can_cancel(
+  market: Market,
+  bounds: Bounds,
+  charges: [Cost],
+  mix: [Int],
+  arcs: [Arc],
+  start: Int,
+) -> Bool {
+  require mix.size == charges.size == market.options.size
+
+  every at, option in market.options {
+    if at >= start and bounds.least.get(at) is some(least) and mix[at] > least {
+      has_arc(arcs, option.to, option.from, -charges[at])
+    }
+  }
+}
+
+spec fn has_every_arc(
+  market: Market,
+  bounds: Bounds,
+  charges: [Cost],
+  mix: [Int],
+  arcs: [Arc],
+) -> Bool {
+  mix.size == charges.size == market.options.size
+    and can_rent_more(market, mix, arcs, market.forecast.size)
+    and can_rent_less(market, mix, arcs, 0)
+    and can_buy(market, bounds, charges, mix, arcs, mix.size)
+    and can_cancel(market, bounds, charges, mix, arcs, 0)
+}
+
+proof fn settled_is_unbeaten(
+  market: Market,
+  bounds: Bounds,
+  charges: [Cost],
+  mix: [Int],
+  arcs: [Arc],
+  distance: [Cost],
+) {
+  require has_every_arc(market, bounds, charges, mix, arcs)
+  require distance.size == market.forecast.size + 1, is_settled(arcs, distance)
+  require bounds.least.size == mix.size
+  claim is_unbeaten(market, bounds, charges, mix)
+
+  prove every rival: Rival {
+    if is_within(bounds, rival.mix) {
+      charged(market, charges, mix) <= charged(market, charges, rival.mix)
+    }
+  } by {
+    charges_outweigh_value(market, bounds, charges, mix, arcs, distance, rival.mix)
+    value_outweighs_rental(market, bounds, charges, mix, arcs, distance, rival.mix)
+    value_either_way(market, distance, mix)
+    value_either_way(market, distance, rival.mix)
+  }
+}
+
+spec fn value_by_option(market: Market, distance: [Cost], mix: [Int]) -> Int {
+  require distance.size == market.forecast.size + 1, mix.size == market.options.size
+
+  range_list(0, mix.size)
+    .sum(at => mix[at] * (distance[market.options[at].to] - distance[market.options[at].from]))
+}
+
+spec fn value_by_month(market: Market, distance: [Cost], mix: [Int]) -> Int {
+  require distance.size == market.forecast.size + 1
+
+  range_list(0, market.forecast.size).sum(
+    month => servers_added(market.options, mix, month) * (distance[month + 1] - distance[month])
+  )
+}
+
+proof fn value_either_way(market: Market, distance: [Cost], mix: [Int]) {
+  require distance.size == market.forecast.size + 1, mix.size == market.options.size
+  claim value_by_option(market, distance, mix) == value_by_month(market, distance, mix)
+
+  value_so_far(market.options, distance, mix, market.forecast.size)
+}
+
+// The same, for the months before `end`.
+proof fn value_so_far(options: [Option], distance: [Cost], mix: [Int], end: Int) {
+  require 0 <= end < distance.size, mix.size == options.size
+  require every option in options { 0 <= option.from <= option.to }
+  decreases end
+  claim range_list(0, mix.size).sum(at => mix[at] * value_before(options[at], distance, end))
+    == range_list(0, end)
+      .sum(month => servers_added(options, mix, month) * (distance[month + 1] - distance[month]))
+
+  if end > 0 {
+    value_so_far(options, distance, mix, end - 1)
+    one_more_month(options, distance, mix, end - 1)
+  }
+}
+
+spec fn value_before(option: Option, distance: [Cost], end: Int) -> Int {
+  (distance.get(min(option.to, end)) else 0) - (distance.get(min(option.from, end)) else 0)
+}
+
+proof fn one_more_month(options: [Option], distance: [Cost], mix: [Int], month: Int) {
+  require 0 <= month < distance.size - 1, mix.size == options.size
+  require every option in options { 0 <= option.from <= option.to }
+  claim range_list(0, mix.size).sum(at => mix[at] * value_before(options[at], distance, month + 1))
+    == range_list(0, mix.size).sum(at => mix[at] * value_before(options[at], distance, month))
+      + servers_added(options, mix, month) * (distance[month + 1] - distance[month])
+
+  value = distance[month + 1] - distance[month]
+  prove every at in 0..mix.size {
+    mix[at] * value_before(options[at], distance, month + 1)
+      == mix[at] * value_before(options[at], distance, month)
+        + value * (mix[at] * serves(options[at], month))
+  } by {
+    cases options[at].from <= month < options[at].to
+  }
+
+  sum_scaled(
+    range_list(0, mix.size),
+    value,
+    at => mix[at] * serves(options[at], month),
+    at => value * (mix[at] * serves(options[at], month)),
+  )
+}
+
+proof fn charges_outweigh_value(
+  market: Market,
+  bounds: Bounds,
+  charges: [Cost],
+  mix: [Int],
+  arcs: [Arc],
+  distance: [Cost],
+  rival: [Int],
+) {
+  require has_every_arc(market, bounds, charges, mix, arcs)
+  require distance.size == market.forecast.size + 1, is_settled(arcs, distance)
+  require rival.size == mix.size, is_within(bounds, rival)
+  claim range_list(0, mix.size).sum(at => mix[at] * charges[at])
+      - value_by_option(market, distance, mix)
+    <= range_list(0, mix.size).sum(at => rival[at] * charges[at])
+      - value_by_option(market, distance, rival)
+
+  prove every at in 0..mix.size {
+    value = distance[market.options[at].to] - distance[market.options[at].from]
+    mix[at] * charges[at] - mix[at] * value <= rival[at] * charges[at] - rival[at] * value
+  }
+}
+
+proof fn value_outweighs_rental(
+  market: Market,
+  bounds: Bounds,
+  charges: [Cost],
+  mix: [Int],
+  arcs: [Arc],
+  distance: [Cost],
+  rival: [Int],
+) {
+  require has_every_arc(market, bounds, charges, mix, arcs)
+  require distance.size == market.forecast.size + 1, is_settled(arcs, distance)
+  claim mix_rental(market, mix) + value_by_month(market, distance, mix)
+    <= mix_rental(market, rival) + value_by_month(market, distance, rival)
+
+  prove every month in 0..market.forecast.size {
+    value = distance[month + 1] - distance[month]
+    rental_with(market, mix, month, 0) + servers_added(market.options, mix, month) * value
+      <= rental_with(market, rival, month, 0) + servers_added(market.options, rival, month) * value
+  } by {
+    between_slopes(
+      market,
+      month,
+      servers_added(market.options, mix, month),
+      servers_added(market.options, rival, month),
+      distance[month + 1] - distance[month],
+    )
+  }
+}
+
+proof fn between_slopes(market: Market, month: Int, added: Int, other: Int, value: Int) {
+  require 0 <= month < market.forecast.size
+
+  committed = market.existing[month] + added
+  here = rental_in(market, month, committed)
+
+  require here - rental_in(market, month, committed + 1)
+    <= value
+    <= rental_in(market, month, committed - 1) - here
+
+  claim here + added * value
+    <= rental_in(market, month, market.existing[month] + other) + other * value
+
+  levels = market.forecast[month].levels
+  rate = market.service.hourly_rate.units
+  above_its_slopes(levels, committed, market.existing[month] + other)
+  neighbor = if other >= added { committed + 1 } else { committed - 1 }
+  scaled_line(
+    shortfall(levels, committed),
+    shortfall(levels, neighbor),
+    shortfall(levels, market.existing[month] + other),
+    (other - added).abs(),
+    rate,
+    if other >= added { value } else { -value },
+  )
+}
+
+proof fn scaled_line(here: Int, next: Int, there: Int, steps: Int, rate: Int, value: Int) {
+  require steps >= 0,
+    rate >= 0,
+    there >= here - (here - next) * steps,
+    here * rate - next * rate <= value
+  claim there * rate >= here * rate - value * steps
+
+  prove there * rate >= (here - (here - next) * steps) * rate
+  prove (here * rate - next * rate) * steps <= value * steps
+}
