@@ -48,6 +48,7 @@ pub spec fn billed_between(contract: Contract, from: Int, to: Int) -> Int {
 
 pub fn Contract.due_in(self, calendar: FiscalCalendar, year: Int) -> Cents {
   claim result == billed_between(self, calendar.first_month(year), calendar.first_month(year) + 12)
+  claim result >= 0
 
   first = calendar.first_month(year)
   proof bills_add_up(self, first, first + 12)

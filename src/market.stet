@@ -28,6 +28,9 @@ pub type Market {
   pub readonly options: List<Option>,
 }
   claim every option in @options { serves_its_term(option, @first_month, @forecast.size) }
+  claim every option in @options {
+    every due in option.payments { due >= 0 }
+  }
   claim @existing.size == @forecast.size
   claim every at, servers in @existing { servers == already_committed(@service, @first_month + at) }
 
@@ -114,6 +117,13 @@ pub spec fn servers_added(options: [Option], mix: [Int], month: Int) -> Int {
 pub spec fn serves(option: Option, month: Int) -> Int {
   if option.from <= month < option.to { 1 } else { 0 }
 }
+
+// `year` is a position among the capped years.
+pub spec fn paid(options: [Option], mix: [Int], year: Int) -> Int {
+  over_mix(options, mix, option => due_on(option, year))
+}
+
+pub spec fn due_on(option: Option, year: Int) -> Int { option.payments.get(year) else 0 }
 
 pub spec fn rental_in(market: Market, month: Int, committed: Int) -> Int {
   require 0 <= month < market.forecast.size
@@ -204,10 +214,26 @@ pub fn Market.cost(self, mix: Mix) -> Cost {
 
 // The new contracts' payments in each of the capped years.
 pub fn Market.payments(self, mix: Mix, year_count: Int) -> List<Cents> {
+  require mix.size == @options.size
+  claim result.size == year_count
+  claim every year, total in result { total == paid(@options, mix, year) }
+
   var totals = List.filled(year_count, Cents(0))
   for at, servers in mix {
+    invariant totals.size == year_count
+    invariant every year, total in totals { total == paid(@options, mix[..at], year) }
+
     if servers == 0 { continue }
-    for year, due in @options[at].payments { totals[year] += due * servers }
+    spec before = totals
+    for year, due in @options[at].payments {
+      invariant totals.size == year_count
+      invariant every other, total in totals {
+        total
+          == before[other] + if other < year { servers * due_on(@options[at], other) } else { 0 }
+      }
+
+      totals[year] += due * servers
+    }
   }
 
   totals

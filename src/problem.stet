@@ -2,7 +2,7 @@
 import ./costs { bought_for, plan_cost, service_cost }
 import ./demand { Forecast }
 import ./ledger { Entry, Ledger, is_within_caps }
-import ./market { Market, Mix, costs_agree, has_allowed_options, is_bought_from, mix_cost }
+import ./market { Market, Mix, costs_agree, has_allowed_options, is_bought_from, mix_cost, paid }
 import ./money { Cents, Cost }
 import ./portfolio { Portfolio }
 
@@ -62,11 +62,37 @@ pub fn Problem.cost(self, mixes: [Mix]) -> Cost {
   cost
 }
 
+pub spec fn total_paid(markets: [Market], mixes: [Mix], year: Int) -> Int {
+  range_list(0, min(markets.size, mixes.size)).sum(at => paid(markets[at].options, mixes[at], year))
+}
+
+pub spec fn is_affordable(problem: Problem, mixes: [Mix]) -> Bool {
+  every year, room in problem.rooms { total_paid(problem.markets, mixes, year) <= room }
+}
+
 // A year's room is negative if the mixes break its cap.
 pub fn Problem.rooms_after(self, mixes: [Mix]) -> List<Cents> {
+  require mixes.size == @markets.size
+  claim result.size == @rooms.size
+  claim every year, room in result { room == @rooms[year] - total_paid(@markets, mixes, year) }
+
   var rooms = copy @rooms
   for at, market in @markets {
-    for year, due in market.payments(mixes[at], rooms.size) { rooms[year] -= due }
+    invariant rooms.size == @rooms.size
+    invariant every year, room in rooms {
+      room == @rooms[year] - total_paid(@markets, mixes[..at], year)
+    }
+
+    spec before = rooms
+    for year, due in market.payments(mixes[at], rooms.size) {
+      invariant rooms.size == before.size
+      invariant every other, room in rooms {
+        room
+          == before[other] - if other < year { paid(market.options, mixes[at], other) } else { 0 }
+      }
+
+      rooms[year] -= due
+    }
   }
 
   rooms

@@ -3,10 +3,13 @@
 // This is Dantzig-Wolfe decomposition. Put a price on each year's cap, and each service can find
 // its cheapest mix alone. The simplex method blends the mixes found so far to fit the caps, which
 // gives new prices. The blend is optimal once no service has a better mix at those prices.
-import ./flow { Bounds }
-import ./market { Market, Mix }
+part proofs/relaxation
+
+import ./contracts
+import ./flow { Bounds, Rival, charged, is_unbeaten, is_within }
+import ./market { Market, Mix, Option, due_on, mix_cost, over_mix, paid }
 import ./money { Cents, Cost, cent }
-import ./problem { Problem }
+import ./problem { Problem, is_affordable, total_cost, total_paid }
 import ./simplex { Column }
 
 // The effort that even the smallest market takes in each round.
@@ -26,6 +29,24 @@ pub fn Blend.servers(self, option: Int) -> F64 {
 // `effort` is a rough count of the inner loops' steps.
 pub data Relaxation { floor: Cost, blends: List<Blend>, effort: Int }
 
+// A mix for each market, however large.
+pub spec data Rivals { mixes: List<List<Int>> }
+
+pub spec fn are_within(bounds: [Bounds], mixes: [Mix]) -> Bool {
+  mixes.size == bounds.size and every at, mix in mixes { is_within(bounds[at], mix) }
+}
+
+pub spec fn is_floor(problem: Problem, bounds: [Bounds], floor: Int) -> Bool {
+  every rivals: Rivals {
+    if are_within(bounds, rivals.mixes) and is_affordable(problem, rivals.mixes) {
+      floor <= total_cost(problem.markets, rivals.mixes)
+    }
+  }
+}
+
+// The Cost that's charged for each cent of a year's cap.
+type CapPrice = Cost where it >= 0
+
 // A mix, with its cost and its payments in each capped year.
 data Proposal { mix: Mix, cost: Cost, payments: List<Cents> }
 
@@ -35,12 +56,20 @@ data Pool { bounds: Bounds, proposals: List<Proposal> }
 // Returns none if even the least that the bounds allow breaks a cap. It's quicker with
 // `hints`, the blends from a solution for similar bounds.
 pub fn solve(problem: Problem, bounds: [Bounds], hints: [Blend] = []) -> Relaxation? {
+  claim if result is some(relaxed) { is_floor(problem, bounds, relaxed.floor) }
+
   rooms = problem.rooms_after(bounds.map(each => each.least))
   if rooms.any(room => room < 0) { return none }
 
   var pools = List.filled_by(bounds.size, at => Pool.new(problem.markets[at], bounds[at], rooms))
+  spec open = bounds_of(pools)
+  proof nothing_is_lost(problem, bounds, rooms, open)
   for at, hint in hints {
+    invariant bounds_of(pools) == open
+
     for mix in hint.mixes {
+      invariant bounds_of(pools) == open
+
       nearest = pools[at].bounds.nearest(mix)
       pools[at].proposals.push_unique(Proposal.new(problem.markets[at], nearest, rooms.size))
     }
@@ -48,6 +77,9 @@ pub fn solve(problem: Problem, bounds: [Bounds], hints: [Blend] = []) -> Relaxat
 
   var effort = 0, best: Trial? = none
   loop {
+    invariant bounds_of(pools) == open
+    invariant if best is some(trial) { is_floor(problem, open, trial.floor) }
+
     (blends, prices) = best_blends(pools, rooms, edit effort)
 
     // From a cold start, the simplex method's prices swing widely. Staying near the best prices so
@@ -67,42 +99,64 @@ pub fn solve(problem: Problem, bounds: [Bounds], hints: [Blend] = []) -> Relaxat
 }
 
 // The floor that some prices give, and whether any market had a new mix to propose at them.
-data Trial { prices: List<Cost>, floor: Cost, has_news: Bool }
+data Trial { prices: List<CapPrice>, floor: Cost, has_news: Bool }
 
-fn try_prices(problem: Problem, edit pools: [Pool], prices: [Cost], edit effort: Int) -> Trial {
+fn try_prices(problem: Problem, edit pools: [Pool], prices: [CapPrice], edit effort: Int) -> Trial {
+  require pools.size == problem.markets.size
+  claim bounds_of(pools) == bounds_of(old pools)
+  claim is_floor(problem, bounds_of(pools), result.floor)
+
+  spec bounds = bounds_of(pools)
   var floor = -worth(problem.rooms, prices), has_news = false
   for at, market in problem.markets {
+    invariant bounds_of(pools) == bounds
+    invariant is_floor_at_prices(problem, bounds, prices, at, floor)
+
     best = pools[at].best_proposal(market, prices, edit effort)
+    proof one_more_market(problem, bounds, prices, at, floor, best.mix)
     floor += best.priced(prices)
     if pools[at].proposals.has(best) { continue }
     pools[at].proposals.push(best)
     has_news = true
   }
 
+  proof prices_only_lower(problem, bounds, prices, floor)
   Trial { prices: copy prices, floor, has_news }
 }
 
-fn tenth_of_the_way(from: [Cost], to: [Cost]) -> List<Cost> {
+fn tenth_of_the_way(from: [CapPrice], to: [CapPrice]) -> List<CapPrice> {
   List.filled_by(from.size, year => from[year] + (to[year] - from[year]) / 10)
 }
 
-// A price is the Cost that's charged for each cent of a year's cap.
-fn worth(amounts: [Cents], prices: [Cost]) -> Cost {
+fn worth(amounts: [Cents], prices: [CapPrice]) -> Cost {
+  require amounts.size == prices.size
+  claim result == at_prices(prices, year => amounts.get(year) else 0)
+
   var total: Cost = 0
   for year, amount in amounts { total += amount * prices[year] }
   total
 }
 
 fn Proposal.new(market: Market, take mix: Mix, year_count: Int) -> Proposal {
+  claim result.mix == old mix and result.cost == mix_cost(market, result.mix)
+  claim result.payments.size == year_count
+  claim every year, total in result.payments { total == paid(market.options, result.mix, year) }
+
   Proposal { cost: market.cost(mix), payments: market.payments(mix, year_count), mix }
 }
 
-fn Proposal.priced(self, prices: [Cost]) -> Cost { @cost + worth(@payments, prices) }
+fn Proposal.priced(self, prices: [CapPrice]) -> Cost { @cost + worth(@payments, prices) }
 
 // A year with no room can't be shared out in fractions, so options that pay in one are ruled out.
 fn Pool.new(market: Market, take bounds: Bounds, rooms: [Cents]) -> Pool {
+  claim only_rules_out_full_years(market, old bounds, rooms, result.bounds)
+
   for at, option in market.options {
+    invariant only_rules_out_full_years(market, old bounds, rooms, bounds)
+
     for year, due in option.payments {
+      invariant only_rules_out_full_years(market, old bounds, rooms, bounds)
+
       if due > 0 and rooms[year] == 0 { bounds.most[at] = bounds.least[at] }
     }
   }
@@ -111,19 +165,26 @@ fn Pool.new(market: Market, take bounds: Bounds, rooms: [Cents]) -> Pool {
 }
 
 // The cheapest mix at these prices. It's only a new one if it beats all of those in the pool.
-fn Pool.best_proposal(self, market: Market, prices: [Cost], edit effort: Int) -> Proposal {
+fn Pool.best_proposal(self, market: Market, prices: [CapPrice], edit effort: Int) -> Proposal {
+  claim result.payments.size == prices.size
+  claim result.cost + at_prices(prices, year => result.payments.get(year) else 0)
+    == priced_cost(market, prices, result.mix)
+  claim is_best_at_prices(market, @bounds, prices, result.mix)
+
   effort += upkeep + market.options.size * prices.size
   start = @proposals.min_by(proposal => proposal.priced(prices)) else panic("a pool isn't empty")
   charges = market.options.map(option => {
     option.contract.total() * cent + worth(option.payments, prices)
   })
 
-  Proposal.new(market, flow.cheapest(market, @bounds, charges, start.mix, edit effort), prices.size)
+  mix = flow.cheapest(market, @bounds, charges, start.mix, edit effort)
+  proof best_at_charges(market, @bounds, prices, charges, mix)
+  Proposal.new(market, mix, prices.size)
 }
 
 // The resources are the years' rooms, followed by one for each pool, which its proposals share.
 // Whatever weight they leave goes to the pool's first proposal.
-fn best_blends(pools: [Pool], rooms: [Cents], edit effort: Int) -> (List<Blend>, List<Cost>) {
+fn best_blends(pools: [Pool], rooms: [Cents], edit effort: Int) -> (List<Blend>, List<CapPrice>) {
   var columns = List<Column>()
   for at, pool in pools {
     for proposal in pool.proposals[1..] {
@@ -160,7 +221,7 @@ fn column_for(proposal: Proposal, least: Proposal, rooms: [Cents], pool_resource
 const prohibitive_price = 1e22
 
 // The floor holds for any price from zero up, so it's safe to round one.
-fn price_per_cent(whole_price: F64, room: Cents) -> Cost {
+fn price_per_cent(whole_price: F64, room: Cents) -> CapPrice {
   if room == 0 { return 0 }
   price = (whole_price / F64(room)).clamp(0.0, prohibitive_price)
 
