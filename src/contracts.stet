@@ -93,6 +93,16 @@ pub proof fn paid_only_while_running(calendar: FiscalCalendar, contract: Contrac
   }
 }
 
+pub proof fn bills_scale(contract: Contract, from: Int, to: Int) {
+  require from <= to
+
+  one = Contract { ..contract, servers: 1 }
+  claim billed_between(contract, from, to) == contract.servers * billed_between(one, from, to)
+
+  bills_add_up(one, from, to)
+  bills_add_up(contract, from, to)
+}
+
 // Splitting a contract's price among fiscal years neither loses a cent nor adds one.
 pub proof fn years_add_up(contract: Contract, from: Int, year_count: Int) {
   require from <= contract.start, contract.last_month() < from + 12 * year_count

@@ -7,7 +7,7 @@
 part proofs/flow
 
 import ./curve { above_its_slopes, shortfall }
-import ./market { Market, Mix, Option, mix_rental, rental_in, servers_added, serves }
+import ./market { Market, Mix, Option, is_enough, mix_rental, rental_in, servers_added, serves }
 import ./money { Cost }
 
 // The fewest and the most servers that each option may have.
@@ -35,7 +35,16 @@ pub spec fn is_unbeaten(market: Market, bounds: Bounds, charges: [Cost], mix: [I
   }
 }
 
+pub spec fn are_widest(market: Market, bounds: Bounds) -> Bool {
+  bounds.least.size == bounds.most.size == market.options.size
+    and every at, option in market.options {
+      bounds.least[at] == 0 and is_enough(market, option, bounds.most[at])
+    }
+}
+
 pub fn Bounds.widest(market: Market) -> Bounds {
+  claim are_widest(market, result)
+
   most = market.options.map(option => market.most_useful(option))
   Bounds { least: List.filled(most.size, 0), most }
 }

@@ -1,12 +1,12 @@
 // One service as the optimizer sees it: the contracts that it may buy, and what a mix of them is
 // expected to cost.
-import ./contracts { Contract, Servers, price }
+import ./contracts { Contract, Servers, billed_between, price }
 import ./costs { servers_bought, service_cost }
 import ./curve { shortfall }
 import ./demand { Forecast }
 import ./ledger { Entry }
 import ./money { Cents, Cost, cent }
-import ./months { Month }
+import ./months { FiscalCalendar, Month, year_start }
 import ./portfolio { Portfolio, Service, already_committed }
 
 // An offer taken up in one particular month.
@@ -63,6 +63,16 @@ pub spec fn has_allowed_options(market: Market, portfolio: Portfolio) -> Bool {
     }
 }
 
+pub spec fn has_payments_for(option: Option, calendar: FiscalCalendar, years: [Int]) -> Bool {
+  every at, year in years {
+    due_on(option, at) == billed_between(
+      option.contract,
+      year_start(calendar, year),
+      year_start(calendar, year) + 12,
+    )
+  }
+}
+
 pub fn Market.new(
   portfolio: Portfolio,
   take service: Service,
@@ -73,6 +83,9 @@ pub fn Market.new(
   claim result.service == old service and result.first_month == portfolio.first_month
   claim identical(result.forecast, old forecast)
   claim has_allowed_options(result, portfolio)
+  claim every option in result.options {
+    has_payments_for(option, portfolio.budget.calendar, capped_years)
+  }
 
   var options = List<Option>()
   for from in 0..forecast.size {
@@ -239,10 +252,23 @@ pub fn Market.payments(self, mix: Mix, year_count: Int) -> List<Cents> {
   totals
 }
 
+// With this many servers on an option, nothing is rented in any of its months.
+pub spec fn is_enough(market: Market, option: Option, servers: Int) -> Bool {
+  servers >= 0 and every month, curve in market.forecast {
+    if option.from <= month < option.to {
+      every level in curve.levels { level.key <= market.existing[month] + servers }
+    }
+  }
+}
+
 // Servers beyond this many on an option would be idle in every hour.
 pub fn Market.most_useful(self, option: Option) -> Int {
+  claim is_enough(self, option, result)
+
   var most = 0
   for month in option.from..option.to {
+    invariant is_enough(self, Option { ..option, to: month }, most)
+
     most = max(most, @forecast[month].peak() - @existing[month])
   }
 

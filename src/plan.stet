@@ -1,14 +1,24 @@
 // Makes the plan, and gathers all that the report says about it.
-import ./costs { plan_cost }
+part proofs/plan
+
+import ./contracts { Contract, billed_between, price, servers_in }
+import ./costs { bought_for, plan_cost, servers_bought }
 import ./curve { Hours, hour }
 import ./demand { Forecast }
-import ./ledger { Entry, Ledger, is_within_caps }
-import ./market { Market, Mix, are_allowed }
+import ./ledger { Entry, Ledger, billed_in, is_within_caps }
+import ./market {
+  Market, Mix, Option, are_allowed, costs_agree, due_on, has_payments_for, is_listed_by,
+  is_option_for, mix_cost, over_mix, paid, servers_added, serves,
+}
 import ./money { Cost }
-import ./months { Month }
+import ./months { FiscalCalendar, Month }
 import ./portfolio { Portfolio }
-import ./problem { Problem, costs_match }
-import ./search
+import ./problem {
+  Problem, cost_in, costs_match, has_markets_for, has_rooms_for, is_affordable, total_cost,
+  total_paid,
+}
+import ./relaxation { Rivals }
+import ./search { are_mixes_for, is_mix_for, is_never_beaten }
 
 // Each cost is for new contracts and expected rental, and leaves out the existing commitments.
 pub data Plan {
@@ -52,12 +62,22 @@ pub fn make(
 
   claim if succeeds { result.cost <= result.cost_without_purchases }
 
+  // No plan could save more than the gap.
+  claim if succeeds {
+    every others: List<Entry> {
+      if are_legal(portfolio, others) {
+        result.unrounded_cost <= plan_cost(portfolio, forecasts, others)
+      }
+    }
+  }
+
   problem = Problem.new(portfolio, forecasts)
   found = search.best_plan(problem, max_effort)
 
   purchases = problem.purchases(found.mixes)
   proof costs_match(problem, portfolio, forecasts, purchases)
   proof costs_match(problem, portfolio, forecasts, [])
+  proof no_purchases_beat(problem, portfolio, forecasts, found.unrounded_cost)
 
   ledger = ledger_for(portfolio, purchases)
 
@@ -71,6 +91,11 @@ pub fn make(
     cost_without_purchases: problem.cost(problem.no_purchases()),
     is_cheapest: found.is_cheapest,
   }
+}
+
+spec fn are_legal(portfolio: Portfolio, purchases: [Entry]) -> Bool {
+  are_allowed(portfolio, purchases)
+    and is_within_caps(portfolio.budget, portfolio.commitment_entries() + purchases)
 }
 
 spec fn new_in(ledger: Ledger) -> [Entry] { ledger.entries.filter(entry => entry.is_new) }

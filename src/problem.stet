@@ -1,19 +1,22 @@
 // The whole planning problem: markets that are independent, except that they share the caps.
 import ./costs { bought_for, plan_cost, service_cost }
 import ./demand { Forecast }
-import ./ledger { Entry, Ledger, is_within_caps }
-import ./market { Market, Mix, costs_agree, has_allowed_options, is_bought_from, mix_cost, paid }
+import ./ledger { Entry, Ledger, billed_in, is_within_caps }
+import ./market {
+  Market, Mix, costs_agree, has_allowed_options, has_payments_for, is_bought_from, mix_cost, paid,
+}
 import ./money { Cents, Cost }
 import ./portfolio { Portfolio }
 
-// `rooms` is what each capped year has left after existing commitments.
-pub data Problem { markets: List<Market>, rooms: List<Cents> }
+// `rooms` is what each of the capped `years` has left after existing commitments.
+pub data Problem { markets: List<Market>, years: List<Int>, rooms: List<Cents> }
 
 // Fails if the existing commitments already exceed a cap.
 pub fn Problem.new(portfolio: Portfolio, forecasts: [Forecast]) -> Problem {
   proved require demand.covers(portfolio, forecasts)
   claim succeeds == is_within_caps(portfolio.budget, portfolio.commitment_entries())
   claim if succeeds { has_markets_for(result, portfolio, forecasts) }
+  claim if succeeds { has_rooms_for(result, portfolio) }
 
   existing = Ledger.new(portfolio.budget, portfolio.commitment_entries())
   years = portfolio.budget.caps.keys().sorted()
@@ -22,7 +25,7 @@ pub fn Problem.new(portfolio: Portfolio, forecasts: [Forecast]) -> Problem {
     Market.new(portfolio, portfolio.services[at], forecasts[at], years)
   })
 
-  Problem { markets, rooms }
+  Problem { markets, years, rooms }
 }
 
 pub spec fn has_markets_for(problem: Problem, portfolio: Portfolio, forecasts: [Forecast]) -> Bool {
@@ -32,6 +35,19 @@ pub spec fn has_markets_for(problem: Problem, portfolio: Portfolio, forecasts: [
         and market.first_month == portfolio.first_month
         and identical(market.forecast, forecasts[at])
         and has_allowed_options(market, portfolio)
+    }
+}
+
+pub spec fn has_rooms_for(problem: Problem, portfolio: Portfolio) -> Bool {
+  budget = portfolio.budget
+  problem.rooms.size == problem.years.size
+    and every at, year in problem.years {
+      budget.caps.get(year) is some(cap)
+        and problem.rooms[at]
+          == cap.units - billed_in(budget.calendar, portfolio.commitment_entries(), year)
+    }
+    and every market in problem.markets {
+      every option in market.options { has_payments_for(option, budget.calendar, problem.years) }
     }
 }
 

@@ -3,11 +3,15 @@
 // A purchase of 2.4 servers splits the plans into those with at most 2 and those with at least 3.
 // Each part is solved in fractions and rounded, and is dropped if its floor shows that it can't
 // win.
-import ./flow { Bounds }
-import ./market { Mix }
+part proofs/search
+
+import ./contracts { price }
+import ./curve { shortfall }
+import ./flow { Bounds, are_widest, is_within }
+import ./market { Market, Mix, Option, mix_cost, over_mix, rental_in, servers_added, serves }
 import ./money { Cost, cent }
-import ./problem { Problem, cost_of, total_cost }
-import ./relaxation { Relaxation }
+import ./problem { Problem, cost_of, is_affordable, total_cost, total_paid }
+import ./relaxation { Relaxation, Rivals, are_within, is_at_most, is_floor }
 import ./rounding
 
 // The work allowed, in the units of `Relaxation.effort`. It takes a few seconds. It isn't a time
@@ -22,13 +26,31 @@ data Cut { market: Int, option: Int, least: Int, most: Int }
 
 data Branch { cuts: List<Cut>, relaxed: Relaxation }
 
+pub spec fn is_mix_for(market: Market, mix: [Int]) -> Bool {
+  mix.size == market.options.size and every servers in mix { servers >= 0 }
+}
+
+pub spec fn are_mixes_for(markets: [Market], mixes: [Mix]) -> Bool {
+  mixes.size == markets.size and every at, mix in mixes { is_mix_for(markets[at], mix) }
+}
+
+pub spec fn is_never_beaten(problem: Problem, cost: Int) -> Bool {
+  every rivals: Rivals {
+    if are_mixes_for(problem.markets, rivals.mixes) and is_affordable(problem, rivals.mixes) {
+      cost <= total_cost(problem.markets, rivals.mixes)
+    }
+  }
+}
+
 pub fn best_plan(problem: Problem, max_effort: Int = usual_effort) -> Outcome {
   claim result.mixes.size == problem.markets.size
   claim result.cost == total_cost(problem.markets, result.mixes)
   claim result.cost <= cost_of(problem.markets, [])
+  claim is_never_beaten(problem, result.unrounded_cost)
 
   widest = problem.markets.map(market => Bounds.widest(market))
   root = relaxation.solve(problem, widest) else panic("buying nothing is within the caps")
+  proof widest_lose_nothing(problem, widest, root.floor)
   nothing = problem.no_purchases()
   var best = Outcome {
     mixes: nothing,

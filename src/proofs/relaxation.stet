@@ -235,7 +235,7 @@ proof fn nothing_is_lost(problem: Problem, bounds: [Bounds], rooms: [Cents], ope
   }
 }
 
-proof fn paid_more_overall(markets: [Market], less: [Mix], more: [Mix], year: Int) {
+pub proof fn paid_more_overall(markets: [Market], less: [Mix], more: [Mix], year: Int) {
   require less.size == more.size, more.size <= markets.size
   require every at, mix in less { is_at_most(mix, more[at]) }
   decreases less.size
@@ -261,7 +261,7 @@ spec fn agree_where_due(options: [Option], mix: [Int], other: [Int], year: Int) 
   }
 }
 
-pub proof fn paid_more(market: Market, less: [Int], more: [Int], year: Int) {
+proof fn paid_more(market: Market, less: [Int], more: [Int], year: Int) {
   require is_at_most(less, more)
   decreases less.size
   claim paid(market.options, less, year) <= paid(market.options, more, year)

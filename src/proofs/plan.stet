@@ -1,0 +1,214 @@
+// Why a cost that no mixes beat is one that no purchases beat.
+//
+// Every allowed purchase is on one of its market's options. So any legal purchases add up to mixes
+// with the same cost, and the same payments in each capped year.
+part of plan
+
+proof fn no_purchases_beat(
+  problem: Problem,
+  portfolio: Portfolio,
+  forecasts: [Forecast],
+  floor: Int,
+) {
+  require has_markets_for(problem, portfolio, forecasts), has_rooms_for(problem, portfolio)
+  require is_never_beaten(problem, floor)
+  claim every others: List<Entry> {
+    if are_legal(portfolio, others) { floor <= plan_cost(portfolio, forecasts, others) }
+  } by {
+    rivals = Rivals { mixes: mixes_for(problem.markets, others) }
+    mixes_match(problem, portfolio, forecasts, others)
+    prove are_mixes_for(problem.markets, rivals.mixes) and is_affordable(problem, rivals.mixes)
+  }
+}
+
+spec fn mixes_for(markets: [Market], purchases: [Entry]) -> List<List<Int>> {
+  markets.map(market => mix_for(market.options, bought_for(market.service, purchases)))
+}
+
+spec fn mix_for(options: [Option], purchases: [Entry]) -> List<Int> {
+  claim result.size == options.size and every servers in result { servers >= 0 }
+
+  entry = purchases.last() else return options.map(_ => 0)
+  rest = mix_for(options, purchases[..purchases.size - 1])
+  at = options.find_where(option => is_option_for(option, entry.contract)) else return rest
+  rest.with_item_at(at, rest[at] + entry.contract.servers)
+}
+
+proof fn mixes_match(
+  problem: Problem,
+  portfolio: Portfolio,
+  forecasts: [Forecast],
+  purchases: [Entry],
+) {
+  require has_markets_for(problem, portfolio, forecasts), has_rooms_for(problem, portfolio)
+  require are_allowed(portfolio, purchases)
+
+  (markets, calendar) = (problem.markets, portfolio.budget.calendar)
+  mixes = mixes_for(markets, purchases)
+  claim total_cost(markets, mixes) == plan_cost(portfolio, forecasts, purchases)
+  claim every at, year in problem.years {
+    total_paid(markets, mixes, at) == billed_in(calendar, purchases, year)
+  }
+
+  prove every market in markets {
+    are_on_options(market.options, bought_for(market.service, purchases))
+  }
+
+  prove every at, market in markets {
+    mix_cost(market, mixes[at]) == cost_in(market, purchases)
+  } by {
+    mix_is_listed(market, bought_for(market.service, purchases))
+    costs_agree(market, mixes[at], bought_for(market.service, purchases))
+  }
+
+  costs_match(problem, portfolio, forecasts, purchases)
+  prove every at, year in problem.years {
+    total_paid(markets, mixes, at) == billed_in(calendar, purchases, year)
+  } by {
+    prove every place, market in markets {
+      paid(market.options, mixes[place], at)
+        == billed_in(calendar, bought_for(market.service, purchases), year)
+    } by {
+      mix_pays_the_bills(market, calendar, problem.years, at, bought_for(market.service, purchases))
+    }
+
+    bills_by_service(portfolio, purchases, year)
+  }
+}
+
+spec fn are_on_options(options: [Option], purchases: [Entry]) -> Bool {
+  every entry in purchases {
+    any option in options { is_option_for(option, entry.contract) }
+  }
+}
+
+proof fn mix_is_listed(market: Market, purchases: [Entry]) {
+  require are_on_options(market.options, purchases)
+
+  options = market.options
+  claim is_listed_by(market, mix_for(options, purchases), purchases)
+
+  same_total(options, purchases, option => price(option.contract), entry => price(entry.contract))
+  prove every month in 0..market.forecast.size {
+    servers_bought(purchases, market.first_month + month)
+      == servers_added(options, mix_for(options, purchases), month)
+  } by {
+    same_total(
+      options,
+      purchases,
+      option => serves(option, month),
+      entry => servers_in(entry.contract, market.first_month + month),
+    )
+  }
+}
+
+proof fn mix_pays_the_bills(
+  market: Market,
+  calendar: FiscalCalendar,
+  years: [Int],
+  at: Int,
+  purchases: [Entry],
+) {
+  options = market.options
+
+  require are_on_options(options, purchases), 0 <= at < years.size
+  require every option in options { has_payments_for(option, calendar, years) }
+
+  claim paid(options, mix_for(options, purchases), at) == billed_in(calendar, purchases, years[at])
+
+  first = months.year_start(calendar, years[at])
+  prove every entry in purchases {
+    every option in options {
+      if is_option_for(option, entry.contract) {
+        billed_between(entry.contract, first, first + 12)
+          == entry.contract.servers * due_on(option, at)
+      }
+    }
+  } by {
+    contracts.bills_scale(entry.contract, first, first + 12)
+  }
+
+  same_total(
+    options,
+    purchases,
+    option => due_on(option, at),
+    entry => billed_between(entry.contract, first, first + 12),
+  )
+}
+
+// Whatever is in proportion to a purchase's servers has the same total over the mix.
+proof fn same_total(
+  options: [Option],
+  purchases: [Entry],
+  each_server: fn(Option) -> Int,
+  whole: fn(Entry) -> Int,
+) {
+  require are_on_options(options, purchases)
+  require every entry in purchases {
+    every option in options {
+      if is_option_for(option, entry.contract) {
+        whole(entry) == entry.contract.servers * each_server(option)
+      }
+    }
+  }
+
+  decreases purchases.size
+  claim over_mix(options, mix_for(options, purchases), each_server) == purchases.sum(whole)
+
+  if purchases.last() is some(entry)
+      and options.find_where(option => is_option_for(option, entry.contract)) is some(at) {
+    rest = purchases[..purchases.size - 1]
+    same_total(options, rest, each_server, whole)
+    more_on_one_option(options, mix_for(options, rest), at, entry.contract.servers, each_server)
+  }
+}
+
+proof fn more_on_one_option(
+  options: [Option],
+  mix: [Int],
+  at: Int,
+  servers: Int,
+  each_server: fn(Option) -> Int,
+) {
+  require 0 <= at < mix.size <= options.size
+  decreases mix.size
+
+  more = mix.with_item_at(at, mix[at] + servers)
+  claim over_mix(options, more, each_server)
+    == over_mix(options, mix, each_server) + servers * each_server(options[at])
+
+  last = mix.size - 1
+  prove over_mix(options, mix, each_server)
+    == over_mix(options, mix[..last], each_server) + mix[last] * each_server(options[last])
+  prove over_mix(options, more, each_server)
+    == over_mix(options, more[..last], each_server) + more[last] * each_server(options[last])
+  if at < last {
+    more_on_one_option(options, mix[..last], at, servers, each_server)
+    prove more[..last] == mix[..last].with_item_at(at, mix[at] + servers)
+  } else {
+    prove more[..last] == mix[..last]
+  }
+}
+
+proof fn bills_by_service(portfolio: Portfolio, purchases: [Entry], year: Int) {
+  require are_allowed(portfolio, purchases)
+
+  (services, calendar) = (portfolio.services, portfolio.budget.calendar)
+
+  decreases purchases.size
+
+  claim range_list(0, services.size)
+      .sum(at => billed_in(calendar, bought_for(services[at], purchases), year))
+    == billed_in(calendar, purchases, year)
+
+  if purchases.last() is some(entry)
+      and services.find_where(service => service.name == entry.service) is some(owner) {
+    rest = purchases[..purchases.size - 1]
+    bills_by_service(portfolio, rest, year)
+    prove every at, service in services {
+      billed_in(calendar, bought_for(service, purchases), year)
+        == billed_in(calendar, bought_for(service, rest), year)
+          + if at == owner { billed_in(calendar, [entry], year) } else { 0 }
+    }
+  }
+}
