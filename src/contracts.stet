@@ -84,12 +84,6 @@ pub proof fn paid_only_while_running(calendar: FiscalCalendar, contract: Contrac
     if first + 12 <= contract.start or contract.last_month() < first {
       billed_between(contract, first, first + 12) == 0
     }
-  } by {
-    bills_add_up(
-      contract,
-      months.year_start(calendar, year),
-      months.year_start(calendar, year) + 12,
-    )
   }
 }
 

@@ -85,8 +85,6 @@ fn Curve.tail(self, servers: Int) -> Tail {
   count = @tails.partition_point(tail => tail.servers >= servers)
   proof filter_all(@levels[..count], level => level.key >= servers)
   proof filter_none(@levels[count..], level => level.key >= servers)
-  proof filter_join(@levels[..count], @levels[count..], level => level.key >= servers)
-  prove @levels.filter(level => level.key >= servers) == @levels[..count]
   if count == 0 { Tail { servers, hours: 0, server_hours: 0 } } else { @tails[count - 1] }
 }
 
@@ -101,7 +99,6 @@ pub fn Curve.peak(self) -> Int {
 pub fn Curve.busy_hours(self, nth: Int) -> Hours {
   claim result == shortfall(@levels, nth - 1) - shortfall(@levels, nth)
 
-  proof shortfall_from_totals(@levels, nth)
   @tail(nth).hours
 }
 

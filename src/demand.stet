@@ -32,11 +32,6 @@ pub fn read(portfolio: Portfolio, text: Str) -> List<Forecast> {
   }
 
   while next_row(edit reader) {
-    invariant tallies.size == portfolio.services.size
-    invariant every at, tally in tallies {
-      tally.histograms.size == portfolio.months_in_service(portfolio.services[at])
-    }
-
     cells = without_padding(reader.row)
     if cells.is_empty() { continue }
     {

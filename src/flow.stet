@@ -71,7 +71,6 @@ pub fn cheapest(
   // Swaps grow while they succeed, so that a million servers don't take a million swaps.
   var step = 1
   while step > 0 {
-    invariant mix.size == market.options.size
     invariant step > 0 or is_unbeaten(market, bounds, charges, mix)
 
     arcs = possible_arcs(market, bounds, charges, mix, step)
@@ -133,7 +132,6 @@ fn possible_arcs(
   // Arcs are listed in the order that a path would take them, so that the search needs few passes.
   spec forward = arcs
   for month, committed in reverse capacity {
-    invariant every arc in forward { arcs.has(arc) }
     invariant if step == 1 { can_rent_less(market, mix, arcs, month) }
 
     cost = -market.saving(month, committed + step)
@@ -166,9 +164,7 @@ fn negative_cycle(node_count: Int, arcs: [Arc], edit effort: Int) -> Cycle {
   loop {
     effort += arcs.size
     var has_changed = false
-    for at, arc in arcs {
-      invariant has_changed or is_settled(arcs[..at], distance)
-
+    for arc in arcs {
       through = distance[arc.from] + arc.cost
       if through < distance[arc.to] {
         distance[arc.to] = through

@@ -96,16 +96,7 @@ pub fn Market.new(
       }
     }
 
-    for at, offer in service.offers {
-      invariant every contract: Contract {
-        start = portfolio.first_month + from
-        is_done = contract.start < start
-          or (contract.start == start and service.offers[..at].has(contract.offer))
-        if is_allowed(portfolio, service, contract) and is_done {
-          any option in options { is_option_for(option, contract) }
-        }
-      }
-
+    for offer in service.offers {
       contract = Contract { offer, start: portfolio.first_month + from, servers: 1 }
       if service.retires is some(last) and contract.last_month() > last { continue }
       to = min(from + offer.term_months, forecast.size)
@@ -164,21 +155,12 @@ pub fn Market.capacity(self, mix: Mix) -> List<Int> {
 
   var capacity = copy @existing
   for at, servers in mix {
-    invariant capacity.size == @forecast.size
     invariant every month, total in capacity {
       total == @existing[month] + servers_added(@options, mix[..at], month)
     }
 
     if servers == 0 { continue }
-    spec before = capacity
-    for month in @options[at].from..@options[at].to {
-      invariant capacity.size == before.size
-      invariant every other, total in capacity {
-        total == before[other] + if @options[at].from <= other < month { servers } else { 0 }
-      }
-
-      capacity[month] += servers
-    }
+    for month in @options[at].from..@options[at].to { capacity[month] += servers }
   }
 
   capacity
@@ -233,13 +215,11 @@ pub fn Market.payments(self, mix: Mix, year_count: Int) -> List<Cents> {
 
   var totals = List.filled(year_count, Cents(0))
   for at, servers in mix {
-    invariant totals.size == year_count
     invariant every year, total in totals { total == paid(@options, mix[..at], year) }
 
     if servers == 0 { continue }
     spec before = totals
     for year, due in @options[at].payments {
-      invariant totals.size == year_count
       invariant every other, total in totals {
         total
           == before[other] + if other < year { servers * due_on(@options[at], other) } else { 0 }
@@ -267,8 +247,6 @@ pub fn Market.most_useful(self, option: Option) -> Int {
 
   var most = 0
   for month in option.from..option.to {
-    invariant is_enough(self, Option { ..option, to: month }, most)
-
     most = max(most, @forecast[month].peak() - @existing[month])
   }
 

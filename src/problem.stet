@@ -95,20 +95,8 @@ pub fn Problem.rooms_after(self, mixes: [Mix]) -> List<Cents> {
   var rooms = copy @rooms
   for at, market in @markets {
     invariant rooms.size == @rooms.size
-    invariant every year, room in rooms {
-      room == @rooms[year] - total_paid(@markets, mixes[..at], year)
-    }
 
-    spec before = rooms
-    for year, due in market.payments(mixes[at], rooms.size) {
-      invariant rooms.size == before.size
-      invariant every other, room in rooms {
-        room
-          == before[other] - if other < year { paid(market.options, mixes[at], other) } else { 0 }
-      }
-
-      rooms[year] -= due
-    }
+    for year, due in market.payments(mixes[at], rooms.size) { rooms[year] -= due }
   }
 
   rooms

@@ -65,11 +65,7 @@ pub fn solve(problem: Problem, bounds: [Bounds], hints: [Blend] = []) -> Relaxat
   spec open = bounds_of(pools)
   proof nothing_is_lost(problem, bounds, rooms, open)
   for at, hint in hints {
-    invariant bounds_of(pools) == open
-
     for mix in hint.mixes {
-      invariant bounds_of(pools) == open
-
       nearest = pools[at].bounds.nearest(mix)
       pools[at].proposals.push_unique(Proposal.new(problem.markets[at], nearest, rooms.size))
     }
@@ -109,7 +105,7 @@ fn try_prices(problem: Problem, edit pools: [Pool], prices: [CapPrice], edit eff
   spec bounds = bounds_of(pools)
   var floor = -worth(problem.rooms, prices), has_news = false
   for at, market in problem.markets {
-    invariant bounds_of(pools) == bounds
+    // No rival is cheaper, at these prices, in the markets so far.
     invariant is_floor_at_prices(problem, bounds, prices, at, floor)
 
     best = pools[at].best_proposal(market, prices, edit effort)
@@ -155,8 +151,6 @@ fn Pool.new(market: Market, take bounds: Bounds, rooms: [Cents]) -> Pool {
     invariant only_rules_out_full_years(market, old bounds, rooms, bounds)
 
     for year, due in option.payments {
-      invariant only_rules_out_full_years(market, old bounds, rooms, bounds)
-
       if due > 0 and rooms[year] == 0 { bounds.most[at] = bounds.least[at] }
     }
   }

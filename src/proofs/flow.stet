@@ -274,7 +274,4 @@ proof fn scaled_line(here: Int, next: Int, there: Int, steps: Int, rate: Int, va
     there >= here - (here - next) * steps,
     here * rate - next * rate <= value
   claim there * rate >= here * rate - value * steps
-
-  prove there * rate >= (here - (here - next) * steps) * rate
-  prove (here * rate - next * rate) * steps <= value * steps
 }

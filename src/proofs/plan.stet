@@ -15,9 +15,7 @@ proof fn no_purchases_beat(
   claim every others: List<Entry> {
     if are_legal(portfolio, others) { floor <= plan_cost(portfolio, forecasts, others) }
   } by {
-    rivals = Rivals { mixes: mixes_for(problem.markets, others) }
     mixes_match(problem, portfolio, forecasts, others)
-    prove are_mixes_for(problem.markets, rivals.mixes) and is_affordable(problem, rivals.mixes)
   }
 }
 

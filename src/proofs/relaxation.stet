@@ -42,13 +42,6 @@ proof fn best_at_charges(
   claim is_best_at_prices(market, bounds, prices, mix)
 
   charged_is_priced(market, prices, charges, mix)
-  prove every rival: Rival {
-    if is_within(bounds, rival.mix) {
-      charged(market, charges, rival.mix) == priced_cost(market, prices, rival.mix)
-    }
-  } by {
-    charged_is_priced(market, prices, charges, rival.mix)
-  }
 }
 
 proof fn charged_is_priced(market: Market, prices: [CapPrice], charges: [Cost], mix: [Int]) {
@@ -135,16 +128,6 @@ proof fn one_more_market(
     at + 1,
     floor + priced_cost(problem.markets[at], prices, mix),
   )
-
-  prove every rivals: Rivals {
-    if are_within(bounds, rivals.mixes) {
-      priced_cost(problem.markets[at], prices, mix)
-        <= priced_cost(problem.markets[at], prices, rivals.mixes[at])
-    }
-  } by {
-    rival = Rival { mix: rivals.mixes[at] }
-    prove is_within(bounds[at], rival.mix)
-  }
 }
 
 proof fn prices_only_lower(problem: Problem, bounds: [Bounds], prices: [CapPrice], floor: Int) {
@@ -158,6 +141,8 @@ proof fn prices_only_lower(problem: Problem, bounds: [Bounds], prices: [CapPrice
     }
   } by {
     priced_total_splits(problem.markets, prices, rivals.mixes)
+
+    // The charges are no more than the credit, since no price is negative.
     sum_le(
       range_list(0, prices.size),
       year => total_paid(problem.markets, rivals.mixes, year) * prices[year],

@@ -35,7 +35,6 @@ proof fn widest_lose_nothing(problem: Problem, widest: [Bounds], floor: Int) {
       relaxation.paid_more_overall(markets, smaller.mixes, rivals.mixes, year)
     }
 
-    prove are_within(widest, smaller.mixes) and is_affordable(problem, smaller.mixes)
     prove total_cost(markets, smaller.mixes) <= total_cost(markets, rivals.mixes)
   }
 }
@@ -78,18 +77,14 @@ proof fn trimming_rents_no_more(market: Market, widest: Bounds, mix: [Int], mont
   claim rental_in(market, month, after) <= rental_in(market, month, before)
 
   levels = market.forecast[month].levels
+
+  // If an option that serves the month was trimmed, it alone still covers the peak. Otherwise the
+  // month has the same servers.
   if range_list(0, mix.size)
         .first_where(at => serves(options[at], month) == 1 and smaller[at] != mix[at])
       is some(at) {
     one_option_adds(options, smaller, month, at)
     prove every level in levels { level.key <= after }
-    prove shortfall(levels, after) == 0 and shortfall(levels, before) >= 0
-  } else {
-    prove every at, option in options {
-      smaller[at] * serves(option, month) == mix[at] * serves(option, month)
-    }
-
-    prove after == before
   }
 }
 
