@@ -41,12 +41,13 @@ pub data Usage {
   rental: Cost,
 }
 
-// Fails if the existing commitments already exceed a cap.
+// Fails if the existing commitments already exceed a cap. It can't read a clock or a random number,
+// so the same input always gives the same plan.
 pub fn make(
   portfolio: Portfolio,
   forecasts: [Forecast],
   max_effort: Int = search.usual_effort,
-) -> Plan {
+) -> Plan uses nothing {
   proved require demand.covers(portfolio, forecasts)
   claim succeeds == is_within_caps(portfolio.budget, portfolio.commitment_entries())
   claim if succeeds { identical(result.ledger.budget, portfolio.budget) }

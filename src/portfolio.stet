@@ -34,6 +34,12 @@ pub fn Portfolio.month_count(self) -> Int { @last_month - @first_month + 1 }
 
 // How many of the period's months, counted from its first, come before the service has retired.
 pub fn Portfolio.months_in_service(self, service: Service) -> Int {
+  claim result >= 0
+  claim every at: Size {
+    month = @first_month + at
+    (at < result) == (month <= @last_month and if service.retires is some(last) { month <= last })
+  }
+
   last = min(@last_month, service.retires else @last_month)
   max(last - @first_month + 1, 0)
 }
