@@ -2,6 +2,7 @@
 import ./model { due_in, expected_cost, is_legal, over_hours, purchases_in }
 import ./reference { in_cents }
 import ./worlds { World }
+import ./report
 
 fn cheapest_by_trying_all(world: World) -> Cost {
   choices = model.choices(world)
@@ -72,4 +73,11 @@ test "without caps, rounding loses nothing" (seed: u32) {
   world = if each(false, true) { worlds.generate_long(seed) } else { worlds.generate(seed) }
   plan = World { ..world, caps: Map() }.plan()
   expect plan.cost == plan.unrounded_cost
+}
+
+test "amounts of any size give a legal plan" (seed: u32) {
+  world = worlds.generate_extreme(seed)
+  plan = world.plan(max_effort: 300_000)
+  expect is_legal(world, purchases_in(world, plan))
+  expect report.text(plan) succeeds
 }

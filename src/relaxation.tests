@@ -48,6 +48,20 @@ test "a cent of the cap can be worth more than an Int holds" {
 // the caps costs what the floor says, the floor is the optimum and not just a bound on it.
 test "the blend fits the caps, and meets the floor" (seed: u32) {
   problem = worlds.generate(seed).problem()
+  (rooms, above_floor) = what_the_blend_leaves(problem)
+  expect rooms.all(room => room > -1e-6)
+  expect above_floor.abs() < 1e-4 * F64(cent)
+}
+
+test "with amounts of any size, the floor is as close as README.md says" (seed: u32) {
+  problem = worlds.generate_extreme(seed).problem()
+  (rooms, above_floor) = what_the_blend_leaves(problem)
+  for year, room in rooms { expect room >= -1e-9 * F64(problem.rooms[year]) }
+  expect above_floor < F64(cent + problem.cost(problem.no_purchases()) / 10_000_000_000)
+}
+
+// Each year's room after the blend, and how far its cost is above the floor.
+fn what_the_blend_leaves(problem: Problem) -> (List<F64>, F64) {
   relaxed = solve_widest(problem)
   var cost = 0.0, rooms = problem.rooms.map(room => F64(room))
   for at, blend in relaxed.blends {
@@ -61,6 +75,5 @@ test "the blend fits the caps, and meets the floor" (seed: u32) {
     }
   }
 
-  expect rooms.all(room => room > -1e-6)
-  expect (cost - F64(relaxed.floor)).abs() < 1e-4 * F64(cent)
+  (rooms, cost - F64(relaxed.floor))
 }

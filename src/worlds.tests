@@ -87,6 +87,33 @@ pub fn generate_long(seed: u32) -> World {
   long_world(edit rng, month_count, sites, 50_000 * sites.size)
 }
 
+// The same, with amounts of every size up to the largest that the files allow.
+pub fn generate_extreme(seed: u32) -> World {
+  var rng = random.new(seed), world = generate_long(seed)
+  for edit site in world.sites {
+    site.rate = any_size(edit rng, 6)
+    for edit deal in site.deals {
+      (deal.upfront, deal.monthly) = (any_size(edit rng, 9), any_size(edit rng, 9))
+    }
+
+    factor = any_size(edit rng, 6).ceil_div(peak + 1)
+    site.demand =
+      site.demand.map(days => days.map(day => day.map(servers => (servers + 1) * factor)))
+  }
+
+  for year in world.caps.keys() {
+    world.caps[year] = max(world.already_due(year), any_size(edit rng, 14))
+  }
+
+  world
+}
+
+// A number from 1 to 10^digits. It's often one of those two.
+fn any_size(edit rng: random.Rng, digits: Int) -> Int {
+  most = 10.pow(rng.between(-2, digits + 2).clamp(0, digits))
+  if rng.chance(0.5) { most } else { rng.between(1, most) }
+}
+
 fn long_world(edit rng: random.Rng, month_count: Int, sites: List<Site>, most_room: Int) -> World {
   percent = rng.below(101)
   var world = World {
