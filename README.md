@@ -69,19 +69,38 @@ Fifty services over five years take about 5 seconds. Many tightly capped years a
 twenty took 11 seconds, and fifty took up to 8 minutes.
 
 ## What's proved, and what isn't
-Proved, for any portfolio once it has been read:
-- Every purchase is a whole number of servers, on one of its service's offers, and ends no later than
-  the service's retirement month.
-- A plan's payments, including every existing commitment, are within each cap. This is checked on
-  every run, by a check that's proved to pass exactly the contracts that fit. If the optimizer ever
-  broke a cap, the program would stop without a plan.
+**Proved,** for any portfolio and monthly demand curves, once they've been read:
+- Every purchase is a whole number of servers, on one of its service's offers. It starts inside the
+  period, and ends no later than the service's retirement month. Every such offer and month is among
+  the planner's options.
+- A plan has each existing commitment exactly as many times as the portfolio gives it.
+- A plan is refused if existing commitments exceed a cap, and for no other reason.
 - A fiscal year's total is the sum of the contracts' monthly bills in that year, and a contract's
-  years add up to its whole price, to the cent.
-- By the planner's own cost curves, the plan never costs more than buying nothing.
+  years add up to its whole price, to the cent. The plan's years include each that has a payment or
+  a cap, once.
+- The plan's cost is the whole price of its purchases, plus the expected rental for what they and
+  all of the existing commitments leave unserved. src/costs.stet defines that. It's never more than
+  the cost of buying nothing.
+- No allowed whole-server purchases within the caps cost less than the unrounded optimum. So no plan
+  could save more than the gap, even if the search stopped early.
+- A month's curve gives the rented and idle hours for exactly the hours that were added to it.
 
-Only tested:
-- Reading the two files, and printing the report. A script re-bills the printed contracts of large
-  plans, and compares them with the printed totals and the caps.
-- Expected rental and idle capacity, against a model that goes through the hours.
-- That "No whole-server plan is cheaper" holds to the cent, against trying every plan of small cases.
-- That the unrounded optimum is optimal, and so that the gap is right.
+The proofs stop at the plan's exact figures, before they're rounded and printed. They cover the runs
+that finish, so they don't rule out a crash or an endless search. The claims on `make` in
+src/plan.stet are the place to start, and src/proofs/ has the argument for the gap.
+
+**Checked on every run:** a plan's payments, old and new, are within each cap. The check is proved
+to pass exactly the contracts that fit. If the optimizer ever broke a cap, the program would stop
+without a plan.
+
+**Only tested:**
+- Reading the two files. Demand rows that are cut at random are compared with counting the hours,
+  and a missing or repeated day has to be refused.
+- Printing the report, including each month's idle capacity and rental. Reports for random periods
+  of up to 40 months are read back, and compared with a model that goes through the hours and the
+  bills. A script also re-bills the printed contracts of large plans.
+- That the unrounded optimum isn't too low, which would overstate the gap. It's compared with a
+  plain linear program, for up to 40 months.
+- That "No whole-server plan is cheaper" holds to the cent, and isn't printed after an early stop.
+  It's compared with trying every plan for up to 4 months, and with a separate search for up to 40.
+- That a plan is found at all, with amounts up to the largest allowed.
