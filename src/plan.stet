@@ -109,6 +109,10 @@ fn ledger_for(portfolio: Portfolio, purchases: [Entry]) -> Ledger {
   claim identical(existing_in(result), portfolio.commitment_entries())
   claim identical(new_in(result), purchases)
 
+  // These steps aren't strictly needed, but the search is slow without them.
+  proof filter_none(portfolio.commitment_entries(), entry => entry.is_new)
+  proof filter_all(purchases, entry => entry.is_new)
+
   entries = portfolio.commitment_entries() + purchases
   Ledger.new(portfolio.budget, entries) catch _ { panic("the optimizer broke a cap") }
 }
