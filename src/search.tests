@@ -69,3 +69,23 @@ test "rounding error isn't taken for a fraction of a server" {
   // The plan is within the rental for one server's year of the unrounded optimum.
   expect 0 <= found.cost - found.unrounded_cost < 8784 * 1000 * cent
 }
+
+// The unrounded optimum buys 1.9999998 of the dearer servers, which is nearly a whole number.
+test "a cap that's a cent short of a server doesn't end the search" {
+  sample = `
+    {
+      "first_month": "2027-01", "last_month": "2027-12", "fiscal_year_starts": 1,
+      "caps": [{"fiscal_year": 2027, "amount": 99999.99}],
+      "scenarios": [{"name": "base", "probability": 1}],
+      "services": [
+        {"name": "a", "hourly_rate": 15, "offers": [{"name": "x", "term_months": 12, "upfront": 50000}]},
+        {"name": "b", "hourly_rate": 9, "offers": [{"name": "x", "term_months": 12, "upfront": 33000}]}
+      ]
+    }
+    `
+  rows = "scenario,service,from,to\nbase,a,2027-01-01,2027-12-31,3\nbase,b,2027-01-01,2027-12-31,3"
+  given = portfolio.read(sample)
+  found = best_plan(Problem.new(given, demand.read(given, rows)))
+  expect found.mixes.map(mix => mix.sum()) == [0, 3]
+  expect found.cost == 493_200 * 100 * cent and found.is_cheapest
+}
