@@ -36,7 +36,8 @@ test "a plan is legal, and its figures match the model's" (seed: u32) {
 }
 
 test "no legal plan beats the unrounded optimum, or saves a cent on the one that's found" {
-  world = worlds.generate(u32(each(0..400)))
+  seed = u32(each(0..400))
+  world = if each(false, true) { worlds.generate_near_caps(seed) } else { worlds.generate(seed) }
   plan = world.plan()
   cheapest = cheapest_by_trying_all(world)
   expect plan.unrounded_cost <= cheapest

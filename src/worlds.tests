@@ -76,6 +76,27 @@ pub fn generate(seed: u32) -> World {
   world
 }
 
+// The same, with rates and prices up to 10,000 times as high. Each cap is within a cent of what some
+// whole servers would need.
+pub fn generate_near_caps(seed: u32) -> World {
+  var rng = random.new(seed), world = generate(seed), bought = List<Holding>()
+  factor = any_size(edit rng, 4)
+  for edit site in world.sites {
+    site.rate *= factor
+    for edit deal in site.deals {
+      (deal.upfront, deal.monthly) = (deal.upfront * factor, deal.monthly * factor)
+      bought.push(Holding { deal, start: rng.below(3), servers: rng.below(peak) })
+    }
+  }
+
+  for year in world.caps.keys() {
+    room = bought.sum(holding => world.billed(holding, year)) + rng.between(-1, 1)
+    world.caps[year] = world.already_due(year) + max(room, 0)
+  }
+
+  world
+}
+
 // A period of 14 to 40 months. It may start in any month, and so may its fiscal years.
 pub fn generate_long(seed: u32) -> World {
   var rng = random.new(seed)
