@@ -4,8 +4,8 @@ import ./money { Cents, Cost, cent }
 import ./problem { Problem }
 import ./relaxation { Blend }
 
-// A number of servers that's this close to a whole one is taken to be whole.
-pub const noise = 1e-6
+// A number of servers that's this close to a whole one is rounded to it.
+const noise = 1e-6
 
 // Rounds every purchase down, and then spends what that frees.
 pub fn round(problem: Problem, blends: [Blend]) -> List<Mix> {

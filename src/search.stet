@@ -112,15 +112,29 @@ fn narrowed(take bounds: List<Bounds>, cuts: [Cut]) -> List<Bounds> {
   bounds
 }
 
+// The cuts share out one option's whole range, and neither is empty.
+spec fn are_halves(bounds: [Bounds], lower: Cut, upper: Cut) -> Bool {
+  (lower.market, lower.option) == (upper.market, upper.option)
+    and bounds.get(lower.market) is some(whole)
+    and whole.least.get(lower.option) == lower.least
+    and whole.most.get(lower.option) == upper.most
+    and lower.least <= lower.most
+    and lower.most + 1 == upper.least
+    and upper.least <= upper.most
+}
+
 // Splits at the fraction that's worth the most money. Returns no cuts if every purchase is whole.
+// No fraction is too small to count, since a cap may be only a cent short of a dear server.
 fn split(problem: Problem, bounds: [Bounds], relaxed: Relaxation) -> List<Cut> {
+  claim result.is_empty() or (result is [lower, upper] and are_halves(bounds, lower, upper))
+
   var halves = List<Cut>(), largest_stake = 0.0
   for market, blend in relaxed.blends {
     for option, terms in problem.markets[market].options {
       servers = blend.servers(option)
       fraction = (servers - servers.round()).abs()
       stake = fraction * F64(terms.contract.total())
-      if fraction <= rounding.noise or stake <= largest_stake { continue }
+      if stake <= largest_stake { continue }
 
       whole = Cut {
         market,
@@ -129,7 +143,9 @@ fn split(problem: Problem, bounds: [Bounds], relaxed: Relaxation) -> List<Cut> {
         most: bounds[market].most[option],
       }
 
-      below = servers.floor().to_int(whole.least, whole.most - 1) else continue
+      // A fraction outside the bounds is only rounding error.
+      below = servers.floor().to_int() else panic("a blend is finite")
+      if below < whole.least or below >= whole.most { continue }
       halves = [Cut { ..whole, most: below }, Cut { ..whole, least: below + 1 }]
       largest_stake = stake
     }

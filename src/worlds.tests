@@ -76,8 +76,8 @@ pub fn generate(seed: u32) -> World {
   world
 }
 
-// The same, with rates and prices up to 10,000 times as high. Each cap is within a cent of what some
-// whole servers would need.
+// The same, with rates and prices up to 10,000 times as high. Each cap is within a cent of what
+// some whole servers would need.
 pub fn generate_near_caps(seed: u32) -> World {
   var rng = random.new(seed), world = generate(seed), bought = List<Holding>()
   factor = any_size(edit rng, 4)
