@@ -44,6 +44,32 @@ test "a cent of the cap can be worth more than an Int holds" {
   expect money.nearest_cents(relaxed.floor) == 3 + 35_000 * 8760 * 100
 }
 
+// The expected amount is from a linear program that was solved in exact fractions.
+test "a server for a cent beside very dear ones doesn't lower the floor" {
+  sample = `
+    {
+      "first_month": "2027-01", "last_month": "2027-03", "fiscal_year_starts": 2,
+      "caps": [{"fiscal_year": 2027, "amount": 73437141.01}, {"fiscal_year": 2028, "amount": 69765286.98}],
+      "scenarios": [{"name": "base", "probability": 1}],
+      "services": [
+        {"name": "a", "hourly_rate": 1794.03, "offers": [{"name": "x", "term_months": 1, "upfront": 734371.41}]},
+        {"name": "b", "hourly_rate": 102.76, "offers": [{"name": "x", "term_months": 3, "monthly": 0.01}]}
+      ]
+    }
+    `
+  rows = """
+    scenario,service,from,to
+    base,a,2027-01-01,2027-01-31,100
+    base,a,2027-02-01,2027-02-28,4
+    base,a,2027-03-01,2027-03-31,51
+    base,b,2027-01-01,2027-02-28,100
+    base,b,2027-03-01,2027-03-31,10
+    """
+  given = portfolio.read(sample)
+  relaxed = solve_widest(Problem.new(given, demand.read(given, rows)))
+  expect money.nearest_cents(relaxed.floor) == 11_382_757_236
+}
+
 // A blend costs no more than the average of its mixes, since costs are convex. So if one that fits
 // the caps costs what the floor says, the floor is the optimum and not just a bound on it.
 test "the blend fits the caps, and meets the floor" (seed: u32) {
