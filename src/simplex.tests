@@ -1,3 +1,5 @@
+import random
+
 fn is_near(a: F64, b: F64) -> Bool { (a - b).abs() < 1e-9 }
 
 test "two columns share two resources" {
@@ -11,12 +13,31 @@ test "two columns share two resources" {
 // Small whole numbers make many ties, which is where the simplex method goes wrong.
 type Small = Int where 0 <= it <= 4
 
-// Weights and prices that are both feasible, and have the same total, are both optimal.
 test "the prices certify the weights" (drawn: List<(Small, [Small; 4])>) {
   columns = drawn.filter(((_, shares)) => shares.any(share => share > 0)).map(((gain, shares)) => {
     Column { gain: F64(gain - 1), shares: List.filled_by(4, row => (row, F64(shares[row]) / 3.0)) }
   })
 
+  expect_optimal(columns, margin: 1e-9)
+}
+
+// Telling such columns apart takes a huge price, which may have to come down again.
+test "the prices certify the weights when columns are nearly alike" (seed: u32) {
+  var rng = random.new(seed)
+  columns = List.filled_by(6, _ => {
+    shares = List.filled_by(4, row => {
+      (row, if row == 0 { 1.0 } else { F64(rng.below(3)) + 1e-9 * F64(rng.below(3)) })
+    })
+
+    Column { gain: 4.0 * rng.float(), shares }
+  })
+
+  // Shares this close may be taken for a tie, and a price multiplies their difference.
+  expect_optimal(columns, margin: 5e-8)
+}
+
+// Weights and prices that are both feasible, and have the same total, are both optimal.
+fn expect_optimal(columns: [Column], margin: F64) {
   solution = solve(4, columns)
   var used = [0.0; 4], gap = 0.0
   for at, column in columns {
@@ -26,14 +47,14 @@ test "the prices certify the weights" (drawn: List<(Small, [Small; 4])>) {
       worth += share * solution.prices[row]
     }
 
-    expect solution.weights[at] >= 0.0 and column.gain < worth + 1e-9
+    expect solution.weights[at] >= 0.0 and column.gain < worth + margin
     gap -= column.gain * solution.weights[at]
   }
 
   for row, price in solution.prices {
-    expect price > -1e-9 and used[row] < 1.0 + 1e-9
+    expect price > -margin and used[row] < 1.0 + margin
     gap += price
   }
 
-  expect is_near(gap, 0.0)
+  expect gap.abs() < margin
 }
