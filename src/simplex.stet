@@ -28,6 +28,10 @@ pub fn solve(resource_count: Int, columns: [Column]) -> Solution {
     row = basis.leaving_row(direction) else break
     is_stalled = basis.values[row] <= tolerance
     basis.pivot(row, entering, direction, basis.net_gain(all[entering]))
+    if basis.has_drifted(all) { basis = basis.rebuilt(all) }
+
+    // Rounding can leave a weight just below zero.
+    for edit value in basis.values { value = max(value, 0.0) }
   }
 
   var weights = List.filled(columns.size, 0.0)
@@ -110,7 +114,7 @@ fn Basis.pivot(edit self, leaving: Int, entering: Int, direction: [F64], net_gai
   pivot_line = @inverse[leaving].map(entry => entry / direction[leaving])
   for row, rate in direction {
     if row == leaving or rate == 0.0 { continue }
-    @values[row] = max(@values[row] - rate * weight, 0.0)
+    @values[row] -= rate * weight
     add_scaled(edit @inverse[row], pivot_line, -rate)
   }
 
@@ -118,6 +122,39 @@ fn Basis.pivot(edit self, leaving: Int, entering: Int, direction: [F64], net_gai
   @members[leaving] = entering
   @values[leaving] = weight
   @inverse[leaving] = pivot_line
+}
+
+// With exact numbers no member has a net gain, and together they use all of each resource.
+fn Basis.has_drifted(self, columns: [Column]) -> Bool {
+  var net_gain = 0.0, gain = 0.0, left = List.filled(@members.size, 1.0)
+  for row, member in @members {
+    column = columns[member]
+    net_gain += @net_gain(column).abs()
+    gain += column.gain.abs()
+    for (resource, share) in column.shares { left[resource] -= @values[row] * share }
+  }
+
+  net_gain > tolerance * gain or left.any(share => share.abs() > tolerance)
+}
+
+// Numbers that were huge on the way keep that size's rounding error. This reaches the same members
+// afresh, by the largest pivots.
+fn Basis.rebuilt(self, columns: [Column]) -> Basis {
+  var fresh = Basis.new(@members.size)
+
+  // The members that stand for a resource's unused part are in their rows already.
+  var free_rows = fresh.members.filter(row => not @members.has(row))
+  for member in @members.filter(each => each >= @members.size) {
+    direction = fresh.direction(columns[member])
+    best = free_rows.find_max_by(row => direction[row].abs()) else panic("each member has a row")
+    row = free_rows.remove(best)
+
+    // The members are too alike to be told apart in this order.
+    if direction[row].abs() < F64.epsilon() { return self }
+    fresh.pivot(row, member, direction, fresh.net_gain(columns[member]))
+  }
+
+  fresh
 }
 
 fn add_scaled(edit line: [F64], other: [F64], factor: F64) {
