@@ -19,7 +19,14 @@ import ./rounding
 pub const usual_effort = 500_000_000
 
 // `is_cheapest` says that the search finished, so no whole-server plan saves a cent on this one.
-pub data Outcome { mixes: List<Mix>, cost: Cost, unrounded_cost: Cost, is_cheapest: Bool }
+// `effort` is the work that it did after finding the unrounded optimum.
+pub data Outcome {
+  mixes: List<Mix>,
+  cost: Cost,
+  unrounded_cost: Cost,
+  is_cheapest: Bool,
+  effort: Int,
+}
 
 // A narrower range for one option's servers.
 data Cut { market: Int, option: Int, least: Int, most: Int }
@@ -57,13 +64,14 @@ pub fn best_plan(problem: Problem, max_effort: Int = usual_effort) -> Outcome {
     cost: problem.cost(nothing),
     unrounded_cost: root.floor,
     is_cheapest: true,
+    effort: 0,
   }
 
   best.consider(problem, root)
-  var open = Heap<Branch>(), effort = 0
+  var open = Heap<Branch>()
   open.push(Branch { cuts: [], relaxed: root }, has_lower_floor)
   while open.pop(has_lower_floor) is some(branch) and best.may_lose_to(branch.relaxed) {
-    if effort >= max_effort { return Outcome { ..best, is_cheapest: false } }
+    if best.effort >= max_effort { return Outcome { ..best, is_cheapest: false } }
     halves = split(problem, narrowed(copy widest, branch.cuts), branch.relaxed)
 
     // Only floating-point error leaves a floor too low with no fraction to split.
@@ -72,7 +80,7 @@ pub fn best_plan(problem: Problem, max_effort: Int = usual_effort) -> Outcome {
       cuts = with_cut(branch.cuts, cut)
       relaxed =
         relaxation.solve(problem, narrowed(copy widest, cuts), branch.relaxed.blends) else continue
-      effort += relaxed.effort
+      best.effort += relaxed.effort
       if not best.may_lose_to(relaxed) { continue }
       best.consider(problem, relaxed)
       open.push(Branch { cuts, relaxed }, has_lower_floor)

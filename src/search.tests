@@ -89,3 +89,22 @@ test "a cap that's a cent short of a server doesn't end the search" {
   expect found.mixes.map(mix => mix.sum()) == [0, 3]
   expect found.cost == 493_200 * 100 * cent and found.is_cheapest
 }
+
+// Caps that swing from year to year make one branch take thousands of rounds to solve.
+test "a slow branch doesn't take the search far past its limit" {
+  amounts = ["100000", "0.01", "1000000000000", "100", "100000000"]
+  caps = List.filled_by(20, at => "\{\"fiscal_year\": {2027 + at}, \"amount\": {amounts[at % 5]}}")
+  sample = `
+    {
+      "first_month": "2027-01", "last_month": "2046-12", "fiscal_year_starts": 1, "caps": [CAPS],
+      "scenarios": [{"name": "base", "probability": 1}],
+      "services": [
+        {"name": "web", "hourly_rate": 9000, "offers": [{"name": "x", "term_months": 12, "monthly": 64583.12}]}
+      ]
+    }
+    `
+  given = portfolio.read(sample.replace("CAPS", caps.join(",")))
+  rows = "scenario,service,from,to\nbase,web,2027-01-01,2046-12-31,100000"
+  found = best_plan(Problem.new(given, demand.read(given, rows)), max_effort: 1_000_000)
+  expect found.effort < 2_000_000 and not found.is_cheapest
+}
