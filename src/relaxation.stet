@@ -54,9 +54,18 @@ data Proposal { mix: Mix, cost: Cost, payments: List<Cents> }
 data Pool { bounds: Bounds, proposals: List<Proposal> }
 
 // Returns none if even the least that the bounds allow breaks a cap. It's quicker with
-// `hints`, the blends from a solution for similar bounds.
-pub fn solve(problem: Problem, bounds: [Bounds], hints: [Blend] = []) -> Relaxation? {
+// `hints`, the blends from a solution for similar bounds. It stops after the round that reaches
+// `max_effort`, and then its floor may be well below the optimum.
+pub fn solve(
+  problem: Problem,
+  bounds: [Bounds],
+  hints: [Blend] = [],
+  max_effort: Int = Int.max_value(),
+) -> Relaxation? {
   claim if result is some(relaxed) { is_floor(problem, bounds, relaxed.floor) }
+
+  // Only the first round may begin once the effort is used up.
+  claim before best_blends(_, _, spent) { spent == 0 or spent < max_effort }
 
   rooms = problem.rooms_after(bounds.map(each => each.least))
   if rooms.any(room => room < 0) { return none }

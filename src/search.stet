@@ -78,8 +78,9 @@ pub fn best_plan(problem: Problem, max_effort: Int = usual_effort) -> Outcome {
     if halves.is_empty() { best.is_cheapest = false }
     for cut in halves {
       cuts = with_cut(branch.cuts, cut)
-      relaxed =
-        relaxation.solve(problem, narrowed(copy widest, cuts), branch.relaxed.blends) else continue
+      bounds = narrowed(copy widest, cuts)
+      effort_left = max_effort - best.effort
+      relaxed = relaxation.solve(problem, bounds, branch.relaxed.blends, effort_left) else continue
       best.effort += relaxed.effort
       if not best.may_lose_to(relaxed) { continue }
       best.consider(problem, relaxed)
