@@ -84,6 +84,7 @@ pub fn solve(
   loop {
     invariant bounds_of(pools) == open
     invariant if best is some(trial) { is_floor(problem, open, trial.floor) }
+    invariant effort == 0 or effort < max_effort
 
     (blends, prices) = best_blends(pools, rooms, edit effort)
 
@@ -93,12 +94,12 @@ pub fn solve(
       trial = try_prices(problem, edit pools, tenth_of_the_way(center.prices, prices), edit effort)
       has_news = trial.has_news
       if trial.floor > center.floor { best = trial }
-      if has_news { continue }
+      if has_news and effort < max_effort { continue }
     }
 
     trial = try_prices(problem, edit pools, prices, edit effort)
     floor = max(trial.floor, best?.floor else trial.floor)
-    if not trial.has_news { return Relaxation { floor, blends, effort } }
+    if not trial.has_news or effort >= max_effort { return Relaxation { floor, blends, effort } }
     if trial.floor == floor { best = trial }
   }
 }
