@@ -44,6 +44,28 @@ test "a cent of the cap can be worth more than an Int holds" {
   expect money.nearest_cents(relaxed.floor) == 3 + 35_000 * 8760 * 100
 }
 
+// Each year's cent buys one server for a, which then runs to the period's end.
+test "fifty years of dear payments at huge prices don't overflow" {
+  caps = List.filled_by(50, at => "\{\"fiscal_year\": {2027 + at}, \"amount\": 0.01}")
+  sample = `
+    {
+      "first_month": "2027-01", "last_month": "2076-12", "fiscal_year_starts": 1, "caps": [CAPS],
+      "scenarios": [{"name": "base", "probability": 1}],
+      "services": [
+        {"name": "a", "hourly_rate": 10000, "offers": [{"name": "x", "term_months": 600, "upfront": 0.01}]},
+        {"name": "b", "hourly_rate": 10000, "offers": [{"name": "x", "term_months": 600, "monthly": 7000000}]}
+      ]
+    }
+    `
+  rows = ["a", "b"].map(service => "base,{service},2027-01-01,2076-12-31,1000000\n")
+  given = portfolio.read(sample.replace("CAPS", caps.join(",")))
+  forecasts = demand.read(given, "scenario,service,from,to\n" + rows.join(""))
+  relaxed = solve_widest(Problem.new(given, forecasts))
+  for year in 0..50 {
+    expect (relaxed.blends[0].servers(12 * year) - 1.0).abs() < 1e-6
+  }
+}
+
 // The expected amount is from a linear program that was solved in exact fractions.
 test "a server for a cent beside very dear ones doesn't lower the floor" {
   sample = `
