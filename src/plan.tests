@@ -82,3 +82,10 @@ test "amounts of any size give a legal plan" (seed: u32) {
   expect is_legal(world, purchases_in(world, plan))
   expect report.text(plan) succeeds
 }
+
+test "the largest amounts over the longest period give a legal plan" {
+  world = worlds.generate_largest(u32(each(0..60)))
+  plan = world.plan(max_effort: 300_000)
+  expect is_legal(world, purchases_in(world, plan))
+  expect report.text(plan) succeeds
+}

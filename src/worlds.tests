@@ -129,6 +129,26 @@ pub fn generate_extreme(seed: u32) -> World {
   world
 }
 
+// The longest period and term, the highest rate and the most servers, all at once. A server is
+// either nearly free or nearly as dear as renting, and every year has the same cap.
+pub fn generate_largest(seed: u32) -> World {
+  var rng = random.new(seed)
+  sites = List.filled_by(2, _ => {
+    deal = if rng.chance(0.5) {
+      Deal { term: 600, upfront: any_size(edit rng, 1), monthly: 0 }
+    } else {
+      Deal { term: 600, upfront: any_size(edit rng, 9), monthly: 100_000_000 * rng.between(5, 7) }
+    }
+
+    demand = List.filled(2, List.filled(600, List.filled(24, 1_000_000)))
+    Site { rate: 1_000_000, retires: 1200, deals: [deal], existing: [], demand }
+  })
+
+  cap = any_size(edit rng, 14)
+  caps = Map.of_pairs(List.filled_by(100, at => (2027 + at, cap)))
+  World { first_month: 2027 * 12, month_count: 600, fiscal_year_starts: 1, caps, percents: [50, 50], sites }
+}
+
 // A number from 1 to 10^digits. It's often one of those two.
 fn any_size(edit rng: random.Rng, digits: Int) -> Int {
   most = 10.pow(rng.between(-2, digits + 2).clamp(0, digits))
