@@ -120,7 +120,7 @@ fn try_prices(problem: Problem, edit pools: [Pool], prices: [CapPrice], edit eff
 
     best = pools[at].best_proposal(market, prices, edit effort)
     proof one_more_market(problem, bounds, prices, at, floor, best.mix)
-    floor += best.priced(prices)
+    floor += best.priced(prices) else panic("the best mix is no dearer than one within the caps")
     if pools[at].proposals.has(best) { continue }
     pools[at].proposals.push(best)
     has_news = true
@@ -151,7 +151,21 @@ fn Proposal.new(market: Market, take mix: Mix, year_count: Int) -> Proposal {
   Proposal { cost: market.cost(mix), payments: market.payments(mix, year_count), mix }
 }
 
-fn Proposal.priced(self, prices: [CapPrice]) -> Cost { @cost + worth(@payments, prices) }
+// Returns none if it's too large for a Cost, which can only happen to a mix that's far over the
+// caps.
+fn Proposal.priced(self, prices: [CapPrice]) -> Cost? {
+  require @payments.size == prices.size
+  claim if result is some(priced) {
+    priced == @cost + at_prices(prices, year => @payments.get(year) else 0)
+  }
+
+  var charges: Cost = 0
+  for year, due in @payments {
+    charges = try charges.checked_add(try due.checked_mul(prices[year]))
+  }
+
+  @cost.checked_add(charges)
+}
 
 // A year with no room can't be shared out in fractions, so options that pay in one are ruled out.
 fn Pool.new(market: Market, take bounds: Bounds, rooms: [Cents]) -> Pool {
@@ -176,7 +190,8 @@ fn Pool.best_proposal(self, market: Market, prices: [CapPrice], edit effort: Int
   claim is_best_at_prices(market, @bounds, prices, result.mix)
 
   effort += upkeep + market.options.size * prices.size
-  start = @proposals.min_by(proposal => proposal.priced(prices)) else panic("a pool isn't empty")
+  start = @proposals.min_by(proposal => proposal.priced(prices) else Cost.max_value())
+    else panic("a pool isn't empty")
   charges = market.options.map(option => {
     option.contract.total() * cent + worth(option.payments, prices)
   })

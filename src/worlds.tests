@@ -146,7 +146,14 @@ pub fn generate_largest(seed: u32) -> World {
 
   cap = any_size(edit rng, 14)
   caps = Map.of_pairs(List.filled_by(100, at => (2027 + at, cap)))
-  World { first_month: 2027 * 12, month_count: 600, fiscal_year_starts: 1, caps, percents: [50, 50], sites }
+  World {
+    first_month: 2027 * 12,
+    month_count: 600,
+    fiscal_year_starts: 1,
+    caps,
+    percents: [50, 50],
+    sites,
+  }
 }
 
 // A number from 1 to 10^digits. It's often one of those two.
