@@ -20,11 +20,19 @@ fn number(cell: Str) -> Int {
   cell.replace(",", "").replace(".", "").to_int() else panic("{cell} isn't a number")
 }
 
-// The first number on the summary's line for `label`.
-fn summary_figure(report: Str, label: Str) -> Int {
+// The cells that follow `label` on its line of the summary.
+fn summary_cells(report: Str, label: Str) -> Row {
   row = rows_of(report, "Expected cost").first_where(row => row.join(" ").starts_with(label))
     else panic("the summary has no line for {label}")
-  number(row[label.words().count()])
+  row[label.words().count()..]
+}
+
+fn summary_figure(report: Str, label: Str) -> Int { number(summary_cells(report, label)[0]) }
+
+// Whether a cell gives `part` as a percentage of `whole`, to the nearest hundredth.
+fn is_share(cell: Str, part: Int, whole: Int) -> Bool {
+  if whole == 0 { return cell == "-" }
+  2 * (number(cell.trim_suffix("%")) * whole - 10_000 * part).abs() <= whole
 }
 
 fn month_in(world: World, cell: Str) -> Int {
@@ -120,6 +128,15 @@ test "each year's figures match the listed contracts to the cent" (seed: u32) {
   expect rows_of(report, "Committed payments by contract")[1..].sorted() == details.sorted()
 }
 
+test "each fiscal year is shown with its own twelve months" (seed: u32) {
+  world = worlds.generate_long(seed)
+  for row in rows_of(text(plan_for(world)), "Committed payments by fiscal year")[1..] {
+    expect number(row[1][5..]) == world.fiscal_year_starts
+    expect month_in(world, row[3]) == month_in(world, row[1]) + 11
+    expect row[0] == "FY{row[3][..4]}"
+  }
+}
+
 test "the summary gives the listed purchases' cost, and the true gap" (seed: u32) {
   world = worlds.generate_long(seed)
   report = text(plan_for(world))
@@ -136,6 +153,8 @@ test "the summary gives the listed purchases' cost, and the true gap" (seed: u32
   unrounded = summary_figure(report, "Unrounded optimum")
   expect (F64(unrounded) - reference.unrounded_cents(world)).abs() < 0.501
   expect summary_figure(report, "Gap") == cost - unrounded
+  expect is_share(summary_cells(report, "Gap")[1], cost - unrounded, unrounded)
+  expect is_share(summary_cells(report, "Saving")[1], without - cost, without)
 }
 
 test "each month's idle and rented hours are those of the listed contracts" (seed: u32) {
@@ -160,6 +179,18 @@ test "each month's idle and rented hours are those of the listed contracts" (see
   })
 
   expect printed == expected
+}
+
+test "the total of idle and rented hours leaves out no month" (seed: u32) {
+  world = worlds.generate_long(seed)
+  report = text(plan_for(world))
+  purchases = purchases_in(world, report)
+  idle = model.over_hours(world, purchases, (_, needed, have) => max(have - needed, 0))
+  rented = model.over_hours(world, purchases, (_, needed, have) => max(needed - have, 0))
+  total = rows_of(report, "Expected idle capacity").last() else panic("a section has rows")
+  expect [number(total[1]), number(total[3])] == [(idle + 50) / 100, (rented + 50) / 100]
+  expect is_share(total[2], idle, model.over_hours(world, purchases, (_, _, have) => have))
+  expect number(total[4]) == summary_figure(report, "Hourly rental")
 }
 
 test "a search that stopped early isn't reported as the cheapest" {
