@@ -153,3 +153,21 @@ test "a gap is refused in a later service, and in a scenario that can't happen" 
     message: "there is no demand for app on 2028-02-01 in the scenario high",
   }
 }
+
+test "each of many scenarios is required, and counts at its own probability" {
+  millionths = [1, 20_304, 500_000, 79_695, 400_000]
+  scenarios =
+    millionths.map(share => "\{\"name\": \"{share}\", \"probability\": 0.{share.zero_pad(6)}}")
+  two = `{"name": "low", "probability": 0.75}, {"name": "high", "probability": 0.25}`
+  given = portfolio.read(sample.replace(two, scenarios.join(",")))
+  busy = each(0..millionths.size)
+  var stretches = List.filled_by(millionths.size, at => {
+    Stretch { scenario: "{millionths[at]}", from: 0, to: 120, pattern: [Int(at == busy)] }
+  })
+
+  expect read(given, file_of(stretches))[0][0].rented(0) == 29 * 24 * millionths[busy]
+  missing = stretches.remove(busy).scenario
+  expect read(given, file_of(stretches)) fails Invalid {
+    message: "there is no demand for web on 2028-02-01 in the scenario {missing}",
+  }
+}

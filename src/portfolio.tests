@@ -57,6 +57,8 @@ test "a file that contradicts itself is refused" {
   expect complaint("mail", "portal") == "there are two services named portal"
   expect complaint("long", "short") == "there are two offers for portal named short"
   expect complaint("0.75", "0.7") == "the scenarios' probabilities add up to 0.950000, and not to 1"
+  expect complaint("0.75", "0.750001")
+    == "the scenarios' probabilities add up to 1.000001, and not to 1"
   expect complaint(`, "upfront": 200`, "") == "the offer long for portal has no price"
 }
 

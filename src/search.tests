@@ -1,29 +1,40 @@
 import ./demand
 import ./portfolio
 
-// A cap of 1,000 buys one server that saves 840 for 600, or two that each save 580 for 500.
-fn knapsack() -> Problem {
+// Two services that each need two servers for 720 hours, and share a cap of 1,000.
+fn two_services(rates: [Str], prices: [Str]) -> Problem {
+  services = List.filled_by(2, at => {
+    offer = "\{\"name\": \"x\", \"term_months\": 1, \"upfront\": {prices[at]}}"
+    "\{\"name\": \"{at}\", \"hourly_rate\": {rates[at]}, \"offers\": [{offer}]}"
+  })
+
   sample = `
     {
       "first_month": "2027-04", "last_month": "2027-04", "fiscal_year_starts": 1,
       "caps": [{"fiscal_year": 2027, "amount": 1000}],
       "scenarios": [{"name": "base", "probability": 1}],
-      "services": [
-        {"name": "a", "hourly_rate": 2, "offers": [{"name": "x", "term_months": 1, "upfront": 600}]},
-        {"name": "b", "hourly_rate": 1.5, "offers": [{"name": "x", "term_months": 1, "upfront": 500}]}
-      ]
+      "services": [SERVICES]
     }
     `
-  rows = "scenario,service,from,to\nbase,a,2027-04-01,2027-04-30,2\nbase,b,2027-04-01,2027-04-30,2"
-  given = portfolio.read(sample)
+  rows = "scenario,service,from,to\nbase,0,2027-04-01,2027-04-30,2\nbase,1,2027-04-01,2027-04-30,2"
+  given = portfolio.read(sample.replace("SERVICES", services.join(",")))
   Problem.new(given, demand.read(given, rows))
 }
+
+// The cap buys one server that saves 840 for 600, or two that each save 580 for 500.
+fn knapsack() -> Problem { two_services(rates: ["2", "1.5"], prices: ["600", "500"]) }
 
 test "the search finds a plan that rounding misses" {
   found = best_plan(knapsack())
   expect found.mixes == [[0], [2]] and found.is_cheapest
   expect found.cost == (5040 - 1160) * 100 * cent
   expect money.nearest_cents(found.unrounded_cost) == (5040 - 1400) * 100
+}
+
+// The first service's server saves 1,159.99, and the second's saves 1,160.00.
+test "the search finds a plan that saves just one cent more" {
+  problem = two_services(rates: ["2.5", "3"], prices: ["640.01", "1000"])
+  expect best_plan(problem, max_effort: 0).cost - best_plan(problem).cost == cent
 }
 
 test "a search that runs out of effort keeps the rounded plan, and says so" {

@@ -12,3 +12,8 @@ code=0
 "$PROGRAM" missing.json "$example/demand.csv" 2> error.txt || code=$?
 test "$code" = 2
 grep -q 'no such file or folder' error.txt
+
+code=0
+"$PROGRAM" "$example/portfolio.json" "$example/demand.csv" > /dev/full 2> error.txt || code=$?
+test "$code" = 3
+grep -q 'the output is incomplete' error.txt
