@@ -27,16 +27,14 @@ pub fn round(problem: Problem, blends: [Blend]) -> List<Mix> {
 
 data Pick { market: Int, option: Int }
 
-// A whole-server plan that's within the caps. `gains` is what one more server would save on each
-// market's options, after paying for it.
-type Draft { mixes: List<Mix>, rooms: List<Cents>, gains: List<List<Cost>> }
+// A whole-server plan that's within the caps.
+type Draft { mixes: List<Mix>, rooms: List<Cents> }
 
 fn Draft.new(problem: Problem) -> Draft {
-  mixes = problem.no_purchases()
-  gains = List.filled_by(mixes.size, at => gains_in(problem.markets[at], mixes[at]))
-  Draft { mixes, rooms: problem.rooms, gains }
+  Draft { mixes: problem.no_purchases(), rooms: problem.rooms }
 }
 
+// What one more server would save on each option, after paying for it.
 fn gains_in(market: Market, mix: Mix) -> List<Cost> {
   var saved_before: List<Cost> = [0]
   for month, committed in market.capacity(mix) {
@@ -62,12 +60,15 @@ fn Draft.buy(edit self, problem: Problem, pick: Pick, servers: Int) {
   market = problem.markets[pick.market]
   @mixes[pick.market][pick.option] += servers
   for year, due in market.options[pick.option].payments { @rooms[year] -= due * servers }
-  @gains[pick.market] = gains_in(market, @mixes[pick.market])
 }
 
 // Keeps buying on the affordable option that saves the most, until none saves anything.
 fn Draft.top_up(edit self, problem: Problem) {
-  while @best_addition(problem) is some(pick) { @buy(problem, pick, @batch(problem, pick)) }
+  var gains = List.filled_by(@mixes.size, at => gains_in(problem.markets[at], @mixes[at]))
+  while @best_addition(problem, gains) is some(pick) {
+    @buy(problem, pick, @batch(problem, pick))
+    gains[pick.market] = gains_in(problem.markets[pick.market], @mixes[pick.market])
+  }
 }
 
 // The money freed by one dear server may buy a million cheap ones, so they're bought in batches. A
@@ -86,9 +87,9 @@ fn Draft.batch(self, problem: Problem, pick: Pick) -> Int {
   }
 }
 
-fn Draft.best_addition(self, problem: Problem) -> Pick? {
+fn Draft.best_addition(self, problem: Problem, market_gains: [List<Cost>]) -> Pick? {
   var best: Pick? = none, best_gain: Cost = 0
-  for market, gains in @gains {
+  for market, gains in market_gains {
     for option, gain in gains {
       pick = Pick { market, option }
       if gain > best_gain and @affordable(problem, pick, 1) == 1 {
