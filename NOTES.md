@@ -8,6 +8,10 @@
   only if it pays off inside the period. Its later payments obey any caps given for those years.
 - **Is a fiscal year with no cap unlimited?** It is, and the report says "no cap" beside it.
 - **Is the retirement month still in service?** It is: a contract may end in that month.
+- **Should a date that looks mistyped be refused?** It isn't. A cap for the fiscal year 27 leaves
+  2027 with no cap, and a service that retired before the period has all of its demand ignored.
+- **Should finding the unrounded optimum have a limit?** It has none, so decades of very uneven caps
+  can take many minutes. With one, the report could only give a bound on the gap in those cases.
 
 ## Rules that must always hold
 1. I'm only told to buy whole servers, on terms that I was offered.
@@ -26,4 +30,6 @@
 - An offer with no price is refused, as are two caps for a year, and two scenarios, two services or
   two of a service's offers with the same name.
 - A demand row with more values than its days have hours is refused.
+- Empty cells at the end of a demand row are ignored, so one value and 23 blanks is flat demand.
+- A plan that saves less than a cent doesn't count as cheaper.
 - The same files always give the same plan.

@@ -27,7 +27,7 @@ The report begins like this, and [example/plan.txt](example/plan.txt) has all of
       2028-04  2029-03  portal   1-year          3       0.00   264.99   3,179.88
 
 It exits with 0 for a plan, 1 if existing commitments already exceed a cap, 2 for a mistake in the
-input, and 3 if the report couldn't be written.
+input, 3 if the report couldn't be written, and 141 if its reader closed the pipe.
 
 ## The portfolio
 A JSON file, like [example/portfolio.json](example/portfolio.json). Unknown names are refused.
@@ -62,11 +62,12 @@ better rounding for a few seconds' worth of steps. The report says if that searc
 the gap is then the most that a better plan could save.
 
 Payments are exact. Expected amounts are rounded only as they're printed, so the months' rental may
-differ from its total by some cents. The unrounded optimum errs low, by up to a cent or about one
-part in ten billion of the cost of buying nothing.
+differ from its total by some cents. The unrounded optimum errs low. In tests, that's by up to a cent
+or about one part in ten billion of the cost of buying nothing.
 
-Fifty services over five years take about 5 seconds. Many tightly capped years are what slows it:
-twenty took 11 seconds, and fifty took up to 8 minutes.
+Fifty services over five years take about 5 seconds. There is no limit on the work of finding the
+unrounded optimum, and many services or tightly capped years slow it. Two thousand services took 50
+seconds, and fifty years took 35. Fifty caps that swung between cents and billions took over 9 minutes.
 
 ## What's proved, and what isn't
 **Proved,** for any portfolio and monthly demand curves, once they've been read:
@@ -102,5 +103,6 @@ without a plan.
 - That the unrounded optimum isn't too low, which would overstate the gap. It's compared with a
   plain linear program, for up to 40 months.
 - That "No whole-server plan is cheaper" holds to the cent, and isn't printed after an early stop.
-  It's compared with trying every plan for up to 4 months, and with a separate search for up to 40.
-- That a plan is found at all, with amounts up to the largest allowed.
+  It's compared with trying every plan for up to 4 months, also with caps that are within a cent of a
+  purchase, and with a separate search for up to 40.
+- That a plan is found at all, with amounts and periods up to the largest allowed.
