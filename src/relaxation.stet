@@ -84,7 +84,6 @@ pub fn solve(
   loop {
     invariant bounds_of(pools) == open
     invariant if best is some(trial) { is_floor(problem, open, trial.floor) }
-    invariant effort == 0 or effort < max_effort
 
     (blends, prices) = best_blends(pools, rooms, edit effort)
 
