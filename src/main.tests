@@ -77,3 +77,57 @@ test "a reader that goes away ends the tool with 141" with scenarios {
     expect process.wait_for_exit(1m) == 141
   })
 }
+
+const web_portfolio = `
+  {
+    "first_month": "2027-01", "last_month": "2027-12", "fiscal_year_starts": 1,
+    "caps": [{"fiscal_year": 2027, "amount": 5000}],
+    "scenarios": [{"name": "base", "probability": 1}],
+    "services": [
+      {"name": "web", "hourly_rate": 0.2, "offers": [{"name": "1-year", "term_months": 12, "monthly": 100}]}
+    ]
+  }
+  `
+const web_demand = "scenario,service,from,to,servers\nbase,web,2027-01-01,2027-12-31,10\n"
+
+fn refusal(message: Str) -> CommandResult {
+  CommandResult { exit_code: 2, stderr: "planner: {message}\n" }
+}
+
+test "a cap with a mistyped year is refused" with scenarios {
+  year = each(27, 20_277, -2027)
+  with_files(web_portfolio.replace(": 2027,", ": {year},"), web_demand, () => {
+    expect run_command("p.json d.csv")
+      == refusal("p.json: a cap has the fiscal_year {year}, outside the allowed years 1977 to 2077")
+  })
+}
+
+test "a commitment with a mistyped start is refused" with scenarios {
+  order =
+    `{"name": "old order", "servers": 3, "start": "2207-01", "term_months": 12, "monthly": 90}`
+  given = web_portfolio.replace(`"offers"`, "\"commitments\": [{order}], \"offers\"")
+  with_files(given, web_demand, () => {
+    expect run_command("p.json d.csv") == refusal(
+      "p.json: the commitment old order for web starts in 2207-01, which is in FY2207, "
+        + "outside the allowed years 1977 to 2077"
+    )
+  })
+}
+
+const distant_caps_plan: Str = embed "../golden/distant_caps.txt"
+
+test "a cap may be fifty fiscal years from the period, and no more" with scenarios {
+  caps = `
+    {"fiscal_year": 1977, "amount": 0}, {"fiscal_year": 2027, "amount": 1300},
+    {"fiscal_year": 2028, "amount": 5000}, {"fiscal_year": 2078, "amount": 0}
+    `
+  given = web_portfolio
+    .replace(`"fiscal_year_starts": 1`, `"fiscal_year_starts": 4`)
+    .replace(`{"fiscal_year": 2027, "amount": 5000}`, caps)
+  too_late = "p.json: a cap has the fiscal_year 2079, outside the allowed years 1977 to 2078"
+  (year, expected) =
+    each(("2078", CommandResult { stdout: distant_caps_plan }), ("2079", refusal(too_late)))
+  with_files(given.replace("2078", year), web_demand, () => {
+    expect run_command("p.json d.csv") == expected
+  })
+}
