@@ -4,7 +4,7 @@ import time
 import ./contracts { Contract, Offer, Servers, servers_in }
 import ./ledger { Budget, Entry }
 import ./money { Cap, HourlyRate, Price, Probability }
-import ./months { FiscalCalendar, Month, MonthCount }
+import ./months { FiscalCalendar, Month, MonthCount, year_start }
 
 pub type Portfolio {
   pub readonly first_month: Month,
@@ -17,6 +17,19 @@ pub type Portfolio {
   claim every at, service in @services {
     every other in 0..at { @services[other].name != service.name }
   }
+
+  // No plan is made from a cap or a commitment whose year is far from the period.
+  claim every year, _ in @budget.caps { is_near(@budget.calendar, @first_month, @last_month, year) }
+  claim every service in @services {
+    every contract in service.commitments {
+      is_near(@budget.calendar, @first_month, @last_month, @budget.calendar.year_of(contract.start))
+    }
+  }
+
+// The fiscal year has a month that's within fifty years of the period.
+spec fn is_near(calendar: FiscalCalendar, first_month: Int, last_month: Int, year: Int) -> Bool {
+  first_month < year_start(calendar, year + 51) and year_start(calendar, year - 50) <= last_month
+}
 
 pub data Scenario is Json { name: Name, probability: Probability }
 

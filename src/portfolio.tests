@@ -25,6 +25,11 @@ fn complaint(from: Str, to: Str) -> Text {
   "accepted"
 }
 
+fn is_accepted(source: Str) -> Bool {
+  _ = read(source) catch _ { return false }
+  true
+}
+
 test "a portfolio is read" {
   portfolio = read(sample)
   expect portfolio.month_count() == 12
@@ -69,4 +74,40 @@ test "a misspelled name or a bad value is refused, with its place" {
   expect complaint(`"servers": 2`, `"servers": 2.5`).contains("commitments[0].servers")
   expect complaint(`"term_months": 6`, `"term_months": 0`).contains("offers[0].term_months")
   expect complaint("2026-07", "2026-13").contains("commitments[0].start")
+}
+
+// Months are counted from January of the year 0.
+fn fiscal_year(month: Int, starts: Int) -> Int { month / 12 + Int(1 < starts <= month % 12 + 1) }
+
+test "in any calendar, caps and commitments are accepted just within fifty years of the period" {
+  starts = each(1..=12)
+  first = 2027 * 12 + each(0..12)
+  last = first + each(0, 7, 599)
+  (earliest, latest) = (fiscal_year(first, starts) - 50, fiscal_year(last, starts) + 50)
+  period = "\"{months.text(first)}\", \"last_month\": \"{months.text(last)}\""
+  given =
+    sample.replace(`"2027-04", "last_month": "2028-03"`, period).replace(": 4,", ": {starts},")
+  for year in [0, earliest - 1, earliest, latest, latest + 1, 9999] {
+    for cap in [": 2028,", ": 2029,"] {
+      expect is_accepted(given.replace(cap, ": {year},")) == (earliest <= year <= latest)
+    }
+  }
+
+  // Only the start counts, however long the commitment runs.
+  orders = `
+    "mail", "commitments": [
+      {"name": "a", "servers": 1, "start": "2027-01", "term_months": 1},
+      {"name": "b", "servers": 0, "start": "START", "term_months": 600}
+    ]
+    `
+  for edge in [earliest, latest] {
+    for start in 12 * (edge - 1)..=12 * (edge + 1) {
+      expect is_accepted(given.replace(`"mail"`, orders.replace("START", months.text(start))))
+        == (earliest <= fiscal_year(start, starts) <= latest)
+    }
+  }
+}
+
+test "a retirement may be any distance from the period" {
+  expect complaint("2027-12", each("0000-01", "9999-12")) == "accepted"
 }
