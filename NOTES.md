@@ -8,8 +8,8 @@
   only if it pays off inside the period. Its later payments obey any caps given for those years.
 - **Is a fiscal year with no cap unlimited?** It is, and the report says "no cap" beside it.
 - **Is the retirement month still in service?** It is: a contract may end in that month.
-- **Should a date that looks mistyped be refused?** It isn't. A cap for the fiscal year 27 leaves
-  2027 with no cap, and a service that retired before the period has all of its demand ignored.
+- **Should a retirement that looks mistyped be refused?** It isn't. A service that retired before
+  the period has all of its demand ignored.
 - **Should finding the unrounded optimum have a limit?** It has none, so decades of very uneven caps
   can take many minutes. With one, the report could only give a bound on the gap in those cases.
 
@@ -20,6 +20,8 @@
 4. Each year's payment total matches the listed contracts to the cent.
 5. Every hour of every scenario counts once, at its probability. Missing demand isn't taken for zero.
 6. The plan never costs more than buying nothing, and the gap never makes it look better than it is.
+7. A cap, or the start of an existing commitment, that's more than 50 fiscal years from the period
+   never gives me a plan.
 
 ## Other rules
 - If existing commitments already exceed a cap, there is no plan, even if that year is in the past.

@@ -46,6 +46,10 @@ Prices and caps have up to 2 decimal places, and rates and probabilities up to 6
 allows periods and terms of 600 months, 1,000,000 servers, prices of 10,000,000, hourly rates of
 10,000 and caps of 1,000,000,000,000.
 
+To catch a mistyped year, a cap is refused if its fiscal year is more than 50 years before that of
+`first_month`, or more than 50 after that of `last_month`. The same limit applies to the fiscal year
+in which a commitment starts, but not to `retires`. A nearer slip, such as 2072 for 2027, isn't caught.
+
 ## The demand
 A CSV file, like [example/demand.csv](example/demand.csv). Its header begins with
 `scenario,service,from,to`. Each row has those four cells, and then the whole servers needed in each

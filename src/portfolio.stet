@@ -19,12 +19,17 @@ pub type Portfolio {
   }
 
   // No plan is made from a cap or a commitment whose year is far from the period.
-  claim every year, _ in @budget.caps { is_near(@budget.calendar, @first_month, @last_month, year) }
-  claim every service in @services {
-    every contract in service.commitments {
-      is_near(@budget.calendar, @first_month, @last_month, @budget.calendar.year_of(contract.start))
+  claim are_near(@first_month, @last_month, @budget, @services)
+
+spec fn are_near(first_month: Int, last_month: Int, budget: Budget, services: [Service]) -> Bool {
+  calendar = budget.calendar
+  every year, _ in budget.caps { is_near(calendar, first_month, last_month, year) }
+    and every service in services {
+      every contract in service.commitments {
+        is_near(calendar, first_month, last_month, calendar.year_of(contract.start))
+      }
     }
-  }
+}
 
 // The fiscal year has a month that's within fifty years of the period.
 spec fn is_near(calendar: FiscalCalendar, first_month: Int, last_month: Int, year: Int) -> Bool {
@@ -96,7 +101,7 @@ data PortfolioFile is Json {
   services: List<ServiceFile>,
 }
 
-data CapFile is Json { fiscal_year: time.Year, amount: Cap }
+data CapFile is Json { fiscal_year: Int, amount: Cap }
 
 data ServiceFile is Json {
   name: Name,
@@ -142,11 +147,40 @@ pub fn read(source: [u8]) -> Portfolio {
 
   budget = Budget {
     calendar: FiscalCalendar { start_month: file.fiscal_year_starts },
-    caps: Map.of(file.caps, cap => (Int(cap.fiscal_year), cap.amount)),
+    caps: Map.of(file.caps, cap => (cap.fiscal_year, cap.amount)),
   }
 
   services = file.services.map(service => read_service(service))
+  check_years(first_month, last_month, budget, services)
   Portfolio { first_month, last_month, budget, scenarios: file.scenarios, services }
+}
+
+// A cap or a commitment that's further than this from the period is taken to be mistyped.
+const max_years_away = 50
+
+fn check_years(first_month: Month, last_month: Month, budget: Budget, services: [Service]) {
+  claim succeeds == are_near(first_month, last_month, budget, services)
+
+  earliest = budget.calendar.year_of(first_month) - max_years_away
+  latest = budget.calendar.year_of(last_month) + max_years_away
+  outside = "outside the allowed years {earliest} to {latest}"
+  for year, _ in budget.caps {
+    if year < earliest or year > latest {
+      fail Invalid { message: "a cap has the fiscal_year {year}, {outside}" }
+    }
+  }
+
+  for service in services {
+    for contract in service.commitments {
+      year = budget.calendar.year_of(contract.start)
+      if year < earliest or year > latest {
+        fail Invalid {
+          message: "the commitment {contract.offer.name} for {service.name} starts in "
+            + "{months.text(contract.start)}, which is in FY{year}, {outside}",
+        }
+      }
+    }
+  }
 }
 
 fn read_service(file: ServiceFile) -> Service {
