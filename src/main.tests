@@ -131,3 +131,35 @@ test "a cap may be fifty fiscal years from the period, and no more" with scenari
     expect run_command("p.json d.csv") == expected
   })
 }
+
+test "demand for a service with a mistyped retirement is refused" with scenarios {
+  with_files(
+    web_portfolio.replace(`"offers"`, `"retires": "2017-12", "offers"`),
+    web_demand,
+    () => {
+      expect run_command("p.json d.csv")
+        == refusal("d.csv: line 2: web has demand in the period, but it retired in 2017-12")
+    },
+  )
+}
+
+const retired_services_plan: Str = embed "../golden/retired_services.txt"
+
+test "a retired service with no demand in the period is still paid for" with scenarios {
+  others = `
+    100}]},
+    {
+      "name": "fax", "hourly_rate": 0.1, "retires": "2026-12",
+      "commitments": [{"name": "old order", "servers": 2, "start": "2026-03", "term_months": 12, "monthly": 60}]
+    },
+    {"name": "mail", "hourly_rate": 0.1, "retires": "2027-01"}
+    `
+  rows = """
+    base,fax,2026-01-01,2026-12-31,2
+    base,fax,2027-01-01,2027-12-31,0
+    base,mail,2027-01-01,2027-12-31,1
+    """
+  with_files(web_portfolio.replace("100}]}", others), web_demand + rows, () => {
+    expect run_command("p.json d.csv") == CommandResult { stdout: retired_services_plan }
+  })
+}
