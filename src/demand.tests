@@ -171,3 +171,35 @@ test "each of many scenarios is required, and counts at its own probability" {
     message: "there is no demand for web on 2028-02-01 in the scenario {missing}",
   }
 }
+
+test "a row is refused just if it needs servers in a period that its service retired before" {
+  retires = each("2018-03", "2027-12", "2028-01", "2028-02", "2028-04")
+  services =
+    "\{\"name\": \"fax\", \"hourly_rate\": 1, \"retires\": \"2020-01\"}, \{\"name\": \"web\""
+  source = sample.replace("2028-03", retires).replace(`{"name": "web"`, services)
+  given = portfolio.read(source.replace("0.75", "1").replace("0.25", "0"))
+  (scenario, other) = each(("low", "high"), ("high", "low"))
+
+  // The period's days are 31..=120.
+  edges = [1, 30, 31, 75, 120, 121, 149]
+  from = each(edges)
+  to = each(edges.filter(day => day >= from))
+  quiet = List.filled(24 * (to - from + 1) - 1, 0)
+  patterns: List<List<Int>> = [[0], [1], quiet + [0], [1] + quiet, quiet + [1]]
+  for pattern in patterns {
+    file = file_of([
+      Stretch { scenario: other, from: 0, to: 150, pattern: [0] },
+      Stretch { scenario, from: 0, to: from - 1, pattern: [0] },
+      Stretch { scenario, from, to, pattern },
+      Stretch { scenario, from: to + 1, to: 150, pattern: [0] },
+    ])
+
+    if retires < "2028-02" and from <= 120 and to >= 31 and pattern.has(1) {
+      expect read(given, file) fails Invalid {
+        message: "line 4: web has demand in the period, but it retired in {retires}",
+      }
+    } else {
+      expect read(given, file) succeeds
+    }
+  }
+}
