@@ -8,8 +8,6 @@
   only if it pays off inside the period. Its later payments obey any caps given for those years.
 - **Is a fiscal year with no cap unlimited?** It is, and the report says "no cap" beside it.
 - **Is the retirement month still in service?** It is: a contract may end in that month.
-- **Should a retirement that looks mistyped be refused?** It isn't. A service that retired before
-  the period has all of its demand ignored.
 - **Should finding the unrounded optimum have a limit?** It has none, so decades of very uneven caps
   can take many minutes. With one, the report could only give a bound on the gap in those cases.
 
@@ -22,6 +20,7 @@
 6. The plan never costs more than buying nothing, and the gap never makes it look better than it is.
 7. A cap, or the start of an existing commitment, that's more than 50 fiscal years from the period
    never gives me a plan.
+8. Demand in the period for a service that retired before it never gives me a plan.
 
 ## Other rules
 - If existing commitments already exceed a cap, there is no plan, even if that year is in the past.
@@ -32,6 +31,8 @@
 - An offer with no price is refused, as are two caps for a year, and two scenarios, two services or
   two of a service's offers with the same name.
 - A demand row with more values than its days have hours is refused.
+- A row that reaches into the period, for a service that retired before it, is refused even if its
+  only values above zero fall on days outside the period, or its scenario's probability is 0.
 - Empty cells at the end of a demand row are ignored, so one value and 23 blanks is flat demand.
 - A plan that saves less than a cent doesn't count as cheaper.
 - The same files always give the same plan.

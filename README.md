@@ -57,7 +57,9 @@ hour from midnight on `from`. The values repeat until the end of the day `to`, s
 value for flat demand, 24 for a typical day, 168 for a typical week, or any number of whole days.
 
 Every scenario has to cover each service's days exactly once, until the period ends or the service
-retires. Other days are ignored.
+retires. Other days are ignored, with one exception that catches a mistyped `retires`. If a service
+retired before `first_month`, a row for it is refused if it covers any day of the period and has any
+value above zero. Such a service is otherwise accepted, since you may still be paying for it.
 
 ## How it plans
 Each month's hours become an expected cost curve. The *unrounded optimum* is the cheapest plan within

@@ -36,6 +36,7 @@ pub fn read(portfolio: Portfolio, text: Str) -> List<Forecast> {
     if cells.is_empty() { continue }
     {
       row = parse_row(portfolio, cells)
+      check_retirement(portfolio, row)
       tallies[row.service].add(portfolio, row)
     } catch e {
       fail Invalid { message: "line {reader.line}: {e.message}" }
@@ -95,6 +96,20 @@ fn parse_date(cell: Str) -> time.Date {
 fn parse_servers(cell: Str) -> Servers {
   if cell.trim().to_int() is some(number) and Servers.of(number) is some(servers) { return servers }
   fail Invalid { message: "\"{cell}\" isn't a whole number of servers from 0 to 1,000,000" }
+}
+
+// A service that retired before the period has all of its days ignored. If it still needs servers,
+// its retirement is probably mistyped.
+fn check_retirement(portfolio: Portfolio, row: Row) {
+  service = portfolio.services[row.service]
+  retires = service.retires else return
+  is_in_period = months.of(row.from.year_month()) <= portfolio.last_month
+    and months.of(row.to.year_month()) >= portfolio.first_month
+  if retires < portfolio.first_month and is_in_period and row.pattern.any(servers => servers > 0) {
+    fail Invalid {
+      message: "{service.name} has demand in the period, but it retired in {months.text(retires)}",
+    }
+  }
 }
 
 // One service's demand so far. `days` are those that have to be covered, and `is_given` has a flag
