@@ -163,3 +163,42 @@ test "a retired service with no demand in the period is still paid for" with sce
     expect run_command("p.json d.csv") == CommandResult { stdout: retired_services_plan }
   })
 }
+
+const past_caps_plan: Str = embed "../golden/past_caps.txt"
+
+test "twenty past caps don't stop the search early" with scenarios {
+  caps = List.filled_by(21, at => "\{\"fiscal_year\": {2007 + at}, \"amount\": 291000}")
+  var services = List<Text>(), rows = "scenario,service,from,to,servers\n"
+  for (name, rate, price, servers) in [
+    ("a", "0.63", 3318, 30),
+    ("b", "0.47", 2465, 30),
+    ("c", "0.24", 1265, 20),
+    ("d", "0.59", 3108, 40),
+    ("e", "0.42", 2213, 30),
+    ("f", "0.91", 4794, 40),
+  ] {
+    offers = "\"offers\": [\{\"name\": \"1-year\", \"term_months\": 12, \"upfront\": {price}}]"
+    services.push(
+      "\{\"name\": \"{name}\", \"hourly_rate\": {rate}, \"retires\": \"2027-12\", {offers}}"
+    )
+    rows.add("base,{name},2027-01-01,2027-12-31,{servers}\n")
+  }
+
+  sample = `
+    {
+      "first_month": "2027-01", "last_month": "2027-12", "fiscal_year_starts": 1, "caps": [CAPS],
+      "scenarios": [{"name": "base", "probability": 1}], "services": [SERVICES]
+    }
+    `
+  given = sample.replace("CAPS", caps.join(",")).replace("SERVICES", services.join(","))
+  with_files(given, rows, () => {
+    expect run_command("p.json d.csv") == CommandResult { stdout: past_caps_plan }
+  })
+}
+
+test "there is no plan if existing commitments broke a past cap" with scenarios {
+  with_files(example_portfolio.replace("2030", "2026"), example_demand, () => {
+    stderr = "planner: existing commitments of 1,908.00 in FY2026 already exceed its cap of 0.00\n"
+    expect run_command("p.json d.csv") == CommandResult { exit_code: 1, stderr }
+  })
+}
