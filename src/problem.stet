@@ -1,11 +1,13 @@
 // The whole planning problem: markets that are independent, except that they share the caps.
+import ./contracts { Contract, billed_between }
 import ./costs { bought_for, plan_cost, service_cost }
 import ./demand { Forecast }
 import ./ledger { Entry, Ledger, billed_in, is_within_caps }
 import ./market {
-  Market, Mix, costs_agree, has_allowed_options, has_payments_for, is_bought_from, mix_cost, paid,
+  Market, Mix, costs_agree, has_allowed_options, has_payments_for, is_allowed, is_bought_from, mix_cost, paid,
 }
 import ./money { Cents, Cost }
+import ./months { year_start }
 import ./portfolio { Portfolio }
 
 // `rooms` is what each of the capped `years` has left after existing commitments.
@@ -18,6 +20,13 @@ pub fn Problem.new(portfolio: Portfolio, forecasts: [Forecast]) -> Problem {
   claim if succeeds { has_markets_for(result, portfolio, forecasts) }
   claim if succeeds { has_rooms_for(result, portfolio) }
 
+  // The search is given every cap that could limit a purchase, and never learns of the others.
+  claim if succeeds {
+    every year: Int {
+      result.years.has(year) == (portfolio.budget.caps.has(year) and is_reachable(portfolio, year))
+    }
+  }
+
   existing = Ledger.new(portfolio.budget, portfolio.commitment_entries())
   years = portfolio.budget.caps.keys().sorted()
   rooms = years.map(year => existing.room_in(year) else panic("the year has a cap"))
@@ -26,6 +35,16 @@ pub fn Problem.new(portfolio: Portfolio, forecasts: [Forecast]) -> Problem {
   })
 
   Problem { markets, years, rooms }
+}
+
+// Some allowed purchase would have a payment in this fiscal year.
+spec fn is_reachable(portfolio: Portfolio, year: Int) -> Bool {
+  first = year_start(portfolio.budget.calendar, year)
+  any service in portfolio.services {
+    any contract: Contract {
+      is_allowed(portfolio, service, contract) and billed_between(contract, first, first + 12) > 0
+    }
+  }
 }
 
 pub spec fn has_markets_for(problem: Problem, portfolio: Portfolio, forecasts: [Forecast]) -> Bool {

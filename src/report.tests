@@ -1,4 +1,5 @@
 // Reads the printed report back, and checks it against the input and the slow model.
+import random
 import ./model { Purchase }
 import ./worlds { Deal, Holding, World }
 import ./reference
@@ -205,4 +206,34 @@ test "a search that stopped early isn't reported as the cheapest" {
   }
 
   expect beaten > 0
+}
+
+test "a cap that no purchase reaches changes only the table of fiscal years" (seed: u32) {
+  var rng = random.new(seed), world = worlds.generate_long(seed)
+
+  // A prepaid contract can run through a year without a payment in it.
+  if each(false, true) {
+    for edit site in world.sites {
+      for edit deal in site.deals {
+        (deal.upfront, deal.monthly) = (deal.upfront + deal.term * deal.monthly, 0)
+      }
+    }
+  }
+
+  choices = model.choices(world)
+  var fewer = copy world.caps, more = copy world.caps
+  for year in 1980..2075 {
+    if choices.any(choice => world.billed(choice.holding, year) > 0) { continue }
+    _ = fewer.swap_remove(year)
+    more[year] = world.already_due(year) + if rng.chance(0.2) { 0 } else { rng.below(100_000) }
+  }
+
+  // The search is cut short, so that any work spent on the other caps would show.
+  reports = [fewer, more].map(caps => text(plan_for(World { ..world, caps })))
+  title = "Committed payments by fiscal year"
+  others =
+    reports.map(report => report.split_text("\n\n").filter(part => not part.starts_with(title)))
+  expect others[0] == others[1]
+  years = rows_of(reports[1], title).map(row => row[0])
+  expect more.all((year, _) => years.has("FY{year}"))
 }
