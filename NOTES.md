@@ -21,9 +21,13 @@
 7. A cap, or the start of an existing commitment, that's more than 50 fiscal years from the period
    never gives me a plan.
 8. Demand in the period for a service that retired before it never gives me a plan.
+9. A cap that no purchase could reach never changes what I'm told to buy, the gap, or whether the
+   plan is called the cheapest.
 
 ## Other rules
 - If existing commitments already exceed a cap, there is no plan, even if that year is in the past.
+- Whether a purchase could reach a cap goes by the offers, the period and the retirements alone. It
+  counts even if there's no demand for it, or another year's cap leaves no room for it.
 - An existing commitment may run past its service's retirement. It's still paid for.
 - Every day has 24 hours. There are no time zones or clock changes.
 - Money isn't discounted, and prices don't change over the period.

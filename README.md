@@ -67,6 +67,9 @@ the caps if servers came in fractions. The planner rounds that to whole servers,
 better rounding for a few seconds' worth of steps. The report says if that search stopped early, and
 the gap is then the most that a better plan could save.
 
+A cap for a year in which no allowed purchase could have a payment, past or future, changes nothing
+in the report but the table of fiscal years. Existing commitments still have to fit it.
+
 Payments are exact. Expected amounts are rounded only as they're printed, so the months' rental may
 differ from its total by some cents. The unrounded optimum errs low. In tests, that's by up to a cent
 or about one part in ten billion of the cost of buying nothing.
@@ -82,6 +85,8 @@ seconds, and fifty years took 35. Fifty caps that swung between cents and billio
   the planner's options.
 - A plan has each existing commitment exactly as many times as the portfolio gives it.
 - A plan is refused if existing commitments exceed a cap, and for no other reason.
+- No plan is made from a cap, or a commitment's start, outside the allowed years.
+- The search is given a year's cap just if some allowed purchase would have a payment in that year.
 - A fiscal year's total is the sum of the contracts' monthly bills in that year, and a contract's
   years add up to its whole price, to the cent. The plan's years include each that has a payment or
   a cap, once.
@@ -102,7 +107,10 @@ without a plan.
 
 **Only tested:**
 - Reading the two files. Demand rows that are cut at random are compared with counting the hours,
-  and a missing or repeated day has to be refused.
+  and a missing or repeated day has to be refused. So does demand for a service that retired before
+  the period, which is tried on both sides of the period's edges.
+- That a cap which no purchase reaches leaves the rest of the report the same. Reports for random
+  portfolios are compared with and without such caps.
 - Printing the report, including each month's idle capacity and rental. Reports for random periods
   of up to 40 months are read back, and compared with a model that goes through the hours and the
   bills. A script also re-bills the printed contracts of large plans.

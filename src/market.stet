@@ -49,6 +49,34 @@ pub spec fn is_allowed(portfolio: Portfolio, service: Service, contract: Contrac
     and if service.retires is some(last) { contract.start + contract.offer.term_months <= last + 1 }
 }
 
+// Each contract that the service is allowed, for one server.
+pub fn allowed_contracts(portfolio: Portfolio, service: Service) -> List<Contract> {
+  claim every contract in result {
+    contract.servers == 1 and is_allowed(portfolio, service, contract)
+  }
+
+  claim every contract: Contract {
+    if is_allowed(portfolio, service, contract) { result.has(Contract { ..contract, servers: 1 }) }
+  }
+
+  var allowed = List<Contract>()
+  for at in 0..portfolio.months_in_service(service) {
+    invariant every contract: Contract {
+      if is_allowed(portfolio, service, contract) and contract.start < portfolio.first_month + at {
+        allowed.has(Contract { ..contract, servers: 1 })
+      }
+    }
+
+    for offer in service.offers {
+      contract = Contract { offer, start: portfolio.first_month + at, servers: 1 }
+      if service.retires is some(last) and contract.last_month() > last { continue }
+      allowed.push(contract)
+    }
+  }
+
+  allowed
+}
+
 pub spec fn is_option_for(option: Option, contract: Contract) -> Bool {
   option.contract.offer == contract.offer and option.contract.start == contract.start
 }
@@ -87,23 +115,12 @@ pub fn Market.new(
     has_payments_for(option, portfolio.budget.calendar, capped_years)
   }
 
-  var options = List<Option>()
-  for from in 0..forecast.size {
-    invariant every contract: Contract {
-      if is_allowed(portfolio, service, contract)
-          and contract.start < portfolio.first_month + from {
-        any option in options { is_option_for(option, contract) }
-      }
-    }
-
-    for offer in service.offers {
-      contract = Contract { offer, start: portfolio.first_month + from, servers: 1 }
-      if service.retires is some(last) and contract.last_month() > last { continue }
-      to = min(from + offer.term_months, forecast.size)
-      payments = capped_years.map(year => contract.due_in(portfolio.budget.calendar, year))
-      options.push(Option { contract, from, to, payments })
-    }
-  }
+  options = allowed_contracts(portfolio, service).map(contract => {
+    from = contract.start - portfolio.first_month
+    to = min(from + contract.offer.term_months, forecast.size)
+    payments = capped_years.map(year => contract.due_in(portfolio.budget.calendar, year))
+    Option { contract, from, to, payments }
+  })
 
   existing = List.filled_by(forecast.size, at => service.committed_in(portfolio.first_month + at))
   Market { service, first_month: portfolio.first_month, forecast, existing, options }

@@ -4,13 +4,15 @@ import ./costs { bought_for, plan_cost, service_cost }
 import ./demand { Forecast }
 import ./ledger { Entry, Ledger, billed_in, is_within_caps }
 import ./market {
-  Market, Mix, costs_agree, has_allowed_options, has_payments_for, is_allowed, is_bought_from, mix_cost, paid,
+  Market, Mix, allowed_contracts, costs_agree, has_allowed_options, has_payments_for, is_allowed,
+  is_bought_from, mix_cost, paid,
 }
 import ./money { Cents, Cost }
 import ./months { year_start }
-import ./portfolio { Portfolio }
+import ./portfolio { Portfolio, Service }
 
-// `rooms` is what each of the capped `years` has left after existing commitments.
+// `years` are the capped years in which a purchase could have a payment, and `rooms` is what each
+// has left after existing commitments.
 pub data Problem { markets: List<Market>, years: List<Int>, rooms: List<Cents> }
 
 // Fails if the existing commitments already exceed a cap.
@@ -23,12 +25,17 @@ pub fn Problem.new(portfolio: Portfolio, forecasts: [Forecast]) -> Problem {
   // The search is given every cap that could limit a purchase, and never learns of the others.
   claim if succeeds {
     every year: Int {
-      result.years.has(year) == (portfolio.budget.caps.has(year) and is_reachable(portfolio, year))
+      is_reachable = any service in portfolio.services { reaches(portfolio, service, year) }
+      result.years.has(year) == (portfolio.budget.caps.has(year) and is_reachable)
     }
   }
 
   existing = Ledger.new(portfolio.budget, portfolio.commitment_entries())
-  years = portfolio.budget.caps.keys().sorted()
+
+  // Each year uses up some of the search's effort, even if nothing can be paid in it.
+  years = portfolio.budget.caps.keys()
+    .sorted()
+    .filter(year => portfolio.services.any(service => may_pay_in(portfolio, service, year)))
   rooms = years.map(year => existing.room_in(year) else panic("the year has a cap"))
   markets = List.filled_by(portfolio.services.size, at => {
     Market.new(portfolio, portfolio.services[at], forecasts[at], years)
@@ -37,14 +44,28 @@ pub fn Problem.new(portfolio: Portfolio, forecasts: [Forecast]) -> Problem {
   Problem { markets, years, rooms }
 }
 
-// Some allowed purchase would have a payment in this fiscal year.
-spec fn is_reachable(portfolio: Portfolio, year: Int) -> Bool {
+// Some purchase that's allowed for the service would have a payment in this fiscal year.
+spec fn reaches(portfolio: Portfolio, service: Service, year: Int) -> Bool {
   first = year_start(portfolio.budget.calendar, year)
-  any service in portfolio.services {
-    any contract: Contract {
-      is_allowed(portfolio, service, contract) and billed_between(contract, first, first + 12) > 0
-    }
+  any contract: Contract {
+    is_allowed(portfolio, service, contract) and billed_between(contract, first, first + 12) > 0
   }
+}
+
+fn may_pay_in(portfolio: Portfolio, service: Service, year: Int) -> Bool {
+  claim result == reaches(portfolio, service, year)
+
+  calendar = portfolio.budget.calendar
+  spec first = year_start(calendar, year)
+  prove every contract: Contract {
+    if billed_between(contract, first, first + 12) > 0 {
+      billed_between(Contract { ..contract, servers: 1 }, first, first + 12) > 0
+    }
+  } by {
+    contracts.bills_scale(contract, first, first + 12)
+  }
+
+  allowed_contracts(portfolio, service).any(contract => contract.due_in(calendar, year) > 0)
 }
 
 pub spec fn has_markets_for(problem: Problem, portfolio: Portfolio, forecasts: [Forecast]) -> Bool {
