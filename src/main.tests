@@ -202,3 +202,31 @@ test "there is no plan if existing commitments broke a past cap" with scenarios 
     expect run_command("p.json d.csv") == CommandResult { exit_code: 1, stderr }
   })
 }
+
+const nothing_to_split_plan: Str = embed "../golden/nothing_to_split.txt"
+
+// The cap is so large that rounding error hides the fraction that the search should split. Buying
+// 1,000,000 of a, 1 of b and 2 of c would save 371,999.33.
+test "a search with nothing left to split doesn't call its plan the cheapest" with scenarios {
+  given = `
+    {
+      "first_month": "2027-01", "last_month": "2027-01", "fiscal_year_starts": 1,
+      "caps": [{"fiscal_year": 2027, "amount": 744000744000.67}],
+      "scenarios": [{"name": "base", "probability": 1}],
+      "services": [
+        {"name": "a", "hourly_rate": 10000, "offers": [{"name": "x", "term_months": 1, "upfront": 744000.0}]},
+        {"name": "b", "hourly_rate": 0.001, "offers": [{"name": "x", "term_months": 1, "upfront": 0.67}]},
+        {"name": "c", "hourly_rate": 1000, "offers": [{"name": "x", "term_months": 1, "upfront": 372000.0}]}
+      ]
+    }
+    `
+  rows = """
+    scenario,service,from,to,servers
+    base,a,2027-01-01,2027-01-31,1000000
+    base,b,2027-01-01,2027-01-31,10
+    base,c,2027-01-01,2027-01-31,2
+    """
+  with_files(given, rows, () => {
+    expect run_command("p.json d.csv") == CommandResult { stdout: nothing_to_split_plan }
+  })
+}
