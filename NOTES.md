@@ -23,6 +23,7 @@
 8. Demand in the period for a service that retired before it never gives me a plan.
 9. A cap that no purchase could reach never changes what I'm told to buy, the gap, or whether the
    plan is called the cheapest.
+10. "No whole-server plan is cheaper" is never printed when one is.
 
 ## Other rules
 - If existing commitments already exceed a cap, there is no plan, even if that year is in the past.

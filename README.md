@@ -95,11 +95,12 @@ seconds, and fifty years took 35. Fifty caps that swung between cents and billio
   the cost of buying nothing.
 - No allowed whole-server purchases within the caps cost less than the unrounded optimum. So no plan
   could save more than the gap, even if the search stopped early.
+- If a plan is called the cheapest, no allowed whole-server purchases within the caps save a cent on it.
 - A month's curve gives the rented and idle hours for exactly the hours that were added to it.
 
 The proofs stop at the plan's exact figures, before they're rounded and printed. They cover the runs
 that finish, so they don't rule out a crash or an endless search. The claims on `make` in
-src/plan.stet are the place to start, and src/proofs/ has the argument for the gap.
+src/plan.stet are the place to start, and src/proofs/ has the arguments for the gap and the verdict.
 
 **Checked on every run:** a plan's payments, old and new, are within each cap. The check is proved
 to pass exactly the contracts that fit. If the optimizer ever broke a cap, the program would stop
@@ -116,7 +117,7 @@ without a plan.
   bills. A script also re-bills the printed contracts of large plans.
 - That the unrounded optimum isn't too low, which would overstate the gap. It's compared with a
   plain linear program, for up to 40 months.
-- That "No whole-server plan is cheaper" holds to the cent, and isn't printed after an early stop.
-  It's compared with trying every plan for up to 4 months, also with caps that are within a cent of a
-  purchase, and with a separate search for up to 40.
+- That "No whole-server plan is cheaper" is printed just when the search says so, and that small
+  searches get that far. Plans are compared with trying every plan for up to 4 months, also with caps
+  that are within a cent of a purchase, and with a separate search for up to 40.
 - That a plan is found at all, with amounts and periods up to the largest allowed.

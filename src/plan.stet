@@ -10,7 +10,7 @@ import ./market {
   Market, Mix, Option, are_allowed, costs_agree, due_on, has_payments_for, is_listed_by,
   is_option_for, mix_cost, over_mix, paid, servers_added, serves,
 }
-import ./money { Cost }
+import ./money { Cost, cent }
 import ./months { FiscalCalendar, Month }
 import ./portfolio { Portfolio }
 import ./problem {
@@ -72,6 +72,15 @@ pub fn make(
     }
   }
 
+  // No plan saves a cent on one that's called the cheapest.
+  claim if succeeds and result.is_cheapest {
+    every others: List<Entry> {
+      if are_legal(portfolio, others) {
+        result.cost < plan_cost(portfolio, forecasts, others) + cent
+      }
+    }
+  }
+
   problem = Problem.new(portfolio, forecasts)
   found = search.best_plan(problem, max_effort)
 
@@ -79,6 +88,9 @@ pub fn make(
   proof costs_match(problem, portfolio, forecasts, purchases)
   proof costs_match(problem, portfolio, forecasts, [])
   proof no_purchases_beat(problem, portfolio, forecasts, found.unrounded_cost)
+  proof if found.is_cheapest {
+    no_purchases_beat(problem, portfolio, forecasts, found.cost - cent + 1)
+  }
 
   ledger = ledger_for(portfolio, purchases)
 

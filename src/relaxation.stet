@@ -44,6 +44,12 @@ pub spec fn is_floor(problem: Problem, bounds: [Bounds], floor: Int) -> Bool {
   }
 }
 
+pub spec fn has_no_plan(problem: Problem, bounds: [Bounds]) -> Bool {
+  every rivals: Rivals {
+    not (are_within(bounds, rivals.mixes) and is_affordable(problem, rivals.mixes))
+  }
+}
+
 // The Cost that's charged for each cent of a year's cap.
 type CapPrice = Cost where it >= 0
 
@@ -63,12 +69,16 @@ pub fn solve(
   max_effort: Int = Int.max_value(),
 ) -> Relaxation? {
   claim if result is some(relaxed) { is_floor(problem, bounds, relaxed.floor) }
+  claim if result is none { has_no_plan(problem, bounds) }
 
   // Only the first round may begin once the effort is used up.
   claim before best_blends(_, _, spent) { spent == 0 or spent < max_effort }
 
   rooms = problem.rooms_after(bounds.map(each => each.least))
-  if rooms.any(room => room < 0) { return none }
+  if rooms.any(room => room < 0) {
+    proof more_is_no_better(problem, bounds)
+    return none
+  }
 
   var pools = List.filled_by(bounds.size, at => Pool.new(problem.markets[at], bounds[at], rooms))
   spec open = bounds_of(pools)

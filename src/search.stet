@@ -3,7 +3,7 @@
 // A purchase of 2.4 servers splits the plans into those with at most 2 and those with at least 3.
 // Each part is solved in fractions and rounded, and is dropped if its floor shows that it can't
 // win.
-part proofs/search
+part proofs/search, proofs/verdict
 
 import ./contracts { price }
 import ./curve { shortfall }
@@ -54,6 +54,7 @@ pub fn best_plan(problem: Problem, max_effort: Int = usual_effort) -> Outcome {
   claim result.cost == total_cost(problem.markets, result.mixes)
   claim result.cost <= cost_of(problem.markets, [])
   claim is_never_beaten(problem, result.unrounded_cost)
+  claim if result.is_cheapest { is_never_beaten(problem, result.cost - cent + 1) }
 
   widest = problem.markets.map(market => Bounds.widest(market))
   root = relaxation.solve(problem, widest) else panic("buying nothing is within the caps")
@@ -71,21 +72,51 @@ pub fn best_plan(problem: Problem, max_effort: Int = usual_effort) -> Outcome {
   var open = Heap<Branch>()
   open.push(Branch { cuts: [], relaxed: root }, has_lower_floor)
   while open.pop(has_lower_floor) is some(branch) and best.may_lose_to(branch.relaxed) {
+    invariant is_heap(open.items(), has_lower_floor)
+    invariant if best.is_cheapest {
+      loses_no_winner(problem, widest, best.cost, open.items(), [], [])
+    }
+
     if best.effort >= max_effort { return Outcome { ..best, is_cheapest: false } }
     halves = split(problem, narrowed(copy widest, branch.cuts), branch.relaxed)
 
     // Only floating-point error leaves a floor too low with no fraction to split.
     if halves.is_empty() { best.is_cheapest = false }
-    for cut in halves {
+    for at, cut in halves {
+      invariant is_heap(open.items(), has_lower_floor)
+      invariant if best.is_cheapest {
+        loses_no_winner(problem, widest, best.cost, open.items(), branch.cuts, halves[at..])
+      }
+
       cuts = with_cut(branch.cuts, cut)
       bounds = narrowed(copy widest, cuts)
+      prove every rivals: Rivals {
+        if are_within(widest, rivals.mixes)
+            and obeys_all(branch.cuts, rivals.mixes)
+            and obeys(cut, rivals.mixes) {
+          obeys_all(cuts, rivals.mixes) and are_within(bounds, rivals.mixes)
+        }
+      }
+
       effort_left = max_effort - best.effort
       relaxed = relaxation.solve(problem, bounds, branch.relaxed.blends, effort_left) else continue
       best.effort += relaxed.effort
       if not best.may_lose_to(relaxed) { continue }
       best.consider(problem, relaxed)
+      spec before = open.items()
+      spec added = Branch { cuts, relaxed }
       open.push(Branch { cuts, relaxed }, has_lower_floor)
+      prove every rivals: Rivals {
+        if is_in(problem, added, rivals.mixes)
+            or any each in before { is_in(problem, each, rivals.mixes) } {
+          any each in open.items() { is_in(problem, each, rivals.mixes) }
+        }
+      }
     }
+  }
+
+  prove if best.is_cheapest { is_never_beaten(problem, best.cost - cent + 1) } by {
+    widest_lose_nothing(problem, widest, best.cost - cent + 1)
   }
 
   best
@@ -109,11 +140,17 @@ fn Outcome.consider(edit self, problem: Problem, relaxed: Relaxation) {
 
 // A branch can split the same option thousands of times, so only its latest cut is kept.
 fn with_cut(cuts: [Cut], cut: Cut) -> List<Cut> {
+  claim every each in result { each == cut or cuts.has(each) }
+
   cuts.filter(each => each.market != cut.market or each.option != cut.option) + [cut]
 }
 
 fn narrowed(take bounds: List<Bounds>, cuts: [Cut]) -> List<Bounds> {
+  claim only_cuts_off(old bounds, cuts, result)
+
   for cut in cuts {
+    invariant only_cuts_off(old bounds, cuts, bounds)
+
     bounds[cut.market].least[cut.option] = cut.least
     bounds[cut.market].most[cut.option] = cut.most
   }

@@ -220,6 +220,24 @@ proof fn nothing_is_lost(problem: Problem, bounds: [Bounds], rooms: [Cents], ope
   }
 }
 
+proof fn more_is_no_better(problem: Problem, bounds: [Bounds]) {
+  least = bounds.map(each => each.least)
+
+  require bounds.size == problem.markets.size, not is_affordable(problem, least)
+
+  claim has_no_plan(problem, bounds)
+
+  prove every rivals: Rivals {
+    if are_within(bounds, rivals.mixes) { not is_affordable(problem, rivals.mixes) }
+  } by {
+    prove every year in 0..problem.rooms.size {
+      total_paid(problem.markets, least, year) <= total_paid(problem.markets, rivals.mixes, year)
+    } by {
+      paid_more_overall(problem.markets, least, rivals.mixes, year)
+    }
+  }
+}
+
 pub proof fn paid_more_overall(markets: [Market], less: [Mix], more: [Mix], year: Int) {
   require less.size == more.size, more.size <= markets.size
   require every at, mix in less { is_at_most(mix, more[at]) }
