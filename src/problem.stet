@@ -56,15 +56,6 @@ fn may_pay_in(portfolio: Portfolio, service: Service, year: Int) -> Bool {
   claim result == reaches(portfolio, service, year)
 
   calendar = portfolio.budget.calendar
-  spec first = year_start(calendar, year)
-  prove every contract: Contract {
-    if billed_between(contract, first, first + 12) > 0 {
-      billed_between(Contract { ..contract, servers: 1 }, first, first + 12) > 0
-    }
-  } by {
-    contracts.bills_scale(contract, first, first + 12)
-  }
-
   allowed_contracts(portfolio, service).any(contract => contract.due_in(calendar, year) > 0)
 }
 

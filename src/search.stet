@@ -83,13 +83,14 @@ pub fn best_plan(problem: Problem, max_effort: Int = usual_effort) -> Outcome {
     // Only floating-point error leaves a floor too low with no fraction to split.
     if halves.is_empty() { best.is_cheapest = false }
     for at, cut in halves {
-      invariant is_heap(open.items(), has_lower_floor)
       invariant if best.is_cheapest {
         loses_no_winner(problem, widest, best.cost, open.items(), branch.cuts, halves[at..])
       }
 
       cuts = with_cut(branch.cuts, cut)
       bounds = narrowed(copy widest, cuts)
+
+      // These bounds hold all of the branch's plans on this side of the cut.
       prove every rivals: Rivals {
         if are_within(widest, rivals.mixes)
             and obeys_all(branch.cuts, rivals.mixes)
@@ -106,6 +107,8 @@ pub fn best_plan(problem: Problem, max_effort: Int = usual_effort) -> Outcome {
       spec before = open.items()
       spec added = Branch { cuts, relaxed }
       open.push(Branch { cuts, relaxed }, has_lower_floor)
+
+      // Reordering the heap loses no plan.
       prove every rivals: Rivals {
         if is_in(problem, added, rivals.mixes)
             or any each in before { is_in(problem, each, rivals.mixes) } {
@@ -149,8 +152,6 @@ fn narrowed(take bounds: List<Bounds>, cuts: [Cut]) -> List<Bounds> {
   claim only_cuts_off(old bounds, cuts, result)
 
   for cut in cuts {
-    invariant only_cuts_off(old bounds, cuts, bounds)
-
     bounds[cut.market].least[cut.option] = cut.least
     bounds[cut.market].most[cut.option] = cut.most
   }

@@ -48,15 +48,10 @@ proof fn mixes_match(
     total_paid(markets, mixes, at) == billed_in(calendar, purchases, year)
   }
 
-  prove every market in markets {
-    are_on_options(market.options, bought_for(market.service, purchases))
-  }
-
   prove every at, market in markets {
     mix_cost(market, mixes[at]) == cost_in(market, purchases)
   } by {
     mix_is_listed(market, bought_for(market.service, purchases))
-    costs_agree(market, mixes[at], bought_for(market.service, purchases))
   }
 
   costs_match(problem, portfolio, forecasts, purchases)
