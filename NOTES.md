@@ -1,15 +1,7 @@
 # Notes
 
 ## Open questions
-- **Does hourly rental count toward a cap?** The spec caps "committed payments", so it doesn't here.
-  A department whose cap covers all hosting has to set aside the rental itself.
-- **May a new contract outlast the planning period?** It may, as the spec only stops it at
-  retirement. Its whole price counts against it and its later months earn nothing, so it's bought
-  only if it pays off inside the period. Its later payments obey any caps given for those years.
-- **Is a fiscal year with no cap unlimited?** It is, and the report says "no cap" beside it.
-- **Is the retirement month still in service?** It is: a contract may end in that month.
-- **Should finding the unrounded optimum have a limit?** It has none, so decades of very uneven caps
-  can take many minutes. With one, the report could only give a bound on the gap in those cases.
+None.
 
 ## Rules that must always hold
 1. I'm only told to buy whole servers, on terms that I was offered.
@@ -26,6 +18,13 @@
 10. "No whole-server plan is cheaper" is never printed when one is.
 
 ## Other rules
+- Hourly rental doesn't count toward a cap.
+- A new contract may outlast the period. Its whole price counts against it and its later months earn
+  nothing, so it's bought only if it pays off inside the period. Its later payments obey any caps
+  given for those years.
+- A year with no cap is unlimited, also after the period. The report says "no cap" beside it.
+- The retirement month is in service, so a contract may end in that month.
+- Finding the unrounded optimum has no work limit.
 - If existing commitments already exceed a cap, there is no plan, even if that year is in the past.
 - Whether a purchase could reach a cap goes by the offers, the period and the retirements alone. It
   counts even if there's no demand for it, or another year's cap leaves no room for it.

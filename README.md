@@ -46,6 +46,10 @@ Prices and caps have up to 2 decimal places, and rates and probabilities up to 6
 allows periods and terms of 600 months, 1,000,000 servers, prices of 10,000,000, hourly rates of
 10,000 and caps of 1,000,000,000,000.
 
+**A plan can commit money in years after the period.** A new contract may outlast the period, and a
+year with no cap is unlimited. So a one-year plan with one cap can buy three-year contracts. To limit
+what's committed in those later years, give them caps too.
+
 To catch a mistyped year, a cap is refused if its fiscal year is more than 50 years before that of
 `first_month`, or more than 50 after that of `last_month`. The same limit applies to the fiscal year
 in which a commitment starts, but not to `retires`. A nearer slip, such as 2072 for 2027, isn't caught.
