@@ -88,8 +88,9 @@ seconds, and fifty years took 35. Fifty caps that swung between cents and billio
   period, and ends no later than the service's retirement month. Every such offer and month is among
   the planner's options.
 - A plan has each existing commitment exactly as many times as the portfolio gives it.
-- A plan is refused if existing commitments exceed a cap, and for no other reason.
-- No plan is made from a cap, or a commitment's start, outside the allowed years.
+- A portfolio that's accepted has no cap, and no commitment's start, outside the allowed years.
+- Once the files are accepted, a plan is refused if existing commitments exceed a cap, and for no
+  other reason.
 - The search is given a year's cap just if some allowed purchase would have a payment in that year.
 - A fiscal year's total is the sum of the contracts' monthly bills in that year, and a contract's
   years add up to its whole price, to the cent. The plan's years include each that has a payment or
