@@ -9,13 +9,19 @@ None.
 3. No new contract runs past its service's retirement month.
 4. Each year's payment total matches the listed contracts to the cent.
 5. Every hour of every scenario counts once, at its probability. Missing demand isn't taken for zero.
-6. The plan never costs more than buying nothing, and the gap never makes it look better than it is.
+6. The plan never costs more than buying nothing, unless buying nothing breaks a budget. The gap
+   never makes it look better than it is.
 7. A cap, or the start of an existing commitment, that's more than 50 fiscal years from the period
    never gives me a plan.
 8. Demand in the period for a service that retired before it never gives me a plan.
 9. A cap that no purchase could reach never changes what I'm told to buy, the gap, or whether the
    plan is called the cheapest.
-10. "No whole-server plan is cheaper" is never printed when one is.
+10. "No whole-server plan is cheaper" is never printed when one within the caps and budgets is.
+11. No plan that I'm given spends more than a budget, in any scenario that it limits, by even a
+    fraction of a cent. Scenarios with probability 0 count too.
+12. "no plan fits the budgets" is never said when one does.
+13. No whole-server plan within the caps and budgets costs less than the unrounded optimum.
+14. If the plan that I'd get without budgets keeps them all, I get those same purchases.
 
 ## Other rules
 - Hourly rental doesn't count toward a cap.
@@ -39,4 +45,7 @@ None.
   only values above zero fall on days outside the period, or its scenario's probability is 0.
 - Empty cells at the end of a demand row are ignored, so one value and 23 blanks is flat demand.
 - A plan that saves less than a cent doesn't count as cheaper.
+- A budget with no scenario is accepted even if every scenario has its own for that year.
+- When there's no plan, each overspent amount is rounded up to the cent, so it's never 0.00.
+- If buying nothing costs 0.00, a negative saving has "-" for its percentage.
 - The same files always give the same plan.
