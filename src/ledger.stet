@@ -5,12 +5,12 @@ import ./money { Cap, Cents }
 import ./months { FiscalCalendar }
 
 // `caps` is keyed by fiscal year. A year that isn't in it has no cap.
-pub data Budget { calendar: FiscalCalendar, caps: Map<Int, Cap> }
+pub data FiscalRules { calendar: FiscalCalendar, caps: Map<Int, Cap> }
 
 pub data Entry { service: Text, contract: Contract, is_new: Bool }
 
-pub type Ledger { pub readonly budget: Budget, pub readonly entries: List<Entry> }
-  claim is_within_caps(@budget, @entries)
+pub type Ledger { pub readonly fiscal: FiscalRules, pub readonly entries: List<Entry> }
+  claim is_within_caps(@fiscal, @entries)
 
 pub data OverCap { year: Int, due: Cents, cap: Cents }
 
@@ -19,8 +19,8 @@ pub spec fn billed_in(calendar: FiscalCalendar, entries: [Entry], year: Int) -> 
   entries.sum(entry => billed_between(entry.contract, first, first + 12))
 }
 
-pub spec fn is_within_caps(budget: Budget, entries: [Entry]) -> Bool {
-  every year, cap in budget.caps { billed_in(budget.calendar, entries, year) <= cap.units }
+pub spec fn is_within_caps(fiscal: FiscalRules, entries: [Entry]) -> Bool {
+  every year, cap in fiscal.caps { billed_in(fiscal.calendar, entries, year) <= cap.units }
 }
 
 fn total_due(calendar: FiscalCalendar, entries: [Entry], year: Int) -> Cents {
@@ -32,50 +32,50 @@ fn total_due(calendar: FiscalCalendar, entries: [Entry], year: Int) -> Cents {
   total
 }
 
-pub fn Ledger.new(take budget: Budget, take entries: List<Entry>) -> Ledger {
-  claim succeeds == is_within_caps(old budget, old entries)
+pub fn Ledger.new(take fiscal: FiscalRules, take entries: List<Entry>) -> Ledger {
+  claim succeeds == is_within_caps(old fiscal, old entries)
   claim if succeeds {
-    identical(result.budget, old budget) and result.entries == old entries
+    identical(result.fiscal, old fiscal) and result.entries == old entries
   }
 
-  for year, cap in budget.caps {
-    due = total_due(budget.calendar, entries, year)
+  for year, cap in fiscal.caps {
+    due = total_due(fiscal.calendar, entries, year)
     if due > cap.units { fail OverCap { year, due, cap: cap.units } }
   }
 
-  Ledger { budget, entries }
+  Ledger { fiscal, entries }
 }
 
 pub fn Ledger.due_in(self, year: Int) -> Cents {
-  claim result == billed_in(@budget.calendar, @entries, year)
-  claim if @budget.caps.get(year) is some(cap) { result <= cap.units }
+  claim result == billed_in(@fiscal.calendar, @entries, year)
+  claim if @fiscal.caps.get(year) is some(cap) { result <= cap.units }
 
-  total_due(@budget.calendar, @entries, year)
+  total_due(@fiscal.calendar, @entries, year)
 }
 
 // What a year's cap leaves to spend, or none if it has no cap.
 pub fn Ledger.room_in(self, year: Int) -> Cents? {
-  claim (result is none) == not @budget.caps.has(year)
+  claim (result is none) == not @fiscal.caps.has(year)
   claim if result is some(room) {
-    room >= 0 and room == @budget.caps[year].units - billed_in(@budget.calendar, @entries, year)
+    room >= 0 and room == @fiscal.caps[year].units - billed_in(@fiscal.calendar, @entries, year)
   }
 
-  cap = try @budget.caps.get(year)
+  cap = try @fiscal.caps.get(year)
   cap.units - @due_in(year)
 }
 
 // The fiscal years that have a cap or a running contract, in order.
 pub fn Ledger.years(self) -> List<Int> {
   // No payment or cap is left out, and no year is given twice.
-  claim has_paying_years(@budget.calendar, @entries, result)
-  claim every year, _ in @budget.caps { result.has(year) }
+  claim has_paying_years(@fiscal.calendar, @entries, result)
+  claim every year, _ in @fiscal.caps { result.has(year) }
   claim every at in 1..result.size { result[at - 1] < result[at] }
 
-  calendar = @budget.calendar
-  var years = Set.of(@budget.caps.keys())
+  calendar = @fiscal.calendar
+  var years = Set.of(@fiscal.caps.keys())
   for at, entry in @entries {
     invariant has_paying_years(calendar, @entries[..at], years.keys())
-    invariant every year, _ in @budget.caps { years.has(year) }
+    invariant every year, _ in @fiscal.caps { years.has(year) }
 
     first = calendar.year_of(entry.contract.start)
     last = calendar.year_of(entry.contract.last_month())

@@ -4,12 +4,12 @@ import ./contracts { Offer }
 fn ledger_capped_at(year: Int, cap: Cap) -> Ledger {
   offer = Offer { name: "1-year", term_months: 12, upfront: 100.01, monthly: 10.10 }
   contract = Contract { offer, start: 2027 * 12 + 6, servers: 3 }
-  budget = Budget {
+  fiscal = FiscalRules {
     calendar: FiscalCalendar { start_month: 10 },
     caps: Map.of_pairs([(year, cap)]),
   }
 
-  Ledger.new(budget, [Entry { service: "portal", contract, is_new: true }])
+  Ledger.new(fiscal, [Entry { service: "portal", contract, is_new: true }])
 }
 
 test "a cap may be met, but not exceeded by a cent" {
@@ -24,7 +24,7 @@ test "a year with no cap is unlimited" {
 }
 
 test "the years add up to the contracts" (calendar: FiscalCalendar, entries: List<Entry>) {
-  ledger = Ledger.new(Budget { calendar, caps: Map() }, entries)
+  ledger = Ledger.new(FiscalRules { calendar, caps: Map() }, entries)
   expect ledger.years().sum(year => ledger.due_in(year))
     == entries.sum(entry => entry.contract.total())
 }

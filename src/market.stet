@@ -112,13 +112,13 @@ pub fn Market.new(
   claim identical(result.forecast, old forecast)
   claim has_allowed_options(result, portfolio)
   claim every option in result.options {
-    has_payments_for(option, portfolio.budget.calendar, capped_years)
+    has_payments_for(option, portfolio.fiscal.calendar, capped_years)
   }
 
   options = allowed_contracts(portfolio, service).map(contract => {
     from = contract.start - portfolio.first_month
     to = min(from + contract.offer.term_months, forecast.size)
-    payments = capped_years.map(year => contract.due_in(portfolio.budget.calendar, year))
+    payments = capped_years.map(year => contract.due_in(portfolio.fiscal.calendar, year))
     Option { contract, from, to, payments }
   })
 

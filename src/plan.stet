@@ -49,8 +49,8 @@ pub fn make(
   max_effort: Int = search.usual_effort,
 ) -> Plan uses nothing {
   proved require demand.covers(portfolio, forecasts)
-  claim succeeds == is_within_caps(portfolio.budget, portfolio.commitment_entries())
-  claim if succeeds { identical(result.ledger.budget, portfolio.budget) }
+  claim succeeds == is_within_caps(portfolio.fiscal, portfolio.commitment_entries())
+  claim if succeeds { identical(result.ledger.fiscal, portfolio.fiscal) }
   claim if succeeds { existing_in(result.ledger) == portfolio.commitment_entries() }
   claim if succeeds { are_allowed(portfolio, new_in(result.ledger)) }
   claim if succeeds {
@@ -108,7 +108,7 @@ pub fn make(
 
 spec fn are_legal(portfolio: Portfolio, purchases: [Entry]) -> Bool {
   are_allowed(portfolio, purchases)
-    and is_within_caps(portfolio.budget, portfolio.commitment_entries() + purchases)
+    and is_within_caps(portfolio.fiscal, portfolio.commitment_entries() + purchases)
 }
 
 spec fn new_in(ledger: Ledger) -> [Entry] { ledger.entries.filter(entry => entry.is_new) }
@@ -117,7 +117,7 @@ spec fn existing_in(ledger: Ledger) -> [Entry] { ledger.entries.filter(entry => 
 
 fn ledger_for(portfolio: Portfolio, purchases: [Entry]) -> Ledger {
   proved require every entry in purchases { entry.is_new }
-  claim identical(result.budget, portfolio.budget)
+  claim identical(result.fiscal, portfolio.fiscal)
   claim identical(existing_in(result), portfolio.commitment_entries())
   claim identical(new_in(result), purchases)
 
@@ -126,7 +126,7 @@ fn ledger_for(portfolio: Portfolio, purchases: [Entry]) -> Ledger {
   proof filter_all(purchases, entry => entry.is_new)
 
   entries = portfolio.commitment_entries() + purchases
-  Ledger.new(portfolio.budget, entries) catch _ { panic("the optimizer broke a cap") }
+  Ledger.new(portfolio.fiscal, entries) catch _ { panic("the optimizer broke a cap") }
 }
 
 fn usage_of(portfolio: Portfolio, market: Market, mix: Mix) -> List<Usage> {

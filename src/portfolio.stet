@@ -2,14 +2,14 @@
 import json { Json }
 import time
 import ./contracts { Contract, Offer, Servers, servers_in }
-import ./ledger { Budget, Entry }
+import ./ledger { FiscalRules, Entry }
 import ./money { Cap, HourlyRate, Price, Probability }
 import ./months { FiscalCalendar, Month, MonthCount, year_start }
 
 pub type Portfolio {
   pub readonly first_month: Month,
   pub readonly last_month: Month,
-  pub readonly budget: Budget,
+  pub readonly fiscal: FiscalRules,
   pub readonly scenarios: List<Scenario>,
   pub readonly services: List<Service>,
 }
@@ -19,11 +19,16 @@ pub type Portfolio {
   }
 
   // No plan is made from a cap or a commitment whose year is far from the period.
-  claim are_near(@first_month, @last_month, @budget, @services)
+  claim are_near(@first_month, @last_month, @fiscal, @services)
 
-spec fn are_near(first_month: Int, last_month: Int, budget: Budget, services: [Service]) -> Bool {
-  calendar = budget.calendar
-  every year, _ in budget.caps { is_near(calendar, first_month, last_month, year) }
+spec fn are_near(
+  first_month: Int,
+  last_month: Int,
+  fiscal: FiscalRules,
+  services: [Service],
+) -> Bool {
+  calendar = fiscal.calendar
+  every year, _ in fiscal.caps { is_near(calendar, first_month, last_month, year) }
     and every service in services {
       every contract in service.commitments {
         is_near(calendar, first_month, last_month, calendar.year_of(contract.start))
@@ -145,26 +150,26 @@ pub fn read(source: [u8]) -> Portfolio {
     fail Invalid { message: "the scenarios' probabilities add up to {total}, and not to 1" }
   }
 
-  budget = Budget {
+  fiscal = FiscalRules {
     calendar: FiscalCalendar { start_month: file.fiscal_year_starts },
     caps: Map.of(file.caps, cap => (cap.fiscal_year, cap.amount)),
   }
 
   services = file.services.map(service => read_service(service))
-  check_years(first_month, last_month, budget, services)
-  Portfolio { first_month, last_month, budget, scenarios: file.scenarios, services }
+  check_years(first_month, last_month, fiscal, services)
+  Portfolio { first_month, last_month, fiscal, scenarios: file.scenarios, services }
 }
 
 // A cap or a commitment that's further than this from the period is taken to be mistyped.
 const max_years_away = 50
 
-fn check_years(first_month: Month, last_month: Month, budget: Budget, services: [Service]) {
-  claim succeeds == are_near(first_month, last_month, budget, services)
+fn check_years(first_month: Month, last_month: Month, fiscal: FiscalRules, services: [Service]) {
+  claim succeeds == are_near(first_month, last_month, fiscal, services)
 
-  earliest = budget.calendar.year_of(first_month) - max_years_away
-  latest = budget.calendar.year_of(last_month) + max_years_away
+  earliest = fiscal.calendar.year_of(first_month) - max_years_away
+  latest = fiscal.calendar.year_of(last_month) + max_years_away
   outside = "outside the allowed years {earliest} to {latest}"
-  for year, _ in budget.caps {
+  for year, _ in fiscal.caps {
     if year < earliest or year > latest {
       fail Invalid { message: "a cap has the fiscal_year {year}, {outside}" }
     }
@@ -172,7 +177,7 @@ fn check_years(first_month: Month, last_month: Month, budget: Budget, services: 
 
   for service in services {
     for contract in service.commitments {
-      year = budget.calendar.year_of(contract.start)
+      year = fiscal.calendar.year_of(contract.start)
       if year < earliest or year > latest {
         fail Invalid {
           message: "the commitment {contract.offer.name} for {service.name} starts in "

@@ -34,7 +34,7 @@ test "a portfolio is read" {
   portfolio = read(sample)
   expect portfolio.month_count() == 12
   expect portfolio.services.map(service => portfolio.months_in_service(service)) == [9, 12]
-  expect portfolio.budget.caps.get(2028) == 5000
+  expect portfolio.fiscal.caps.get(2028) == 5000
   portal = portfolio.services[0]
   expect portal.offers[0] == Offer { name: "short", term_months: 6, upfront: 0, monthly: 20.10 }
   expect portal.commitments[0].total() == 95_952

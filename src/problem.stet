@@ -18,7 +18,7 @@ pub data Problem { markets: List<Market>, years: List<Int>, rooms: List<Cents> }
 // Fails if the existing commitments already exceed a cap.
 pub fn Problem.new(portfolio: Portfolio, forecasts: [Forecast]) -> Problem {
   proved require demand.covers(portfolio, forecasts)
-  claim succeeds == is_within_caps(portfolio.budget, portfolio.commitment_entries())
+  claim succeeds == is_within_caps(portfolio.fiscal, portfolio.commitment_entries())
   claim if succeeds { has_markets_for(result, portfolio, forecasts) }
   claim if succeeds { has_rooms_for(result, portfolio) }
 
@@ -26,14 +26,14 @@ pub fn Problem.new(portfolio: Portfolio, forecasts: [Forecast]) -> Problem {
   claim if succeeds {
     every year: Int {
       is_reachable = any service in portfolio.services { reaches(portfolio, service, year) }
-      result.years.has(year) == (portfolio.budget.caps.has(year) and is_reachable)
+      result.years.has(year) == (portfolio.fiscal.caps.has(year) and is_reachable)
     }
   }
 
-  existing = Ledger.new(portfolio.budget, portfolio.commitment_entries())
+  existing = Ledger.new(portfolio.fiscal, portfolio.commitment_entries())
 
   // Each year uses up some of the search's effort, even if nothing can be paid in it.
-  years = portfolio.budget.caps.keys()
+  years = portfolio.fiscal.caps.keys()
     .sorted()
     .filter(year => portfolio.services.any(service => may_pay_in(portfolio, service, year)))
   rooms = years.map(year => existing.room_in(year) else panic("the year has a cap"))
@@ -46,7 +46,7 @@ pub fn Problem.new(portfolio: Portfolio, forecasts: [Forecast]) -> Problem {
 
 // Some purchase that's allowed for the service would have a payment in this fiscal year.
 spec fn reaches(portfolio: Portfolio, service: Service, year: Int) -> Bool {
-  first = year_start(portfolio.budget.calendar, year)
+  first = year_start(portfolio.fiscal.calendar, year)
   any contract: Contract {
     is_allowed(portfolio, service, contract) and billed_between(contract, first, first + 12) > 0
   }
@@ -55,7 +55,7 @@ spec fn reaches(portfolio: Portfolio, service: Service, year: Int) -> Bool {
 fn may_pay_in(portfolio: Portfolio, service: Service, year: Int) -> Bool {
   claim result == reaches(portfolio, service, year)
 
-  calendar = portfolio.budget.calendar
+  calendar = portfolio.fiscal.calendar
   allowed_contracts(portfolio, service).any(contract => contract.due_in(calendar, year) > 0)
 }
 
@@ -70,15 +70,15 @@ pub spec fn has_markets_for(problem: Problem, portfolio: Portfolio, forecasts: [
 }
 
 pub spec fn has_rooms_for(problem: Problem, portfolio: Portfolio) -> Bool {
-  budget = portfolio.budget
+  fiscal = portfolio.fiscal
   problem.rooms.size == problem.years.size
     and every at, year in problem.years {
-      budget.caps.get(year) is some(cap)
+      fiscal.caps.get(year) is some(cap)
         and problem.rooms[at]
-          == cap.units - billed_in(budget.calendar, portfolio.commitment_entries(), year)
+          == cap.units - billed_in(fiscal.calendar, portfolio.commitment_entries(), year)
     }
     and every market in problem.markets {
-      every option in market.options { has_payments_for(option, budget.calendar, problem.years) }
+      every option in market.options { has_payments_for(option, fiscal.calendar, problem.years) }
     }
 }
 

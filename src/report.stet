@@ -72,10 +72,10 @@ fn year_totals(ledger: Ledger) -> Text {
 }
 
 fn year_row(ledger: Ledger, year: Int) -> List<Text> {
-  first = ledger.budget.calendar.first_month(year)
+  first = ledger.fiscal.calendar.first_month(year)
   span = "{months.text(first)} to {months.text(first + 11)}"
   due = ledger.due_in(year)
-  cap = ledger.budget.caps.get(year) else return ["FY{year}", span, money.text(due), "no cap"]
+  cap = ledger.fiscal.caps.get(year) else return ["FY{year}", span, money.text(due), "no cap"]
   ["FY{year}", span, money.text(due), money.text(cap.units), money.text(cap.units - due)]
 }
 
@@ -84,7 +84,7 @@ fn year_details(ledger: Ledger, entries: [Entry]) -> Text {
   for year in ledger.years() {
     for entry in entries {
       contract = entry.contract
-      due = contract.due_in(ledger.budget.calendar, year)
+      due = contract.due_in(ledger.fiscal.calendar, year)
       if due == 0 { continue }
       status = if entry.is_new { "new" } else { "existing" }
       start = months.text(contract.start)

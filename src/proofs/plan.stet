@@ -41,7 +41,7 @@ proof fn mixes_match(
   require has_markets_for(problem, portfolio, forecasts), has_rooms_for(problem, portfolio)
   require are_allowed(portfolio, purchases)
 
-  (markets, calendar) = (problem.markets, portfolio.budget.calendar)
+  (markets, calendar) = (problem.markets, portfolio.fiscal.calendar)
   mixes = mixes_for(markets, purchases)
   claim total_cost(markets, mixes) == plan_cost(portfolio, forecasts, purchases)
   claim every at, year in problem.years {
@@ -186,7 +186,7 @@ proof fn more_on_one_option(
 proof fn bills_by_service(portfolio: Portfolio, purchases: [Entry], year: Int) {
   require are_allowed(portfolio, purchases)
 
-  (services, calendar) = (portfolio.services, portfolio.budget.calendar)
+  (services, calendar) = (portfolio.services, portfolio.fiscal.calendar)
 
   decreases purchases.size
 
