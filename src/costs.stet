@@ -2,15 +2,20 @@
 // doesn't, so they say nothing of how a plan is found.
 import ./contracts { price, servers_in }
 import ./curve { shortfall }
-import ./demand { Forecast }
+import ./demand { Demand, Forecast }
 import ./ledger { Entry }
 import ./money { cent }
 import ./portfolio { Portfolio, Service, already_committed }
 
-pub spec fn plan_cost(portfolio: Portfolio, forecasts: [Forecast], purchases: [Entry]) -> Int {
-  range_list(0, min(portfolio.services.size, forecasts.size)).sum(at => {
+pub spec fn plan_cost(portfolio: Portfolio, demands: [Demand], purchases: [Entry]) -> Int {
+  range_list(0, min(portfolio.services.size, demands.size)).sum(at => {
     service = portfolio.services[at]
-    service_cost(service, portfolio.first_month, forecasts[at], bought_for(service, purchases))
+    service_cost(
+      service,
+      portfolio.first_month,
+      demands[at].expected,
+      bought_for(service, purchases),
+    )
   })
 }
 

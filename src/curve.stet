@@ -1,9 +1,10 @@
-// One service's expected demand in one month, as a curve over the number of committed servers.
+// One service's demand in one month, as a curve over the number of committed servers.
 // The order of the hours doesn't affect what they cost, so only each level's frequency is kept.
 import ./contracts { Servers }
-import ./money { Probability }
+import ./money
 
-// Hours and server-hours are expected values, in millionths, which is a Probability's unit.
+// Expected hours and server-hours are in millionths, which is a Probability's unit. A single
+// scenario's are whole.
 pub type Hours = i128
 
 pub const hour: Hours = 1_000_000
@@ -30,13 +31,14 @@ pub fn Histogram.new() -> Histogram {
   Histogram {}
 }
 
-pub fn Histogram.add_hour(edit self, demand: Servers, probability: Probability) {
+pub fn Histogram.add(edit self, demand: Servers, hours: Hours) {
+  require hours >= 0
   claim every servers: Int {
-    added = if servers == demand { probability.units } else { 0 }
+    added = if servers == demand { hours } else { 0 }
     (@hours_at.get(servers) else 0) == ((old @hours_at).get(servers) else 0) + added
   }
 
-  @hours_at.get_or_insert(demand, 0) += probability.units
+  @hours_at.get_or_insert(demand, 0) += hours
 }
 
 // Totals over the hours in which at least `servers` are needed.
@@ -156,11 +158,11 @@ proof fn surplus_from_totals(levels: [Level], committed: Int) {
 type Few = Int where 0 <= it <= 9
 
 test "a curve agrees with adding up the hours one by one" (
-  hours: List<(Few, Probability)>,
+  hours: List<(Few, money.Probability)>,
   committed: Few,
 ) {
   var histogram = Histogram.new()
-  for (demand, probability) in hours { histogram.add_hour(demand, probability) }
+  for (demand, probability) in hours { histogram.add(demand, probability.units) }
   curve = Curve.new(histogram)
   expect curve.rented(committed) == hours.sum(((demand, p)) => max(demand - committed, 0) * p.units)
   expect curve.idle(committed) == hours.sum(((demand, p)) => max(committed - demand, 0) * p.units)

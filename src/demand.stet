@@ -12,14 +12,24 @@ const columns: List<Text> = ["scenario", "service", "from", "to"]
 // A service's curves, one for each of the period's months until it retires.
 pub type Forecast = List<Curve>
 
-// There is a forecast for each of the portfolio's services, in order, and it lacks no month.
-pub spec fn covers(portfolio: Portfolio, forecasts: [Forecast]) -> Bool {
-  forecasts.size == portfolio.services.size and every at, service in portfolio.services {
-    forecasts[at].size == portfolio.months_in_service(service)
+// `expected` counts each scenario at its probability. `by_scenario` is in the portfolio's order.
+pub data Demand { expected: Forecast, by_scenario: List<Forecast> }
+
+pub spec fn is_complete(demand: Demand, scenario_count: Int, month_count: Int) -> Bool {
+  demand.expected.size == month_count
+    and demand.by_scenario.size == scenario_count
+    and every forecast in demand.by_scenario { forecast.size == month_count }
+}
+
+// There is demand for each of the portfolio's services, in order, and it lacks no scenario or
+// month.
+pub spec fn covers(portfolio: Portfolio, demands: [Demand]) -> Bool {
+  demands.size == portfolio.services.size and every at, service in portfolio.services {
+    is_complete(demands[at], portfolio.scenarios.size, portfolio.months_in_service(service))
   }
 }
 
-pub fn read(portfolio: Portfolio, text: Str) -> List<Forecast> {
+pub fn read(portfolio: Portfolio, text: Str) -> List<Demand> {
   claim if succeeds { covers(portfolio, result) }
 
   var tallies = portfolio.services.map(service => {
@@ -45,7 +55,7 @@ pub fn read(portfolio: Portfolio, text: Str) -> List<Forecast> {
 
   for at, tally in tallies { tally.check_complete(portfolio, portfolio.services[at].name) }
 
-  tallies.map(tally => tally.histograms.map(histogram => Curve.new(histogram)))
+  tallies.map(tally => tally.demand(portfolio))
 }
 
 fn next_row(edit reader: csv.Reader) -> Bool {
@@ -113,8 +123,8 @@ fn check_retirement(portfolio: Portfolio, row: Row) {
 }
 
 // One service's demand so far. `days` are those that have to be covered, and `is_given` has a flag
-// for each of them in each scenario.
-type Tally { days: List<time.Date>, is_given: List<List<Bool>>, histograms: List<Histogram> }
+// for each of them in each scenario. `histograms` is by month, and then by scenario.
+type Tally { days: List<time.Date>, is_given: List<List<Bool>>, histograms: List<List<Histogram>> }
 
 fn Tally.new(portfolio: Portfolio, month_count: Int) -> Tally {
   claim result.histograms.size == month_count
@@ -126,14 +136,14 @@ fn Tally.new(portfolio: Portfolio, month_count: Int) -> Tally {
   }
 
   is_given = List.filled(portfolio.scenarios.size, List.filled(days.size, false))
-  Tally { days, is_given, histograms: List.filled(month_count, Histogram.new()) }
+  histograms = List.filled(month_count, List.filled(portfolio.scenarios.size, Histogram.new()))
+  Tally { days, is_given, histograms }
 }
 
 // Days before the period, after it or after the service retires are left out.
 fn Tally.add(edit self, portfolio: Portfolio, row: Row) {
   claim @histograms.size == (old @histograms).size
 
-  probability = portfolio.scenarios[row.scenario].probability
   first = @days.partition_point(day => day < row.from)
   end = @days.partition_point(day => day <= row.to)
   for at in first..end {
@@ -143,11 +153,9 @@ fn Tally.add(edit self, portfolio: Portfolio, row: Row) {
     }
 
     @is_given[row.scenario][at] = true
-    edit histogram = @histograms[months.of(day.year_month()) - portfolio.first_month]
+    edit histogram = @histograms[months.of(day.year_month()) - portfolio.first_month][row.scenario]
     midnight = 24 * time.days_between(row.from, day)
-    for hour in midnight..midnight + 24 {
-      histogram.add_hour(row.pattern[hour % row.pattern.size], probability)
-    }
+    for hour in midnight..midnight + 24 { histogram.add(row.pattern[hour % row.pattern.size], 1) }
   }
 }
 
@@ -159,4 +167,26 @@ fn Tally.check_complete(self, portfolio: Portfolio, service: Str) {
       }
     }
   }
+}
+
+fn Tally.demand(self, portfolio: Portfolio) -> Demand {
+  claim is_complete(result, portfolio.scenarios.size, @histograms.size)
+
+  Demand {
+    expected: @histograms.map(month => expected_curve(portfolio, month)),
+    by_scenario: List.filled_by(portfolio.scenarios.size, scenario => {
+      @histograms.map(month => Curve.new(month[scenario]))
+    }),
+  }
+}
+
+fn expected_curve(portfolio: Portfolio, by_scenario: [Histogram]) -> Curve {
+  var expected = Histogram.new()
+  for at, scenario in portfolio.scenarios {
+    for servers, hours in by_scenario[at].hours_at {
+      expected.add(servers, hours * scenario.probability.units)
+    }
+  }
+
+  Curve.new(expected)
 }

@@ -13,7 +13,7 @@ const sample = `
 // Reads these rows after one that gives the low scenario no demand at all.
 fn forecast(rows: Str) -> Forecast {
   text = "scenario,service,from,to,servers\nlow,web,2028-02-01,2028-03-31,0\n{rows}"
-  read(portfolio.read(sample), text)[0]
+  read(portfolio.read(sample), text)[0].expected
 }
 
 fn complaint(rows: Str) -> Text {
@@ -38,7 +38,7 @@ test "a pattern repeats from its own first day, even one before the period" {
 test "a spreadsheet's byte-order mark, line endings and padding are accepted" {
   text = "\u{feff}scenario,service,from,to,0,1\r\nlow,web,2028-02-01,2028-03-31, 1,\r\n,,,,,\r\n"
     + "high,web,2028-02-01,2028-03-31,1,\r\n"
-  expect read(portfolio.read(sample), text)[0][0].rented(0) == 29 * 24 * hour
+  expect read(portfolio.read(sample), text)[0].expected[0].rented(0) == 29 * 24 * hour
 }
 
 test "a gap or an overlap is refused" {
@@ -110,21 +110,27 @@ test "however the rows are cut, every hour counts once, at its probability" (see
   var rng = random.new(seed)
   stretches = random_stretches(edit rng)
   var hours_at = List.filled(2, List.filled(6, i128(0)))
+  var by_scenario = List.filled(2, hours_at)
   for stretch in stretches {
     weight = if stretch.scenario == "low" { 3 * hour / 4 } else { hour / 4 }
     for at in 0..24 * (stretch.to - stretch.from + 1) {
       day = stretch.from + at / 24
       servers = stretch.pattern[at % stretch.pattern.size]
-      if 31 <= day < 91 { hours_at[Int(day >= 60)][servers] += weight }
+      if day < 31 or day >= 91 { continue }
+      hours_at[Int(day >= 60)][servers] += weight
+      by_scenario[Int(stretch.scenario == "high")][Int(day >= 60)][servers] += 1
     }
   }
 
-  curves = read(portfolio.read(sample), file_of(stretches))[0]
-  counted = curves.map(curve => {
+  found = read(portfolio.read(sample), file_of(stretches))[0]
+  expect hours_at_each_level(found.expected) == hours_at
+  expect found.by_scenario.map(curves => hours_at_each_level(curves)) == by_scenario
+}
+
+fn hours_at_each_level(curves: Forecast) -> List<List<i128>> {
+  curves.map(curve => {
     List.filled_by(6, servers => curve.busy_hours(servers) - curve.busy_hours(servers + 1))
   })
-
-  expect counted == hours_at
 }
 
 test "any one day that's missing or given twice is refused, in any scenario" {
@@ -165,7 +171,7 @@ test "each of many scenarios is required, and counts at its own probability" {
     Stretch { scenario: "{millionths[at]}", from: 0, to: 120, pattern: [Int(at == busy)] }
   })
 
-  expect read(given, file_of(stretches))[0][0].rented(0) == 29 * 24 * millionths[busy]
+  expect read(given, file_of(stretches))[0].expected[0].rented(0) == 29 * 24 * millionths[busy]
   missing = stretches.remove(busy).scenario
   expect read(given, file_of(stretches)) fails Invalid {
     message: "there is no demand for web on 2028-02-01 in the scenario {missing}",

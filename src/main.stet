@@ -33,11 +33,11 @@ fn run(options: Options) {
   }
 
   demand_text = read_file(options.demand)
-  forecasts = demand.read(given, demand_text) catch e {
+  demands = demand.read(given, demand_text) catch e {
     fail Failure.bad_input("{options.demand.text()}: {e.message}")
   }
 
-  best = plan.make(given, forecasts) catch e { fail Failure.over_cap(explain(e)) }
+  best = plan.make(given, demands) catch e { fail Failure.over_cap(explain(e)) }
   output = report.text(best)
   io.with_stdout(printer => printer(output)) catch e {
     fail Failure.write_failed("the output is incomplete: {e.text()}")

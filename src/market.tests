@@ -15,8 +15,8 @@ fn market_retiring(month: Str) -> Market {
     }
     `
   given = portfolio.read(sample.replace("MONTH", month))
-  forecasts = demand.read(given, "scenario,service,from,to\nbase,web,2027-04-01,2027-06-30,3")
-  Market.new(given, given.services[0], forecasts[0], [2027, 2028])
+  demands = demand.read(given, "scenario,service,from,to\nbase,web,2027-04-01,2027-06-30,3")
+  Market.new(given, given.services[0], demands[0].expected, [2027, 2028])
 }
 
 fn starts(market: Market) -> List<Text> {

@@ -4,7 +4,7 @@ part proofs/plan
 import ./contracts { Contract, billed_between, price, servers_in }
 import ./costs { bought_for, plan_cost, servers_bought }
 import ./curve { Hours, hour }
-import ./demand { Forecast }
+import ./demand { Demand }
 import ./ledger { Entry, Ledger, billed_in, is_within_caps }
 import ./market {
   Market, Mix, Option, are_allowed, costs_agree, due_on, has_payments_for, is_listed_by,
@@ -43,22 +43,19 @@ pub data Usage {
 
 // Fails if the existing commitments already exceed a cap. It can't read a clock or a random number,
 // so the same input always gives the same plan.
-pub fn make(
-  portfolio: Portfolio,
-  forecasts: [Forecast],
-  max_effort: Int = search.usual_effort,
-) -> Plan uses nothing {
-  proved require demand.covers(portfolio, forecasts)
+pub fn make(portfolio: Portfolio, demands: [Demand], max_effort: Int = search.usual_effort) -> Plan
+    uses nothing {
+  proved require demand.covers(portfolio, demands)
   claim succeeds == is_within_caps(portfolio.fiscal, portfolio.commitment_entries())
   claim if succeeds { identical(result.ledger.fiscal, portfolio.fiscal) }
   claim if succeeds { existing_in(result.ledger) == portfolio.commitment_entries() }
   claim if succeeds { are_allowed(portfolio, new_in(result.ledger)) }
   claim if succeeds {
-    result.cost == plan_cost(portfolio, forecasts, new_in(result.ledger))
+    result.cost == plan_cost(portfolio, demands, new_in(result.ledger))
   }
 
   claim if succeeds {
-    result.cost_without_purchases == plan_cost(portfolio, forecasts, [])
+    result.cost_without_purchases == plan_cost(portfolio, demands, [])
   }
 
   claim if succeeds { result.cost <= result.cost_without_purchases }
@@ -67,7 +64,7 @@ pub fn make(
   claim if succeeds {
     every others: List<Entry> {
       if are_legal(portfolio, others) {
-        result.unrounded_cost <= plan_cost(portfolio, forecasts, others)
+        result.unrounded_cost <= plan_cost(portfolio, demands, others)
       }
     }
   }
@@ -75,21 +72,19 @@ pub fn make(
   // No plan saves a cent on one that's called the cheapest.
   claim if succeeds and result.is_cheapest {
     every others: List<Entry> {
-      if are_legal(portfolio, others) {
-        result.cost < plan_cost(portfolio, forecasts, others) + cent
-      }
+      if are_legal(portfolio, others) { result.cost < plan_cost(portfolio, demands, others) + cent }
     }
   }
 
-  problem = Problem.new(portfolio, forecasts)
+  problem = Problem.new(portfolio, demands)
   found = search.best_plan(problem, max_effort)
 
   purchases = problem.purchases(found.mixes)
-  proof costs_match(problem, portfolio, forecasts, purchases)
-  proof costs_match(problem, portfolio, forecasts, [])
-  proof no_purchases_beat(problem, portfolio, forecasts, found.unrounded_cost)
+  proof costs_match(problem, portfolio, demands, purchases)
+  proof costs_match(problem, portfolio, demands, [])
+  proof no_purchases_beat(problem, portfolio, demands, found.unrounded_cost)
   proof if found.is_cheapest {
-    no_purchases_beat(problem, portfolio, forecasts, found.cost - cent + 1)
+    no_purchases_beat(problem, portfolio, demands, found.cost - cent + 1)
   }
 
   ledger = ledger_for(portfolio, purchases)

@@ -1,7 +1,7 @@
 // The whole planning problem: markets that are independent, except that they share the caps.
 import ./contracts { Contract, billed_between }
 import ./costs { bought_for, plan_cost, service_cost }
-import ./demand { Forecast }
+import ./demand { Demand }
 import ./ledger { Entry, Ledger, billed_in, is_within_caps }
 import ./market {
   Market, Mix, allowed_contracts, costs_agree, has_allowed_options, has_payments_for, is_allowed,
@@ -16,10 +16,10 @@ import ./portfolio { Portfolio, Service }
 pub data Problem { markets: List<Market>, years: List<Int>, rooms: List<Cents> }
 
 // Fails if the existing commitments already exceed a cap.
-pub fn Problem.new(portfolio: Portfolio, forecasts: [Forecast]) -> Problem {
-  proved require demand.covers(portfolio, forecasts)
+pub fn Problem.new(portfolio: Portfolio, demands: [Demand]) -> Problem {
+  proved require demand.covers(portfolio, demands)
   claim succeeds == is_within_caps(portfolio.fiscal, portfolio.commitment_entries())
-  claim if succeeds { has_markets_for(result, portfolio, forecasts) }
+  claim if succeeds { has_markets_for(result, portfolio, demands) }
   claim if succeeds { has_rooms_for(result, portfolio) }
 
   // The search is given every cap that could limit a purchase, and never learns of the others.
@@ -38,7 +38,7 @@ pub fn Problem.new(portfolio: Portfolio, forecasts: [Forecast]) -> Problem {
     .filter(year => portfolio.services.any(service => may_pay_in(portfolio, service, year)))
   rooms = years.map(year => existing.room_in(year) else panic("the year has a cap"))
   markets = List.filled_by(portfolio.services.size, at => {
-    Market.new(portfolio, portfolio.services[at], forecasts[at], years)
+    Market.new(portfolio, portfolio.services[at], demands[at].expected, years)
   })
 
   Problem { markets, years, rooms }
@@ -59,12 +59,12 @@ fn may_pay_in(portfolio: Portfolio, service: Service, year: Int) -> Bool {
   allowed_contracts(portfolio, service).any(contract => contract.due_in(calendar, year) > 0)
 }
 
-pub spec fn has_markets_for(problem: Problem, portfolio: Portfolio, forecasts: [Forecast]) -> Bool {
-  problem.markets.size == portfolio.services.size == forecasts.size
+pub spec fn has_markets_for(problem: Problem, portfolio: Portfolio, demands: [Demand]) -> Bool {
+  problem.markets.size == portfolio.services.size == demands.size
     and every at, market in problem.markets {
       market.service == portfolio.services[at]
         and market.first_month == portfolio.first_month
-        and identical(market.forecast, forecasts[at])
+        and identical(market.forecast, demands[at].expected)
         and has_allowed_options(market, portfolio)
     }
 }
@@ -186,9 +186,9 @@ pub spec fn cost_of(markets: [Market], purchases: [Entry]) -> Int {
 pub proof fn costs_match(
   problem: Problem,
   portfolio: Portfolio,
-  forecasts: [Forecast],
+  demands: [Demand],
   purchases: [Entry],
 ) {
-  require has_markets_for(problem, portfolio, forecasts)
-  claim cost_of(problem.markets, purchases) == plan_cost(portfolio, forecasts, purchases)
+  require has_markets_for(problem, portfolio, demands)
+  claim cost_of(problem.markets, purchases) == plan_cost(portfolio, demands, purchases)
 }

@@ -20,8 +20,8 @@ test "the cap buys two and a half servers" {
     }
     `
   given = portfolio.read(sample)
-  forecasts = demand.read(given, "scenario,service,from,to\nbase,web,2027-04-01,2027-04-30,5")
-  relaxed = solve_widest(Problem.new(given, forecasts))
+  demands = demand.read(given, "scenario,service,from,to\nbase,web,2027-04-01,2027-04-30,5")
+  relaxed = solve_widest(Problem.new(given, demands))
   expect (relaxed.blends[0].servers(0) - 2.5).abs() < 1e-9
   expect money.nearest_cents(relaxed.floor) == (1000 + 1800) * 100
 }
@@ -39,8 +39,8 @@ test "a cent of the cap can be worth more than an Int holds" {
     }
     `
   given = portfolio.read(sample)
-  forecasts = demand.read(given, "scenario,service,from,to\nbase,web,2027-01-01,2027-12-31,5")
-  relaxed = solve_widest(Problem.new(given, forecasts))
+  demands = demand.read(given, "scenario,service,from,to\nbase,web,2027-01-01,2027-12-31,5")
+  relaxed = solve_widest(Problem.new(given, demands))
   expect money.nearest_cents(relaxed.floor) == 3 + 35_000 * 8760 * 100
 }
 
@@ -59,8 +59,8 @@ test "fifty years of dear payments at huge prices don't overflow" {
     `
   rows = ["a", "b"].map(service => "base,{service},2027-01-01,2076-12-31,1000000\n")
   given = portfolio.read(sample.replace("CAPS", caps.join(",")))
-  forecasts = demand.read(given, "scenario,service,from,to\n" + rows.join(""))
-  relaxed = solve_widest(Problem.new(given, forecasts))
+  demands = demand.read(given, "scenario,service,from,to\n" + rows.join(""))
+  relaxed = solve_widest(Problem.new(given, demands))
   for year in 0..50 {
     expect (relaxed.blends[0].servers(12 * year) - 1.0).abs() < 1e-6
   }

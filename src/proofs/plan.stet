@@ -4,18 +4,13 @@
 // with the same cost, and the same payments in each capped year.
 part of plan
 
-proof fn no_purchases_beat(
-  problem: Problem,
-  portfolio: Portfolio,
-  forecasts: [Forecast],
-  floor: Int,
-) {
-  require has_markets_for(problem, portfolio, forecasts), has_rooms_for(problem, portfolio)
+proof fn no_purchases_beat(problem: Problem, portfolio: Portfolio, demands: [Demand], floor: Int) {
+  require has_markets_for(problem, portfolio, demands), has_rooms_for(problem, portfolio)
   require is_never_beaten(problem, floor)
   claim every others: List<Entry> {
-    if are_legal(portfolio, others) { floor <= plan_cost(portfolio, forecasts, others) }
+    if are_legal(portfolio, others) { floor <= plan_cost(portfolio, demands, others) }
   } by {
-    mixes_match(problem, portfolio, forecasts, others)
+    mixes_match(problem, portfolio, demands, others)
   }
 }
 
@@ -35,15 +30,15 @@ spec fn mix_for(options: [Option], purchases: [Entry]) -> List<Int> {
 proof fn mixes_match(
   problem: Problem,
   portfolio: Portfolio,
-  forecasts: [Forecast],
+  demands: [Demand],
   purchases: [Entry],
 ) {
-  require has_markets_for(problem, portfolio, forecasts), has_rooms_for(problem, portfolio)
+  require has_markets_for(problem, portfolio, demands), has_rooms_for(problem, portfolio)
   require are_allowed(portfolio, purchases)
 
   (markets, calendar) = (problem.markets, portfolio.fiscal.calendar)
   mixes = mixes_for(markets, purchases)
-  claim total_cost(markets, mixes) == plan_cost(portfolio, forecasts, purchases)
+  claim total_cost(markets, mixes) == plan_cost(portfolio, demands, purchases)
   claim every at, year in problem.years {
     total_paid(markets, mixes, at) == billed_in(calendar, purchases, year)
   }
@@ -54,7 +49,7 @@ proof fn mixes_match(
     mix_is_listed(market, bought_for(market.service, purchases))
   }
 
-  costs_match(problem, portfolio, forecasts, purchases)
+  costs_match(problem, portfolio, demands, purchases)
   prove every at, year in problem.years {
     total_paid(markets, mixes, at) == billed_in(calendar, purchases, year)
   } by {
