@@ -27,6 +27,15 @@ Committed payments by fiscal year
   FY2029  2028-04 to 2029-03  11,253.68  24,000.00  12,746.32
   FY2030  2029-04 to 2030-03       0.00       0.00       0.00
 
+Spending by fiscal year and scenario
+  Year    Rental months       Scenario    Committed     Rental      Total     Budget  Left
+  FY2028  2027-04 to 2028-03  steady      29,923.52   8,672.26  38,595.78  no budget
+  FY2028  2027-04 to 2028-03  growth      29,923.52  19,167.36  49,090.88  no budget
+  FY2028  2027-04 to 2028-03  (expected)  29,923.52  11,820.79  41,744.31
+  FY2029  2028-04 to 2029-03  steady      11,253.68  10,056.87  21,310.55  no budget
+  FY2029  2028-04 to 2029-03  growth      11,253.68  27,326.31  38,579.99  no budget
+  FY2029  2028-04 to 2029-03  (expected)  11,253.68  15,237.70  26,491.38
+
 Committed payments by contract
   Year    Start    Service  Contract    Status     Payments
   FY2026  2025-10  portal   2025 order  existing   1,908.00

@@ -23,6 +23,13 @@ Committed payments by fiscal year
   FY2028  2027-04 to 2028-03   4,700.00  5,000.00  300.00
   FY2078  2077-04 to 2078-03       0.00      0.00    0.00
 
+Spending by fiscal year and scenario
+  Year    Rental months       Scenario    Committed    Rental      Total     Budget  Left
+  FY2027  2027-01 to 2027-03  base         1,300.00  2,443.20   3,743.20  no budget
+  FY2027  2027-01 to 2027-03  (expected)   1,300.00  2,443.20   3,743.20
+  FY2028  2027-04 to 2027-12  base         4,700.00  6,600.00  11,300.00  no budget
+  FY2028  2027-04 to 2027-12  (expected)   4,700.00  6,600.00  11,300.00
+
 Committed payments by contract
   Year    Start    Service  Contract  Status  Payments
   FY2027  2027-01  web      1-year    new     1,200.00

@@ -21,6 +21,11 @@ Committed payments by fiscal year
   Year    Months                       Committed                 Cap        Left
   FY2027  2027-01 to 2027-12  744,000,372,006.70  744,000,744,000.67  371,993.97
 
+Spending by fiscal year and scenario
+  Year    Rental months       Scenario             Committed      Rental               Total     Budget  Left
+  FY2027  2027-01 to 2027-01  base        744,000,372,006.70  744,000.00  744,001,116,006.70  no budget
+  FY2027  2027-01 to 2027-01  (expected)  744,000,372,006.70  744,000.00  744,001,116,006.70
+
 Committed payments by contract
   Year    Start    Service  Contract  Status            Payments
   FY2027  2027-01  a        x         new     744,000,000,000.00

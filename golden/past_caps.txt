@@ -43,6 +43,11 @@ Committed payments by fiscal year
   FY2026  2026-01 to 2026-12        0.00  291,000.00  291,000.00
   FY2027  2027-01 to 2027-12  290,963.00  291,000.00       37.00
 
+Spending by fiscal year and scenario
+  Year    Rental months       Scenario     Committed      Rental       Total     Budget  Left
+  FY2027  2027-01 to 2027-12  base        290,963.00  482,676.00  773,639.00  no budget
+  FY2027  2027-01 to 2027-12  (expected)  290,963.00  482,676.00  773,639.00
+
 Committed payments by contract
   Year    Start    Service  Contract  Status    Payments
   FY2027  2027-01  a        1-year    new      99,540.00

@@ -23,6 +23,11 @@ Committed payments by fiscal year
   FY2027  2027-01 to 2027-12   4,940.00  5,000.00  60.00
   FY2028  2028-01 to 2028-12     100.00    no cap
 
+Spending by fiscal year and scenario
+  Year    Rental months       Scenario    Committed     Rental      Total     Budget  Left
+  FY2027  2027-01 to 2027-12  base         4,940.00  10,735.20  15,675.20  no budget
+  FY2027  2027-01 to 2027-12  (expected)   4,940.00  10,735.20  15,675.20
+
 Committed payments by contract
   Year    Start    Service  Contract   Status    Payments
   FY2026  2026-03  fax      old order  existing  1,200.00

@@ -23,7 +23,7 @@ pub spec fn is_within_caps(fiscal: FiscalRules, entries: [Entry]) -> Bool {
   every year, cap in fiscal.caps { billed_in(fiscal.calendar, entries, year) <= cap.units }
 }
 
-fn total_due(calendar: FiscalCalendar, entries: [Entry], year: Int) -> Cents {
+pub fn total_due(calendar: FiscalCalendar, entries: [Entry], year: Int) -> Cents {
   claim result == billed_in(calendar, entries, year)
 
   var total: Cents = 0

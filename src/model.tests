@@ -98,3 +98,18 @@ pub fn expected_cost(world: World, purchases: [Purchase]) -> Cost {
   rental = over_hours(world, purchases, (site, needed, have) => site.rate * max(needed - have, 0))
   unit * (100 * purchases.sum(each => price(each.holding)) + rental)
 }
+
+// One scenario's rental in a fiscal year, in cents.
+pub fn rental_in(world: World, purchases: [Purchase], year: Int, scenario: Int) -> Int {
+  var rental = 0
+  for month in world.months_in(year) {
+    for at, site in world.sites {
+      if month > site.retires { continue }
+      have = committed(world, purchases, at, month)
+      daily = site.demand[scenario][month].sum(needed => max(needed - have, 0))
+      rental += daily * world.days_in(month) * site.rate
+    }
+  }
+
+  rental
+}

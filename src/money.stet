@@ -19,6 +19,8 @@ pub const cent: Cost = 10_000_000_000
 
 pub fn nearest_cents(cost: Cost) -> Cents { (cost + cent / 2).floor_div(cent) }
 
+pub fn cents_rounded_up(cost: Cost) -> Cents { (cost + cent - 1).floor_div(cent) }
+
 // Formats an amount as 1,234.50.
 pub fn text(amount: Cents) -> Text {
   require amount >= 0
@@ -30,3 +32,5 @@ expect text(0) == "0.00"
 expect text(123_456_705) == "1,234,567.05"
 expect nearest_cents(cent + cent / 2 - 1) == 1
 expect nearest_cents(cent + cent / 2) == 2
+expect cents_rounded_up(cent) == 1
+expect cents_rounded_up(cent + 1) == 2

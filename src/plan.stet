@@ -19,10 +19,12 @@ import ./problem {
 }
 import ./relaxation { Rivals }
 import ./search { are_mixes_for, is_mix_for, is_never_beaten }
+import ./spending { Spending }
 
 // Each cost is for new contracts and expected rental, and leaves out the existing commitments.
 pub data Plan {
   ledger: Ledger,
+  spending: List<Spending>,
   usage: List<Usage>,
   cost: Cost,
   unrounded_cost: Cost,
@@ -93,6 +95,7 @@ pub fn make(portfolio: Portfolio, demands: [Demand], max_effort: Int = search.us
   for at, market in problem.markets { usage.append(usage_of(portfolio, market, found.mixes[at])) }
   Plan {
     ledger,
+    spending: spending.rows(portfolio, demands, purchases),
     usage,
     cost: found.cost,
     unrounded_cost: found.unrounded_cost,

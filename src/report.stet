@@ -6,6 +6,7 @@ import ./ledger { Entry, Ledger }
 import ./money { Cents, nearest_cents }
 import ./months
 import ./plan { Plan, Usage }
+import ./spending { Spending }
 
 pub fn text(plan: Plan) -> Text {
   entries = plan.ledger.entries.sorted_by(entry => entry.contract.start)
@@ -14,6 +15,7 @@ pub fn text(plan: Plan) -> Text {
     contract_list("Purchase calendar", entries.filter(entry => entry.is_new)),
     contract_list("Existing commitments", entries.filter(entry => not entry.is_new)),
     year_totals(plan.ledger),
+    year_spending(plan.spending),
     year_details(plan.ledger, entries),
     idle_capacity(plan.usage),
   ]
@@ -77,6 +79,27 @@ fn year_row(ledger: Ledger, year: Int) -> List<Text> {
   due = ledger.due_in(year)
   cap = ledger.fiscal.caps.get(year) else return ["FY{year}", span, money.text(due), "no cap"]
   ["FY{year}", span, money.text(due), money.text(cap.units), money.text(cap.units - due)]
+}
+
+fn year_spending(rows: [Spending]) -> Text {
+  header: List<Text> = [
+    "Year", "Rental months", "Scenario", "Committed", "Rental", "Total", "Budget", "Left",
+  ]
+  listing("Spending by fiscal year and scenario", header, rows.map(row => spending_row(row)), 3)
+}
+
+fn spending_row(spent: Spending) -> List<Text> {
+  // Rounding up makes the printed total enough as a budget.
+  rental = money.cents_rounded_up(spent.rental)
+  [
+    "FY{spent.year}",
+    "{months.text(spent.first_month)} to {months.text(spent.last_month)}",
+    spent.scenario else "(expected)",
+    money.text(spent.committed),
+    money.text(rental),
+    money.text(spent.committed + rental),
+    if spent.scenario is none { "" } else { "no budget" },
+  ]
 }
 
 fn year_details(ledger: Ledger, entries: [Entry]) -> Text {

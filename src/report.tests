@@ -138,6 +138,33 @@ test "each fiscal year is shown with its own twelve months" (seed: u32) {
   }
 }
 
+test "each year's spending is that of the listed contracts, in each scenario" (seed: u32) {
+  world = worlds.generate_long(seed)
+  report = text(plan_for(world))
+  purchases = purchases_in(world, report)
+  var rows = List<Text>()
+  for year in worlds.years {
+    inside = world.months_in(year)
+    last = inside.last() else continue
+    labels = "FY{year} {world.month_text(inside[0])} to {world.month_text(last)}"
+    due = model.due_in(world, purchases, year)
+    var expected = 0
+    for scenario, percentage in world.percents {
+      rental = model.rental_in(world, purchases, year, scenario)
+      rows.push("{labels} {scenario} {spending_cells(due, rental)} no budget")
+      expected += percentage * rental
+    }
+
+    rows.push("{labels} (expected) {spending_cells(due, expected.ceil_div(100))}")
+  }
+
+  expect rows_of(report, "Spending by fiscal year")[1..].map(row => row.join(" ")) == rows
+}
+
+fn spending_cells(due: Int, rental: Int) -> Text {
+  [due, rental, due + rental].map(cents => money.text(cents)).join(" ")
+}
+
 test "the summary gives the listed purchases' cost, and the true gap" (seed: u32) {
   world = worlds.generate_long(seed)
   report = text(plan_for(world))

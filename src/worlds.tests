@@ -45,12 +45,21 @@ pub fn World.days_in(self, month: Int) -> Int {
   [31, 28, 31, 30, 31, 30, 31, 31, 30, 31, 30, 31][number - 1]
 }
 
+pub fn World.fiscal_year_of(self, month: Int) -> Int {
+  (year, number) = @date(month)
+  year + Int(1 < @fiscal_year_starts <= number)
+}
+
+// The period's months that are in a fiscal year.
+pub fn World.months_in(self, year: Int) -> List<Int> {
+  List.filled_by(@month_count, month => month).filter(month => @fiscal_year_of(month) == year)
+}
+
 // Adds up a holding's monthly bills in a fiscal year.
 pub fn World.billed(self, holding: Holding, fiscal_year: Int) -> Int {
   var due = 0
   for month in holding.start..holding.start + holding.deal.term {
-    (year, number) = @date(month)
-    if year + Int(1 < @fiscal_year_starts <= number) != fiscal_year { continue }
+    if @fiscal_year_of(month) != fiscal_year { continue }
     upfront = if month == holding.start { holding.deal.upfront } else { 0 }
     due += holding.servers * (holding.deal.monthly + upfront)
   }

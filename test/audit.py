@@ -88,7 +88,7 @@ def audit(portfolio):
         json.dump(portfolio, file)
     command = [os.environ["PROGRAM"], "portfolio.json", "demand.csv"]
     report = subprocess.run(command, check=True, stdout=subprocess.PIPE, text=True).stdout
-    summary, purchases, existing, years, payments, _ = read_report(report)
+    summary, purchases, existing, years, _, payments, _ = read_report(report)
     services = {service["name"]: service for service in portfolio["services"]}
     assert len(purchases) > 1 and len(existing) == 1 + len(services)
 
