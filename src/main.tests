@@ -230,3 +230,55 @@ test "a search with nothing left to split doesn't call its plan the cheapest" wi
     expect run_command("p.json d.csv") == CommandResult { stdout: nothing_to_split_plan }
   })
 }
+
+// Runs a year of one service, which spans two fiscal years, with one budget.
+fn expect_with_budget(budget: Str, expected: CommandResult) {
+  given = `
+    {
+      "first_month": "2027-07", "last_month": "2028-06", "fiscal_year_starts": 1,
+      "caps": [{"fiscal_year": 2027, "amount": 9000}], "budgets": [BUDGET],
+      "scenarios": [{"name": "steady", "probability": 0.7}, {"name": "growth", "probability": 0.3}],
+      "services": [{
+        "name": "portal", "hourly_rate": 0.1923, "retires": "2028-06",
+        "offers": [{"name": "1-year", "term_months": 12, "monthly": 88.33}]
+      }]
+    }
+    `
+  rows = """
+    scenario,service,from,to,servers
+    steady,portal,2027-07-01,2028-06-30,10,10,10,10,10,10,10,10,13,13,13,13,13,13,13,13,13,13,10,10,10,10,10,10
+    growth,portal,2027-07-01,2027-12-31,17
+    growth,portal,2028-01-01,2028-06-30,22
+    """
+  with_files(given.replace("BUDGET", budget), rows, () => {
+    expect run_command("p.json d.csv") == expected
+  })
+}
+
+const budget_met_plan: Str = embed "../golden/budget_met.txt"
+
+test "a printed total is enough as a budget" with scenarios {
+  expect_with_budget(`{"fiscal_year": 2027, "amount": 11244.18}`, CommandResult {
+    stdout: budget_met_plan,
+  })
+}
+
+test "a budget outside the period, or for an unknown scenario, is refused" with scenarios {
+  (budget, message) = each(
+    (`{"fiscal_year": 2029, "amount": 20000}`, "FY2029, but that year has no month in the period"),
+    (
+      `{"fiscal_year": 2028, "scenario": "grwoth", "amount": 20000}`,
+      "FY2028 in the scenario grwoth, but no such scenario",
+    ),
+  )
+  expect_with_budget(budget, refusal("p.json: there is a budget for {message}"))
+}
+
+test "a budget that the cap puts out of reach gives no plan" with scenarios {
+  stderr = "planner: the search stopped early without a plan within the budgets\n"
+    + "planner: the plan without budgets overspends in FY2028, growth, by 2,379.40\n"
+  expect_with_budget(`{"fiscal_year": 2028, "amount": 13000}`, CommandResult {
+    exit_code: 1,
+    stderr,
+  })
+}

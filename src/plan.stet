@@ -19,7 +19,7 @@ import ./problem {
 }
 import ./relaxation { Rivals }
 import ./search { are_mixes_for, is_mix_for, is_never_beaten }
-import ./spending { Spending }
+import ./spending { Overrun, Spending }
 
 // Each cost is for new contracts and expected rental, and leaves out the existing commitments.
 pub data Plan {
@@ -43,8 +43,12 @@ pub data Usage {
   rental: Cost,
 }
 
-// Fails if the existing commitments already exceed a cap. It can't read a clock or a random number,
-// so the same input always gives the same plan.
+// `is_certain` says that the search ruled out every plan. `overruns` are those of the plan that
+// would be made without budgets.
+pub data OverBudget { is_certain: Bool, overruns: List<Overrun> }
+
+// Fails if the existing commitments already exceed a cap, or it finds no plan within the budgets.
+// It can't read a clock or a random number, so the same input always gives the same plan.
 pub fn make(portfolio: Portfolio, demands: [Demand], max_effort: Int = search.usual_effort) -> Plan
     uses nothing {
   proved require demand.covers(portfolio, demands)
@@ -82,6 +86,8 @@ pub fn make(portfolio: Portfolio, demands: [Demand], max_effort: Int = search.us
   found = search.best_plan(problem, max_effort)
 
   purchases = problem.purchases(found.mixes)
+  overruns = spending.overruns(portfolio, demands, purchases)
+  if not overruns.is_empty() { fail OverBudget { is_certain: false, overruns } }
   proof costs_match(problem, portfolio, demands, purchases)
   proof costs_match(problem, portfolio, demands, [])
   proof no_purchases_beat(problem, portfolio, demands, found.unrounded_cost)

@@ -1,4 +1,4 @@
-// The budget officer's JSON file: the period, caps, scenarios, services, offers and commitments.
+// The officer's JSON file: the period, caps, budgets, scenarios, services, offers and commitments.
 import json { Json }
 import time
 import ./contracts { Contract, Offer, Servers, servers_in }
@@ -10,6 +10,7 @@ pub type Portfolio {
   pub readonly first_month: Month,
   pub readonly last_month: Month,
   pub readonly fiscal: FiscalRules,
+  pub readonly budgets: List<Budget>,  // These are in order of year, and then of scenario.
   pub readonly scenarios: List<Scenario>,
   pub readonly services: List<Service>,
 }
@@ -20,6 +21,7 @@ pub type Portfolio {
 
   // No plan is made from a cap or a commitment whose year is far from the period.
   claim are_near(@first_month, @last_month, @fiscal, @services)
+  claim every budget in @budgets { 0 <= budget.scenario < @scenarios.size }
 
 spec fn are_near(
   first_month: Int,
@@ -42,6 +44,9 @@ spec fn is_near(calendar: FiscalCalendar, first_month: Int, last_month: Int, yea
 }
 
 pub data Scenario is Json { name: Name, probability: Probability }
+
+// A limit on one scenario's spending in one fiscal year. `scenario` is a position in the portfolio.
+pub data Budget { year: Int, scenario: Int, amount: Cap }
 
 pub data Service {
   name: Text,
@@ -102,11 +107,13 @@ data PortfolioFile is Json {
   last_month: time.YearMonth,
   fiscal_year_starts: time.Month,
   caps: List<CapFile>,
+  budgets: List<BudgetFile> = [],
   scenarios: List<Scenario>,
   services: List<ServiceFile>,
 }
 
 data CapFile is Json { fiscal_year: Int, amount: Cap }
+data BudgetFile is Json { fiscal_year: Int, amount: Cap, scenario: Text? }
 
 data ServiceFile is Json {
   name: Name,
@@ -157,7 +164,51 @@ pub fn read(source: [u8]) -> Portfolio {
 
   services = file.services.map(service => read_service(service))
   check_years(first_month, last_month, fiscal, services)
-  Portfolio { first_month, last_month, fiscal, scenarios: file.scenarios, services }
+  (first_year, last_year) =
+    (fiscal.calendar.year_of(first_month), fiscal.calendar.year_of(last_month))
+  check_budgets(file, first_year, last_year)
+  budgets = budgets_by_scenario(file, first_year, last_year)
+  Portfolio { first_month, last_month, fiscal, budgets, scenarios: file.scenarios, services }
+}
+
+fn BudgetFile.label(self) -> Text {
+  name = @scenario else return "FY{@fiscal_year}"
+  "FY{@fiscal_year} in the scenario {name}"
+}
+
+fn check_budgets(file: PortfolioFile, first_year: Int, last_year: Int) {
+  for budget in file.budgets {
+    if budget.fiscal_year < first_year or budget.fiscal_year > last_year {
+      fail Invalid {
+        message: "there is a budget for {budget.label()}, but that year has no month in the period",
+      }
+    }
+
+    if budget.scenario is some(name) and not file.scenarios.any(each => each.name == name) {
+      fail Invalid { message: "there is a budget for {budget.label()}, but no such scenario" }
+    }
+  }
+
+  check_unique(file.budgets.map(budget => budget.label()), "budgets for")
+}
+
+// A budget with no scenario stands in for each scenario that has none of its own in that year.
+fn budgets_by_scenario(file: PortfolioFile, first_year: Int, last_year: Int) -> List<Budget> {
+  var budgets = List<Budget>()
+  for year in first_year..last_year + 1 {
+    for at, scenario in file.scenarios {
+      amount = amount_for(file.budgets, year, scenario.name) else continue
+      budgets.push(Budget { year, scenario: at, amount })
+    }
+  }
+
+  budgets
+}
+
+fn amount_for(given: [BudgetFile], year: Int, scenario: Str) -> Cap? {
+  own = given.first_where(each => each.fiscal_year == year and each.scenario == scenario)
+  if own is some(budget) { return budget.amount }
+  given.first_where(each => each.fiscal_year == year and each.scenario is none)?.amount
 }
 
 // A cap or a commitment that's further than this from the period is taken to be mistyped.

@@ -111,3 +111,39 @@ test "in any calendar, caps and commitments are accepted just within fifty years
 test "a retirement may be any distance from the period" {
   expect complaint("2027-12", each("0000-01", "9999-12")) == "accepted"
 }
+
+fn with_budgets(budgets: [Str]) -> Text {
+  sample.replace(`"caps"`, "\"budgets\": [{budgets.join(",")}], \"caps\"")
+}
+
+fn budget_complaint(budgets: [Str]) -> Text { complaint(sample, with_budgets(budgets)) }
+
+const for_all = `{"fiscal_year": 2028, "amount": 10}`
+const for_low = `{"fiscal_year": 2028, "scenario": "low", "amount": 20}`
+
+test "a scenario's own budget replaces the year's, even if it's higher" {
+  low = Budget { year: 2028, scenario: 0, amount: 20 }
+  high = Budget { year: 2028, scenario: 1, amount: 10 }
+  expect read(with_budgets(each([for_all, for_low], [for_low, for_all]))).budgets == [low, high]
+  expect read(with_budgets([for_all])).budgets == [Budget { ..high, scenario: 0 }, high]
+  expect read(with_budgets([for_low])).budgets == [low]
+  expect read(with_budgets([])).budgets.is_empty()
+}
+
+test "a budget that's repeated or can't apply is refused, with its year and any scenario" {
+  expect budget_complaint([for_all, for_low, for_all]) == "there are two budgets for FY2028"
+  expect budget_complaint([for_low, for_all, for_low])
+    == "there are two budgets for FY2028 in the scenario low"
+  name = each("Low", "")
+  expect budget_complaint([for_low.replace("low", name)])
+    == "there is a budget for FY2028 in the scenario {name}, but no such scenario"
+  year = each(2027, 2029, -2028, Int.max_value())
+  expect budget_complaint([for_low.replace("2028", "{year}")])
+    == "there is a budget for FY{year} in the scenario low, but that year has no month in the period"
+}
+
+test "a budget's amount has a cap's limits" {
+  expect budget_complaint([for_all.replace("10", each("0", "1000000000000"))]) == "accepted"
+  expect budget_complaint([for_all.replace("10", each("-1", "0.001", "1000000000000.01"))])
+    .contains("budgets[0].amount")
+}

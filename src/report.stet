@@ -91,15 +91,19 @@ fn year_spending(rows: [Spending]) -> Text {
 fn spending_row(spent: Spending) -> List<Text> {
   // Rounding up makes the printed total enough as a budget.
   rental = money.cents_rounded_up(spent.rental)
-  [
+  total = spent.committed + rental
+  cells: List<Text> = [
     "FY{spent.year}",
     "{months.text(spent.first_month)} to {months.text(spent.last_month)}",
     spent.scenario else "(expected)",
     money.text(spent.committed),
     money.text(rental),
-    money.text(spent.committed + rental),
-    if spent.scenario is none { "" } else { "no budget" },
+    money.text(total),
   ]
+
+  if spent.scenario is none { return cells }
+  budget = spent.budget else return cells + ["no budget"]
+  cells + [money.text(budget.units), money.text(budget.units - total)]
 }
 
 fn year_details(ledger: Ledger, entries: [Entry]) -> Text {

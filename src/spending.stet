@@ -2,7 +2,7 @@
 import ./curve { Hours, hour }
 import ./demand { Demand, Forecast }
 import ./ledger { Entry }
-import ./money { Cents, Cost }
+import ./money { Cap, Cents, Cost, cent }
 import ./portfolio { Portfolio, Service }
 
 pub data Spending {
@@ -12,6 +12,7 @@ pub data Spending {
   scenario: Text?,  // This is none for the expected spending.
   committed: Cents,
   rental: Cost,
+  budget: Cap?,
 }
 
 // Each of the period's fiscal years has a row for each scenario, and then an expected one.
@@ -30,11 +31,13 @@ pub fn rows(portfolio: Portfolio, demands: [Demand], purchases: [Entry]) -> List
       scenario: none,
       committed: ledger.total_due(calendar, entries, year),
       rental: 0,
+      budget: none,
     }
 
     for at, scenario in portfolio.scenarios {
       rental = rental_in(portfolio, demands, capacities, year, at)
-      all.push(Spending { ..expected, scenario: scenario.name, rental })
+      budget = portfolio.budgets.first_where(each => each.year == year and each.scenario == at)
+      all.push(Spending { ..expected, scenario: scenario.name, rental, budget: budget?.amount })
 
       // A scenario rents whole hours, so this division is exact.
       expected.rental += rental / hour * scenario.probability.units
@@ -44,6 +47,30 @@ pub fn rows(portfolio: Portfolio, demands: [Demand], purchases: [Entry]) -> List
   }
 
   all
+}
+
+pub data Overrun { year: Int, scenario: Text, amount: Cost }
+
+// The budgets that these purchases break, and by how much.
+pub fn overruns(portfolio: Portfolio, demands: [Demand], purchases: [Entry]) -> List<Overrun> {
+  proved require demand.covers(portfolio, demands)
+
+  entries = portfolio.commitment_entries() + purchases
+  capacities = capacities_with(portfolio, purchases)
+  var found = List<Overrun>()
+  for budget in portfolio.budgets {
+    committed = ledger.total_due(portfolio.fiscal.calendar, entries, budget.year)
+    rental = rental_in(portfolio, demands, capacities, budget.year, budget.scenario)
+    amount = (committed - budget.amount.units) * cent + rental
+    if amount <= 0 { continue }
+    found.push(Overrun {
+      year: budget.year,
+      scenario: portfolio.scenarios[budget.scenario].name,
+      amount,
+    })
+  }
+
+  found
 }
 
 // A service's committed servers, old and new, in each of the period's months until it retires.
