@@ -222,7 +222,7 @@ fn best_blends(pools: [Pool], rooms: [Cents], edit effort: Int) -> (List<Blend>,
 
   resource_count = rooms.size + pools.size
   effort += resource_count * (resource_count + columns.size * (rooms.size + 1))
-  solution = simplex.solve(resource_count, columns)
+  solution = simplex.solve(List.filled(resource_count, 1.0), columns)
   var blends = List<Blend>(), first = 0
   for pool in pools {
     end = first + pool.proposals.size - 1

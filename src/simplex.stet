@@ -1,24 +1,37 @@
 // The revised simplex method for packing problems: choose a weight for each column to get the most
-// gain, without using more than all of any resource.
+// gain, without using more than the supply of any resource.
 //
 // It works in floating point, so its answers only ever guide the exact code that calls it.
 
-// `shares` has the resources that a weight of 1 uses, each with the fraction of it that's used.
+// `shares` has the resources that a weight of 1 uses, each with the fraction of it that's used. A
+// negative share gives some back.
 pub data Column { gain: F64, shares: List<(Int, F64)> }
 
-// A resource's price is the gain that more of it would bring, per whole resource.
-pub data Solution { weights: List<F64>, prices: List<F64> }
+// A resource's price is the gain that more of it would bring, per whole resource. `is_short` says
+// that the weights don't make up for some negative supply.
+pub data Solution { weights: List<F64>, prices: List<F64>, is_short: Bool }
 
 // Relative differences below this are taken for rounding noise.
 const tolerance = 1e-12
 const smallest_pivot = 1e-10
 
-// Each column has to use some resource.
-pub fn solve(resource_count: Int, columns: [Column]) -> Solution {
+// Each column has to use some resource. A supply is from -1 to 1, and the columns have to make up
+// for a negative one, or else lose `penalty` times the largest shortage that they leave.
+pub fn solve(supplies: [F64], columns: [Column], penalty: F64 = 0.0) -> Solution {
+  resource_count = supplies.size
+
   // A column for each resource's unused part comes first. Those make the starting basis.
   unused = List.filled_by(resource_count, row => Column { gain: 0.0, shares: [(row, 1.0)] })
-  all = unused + columns.map(column => column.scaled())
-  var basis = Basis.new(resource_count), is_stalled = false
+  var all = unused + columns.map(column => column.scaled())
+  var basis = Basis.new(supplies), is_stalled = false
+
+  // One more column stands for the shortage, and starts out large enough to cover all of it.
+  shortage = all.size
+  if supplies.find_min_by(supply => supply) is some(lowest) and supplies[lowest] < 0.0 {
+    short_rows = basis.members.filter(row => supplies[row] < 0.0)
+    all.push(Column { gain: -penalty, shares: short_rows.map(row => (row, -1.0)) })
+    basis.pivot(lowest, shortage, basis.direction(all[shortage]), -penalty)
+  }
 
   // Exact arithmetic always finishes, but rounding could go in circles. Every basis is feasible, so
   // stopping early only gives a less useful answer.
@@ -34,20 +47,22 @@ pub fn solve(resource_count: Int, columns: [Column]) -> Solution {
     for edit value in basis.values { value = max(value, 0.0) }
   }
 
-  var weights = List.filled(columns.size, 0.0)
+  var weights = List.filled(columns.size, 0.0), is_short = false
   for row, member in basis.members {
     at = member - resource_count
-    if at >= 0 {
+    if member == shortage {
+      is_short = basis.values[row] > tolerance
+    } else if at >= 0 {
       weights[at] = basis.values[row] / columns[at].largest_share()
     }
   }
 
-  Solution { weights, prices: basis.prices }
+  Solution { weights, prices: basis.prices, is_short }
 }
 
 fn Column.largest_share(self) -> F64 {
   var largest = 0.0
-  for (_, share) in @shares { largest = max(largest, share) }
+  for (_, share) in @shares { largest = max(largest, share.abs()) }
   largest
 }
 
@@ -58,12 +73,20 @@ fn Column.scaled(self) -> Column {
 }
 
 // Each row has one member column, with its weight in `values`.
-type Basis { members: List<Int>, values: List<F64>, inverse: List<List<F64>>, prices: List<F64> }
+type Basis {
+  supplies: List<F64>,
+  members: List<Int>,
+  values: List<F64>,
+  inverse: List<List<F64>>,
+  prices: List<F64>,
+}
 
-fn Basis.new(size: Int) -> Basis {
+fn Basis.new(supplies: [F64]) -> Basis {
+  size = supplies.size
   Basis {
+    supplies: copy supplies,
     members: List.filled_by(size, row => row),
-    values: List.filled(size, 1.0),
+    values: copy supplies,
     inverse: List.filled_by(size, row => List.filled_by(size, at => if at == row {
       1.0
     } else {
@@ -126,7 +149,7 @@ fn Basis.pivot(edit self, leaving: Int, entering: Int, direction: [F64], net_gai
 
 // With exact numbers no member has a net gain, and together they use all of each resource.
 fn Basis.has_drifted(self, columns: [Column]) -> Bool {
-  var net_gain = 0.0, gain = 0.0, left = List.filled(@members.size, 1.0)
+  var net_gain = 0.0, gain = 0.0, left = copy @supplies
   for row, member in @members {
     column = columns[member]
     net_gain += @net_gain(column).abs()
@@ -140,7 +163,7 @@ fn Basis.has_drifted(self, columns: [Column]) -> Bool {
 // Numbers that were huge on the way keep that size's rounding error. This reaches the same members
 // afresh, by the largest pivots.
 fn Basis.rebuilt(self, columns: [Column]) -> Basis {
-  var fresh = Basis.new(@members.size)
+  var fresh = Basis.new(@supplies)
 
   // The members that stand for a resource's unused part are in their rows already.
   var free_rows = fresh.members.filter(row => not @members.has(row))

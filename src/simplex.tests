@@ -5,7 +5,7 @@ fn is_near(a: F64, b: F64) -> Bool { (a - b).abs() < 1e-9 }
 test "two columns share two resources" {
   first = Column { gain: 3.0, shares: [(0, 0.5), (1, 0.25)] }
   second = Column { gain: 2.0, shares: [(0, 0.25), (1, 0.5)] }
-  solution = solve(2, [first, second])
+  solution = solve([1.0, 1.0], [first, second])
   expect solution.weights.all(weight => is_near(weight, 4.0 / 3.0))
   expect is_near(solution.prices[0], 16.0 / 3.0) and is_near(solution.prices[1], 4.0 / 3.0)
 }
@@ -36,9 +36,27 @@ test "the prices certify the weights when columns are nearly alike" (seed: u32) 
   expect_optimal(columns, margin: 5e-8)
 }
 
+test "the prices certify the weights when supplies and shares may be negative" (seed: u32) {
+  var rng = random.new(seed)
+  columns = List.filled_by(rng.below(9), _ => {
+    shares =
+      List.filled_by(4, row => (row, if row == 0 { 1.0 } else { F64(rng.between(-3, 2)) / 3.0 }))
+    Column { gain: F64(rng.between(-2, 2)), shares }
+  })
+
+  var supplies = [1.0; 4]
+  for row in 1..4 { supplies[row] = F64(rng.between(-2, 2)) / 4.0 }
+  expect_optimal(columns, 1e-9, supplies, penalty: each(1.0, 1000.0))
+}
+
 // Weights and prices that are both feasible, and have the same total, are both optimal.
-fn expect_optimal(columns: [Column], margin: F64) {
-  solution = solve(4, columns)
+fn expect_optimal(
+  columns: [Column],
+  margin: F64,
+  supplies: [F64; 4] = [1.0; 4],
+  penalty: F64 = 0.0,
+) {
+  solution = solve(supplies, columns, penalty)
   var used = [0.0; 4], gap = 0.0
   for at, column in columns {
     var worth = 0.0
@@ -51,10 +69,21 @@ fn expect_optimal(columns: [Column], margin: F64) {
     gap -= column.gain * solution.weights[at]
   }
 
+  var shortage = 0.0, short_prices = 0.0
   for row, price in solution.prices {
-    expect price > -margin and used[row] < 1.0 + margin
-    gap += price
+    expect price > -margin
+    if supplies[row] < 0.0 {
+      shortage = max(shortage, used[row] - supplies[row])
+      short_prices += price
+    } else {
+      expect used[row] < supplies[row] + margin
+    }
+
+    gap += price * supplies[row]
   }
+
+  expect solution.is_short == (shortage > margin) and short_prices < penalty + margin
+  gap += penalty * shortage
 
   expect gap.abs() < margin
 }
