@@ -46,7 +46,7 @@ test "overlapping contracts follow a step up in demand, at a million servers" {
     base,web,2027-03-01,2027-03-31,599999
     """
   given = portfolio.read(sample)
-  market = Market.new(given, given.services[0], demand.read(given, rows)[0].expected, [])
+  market = Market.new(given, given.services[0], demand.read(given, rows)[0], [])
   bounds = Bounds.widest(market)
   expect at_list_prices(market, bounds, bounds.least) == [400_001, 599_999, 0]
 }

@@ -2,19 +2,25 @@
 // expected to cost.
 import ./contracts { Contract, Servers, billed_between, price }
 import ./costs { servers_bought, service_cost }
-import ./curve { shortfall }
-import ./demand { Forecast }
+import ./curve { Curve, Hours, hour, shortfall }
+import ./demand { Demand, Forecast }
 import ./ledger { Entry }
 import ./money { Cents, Cost, cent }
 import ./months { FiscalCalendar, Month, year_start }
 import ./portfolio { Portfolio, Service, already_committed }
+
+// A cap limits a year's committed payments. A budget limits those plus one scenario's rental.
+pub data Limit { year: Int, scenario: Int? }
+
+// The demand whose rental counts toward a limit, in each month from `from` on. A cap has none.
+pub data Meter { from: Int, curves: List<Curve> }
 
 // An offer taken up in one particular month.
 pub data Option {
   contract: Contract,  // It's for one server.
   from: Int,           // The months from..to of the forecast are the ones that it serves.
   to: Int,
-  payments: List<Cents>,  // One for each capped year.
+  payments: List<Cents>,  // One for each limit.
 }
 
 // The number of servers to buy on each of a market's options.
@@ -26,11 +32,13 @@ pub type Market {
   pub readonly forecast: Forecast,
   pub readonly existing: List<Int>,  // The servers already committed in each month of the forecast.
   pub readonly options: List<Option>,
+  pub readonly meters: List<Meter>,  // One for each limit.
 }
   claim every option in @options { serves_its_term(option, @first_month, @forecast.size) }
   claim every option in @options {
     every due in option.payments { due >= 0 }
   }
+  claim every meter in @meters { 0 <= meter.from <= @forecast.size - meter.curves.size }
   claim @existing.size == @forecast.size
   claim every at, servers in @existing { servers == already_committed(@service, @first_month + at) }
 
@@ -91,39 +99,52 @@ pub spec fn has_allowed_options(market: Market, portfolio: Portfolio) -> Bool {
     }
 }
 
-pub spec fn has_payments_for(option: Option, calendar: FiscalCalendar, years: [Int]) -> Bool {
-  every at, year in years {
-    due_on(option, at) == billed_between(
-      option.contract,
-      year_start(calendar, year),
-      year_start(calendar, year) + 12,
-    )
+pub spec fn has_payments_for(option: Option, calendar: FiscalCalendar, limits: [Limit]) -> Bool {
+  every at, limit in limits {
+    first = year_start(calendar, limit.year)
+    due_on(option, at) == billed_between(option.contract, first, first + 12)
   }
 }
 
 pub fn Market.new(
   portfolio: Portfolio,
   take service: Service,
-  take forecast: Forecast,
-  capped_years: [Int],
+  needed: Demand,
+  limits: [Limit],
 ) -> Market {
-  proved require forecast.size == portfolio.months_in_service(service)
+  proved require demand.is_complete(
+    needed,
+    portfolio.scenarios.size,
+    portfolio.months_in_service(service),
+  )
   claim result.service == old service and result.first_month == portfolio.first_month
-  claim identical(result.forecast, old forecast)
+  claim identical(result.forecast, needed.expected)
   claim has_allowed_options(result, portfolio)
   claim every option in result.options {
-    has_payments_for(option, portfolio.fiscal.calendar, capped_years)
+    has_payments_for(option, portfolio.fiscal.calendar, limits)
   }
 
+  forecast = needed.expected
   options = allowed_contracts(portfolio, service).map(contract => {
     from = contract.start - portfolio.first_month
     to = min(from + contract.offer.term_months, forecast.size)
-    payments = capped_years.map(year => contract.due_in(portfolio.fiscal.calendar, year))
+    payments = limits.map(limit => contract.due_in(portfolio.fiscal.calendar, limit.year))
     Option { contract, from, to, payments }
   })
 
   existing = List.filled_by(forecast.size, at => service.committed_in(portfolio.first_month + at))
-  Market { service, first_month: portfolio.first_month, forecast, existing, options }
+  meters = limits.map(limit => Meter.new(portfolio, needed, limit))
+  Market { service, first_month: portfolio.first_month, forecast, existing, options, meters }
+}
+
+fn Meter.new(portfolio: Portfolio, needed: Demand, limit: Limit) -> Meter {
+  scenario = limit.scenario else return Meter { from: 0, curves: [] }
+  forecast = needed.by_scenario[scenario]
+
+  // The year may begin before the period, and end after it or after the service retires.
+  first = portfolio.fiscal.calendar.first_month(limit.year) - portfolio.first_month
+  (from, to) = (first.clamp(0, forecast.size), (first + 12).clamp(0, forecast.size))
+  Meter { from, curves: copy forecast[from..to] }
 }
 
 // Adds up something that each server has, such as its price, over a mix.
@@ -139,12 +160,12 @@ pub spec fn serves(option: Option, month: Int) -> Int {
   if option.from <= month < option.to { 1 } else { 0 }
 }
 
-// `year` is a position among the capped years.
-pub spec fn paid(options: [Option], mix: [Int], year: Int) -> Int {
-  over_mix(options, mix, option => due_on(option, year))
+// Here and below, `limit` is a position among the limits.
+pub spec fn paid(options: [Option], mix: [Int], limit: Int) -> Int {
+  over_mix(options, mix, option => due_on(option, limit))
 }
 
-pub spec fn due_on(option: Option, year: Int) -> Int { option.payments.get(year) else 0 }
+pub spec fn due_on(option: Option, limit: Int) -> Int { option.payments.get(limit) else 0 }
 
 pub spec fn rental_in(market: Market, month: Int, committed: Int) -> Int {
   require 0 <= month < market.forecast.size
@@ -160,6 +181,30 @@ pub spec fn mix_rental(market: Market, mix: [Int]) -> Int {
 
 pub spec fn mix_cost(market: Market, mix: [Int]) -> Int {
   over_mix(market.options, mix, option => price(option.contract)) * cent + mix_rental(market, mix)
+}
+
+// The rented server-hours that count toward a limit.
+pub spec fn metered_in(market: Market, limit: Int, month: Int, committed: Int) -> Int {
+  meter = market.meters.get(limit) else return 0
+  curve = meter.curves.get(month - meter.from) else return 0
+  shortfall(curve.levels, committed)
+}
+
+pub spec fn metered(market: Market, mix: [Int], limit: Int) -> Int {
+  range_list(0, market.forecast.size).sum(month => {
+    metered_in(
+      market,
+      limit,
+      month,
+      market.existing[month] + servers_added(market.options, mix, month),
+    )
+  })
+}
+
+// All that a mix counts toward a limit, as a Cost.
+pub spec fn spent(market: Market, mix: [Int], limit: Int) -> Int {
+  paid(market.options, mix, limit) * cent
+    + metered(market, mix, limit) * market.service.hourly_rate.units * hour
 }
 
 // The committed servers in each month of the forecast, old and new.
@@ -224,29 +269,56 @@ pub fn Market.cost(self, mix: Mix) -> Cost {
   cost
 }
 
-// The new contracts' payments in each of the capped years.
-pub fn Market.payments(self, mix: Mix, year_count: Int) -> List<Cents> {
+// The new contracts' payments toward each of the limits.
+pub fn Market.payments(self, mix: Mix, limit_count: Int) -> List<Cents> {
   require mix.size == @options.size
-  claim result.size == year_count
-  claim every year, total in result { total == paid(@options, mix, year) }
+  claim result.size == limit_count
+  claim every limit, total in result { total == paid(@options, mix, limit) }
 
-  var totals = List.filled(year_count, Cents(0))
+  var totals = List.filled(limit_count, Cents(0))
   for at, servers in mix {
-    invariant every year, total in totals { total == paid(@options, mix[..at], year) }
+    invariant every limit, total in totals { total == paid(@options, mix[..at], limit) }
 
     if servers == 0 { continue }
     spec before = totals
-    for year, due in @options[at].payments {
+    for limit, due in @options[at].payments {
       invariant every other, total in totals {
         total
-          == before[other] + if other < year { servers * due_on(@options[at], other) } else { 0 }
+          == before[other] + if other < limit { servers * due_on(@options[at], other) } else { 0 }
       }
 
-      totals[year] += due * servers
+      totals[limit] += due * servers
     }
   }
 
   totals
+}
+
+pub fn Market.metered_hours(self, mix: Mix, limit_count: Int) -> List<Hours> {
+  require mix.size == @options.size, limit_count == @meters.size
+  claim result.size == limit_count
+  claim every limit, hours in result { hours == metered(self, mix, limit) }
+
+  capacity = @capacity(mix)
+  @meters.map(meter => meter.rented(capacity))
+}
+
+fn Meter.rented(self, capacity: [Int]) -> Hours {
+  var hours: Hours = 0
+  for at, curve in @curves { hours += curve.rented(capacity[@from + at]) }
+  hours
+}
+
+// What it costs to rent this many whole server-hours.
+pub fn Market.rental_for(self, hours: Hours) -> Cost { hours * @service.hourly_rate.units * hour }
+
+pub fn Market.spending(self, mix: Mix, limit_count: Int) -> List<Cost> {
+  claim result.size == limit_count
+  claim every limit, total in result { total == spent(self, mix, limit) }
+
+  payments = @payments(mix, limit_count)
+  hours = @metered_hours(mix, limit_count)
+  List.filled_by(limit_count, limit => payments[limit] * cent + @rental_for(hours[limit]))
 }
 
 // With this many servers on an option, nothing is rented in any of its months.

@@ -2,7 +2,7 @@ import ./demand
 import ./months
 
 // April to June, with 3 servers needed throughout, and a fiscal year that starts in June.
-fn market_retiring(month: Str) -> Market {
+fn market_retiring(month: Str, scenario: Int? = none) -> Market {
   sample = `
     {
       "first_month": "2027-04", "last_month": "2027-06", "fiscal_year_starts": 6, "caps": [],
@@ -16,7 +16,8 @@ fn market_retiring(month: Str) -> Market {
     `
   given = portfolio.read(sample.replace("MONTH", month))
   demands = demand.read(given, "scenario,service,from,to\nbase,web,2027-04-01,2027-06-30,3")
-  Market.new(given, given.services[0], demands[0].expected, [2027, 2028])
+  limits = [2027, 2028].map(year => Limit { year, scenario })
+  Market.new(given, given.services[0], demands[0], limits)
 }
 
 fn starts(market: Market) -> List<Text> {
@@ -37,4 +38,12 @@ test "a mix costs its contracts in full, plus the rental that's left" {
   expect market.cost(mix) == (4 * 4500 + 2 * (720 + 744) * 10) * cent
   expect market.payments(mix, 2) == [2500, 2000 + 3 * 4500]
   expect market.purchases(mix).map(entry => entry.contract.servers) == [1, 3]
+}
+
+test "a budget counts its own year's rental until the service retires, and a cap counts none" {
+  mix: Mix = [0, 1, 1]
+  expect market_retiring("2030-01").spending(mix, 2) == [2500 * cent, 6500 * cent]
+  expect market_retiring("2030-01", scenario: 0).metered_hours(mix, 2) == [2 * (720 + 744), 720]
+  expect market_retiring("2030-01", scenario: 0).spending(mix, 2)[1] == (6500 + 7200) * cent
+  expect market_retiring("2027-04", scenario: 0).metered_hours([], 2) == [2 * 720, 0]
 }

@@ -7,7 +7,7 @@ import ./curve { Hours, hour }
 import ./demand { Demand }
 import ./ledger { Entry, Ledger, billed_in, is_within_caps }
 import ./market {
-  Market, Mix, Option, are_allowed, costs_agree, due_on, has_payments_for, is_listed_by,
+  Limit, Market, Mix, Option, are_allowed, costs_agree, due_on, has_payments_for, is_listed_by,
   is_option_for, mix_cost, over_mix, paid, servers_added, serves,
 }
 import ./money { Cost, cent }

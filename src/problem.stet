@@ -1,47 +1,65 @@
-// The whole planning problem: markets that are independent, except that they share the caps.
+// The whole planning problem: markets that are independent, except that they share the limits.
 import ./contracts { Contract, billed_between }
 import ./costs { bought_for, plan_cost, service_cost }
 import ./demand { Demand }
 import ./ledger { Entry, Ledger, billed_in, is_within_caps }
 import ./market {
-  Market, Mix, allowed_contracts, costs_agree, has_allowed_options, has_payments_for, is_allowed,
-  is_bought_from, mix_cost, paid,
+  Limit, Market, Mix, allowed_contracts, costs_agree, has_allowed_options, has_payments_for,
+  is_allowed, is_bought_from, mix_cost, paid, spent,
 }
-import ./money { Cents, Cost }
+import ./money { Cents, Cost, cent }
 import ./months { year_start }
-import ./portfolio { Portfolio, Service }
+import ./portfolio { Budget, Portfolio, Service }
 
-// `years` are the capped years in which a purchase could have a payment, and `rooms` is what each
-// has left after existing commitments.
-pub data Problem { markets: List<Market>, years: List<Int>, rooms: List<Cents> }
+// `rooms` is what each limit has left after existing commitments. A budget's may be negative.
+pub data Problem { markets: List<Market>, limits: List<Limit>, rooms: List<Cents> }
 
-// Fails if the existing commitments already exceed a cap.
-pub fn Problem.new(portfolio: Portfolio, demands: [Demand]) -> Problem {
+// The problem of keeping the portfolio's caps and these budgets. Fails if the existing commitments
+// already exceed a cap.
+pub fn Problem.new(portfolio: Portfolio, demands: [Demand], budgets: [Budget] = []) -> Problem {
   proved require demand.covers(portfolio, demands)
   claim succeeds == is_within_caps(portfolio.fiscal, portfolio.commitment_entries())
   claim if succeeds { has_markets_for(result, portfolio, demands) }
-  claim if succeeds { has_rooms_for(result, portfolio) }
+  claim if succeeds { has_rooms_for(result, portfolio, budgets) }
 
   // The search is given every cap that could limit a purchase, and never learns of the others.
-  claim if succeeds {
-    every year: Int {
-      is_reachable = any service in portfolio.services { reaches(portfolio, service, year) }
-      result.years.has(year) == (portfolio.fiscal.caps.has(year) and is_reachable)
-    }
-  }
+  claim if succeeds { has_reachable_caps(result.limits, portfolio) }
 
   existing = Ledger.new(portfolio.fiscal, portfolio.commitment_entries())
+  (limits, rooms) = limits_and_rooms(portfolio, existing, budgets)
+  markets = List.filled_by(portfolio.services.size, at => {
+    Market.new(portfolio, portfolio.services[at], demands[at], limits)
+  })
 
-  // Each year uses up some of the search's effort, even if nothing can be paid in it.
+  Problem { markets, limits, rooms }
+}
+
+fn limits_and_rooms(
+  portfolio: Portfolio,
+  existing: Ledger,
+  budgets: [Budget],
+) -> (List<Limit>, List<Cents>) {
+  // Each cap uses up some of the search's effort, even if nothing can be paid in its year.
   years = portfolio.fiscal.caps.keys()
     .sorted()
     .filter(year => portfolio.services.any(service => may_pay_in(portfolio, service, year)))
-  rooms = years.map(year => existing.room_in(year) else panic("the year has a cap"))
-  markets = List.filled_by(portfolio.services.size, at => {
-    Market.new(portfolio, portfolio.services[at], demands[at].expected, years)
-  })
+  var limits = years.map(year => Limit { year, scenario: none })
+  var rooms = years.map(year => existing.room_in(year) else panic("the year has a cap"))
+  for budget in budgets {
+    limits.push(Limit { year: budget.year, scenario: budget.scenario })
+    rooms.push(budget.amount.units - existing.due_in(budget.year))
+  }
 
-  Problem { markets, years, rooms }
+  (limits, rooms)
+}
+
+spec fn has_reachable_caps(limits: [Limit], portfolio: Portfolio) -> Bool {
+  every cap: Limit {
+    is_reachable = any service in portfolio.services { reaches(portfolio, service, cap.year) }
+    if cap.scenario is none {
+      limits.has(cap) == (portfolio.fiscal.caps.has(cap.year) and is_reachable)
+    }
+  }
 }
 
 // Some purchase that's allowed for the service would have a payment in this fiscal year.
@@ -69,17 +87,27 @@ pub spec fn has_markets_for(problem: Problem, portfolio: Portfolio, demands: [De
     }
 }
 
-pub spec fn has_rooms_for(problem: Problem, portfolio: Portfolio) -> Bool {
-  fiscal = portfolio.fiscal
-  problem.rooms.size == problem.years.size
-    and every at, year in problem.years {
-      fiscal.caps.get(year) is some(cap)
-        and problem.rooms[at]
-          == cap.units - billed_in(fiscal.calendar, portfolio.commitment_entries(), year)
+pub spec fn has_rooms_for(problem: Problem, portfolio: Portfolio, budgets: [Budget]) -> Bool {
+  problem.rooms.size == problem.limits.size
+    and every at, limit in problem.limits {
+      is_room_for(problem.rooms[at], limit, portfolio, budgets)
     }
     and every market in problem.markets {
-      every option in market.options { has_payments_for(option, fiscal.calendar, problem.years) }
+      every option in market.options {
+        has_payments_for(option, portfolio.fiscal.calendar, problem.limits)
+      }
     }
+}
+
+pub spec fn is_room_for(room: Int, limit: Limit, portfolio: Portfolio, budgets: [Budget]) -> Bool {
+  amount = room + billed_in(portfolio.fiscal.calendar, portfolio.commitment_entries(), limit.year)
+  if limit.scenario is some(scenario) {
+    any budget in budgets {
+      budget.year == limit.year and budget.scenario == scenario and budget.amount.units == amount
+    }
+  } else {
+    portfolio.fiscal.caps.get(limit.year) is some(cap) and cap.units == amount
+  }
 }
 
 pub fn Problem.no_purchases(self) -> List<Mix> {
@@ -109,25 +137,54 @@ pub fn Problem.cost(self, mixes: [Mix]) -> Cost {
   cost
 }
 
-pub spec fn total_paid(markets: [Market], mixes: [Mix], year: Int) -> Int {
-  range_list(0, min(markets.size, mixes.size)).sum(at => paid(markets[at].options, mixes[at], year))
+pub spec fn total_paid(markets: [Market], mixes: [Mix], limit: Int) -> Int {
+  range_list(0, min(markets.size, mixes.size))
+    .sum(at => paid(markets[at].options, mixes[at], limit))
+}
+
+pub spec fn total_spent(markets: [Market], mixes: [Mix], limit: Int) -> Int {
+  range_list(0, min(markets.size, mixes.size)).sum(at => spent(markets[at], mixes[at], limit))
 }
 
 pub spec fn is_affordable(problem: Problem, mixes: [Mix]) -> Bool {
-  every year, room in problem.rooms { total_paid(problem.markets, mixes, year) <= room }
+  every limit, room in problem.rooms { total_spent(problem.markets, mixes, limit) <= room * cent }
 }
 
-// A year's room is negative if the mixes break its cap.
+pub fn Problem.can_afford(self, mixes: [Mix]) -> Bool {
+  claim result == is_affordable(self, mixes)
+
+  @excesses(mixes).all(excess => excess <= 0)
+}
+
+// How far the mixes are over each limit, with the rental that counts toward it.
+pub fn Problem.excesses(self, mixes: [Mix]) -> List<Cost> {
+  require mixes.size == @markets.size
+  claim result.size == @rooms.size
+  claim every limit, excess in result {
+    excess == total_spent(@markets, mixes, limit) - @rooms[limit] * cent
+  }
+
+  var excesses = @rooms.map(room => -room * cent)
+  for at, market in @markets {
+    invariant excesses.size == @rooms.size
+
+    for limit, amount in market.spending(mixes[at], excesses.size) { excesses[limit] += amount }
+  }
+
+  excesses
+}
+
+// What each limit has left after the mixes' payments, and before any rental.
 pub fn Problem.rooms_after(self, mixes: [Mix]) -> List<Cents> {
   require mixes.size == @markets.size
   claim result.size == @rooms.size
-  claim every year, room in result { room == @rooms[year] - total_paid(@markets, mixes, year) }
+  claim every limit, room in result { room == @rooms[limit] - total_paid(@markets, mixes, limit) }
 
   var rooms = copy @rooms
   for at, market in @markets {
     invariant rooms.size == @rooms.size
 
-    for year, due in market.payments(mixes[at], rooms.size) { rooms[year] -= due }
+    for limit, due in market.payments(mixes[at], rooms.size) { rooms[limit] -= due }
   }
 
   rooms

@@ -5,7 +5,7 @@
 part of plan
 
 proof fn no_purchases_beat(problem: Problem, portfolio: Portfolio, demands: [Demand], floor: Int) {
-  require has_markets_for(problem, portfolio, demands), has_rooms_for(problem, portfolio)
+  require has_markets_for(problem, portfolio, demands), has_rooms_for(problem, portfolio, [])
   require is_never_beaten(problem, floor)
   claim every others: List<Entry> {
     if are_legal(portfolio, others) { floor <= plan_cost(portfolio, demands, others) }
@@ -33,13 +33,13 @@ proof fn mixes_match(
   demands: [Demand],
   purchases: [Entry],
 ) {
-  require has_markets_for(problem, portfolio, demands), has_rooms_for(problem, portfolio)
+  require has_markets_for(problem, portfolio, demands), has_rooms_for(problem, portfolio, [])
   require are_allowed(portfolio, purchases)
 
   (markets, calendar) = (problem.markets, portfolio.fiscal.calendar)
   mixes = mixes_for(markets, purchases)
   claim total_cost(markets, mixes) == plan_cost(portfolio, demands, purchases)
-  claim every at, year in problem.years {
+  claim every at, year in problem.limits.map(limit => limit.year) {
     total_paid(markets, mixes, at) == billed_in(calendar, purchases, year)
   }
 
@@ -50,14 +50,20 @@ proof fn mixes_match(
   }
 
   costs_match(problem, portfolio, demands, purchases)
-  prove every at, year in problem.years {
+  prove every at, year in problem.limits.map(limit => limit.year) {
     total_paid(markets, mixes, at) == billed_in(calendar, purchases, year)
   } by {
     prove every place, market in markets {
       paid(market.options, mixes[place], at)
         == billed_in(calendar, bought_for(market.service, purchases), year)
     } by {
-      mix_pays_the_bills(market, calendar, problem.years, at, bought_for(market.service, purchases))
+      mix_pays_the_bills(
+        market,
+        calendar,
+        problem.limits,
+        at,
+        bought_for(market.service, purchases),
+      )
     }
 
     bills_by_service(portfolio, purchases, year)
@@ -93,18 +99,19 @@ proof fn mix_is_listed(market: Market, purchases: [Entry]) {
 proof fn mix_pays_the_bills(
   market: Market,
   calendar: FiscalCalendar,
-  years: [Int],
+  limits: [Limit],
   at: Int,
   purchases: [Entry],
 ) {
   options = market.options
 
-  require are_on_options(options, purchases), 0 <= at < years.size
-  require every option in options { has_payments_for(option, calendar, years) }
+  require are_on_options(options, purchases), 0 <= at < limits.size
+  require every option in options { has_payments_for(option, calendar, limits) }
 
-  claim paid(options, mix_for(options, purchases), at) == billed_in(calendar, purchases, years[at])
+  claim paid(options, mix_for(options, purchases), at)
+    == billed_in(calendar, purchases, limits[at].year)
 
-  first = months.year_start(calendar, years[at])
+  first = months.year_start(calendar, limits[at].year)
   prove every entry in purchases {
     every option in options {
       if is_option_for(option, entry.contract) {
