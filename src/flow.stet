@@ -1,4 +1,4 @@
-// Finds one service's cheapest mix when there are no caps.
+// Finds one service's cheapest mix when there are no limits.
 //
 // This is a minimum-cost flow. The nodes are the boundaries between months. An arc that runs
 // forward adds cover for the months that it spans, by buying or renting, and one that runs back
@@ -7,7 +7,7 @@
 part proofs/flow
 
 import ./curve { above_its_slopes, shortfall }
-import ./market { Market, Mix, Option, is_enough, mix_rental, rental_in, servers_added, serves }
+import ./market { Market, Mix, Option, is_enough, metered_in, rental_in, servers_added, serves }
 import ./money { Cost }
 
 // The fewest and the most servers that each option may have.
@@ -18,19 +18,50 @@ pub spec fn is_within(bounds: Bounds, mix: [Int]) -> Bool {
     and every at, servers in mix { bounds.least[at] <= servers <= bounds.most[at] }
 }
 
-// What a mix costs if a server on each option is charged at `charges`.
-pub spec fn charged(market: Market, charges: [Cost], mix: [Int]) -> Int {
-  range_list(0, min(charges.size, mix.size)).sum(at => mix[at] * charges[at])
-    + mix_rental(market, mix)
+pub type Charge = Cost where it >= 0
+
+// What a mix is charged for.
+pub data Tariff {
+  charges: List<Cost>,   // For a server on each option.
+  hourly: List<Charge>,  // For a rented server-hour that counts toward each limit.
+  counts_cost: Bool,     // The expected rental is charged too.
+}
+
+pub spec fn charged_in(market: Market, tariff: Tariff, month: Int, committed: Int) -> Int {
+  require 0 <= month < market.forecast.size
+
+  expected = if tariff.counts_cost { rental_in(market, month, committed) } else { 0 }
+  expected + metered_charges(market, tariff.hourly, month, committed)
+}
+
+pub spec fn metered_charges(market: Market, hourly: [Charge], month: Int, committed: Int) -> Int {
+  range_list(0, hourly.size)
+    .sum(limit => metered_in(market, limit, month, committed) * hourly[limit])
+}
+
+pub spec fn charged_rental(market: Market, tariff: Tariff, mix: [Int]) -> Int {
+  range_list(0, market.forecast.size).sum(month => {
+    charged_in(
+      market,
+      tariff,
+      month,
+      market.existing[month] + servers_added(market.options, mix, month),
+    )
+  })
+}
+
+pub spec fn charged(market: Market, tariff: Tariff, mix: [Int]) -> Int {
+  range_list(0, min(tariff.charges.size, mix.size)).sum(at => mix[at] * tariff.charges[at])
+    + charged_rental(market, tariff, mix)
 }
 
 // Any list of numbers, however large.
 pub spec data Rival { mix: List<Int> }
 
-pub spec fn is_unbeaten(market: Market, bounds: Bounds, charges: [Cost], mix: [Int]) -> Bool {
+pub spec fn is_unbeaten(market: Market, bounds: Bounds, tariff: Tariff, mix: [Int]) -> Bool {
   every rival: Rival {
     if is_within(bounds, rival.mix) {
-      charged(market, charges, mix) <= charged(market, charges, rival.mix)
+      charged(market, tariff, mix) <= charged(market, tariff, rival.mix)
     }
   }
 }
@@ -53,27 +84,27 @@ pub fn Bounds.nearest(self, mix: Mix) -> Mix {
   List.filled_by(mix.size, at => mix[at].clamp(@least[at], @most[at]))
 }
 
-// `charges` is what a server costs on each option. Any `start` gives an answer of the same cost,
-// but one that's close gives it sooner. It adds the number of arcs that it visits to `effort`.
+// Any `start` gives an answer of the same cost, but one that's close gives it sooner. It adds the
+// number of arcs that it visits to `effort`.
 pub fn cheapest(
   market: Market,
   bounds: Bounds,
-  charges: [Cost],
+  tariff: Tariff,
   start: Mix,
   edit effort: Int,
 ) -> Mix {
-  require start.size == charges.size == bounds.least.size == market.options.size
+  require start.size == tariff.charges.size == bounds.least.size == market.options.size
   claim result.size == market.options.size
-  claim is_unbeaten(market, bounds, charges, result)
+  claim is_unbeaten(market, bounds, tariff, result)
 
   var mix = bounds.nearest(start)
 
   // Swaps grow while they succeed, so that a million servers don't take a million swaps.
   var step = 1
   while step > 0 {
-    invariant step > 0 or is_unbeaten(market, bounds, charges, mix)
+    invariant step > 0 or is_unbeaten(market, bounds, tariff, mix)
 
-    arcs = possible_arcs(market, bounds, charges, mix, step)
+    arcs = possible_arcs(market, bounds, tariff, mix, step)
     match negative_cycle(market.forecast.size + 1, arcs, edit effort) {
       :found(cycle) => {
         for arc in cycle {
@@ -85,8 +116,8 @@ pub fn cheapest(
         step *= 2
       }
       :ruled_out(distance) => {
-        prove if step == 1 { is_unbeaten(market, bounds, charges, mix) } by {
-          settled_is_unbeaten(market, bounds, charges, mix, arcs, distance)
+        prove if step == 1 { is_unbeaten(market, bounds, tariff, mix) } by {
+          settled_is_unbeaten(market, bounds, tariff, mix, arcs, distance)
         }
 
         step /= 2
@@ -102,52 +133,68 @@ data Arc { from: Int, to: Int, cost: Cost, option: Int? }
 
 // The arcs that can carry `step` servers. Each is priced at its dearest server, so a cycle with a
 // negative cost is a real saving.
-fn possible_arcs(
-  market: Market,
-  bounds: Bounds,
-  charges: [Cost],
-  mix: Mix,
-  step: Int,
-) -> List<Arc> {
-  require mix.size == charges.size == market.options.size
-  claim if step == 1 { has_every_arc(market, bounds, charges, mix, result) }
+fn possible_arcs(market: Market, bounds: Bounds, tariff: Tariff, mix: Mix, step: Int) -> List<Arc> {
+  require mix.size == tariff.charges.size == market.options.size
+  claim if step == 1 { has_every_arc(market, bounds, tariff, mix, result) }
 
   capacity = market.capacity(mix)
   var arcs = List<Arc>()
-  for month, committed in capacity {
-    invariant if step == 1 { can_rent_more(market, mix, arcs, month) }
+  for month, cost in savings(market, tariff, capacity, 1 - step) {
+    invariant if step == 1 { can_rent_more(market, tariff, mix, arcs, month) }
 
-    cost = market.saving(month, committed - step + 1)
     arcs.push(Arc { from: month, to: month + 1, cost, option: none })
   }
 
   for at, option in market.options {
-    invariant if step == 1 { can_rent_more(market, mix, arcs, capacity.size) }
-    invariant if step == 1 { can_buy(market, bounds, charges, mix, arcs, at) }
+    invariant if step == 1 { can_rent_more(market, tariff, mix, arcs, capacity.size) }
+    invariant if step == 1 { can_buy(market, bounds, tariff, mix, arcs, at) }
 
     if mix[at] + step > bounds.most[at] { continue }
-    arcs.push(Arc { from: option.from, to: option.to, cost: charges[at], option: at })
+    arcs.push(Arc { from: option.from, to: option.to, cost: tariff.charges[at], option: at })
   }
 
   // Arcs are listed in the order that a path would take them, so that the search needs few passes.
   spec forward = arcs
-  for month, committed in reverse capacity {
-    invariant if step == 1 { can_rent_less(market, mix, arcs, month) }
+  for month, saving in reverse savings(market, tariff, capacity, step) {
+    invariant if step == 1 { can_rent_less(market, tariff, mix, arcs, month) }
 
-    cost = -market.saving(month, committed + step)
-    arcs.push(Arc { from: month + 1, to: month, cost, option: none })
+    arcs.push(Arc { from: month + 1, to: month, cost: -saving, option: none })
   }
 
   for at, option in reverse market.options {
     invariant every arc in forward { arcs.has(arc) }
-    invariant if step == 1 { can_rent_less(market, mix, arcs, 0) }
-    invariant if step == 1 { can_cancel(market, bounds, charges, mix, arcs, at) }
+    invariant if step == 1 { can_rent_less(market, tariff, mix, arcs, 0) }
+    invariant if step == 1 { can_cancel(market, bounds, tariff, mix, arcs, at) }
 
     if mix[at] - step < bounds.least[at] { continue }
-    arcs.push(Arc { from: option.to, to: option.from, cost: -charges[at], option: at })
+    arcs.push(Arc { from: option.to, to: option.from, cost: -tariff.charges[at], option: at })
   }
 
   arcs
+}
+
+// The charges for rental that one server saves in each month, if it's `beyond` past the capacity.
+fn savings(market: Market, tariff: Tariff, capacity: [Int], beyond: Int) -> List<Cost> {
+  require capacity.size == market.forecast.size
+  claim result.size == capacity.size
+  claim every month, saving in result {
+    nth = capacity[month] + beyond
+    saving == charged_in(market, tariff, month, nth - 1) - charged_in(market, tariff, month, nth)
+  }
+
+  var saved = List.filled_by(capacity.size, month => {
+    if tariff.counts_cost { market.saving(month, capacity[month] + beyond) } else { 0 }
+  })
+
+  for limit, charge in tariff.hourly {
+    if charge == 0 { continue }
+    meter = market.meters[limit]
+    for at, curve in meter.curves {
+      saved[meter.from + at] += curve.busy_hours(capacity[meter.from + at] + beyond) * charge
+    }
+  }
+
+  saved
 }
 
 // A distance for each node, which no arc can shorten, shows that there is no negative cycle.

@@ -1,5 +1,6 @@
 import random
 import ./demand
+import ./market { Limit }
 import ./money { cent }
 import ./portfolio
 import ./worlds
@@ -7,7 +8,7 @@ import ./worlds
 fn at_list_prices(market: Market, bounds: Bounds, start: Mix) -> Mix {
   var effort = 0
   charges = market.options.map(option => option.contract.total() * cent)
-  cheapest(market, bounds, charges, start, edit effort)
+  cheapest(market, bounds, Tariff { charges, hourly: [], counts_cost: true }, start, edit effort)
 }
 
 test "no mix is cheaper" (seed: u32) {
@@ -26,6 +27,30 @@ test "no mix inside narrower bounds is cheaper, from any start" (seed: u32) {
   allowed = worlds.every_mix(least.size).filter(mix => bounds.nearest(mix) == mix)
   expect allowed.has(found)
   expect allowed.map(mix => market.cost(mix)).min() == market.cost(found)
+}
+
+test "no mix is cheaper when scenarios' rented hours are charged for" (
+  seed: u32,
+  counts_cost: Bool,
+) {
+  var rng = random.new(seed), effort = 0
+  world = worlds.generate(seed)
+  given = portfolio.read(world.json())
+  limits = List.filled_by(4, at => Limit { year: 2027 + at / 2, scenario: at % 2 })
+  market = Market.new(given, given.services[0], demand.read(given, world.csv())[0], limits)
+  charges = market.options.map(option => option.contract.total() * cent)
+  tariff = Tariff { charges, hourly: limits.map(_ => Charge(rng.below(6) * cent)), counts_cost }
+  bounds = Bounds.widest(market)
+  found = cheapest(market, bounds, tariff, bounds.least, edit effort)
+  expect worlds.every_mix(charges.size).map(mix => bill(market, tariff, mix)).min()
+    == bill(market, tariff, found)
+}
+
+fn bill(market: Market, tariff: Tariff, mix: Mix) -> Cost {
+  prices = market.purchases(mix).sum(entry => entry.contract.total()) * cent
+  var total = if tariff.counts_cost { market.cost(mix) } else { prices }
+  for limit, hours in market.metered_hours(mix, 4) { total += hours * tariff.hourly[limit] }
+  total
 }
 
 test "overlapping contracts follow a step up in demand, at a million servers" {

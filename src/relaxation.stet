@@ -6,7 +6,7 @@
 part proofs/relaxation
 
 import ./contracts
-import ./flow { Bounds, Rival, charged, is_unbeaten, is_within }
+import ./flow { Bounds, Rival, Tariff, charged, is_unbeaten, is_within }
 import ./market { Market, Mix, Option, due_on, mix_cost, over_mix, paid }
 import ./money { Cents, Cost, cent }
 import ./problem { Problem, is_affordable, total_cost, total_paid }
@@ -205,8 +205,9 @@ fn Pool.best_proposal(self, market: Market, prices: [CapPrice], edit effort: Int
     option.contract.total() * cent + worth(option.payments, prices)
   })
 
-  mix = flow.cheapest(market, @bounds, charges, start.mix, edit effort)
-  proof best_at_charges(market, @bounds, prices, charges, mix)
+  tariff = Tariff { charges, hourly: [], counts_cost: true }
+  mix = flow.cheapest(market, @bounds, tariff, start.mix, edit effort)
+  proof best_at_charges(market, @bounds, prices, tariff, mix)
   Proposal.new(market, mix, prices.size)
 }
 

@@ -18,35 +18,36 @@ spec fn has_arc(arcs: [Arc], from: Int, to: Int, cost: Int) -> Bool {
 }
 
 // A month's rental with `extra` servers more than the mix has.
-spec fn rental_with(market: Market, mix: [Int], month: Int, extra: Int) -> Int {
+spec fn rental_with(market: Market, tariff: Tariff, mix: [Int], month: Int, extra: Int) -> Int {
   require 0 <= month < market.forecast.size
 
-  rental_in(
+  charged_in(
     market,
+    tariff,
     month,
     market.existing[month] + servers_added(market.options, mix, month) + extra,
   )
 }
 
 // Each of these says that one kind of arc is there for one server, up to `end` or from `start` on.
-spec fn can_rent_more(market: Market, mix: [Int], arcs: [Arc], end: Int) -> Bool {
+spec fn can_rent_more(market: Market, tariff: Tariff, mix: [Int], arcs: [Arc], end: Int) -> Bool {
   every month in 0..min(end, market.forecast.size) {
     has_arc(
       arcs,
       month,
       month + 1,
-      rental_with(market, mix, month, -1) - rental_with(market, mix, month, 0),
+      rental_with(market, tariff, mix, month, -1) - rental_with(market, tariff, mix, month, 0),
     )
   }
 }
 
-spec fn can_rent_less(market: Market, mix: [Int], arcs: [Arc], start: Int) -> Bool {
+spec fn can_rent_less(market: Market, tariff: Tariff, mix: [Int], arcs: [Arc], start: Int) -> Bool {
   every month in max(start, 0)..market.forecast.size {
     has_arc(
       arcs,
       month + 1,
       month,
-      rental_with(market, mix, month, 1) - rental_with(market, mix, month, 0),
+      rental_with(market, tariff, mix, month, 1) - rental_with(market, tariff, mix, month, 0),
     )
   }
 }
@@ -54,16 +55,16 @@ spec fn can_rent_less(market: Market, mix: [Int], arcs: [Arc], start: Int) -> Bo
 spec fn can_buy(
   market: Market,
   bounds: Bounds,
-  charges: [Cost],
+  tariff: Tariff,
   mix: [Int],
   arcs: [Arc],
   end: Int,
 ) -> Bool {
-  require mix.size == charges.size == market.options.size
+  require mix.size == tariff.charges.size == market.options.size
 
   every at, option in market.options {
     if at < end and bounds.most.get(at) is some(most) and mix[at] < most {
-      has_arc(arcs, option.from, option.to, charges[at])
+      has_arc(arcs, option.from, option.to, tariff.charges[at])
     }
   }
 }
@@ -71,16 +72,16 @@ spec fn can_buy(
 spec fn can_cancel(
   market: Market,
   bounds: Bounds,
-  charges: [Cost],
+  tariff: Tariff,
   mix: [Int],
   arcs: [Arc],
   start: Int,
 ) -> Bool {
-  require mix.size == charges.size == market.options.size
+  require mix.size == tariff.charges.size == market.options.size
 
   every at, option in market.options {
     if at >= start and bounds.least.get(at) is some(least) and mix[at] > least {
-      has_arc(arcs, option.to, option.from, -charges[at])
+      has_arc(arcs, option.to, option.from, -tariff.charges[at])
     }
   }
 }
@@ -88,37 +89,37 @@ spec fn can_cancel(
 spec fn has_every_arc(
   market: Market,
   bounds: Bounds,
-  charges: [Cost],
+  tariff: Tariff,
   mix: [Int],
   arcs: [Arc],
 ) -> Bool {
-  mix.size == charges.size == market.options.size
-    and can_rent_more(market, mix, arcs, market.forecast.size)
-    and can_rent_less(market, mix, arcs, 0)
-    and can_buy(market, bounds, charges, mix, arcs, mix.size)
-    and can_cancel(market, bounds, charges, mix, arcs, 0)
+  mix.size == tariff.charges.size == market.options.size
+    and can_rent_more(market, tariff, mix, arcs, market.forecast.size)
+    and can_rent_less(market, tariff, mix, arcs, 0)
+    and can_buy(market, bounds, tariff, mix, arcs, mix.size)
+    and can_cancel(market, bounds, tariff, mix, arcs, 0)
 }
 
 proof fn settled_is_unbeaten(
   market: Market,
   bounds: Bounds,
-  charges: [Cost],
+  tariff: Tariff,
   mix: [Int],
   arcs: [Arc],
   distance: [Cost],
 ) {
-  require has_every_arc(market, bounds, charges, mix, arcs)
+  require has_every_arc(market, bounds, tariff, mix, arcs)
   require distance.size == market.forecast.size + 1, is_settled(arcs, distance)
   require bounds.least.size == mix.size
-  claim is_unbeaten(market, bounds, charges, mix)
+  claim is_unbeaten(market, bounds, tariff, mix)
 
   prove every rival: Rival {
     if is_within(bounds, rival.mix) {
-      charged(market, charges, mix) <= charged(market, charges, rival.mix)
+      charged(market, tariff, mix) <= charged(market, tariff, rival.mix)
     }
   } by {
-    charges_outweigh_value(market, bounds, charges, mix, arcs, distance, rival.mix)
-    value_outweighs_rental(market, bounds, charges, mix, arcs, distance, rival.mix)
+    charges_outweigh_value(market, bounds, tariff, mix, arcs, distance, rival.mix)
+    value_outweighs_rental(market, bounds, tariff, mix, arcs, distance, rival.mix)
     value_either_way(market, distance, mix)
     value_either_way(market, distance, rival.mix)
   }
@@ -192,47 +193,50 @@ proof fn one_more_month(options: [Option], distance: [Cost], mix: [Int], month: 
 proof fn charges_outweigh_value(
   market: Market,
   bounds: Bounds,
-  charges: [Cost],
+  tariff: Tariff,
   mix: [Int],
   arcs: [Arc],
   distance: [Cost],
   rival: [Int],
 ) {
-  require has_every_arc(market, bounds, charges, mix, arcs)
+  require has_every_arc(market, bounds, tariff, mix, arcs)
   require distance.size == market.forecast.size + 1, is_settled(arcs, distance)
   require rival.size == mix.size, is_within(bounds, rival)
-  claim range_list(0, mix.size).sum(at => mix[at] * charges[at])
+  claim range_list(0, mix.size).sum(at => mix[at] * tariff.charges[at])
       - value_by_option(market, distance, mix)
-    <= range_list(0, mix.size).sum(at => rival[at] * charges[at])
+    <= range_list(0, mix.size).sum(at => rival[at] * tariff.charges[at])
       - value_by_option(market, distance, rival)
 
   prove every at in 0..mix.size {
     value = distance[market.options[at].to] - distance[market.options[at].from]
-    mix[at] * charges[at] - mix[at] * value <= rival[at] * charges[at] - rival[at] * value
+    mix[at] * tariff.charges[at] - mix[at] * value
+      <= rival[at] * tariff.charges[at] - rival[at] * value
   }
 }
 
 proof fn value_outweighs_rental(
   market: Market,
   bounds: Bounds,
-  charges: [Cost],
+  tariff: Tariff,
   mix: [Int],
   arcs: [Arc],
   distance: [Cost],
   rival: [Int],
 ) {
-  require has_every_arc(market, bounds, charges, mix, arcs)
+  require has_every_arc(market, bounds, tariff, mix, arcs)
   require distance.size == market.forecast.size + 1, is_settled(arcs, distance)
-  claim mix_rental(market, mix) + value_by_month(market, distance, mix)
-    <= mix_rental(market, rival) + value_by_month(market, distance, rival)
+  claim charged_rental(market, tariff, mix) + value_by_month(market, distance, mix)
+    <= charged_rental(market, tariff, rival) + value_by_month(market, distance, rival)
 
   prove every month in 0..market.forecast.size {
     value = distance[month + 1] - distance[month]
-    rental_with(market, mix, month, 0) + servers_added(market.options, mix, month) * value
-      <= rental_with(market, rival, month, 0) + servers_added(market.options, rival, month) * value
+    rental_with(market, tariff, mix, month, 0) + servers_added(market.options, mix, month) * value
+      <= rental_with(market, tariff, rival, month, 0)
+        + servers_added(market.options, rival, month) * value
   } by {
     between_slopes(
       market,
+      tariff,
       month,
       servers_added(market.options, mix, month),
       servers_added(market.options, rival, month),
@@ -241,18 +245,25 @@ proof fn value_outweighs_rental(
   }
 }
 
-proof fn between_slopes(market: Market, month: Int, added: Int, other: Int, value: Int) {
+proof fn between_slopes(
+  market: Market,
+  tariff: Tariff,
+  month: Int,
+  added: Int,
+  other: Int,
+  value: Int,
+) {
   require 0 <= month < market.forecast.size
 
   committed = market.existing[month] + added
-  here = rental_in(market, month, committed)
+  here = charged_in(market, tariff, month, committed)
 
-  require here - rental_in(market, month, committed + 1)
+  require here - charged_in(market, tariff, month, committed + 1)
     <= value
-    <= rental_in(market, month, committed - 1) - here
+    <= charged_in(market, tariff, month, committed - 1) - here
 
   claim here + added * value
-    <= rental_in(market, month, market.existing[month] + other) + other * value
+    <= charged_in(market, tariff, month, market.existing[month] + other) + other * value
 
   levels = market.forecast[month].levels
   rate = market.service.hourly_rate.units

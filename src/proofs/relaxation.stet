@@ -34,14 +34,14 @@ proof fn best_at_charges(
   market: Market,
   bounds: Bounds,
   prices: [CapPrice],
-  charges: [Cost],
+  tariff: Tariff,
   mix: [Int],
 ) {
-  require are_charges_for(market, prices, charges), is_unbeaten(market, bounds, charges, mix)
-  require mix.size == bounds.least.size == charges.size
+  require are_charges_for(market, prices, tariff.charges), is_unbeaten(market, bounds, tariff, mix)
+  require mix.size == bounds.least.size == tariff.charges.size
   claim is_best_at_prices(market, bounds, prices, mix)
 
-  charged_is_priced(market, prices, charges, mix)
+  charged_is_priced(market, prices, tariff.charges, mix)
 }
 
 proof fn charged_is_priced(market: Market, prices: [CapPrice], charges: [Cost], mix: [Int]) {
