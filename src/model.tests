@@ -1,5 +1,6 @@
 // A slow model of the rules, which goes through the hours and the monthly bills. It calls none of
 // the planner's code.
+import random
 import ./money { Cost }
 import ./plan { Plan }
 import ./worlds { Holding, Site, World }
@@ -38,6 +39,13 @@ fn is_in_time(world: World, purchase: Purchase) -> Bool {
 }
 
 pub fn is_legal(world: World, purchases: [Purchase]) -> Bool {
+  is_legal_without_budgets(world, purchases)
+    and world.budgets.all(
+      ((year, scenario), amount) => spending(world, purchases, year, scenario) <= amount
+    )
+}
+
+pub fn is_legal_without_budgets(world: World, purchases: [Purchase]) -> Bool {
   world.caps.all((year, cap) => due_in(world, purchases, year) <= cap)
     and purchases.all(purchase => is_in_time(world, purchase))
 }
@@ -112,4 +120,39 @@ pub fn rental_in(world: World, purchases: [Purchase], year: Int, scenario: Int) 
   }
 
   rental
+}
+
+pub fn spending(world: World, purchases: [Purchase], year: Int, scenario: Int) -> Int {
+  due_in(world, purchases, year) + rental_in(world, purchases, year, scenario)
+}
+
+// Random purchases within the caps. Most of them help one scenario, with no regard for the other.
+pub fn one_sided_purchases(world: World, edit rng: random.Rng) -> List<Purchase> {
+  percent = 100 * rng.below(2)
+  favored = World { ..world, percents: [percent, 100 - percent] }
+  all = choices(world)
+  var bought = List<Purchase>()
+  for _ in 0..20 {
+    more = bought + [rng.choice(all) else break]
+    helps = expected_cost(favored, more) < expected_cost(favored, bought)
+    if (helps or rng.chance(0.02)) and is_legal_without_budgets(world, more) { bought = more }
+  }
+
+  bought
+}
+
+// Adds budgets at about what some purchases would spend. They may be a cent too low for those, or
+// have 1% to spare.
+pub fn with_budgets(take world: World, seed: u32) -> World {
+  var rng = random.new(seed)
+  bought = one_sided_purchases(world, edit rng)
+  percent = rng.between(100, 101)
+  for year in worlds.years.filter(each => not world.months_in(each).is_empty()) {
+    for scenario in 0..2 {
+      amount = spending(world, bought, year, scenario) * percent / 100 - Int(rng.chance(0.2))
+      if rng.chance(0.7) { world.budgets[(year, scenario)] = max(amount, 0) }
+    }
+  }
+
+  world
 }

@@ -1,12 +1,16 @@
-// The unrounded optimum: the cheapest plan within the caps if servers could be bought in fractions.
+// The unrounded optimum: the cheapest plan within the limits if servers came in fractions.
 //
-// This is Dantzig-Wolfe decomposition. Put a price on each year's cap, and each service can find
-// its cheapest mix alone. The simplex method blends the mixes found so far to fit the caps, which
+// This is Dantzig-Wolfe decomposition. Put a price on each limit, and each service can find its
+// cheapest mix alone. The simplex method blends the mixes found so far to fit the limits, which
 // gives new prices. The blend is optimal once no service has a better mix at those prices.
+//
+// The first mixes may break a budget however they're blended. So a blend may overspend at a
+// penalty, which rises until it fits, or until the prices show that nothing could.
 part proofs/relaxation
 
 import ./contracts
-import ./flow { Bounds, Rival, Tariff, charged, is_unbeaten, is_within }
+import ./curve { Hours }
+import ./flow { Bounds, Charge, Rival, Tariff, charged, is_unbeaten, is_within }
 import ./market { Market, Mix, Option, due_on, mix_cost, over_mix, paid }
 import ./money { Cents, Cost, cent }
 import ./problem { Problem, is_affordable, total_cost, total_paid }
@@ -24,8 +28,8 @@ pub fn Blend.servers(self, option: Int) -> F64 {
   servers
 }
 
-// No plan within the caps and the bounds costs less than `floor`. It's worked out in integers, and
-// holds for any prices, so a rounding error in the simplex method can only leave it too low.
+// No plan within the limits and the bounds costs less than `floor`. It's worked out in integers,
+// and holds for any prices, so a rounding error in the simplex method can only leave it too low.
 // `effort` is a rough count of the inner loops' steps.
 pub data Relaxation { floor: Cost, blends: List<Blend>, effort: Int }
 
@@ -50,16 +54,19 @@ pub spec fn has_no_plan(problem: Problem, bounds: [Bounds]) -> Bool {
   }
 }
 
-// The Cost that's charged for each cent of a year's cap.
-type CapPrice = Cost where it >= 0
+// The Cost that's charged for each cent of a limit.
+type LimitPrice = Charge
 
-// A mix, with its cost and its payments in each capped year.
-data Proposal { mix: Mix, cost: Cost, payments: List<Cents> }
+// A mix, with its cost, and the payments and rented server-hours that count toward each limit.
+data Proposal { mix: Mix, cost: Cost, payments: List<Cents>, hours: List<Hours> }
 
 // A market's proposals so far. The first buys the least that its bounds allow.
 data Pool { bounds: Bounds, proposals: List<Proposal> }
 
-// Returns none if even the least that the bounds allow breaks a cap. It's quicker with
+// The penalty for overspending starts at about ten times the amount.
+const penalties: List<F64> = [1e1, 1e4, 1e7, 1e10, 1e13]
+
+// Returns none if it finds that nothing within the bounds keeps the limits. It's quicker with
 // `hints`, the blends from a solution for similar bounds. It stops after the round that reaches
 // `max_effort`, and then its floor may be well below the optimum.
 pub fn solve(
@@ -72,7 +79,7 @@ pub fn solve(
   claim if result is none { has_no_plan(problem, bounds) }
 
   // Only the first round may begin once the effort is used up.
-  claim before best_blends(_, _, spent) { spent == 0 or spent < max_effort }
+  claim before best_blends(_, _, _, _, used) { used == 0 or used < max_effort }
 
   rooms = problem.rooms_after(bounds.map(each => each.least))
   if rooms.any(room => room < 0) {
@@ -90,12 +97,13 @@ pub fn solve(
     }
   }
 
-  var effort = 0, best: Trial? = none
+  var effort = 0, stage = 0, best: Trial? = none
   loop {
     invariant bounds_of(pools) == open
     invariant if best is some(trial) { is_floor(problem, open, trial.floor) }
 
-    (blends, prices) = best_blends(pools, rooms, edit effort)
+    (blends, prices, overspends) =
+      best_blends(problem.markets, pools, rooms, penalties[stage], edit effort)
 
     // From a cold start, the simplex method's prices swing widely. Staying near the best prices so
     // far takes fewer rounds, but only the method's own can show that the blend is optimal.
@@ -108,15 +116,31 @@ pub fn solve(
 
     trial = try_prices(problem, edit pools, prices, edit effort)
     floor = max(trial.floor, best?.floor else trial.floor)
-    if not trial.has_news or effort >= max_effort { return Relaxation { floor, blends, effort } }
+    var is_done = not trial.has_news
+    if overspends {
+      // Leaving its cost aside, a plan within the limits can't be charged more than they're worth.
+      if try_prices(problem, edit pools, prices, edit effort, counts_cost: false).floor > 0 {
+        return none
+      }
+
+      if is_done and stage + 1 < penalties.size { (stage, is_done) = (stage + 1, false) }
+    }
+
+    if is_done or effort >= max_effort { return Relaxation { floor, blends, effort } }
     if trial.floor == floor { best = trial }
   }
 }
 
 // The floor that some prices give, and whether any market had a new mix to propose at them.
-data Trial { prices: List<CapPrice>, floor: Cost, has_news: Bool }
+data Trial { prices: List<LimitPrice>, floor: Cost, has_news: Bool }
 
-fn try_prices(problem: Problem, edit pools: [Pool], prices: [CapPrice], edit effort: Int) -> Trial {
+fn try_prices(
+  problem: Problem,
+  edit pools: [Pool],
+  prices: [LimitPrice],
+  edit effort: Int,
+  counts_cost: Bool = true,
+) -> Trial {
   require pools.size == problem.markets.size
   claim bounds_of(pools) == bounds_of(old pools)
   claim is_floor(problem, bounds_of(pools), result.floor)
@@ -127,9 +151,10 @@ fn try_prices(problem: Problem, edit pools: [Pool], prices: [CapPrice], edit eff
     // No rival is cheaper, at these prices, in the markets so far.
     invariant is_floor_at_prices(problem, bounds, prices, at, floor)
 
-    best = pools[at].best_proposal(market, prices, edit effort)
+    best = pools[at].best_proposal(market, prices, counts_cost, edit effort)
     proof one_more_market(problem, bounds, prices, at, floor, best.mix)
-    floor += best.priced(prices) else panic("the best mix is no dearer than one within the caps")
+    floor += best.priced(prices, hourly_charges(market, prices), counts_cost)
+      else panic("the best mix is no dearer than the least")
     if pools[at].proposals.has(best) { continue }
     pools[at].proposals.push(best)
     has_news = true
@@ -139,52 +164,71 @@ fn try_prices(problem: Problem, edit pools: [Pool], prices: [CapPrice], edit eff
   Trial { prices: copy prices, floor, has_news }
 }
 
-fn tenth_of_the_way(from: [CapPrice], to: [CapPrice]) -> List<CapPrice> {
-  List.filled_by(from.size, year => from[year] + (to[year] - from[year]) / 10)
+fn tenth_of_the_way(from: [LimitPrice], to: [LimitPrice]) -> List<LimitPrice> {
+  List.filled_by(from.size, limit => from[limit] + (to[limit] - from[limit]) / 10)
 }
 
-fn worth(amounts: [Cents], prices: [CapPrice]) -> Cost {
+fn worth(amounts: [Cents], prices: [LimitPrice]) -> Cost {
   require amounts.size == prices.size
-  claim result == at_prices(prices, year => amounts.get(year) else 0)
+  claim result == at_prices(prices, limit => amounts.get(limit) else 0)
 
   var total: Cost = 0
-  for year, amount in amounts { total += amount * prices[year] }
+  for limit, amount in amounts { total += amount * prices[limit] }
   total
 }
 
-fn Proposal.new(market: Market, take mix: Mix, year_count: Int) -> Proposal {
+fn Proposal.new(market: Market, take mix: Mix, limit_count: Int) -> Proposal {
   claim result.mix == old mix and result.cost == mix_cost(market, result.mix)
-  claim result.payments.size == year_count
-  claim every year, total in result.payments { total == paid(market.options, result.mix, year) }
+  claim result.payments.size == limit_count
+  claim every limit, total in result.payments { total == paid(market.options, result.mix, limit) }
 
-  Proposal { cost: market.cost(mix), payments: market.payments(mix, year_count), mix }
+  Proposal {
+    cost: market.cost(mix),
+    payments: market.payments(mix, limit_count),
+    hours: market.metered_hours(mix, limit_count),
+    mix,
+  }
+}
+
+// A rate is in ten-thousandths of a cent. Rounding a charge down can only lower the floor.
+fn hourly_charges(market: Market, prices: [LimitPrice]) -> List<Charge> {
+  prices.map(price => Charge(price * market.service.hourly_rate.units / 10_000))
 }
 
 // Returns none if it's too large for a Cost, which can only happen to a mix that's far over the
-// caps.
-fn Proposal.priced(self, prices: [CapPrice]) -> Cost? {
-  require @payments.size == prices.size
-  claim if result is some(priced) {
-    priced == @cost + at_prices(prices, year => @payments.get(year) else 0)
-  }
-
-  var charges: Cost = 0
-  for year, due in @payments {
-    charges = try charges.checked_add(try due.checked_mul(prices[year]))
-  }
-
-  @cost.checked_add(charges)
+// limits.
+fn Proposal.priced(self, prices: [LimitPrice], hourly: [Charge], counts_cost: Bool) -> Cost? {
+  charges =
+    try (try checked_worth(@payments, prices)).checked_add(try checked_worth(@hours, hourly))
+  if counts_cost { @cost.checked_add(charges) } else { charges }
 }
 
-// A year with no room can't be shared out in fractions, so options that pay in one are ruled out.
+fn checked_worth(amounts: [i128], prices: [LimitPrice]) -> Cost? {
+  require amounts.size == prices.size
+  claim if result is some(total) {
+    total == at_prices(prices, limit => amounts.get(limit) else 0)
+  }
+
+  var total: Cost = 0
+  for limit, amount in amounts {
+    if amount != 0 {
+      total = try total.checked_add(try amount.checked_mul(prices[limit]))
+    }
+  }
+
+  total
+}
+
+// A limit with no room can't be shared out in fractions, so options that pay toward one are ruled
+// out.
 fn Pool.new(market: Market, take bounds: Bounds, rooms: [Cents]) -> Pool {
-  claim only_rules_out_full_years(market, old bounds, rooms, result.bounds)
+  claim only_rules_out_full_limits(market, old bounds, rooms, result.bounds)
 
   for at, option in market.options {
-    invariant only_rules_out_full_years(market, old bounds, rooms, bounds)
+    invariant only_rules_out_full_limits(market, old bounds, rooms, bounds)
 
-    for year, due in option.payments {
-      if due > 0 and rooms[year] == 0 { bounds.most[at] = bounds.least[at] }
+    for limit, due in option.payments {
+      if due > 0 and rooms[limit] == 0 { bounds.most[at] = bounds.least[at] }
     }
   }
 
@@ -192,38 +236,55 @@ fn Pool.new(market: Market, take bounds: Bounds, rooms: [Cents]) -> Pool {
 }
 
 // The cheapest mix at these prices. It's only a new one if it beats all of those in the pool.
-fn Pool.best_proposal(self, market: Market, prices: [CapPrice], edit effort: Int) -> Proposal {
+fn Pool.best_proposal(
+  self,
+  market: Market,
+  prices: [LimitPrice],
+  counts_cost: Bool,
+  edit effort: Int,
+) -> Proposal {
   claim result.payments.size == prices.size
-  claim result.cost + at_prices(prices, year => result.payments.get(year) else 0)
+  claim result.cost + at_prices(prices, limit => result.payments.get(limit) else 0)
     == priced_cost(market, prices, result.mix)
   claim is_best_at_prices(market, @bounds, prices, result.mix)
 
   effort += upkeep + market.options.size * prices.size
-  start = @proposals.min_by(proposal => proposal.priced(prices) else Cost.max_value())
-    else panic("a pool isn't empty")
+  hourly = hourly_charges(market, prices)
+  start = @proposals.min_by(
+    proposal => proposal.priced(prices, hourly, counts_cost) else Cost.max_value()
+  ) else panic("a pool isn't empty")
   charges = market.options.map(option => {
-    option.contract.total() * cent + worth(option.payments, prices)
+    (if counts_cost { option.contract.total() * cent } else { 0 }) + worth(option.payments, prices)
   })
 
-  tariff = Tariff { charges, hourly: [], counts_cost: true }
+  tariff = Tariff { charges, hourly, counts_cost }
   mix = flow.cheapest(market, @bounds, tariff, start.mix, edit effort)
   proof best_at_charges(market, @bounds, prices, tariff, mix)
   Proposal.new(market, mix, prices.size)
 }
 
-// The resources are the years' rooms, followed by one for each pool, which its proposals share.
-// Whatever weight they leave goes to the pool's first proposal.
-fn best_blends(pools: [Pool], rooms: [Cents], edit effort: Int) -> (List<Blend>, List<CapPrice>) {
-  var columns = List<Column>()
+// The resources are the limits' rooms, followed by one for each pool, which its proposals share.
+// Whatever weight they leave goes to the pool's first proposal. The Bool says that the blends
+// overspend.
+fn best_blends(
+  markets: [Market],
+  pools: [Pool],
+  rooms: [Cents],
+  penalty: F64,
+  edit effort: Int,
+) -> (List<Blend>, List<LimitPrice>, Bool) {
+  resources = List.filled_by(rooms.size, limit => Resource.new(markets, pools, limit, rooms[limit]))
+  var columns = List<Column>(), at_stake = resources.sum(resource => resource.cents) * F64(cent)
   for at, pool in pools {
+    at_stake += F64(pool.proposals[0].cost)
     for proposal in pool.proposals[1..] {
-      columns.push(column_for(proposal, pool.proposals[0], rooms, rooms.size + at))
+      columns.push(column_for(markets[at], proposal, pool.proposals[0], resources, rooms.size + at))
     }
   }
 
-  resource_count = rooms.size + pools.size
-  effort += resource_count * (resource_count + columns.size * (rooms.size + 1))
-  solution = simplex.solve(List.filled(resource_count, 1.0), columns)
+  supplies = resources.map(resource => resource.supply) + List.filled(pools.size, 1.0)
+  effort += supplies.size * (supplies.size + columns.size * (rooms.size + 1))
+  solution = simplex.solve(supplies, columns, penalty * at_stake)
   var blends = List<Blend>(), first = 0
   for pool in pools {
     end = first + pool.proposals.size - 1
@@ -231,28 +292,57 @@ fn best_blends(pools: [Pool], rooms: [Cents], edit effort: Int) -> (List<Blend>,
     first = end
   }
 
-  prices = List.filled_by(rooms.size, year => price_per_cent(solution.prices[year], rooms[year]))
-  (blends, prices)
+  prices = List.filled_by(
+    rooms.size,
+    limit => price_per_cent(solution.prices[limit], resources[limit].cents),
+  )
+  (blends, prices, solution.is_short)
 }
 
-fn column_for(proposal: Proposal, least: Proposal, rooms: [Cents], pool_resource: Int) -> Column {
+// A limit as the simplex method sees it, in shares of `cents`. `supply` is the share that the
+// pools' first proposals leave.
+data Resource { cents: F64, supply: F64 }
+
+fn Resource.new(markets: [Market], pools: [Pool], limit: Int, room: Cents) -> Resource {
+  var rental: Cost = 0
+  for at, pool in pools {
+    rental += markets[at].rental_for(pool.proposals[0].hours[limit])
+  }
+
+  if rental == 0 { return Resource { cents: F64(room), supply: 1.0 } }
+
+  whole = F64(max(room * cent, rental))
+  Resource { cents: whole / F64(cent), supply: F64(room * cent - rental) / whole }
+}
+
+fn column_for(
+  market: Market,
+  proposal: Proposal,
+  least: Proposal,
+  resources: [Resource],
+  pool_resource: Int,
+) -> Column {
   var shares: List<(Int, F64)> = [(pool_resource, 1.0)]
-  for year, room in rooms {
-    extra = proposal.payments[year] - least.payments[year]
-    if extra > 0 { shares.push((year, F64(extra) / F64(room))) }
+  for limit, resource in resources {
+    rental = market.rental_for(proposal.hours[limit] - least.hours[limit])
+    extra = F64(proposal.payments[limit] - least.payments[limit]) + F64(rental) / F64(cent)
+    if extra != 0.0 { shares.push((limit, extra / resource.cents)) }
   }
 
   Column { gain: F64(least.cost - proposal.cost), shares }
 }
 
 // This is more than one server can save at the highest rate over the longest period, so a higher
-// price for a cent would change nothing.
+// price for a cent of a cap would change nothing.
 const prohibitive_price = 1e22
 
+// With no whole resource priced above this, a floor fits in a Cost.
+const highest_whole_price = 1e33
+
 // The floor holds for any price from zero up, so it's safe to round one.
-fn price_per_cent(whole_price: F64, room: Cents) -> CapPrice {
-  if room == 0 { return 0 }
-  price = (whole_price / F64(room)).clamp(0.0, prohibitive_price)
+fn price_per_cent(whole_price: F64, cents: F64) -> LimitPrice {
+  if cents == 0.0 { return 0 }
+  price = (min(whole_price, highest_whole_price) / cents).clamp(0.0, prohibitive_price)
 
   // A float only converts to an Int, which is too small, so the price goes over in two parts.
   high = (price / F64(1 << 32)).to_int() else panic("a price is finite")

@@ -1,5 +1,7 @@
 import ./demand
+import ./model
 import ./portfolio
+import ./reference
 import ./worlds
 
 fn solve_widest(problem: Problem) -> Relaxation {
@@ -124,4 +126,18 @@ fn what_the_blend_leaves(problem: Problem) -> (List<F64>, F64) {
   }
 
   (rooms, cost - F64(relaxed.floor))
+}
+
+test "with budgets, the floor is a plain linear program's, and there is none if no fractions fit" {
+  seed = u32(each(0..300))
+  world = model.with_budgets(
+    if each(false, true) { worlds.generate_long(seed) } else { worlds.generate(seed) },
+    seed,
+  )
+  problem = world.problem()
+  relaxed = solve(problem, problem.markets.map(market => Bounds.widest(market)))
+  expect (relaxed is not none) == reference.fractions_fit(world)
+  if relaxed is some(found) {
+    expect (reference.in_cents(found.floor) - reference.unrounded_cents(world)).abs() < 0.001
+  }
 }

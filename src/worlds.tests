@@ -19,12 +19,13 @@ pub data Site {
 }
 
 // `first_month` is counted from January of the year 0. `caps` is keyed by fiscal year, and
-// `percents` is for the scenarios.
+// `budgets` by that and the scenario. `percents` is for the scenarios.
 pub data World {
   first_month: Int,
   month_count: Int,
   fiscal_year_starts: Int,
   caps: Map<Int, Int> = Map(),
+  budgets: Map<(Int, Int), Int> = Map(),
   percents: List<Int>,
   sites: List<Site>,
 }
@@ -274,10 +275,15 @@ fn Site.json(self, world: World, name: Int) -> Text {
 // Scenarios, services and offers are named by their positions.
 pub fn World.json(self) -> Text {
   caps = @caps.map((year, cents) => "\{\"fiscal_year\": {year}, \"amount\": {dollars(cents)}}")
+  budgets = @budgets.map(((year, scenario), cents) => {
+    "\{\"fiscal_year\": {year}, \"scenario\": \"{scenario}\", \"amount\": {dollars(cents)}}"
+  })
+
   """
     \{
       "first_month": "{@month_text(0)}", "last_month": "{@month_text(@month_count - 1)}",
       "fiscal_year_starts": {@fiscal_year_starts}, "caps": [{caps.join(",")}],
+      "budgets": [{budgets.join(",")}],
       "scenarios": [
         \{"name": "0", "probability": {dollars(@percents[0])}},
         \{"name": "1", "probability": {dollars(@percents[1])}}
@@ -303,7 +309,7 @@ pub fn World.csv(self) -> Text {
 
 pub fn World.problem(self) -> Problem {
   given = portfolio.read(@json())
-  Problem.new(given, demand.read(given, @csv()))
+  Problem.new(given, demand.read(given, @csv()), given.budgets)
 }
 
 pub fn World.plan(self, max_effort: Int = search.usual_effort) -> Plan {

@@ -1,21 +1,26 @@
 // Why the floor holds for any prices.
 //
 // Charge a plan for its payments at the prices, and credit it with the whole of each year's room.
-// If it's within the caps, that can only make it look cheaper. The markets then share nothing, so
+// If it's within the limits, that can only make it look cheaper. The markets then share nothing, so
 // no plan beats the sum of their cheapest mixes.
 part of relaxation
 
 spec fn bounds_of(pools: [Pool]) -> [Bounds] { pools.map(pool => pool.bounds) }
 
-spec fn at_prices(prices: [CapPrice], amount: fn(Int) -> Int) -> Int {
-  range_list(0, prices.size).sum(year => amount(year) * prices[year])
+spec fn at_prices(prices: [LimitPrice], amount: fn(Int) -> Int) -> Int {
+  range_list(0, prices.size).sum(limit => amount(limit) * prices[limit])
 }
 
-spec fn priced_cost(market: Market, prices: [CapPrice], mix: [Int]) -> Int {
-  mix_cost(market, mix) + at_prices(prices, year => paid(market.options, mix, year))
+spec fn priced_cost(market: Market, prices: [LimitPrice], mix: [Int]) -> Int {
+  mix_cost(market, mix) + at_prices(prices, limit => paid(market.options, mix, limit))
 }
 
-spec fn is_best_at_prices(market: Market, bounds: Bounds, prices: [CapPrice], mix: [Int]) -> Bool {
+spec fn is_best_at_prices(
+  market: Market,
+  bounds: Bounds,
+  prices: [LimitPrice],
+  mix: [Int],
+) -> Bool {
   every rival: Rival {
     if is_within(bounds, rival.mix) {
       priced_cost(market, prices, mix) <= priced_cost(market, prices, rival.mix)
@@ -23,17 +28,17 @@ spec fn is_best_at_prices(market: Market, bounds: Bounds, prices: [CapPrice], mi
   }
 }
 
-spec fn are_charges_for(market: Market, prices: [CapPrice], charges: [Cost]) -> Bool {
+spec fn are_charges_for(market: Market, prices: [LimitPrice], charges: [Cost]) -> Bool {
   charges.size == market.options.size and every at, option in market.options {
     charges[at]
-      == contracts.price(option.contract) * cent + at_prices(prices, year => due_on(option, year))
+      == contracts.price(option.contract) * cent + at_prices(prices, limit => due_on(option, limit))
   }
 }
 
 proof fn best_at_charges(
   market: Market,
   bounds: Bounds,
-  prices: [CapPrice],
+  prices: [LimitPrice],
   tariff: Tariff,
   mix: [Int],
 ) {
@@ -44,12 +49,12 @@ proof fn best_at_charges(
   charged_is_priced(market, prices, tariff.charges, mix)
 }
 
-proof fn charged_is_priced(market: Market, prices: [CapPrice], charges: [Cost], mix: [Int]) {
+proof fn charged_is_priced(market: Market, prices: [LimitPrice], charges: [Cost], mix: [Int]) {
   require are_charges_for(market, prices, charges), mix.size <= charges.size
   decreases mix.size
   claim range_list(0, mix.size).sum(at => mix[at] * charges[at])
     == over_mix(market.options, mix, option => contracts.price(option.contract)) * cent
-      + at_prices(prices, year => paid(market.options, mix, year))
+      + at_prices(prices, limit => paid(market.options, mix, limit))
 
   options = market.options
   last = mix.size - 1
@@ -58,22 +63,22 @@ proof fn charged_is_priced(market: Market, prices: [CapPrice], charges: [Cost], 
     charged_is_priced(market, prices, charges, rest)
     at_prices_adds(
       prices,
-      year => paid(options, rest, year),
+      limit => paid(options, rest, limit),
       mix[last],
-      year => due_on(option, year),
-      year => paid(options, mix, year),
+      limit => due_on(option, limit),
+      limit => paid(options, mix, limit),
     )
   }
 }
 
 proof fn at_prices_adds(
-  prices: [CapPrice],
+  prices: [LimitPrice],
   first: fn(Int) -> Int,
   factor: Int,
   second: fn(Int) -> Int,
   both: fn(Int) -> Int,
 ) {
-  require every year in 0..prices.size { both(year) == first(year) + factor * second(year) }
+  require every limit in 0..prices.size { both(limit) == first(limit) + factor * second(limit) }
   decreases prices.size
   claim at_prices(prices, both) == at_prices(prices, first) + factor * at_prices(prices, second)
 
@@ -89,7 +94,7 @@ proof fn at_prices_adds(
   }
 }
 
-spec fn priced_total(markets: [Market], prices: [CapPrice], mixes: [Mix], end: Int) -> Int {
+spec fn priced_total(markets: [Market], prices: [LimitPrice], mixes: [Mix], end: Int) -> Int {
   range_list(0, min(end, min(markets.size, mixes.size)))
     .sum(at => priced_cost(markets[at], prices, mixes[at]))
 }
@@ -98,13 +103,13 @@ spec fn priced_total(markets: [Market], prices: [CapPrice], mixes: [Mix], end: I
 spec fn is_floor_at_prices(
   problem: Problem,
   bounds: [Bounds],
-  prices: [CapPrice],
+  prices: [LimitPrice],
   end: Int,
   floor: Int,
 ) -> Bool {
   every rivals: Rivals {
     if are_within(bounds, rivals.mixes) {
-      floor + at_prices(prices, year => problem.rooms.get(year) else 0)
+      floor + at_prices(prices, limit => problem.rooms.get(limit) else 0)
         <= priced_total(problem.markets, prices, rivals.mixes, end)
     }
   }
@@ -113,7 +118,7 @@ spec fn is_floor_at_prices(
 proof fn one_more_market(
   problem: Problem,
   bounds: [Bounds],
-  prices: [CapPrice],
+  prices: [LimitPrice],
   at: Int,
   floor: Int,
   mix: [Int],
@@ -130,7 +135,7 @@ proof fn one_more_market(
   )
 }
 
-proof fn prices_only_lower(problem: Problem, bounds: [Bounds], prices: [CapPrice], floor: Int) {
+proof fn prices_only_lower(problem: Problem, bounds: [Bounds], prices: [LimitPrice], floor: Int) {
   require bounds.size == problem.markets.size, prices.size == problem.rooms.size
   require is_floor_at_prices(problem, bounds, prices, bounds.size, floor)
   claim is_floor(problem, bounds, floor)
@@ -145,17 +150,17 @@ proof fn prices_only_lower(problem: Problem, bounds: [Bounds], prices: [CapPrice
     // The charges are no more than the credit, since no price is negative.
     sum_le(
       range_list(0, prices.size),
-      year => total_paid(problem.markets, rivals.mixes, year) * prices[year],
-      year => (problem.rooms.get(year) else 0) * prices[year],
+      limit => total_paid(problem.markets, rivals.mixes, limit) * prices[limit],
+      limit => (problem.rooms.get(limit) else 0) * prices[limit],
     )
   }
 }
 
-proof fn priced_total_splits(markets: [Market], prices: [CapPrice], mixes: [Mix]) {
+proof fn priced_total_splits(markets: [Market], prices: [LimitPrice], mixes: [Mix]) {
   require mixes.size <= markets.size
   decreases mixes.size
   claim priced_total(markets, prices, mixes, mixes.size)
-    == total_cost(markets, mixes) + at_prices(prices, year => total_paid(markets, mixes, year))
+    == total_cost(markets, mixes) + at_prices(prices, limit => total_paid(markets, mixes, limit))
 
   last = mixes.size - 1
   if last >= 0 {
@@ -163,17 +168,17 @@ proof fn priced_total_splits(markets: [Market], prices: [CapPrice], mixes: [Mix]
     priced_total_splits(markets, prices, rest)
     at_prices_adds(
       prices,
-      year => total_paid(markets, rest, year),
+      limit => total_paid(markets, rest, limit),
       1,
-      year => paid(options, mix, year),
-      year => total_paid(markets, mixes, year),
+      limit => paid(options, mix, limit),
+      limit => total_paid(markets, mixes, limit),
     )
   }
 }
 
-// `open` is `given`, except that an option which pays in a year with no room may be held at its
+// `open` is `given`, except that an option which pays in a limit with no room may be held at its
 // least.
-spec fn only_rules_out_full_years(
+spec fn only_rules_out_full_limits(
   market: Market,
   given: Bounds,
   rooms: [Cents],
@@ -183,24 +188,24 @@ spec fn only_rules_out_full_years(
     most == given.most[at]
       or (given.least.get(at) == most
         and market.options.get(at) is some(option)
-        and pays_in_full_year(option, rooms))
+        and pays_toward_full_limit(option, rooms))
   }
 }
 
-spec fn pays_in_full_year(option: Option, rooms: [Cents]) -> Bool {
-  any year in 0..rooms.size { rooms[year] == 0 and due_on(option, year) > 0 }
+spec fn pays_toward_full_limit(option: Option, rooms: [Cents]) -> Bool {
+  any limit in 0..rooms.size { rooms[limit] == 0 and due_on(option, limit) > 0 }
 }
 
 proof fn nothing_is_lost(problem: Problem, bounds: [Bounds], rooms: [Cents], open: [Bounds]) {
   least = bounds.map(each => each.least)
 
   require bounds.size == open.size == problem.markets.size, rooms.size == problem.rooms.size
-  require every year, room in rooms {
-    room == problem.rooms[year] - total_paid(problem.markets, least, year)
+  require every limit, room in rooms {
+    room == problem.rooms[limit] - total_paid(problem.markets, least, limit)
   }
 
   require every at, market in problem.markets {
-    only_rules_out_full_years(market, bounds[at], rooms, open[at])
+    only_rules_out_full_limits(market, bounds[at], rooms, open[at])
   }
 
   claim every rivals: Rivals {
@@ -208,14 +213,14 @@ proof fn nothing_is_lost(problem: Problem, bounds: [Bounds], rooms: [Cents], ope
       are_within(open, rivals.mixes)
     }
   } by {
-    prove every year in 0..rooms.size {
-      if rooms[year] == 0 {
+    prove every limit in 0..rooms.size {
+      if rooms[limit] == 0 {
         every at, mix in least {
-          agree_where_due(problem.markets[at].options, mix, rivals.mixes[at], year)
+          agree_where_due(problem.markets[at].options, mix, rivals.mixes[at], limit)
         }
       }
     } by {
-      paid_more_overall(problem.markets, least, rivals.mixes, year)
+      paid_more_overall(problem.markets, least, rivals.mixes, limit)
     }
   }
 }
@@ -230,27 +235,27 @@ proof fn more_is_no_better(problem: Problem, bounds: [Bounds]) {
   prove every rivals: Rivals {
     if are_within(bounds, rivals.mixes) { not is_affordable(problem, rivals.mixes) }
   } by {
-    prove every year in 0..problem.rooms.size {
-      total_paid(problem.markets, least, year) <= total_paid(problem.markets, rivals.mixes, year)
+    prove every limit in 0..problem.rooms.size {
+      total_paid(problem.markets, least, limit) <= total_paid(problem.markets, rivals.mixes, limit)
     } by {
-      paid_more_overall(problem.markets, least, rivals.mixes, year)
+      paid_more_overall(problem.markets, least, rivals.mixes, limit)
     }
   }
 }
 
-pub proof fn paid_more_overall(markets: [Market], less: [Mix], more: [Mix], year: Int) {
+pub proof fn paid_more_overall(markets: [Market], less: [Mix], more: [Mix], limit: Int) {
   require less.size == more.size, more.size <= markets.size
   require every at, mix in less { is_at_most(mix, more[at]) }
   decreases less.size
-  claim total_paid(markets, less, year) <= total_paid(markets, more, year)
-  claim if total_paid(markets, less, year) == total_paid(markets, more, year) {
-    every at, mix in less { agree_where_due(markets[at].options, mix, more[at], year) }
+  claim total_paid(markets, less, limit) <= total_paid(markets, more, limit)
+  claim if total_paid(markets, less, limit) == total_paid(markets, more, limit) {
+    every at, mix in less { agree_where_due(markets[at].options, mix, more[at], limit) }
   }
 
   last = less.size - 1
   if last >= 0 {
-    paid_more_overall(markets, less[..last], more[..last], year)
-    paid_more(markets[last], less[last], more[last], year)
+    paid_more_overall(markets, less[..last], more[..last], limit)
+    paid_more(markets[last], less[last], more[last], limit)
   }
 }
 
@@ -258,21 +263,21 @@ pub spec fn is_at_most(less: [Int], more: [Int]) -> Bool {
   less.size == more.size and every at, servers in less { servers <= more[at] }
 }
 
-spec fn agree_where_due(options: [Option], mix: [Int], other: [Int], year: Int) -> Bool {
+spec fn agree_where_due(options: [Option], mix: [Int], other: [Int], limit: Int) -> Bool {
   every at in 0..min(options.size, min(mix.size, other.size)) {
-    if due_on(options[at], year) > 0 { mix[at] == other[at] }
+    if due_on(options[at], limit) > 0 { mix[at] == other[at] }
   }
 }
 
-proof fn paid_more(market: Market, less: [Int], more: [Int], year: Int) {
+proof fn paid_more(market: Market, less: [Int], more: [Int], limit: Int) {
   require is_at_most(less, more)
   decreases less.size
-  claim paid(market.options, less, year) <= paid(market.options, more, year)
-  claim if paid(market.options, less, year) == paid(market.options, more, year) {
-    agree_where_due(market.options, less, more, year)
+  claim paid(market.options, less, limit) <= paid(market.options, more, limit)
+  claim if paid(market.options, less, limit) == paid(market.options, more, limit) {
+    agree_where_due(market.options, less, more, limit)
   }
 
   if less.size > 0 {
-    paid_more(market, less[..less.size - 1], more[..less.size - 1], year)
+    paid_more(market, less[..less.size - 1], more[..less.size - 1], limit)
   }
 }
