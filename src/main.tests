@@ -275,10 +275,114 @@ test "a budget outside the period, or for an unknown scenario, is refused" with 
 }
 
 test "a budget that the cap puts out of reach gives no plan" with scenarios {
-  stderr = "planner: the search stopped early without a plan within the budgets\n"
+  stderr = "planner: no plan fits the budgets\n"
     + "planner: the plan without budgets overspends in FY2028, growth, by 2,379.40\n"
   expect_with_budget(`{"fiscal_year": 2028, "amount": 13000}`, CommandResult {
     exit_code: 1,
     stderr,
+  })
+}
+
+const cent_short_plan: Str = embed "../golden/budget_a_cent_short.txt"
+
+test "a budget that's short by a fraction of a cent calls for another server" with scenarios {
+  expect_with_budget(`{"fiscal_year": 2027, "amount": 11244.17}`, CommandResult {
+    stdout: cent_short_plan,
+  })
+}
+
+const stress_test_plan: Str = embed "../golden/stress_test.txt"
+
+test "a budget for a scenario that can't happen may make the saving negative" with scenarios {
+  given = `
+    {
+      "first_month": "2027-10", "last_month": "2028-09", "fiscal_year_starts": 10, "caps": [],
+      "budgets": [{"fiscal_year": 2028, "scenario": "emergency", "amount": 30000}],
+      "scenarios": [{"name": "usual", "probability": 1}, {"name": "emergency", "probability": 0}],
+      "services": [{
+        "name": "claims", "hourly_rate": 0.5, "retires": "2028-09",
+        "offers": [{"name": "1-year", "term_months": 12, "monthly": 200}]
+      }]
+    }
+    `
+  rows = """
+    scenario,service,from,to,servers
+    usual,claims,2027-10-01,2028-09-30,2
+    emergency,claims,2027-10-01,2028-09-30,10
+    """
+  with_files(given, rows, () => {
+    expect run_command("p.json d.csv") == CommandResult { stdout: stress_test_plan }
+  })
+}
+
+const shared_budget_plan: Str = embed "../golden/shared_budget.txt"
+
+test "a budget with no scenario limits those that have none of their own" with scenarios {
+  given = `
+    {
+      "first_month": "2027-10", "last_month": "2028-09", "fiscal_year_starts": 4,
+      "caps": [{"fiscal_year": 2029, "amount": 5000}],
+      "budgets": [
+        {"fiscal_year": 2028, "amount": 14500},
+        {"fiscal_year": 2028, "scenario": "growth", "amount": 20000},
+        {"fiscal_year": 2029, "scenario": "growth", "amount": 9000}
+      ],
+      "scenarios": [{"name": "steady", "probability": 0.75}, {"name": "growth", "probability": 0.25}],
+      "services": [
+        {
+          "name": "portal", "hourly_rate": 0.192, "retires": "2028-09",
+          "offers": [
+            {"name": "monthly", "term_months": 12, "monthly": 88.33},
+            {"name": "prepaid", "term_months": 12, "upfront": 940}
+          ],
+          "commitments": [{"name": "old order", "servers": 3, "start": "2026-01", "term_months": 24, "monthly": 79.5}]
+        },
+        {
+          "name": "archive", "hourly_rate": 0.34, "retires": "2028-03",
+          "offers": [
+            {"name": "6-month", "term_months": 6, "upfront": 1000},
+            {"name": "1-year", "term_months": 12, "monthly": 50}
+          ]
+        }
+      ]
+    }
+    `
+  rows = """
+    scenario,service,from,to,servers
+    steady,portal,2027-10-01,2028-09-30,10,10,10,10,10,10,10,10,14,14,14,14,14,14,14,14,14,14,10,10,10,10,10,10
+    growth,portal,2027-10-01,2028-09-30,15,15,15,15,15,15,15,15,20,20,20,20,20,20,20,20,20,20,15,15,15,15,15,15
+    steady,archive,2027-10-01,2028-09-30,3
+    growth,archive,2027-10-01,2028-09-30,5
+    """
+  with_files(given, rows, () => {
+    expect run_command("p.json d.csv") == CommandResult { stdout: shared_budget_plan }
+  })
+}
+
+// One budget needs at least 4.44 servers, and the other allows at most 4.79.
+test "no plan fits budgets that only a fraction of a server would" with scenarios {
+  given = `
+    {
+      "first_month": "2027-01", "last_month": "2027-12", "fiscal_year_starts": 1, "caps": [],
+      "budgets": [
+        {"fiscal_year": 2027, "scenario": "low", "amount": 11500},
+        {"fiscal_year": 2027, "scenario": "high", "amount": 35000}
+      ],
+      "scenarios": [{"name": "low", "probability": 0.5}, {"name": "high", "probability": 0.5}],
+      "services": [{
+        "name": "web", "hourly_rate": 0.5, "retires": "2027-12",
+        "offers": [{"name": "1-year", "term_months": 12, "monthly": 200}]
+      }]
+    }
+    `
+  rows = """
+    scenario,service,from,to,servers
+    low,web,2027-01-01,2027-12-31,2
+    high,web,2027-01-01,2027-12-31,10
+    """
+  stderr = "planner: no plan fits the budgets\n"
+    + "planner: the plan without budgets overspends in FY2027, high, by 4,840.00\n"
+  with_files(given, rows, () => {
+    expect run_command("p.json d.csv") == CommandResult { exit_code: 1, stderr }
   })
 }

@@ -145,6 +145,13 @@ pub fn one_sided_purchases(world: World, edit rng: random.Rng) -> List<Purchase>
 // have 1% to spare.
 pub fn with_budgets(take world: World, seed: u32) -> World {
   var rng = random.new(seed)
+
+  // One scenario is often much the quieter, so that the two call for different plans.
+  divisor = rng.between(1, 3)
+  for edit site in world.sites {
+    site.demand[0] = site.demand[0].map(day => day.map(servers => servers / divisor))
+  }
+
   bought = one_sided_purchases(world, edit rng)
   percent = rng.between(100, 101)
   for year in worlds.years.filter(each => not world.months_in(each).is_empty()) {

@@ -23,13 +23,13 @@ pub fn cents_rounded_up(cost: Cost) -> Cents { (cost + cent - 1).floor_div(cent)
 
 // Formats an amount as 1,234.50.
 pub fn text(amount: Cents) -> Text {
-  require amount >= 0
-
-  "{(amount / 100).text().with_commas()}.{Int(amount % 100).zero_pad(2)}"
+  sign = if amount < 0 { "-" } else { "" }
+  "{sign}{(amount.abs() / 100).text().with_commas()}.{Int(amount.abs() % 100).zero_pad(2)}"
 }
 
 expect text(0) == "0.00"
 expect text(123_456_705) == "1,234,567.05"
+expect text(-5) == "-0.05"
 expect nearest_cents(cent + cent / 2 - 1) == 1
 expect nearest_cents(cent + cent / 2) == 2
 expect cents_rounded_up(cent) == 1

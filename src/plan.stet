@@ -83,31 +83,69 @@ pub fn make(portfolio: Portfolio, demands: [Demand], max_effort: Int = search.us
   }
 
   problem = Problem.new(portfolio, demands)
-  found = search.best_plan(problem, max_effort)
-
-  purchases = problem.purchases(found.mixes)
-  overruns = spending.overruns(portfolio, demands, purchases)
-  if not overruns.is_empty() { fail OverBudget { is_certain: false, overruns } }
-  proof costs_match(problem, portfolio, demands, purchases)
-  proof costs_match(problem, portfolio, demands, [])
-  proof no_purchases_beat(problem, portfolio, demands, found.unrounded_cost)
-  proof if found.is_cheapest {
-    no_purchases_beat(problem, portfolio, demands, found.cost - cent + 1)
+  var found = choose(problem, max_effort) catch _ { panic("buying nothing is within the caps") }
+  if not portfolio.budgets.is_empty() {
+    found = within_budgets(portfolio, demands, found, max_effort)
   }
 
-  ledger = ledger_for(portfolio, purchases)
+  ledger = ledger_for(portfolio, found.purchases)
 
   var usage = List<Usage>()
   for at, market in problem.markets { usage.append(usage_of(portfolio, market, found.mixes[at])) }
   Plan {
     ledger,
-    spending: spending.rows(portfolio, demands, purchases),
+    spending: spending.rows(portfolio, demands, found.purchases),
     usage,
     cost: found.cost,
     unrounded_cost: found.unrounded_cost,
     cost_without_purchases: problem.cost(problem.no_purchases()),
     is_cheapest: found.is_cheapest,
   }
+}
+
+// What a search found, with its mixes also listed as purchases.
+data Choice {
+  mixes: List<Mix>,
+  purchases: List<Entry>,
+  cost: Cost,
+  unrounded_cost: Cost,
+  is_cheapest: Bool,
+}
+
+fn choose(problem: Problem, max_effort: Int) -> Choice {
+  search.Outcome { mixes, cost, unrounded_cost, is_cheapest, .. } =
+    search.best_plan(problem, max_effort)
+  Choice { purchases: problem.purchases(mixes), mixes, cost, unrounded_cost, is_cheapest }
+}
+
+// `usual` is the choice without budgets. Its purchases stand if they keep them all.
+fn within_budgets(
+  portfolio: Portfolio,
+  demands: [Demand],
+  take usual: Choice,
+  max_effort: Int,
+) -> Choice {
+  proved require demand.covers(portfolio, demands)
+
+  problem = Problem.new(portfolio, demands, portfolio.budgets)
+  overruns = spending.overruns(portfolio, demands, usual.purchases)
+  if overruns.is_empty() {
+    // The budgets may still rule out the fractions that were cheapest.
+    root = search.unrounded(problem) else panic("the usual choice fits")
+    unrounded_cost = max(root.floor, usual.unrounded_cost)
+    is_cheapest = usual.is_cheapest or usual.cost < unrounded_cost + cent
+    return Choice { ..usual, unrounded_cost, is_cheapest }
+  }
+
+  found = choose(problem, max_effort) catch e {
+    fail OverBudget { is_certain: e.is_certain, overruns }
+  }
+
+  if not spending.overruns(portfolio, demands, found.purchases).is_empty() {
+    panic("the optimizer broke a budget")
+  }
+
+  found
 }
 
 spec fn are_legal(portfolio: Portfolio, purchases: [Entry]) -> Bool {

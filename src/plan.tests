@@ -5,16 +5,20 @@ import ./worlds { World }
 import ./report
 
 fn cheapest_by_trying_all(world: World) -> Cost {
+  costs_of_legal_plans(world).min() else panic("buying nothing is legal")
+}
+
+fn costs_of_legal_plans(world: World) -> List<Cost> {
   choices = model.choices(world)
-  var best = expected_cost(world, [])
+  var costs = List<Cost>()
   for counts in worlds.every_mix(choices.size) {
     var purchases = copy choices
     for at, servers in counts { purchases[at].holding.servers = servers }
     purchases.retain(purchase => purchase.holding.servers > 0)
-    if is_legal(world, purchases) { best = min(best, expected_cost(world, purchases)) }
+    if is_legal(world, purchases) { costs.push(expected_cost(world, purchases)) }
   }
 
-  best
+  costs
 }
 
 test "a plan is legal, and its figures match the model's" (seed: u32) {
@@ -88,4 +92,58 @@ test "the largest amounts over the longest period give a legal plan" {
   plan = world.plan(max_effort: 300_000)
   expect is_legal(world, purchases_in(world, plan))
   expect report.text(plan) succeeds
+}
+
+test "with budgets, the plan is the cheapest of all, and no plan fits just if none does" {
+  var refused = 0, changed = 0, dearer_than_nothing = 0
+  for seed in u32(0)..600 {
+    usual = if seed % 3 == 0 { worlds.generate_near_caps(seed) } else { worlds.generate(seed) }
+    world = model.with_budgets(usual, seed)
+    cheapest = costs_of_legal_plans(world).min() else {
+      expect world.plan() fails OverBudget { is_certain: true, .. }
+      refused += 1
+      continue
+    }
+
+    plan = world.plan()
+    purchases = purchases_in(world, plan)
+    expect is_legal(world, purchases) and plan.cost == expected_cost(world, purchases)
+    expect plan.unrounded_cost <= cheapest
+    expect (in_cents(plan.unrounded_cost) - reference.unrounded_cents(world)).abs() < 0.01
+    expect plan.is_cheapest and plan.cost < cheapest + money.cent
+    changed += Int(plan.cost > World { ..world, budgets: Map() }.plan().cost)
+    dearer_than_nothing += Int(plan.cost > plan.cost_without_purchases)
+  }
+
+  expect refused >= 50 and changed >= 20 and dearer_than_nothing > 0
+}
+
+// The search is cut short, so that searching again with the budgets would often buy something else.
+test "budgets that the usual plan keeps don't change its purchases" (seed: u32) {
+  var world = worlds.generate_long(seed)
+  usual = purchases_in(world, world.plan(max_effort: 50_000))
+  for month in 0..world.month_count {
+    year = world.fiscal_year_of(month)
+    for scenario in 0..2 {
+      world.budgets[(year, scenario)] = model.spending(world, usual, year, scenario)
+    }
+  }
+
+  plan = world.plan(max_effort: 50_000)
+  expect purchases_in(world, plan) == usual
+  expect (in_cents(plan.unrounded_cost) - reference.unrounded_cents(world)).abs() < 0.001
+}
+
+test "a search that's cut short doesn't say that no plan fits" {
+  var stopped = 0
+  for seed in u32(0)..100 {
+    world = model.with_budgets(worlds.generate_long(seed), seed)
+    _ = world.plan(max_effort: 0) catch OverBudget(over) {
+      expect over.is_certain == not reference.fractions_fit(world)
+      stopped += Int(not over.is_certain)
+      continue
+    }
+  }
+
+  expect stopped > 0
 }

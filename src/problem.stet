@@ -110,6 +110,8 @@ pub spec fn is_room_for(room: Int, limit: Limit, portfolio: Portfolio, budgets: 
   }
 }
 
+pub fn Problem.has_budgets(self) -> Bool { @limits.any(limit => limit.scenario is not none) }
+
 pub fn Problem.no_purchases(self) -> List<Mix> {
   claim result.size == @markets.size
   claim total_cost(@markets, result) == cost_of(@markets, [])

@@ -88,9 +88,11 @@ fn maximize(gains: [F64], limits: [Limit], easy_count: Int) -> (F64, List<F64>)?
   last = gains.size + limits.size
   var rows = List.filled(limits.size + 1, List.filled(last + 1, 0.0))
   for at, limit in limits {
-    for (variable, factor) in limit.terms { rows[at][variable] = F64(factor) }
+    // With no factor above 1, the same thresholds suit prices of any size.
+    scale = F64(1 + limit.terms.sum(term => term.1.abs()))
+    for (variable, factor) in limit.terms { rows[at][variable] = F64(factor) / scale }
     rows[at][gains.size + at] = 1.0
-    rows[at][last] = F64(limit.most)
+    rows[at][last] = F64(limit.most) / scale
   }
 
   for variable, gain in gains { rows[limits.size][variable] = -gain }
@@ -106,8 +108,8 @@ fn maximize(gains: [F64], limits: [Limit], easy_count: Int) -> (F64, List<F64>)?
   }
 
   while rows[..limits.size].find_min_by(row => row[last]) is some(leaving)
-      and rows[leaving][last] < -1e-7 {
-    columns = List.filled_by(last, at => at).filter(at => rows[leaving][at] < -1e-7)
+      and rows[leaving][last] < -1e-11 {
+    columns = List.filled_by(last, at => at).filter(at => rows[leaving][at] < -1e-9)
     column = try columns.min_by(at => rows[limits.size][at] / -rows[leaving][at])
     pivot(edit rows, leaving, column)
     basis[leaving] = column

@@ -1,4 +1,4 @@
-// Turns fractions of servers into whole ones without breaking a cap.
+// Turns fractions of servers into whole ones.
 import ./market { Market, Mix }
 import ./money { Cents, Cost, cent }
 import ./problem { Problem }
@@ -7,7 +7,7 @@ import ./relaxation { Blend }
 // A number of servers that's this close to a whole one is rounded to it.
 const noise = 1e-6
 
-// Rounds every purchase down, and then spends what that frees.
+// Rounds every purchase down, and then spends what that frees. It never breaks a cap.
 pub fn round(problem: Problem, blends: [Blend]) -> List<Mix> {
   var draft = Draft.new(problem)
   for market, blend in blends {
@@ -23,6 +23,21 @@ pub fn round(problem: Problem, blends: [Blend]) -> List<Mix> {
 
   draft.top_up(problem)
   draft.mixes
+}
+
+// Rounds each offer's running total of purchases, so that no month's servers stray far from the
+// blend's. That may break a limit.
+pub fn nearest(market: Market, blend: Blend) -> Mix {
+  var mix = Mix(), carried = Map<Text, F64>()
+  for at, option in market.options {
+    edit fraction = carried.get_or_insert(option.contract.offer.name, 0.0)
+    wanted = blend.servers(at) + fraction
+    servers = (wanted + 0.5).floor().to_int() else panic("a blend is finite")
+    fraction = wanted - F64(servers)
+    mix.push(servers)
+  }
+
+  mix
 }
 
 data Pick { market: Int, option: Int }

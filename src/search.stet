@@ -18,6 +18,9 @@ import ./rounding
 // limit, so that the same input always gives the same plan.
 pub const usual_effort = 500_000_000
 
+// A search that has no plan yet may work this many times as long.
+const patience = 4
+
 // `is_cheapest` says that the search finished, so no whole-server plan saves a cent on this one.
 // `effort` is the work that it did after finding the unrounded optimum.
 pub data Outcome {
@@ -27,6 +30,12 @@ pub data Outcome {
   is_cheapest: Bool,
   effort: Int,
 }
+
+// `is_certain` says that the search finished, so no whole-server plan keeps the limits.
+pub data NoPlan { is_certain: Bool }
+
+// The cheapest whole-server plan within the limits that has been seen.
+data Leader { mixes: List<Mix>, cost: Cost }
 
 // A narrower range for one option's servers.
 data Cut { market: Int, option: Int, least: Int, most: Int }
@@ -50,41 +59,40 @@ pub spec fn is_never_beaten(problem: Problem, cost: Int) -> Bool {
 }
 
 pub fn best_plan(problem: Problem, max_effort: Int = usual_effort) -> Outcome {
-  claim result.mixes.size == problem.markets.size
-  claim result.cost == total_cost(problem.markets, result.mixes)
-  claim result.cost <= cost_of(problem.markets, [])
-  claim is_never_beaten(problem, result.unrounded_cost)
-  claim if result.is_cheapest { is_never_beaten(problem, result.cost - cent + 1) }
-
-  widest = problem.markets.map(market => Bounds.widest(market))
-  root = relaxation.solve(problem, widest) else panic("buying nothing is within the caps")
-  proof widest_lose_nothing(problem, widest, root.floor)
-  nothing = problem.no_purchases()
-  var best = Outcome {
-    mixes: nothing,
-    cost: problem.cost(nothing),
-    unrounded_cost: root.floor,
-    is_cheapest: true,
-    effort: 0,
+  claim if succeeds { result.mixes.size == problem.markets.size }
+  claim if succeeds { result.cost == total_cost(problem.markets, result.mixes) }
+  claim if succeeds { is_never_beaten(problem, result.unrounded_cost) }
+  claim if succeeds and result.is_cheapest { is_never_beaten(problem, result.cost - cent + 1) }
+  claim if is_affordable(problem, problem.no_purchases()) {
+    succeeds and result.cost <= cost_of(problem.markets, [])
   }
 
-  best.consider(problem, root)
+  widest = problem.markets.map(market => Bounds.widest(market))
+  root = unrounded(problem) else fail NoPlan { is_certain: true }
+  var best: Leader? = none, is_thorough = true, effort = 0
+  consider(edit best, problem, problem.no_purchases())
+  consider(edit best, problem, round(problem, root))
   var open = Heap<Branch>()
   open.push(Branch { cuts: [], relaxed: root }, has_lower_floor)
-  while open.pop(has_lower_floor) is some(branch) and best.may_lose_to(branch.relaxed) {
+  while open.pop(has_lower_floor) is some(branch) and may_lose_to(best, branch.relaxed) {
     invariant is_heap(open.items(), has_lower_floor)
-    invariant if best.is_cheapest {
-      loses_no_winner(problem, widest, best.cost, open.items(), [], [])
+    invariant if is_thorough {
+      loses_no_winner(problem, widest, best?.cost, open.items(), [], [])
     }
 
-    if best.effort >= max_effort { return Outcome { ..best, is_cheapest: false } }
+    allowed = if best is none { patience * max_effort } else { max_effort }
+    if effort >= allowed {
+      is_thorough = false
+      break
+    }
+
     halves = split(problem, narrowed(copy widest, branch.cuts), branch.relaxed)
 
     // Only floating-point error leaves a floor too low with no fraction to split.
-    if halves.is_empty() { best.is_cheapest = false }
+    if halves.is_empty() { is_thorough = false }
     for at, cut in halves {
-      invariant if best.is_cheapest {
-        loses_no_winner(problem, widest, best.cost, open.items(), branch.cuts, halves[at..])
+      invariant if is_thorough {
+        loses_no_winner(problem, widest, best?.cost, open.items(), branch.cuts, halves[at..])
       }
 
       cuts = with_cut(branch.cuts, cut)
@@ -99,11 +107,11 @@ pub fn best_plan(problem: Problem, max_effort: Int = usual_effort) -> Outcome {
         }
       }
 
-      effort_left = max_effort - best.effort
+      effort_left = allowed - effort
       relaxed = relaxation.solve(problem, bounds, branch.relaxed.blends, effort_left) else continue
-      best.effort += relaxed.effort
-      if not best.may_lose_to(relaxed) { continue }
-      best.consider(problem, relaxed)
+      effort += relaxed.effort
+      if not may_lose_to(best, relaxed) { continue }
+      consider(edit best, problem, round(problem, relaxed))
       spec before = open.items()
       spec added = Branch { cuts, relaxed }
       open.push(Branch { cuts, relaxed }, has_lower_floor)
@@ -118,27 +126,40 @@ pub fn best_plan(problem: Problem, max_effort: Int = usual_effort) -> Outcome {
     }
   }
 
-  prove if best.is_cheapest { is_never_beaten(problem, best.cost - cent + 1) } by {
-    widest_lose_nothing(problem, widest, best.cost - cent + 1)
-  }
+  Leader { mixes, cost } = best else fail NoPlan { is_certain: is_thorough }
+  Outcome { mixes, cost, unrounded_cost: root.floor, is_cheapest: is_thorough, effort }
+}
 
-  best
+// The unrounded optimum. Returns none if it finds that not even fractions of servers would fit.
+pub fn unrounded(problem: Problem) -> Relaxation? {
+  claim if result is some(root) { is_never_beaten(problem, root.floor) }
+
+  widest = problem.markets.map(market => Bounds.widest(market))
+  root = try relaxation.solve(problem, widest)
+  proof widest_lose_nothing(problem, widest, root.floor)
+  root
 }
 
 fn has_lower_floor(a: Branch, b: Branch) -> Bool { a.relaxed.floor < b.relaxed.floor }
 
-fn Outcome.may_lose_to(self, relaxed: Relaxation) -> Bool { relaxed.floor + cent <= @cost }
+fn may_lose_to(best: Leader?, relaxed: Relaxation) -> Bool {
+  leader = best else return true
+  relaxed.floor + cent <= leader.cost
+}
 
-fn Outcome.consider(edit self, problem: Problem, relaxed: Relaxation) {
-  claim @cost <= old @cost
-  claim if (old @mixes).size == problem.markets.size { @mixes.size == problem.markets.size }
-  claim if old @cost == total_cost(problem.markets, old @mixes) {
-    @cost == total_cost(problem.markets, @mixes)
-  }
+// Rounding down keeps a cap, but it adds rental, which can break a budget.
+fn round(problem: Problem, relaxed: Relaxation) -> List<Mix> {
+  if not problem.has_budgets() { return rounding.round(problem, relaxed.blends) }
+  List.filled_by(
+    relaxed.blends.size,
+    at => rounding.nearest(problem.markets[at], relaxed.blends[at]),
+  )
+}
 
-  mixes = rounding.round(problem, relaxed.blends)
+fn consider(edit best: Leader?, problem: Problem, take mixes: List<Mix>) {
   cost = problem.cost(mixes)
-  if cost < @cost { (@mixes, @cost) = (mixes, cost) }
+  if best is some(leader) and leader.cost <= cost { return }
+  if problem.can_afford(mixes) { best = Leader { mixes, cost } }
 }
 
 // A branch can split the same option thousands of times, so only its latest cut is kept.

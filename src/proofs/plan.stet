@@ -4,7 +4,12 @@
 // with the same cost, and the same payments in each capped year.
 part of plan
 
-proof fn no_purchases_beat(problem: Problem, portfolio: Portfolio, demands: [Demand], floor: Int) {
+pub proof fn no_purchases_beat(
+  problem: Problem,
+  portfolio: Portfolio,
+  demands: [Demand],
+  floor: Int,
+) {
   require has_markets_for(problem, portfolio, demands), has_rooms_for(problem, portfolio, [])
   require is_never_beaten(problem, floor)
   claim every others: List<Entry> {

@@ -5,10 +5,10 @@
 // floor that low, there are no winners.
 part of search
 
-spec fn is_winner(problem: Problem, widest: [Bounds], cost: Int, mixes: [Mix]) -> Bool {
+spec fn is_winner(problem: Problem, widest: [Bounds], cost: Cost?, mixes: [Mix]) -> Bool {
   are_within(widest, mixes)
     and is_affordable(problem, mixes)
-    and total_cost(problem.markets, mixes) + cent <= cost
+    and if cost is some(to_beat) { total_cost(problem.markets, mixes) + cent <= to_beat }
 }
 
 spec fn obeys(cut: Cut, mixes: [Mix]) -> Bool {
@@ -38,7 +38,7 @@ spec fn is_in(problem: Problem, branch: Branch, mixes: [Mix]) -> Bool {
 spec fn loses_no_winner(
   problem: Problem,
   widest: [Bounds],
-  cost: Int,
+  cost: Cost?,
   open: [Branch],
   cuts: [Cut],
   halves: [Cut],
