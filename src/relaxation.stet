@@ -31,7 +31,7 @@ pub fn Blend.servers(self, option: Int) -> F64 {
 // No plan within the limits and the bounds costs less than `floor`. It's worked out in integers,
 // and holds for any prices, so a rounding error in the simplex method can only leave it too low.
 // `effort` is a rough count of the inner loops' steps.
-pub data Relaxation { floor: Cost, blends: List<Blend>, effort: Int }
+pub data Relaxation { floor: Cost, blends: List<Blend>, prices: List<LimitPrice>, effort: Int }
 
 // A mix for each market, however large.
 pub spec data Rivals { mixes: List<List<Int>> }
@@ -55,7 +55,7 @@ pub spec fn has_no_plan(problem: Problem, bounds: [Bounds]) -> Bool {
 }
 
 // The Cost that's charged for each cent of a limit.
-type LimitPrice = Charge
+pub type LimitPrice = Charge
 
 // A mix, with its cost, and the payments and rented server-hours that count toward each limit.
 data Proposal { mix: Mix, cost: Cost, payments: List<Cents>, hours: List<Hours> }
@@ -126,7 +126,7 @@ pub fn solve(
       if is_done and stage + 1 < penalties.size { (stage, is_done) = (stage + 1, false) }
     }
 
-    if is_done or effort >= max_effort { return Relaxation { floor, blends, effort } }
+    if is_done or effort >= max_effort { return Relaxation { floor, blends, prices, effort } }
     if trial.floor == floor { best = trial }
   }
 }

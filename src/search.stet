@@ -12,17 +12,15 @@ import ./market { Market, Mix, Option, mix_cost, over_mix, rental_in, servers_ad
 import ./money { Cost, cent }
 import ./problem { Problem, cost_of, is_affordable, total_cost, total_paid }
 import ./relaxation { Relaxation, Rivals, are_within, is_at_most, is_floor }
+import ./repair { Repairer }
 import ./rounding
 
 // The work allowed, in the units of `Relaxation.effort`. It takes a few seconds. It isn't a time
 // limit, so that the same input always gives the same plan.
 pub const usual_effort = 500_000_000
 
-// A search that has no plan yet may work this many times as long.
-const patience = 4
-
 // `is_cheapest` says that the search finished, so no whole-server plan saves a cent on this one.
-// `effort` is the work that it did after finding the unrounded optimum.
+// `effort` is the work that it did after finding the unrounded optimum, apart from rounding.
 pub data Outcome {
   mixes: List<Mix>,
   cost: Cost,
@@ -69,9 +67,9 @@ pub fn best_plan(problem: Problem, max_effort: Int = usual_effort) -> Outcome {
 
   widest = problem.markets.map(market => Bounds.widest(market))
   root = unrounded(problem) else fail NoPlan { is_certain: true }
-  var best: Leader? = none, is_thorough = true, effort = 0
+  var best: Leader? = none, is_thorough = true, effort = 0, repairer = Repairer.new()
   consider(edit best, problem, problem.no_purchases())
-  consider(edit best, problem, round(problem, root))
+  consider(edit best, problem, round(problem, widest, root, edit repairer, 0, max_effort))
   var open = Heap<Branch>()
   open.push(Branch { cuts: [], relaxed: root }, has_lower_floor)
   while open.pop(has_lower_floor) is some(branch) and may_lose_to(best, branch.relaxed) {
@@ -80,7 +78,7 @@ pub fn best_plan(problem: Problem, max_effort: Int = usual_effort) -> Outcome {
       loses_no_winner(problem, widest, best?.cost, open.items(), [], [])
     }
 
-    allowed = if best is none { patience * max_effort } else { max_effort }
+    allowed = patience(best) * max_effort
     if effort >= allowed {
       is_thorough = false
       break
@@ -111,7 +109,9 @@ pub fn best_plan(problem: Problem, max_effort: Int = usual_effort) -> Outcome {
       relaxed = relaxation.solve(problem, bounds, branch.relaxed.blends, effort_left) else continue
       effort += relaxed.effort
       if not may_lose_to(best, relaxed) { continue }
-      consider(edit best, problem, round(problem, relaxed))
+      rounded =
+        round(problem, widest, relaxed, edit repairer, patience(best) * effort, allowed - effort)
+      consider(edit best, problem, rounded)
       spec before = open.items()
       spec added = Branch { cuts, relaxed }
       open.push(Branch { cuts, relaxed }, has_lower_floor)
@@ -147,16 +147,32 @@ fn may_lose_to(best: Leader?, relaxed: Relaxation) -> Bool {
   relaxed.floor + cent <= leader.cost
 }
 
-// Rounding down keeps a cap, but it adds rental, which can break a budget.
-fn round(problem: Problem, relaxed: Relaxation) -> List<Mix> {
+// A search that has no plan yet works this many times as long.
+fn patience(best: Leader?) -> Int {
+  if best is none { 2 } else { 1 }
+}
+
+// With budgets, a repair only begins if those so far have taken no more effort than the search has
+// `earned` for them, which leaves it time to finish. One repair may go `max_effort` past that.
+fn round(
+  problem: Problem,
+  widest: [Bounds],
+  relaxed: Relaxation,
+  edit repairer: Repairer,
+  earned: Int,
+  max_effort: Int,
+) -> List<Mix>? {
   if not problem.has_budgets() { return rounding.round(problem, relaxed.blends) }
-  List.filled_by(
-    relaxed.blends.size,
-    at => rounding.nearest(problem.markets[at], relaxed.blends[at]),
+  repairer.round(
+    problem,
+    widest,
+    relaxed,
+    if repairer.effort <= earned { earned + max_effort } else { 0 },
   )
 }
 
-fn consider(edit best: Leader?, problem: Problem, take mixes: List<Mix>) {
+fn consider(edit best: Leader?, problem: Problem, take found: List<Mix>?) {
+  mixes = take found else return
   cost = problem.cost(mixes)
   if best is some(leader) and leader.cost <= cost { return }
   if problem.can_afford(mixes) { best = Leader { mixes, cost } }

@@ -1,0 +1,216 @@
+// Turns fractions of servers into whole ones that keep the budgets.
+//
+// Rounding down keeps a cap, but a budget can be broken by too few servers as well as too many. So
+// this rounds to the nearest, fines the plan for each cent that it's over a limit, and swaps
+// servers while that lowers its cost plus its fines. Then it raises the fines that are still being
+// paid, and goes on. It may miss a plan that exists, which only leaves the search more to do.
+import random
+import ./flow { Bounds }
+import ./market { Market, Mix, Option }
+import ./money { Cost, cent }
+import ./problem { Problem }
+import ./relaxation { Relaxation }
+import ./rounding
+
+const rounds = 40
+const drops_per_shake = 3
+
+// One is kept for a whole search. Its seed is fixed, so the same input always gives the same plan.
+pub type Repairer { rng: random.Rng, pub readonly effort: Int }
+
+pub fn Repairer.new() -> Repairer { Repairer { rng: random.new(1), effort: 0 } }
+
+// Returns the cheapest plan within the limits that it comes across. It stops swapping once its
+// effort, over all of its calls, reaches `max_effort`.
+pub fn Repairer.round(
+  edit self,
+  problem: Problem,
+  widest: [Bounds],
+  relaxed: Relaxation,
+  max_effort: Int,
+) -> List<Mix>? {
+  var draft = Draft.new(problem, widest, relaxed)
+  var best: Draft? = if draft.fits() { draft } else { none }
+  for turn in 0..2 * rounds {
+    if @effort >= max_effort { break }
+
+    // Every other turn starts from a shaken copy, to find trades that no single swap would.
+    is_shaken = turn % 2 == 1
+    var trial = copy draft
+    if is_shaken { @shake(edit trial, problem) }
+    @settle(edit trial, problem, widest, max_effort)
+    if trial.fits() and trial.cost < (best?.cost else Cost.max_value()) { best = trial }
+    if trial.score() < draft.score() { draft = trial }
+    if is_shaken { draft.adjust_fines() }
+  }
+
+  best?.mixes
+}
+
+// Gives up a few servers at random, so that another service can use their room.
+fn Repairer.shake(edit self, edit draft: Draft, problem: Problem) {
+  for _ in 0..drops_per_shake {
+    at = @rng.choice(positive(draft.mixes.map(mix => mix.sum()))) else return
+    drop = Swap { dropped: @rng.choice(positive(draft.mixes[at])), added: none }
+    draft.set_mix(problem.markets[at], at, drop.applied(draft.mixes[at], 1))
+  }
+}
+
+// Makes each market's best swap, in a random order, until none has one that helps.
+fn Repairer.settle(
+  edit self,
+  edit draft: Draft,
+  problem: Problem,
+  widest: [Bounds],
+  max_effort: Int,
+) {
+  var has_moved = true, order = List.filled_by(widest.size, at => at)
+  @rng.shuffle(edit order)
+  while has_moved {
+    has_moved = false
+    for at in order {
+      if @effort >= max_effort { return }
+      market = problem.markets[at]
+      chosen = draft.best_swap(market, draft.mixes[at], edit @effort) else continue
+
+      // A swap grows while it succeeds, since it may take many cheap servers to offset a dear one.
+      var servers = 1
+      while draft.adopt(market, at, widest[at].nearest(chosen.applied(draft.mixes[at], servers))) {
+        (servers, has_moved) = (2 * servers, true)
+      }
+    }
+  }
+}
+
+// The positions of the counts that are above zero.
+fn positive(counts: [Int]) -> List<Int> {
+  List.filled_by(counts.size, at => at).filter(at => counts[at] > 0)
+}
+
+// `excesses` is how far the mixes are over each limit, and `fines` is the charge for a cent of
+// that.
+type Draft { mixes: List<Mix>, cost: Cost, excesses: List<Cost>, fines: List<F64> }
+
+// It gives up a server on one of a market's options, or buys one, or both.
+data Swap { dropped: Int?, added: Int? }
+
+fn in_cents(cost: Cost) -> F64 { F64(cost) / F64(cent) }
+
+fn Draft.new(problem: Problem, widest: [Bounds], relaxed: Relaxation) -> Draft {
+  mixes = List.filled_by(widest.size, at => {
+    widest[at].nearest(rounding.nearest(problem.markets[at], relaxed.blends[at]))
+  })
+
+  // Breaking a limit pays unless its fine is above its price.
+  fines = relaxed.prices.map(price => 1.2 * in_cents(price) + 0.05)
+  Draft { cost: problem.cost(mixes), excesses: problem.excesses(mixes), mixes, fines }
+}
+
+fn Draft.fits(self) -> Bool { @excesses.all(excess => excess <= 0) }
+
+// Once a plan fits, lower fines let it cross a limit on the way to a cheaper one.
+fn Draft.adjust_fines(edit self) {
+  fits = @fits()
+  for limit, excess in @excesses {
+    if fits { @fines[limit] *= 0.7 } else if excess > 0 { @fines[limit] *= 1.6 }
+  }
+}
+
+fn Swap.applied(self, mix: Mix, servers: Int) -> Mix {
+  var swapped = copy mix
+  if @dropped is some(at) { swapped[at] -= servers }
+  if @added is some(at) { swapped[at] += servers }
+  swapped
+}
+
+// Gives a market this mix if that lowers the cost plus the fines.
+fn Draft.adopt(edit self, market: Market, at: Int, take mix: Mix) -> Bool {
+  (before, previous) = (@score(), @mixes[at])
+  @set_mix(market, at, mix)
+  if @score() < before { return true }
+  @set_mix(market, at, previous)
+  false
+}
+
+fn Draft.set_mix(edit self, market: Market, at: Int, take mix: Mix) {
+  @cost += market.cost(mix) - market.cost(@mixes[at])
+  (before, after) = (market.spending(@mixes[at], @fines.size), market.spending(mix, @fines.size))
+  for limit in 0..@fines.size { @excesses[limit] += after[limit] - before[limit] }
+  @mixes[at] = mix
+}
+
+fn Draft.score(self) -> F64 { in_cents(@cost) + @fined() }
+
+fn Draft.fined(self) -> F64 {
+  var total = 0.0
+  for limit, excess in @excesses { total += @fines[limit] * in_cents(max(excess, 0)) }
+  total
+}
+
+// The swap that would help most, going by floating point. Returns none if none would help.
+fn Draft.best_swap(self, market: Market, mix: Mix, edit effort: Int) -> Swap? {
+  var best: Swap? = none, lowest = @fined()
+  losses = Margins.new(market, mix, 0)
+  var drops: List<Int?> = [none]
+  for at in positive(mix) { drops.push(at) }
+  for dropped in drops {
+    var cost = 0.0, excesses = @excesses.map(excess => in_cents(excess))
+    if dropped is some(at) {
+      cost = -losses.cost_of(market.options[at])
+      var score = cost
+      for limit, fine in @fines {
+        excesses[limit] -= losses.spending_of(market.options[at], limit)
+        score += fine * max(excesses[limit], 0.0)
+      }
+
+      if score < lowest { (best, lowest) = (Swap { dropped, added: none }, score) }
+    }
+
+    gains = Margins.new(market, Swap { dropped, added: none }.applied(mix, 1), 1)
+    effort += (market.options.size + 4 * market.forecast.size) * (@fines.size + 4) / 4
+    for at, option in market.options {
+      var score = cost + gains.cost_of(option)
+      for limit, fine in @fines {
+        score += fine * max(excesses[limit] + gains.spending_of(option, limit), 0.0)
+      }
+
+      if score < lowest and dropped != at { (best, lowest) = (Swap { dropped, added: at }, score) }
+    }
+  }
+
+  best
+}
+
+// The cents of rental that one server saves before each month, in the expected cost and toward
+// each limit.
+type Margins { expected: List<F64>, metered: List<List<F64>> }
+
+// The server is the mix's last if `beyond` is 0, and its next if that's 1.
+fn Margins.new(market: Market, mix: Mix, beyond: Int) -> Margins {
+  nth = market.capacity(mix).map(servers => servers + beyond)
+  rate = in_cents(market.rental_for(1))
+  Margins {
+    expected: running_totals(nth.size, month => in_cents(market.saving(month, nth[month]))),
+    metered: market.meters.map(meter => {
+      running_totals(nth.size, month => {
+        curve = meter.curves.get(month - meter.from) else return 0.0
+        rate * F64(Int(curve.busy_hours(nth[month])))
+      })
+    }),
+  }
+}
+
+fn running_totals(size: Int, amount: fn(Int) -> F64) -> List<F64> {
+  var totals = List.filled(size + 1, 0.0)
+  for at in 0..size { totals[at + 1] = totals[at] + amount(at) }
+  totals
+}
+
+// What the server adds to the expected cost if it's on this option.
+fn Margins.cost_of(self, option: Option) -> F64 {
+  F64(Int(option.contract.total())) - (@expected[option.to] - @expected[option.from])
+}
+
+fn Margins.spending_of(self, option: Option, limit: Int) -> F64 {
+  F64(Int(option.payments[limit])) - (@metered[limit][option.to] - @metered[limit][option.from])
+}
