@@ -147,3 +147,55 @@ test "a search that's cut short doesn't say that no plan fits" {
 
   expect stopped > 0
 }
+
+// Halves the first scenario's demand, and sets budgets that a plan for the less likely one keeps.
+fn with_budgets_for_one_side(take world: World, spare_percent: Int) -> World {
+  for edit site in world.sites {
+    site.demand[0] = site.demand[0].map(day => day.map(servers => servers / 2))
+  }
+
+  one_sided = World { ..world, percents: if world.percents[0] < 50 { [100, 0] } else { [0, 100] } }
+  purchases = purchases_in(world, one_sided.plan(max_effort: 0))
+  for month in 0..world.month_count {
+    year = world.fiscal_year_of(month)
+    for scenario in 0..2 {
+      if world.budgets.has((year, scenario)) { continue }
+      spent = model.spending(world, purchases, year, scenario)
+      amount = spent + (spent * spare_percent).ceil_div(100)
+      if amount <= 10.pow(14) { world.budgets[(year, scenario)] = amount }
+    }
+  }
+
+  world
+}
+
+test "amounts of any size give a plan within budgets that have 1% to spare" {
+  // The last few once gave no plan.
+  seed = u32(each(List.filled_by(150, at => at) + [301, 334, 666, 849, 1002, 1138, 1312]))
+  world = with_budgets_for_one_side(worlds.generate_extreme(seed), spare_percent: 1)
+
+  // A search uses all of its effort, so only the few that need more are given it.
+  plan = world.plan(max_effort: 300_000) catch OverBudget { is_certain: false, .. } {
+    world.plan(max_effort: 20_000_000)
+  }
+
+  expect is_legal(world, purchases_in(world, plan))
+  expect report.text(plan) succeeds
+}
+
+test "with amounts of any size, budgets that one plan just keeps aren't said to fit none" (
+  seed: u32,
+) {
+  world = with_budgets_for_one_side(worlds.generate_extreme(seed), spare_percent: 0)
+  plan = world.plan(max_effort: 300_000) catch OverBudget { is_certain: false, .. } { return }
+  expect is_legal(world, purchases_in(world, plan))
+  expect plan.unrounded_cost <= plan.cost
+}
+
+test "with amounts of any size, budgets far out of reach don't stop the program" (seed: u32) {
+  var world = with_budgets_for_one_side(worlds.generate_extreme(seed), spare_percent: 0)
+  divisor = each(2, 1_000_000, Int.max_value())
+  for key in world.budgets.keys() { world.budgets[key] /= divisor }
+  plan = world.plan(max_effort: 300_000) catch OverBudget(_) { return }
+  expect is_legal(world, purchases_in(world, plan))
+}

@@ -112,6 +112,16 @@ pub spec fn is_room_for(room: Int, limit: Limit, portfolio: Portfolio, budgets: 
 
 pub fn Problem.has_budgets(self) -> Bool { @limits.any(limit => limit.scenario is not none) }
 
+// Takes one part in `share` off each budget's room.
+pub fn Problem.with_budgets_cut(self, share: Int) -> Problem {
+  var tighter = copy self
+  for at, limit in @limits {
+    if limit.scenario is not none { tighter.rooms[at] -= @rooms[at] / share }
+  }
+
+  tighter
+}
+
 pub fn Problem.no_purchases(self) -> List<Mix> {
   claim result.size == @markets.size
   claim total_cost(@markets, result) == cost_of(@markets, [])

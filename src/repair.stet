@@ -15,6 +15,9 @@ import ./rounding
 const rounds = 40
 const drops_per_shake = 3
 
+// The effort of looking through even the smallest market, in the units of `Relaxation.effort`.
+const upkeep = 200
+
 // One is kept for a whole search. Its seed is fixed, so the same input always gives the same plan.
 pub type Repairer { rng: random.Rng, pub readonly effort: Int }
 
@@ -167,7 +170,7 @@ fn Draft.best_swap(self, market: Market, mix: Mix, edit effort: Int) -> Swap? {
     }
 
     gains = Margins.new(market, Swap { dropped, added: none }.applied(mix, 1), 1)
-    effort += (market.options.size + 4 * market.forecast.size) * (@fines.size + 4) / 4
+    effort += upkeep + (market.options.size + 4 * market.forecast.size) * (@fines.size + 4) / 4
     for at, option in market.options {
       var score = cost + gains.cost_of(option)
       for limit, fine in @fines {

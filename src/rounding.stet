@@ -9,6 +9,15 @@ const noise = 1e-6
 
 // Rounds every purchase down, and then spends what that frees. It never breaks a cap.
 pub fn round(problem: Problem, blends: [Blend]) -> List<Mix> {
+  var draft = rounded_down(problem, blends)
+  draft.top_up(problem)
+  draft.mixes
+}
+
+// The same, without spending what's freed.
+pub fn down(problem: Problem, blends: [Blend]) -> List<Mix> { rounded_down(problem, blends).mixes }
+
+fn rounded_down(problem: Problem, blends: [Blend]) -> Draft {
   var draft = Draft.new(problem)
   for market, blend in blends {
     for option in 0..problem.markets[market].options.size {
@@ -21,8 +30,7 @@ pub fn round(problem: Problem, blends: [Blend]) -> List<Mix> {
     }
   }
 
-  draft.top_up(problem)
-  draft.mixes
+  draft
 }
 
 // Rounds each offer's running total of purchases, so that no month's servers stray far from the

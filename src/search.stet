@@ -69,7 +69,7 @@ pub fn best_plan(problem: Problem, max_effort: Int = usual_effort) -> Outcome {
   root = unrounded(problem) else fail NoPlan { is_certain: true }
   var best: Leader? = none, is_thorough = true, effort = 0, repairer = Repairer.new()
   consider(edit best, problem, problem.no_purchases())
-  consider(edit best, problem, round(problem, widest, root, edit repairer, 0, max_effort))
+  consider(edit best, problem, first_plan(problem, widest, root, edit repairer, max_effort))
   var open = Heap<Branch>()
   open.push(Branch { cuts: [], relaxed: root }, has_lower_floor)
   while open.pop(has_lower_floor) is some(branch) and may_lose_to(best, branch.relaxed) {
@@ -152,6 +152,29 @@ fn patience(best: Leader?) -> Int {
   if best is none { 2 } else { 1 }
 }
 
+// Rounds the unrounded optimum. That often just meets its budgets, so if it gives no plan, this
+// aims at lower ones, up to nearly 1%, which leaves room for the rounding.
+fn first_plan(
+  problem: Problem,
+  widest: [Bounds],
+  root: Relaxation,
+  edit repairer: Repairer,
+  max_effort: Int,
+) -> List<Mix>? {
+  if round(problem, widest, root, edit repairer, 0, max_effort) is some(mixes) { return mixes }
+  var best: Leader? = none
+  for share in [2000, 110] {
+    lower = try relaxation.solve(problem.with_budgets_cut(share), widest, root.blends, max_effort)
+    repaired = repairer.round(problem, widest, lower, repairer.effort + max_effort)
+    consider(edit best, problem, repaired)
+    consider(edit best, problem, rounding.round(problem, lower.blends))
+    consider(edit best, problem, rounding.down(problem, lower.blends))
+    if best is some(leader) { return leader.mixes }
+  }
+
+  none
+}
+
 // With budgets, a repair only begins if those so far have taken no more effort than the search has
 // `earned` for them, which leaves it time to finish. One repair may go `max_effort` past that.
 fn round(
@@ -163,12 +186,8 @@ fn round(
   max_effort: Int,
 ) -> List<Mix>? {
   if not problem.has_budgets() { return rounding.round(problem, relaxed.blends) }
-  repairer.round(
-    problem,
-    widest,
-    relaxed,
-    if repairer.effort <= earned { earned + max_effort } else { 0 },
-  )
+  until = if repairer.effort <= earned { earned + max_effort } else { 0 }
+  repairer.round(problem, widest, relaxed, until)
 }
 
 fn consider(edit best: Leader?, problem: Problem, take found: List<Mix>?) {
