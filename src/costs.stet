@@ -1,11 +1,12 @@
-// What a list of purchases is expected to cost. The claims use these definitions, and the code
-// doesn't, so they say nothing of how a plan is found.
+// What a list of purchases is expected to cost, and what it spends in a scenario. The claims use
+// these definitions, and the code doesn't, so they say nothing of how a plan is found.
 import ./contracts { price, servers_in }
-import ./curve { shortfall }
+import ./curve { Curve, hour, shortfall }
 import ./demand { Demand, Forecast }
-import ./ledger { Entry }
+import ./ledger { Entry, billed_in }
 import ./money { cent }
-import ./portfolio { Portfolio, Service, already_committed }
+import ./months { year_start }
+import ./portfolio { Budget, Portfolio, Service, already_committed, existing_entries }
 
 pub spec fn plan_cost(portfolio: Portfolio, demands: [Demand], purchases: [Entry]) -> Int {
   range_list(0, min(portfolio.services.size, demands.size)).sum(at => {
@@ -42,4 +43,75 @@ pub spec fn service_cost(
 
 pub spec fn servers_bought(purchases: [Entry], month: Int) -> Int {
   purchases.sum(entry => servers_in(entry.contract, month))
+}
+
+pub spec fn keeps_budgets(
+  portfolio: Portfolio,
+  demands: [Demand],
+  budgets: [Budget],
+  purchases: [Entry],
+) -> Bool {
+  every budget in budgets {
+    spent_in(portfolio, demands, purchases, budget.year, budget.scenario)
+      <= budget.amount.units * cent
+  }
+}
+
+// The whole year's committed payments, old and new, plus the scenario's rental.
+pub spec fn spent_in(
+  portfolio: Portfolio,
+  demands: [Demand],
+  purchases: [Entry],
+  year: Int,
+  scenario: Int,
+) -> Int {
+  billed_in(portfolio.fiscal.calendar, existing_entries(portfolio) + purchases, year) * cent
+    + scenario_rental(portfolio, demands, purchases, year, scenario)
+}
+
+pub spec fn scenario_rental(
+  portfolio: Portfolio,
+  demands: [Demand],
+  purchases: [Entry],
+  year: Int,
+  scenario: Int,
+) -> Int {
+  range_list(0, min(portfolio.services.size, demands.size)).sum(at => {
+    service_rental(portfolio, portfolio.services[at], demands[at], purchases, year, scenario)
+  })
+}
+
+pub spec fn service_rental(
+  portfolio: Portfolio,
+  service: Service,
+  needed: Demand,
+  purchases: [Entry],
+  year: Int,
+  scenario: Int,
+) -> Int {
+  forecast = needed.by_scenario.get(scenario) else return 0
+  hours_rented(portfolio, service, forecast, purchases, year) * service.hourly_rate.units * hour
+}
+
+pub spec fn hours_rented(
+  portfolio: Portfolio,
+  service: Service,
+  forecast: [Curve],
+  purchases: [Entry],
+  year: Int,
+) -> Int {
+  range_list(0, forecast.size).sum(at => {
+    committed = all_committed(service, purchases, portfolio.first_month + at)
+    if is_in_year(portfolio, at, year) { shortfall(forecast[at].levels, committed) } else { 0 }
+  })
+}
+
+// `at` counts months from the period's first.
+pub spec fn is_in_year(portfolio: Portfolio, at: Int, year: Int) -> Bool {
+  first = year_start(portfolio.fiscal.calendar, year)
+  first <= portfolio.first_month + at < first + 12
+}
+
+pub spec fn all_committed(service: Service, purchases: [Entry], month: Int) -> Int {
+  already_committed(service, month) + servers_bought(bought_for(service, purchases), month)
 }

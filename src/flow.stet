@@ -187,9 +187,28 @@ fn savings(market: Market, tariff: Tariff, capacity: [Int], beyond: Int) -> List
   })
 
   for limit, charge in tariff.hourly {
+    invariant saved.size == capacity.size
+    invariant every month, saving in saved {
+      saving == saved_so_far(market, tariff, limit, month, capacity[month] + beyond)
+    }
+
+    prove every month, committed in capacity {
+      nth = committed + beyond
+      saved_so_far(market, tariff, limit + 1, month, nth)
+        == saved_so_far(market, tariff, limit, month, nth)
+          + hours_saved(market, limit, month, nth) * charge
+    }
+
     if charge == 0 { continue }
     meter = market.meters[limit]
+    spec before = saved
     for at, curve in meter.curves {
+      invariant saved.size == capacity.size
+      invariant every month, saving in saved {
+        more = hours_saved(market, limit, month, capacity[month] + beyond) * charge
+        saving == before[month] + if month < meter.from + at { more } else { 0 }
+      }
+
       saved[meter.from + at] += curve.busy_hours(capacity[meter.from + at] + beyond) * charge
     }
   }

@@ -1,7 +1,7 @@
 // One service as the optimizer sees it: the contracts that it may buy, and what a mix of them is
 // expected to cost.
 import ./contracts { Contract, Servers, billed_between, price }
-import ./costs { servers_bought, service_cost }
+import ./costs { is_in_year, servers_bought, service_cost }
 import ./curve { Curve, Hours, hour, shortfall }
 import ./demand { Demand, Forecast }
 import ./ledger { Entry }
@@ -106,6 +106,27 @@ pub spec fn has_payments_for(option: Option, calendar: FiscalCalendar, limits: [
   }
 }
 
+// The meter has the limit's scenario in the months of its year, and nothing else.
+pub spec fn is_meter_for(meter: Meter, portfolio: Portfolio, needed: Demand, limit: Limit) -> Bool {
+  scenario = limit.scenario else return meter.curves.size == 0
+  forecast = needed.by_scenario.get(scenario) else return false
+  every month, curve in forecast {
+    is_metered = meter.from <= month < meter.from + meter.curves.size
+    is_metered == is_in_year(portfolio, month, limit.year)
+      and if is_metered { identical(meter.curves[month - meter.from], curve) }
+  }
+}
+
+pub spec fn has_meters_for(
+  market: Market,
+  portfolio: Portfolio,
+  needed: Demand,
+  limits: [Limit],
+) -> Bool {
+  market.meters.size == limits.size
+    and every at, limit in limits { is_meter_for(market.meters[at], portfolio, needed, limit) }
+}
+
 pub fn Market.new(
   portfolio: Portfolio,
   take service: Service,
@@ -120,6 +141,7 @@ pub fn Market.new(
   claim result.service == old service and result.first_month == portfolio.first_month
   claim identical(result.forecast, needed.expected)
   claim has_allowed_options(result, portfolio)
+  claim has_meters_for(result, portfolio, needed, limits)
   claim every option in result.options {
     has_payments_for(option, portfolio.fiscal.calendar, limits)
   }
@@ -138,6 +160,10 @@ pub fn Market.new(
 }
 
 fn Meter.new(portfolio: Portfolio, needed: Demand, limit: Limit) -> Meter {
+  proved require every forecast in needed.by_scenario { forecast.size == needed.expected.size }
+  claim is_meter_for(result, portfolio, needed, limit)
+  claim 0 <= result.from <= needed.expected.size - result.curves.size
+
   scenario = limit.scenario else return Meter { from: 0, curves: [] }
   forecast = needed.by_scenario[scenario]
 
@@ -185,12 +211,16 @@ pub spec fn mix_cost(market: Market, mix: [Int]) -> Int {
 
 // The rented server-hours that count toward a limit.
 pub spec fn metered_in(market: Market, limit: Int, month: Int, committed: Int) -> Int {
+  claim result >= 0
+
   meter = market.meters.get(limit) else return 0
   curve = meter.curves.get(month - meter.from) else return 0
   shortfall(curve.levels, committed)
 }
 
 pub spec fn metered(market: Market, mix: [Int], limit: Int) -> Int {
+  claim result >= 0
+
   range_list(0, market.forecast.size).sum(month => {
     metered_in(
       market,
@@ -203,6 +233,8 @@ pub spec fn metered(market: Market, mix: [Int], limit: Int) -> Int {
 
 // All that a mix counts toward a limit, as a Cost.
 pub spec fn spent(market: Market, mix: [Int], limit: Int) -> Int {
+  claim result >= paid(market.options, mix, limit) * cent
+
   paid(market.options, mix, limit) * cent
     + metered(market, mix, limit) * market.service.hourly_rate.units * hour
 }
@@ -300,12 +332,23 @@ pub fn Market.metered_hours(self, mix: Mix, limit_count: Int) -> List<Hours> {
   claim every limit, hours in result { hours == metered(self, mix, limit) }
 
   capacity = @capacity(mix)
-  @meters.map(meter => meter.rented(capacity))
+  List.filled_by(limit_count, limit => @rented_toward(limit, capacity))
 }
 
-fn Meter.rented(self, capacity: [Int]) -> Hours {
+fn Market.rented_toward(self, limit: Int, capacity: [Int]) -> Hours {
+  claim result
+    == range_list(0, capacity.size).sum(month => metered_in(self, limit, month, capacity[month]))
+
+  meter = @meters[limit]
+  if meter.curves.is_empty() { return 0 }
   var hours: Hours = 0
-  for at, curve in @curves { hours += curve.rented(capacity[@from + at]) }
+  for month, committed in capacity {
+    invariant hours
+      == range_list(0, month).sum(each => metered_in(self, limit, each, capacity[each]))
+
+    if meter.curves.get(month - meter.from) is some(curve) { hours += curve.rented(committed) }
+  }
+
   hours
 }
 
@@ -326,8 +369,30 @@ pub spec fn is_enough(market: Market, option: Option, servers: Int) -> Bool {
   servers >= 0 and every month, curve in market.forecast {
     if option.from <= month < option.to {
       every level in curve.levels { level.key <= market.existing[month] + servers }
+        and every meter in market.meters {
+          is_covered(meter, month, market.existing[month] + servers)
+        }
     }
   }
+}
+
+pub spec fn is_covered(meter: Meter, month: Int, committed: Int) -> Bool {
+  if meter.curves.get(month - meter.from) is some(curve) {
+    every level in curve.levels { level.key <= committed }
+  }
+}
+
+fn Market.peak(self, month: Int) -> Int {
+  require 0 <= month < @forecast.size
+  claim every level in @forecast[month].levels { level.key <= result }
+  claim every meter in @meters { is_covered(meter, month, result) }
+
+  var peak = @forecast[month].peak()
+  for meter in @meters {
+    if meter.curves.get(month - meter.from) is some(curve) { peak = max(peak, curve.peak()) }
+  }
+
+  peak
 }
 
 // Servers beyond this many on an option would be idle in every hour.
@@ -335,9 +400,7 @@ pub fn Market.most_useful(self, option: Option) -> Int {
   claim is_enough(self, option, result)
 
   var most = 0
-  for month in option.from..option.to {
-    most = max(most, @forecast[month].peak() - @existing[month])
-  }
+  for month in option.from..option.to { most = max(most, @peak(month) - @existing[month]) }
 
   most
 }

@@ -2,23 +2,26 @@
 part proofs/plan
 
 import ./contracts { Contract, billed_between, price, servers_in }
-import ./costs { bought_for, plan_cost, servers_bought }
+import ./costs {
+  bought_for, hours_rented, keeps_budgets, plan_cost, scenario_rental, servers_bought,
+  service_rental,
+}
 import ./curve { Hours, hour }
 import ./demand { Demand }
-import ./ledger { Entry, Ledger, billed_in, is_within_caps }
+import ./ledger { Entry, Ledger, OverCap, billed_in, is_within_caps }
 import ./market {
   Limit, Market, Mix, Option, are_allowed, costs_agree, due_on, has_payments_for, is_listed_by,
-  is_option_for, mix_cost, over_mix, paid, servers_added, serves,
+  is_meter_for, is_option_for, metered, mix_cost, over_mix, paid, servers_added, serves, spent,
 }
 import ./money { Cost, cent }
 import ./months { FiscalCalendar, Month }
-import ./portfolio { Portfolio }
+import ./portfolio { Budget, Portfolio, existing_entries }
 import ./problem {
-  Problem, cost_in, costs_match, has_markets_for, has_rooms_for, is_affordable, total_cost,
-  total_paid,
+  Problem, cost_in, costs_match, empty_mixes, has_markets_for, has_rooms_for, is_affordable,
+  is_room_for, total_cost, total_paid, total_spent,
 }
 import ./relaxation { Rivals }
-import ./search { are_mixes_for, is_mix_for, is_never_beaten }
+import ./search { are_mixes_for, is_impossible, is_mix_for, is_never_beaten }
 import ./spending { Overrun, Spending }
 
 // Each cost is for new contracts and expected rental, and leaves out the existing commitments.
@@ -52,7 +55,8 @@ pub data OverBudget { is_certain: Bool, overruns: List<Overrun> }
 pub fn make(portfolio: Portfolio, demands: [Demand], max_effort: Int = search.usual_effort) -> Plan
     uses nothing {
   proved require demand.covers(portfolio, demands)
-  claim succeeds == is_within_caps(portfolio.fiscal, portfolio.commitment_entries())
+  claim (fails OverCap { .. })
+    == not is_within_caps(portfolio.fiscal, portfolio.commitment_entries())
   claim if succeeds { identical(result.ledger.fiscal, portfolio.fiscal) }
   claim if succeeds { existing_in(result.ledger) == portfolio.commitment_entries() }
   claim if succeeds { are_allowed(portfolio, new_in(result.ledger)) }
@@ -64,30 +68,40 @@ pub fn make(portfolio: Portfolio, demands: [Demand], max_effort: Int = search.us
     result.cost_without_purchases == plan_cost(portfolio, demands, [])
   }
 
-  claim if succeeds { result.cost <= result.cost_without_purchases }
+  // No plan overspends, and none is missed when it's certain that none fits.
+  claim if succeeds {
+    keeps_budgets(portfolio, demands, portfolio.budgets, new_in(result.ledger))
+  }
+
+  claim if fails OverBudget { is_certain: true, .. } {
+    has_no_plan(portfolio, demands, portfolio.budgets)
+  }
+
+  // If buying nothing keeps the caps and budgets, there is a plan, and it costs no more.
+  claim if are_legal(portfolio, demands, portfolio.budgets, []) {
+    succeeds and result.cost <= result.cost_without_purchases
+  }
 
   // No plan could save more than the gap.
   claim if succeeds {
-    every others: List<Entry> {
-      if are_legal(portfolio, others) {
-        result.unrounded_cost <= plan_cost(portfolio, demands, others)
-      }
-    }
+    is_floor(portfolio, demands, portfolio.budgets, result.unrounded_cost)
   }
 
   // No plan saves a cent on one that's called the cheapest.
   claim if succeeds and result.is_cheapest {
-    every others: List<Entry> {
-      if are_legal(portfolio, others) { result.cost < plan_cost(portfolio, demands, others) + cent }
-    }
+    is_floor(portfolio, demands, portfolio.budgets, result.cost - cent + 1)
   }
 
   problem = Problem.new(portfolio, demands)
-  var found = choose(problem, max_effort) catch _ { panic("buying nothing is within the caps") }
+  var found = choose(problem, portfolio, demands, [], max_effort) catch _ {
+    panic("buying nothing is within the caps")
+  }
+
   if not portfolio.budgets.is_empty() {
     found = within_budgets(portfolio, demands, found, max_effort)
   }
 
+  proof costs_match(problem, portfolio, demands, [])
   ledger = ledger_for(portfolio, found.purchases)
 
   var usage = List<Usage>()
@@ -112,10 +126,53 @@ data Choice {
   is_cheapest: Bool,
 }
 
-fn choose(problem: Problem, max_effort: Int) -> Choice {
+// Its figures are true of the plans that keep these budgets.
+spec fn is_sound(
+  choice: Choice,
+  portfolio: Portfolio,
+  demands: [Demand],
+  budgets: [Budget],
+) -> Bool {
+  are_allowed(portfolio, choice.purchases)
+    and choice.cost == plan_cost(portfolio, demands, choice.purchases)
+    and is_floor(portfolio, demands, budgets, choice.unrounded_cost)
+    and if choice.is_cheapest {
+      is_floor(portfolio, demands, budgets, choice.cost - cent + 1)
+    }
+}
+
+fn choose(
+  problem: Problem,
+  portfolio: Portfolio,
+  demands: [Demand],
+  budgets: [Budget],
+  max_effort: Int,
+) -> Choice {
+  proved require is_problem_for(problem, portfolio, demands, budgets)
+  claim if succeeds { is_sound(result, portfolio, demands, budgets) }
+  claim if fails search.NoPlan { is_certain: true } { has_no_plan(portfolio, demands, budgets) }
+  claim if are_legal(portfolio, demands, budgets, []) {
+    succeeds and result.cost <= plan_cost(portfolio, demands, [])
+  }
+
+  proof if is_impossible(problem) { no_purchases_fit(problem, portfolio, demands, budgets) }
+  proof if are_legal(portfolio, demands, budgets, []) {
+    legal_mixes_fit(problem, portfolio, demands, budgets, [])
+  }
+
+  prove mixes_for(problem.markets, []) == empty_mixes(problem.markets)
   search.Outcome { mixes, cost, unrounded_cost, is_cheapest, .. } =
     search.best_plan(problem, max_effort)
-  Choice { purchases: problem.purchases(mixes), mixes, cost, unrounded_cost, is_cheapest }
+
+  purchases = problem.purchases(mixes)
+  proof costs_match(problem, portfolio, demands, purchases)
+  proof costs_match(problem, portfolio, demands, [])
+  proof no_purchases_beat(problem, portfolio, demands, budgets, unrounded_cost)
+  proof if is_cheapest {
+    no_purchases_beat(problem, portfolio, demands, budgets, cost - cent + 1)
+  }
+
+  Choice { mixes, purchases, cost, unrounded_cost, is_cheapest }
 }
 
 // `usual` is the choice without budgets. Its purchases stand if they keep them all.
@@ -126,18 +183,38 @@ fn within_budgets(
   max_effort: Int,
 ) -> Choice {
   proved require demand.covers(portfolio, demands)
+  proved require is_sound(usual, portfolio, demands, [])
+  claim (fails OverCap { .. })
+    == not is_within_caps(portfolio.fiscal, portfolio.commitment_entries())
+  claim if succeeds { is_sound(result, portfolio, demands, portfolio.budgets) }
+  claim if succeeds {
+    keeps_budgets(portfolio, demands, portfolio.budgets, result.purchases)
+  }
+
+  claim if fails OverBudget { is_certain: true, .. } {
+    has_no_plan(portfolio, demands, portfolio.budgets)
+  }
+
+  claim if are_legal(portfolio, demands, portfolio.budgets, []) {
+    succeeds and result.cost <= max((old usual).cost, plan_cost(portfolio, demands, []))
+  }
+
+  claim if keeps_budgets(portfolio, demands, portfolio.budgets, (old usual).purchases) {
+    (fails OverCap { .. }) or (succeeds and result.purchases == (old usual).purchases)
+  }
 
   problem = Problem.new(portfolio, demands, portfolio.budgets)
   overruns = spending.overruns(portfolio, demands, usual.purchases)
   if overruns.is_empty() {
     // The budgets may still rule out the fractions that were cheapest.
     root = search.unrounded(problem) else panic("the usual choice fits")
+    proof no_purchases_beat(problem, portfolio, demands, portfolio.budgets, root.floor)
     unrounded_cost = max(root.floor, usual.unrounded_cost)
     is_cheapest = usual.is_cheapest or usual.cost < unrounded_cost + cent
     return Choice { ..usual, unrounded_cost, is_cheapest }
   }
 
-  found = choose(problem, max_effort) catch e {
+  found = choose(problem, portfolio, demands, portfolio.budgets, max_effort) catch e {
     fail OverBudget { is_certain: e.is_certain, overruns }
   }
 
@@ -148,9 +225,27 @@ fn within_budgets(
   found
 }
 
-spec fn are_legal(portfolio: Portfolio, purchases: [Entry]) -> Bool {
+spec fn are_legal(
+  portfolio: Portfolio,
+  demands: [Demand],
+  budgets: [Budget],
+  purchases: [Entry],
+) -> Bool {
   are_allowed(portfolio, purchases)
-    and is_within_caps(portfolio.fiscal, portfolio.commitment_entries() + purchases)
+    and is_within_caps(portfolio.fiscal, existing_entries(portfolio) + purchases)
+    and keeps_budgets(portfolio, demands, budgets, purchases)
+}
+
+spec fn is_floor(portfolio: Portfolio, demands: [Demand], budgets: [Budget], floor: Int) -> Bool {
+  every others: List<Entry> {
+    if are_legal(portfolio, demands, budgets, others) {
+      floor <= plan_cost(portfolio, demands, others)
+    }
+  }
+}
+
+spec fn has_no_plan(portfolio: Portfolio, demands: [Demand], budgets: [Budget]) -> Bool {
+  every others: List<Entry> { not are_legal(portfolio, demands, budgets, others) }
 }
 
 spec fn new_in(ledger: Ledger) -> [Entry] { ledger.entries.filter(entry => entry.is_new) }

@@ -91,7 +91,14 @@ pub spec fn times_given(services: [Service], entry: Entry) -> Int {
   })
 }
 
+pub spec fn existing_entries(portfolio: Portfolio) -> [Entry] {
+  portfolio.services.flat_map(service => {
+    service.commitments.map(contract => Entry { service: service.name, contract, is_new: false })
+  })
+}
+
 pub fn Portfolio.commitment_entries(self) -> List<Entry> {
+  claim identical(result, existing_entries(self))
   claim every entry: Entry { result.count_of(entry) == times_given(@services, entry) }
   claim every entry in result { not entry.is_new }
 

@@ -4,12 +4,12 @@ import ./costs { bought_for, plan_cost, service_cost }
 import ./demand { Demand }
 import ./ledger { Entry, Ledger, billed_in, is_within_caps }
 import ./market {
-  Limit, Market, Mix, allowed_contracts, costs_agree, has_allowed_options, has_payments_for,
-  is_allowed, is_bought_from, mix_cost, paid, spent,
+  Limit, Market, Mix, allowed_contracts, costs_agree, has_allowed_options, has_meters_for,
+  has_payments_for, is_allowed, is_bought_from, mix_cost, paid, spent,
 }
 import ./money { Cents, Cost, cent }
 import ./months { year_start }
-import ./portfolio { Budget, Portfolio, Service }
+import ./portfolio { Budget, Portfolio, Service, existing_entries }
 
 // `rooms` is what each limit has left after existing commitments. A budget's may be negative.
 pub data Problem { markets: List<Market>, limits: List<Limit>, rooms: List<Cents> }
@@ -39,13 +39,19 @@ fn limits_and_rooms(
   existing: Ledger,
   budgets: [Budget],
 ) -> (List<Limit>, List<Cents>) {
-  // Each cap uses up some of the search's effort, even if nothing can be paid in its year.
-  years = portfolio.fiscal.caps.keys()
-    .sorted()
-    .filter(year => portfolio.services.any(service => may_pay_in(portfolio, service, year)))
+  proved require identical(existing.fiscal, portfolio.fiscal),
+    identical(existing.entries, existing_entries(portfolio))
+  claim result.0.size == result.1.size
+  claim every at, limit in result.0 { is_room_for(result.1[at], limit, portfolio, budgets) }
+  claim has_reachable_caps(result.0, portfolio)
+
+  years = reachable_caps(portfolio)
   var limits = years.map(year => Limit { year, scenario: none })
   var rooms = years.map(year => existing.room_in(year) else panic("the year has a cap"))
   for budget in budgets {
+    invariant limits.size == rooms.size and has_reachable_caps(limits, portfolio)
+    invariant every at, limit in limits { is_room_for(rooms[at], limit, portfolio, budgets) }
+
     limits.push(Limit { year: budget.year, scenario: budget.scenario })
     rooms.push(budget.amount.units - existing.due_in(budget.year))
   }
@@ -53,12 +59,23 @@ fn limits_and_rooms(
   (limits, rooms)
 }
 
+// Each cap uses up some of the search's effort, even if nothing can be paid in its year.
+fn reachable_caps(portfolio: Portfolio) -> List<Int> {
+  claim every year: Int { result.has(year) == is_reachable_cap(portfolio, year) }
+
+  portfolio.fiscal.caps.keys()
+    .sorted()
+    .filter(year => portfolio.services.any(service => may_pay_in(portfolio, service, year)))
+}
+
+spec fn is_reachable_cap(portfolio: Portfolio, year: Int) -> Bool {
+  portfolio.fiscal.caps.has(year)
+    and any service in portfolio.services { reaches(portfolio, service, year) }
+}
+
 spec fn has_reachable_caps(limits: [Limit], portfolio: Portfolio) -> Bool {
   every cap: Limit {
-    is_reachable = any service in portfolio.services { reaches(portfolio, service, cap.year) }
-    if cap.scenario is none {
-      limits.has(cap) == (portfolio.fiscal.caps.has(cap.year) and is_reachable)
-    }
+    if cap.scenario is none { limits.has(cap) == is_reachable_cap(portfolio, cap.year) }
   }
 }
 
@@ -84,6 +101,7 @@ pub spec fn has_markets_for(problem: Problem, portfolio: Portfolio, demands: [De
         and market.first_month == portfolio.first_month
         and identical(market.forecast, demands[at].expected)
         and has_allowed_options(market, portfolio)
+        and has_meters_for(market, portfolio, demands[at], problem.limits)
     }
 }
 
@@ -100,7 +118,7 @@ pub spec fn has_rooms_for(problem: Problem, portfolio: Portfolio, budgets: [Budg
 }
 
 pub spec fn is_room_for(room: Int, limit: Limit, portfolio: Portfolio, budgets: [Budget]) -> Bool {
-  amount = room + billed_in(portfolio.fiscal.calendar, portfolio.commitment_entries(), limit.year)
+  amount = room + billed_in(portfolio.fiscal.calendar, existing_entries(portfolio), limit.year)
   if limit.scenario is some(scenario) {
     any budget in budgets {
       budget.year == limit.year and budget.scenario == scenario and budget.amount.units == amount
@@ -122,8 +140,12 @@ pub fn Problem.with_budgets_cut(self, share: Int) -> Problem {
   tighter
 }
 
+pub spec fn empty_mixes(markets: [Market]) -> List<List<Int>> {
+  markets.map(market => market.options.map(_ => 0))
+}
+
 pub fn Problem.no_purchases(self) -> List<Mix> {
-  claim result.size == @markets.size
+  claim result == empty_mixes(@markets)
   claim total_cost(@markets, result) == cost_of(@markets, [])
 
   prove every market in @markets {

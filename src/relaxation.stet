@@ -9,11 +9,16 @@
 part proofs/relaxation
 
 import ./contracts
-import ./curve { Hours }
-import ./flow { Bounds, Charge, Rival, Tariff, charged, is_unbeaten, is_within }
-import ./market { Market, Mix, Option, due_on, mix_cost, over_mix, paid }
+import ./curve { Hours, hour }
+import ./flow {
+  Bounds, Charge, Rival, Tariff, charged, charged_rental, is_unbeaten, is_within, metered_charges,
+}
+import ./market {
+  Market, Mix, Option, due_on, metered, metered_in, mix_cost, mix_rental, over_mix, paid,
+  servers_added, spent,
+}
 import ./money { Cents, Cost, cent }
-import ./problem { Problem, is_affordable, total_cost, total_paid }
+import ./problem { Problem, is_affordable, total_cost, total_paid, total_spent }
 import ./simplex { Column }
 
 // The effort that even the smallest market takes in each round.
@@ -143,24 +148,27 @@ fn try_prices(
 ) -> Trial {
   require pools.size == problem.markets.size
   claim bounds_of(pools) == bounds_of(old pools)
-  claim is_floor(problem, bounds_of(pools), result.floor)
+  claim if counts_cost { is_floor(problem, bounds_of(pools), result.floor) }
+  claim if not counts_cost and result.floor > 0 { has_no_plan(problem, bounds_of(pools)) }
 
   spec bounds = bounds_of(pools)
   var floor = -worth(problem.rooms, prices), has_news = false
   for at, market in problem.markets {
     // No rival is cheaper, at these prices, in the markets so far.
-    invariant is_floor_at_prices(problem, bounds, prices, at, floor)
+    invariant is_floor_at_prices(problem, bounds, prices, counts_cost, at, floor)
 
     best = pools[at].best_proposal(market, prices, counts_cost, edit effort)
-    proof one_more_market(problem, bounds, prices, at, floor, best.mix)
-    floor += best.priced(prices, hourly_charges(market, prices), counts_cost)
+    proof one_more_market(problem, bounds, prices, counts_cost, at, floor, best.mix)
+    hourly = hourly_charges(market, prices)
+    proof figures_are_priced(best, market, prices, hourly, counts_cost)
+    floor += best.priced(prices, hourly, counts_cost)
       else panic("the best mix is no dearer than the least")
     if pools[at].proposals.has(best) { continue }
     pools[at].proposals.push(best)
     has_news = true
   }
 
-  proof prices_only_lower(problem, bounds, prices, floor)
+  proof prices_only_lower(problem, bounds, prices, counts_cost, floor)
   Trial { prices: copy prices, floor, has_news }
 }
 
@@ -178,9 +186,7 @@ fn worth(amounts: [Cents], prices: [LimitPrice]) -> Cost {
 }
 
 fn Proposal.new(market: Market, take mix: Mix, limit_count: Int) -> Proposal {
-  claim result.mix == old mix and result.cost == mix_cost(market, result.mix)
-  claim result.payments.size == limit_count
-  claim every limit, total in result.payments { total == paid(market.options, result.mix, limit) }
+  claim result.mix == old mix and has_true_figures(result, market, limit_count)
 
   Proposal {
     cost: market.cost(mix),
@@ -192,12 +198,16 @@ fn Proposal.new(market: Market, take mix: Mix, limit_count: Int) -> Proposal {
 
 // A rate is in ten-thousandths of a cent. Rounding a charge down can only lower the floor.
 fn hourly_charges(market: Market, prices: [LimitPrice]) -> List<Charge> {
+  claim are_hourly_for(market, prices, result)
+
   prices.map(price => Charge(price * market.service.hourly_rate.units / 10_000))
 }
 
 // Returns none if it's too large for a Cost, which can only happen to a mix that's far over the
 // limits.
 fn Proposal.priced(self, prices: [LimitPrice], hourly: [Charge], counts_cost: Bool) -> Cost? {
+  claim if result is some(priced) { priced == priced_figures(self, prices, hourly, counts_cost) }
+
   charges =
     try (try checked_worth(@payments, prices)).checked_add(try checked_worth(@hours, hourly))
   if counts_cost { @cost.checked_add(charges) } else { charges }
@@ -243,10 +253,8 @@ fn Pool.best_proposal(
   counts_cost: Bool,
   edit effort: Int,
 ) -> Proposal {
-  claim result.payments.size == prices.size
-  claim result.cost + at_prices(prices, limit => result.payments.get(limit) else 0)
-    == priced_cost(market, prices, result.mix)
-  claim is_best_at_prices(market, @bounds, prices, result.mix)
+  claim has_true_figures(result, market, prices.size)
+  claim is_best_at_prices(market, @bounds, prices, counts_cost, result.mix)
 
   effort += upkeep + market.options.size * prices.size
   hourly = hourly_charges(market, prices)

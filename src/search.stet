@@ -8,10 +8,13 @@ part proofs/search, proofs/verdict
 import ./contracts { price }
 import ./curve { shortfall }
 import ./flow { Bounds, are_widest, is_within }
-import ./market { Market, Mix, Option, mix_cost, over_mix, rental_in, servers_added, serves }
+import ./market {
+  Market, Mix, Option, is_covered, metered, metered_in, mix_cost, over_mix, rental_in,
+  servers_added, serves, spent,
+}
 import ./money { Cost, cent }
-import ./problem { Problem, cost_of, is_affordable, total_cost, total_paid }
-import ./relaxation { Relaxation, Rivals, are_within, is_at_most, is_floor }
+import ./problem { Problem, cost_of, empty_mixes, is_affordable, total_cost, total_spent }
+import ./relaxation { Relaxation, Rivals, are_within, has_no_plan, is_at_most, is_floor }
 import ./repair { Repairer }
 import ./rounding
 
@@ -56,12 +59,19 @@ pub spec fn is_never_beaten(problem: Problem, cost: Int) -> Bool {
   }
 }
 
+pub spec fn is_impossible(problem: Problem) -> Bool {
+  every rivals: Rivals {
+    not (are_mixes_for(problem.markets, rivals.mixes) and is_affordable(problem, rivals.mixes))
+  }
+}
+
 pub fn best_plan(problem: Problem, max_effort: Int = usual_effort) -> Outcome {
   claim if succeeds { result.mixes.size == problem.markets.size }
   claim if succeeds { result.cost == total_cost(problem.markets, result.mixes) }
   claim if succeeds { is_never_beaten(problem, result.unrounded_cost) }
   claim if succeeds and result.is_cheapest { is_never_beaten(problem, result.cost - cent + 1) }
-  claim if is_affordable(problem, problem.no_purchases()) {
+  claim if fails NoPlan { is_certain: true } { is_impossible(problem) }
+  claim if is_affordable(problem, empty_mixes(problem.markets)) {
     succeeds and result.cost <= cost_of(problem.markets, [])
   }
 
@@ -74,6 +84,7 @@ pub fn best_plan(problem: Problem, max_effort: Int = usual_effort) -> Outcome {
   open.push(Branch { cuts: [], relaxed: root }, has_lower_floor)
   while open.pop(has_lower_floor) is some(branch) and may_lose_to(best, branch.relaxed) {
     invariant is_heap(open.items(), has_lower_floor)
+    invariant is_sound(problem, best) and beats_nothing(problem, best)
     invariant if is_thorough {
       loses_no_winner(problem, widest, best?.cost, open.items(), [], [])
     }
@@ -89,6 +100,7 @@ pub fn best_plan(problem: Problem, max_effort: Int = usual_effort) -> Outcome {
     // Only floating-point error leaves a floor too low with no fraction to split.
     if halves.is_empty() { is_thorough = false }
     for at, cut in halves {
+      invariant is_sound(problem, best) and beats_nothing(problem, best)
       invariant if is_thorough {
         loses_no_winner(problem, widest, best?.cost, open.items(), branch.cuts, halves[at..])
       }
@@ -126,16 +138,23 @@ pub fn best_plan(problem: Problem, max_effort: Int = usual_effort) -> Outcome {
     }
   }
 
+  proof if is_thorough and best is none { widest_miss_no_plan(problem, widest) }
   Leader { mixes, cost } = best else fail NoPlan { is_certain: is_thorough }
+  proof if is_thorough { widest_lose_nothing(problem, widest, cost - cent + 1) }
   Outcome { mixes, cost, unrounded_cost: root.floor, is_cheapest: is_thorough, effort }
 }
 
 // The unrounded optimum. Returns none if it finds that not even fractions of servers would fit.
 pub fn unrounded(problem: Problem) -> Relaxation? {
   claim if result is some(root) { is_never_beaten(problem, root.floor) }
+  claim if result is none { is_impossible(problem) }
 
   widest = problem.markets.map(market => Bounds.widest(market))
-  root = try relaxation.solve(problem, widest)
+  root = relaxation.solve(problem, widest) else {
+    proof widest_miss_no_plan(problem, widest)
+    return none
+  }
+
   proof widest_lose_nothing(problem, widest, root.floor)
   root
 }
@@ -190,7 +209,26 @@ fn round(
   repairer.round(problem, widest, relaxed, until)
 }
 
+spec fn is_sound(problem: Problem, best: Leader?) -> Bool {
+  if best is some(leader) {
+    leader.mixes.size == problem.markets.size
+      and leader.cost == total_cost(problem.markets, leader.mixes)
+  }
+}
+
+spec fn beats_nothing(problem: Problem, best: Leader?) -> Bool {
+  if is_affordable(problem, empty_mixes(problem.markets)) {
+    best is some(leader) and leader.cost <= cost_of(problem.markets, [])
+  }
+}
+
 fn consider(edit best: Leader?, problem: Problem, take found: List<Mix>?) {
+  claim if is_sound(problem, old best) { is_sound(problem, best) }
+  claim if old best is some(before) { best is some(after) and after.cost <= before.cost }
+  claim if old found is some(given) and is_affordable(problem, given) {
+    best is some(after) and after.cost <= total_cost(problem.markets, given)
+  }
+
   mixes = take found else return
   cost = problem.cost(mixes)
   if best is some(leader) and leader.cost <= cost { return }

@@ -1,4 +1,5 @@
 // A fiscal year's whole bill in each scenario: its committed payments, plus the hourly rental.
+import ./costs { all_committed, hours_rented, keeps_budgets, scenario_rental, servers_bought }
 import ./curve { Hours, hour }
 import ./demand { Demand, Forecast }
 import ./ledger { Entry }
@@ -54,11 +55,15 @@ pub data Overrun { year: Int, scenario: Text, amount: Cost }
 // The budgets that these purchases break, and by how much.
 pub fn overruns(portfolio: Portfolio, demands: [Demand], purchases: [Entry]) -> List<Overrun> {
   proved require demand.covers(portfolio, demands)
+  claim result.is_empty() == keeps_budgets(portfolio, demands, portfolio.budgets, purchases)
 
   entries = portfolio.commitment_entries() + purchases
   capacities = capacities_with(portfolio, purchases)
   var found = List<Overrun>()
-  for budget in portfolio.budgets {
+  for at, budget in portfolio.budgets {
+    invariant found.is_empty()
+      == keeps_budgets(portfolio, demands, portfolio.budgets[..at], purchases)
+
     committed = ledger.total_due(portfolio.fiscal.calendar, entries, budget.year)
     rental = rental_in(portfolio, demands, capacities, budget.year, budget.scenario)
     amount = (committed - budget.amount.units) * cent + rental
@@ -76,20 +81,48 @@ pub fn overruns(portfolio: Portfolio, demands: [Demand], purchases: [Entry]) -> 
 // A service's committed servers, old and new, in each of the period's months until it retires.
 type Capacity = List<Int>
 
+spec fn is_capacity(
+  capacity: [Int],
+  portfolio: Portfolio,
+  service: Service,
+  purchases: [Entry],
+) -> Bool {
+  capacity.size == portfolio.months_in_service(service) and every at, servers in capacity {
+    servers == all_committed(service, purchases, portfolio.first_month + at)
+  }
+}
+
+spec fn are_capacities(capacities: [Capacity], portfolio: Portfolio, purchases: [Entry]) -> Bool {
+  capacities.size == portfolio.services.size and every at, service in portfolio.services {
+    is_capacity(capacities[at], portfolio, service, purchases)
+  }
+}
+
 fn capacities_with(portfolio: Portfolio, purchases: [Entry]) -> List<Capacity> {
+  claim are_capacities(result, portfolio, purchases)
+
   portfolio.services.map(service => capacity_of(portfolio, service, purchases))
 }
 
 fn capacity_of(portfolio: Portfolio, service: Service, purchases: [Entry]) -> Capacity {
+  claim is_capacity(result, portfolio, service, purchases)
+
   bought = purchases.filter(entry => entry.service == service.name)
   List.filled_by(portfolio.months_in_service(service), at => {
     month = portfolio.first_month + at
-    service.committed_in(month) + bought.sum(entry => if entry.contract.covers(month) {
-      Int(entry.contract.servers)
-    } else {
-      0
-    })
+    service.committed_in(month) + running_in(bought, month)
   })
+}
+
+fn running_in(purchases: [Entry], month: Int) -> Int {
+  claim result == servers_bought(purchases, month)
+
+  var servers = 0
+  for entry in purchases {
+    if entry.contract.covers(month) { servers += entry.contract.servers }
+  }
+
+  servers
 }
 
 fn rental_in(
@@ -99,20 +132,44 @@ fn rental_in(
   year: Int,
   scenario: Int,
 ) -> Cost {
-  from = portfolio.fiscal.calendar.first_month(year) - portfolio.first_month
+  proved require demand.covers(portfolio, demands)
+  claim every purchases: List<Entry> {
+    if are_capacities(capacities, portfolio, purchases) {
+      result == scenario_rental(portfolio, demands, purchases, year, scenario)
+    }
+  }
+
   var rental: Cost = 0
   for at, service in portfolio.services {
-    hours = rented_in_year(demands[at].by_scenario[scenario], capacities[at], from)
+    invariant every purchases: List<Entry> {
+      if are_capacities(capacities, portfolio, purchases) {
+        rental == scenario_rental(portfolio, demands[..at], purchases, year, scenario)
+      }
+    }
+
+    hours = rented_in(portfolio, demands[at].by_scenario[scenario], capacities[at], year)
     rental += hours * service.hourly_rate.units * hour
   }
 
   rental
 }
 
-// The year's months are from..from + 12, which may reach past either end of the forecast.
-fn rented_in_year(forecast: Forecast, capacity: Capacity, from: Int) -> Hours {
+fn rented_in(portfolio: Portfolio, forecast: Forecast, capacity: Capacity, year: Int) -> Hours {
+  claim every service: Service, purchases: List<Entry> {
+    if is_capacity(capacity, portfolio, service, purchases) {
+      result == hours_rented(portfolio, service, forecast, purchases, year)
+    }
+  }
+
+  from = portfolio.fiscal.calendar.first_month(year) - portfolio.first_month
   var hours: Hours = 0
   for at, curve in forecast {
+    invariant every service: Service, purchases: List<Entry> {
+      if is_capacity(capacity, portfolio, service, purchases) {
+        hours == hours_rented(portfolio, service, forecast[..at], purchases, year)
+      }
+    }
+
     if from <= at < from + 12 { hours += curve.rented(capacity[at]) }
   }
 

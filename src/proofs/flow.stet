@@ -265,24 +265,102 @@ proof fn between_slopes(
   claim here + added * value
     <= charged_in(market, tariff, month, market.existing[month] + other) + other * value
 
-  levels = market.forecast[month].levels
-  rate = market.service.hourly_rate.units
-  above_its_slopes(levels, committed, market.existing[month] + other)
-  neighbor = if other >= added { committed + 1 } else { committed - 1 }
+  there = market.existing[month] + other
+  charges_are_convex(market, tariff, month, committed, there)
   scaled_line(
-    shortfall(levels, committed),
-    shortfall(levels, neighbor),
-    shortfall(levels, market.existing[month] + other),
+    here,
+    charged_in(market, tariff, month, next_toward(committed, there)),
+    charged_in(market, tariff, month, there),
     (other - added).abs(),
-    rate,
     if other >= added { value } else { -value },
   )
 }
 
-proof fn scaled_line(here: Int, next: Int, there: Int, steps: Int, rate: Int, value: Int) {
-  require steps >= 0,
-    rate >= 0,
-    there >= here - (here - next) * steps,
-    here * rate - next * rate <= value
-  claim there * rate >= here * rate - value * steps
+spec fn next_toward(from: Int, to: Int) -> Int {
+  if to >= from { from + 1 } else { from - 1 }
+}
+
+// `there` isn't below the line through `here` and `next`, which it's `steps` along.
+spec fn is_above_line(here: Int, next: Int, there: Int, steps: Int) -> Bool {
+  there >= here - (here - next) * steps
+}
+
+proof fn scaled_line(here: Int, next: Int, there: Int, steps: Int, value: Int) {
+  require steps >= 0, is_above_line(here, next, there, steps), here - next <= value
+  claim there >= here - value * steps
+}
+
+spec fn is_convex(amount: fn(Int) -> Int, from: Int, to: Int) -> Bool {
+  is_above_line(amount(from), amount(next_toward(from, to)), amount(to), (to - from).abs())
+}
+
+// A month's charges are a sum of convex curves, none with a negative factor.
+proof fn charges_are_convex(market: Market, tariff: Tariff, month: Int, from: Int, to: Int) {
+  require 0 <= month < market.forecast.size
+  claim is_convex(servers => charged_in(market, tariff, month, servers), from, to)
+
+  levels = market.forecast[month].levels
+  above_its_slopes(levels, from, to)
+  meters_are_convex(market, tariff.hourly, month, from, to)
+  sum_is_convex(
+    servers => metered_charges(market, tariff.hourly, month, servers),
+    servers => shortfall(levels, servers),
+    market.service.hourly_rate.units,
+    from,
+    to,
+  )
+}
+
+proof fn meters_are_convex(market: Market, hourly: [Charge], month: Int, from: Int, to: Int) {
+  decreases hourly.size
+  claim is_convex(servers => metered_charges(market, hourly, month, servers), from, to)
+
+  last = hourly.size - 1
+  if last >= 0 {
+    rest = hourly[..last]
+    meters_are_convex(market, rest, month, from, to)
+    if market.meters.get(last) is some(meter)
+        and meter.curves.get(month - meter.from) is some(curve) {
+      above_its_slopes(curve.levels, from, to)
+    }
+
+    prove every servers in [from, next_toward(from, to), to] {
+      metered_charges(market, hourly, month, servers)
+        == metered_charges(market, rest, month, servers)
+          + metered_in(market, last, month, servers) * hourly[last]
+    }
+
+    sum_is_convex(
+      servers => metered_charges(market, rest, month, servers),
+      servers => metered_in(market, last, month, servers),
+      hourly[last],
+      from,
+      to,
+    )
+  }
+}
+
+proof fn sum_is_convex(
+  first: fn(Int) -> Int,
+  second: fn(Int) -> Int,
+  factor: Int,
+  from: Int,
+  to: Int,
+) {
+  require is_convex(first, from, to), is_convex(second, from, to), factor >= 0
+  claim is_convex(servers => first(servers) + second(servers) * factor, from, to)
+}
+
+spec fn hours_saved(market: Market, limit: Int, month: Int, nth: Int) -> Int {
+  metered_in(market, limit, month, nth - 1) - metered_in(market, limit, month, nth)
+}
+
+// What the nth server saves in a month, counting only the limits before `end`.
+spec fn saved_so_far(market: Market, tariff: Tariff, end: Int, month: Int, nth: Int) -> Int {
+  require 0 <= month < market.forecast.size, 0 <= end <= tariff.hourly.size
+
+  expected = rental_in(market, month, nth - 1) - rental_in(market, month, nth)
+  metered_charges(market, tariff.hourly[..end], month, nth - 1)
+    - metered_charges(market, tariff.hourly[..end], month, nth)
+    + if tariff.counts_cost { expected } else { 0 }
 }

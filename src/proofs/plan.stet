@@ -1,21 +1,151 @@
 // Why a cost that no mixes beat is one that no purchases beat.
 //
 // Every allowed purchase is on one of its market's options. So any legal purchases add up to mixes
-// with the same cost, and the same payments in each capped year.
+// with the same cost, and the same spending toward each limit.
 part of plan
 
-pub proof fn no_purchases_beat(
+spec fn is_problem_for(
   problem: Problem,
   portfolio: Portfolio,
   demands: [Demand],
+  budgets: [Budget],
+) -> Bool {
+  demand.covers(portfolio, demands)
+    and has_markets_for(problem, portfolio, demands)
+    and has_rooms_for(problem, portfolio, budgets)
+}
+
+proof fn no_purchases_beat(
+  problem: Problem,
+  portfolio: Portfolio,
+  demands: [Demand],
+  budgets: [Budget],
   floor: Int,
 ) {
-  require has_markets_for(problem, portfolio, demands), has_rooms_for(problem, portfolio, [])
-  require is_never_beaten(problem, floor)
+  require is_problem_for(problem, portfolio, demands, budgets), is_never_beaten(problem, floor)
   claim every others: List<Entry> {
-    if are_legal(portfolio, others) { floor <= plan_cost(portfolio, demands, others) }
+    if are_legal(portfolio, demands, budgets, others) {
+      floor <= plan_cost(portfolio, demands, others)
+    }
   } by {
-    mixes_match(problem, portfolio, demands, others)
+    legal_mixes_fit(problem, portfolio, demands, budgets, others)
+  }
+}
+
+proof fn no_purchases_fit(
+  problem: Problem,
+  portfolio: Portfolio,
+  demands: [Demand],
+  budgets: [Budget],
+) {
+  require is_problem_for(problem, portfolio, demands, budgets), is_impossible(problem)
+  claim every others: List<Entry> { not are_legal(portfolio, demands, budgets, others) } by {
+    if are_legal(portfolio, demands, budgets, others) {
+      legal_mixes_fit(problem, portfolio, demands, budgets, others)
+    }
+  }
+}
+
+proof fn legal_mixes_fit(
+  problem: Problem,
+  portfolio: Portfolio,
+  demands: [Demand],
+  budgets: [Budget],
+  purchases: [Entry],
+) {
+  require is_problem_for(problem, portfolio, demands, budgets),
+    are_legal(portfolio, demands, budgets, purchases)
+
+  rivals = Rivals { mixes: mixes_for(problem.markets, purchases) }
+  claim are_mixes_for(problem.markets, rivals.mixes) and is_affordable(problem, rivals.mixes)
+  claim total_cost(problem.markets, rivals.mixes) == plan_cost(portfolio, demands, purchases)
+
+  mixes_match(problem, portfolio, demands, budgets, purchases)
+  prove every at, room in problem.rooms {
+    total_spent(problem.markets, rivals.mixes, at) <= room * cent
+  } by {
+    rental_matches(problem, portfolio, demands, purchases, at)
+    fits_room(portfolio, demands, budgets, purchases, problem.limits[at], room)
+  }
+}
+
+spec fn rental_toward(
+  portfolio: Portfolio,
+  demands: [Demand],
+  purchases: [Entry],
+  limit: Limit,
+) -> Int {
+  scenario = limit.scenario else return 0
+  scenario_rental(portfolio, demands, purchases, limit.year, scenario)
+}
+
+proof fn fits_room(
+  portfolio: Portfolio,
+  demands: [Demand],
+  budgets: [Budget],
+  purchases: [Entry],
+  limit: Limit,
+  room: Int,
+) {
+  require are_legal(portfolio, demands, budgets, purchases),
+    is_room_for(room, limit, portfolio, budgets)
+  claim billed_in(portfolio.fiscal.calendar, purchases, limit.year) * cent
+      + rental_toward(portfolio, demands, purchases, limit)
+    <= room * cent
+}
+
+proof fn rental_matches(
+  problem: Problem,
+  portfolio: Portfolio,
+  demands: [Demand],
+  purchases: [Entry],
+  at: Int,
+) {
+  require demand.covers(portfolio, demands), has_markets_for(problem, portfolio, demands)
+  require are_allowed(portfolio, purchases), 0 <= at < problem.limits.size
+
+  (markets, limit) = (problem.markets, problem.limits[at])
+  mixes = mixes_for(markets, purchases)
+  claim total_spent(markets, mixes, at)
+    == total_paid(markets, mixes, at) * cent + rental_toward(portfolio, demands, purchases, limit)
+
+  if limit.scenario is some(scenario) {
+    prove every place, market in markets {
+      spent(market, mixes[place], at)
+        == paid(market.options, mixes[place], at) * cent + service_rental(
+          portfolio,
+          portfolio.services[place],
+          demands[place],
+          purchases,
+          limit.year,
+          scenario,
+        )
+    } by {
+      mix_is_listed(market, bought_for(market.service, purchases))
+      hours_match(market, portfolio, demands[place], purchases, mixes[place], limit, at)
+    }
+  } else {
+    prove every place, market in markets { metered(market, mixes[place], at) == 0 }
+  }
+}
+
+proof fn hours_match(
+  market: Market,
+  portfolio: Portfolio,
+  needed: Demand,
+  purchases: [Entry],
+  mix: [Int],
+  limit: Limit,
+  at: Int,
+) {
+  require 0 <= at < market.meters.size, is_meter_for(market.meters[at], portfolio, needed, limit)
+  require is_listed_by(market, mix, bought_for(market.service, purchases)),
+    market.first_month == portfolio.first_month
+  require every forecast in needed.by_scenario { forecast.size == market.forecast.size }
+  claim if limit.scenario is some(scenario) {
+    needed.by_scenario.get(scenario) is some(forecast)
+      and metered(market, mix, at)
+        == hours_rented(portfolio, market.service, forecast, purchases, limit.year)
   }
 }
 
@@ -36,16 +166,17 @@ proof fn mixes_match(
   problem: Problem,
   portfolio: Portfolio,
   demands: [Demand],
+  budgets: [Budget],
   purchases: [Entry],
 ) {
-  require has_markets_for(problem, portfolio, demands), has_rooms_for(problem, portfolio, [])
+  require has_markets_for(problem, portfolio, demands), has_rooms_for(problem, portfolio, budgets)
   require are_allowed(portfolio, purchases)
 
   (markets, calendar) = (problem.markets, portfolio.fiscal.calendar)
   mixes = mixes_for(markets, purchases)
   claim total_cost(markets, mixes) == plan_cost(portfolio, demands, purchases)
-  claim every at, year in problem.limits.map(limit => limit.year) {
-    total_paid(markets, mixes, at) == billed_in(calendar, purchases, year)
+  claim every at, limit in problem.limits {
+    total_paid(markets, mixes, at) == billed_in(calendar, purchases, limit.year)
   }
 
   prove every at, market in markets {
@@ -55,12 +186,12 @@ proof fn mixes_match(
   }
 
   costs_match(problem, portfolio, demands, purchases)
-  prove every at, year in problem.limits.map(limit => limit.year) {
-    total_paid(markets, mixes, at) == billed_in(calendar, purchases, year)
+  prove every at, limit in problem.limits {
+    total_paid(markets, mixes, at) == billed_in(calendar, purchases, limit.year)
   } by {
     prove every place, market in markets {
       paid(market.options, mixes[place], at)
-        == billed_in(calendar, bought_for(market.service, purchases), year)
+        == billed_in(calendar, bought_for(market.service, purchases), limit.year)
     } by {
       mix_pays_the_bills(
         market,
@@ -71,7 +202,7 @@ proof fn mixes_match(
       )
     }
 
-    bills_by_service(portfolio, purchases, year)
+    bills_by_service(portfolio, purchases, limit.year)
   }
 }
 

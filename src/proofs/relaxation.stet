@@ -1,8 +1,11 @@
 // Why the floor holds for any prices.
 //
-// Charge a plan for its payments at the prices, and credit it with the whole of each year's room.
+// Charge a plan for its spending at the prices, and credit it with the whole of each limit's room.
 // If it's within the limits, that can only make it look cheaper. The markets then share nothing, so
 // no plan beats the sum of their cheapest mixes.
+//
+// The same goes if every cost is left out. A plan within the limits then comes to zero at most, so
+// a floor above zero shows that there is none.
 part of relaxation
 
 spec fn bounds_of(pools: [Pool]) -> [Bounds] { pools.map(pool => pool.bounds) }
@@ -11,27 +14,90 @@ spec fn at_prices(prices: [LimitPrice], amount: fn(Int) -> Int) -> Int {
   range_list(0, prices.size).sum(limit => amount(limit) * prices[limit])
 }
 
-spec fn priced_cost(market: Market, prices: [LimitPrice], mix: [Int]) -> Int {
-  mix_cost(market, mix) + at_prices(prices, limit => paid(market.options, mix, limit))
+spec fn priced_cost(market: Market, prices: [LimitPrice], counts_cost: Bool, mix: [Int]) -> Int {
+  counted(counts_cost, mix_cost(market, mix))
+    + at_prices(prices, limit => paid(market.options, mix, limit))
+    + priced_hours(market, prices, mix)
+}
+
+spec fn counted(counts_cost: Bool, cost: Int) -> Int {
+  if counts_cost { cost } else { 0 }
+}
+
+spec fn priced_hours(market: Market, prices: [LimitPrice], mix: [Int]) -> Int {
+  range_list(0, prices.size)
+    .sum(limit => metered(market, mix, limit) * hourly_at(market, prices[limit]))
+}
+
+spec fn hourly_at(market: Market, price: Int) -> Int {
+  price * market.service.hourly_rate.units / 10_000
+}
+
+spec fn are_hourly_for(market: Market, prices: [LimitPrice], hourly: [Charge]) -> Bool {
+  hourly.size == prices.size
+    and every limit, charge in hourly { charge == hourly_at(market, prices[limit]) }
+}
+
+spec fn has_true_figures(proposal: Proposal, market: Market, limit_count: Int) -> Bool {
+  proposal.cost == mix_cost(market, proposal.mix)
+    and proposal.payments.size == proposal.hours.size == limit_count
+    and every limit, total in proposal.payments {
+      total == paid(market.options, proposal.mix, limit)
+    }
+    and every limit, hours in proposal.hours { hours == metered(market, proposal.mix, limit) }
+}
+
+spec fn priced_figures(
+  proposal: Proposal,
+  prices: [LimitPrice],
+  hourly: [Charge],
+  counts_cost: Bool,
+) -> Int {
+  counted(counts_cost, proposal.cost)
+    + at_prices(prices, limit => proposal.payments.get(limit) else 0)
+    + at_prices(hourly, limit => proposal.hours.get(limit) else 0)
+}
+
+proof fn figures_are_priced(
+  proposal: Proposal,
+  market: Market,
+  prices: [LimitPrice],
+  hourly: [Charge],
+  counts_cost: Bool,
+) {
+  require has_true_figures(proposal, market, prices.size), are_hourly_for(market, prices, hourly)
+  claim priced_figures(proposal, prices, hourly, counts_cost)
+    == priced_cost(market, prices, counts_cost, proposal.mix)
+
+  prove at_prices(hourly, limit => proposal.hours.get(limit) else 0)
+    == priced_hours(market, prices, proposal.mix)
 }
 
 spec fn is_best_at_prices(
   market: Market,
   bounds: Bounds,
   prices: [LimitPrice],
+  counts_cost: Bool,
   mix: [Int],
 ) -> Bool {
   every rival: Rival {
     if is_within(bounds, rival.mix) {
-      priced_cost(market, prices, mix) <= priced_cost(market, prices, rival.mix)
+      priced_cost(market, prices, counts_cost, mix)
+        <= priced_cost(market, prices, counts_cost, rival.mix)
     }
   }
 }
 
-spec fn are_charges_for(market: Market, prices: [LimitPrice], charges: [Cost]) -> Bool {
+spec fn are_charges_for(
+  market: Market,
+  prices: [LimitPrice],
+  counts_cost: Bool,
+  charges: [Cost],
+) -> Bool {
   charges.size == market.options.size and every at, option in market.options {
     charges[at]
-      == contracts.price(option.contract) * cent + at_prices(prices, limit => due_on(option, limit))
+      == counted(counts_cost, contracts.price(option.contract) * cent)
+        + at_prices(prices, limit => due_on(option, limit))
   }
 }
 
@@ -42,25 +108,95 @@ proof fn best_at_charges(
   tariff: Tariff,
   mix: [Int],
 ) {
-  require are_charges_for(market, prices, tariff.charges), is_unbeaten(market, bounds, tariff, mix)
-  require mix.size == bounds.least.size == tariff.charges.size
-  claim is_best_at_prices(market, bounds, prices, mix)
+  require are_charges_for(market, prices, tariff.counts_cost, tariff.charges),
+    is_unbeaten(market, bounds, tariff, mix)
+  require mix.size == bounds.least.size == tariff.charges.size,
+    are_hourly_for(market, prices, tariff.hourly)
+  claim is_best_at_prices(market, bounds, prices, tariff.counts_cost, mix)
 
-  charged_is_priced(market, prices, tariff.charges, mix)
+  tariff_is_priced(market, prices, tariff, mix)
+  prove every rival: Rival {
+    if is_within(bounds, rival.mix) {
+      charged(market, tariff, rival.mix)
+        == priced_cost(market, prices, tariff.counts_cost, rival.mix)
+    }
+  } by {
+    tariff_is_priced(market, prices, tariff, rival.mix)
+  }
 }
 
-proof fn charged_is_priced(market: Market, prices: [LimitPrice], charges: [Cost], mix: [Int]) {
-  require are_charges_for(market, prices, charges), mix.size <= charges.size
+proof fn tariff_is_priced(market: Market, prices: [LimitPrice], tariff: Tariff, mix: [Int]) {
+  require are_charges_for(market, prices, tariff.counts_cost, tariff.charges)
+  require are_hourly_for(market, prices, tariff.hourly), mix.size == tariff.charges.size
+  claim charged(market, tariff, mix) == priced_cost(market, prices, tariff.counts_cost, mix)
+
+  charged_is_priced(market, prices, tariff.counts_cost, tariff.charges, mix)
+  hours_either_way(market, tariff.hourly, mix)
+  prove at_prices(tariff.hourly, limit => metered(market, mix, limit))
+    == priced_hours(market, prices, mix)
+  prove charged_rental(market, tariff, mix)
+      == counted(tariff.counts_cost, mix_rental(market, mix))
+        + priced_hours(market, prices, mix) by {
+    cases tariff.counts_cost
+  }
+}
+
+spec fn servers_in(market: Market, mix: [Int], month: Int) -> Int {
+  (market.existing.get(month) else 0) + servers_added(market.options, mix, month)
+}
+
+// The charges for rented hours come to the same by month as by limit.
+proof fn hours_either_way(market: Market, hourly: [Charge], mix: [Int]) {
+  decreases hourly.size
+
+  all = range_list(0, market.forecast.size)
+  claim all.sum(month => metered_charges(market, hourly, month, servers_in(market, mix, month)))
+    == at_prices(hourly, limit => metered(market, mix, limit))
+
+  last = hourly.size - 1
+  if last >= 0 {
+    hours_either_way(market, hourly[..last], mix)
+    prove every month in 0..market.forecast.size {
+      servers = servers_in(market, mix, month)
+      metered_charges(market, hourly, month, servers)
+        == metered_charges(market, hourly[..last], month, servers)
+          + hourly[last] * metered_in(market, last, month, servers)
+    }
+
+    sum_scaled(
+      all,
+      hourly[last],
+      month => metered_in(market, last, month, servers_in(market, mix, month)),
+      month => hourly[last] * metered_in(market, last, month, servers_in(market, mix, month)),
+    )
+    prove metered(market, mix, last)
+      == all.sum(month => metered_in(market, last, month, servers_in(market, mix, month)))
+    prove at_prices(hourly, limit => metered(market, mix, limit))
+      == at_prices(hourly[..last], limit => metered(market, mix, limit))
+        + metered(market, mix, last) * hourly[last]
+  }
+}
+
+proof fn charged_is_priced(
+  market: Market,
+  prices: [LimitPrice],
+  counts_cost: Bool,
+  charges: [Cost],
+  mix: [Int],
+) {
+  require are_charges_for(market, prices, counts_cost, charges), mix.size <= charges.size
   decreases mix.size
   claim range_list(0, mix.size).sum(at => mix[at] * charges[at])
-    == over_mix(market.options, mix, option => contracts.price(option.contract)) * cent
-      + at_prices(prices, limit => paid(market.options, mix, limit))
+    == counted(
+      counts_cost,
+      over_mix(market.options, mix, option => contracts.price(option.contract)) * cent,
+    ) + at_prices(prices, limit => paid(market.options, mix, limit))
 
   options = market.options
   last = mix.size - 1
   if last >= 0 {
     (rest, option) = (mix[..last], options[last])
-    charged_is_priced(market, prices, charges, rest)
+    charged_is_priced(market, prices, counts_cost, charges, rest)
     at_prices_adds(
       prices,
       limit => paid(options, rest, limit),
@@ -94,9 +230,15 @@ proof fn at_prices_adds(
   }
 }
 
-spec fn priced_total(markets: [Market], prices: [LimitPrice], mixes: [Mix], end: Int) -> Int {
+spec fn priced_total(
+  markets: [Market],
+  prices: [LimitPrice],
+  counts_cost: Bool,
+  mixes: [Mix],
+  end: Int,
+) -> Int {
   range_list(0, min(end, min(markets.size, mixes.size)))
-    .sum(at => priced_cost(markets[at], prices, mixes[at]))
+    .sum(at => priced_cost(markets[at], prices, counts_cost, mixes[at]))
 }
 
 // `floor` has the credit for the rooms, and the markets before `end`.
@@ -104,13 +246,14 @@ spec fn is_floor_at_prices(
   problem: Problem,
   bounds: [Bounds],
   prices: [LimitPrice],
+  counts_cost: Bool,
   end: Int,
   floor: Int,
 ) -> Bool {
   every rivals: Rivals {
     if are_within(bounds, rivals.mixes) {
       floor + at_prices(prices, limit => problem.rooms.get(limit) else 0)
-        <= priced_total(problem.markets, prices, rivals.mixes, end)
+        <= priced_total(problem.markets, prices, counts_cost, rivals.mixes, end)
     }
   }
 }
@@ -119,60 +262,122 @@ proof fn one_more_market(
   problem: Problem,
   bounds: [Bounds],
   prices: [LimitPrice],
+  counts_cost: Bool,
   at: Int,
   floor: Int,
   mix: [Int],
 ) {
   require 0 <= at < bounds.size, bounds.size == problem.markets.size
-  require is_floor_at_prices(problem, bounds, prices, at, floor)
-  require is_best_at_prices(problem.markets[at], bounds[at], prices, mix)
+  require is_floor_at_prices(problem, bounds, prices, counts_cost, at, floor)
+  require is_best_at_prices(problem.markets[at], bounds[at], prices, counts_cost, mix)
   claim is_floor_at_prices(
     problem,
     bounds,
     prices,
+    counts_cost,
     at + 1,
-    floor + priced_cost(problem.markets[at], prices, mix),
+    floor + priced_cost(problem.markets[at], prices, counts_cost, mix),
   )
 }
 
-proof fn prices_only_lower(problem: Problem, bounds: [Bounds], prices: [LimitPrice], floor: Int) {
+proof fn prices_only_lower(
+  problem: Problem,
+  bounds: [Bounds],
+  prices: [LimitPrice],
+  counts_cost: Bool,
+  floor: Int,
+) {
   require bounds.size == problem.markets.size, prices.size == problem.rooms.size
-  require is_floor_at_prices(problem, bounds, prices, bounds.size, floor)
-  claim is_floor(problem, bounds, floor)
-
-  prove every rivals: Rivals {
+  require is_floor_at_prices(problem, bounds, prices, counts_cost, bounds.size, floor)
+  claim every rivals: Rivals {
     if are_within(bounds, rivals.mixes) and is_affordable(problem, rivals.mixes) {
-      floor <= total_cost(problem.markets, rivals.mixes)
+      floor <= counted(counts_cost, total_cost(problem.markets, rivals.mixes))
     }
   } by {
-    priced_total_splits(problem.markets, prices, rivals.mixes)
+    priced_total_splits(problem.markets, prices, counts_cost, rivals.mixes)
 
     // The charges are no more than the credit, since no price is negative.
     sum_le(
       range_list(0, prices.size),
-      limit => total_paid(problem.markets, rivals.mixes, limit) * prices[limit],
+      limit => total_spent(problem.markets, rivals.mixes, limit) * prices[limit],
+      limit => cent * ((problem.rooms.get(limit) else 0) * prices[limit]),
+    )
+    sum_scaled(
+      range_list(0, prices.size),
+      cent,
       limit => (problem.rooms.get(limit) else 0) * prices[limit],
+      limit => cent * ((problem.rooms.get(limit) else 0) * prices[limit]),
     )
   }
 }
 
-proof fn priced_total_splits(markets: [Market], prices: [LimitPrice], mixes: [Mix]) {
+proof fn priced_total_splits(
+  markets: [Market],
+  prices: [LimitPrice],
+  counts_cost: Bool,
+  mixes: [Mix],
+) {
   require mixes.size <= markets.size
   decreases mixes.size
-  claim priced_total(markets, prices, mixes, mixes.size)
-    == total_cost(markets, mixes) + at_prices(prices, limit => total_paid(markets, mixes, limit))
+  claim priced_total(markets, prices, counts_cost, mixes, mixes.size) * cent
+    <= counted(counts_cost, total_cost(markets, mixes)) * cent
+      + at_prices(prices, limit => total_spent(markets, mixes, limit))
 
   last = mixes.size - 1
   if last >= 0 {
-    (rest, options, mix) = (mixes[..last], markets[last].options, mixes[last])
-    priced_total_splits(markets, prices, rest)
+    (rest, market, mix) = (mixes[..last], markets[last], mixes[last])
+    priced_total_splits(markets, prices, counts_cost, rest)
+    charges_err_low(market, prices, mix)
     at_prices_adds(
       prices,
-      limit => total_paid(markets, rest, limit),
+      limit => total_spent(markets, rest, limit),
       1,
-      limit => paid(options, mix, limit),
-      limit => total_paid(markets, mixes, limit),
+      limit => spent(market, mix, limit),
+      limit => total_spent(markets, mixes, limit),
     )
+    prove priced_total(markets, prices, counts_cost, mixes, mixes.size)
+      == priced_total(markets, prices, counts_cost, rest, last)
+        + priced_cost(market, prices, counts_cost, mix)
+    prove total_cost(markets, mixes) == total_cost(markets, rest) + mix_cost(market, mix)
+  }
+}
+
+proof fn charges_err_low(market: Market, prices: [LimitPrice], mix: [Int]) {
+  claim (
+    at_prices(prices, limit => paid(market.options, mix, limit)) + priced_hours(market, prices, mix)
+  ) * cent <= at_prices(prices, limit => spent(market, mix, limit))
+
+  prove every limit, price in prices {
+    (
+      paid(market.options, mix, limit) * price
+        + metered(market, mix, limit) * hourly_at(market, price)
+    ) * cent <= spent(market, mix, limit) * price
+  } by {
+    charge_errs_low(
+      paid(market.options, mix, limit),
+      metered(market, mix, limit),
+      market.service.hourly_rate.units,
+      price,
+      hourly_at(market, price),
+    )
+  }
+}
+
+proof fn charge_errs_low(due: Int, hours: Int, rate: Int, price: Int, charge: Int) {
+  require hours >= 0, charge * 10_000 <= price * rate
+  claim (due * price + hours * charge) * cent <= (due * cent + hours * rate * hour) * price
+
+  prove hours * (charge * 10_000) <= hours * (price * rate)
+}
+
+// Rental only adds to what counts toward a limit.
+proof fn payments_fit(problem: Problem, mixes: [Mix]) {
+  require is_affordable(problem, mixes)
+  claim every limit, room in problem.rooms {
+    total_paid(problem.markets, mixes, limit) <= room
+  } by {
+    prove total_paid(problem.markets, mixes, limit) * cent
+      <= total_spent(problem.markets, mixes, limit)
   }
 }
 
@@ -213,6 +418,7 @@ proof fn nothing_is_lost(problem: Problem, bounds: [Bounds], rooms: [Cents], ope
       are_within(open, rivals.mixes)
     }
   } by {
+    payments_fit(problem, rivals.mixes)
     prove every limit in 0..rooms.size {
       if rooms[limit] == 0 {
         every at, mix in least {
@@ -228,13 +434,15 @@ proof fn nothing_is_lost(problem: Problem, bounds: [Bounds], rooms: [Cents], ope
 proof fn more_is_no_better(problem: Problem, bounds: [Bounds]) {
   least = bounds.map(each => each.least)
 
-  require bounds.size == problem.markets.size, not is_affordable(problem, least)
+  require bounds.size == problem.markets.size
+  require any limit, room in problem.rooms { total_paid(problem.markets, least, limit) > room }
 
   claim has_no_plan(problem, bounds)
 
   prove every rivals: Rivals {
     if are_within(bounds, rivals.mixes) { not is_affordable(problem, rivals.mixes) }
   } by {
+    if is_affordable(problem, rivals.mixes) { payments_fit(problem, rivals.mixes) }
     prove every limit in 0..problem.rooms.size {
       total_paid(problem.markets, least, limit) <= total_paid(problem.markets, rivals.mixes, limit)
     } by {
@@ -243,7 +451,7 @@ proof fn more_is_no_better(problem: Problem, bounds: [Bounds]) {
   }
 }
 
-pub proof fn paid_more_overall(markets: [Market], less: [Mix], more: [Mix], limit: Int) {
+proof fn paid_more_overall(markets: [Market], less: [Mix], more: [Mix], limit: Int) {
   require less.size == more.size, more.size <= markets.size
   require every at, mix in less { is_at_most(mix, more[at]) }
   decreases less.size
@@ -269,7 +477,7 @@ spec fn agree_where_due(options: [Option], mix: [Int], other: [Int], limit: Int)
   }
 }
 
-proof fn paid_more(market: Market, less: [Int], more: [Int], limit: Int) {
+pub proof fn paid_more(market: Market, less: [Int], more: [Int], limit: Int) {
   require is_at_most(less, more)
   decreases less.size
   claim paid(market.options, less, limit) <= paid(market.options, more, limit)

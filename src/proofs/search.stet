@@ -5,38 +5,82 @@
 part of search
 
 proof fn widest_lose_nothing(problem: Problem, widest: [Bounds], floor: Int) {
-  markets = problem.markets
-
-  require widest.size == markets.size,
-    every at, market in markets { are_widest(market, widest[at]) }
-  require is_floor(problem, widest, floor)
-
+  require are_all_widest(problem.markets, widest), is_floor(problem, widest, floor)
   claim is_never_beaten(problem, floor)
 
   prove every rivals: Rivals {
-    if are_mixes_for(markets, rivals.mixes) and is_affordable(problem, rivals.mixes) {
-      floor <= total_cost(markets, rivals.mixes)
+    if are_mixes_for(problem.markets, rivals.mixes) and is_affordable(problem, rivals.mixes) {
+      floor <= total_cost(problem.markets, rivals.mixes)
     }
   } by {
-    smaller = Rivals {
-      mixes: range_list(0, markets.size).map(at => trimmed(widest[at], rivals.mixes[at])),
-    }
-
-    prove every at, market in markets {
-      is_no_worse(market, smaller.mixes[at], rivals.mixes[at])
-        and is_within(widest[at], smaller.mixes[at])
-    } by {
-      trimming_helps(market, widest[at], rivals.mixes[at])
-    }
-
-    prove every year, room in problem.rooms {
-      total_paid(markets, smaller.mixes, year) <= room
-    } by {
-      relaxation.paid_more_overall(markets, smaller.mixes, rivals.mixes, year)
-    }
-
-    prove total_cost(markets, smaller.mixes) <= total_cost(markets, rivals.mixes)
+    trimming_all_helps(problem, widest, rivals.mixes)
   }
+}
+
+proof fn widest_miss_no_plan(problem: Problem, widest: [Bounds]) {
+  require are_all_widest(problem.markets, widest), has_no_plan(problem, widest)
+  claim is_impossible(problem)
+
+  prove every rivals: Rivals {
+    if are_mixes_for(problem.markets, rivals.mixes) { not is_affordable(problem, rivals.mixes) }
+  } by {
+    if is_affordable(problem, rivals.mixes) { trimming_all_helps(problem, widest, rivals.mixes) }
+  }
+}
+
+spec fn are_all_widest(markets: [Market], widest: [Bounds]) -> Bool {
+  widest.size == markets.size and every at, market in markets { are_widest(market, widest[at]) }
+}
+
+spec fn all_trimmed(widest: [Bounds], mixes: [Mix]) -> Rivals {
+  Rivals {
+    mixes: range_list(0, min(widest.size, mixes.size)).map(at => trimmed(widest[at], mixes[at])),
+  }
+}
+
+proof fn trimming_all_helps(problem: Problem, widest: [Bounds], mixes: [Mix]) {
+  markets = problem.markets
+
+  require are_all_widest(markets, widest),
+    are_mixes_for(markets, mixes),
+    is_affordable(problem, mixes)
+
+  smaller = all_trimmed(widest, mixes)
+  claim are_within(widest, smaller.mixes) and is_affordable(problem, smaller.mixes)
+  claim total_cost(markets, smaller.mixes) <= total_cost(markets, mixes)
+
+  prove every at, market in markets {
+    is_no_worse(market, smaller.mixes[at], mixes[at]) and is_within(widest[at], smaller.mixes[at])
+  } by {
+    trimming_helps(market, widest[at], mixes[at])
+  }
+
+  prove every limit in 0..problem.rooms.size {
+    total_spent(markets, smaller.mixes, limit) <= total_spent(markets, mixes, limit)
+  } by {
+    prove every at, market in markets {
+      spent(market, smaller.mixes[at], limit) <= spent(market, mixes[at], limit)
+    } by {
+      trimming_spends_no_more(market, widest[at], mixes[at], limit)
+    }
+  }
+}
+
+proof fn trimming_spends_no_more(market: Market, widest: Bounds, mix: [Int], limit: Int) {
+  require are_widest(market, widest), is_mix_for(market, mix)
+
+  smaller = trimmed(widest, mix)
+  claim spent(market, smaller, limit) <= spent(market, mix, limit)
+
+  relaxation.paid_more(market, smaller, mix, limit)
+  prove every month, existing in market.existing {
+    metered_in(market, limit, month, existing + servers_added(market.options, smaller, month))
+      <= metered_in(market, limit, month, existing + servers_added(market.options, mix, month))
+  } by {
+    trimming_rents_no_more(market, widest, mix, month, limit)
+  }
+
+  prove metered(market, smaller, limit) <= metered(market, mix, limit)
 }
 
 spec fn trimmed(bounds: Bounds, mix: [Int]) -> List<Int> {
@@ -64,17 +108,24 @@ proof fn trimming_helps(market: Market, widest: Bounds, mix: [Int]) {
     rental_in(market, month, existing + servers_added(options, smaller, month))
       <= rental_in(market, month, existing + servers_added(options, mix, month))
   } by {
-    trimming_rents_no_more(market, widest, mix, month)
+    trimming_rents_no_more(market, widest, mix, month, 0)
   }
 }
 
-proof fn trimming_rents_no_more(market: Market, widest: Bounds, mix: [Int], month: Int) {
+proof fn trimming_rents_no_more(
+  market: Market,
+  widest: Bounds,
+  mix: [Int],
+  month: Int,
+  limit: Int,
+) {
   require are_widest(market, widest), is_mix_for(market, mix), 0 <= month < market.forecast.size
 
   (options, smaller) = (market.options, trimmed(widest, mix))
   after = market.existing[month] + servers_added(options, smaller, month)
   before = market.existing[month] + servers_added(options, mix, month)
   claim rental_in(market, month, after) <= rental_in(market, month, before)
+  claim metered_in(market, limit, month, after) <= metered_in(market, limit, month, before)
 
   levels = market.forecast[month].levels
 
@@ -85,6 +136,8 @@ proof fn trimming_rents_no_more(market: Market, widest: Bounds, mix: [Int], mont
       is some(at) {
     one_option_adds(options, smaller, month, at)
     prove every level in levels { level.key <= after }
+    prove every meter in market.meters { is_covered(meter, month, after) }
+    prove metered_in(market, limit, month, after) == 0
   }
 }
 
