@@ -343,9 +343,6 @@ fn Market.rented_toward(self, limit: Int, capacity: [Int]) -> Hours {
   if meter.curves.is_empty() { return 0 }
   var hours: Hours = 0
   for month, committed in capacity {
-    invariant hours
-      == range_list(0, month).sum(each => metered_in(self, limit, each, capacity[each]))
-
     if meter.curves.get(month - meter.from) is some(curve) { hours += curve.rented(committed) }
   }
 

@@ -166,7 +166,6 @@ fn choose(
 
   purchases = problem.purchases(mixes)
   proof costs_match(problem, portfolio, demands, purchases)
-  proof costs_match(problem, portfolio, demands, [])
   proof no_purchases_beat(problem, portfolio, demands, budgets, unrounded_cost)
   proof if is_cheapest {
     no_purchases_beat(problem, portfolio, demands, budgets, cost - cent + 1)

@@ -50,7 +50,6 @@ fn limits_and_rooms(
   var rooms = years.map(year => existing.room_in(year) else panic("the year has a cap"))
   for budget in budgets {
     invariant limits.size == rooms.size and has_reachable_caps(limits, portfolio)
-    invariant every at, limit in limits { is_room_for(rooms[at], limit, portfolio, budgets) }
 
     limits.push(Limit { year: budget.year, scenario: budget.scenario })
     rooms.push(budget.amount.units - existing.due_in(budget.year))

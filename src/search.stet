@@ -100,7 +100,6 @@ pub fn best_plan(problem: Problem, max_effort: Int = usual_effort) -> Outcome {
     // Only floating-point error leaves a floor too low with no fraction to split.
     if halves.is_empty() { is_thorough = false }
     for at, cut in halves {
-      invariant is_sound(problem, best) and beats_nothing(problem, best)
       invariant if is_thorough {
         loses_no_winner(problem, widest, best?.cost, open.items(), branch.cuts, halves[at..])
       }

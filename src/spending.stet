@@ -164,12 +164,6 @@ fn rented_in(portfolio: Portfolio, forecast: Forecast, capacity: Capacity, year:
   from = portfolio.fiscal.calendar.first_month(year) - portfolio.first_month
   var hours: Hours = 0
   for at, curve in forecast {
-    invariant every service: Service, purchases: List<Entry> {
-      if is_capacity(capacity, portfolio, service, purchases) {
-        hours == hours_rented(portfolio, service, forecast[..at], purchases, year)
-      }
-    }
-
     if from <= at < from + 12 { hours += curve.rented(capacity[at]) }
   }
 

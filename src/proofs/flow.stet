@@ -267,13 +267,6 @@ proof fn between_slopes(
 
   there = market.existing[month] + other
   charges_are_convex(market, tariff, month, committed, there)
-  scaled_line(
-    here,
-    charged_in(market, tariff, month, next_toward(committed, there)),
-    charged_in(market, tariff, month, there),
-    (other - added).abs(),
-    if other >= added { value } else { -value },
-  )
 }
 
 spec fn next_toward(from: Int, to: Int) -> Int {
@@ -283,11 +276,6 @@ spec fn next_toward(from: Int, to: Int) -> Int {
 // `there` isn't below the line through `here` and `next`, which it's `steps` along.
 spec fn is_above_line(here: Int, next: Int, there: Int, steps: Int) -> Bool {
   there >= here - (here - next) * steps
-}
-
-proof fn scaled_line(here: Int, next: Int, there: Int, steps: Int, value: Int) {
-  require steps >= 0, is_above_line(here, next, there, steps), here - next <= value
-  claim there >= here - value * steps
 }
 
 spec fn is_convex(amount: fn(Int) -> Int, from: Int, to: Int) -> Bool {

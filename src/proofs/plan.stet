@@ -185,7 +185,6 @@ proof fn mixes_match(
     mix_is_listed(market, bought_for(market.service, purchases))
   }
 
-  costs_match(problem, portfolio, demands, purchases)
   prove every at, limit in problem.limits {
     total_paid(markets, mixes, at) == billed_in(calendar, purchases, limit.year)
   } by {

@@ -115,14 +115,6 @@ proof fn best_at_charges(
   claim is_best_at_prices(market, bounds, prices, tariff.counts_cost, mix)
 
   tariff_is_priced(market, prices, tariff, mix)
-  prove every rival: Rival {
-    if is_within(bounds, rival.mix) {
-      charged(market, tariff, rival.mix)
-        == priced_cost(market, prices, tariff.counts_cost, rival.mix)
-    }
-  } by {
-    tariff_is_priced(market, prices, tariff, rival.mix)
-  }
 }
 
 proof fn tariff_is_priced(market: Market, prices: [LimitPrice], tariff: Tariff, mix: [Int]) {
@@ -135,10 +127,7 @@ proof fn tariff_is_priced(market: Market, prices: [LimitPrice], tariff: Tariff, 
   prove at_prices(tariff.hourly, limit => metered(market, mix, limit))
     == priced_hours(market, prices, mix)
   prove charged_rental(market, tariff, mix)
-      == counted(tariff.counts_cost, mix_rental(market, mix))
-        + priced_hours(market, prices, mix) by {
-    cases tariff.counts_cost
-  }
+    == counted(tariff.counts_cost, mix_rental(market, mix)) + priced_hours(market, prices, mix)
 }
 
 spec fn servers_in(market: Market, mix: [Int], month: Int) -> Int {
@@ -342,6 +331,7 @@ proof fn priced_total_splits(
   }
 }
 
+// An hour's charge was rounded down, so a mix is charged no more than its spending is worth.
 proof fn charges_err_low(market: Market, prices: [LimitPrice], mix: [Int]) {
   claim (
     at_prices(prices, limit => paid(market.options, mix, limit)) + priced_hours(market, prices, mix)
@@ -352,37 +342,17 @@ proof fn charges_err_low(market: Market, prices: [LimitPrice], mix: [Int]) {
       paid(market.options, mix, limit) * price
         + metered(market, mix, limit) * hourly_at(market, price)
     ) * cent <= spent(market, mix, limit) * price
-  } by {
-    charge_errs_low(
-      paid(market.options, mix, limit),
-      metered(market, mix, limit),
-      market.service.hourly_rate.units,
-      price,
-      hourly_at(market, price),
-    )
   }
-}
-
-proof fn charge_errs_low(due: Int, hours: Int, rate: Int, price: Int, charge: Int) {
-  require hours >= 0, charge * 10_000 <= price * rate
-  claim (due * price + hours * charge) * cent <= (due * cent + hours * rate * hour) * price
-
-  prove hours * (charge * 10_000) <= hours * (price * rate)
 }
 
 // Rental only adds to what counts toward a limit.
 proof fn payments_fit(problem: Problem, mixes: [Mix]) {
   require is_affordable(problem, mixes)
-  claim every limit, room in problem.rooms {
-    total_paid(problem.markets, mixes, limit) <= room
-  } by {
-    prove total_paid(problem.markets, mixes, limit) * cent
-      <= total_spent(problem.markets, mixes, limit)
-  }
+  claim every limit, room in problem.rooms { total_paid(problem.markets, mixes, limit) <= room }
 }
 
-// `open` is `given`, except that an option which pays in a limit with no room may be held at its
-// least.
+// `open` is `given`, except that an option which pays toward a limit with no room may be held at
+// its least.
 spec fn only_rules_out_full_limits(
   market: Market,
   given: Bounds,

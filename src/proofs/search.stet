@@ -1,7 +1,7 @@
 // Why a floor for the widest bounds is one for every plan.
 //
 // Cut each of a rival's purchases down to the most that's useful. It then pays no more in any year,
-// and rents no more in any month.
+// and rents no more in any month or scenario.
 part of search
 
 proof fn widest_lose_nothing(problem: Problem, widest: [Bounds], floor: Int) {
@@ -79,8 +79,6 @@ proof fn trimming_spends_no_more(market: Market, widest: Bounds, mix: [Int], lim
   } by {
     trimming_rents_no_more(market, widest, mix, month, limit)
   }
-
-  prove metered(market, smaller, limit) <= metered(market, mix, limit)
 }
 
 spec fn trimmed(bounds: Bounds, mix: [Int]) -> List<Int> {
