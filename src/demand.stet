@@ -55,7 +55,10 @@ pub fn read(portfolio: Portfolio, text: Str) -> List<Demand> {
 
   for at, tally in tallies { tally.check_complete(portfolio, portfolio.services[at].name) }
 
-  tallies.map(tally => tally.demand(portfolio))
+  // Each tally is freed as soon as it has its curves, since many scenarios make both large.
+  var demands = List<Demand>()
+  for tally in take tallies { demands.push(tally.demand(portfolio)) }
+  demands
 }
 
 fn next_row(edit reader: csv.Reader) -> Bool {

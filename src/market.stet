@@ -379,25 +379,28 @@ pub spec fn is_covered(meter: Meter, month: Int, committed: Int) -> Bool {
   }
 }
 
-fn Market.peak(self, month: Int) -> Int {
-  require 0 <= month < @forecast.size
-  claim every level in @forecast[month].levels { level.key <= result }
-  claim every meter in @meters { is_covered(meter, month, result) }
-
-  var peak = @forecast[month].peak()
-  for meter in @meters {
-    if meter.curves.get(month - meter.from) is some(curve) { peak = max(peak, curve.peak()) }
-  }
-
-  peak
-}
-
 // Servers beyond this many on an option would be idle in every hour.
 pub fn Market.most_useful(self, option: Option) -> Int {
   claim is_enough(self, option, result)
 
   var most = 0
-  for month in option.from..option.to { most = max(most, @peak(month) - @existing[month]) }
+  for month in option.from..option.to {
+    most = max(most, @forecast[month].peak() - @existing[month])
+  }
+
+  for meter in @meters { most = max(most, @most_metered(option, meter)) }
+  most
+}
+
+fn Market.most_metered(self, option: Option, meter: Meter) -> Int {
+  claim every month, existing in @existing {
+    if option.from <= month < option.to { is_covered(meter, month, existing + result) }
+  }
+
+  var most = 0
+  for month in max(option.from, meter.from)..min(option.to, meter.from + meter.curves.size) {
+    most = max(most, meter.curves[month - meter.from].peak() - @existing[month])
+  }
 
   most
 }

@@ -332,8 +332,9 @@ fn column_for(
 ) -> Column {
   var shares: List<(Int, F64)> = [(pool_resource, 1.0)]
   for limit, resource in resources {
-    rental = market.rental_for(proposal.hours[limit] - least.hours[limit])
-    extra = F64(proposal.payments[limit] - least.payments[limit]) + F64(rental) / F64(cent)
+    var extra = F64(proposal.payments[limit] - least.payments[limit])
+    hours = proposal.hours[limit] - least.hours[limit]
+    if hours != 0 { extra += F64(market.rental_for(hours)) / F64(cent) }
     if extra != 0.0 { shares.push((limit, extra / resource.cents)) }
   }
 
