@@ -1,5 +1,6 @@
 // These tests run the real main on a simulated machine.
 import server/scenarios { CommandResult, run_command, start_command }
+import ./spending { Overrun }
 
 const example_portfolio: Str = embed "../example/portfolio.json"
 const example_demand: Str = embed "../example/demand.csv"
@@ -385,4 +386,13 @@ test "no plan fits budgets that only a fraction of a server would" with scenario
   with_files(given, rows, () => {
     expect run_command("p.json d.csv") == CommandResult { exit_code: 1, stderr }
   })
+}
+
+test "a search that stopped early says so, and rounds up what's overspent" {
+  overruns = [2027, 2028].map(year => Overrun { year, scenario: "base", amount: 1 })
+  expect explain_budgets(OverBudget { is_certain: false, overruns }) == [
+    "the search stopped early without a plan within the budgets",
+    "the plan without budgets overspends in FY2027, base, by 0.01",
+    "the plan without budgets overspends in FY2028, base, by 0.01",
+  ]
 }

@@ -199,3 +199,20 @@ test "with amounts of any size, budgets far out of reach don't stop the program"
   plan = world.plan(max_effort: 300_000) catch OverBudget(_) { return }
   expect is_legal(world, purchases_in(world, plan))
 }
+
+test "with no plan, each budget that the usual plan breaks is listed, in order" (seed: u32) {
+  world = model.with_budgets(worlds.generate_long(seed), seed)
+  usual = purchases_in(world, World { ..world, budgets: Map() }.plan(max_effort: 0))
+  var overruns = List<Overrun>()
+  for (year, scenario), amount in world.budgets {
+    cents = model.spending(world, usual, year, scenario) - amount
+    if cents > 0 {
+      overruns.push(Overrun { year, scenario: "{scenario}", amount: cents * cent })
+    }
+  }
+
+  _ = world.plan(max_effort: 0) catch OverBudget(over) {
+    expect over.overruns == overruns and not overruns.is_empty()
+    return
+  }
+}

@@ -1,6 +1,7 @@
 // Reads the printed report back, and checks it against the input and the slow model.
 import random
 import ./model { Purchase }
+import ./plan { OverBudget }
 import ./worlds { Deal, Holding, World }
 import ./reference
 
@@ -139,8 +140,9 @@ test "each fiscal year is shown with its own twelve months" (seed: u32) {
 }
 
 test "each year's spending is that of the listed contracts, in each scenario" (seed: u32) {
-  world = worlds.generate_long(seed)
-  report = text(plan_for(world))
+  var world = worlds.generate_long(seed)
+  if each(false, true) { world = model.with_budgets(world, seed) }
+  report = text(plan_for(world)) catch OverBudget(_) { return }
   purchases = purchases_in(world, report)
   var rows = List<Text>()
   for year in worlds.years {
@@ -151,7 +153,9 @@ test "each year's spending is that of the listed contracts, in each scenario" (s
     var expected = 0
     for scenario, percentage in world.percents {
       rental = model.rental_in(world, purchases, year, scenario)
-      rows.push("{labels} {scenario} {spending_cells(due, rental)} no budget")
+      budget = world.budgets.get((year, scenario))
+        .map(cents => "{money.text(cents)} {money.text(cents - due - rental)}")
+      rows.push("{labels} {scenario} {spending_cells(due, rental)} {budget else "no budget"}")
       expected += percentage * rental
     }
 
@@ -263,4 +267,8 @@ test "a cap that no purchase reaches changes only the table of fiscal years" (se
   expect others[0] == others[1]
   years = rows_of(reports[1], title).map(row => row[0])
   expect more.all((year, _) => years.has("FY{year}"))
+}
+
+test "even the smallest negative saving has a negative percentage" {
+  expect percent(-1, 1_000_000_000) == "-0.00%"
 }
