@@ -150,38 +150,67 @@ fn Draft.fined(self) -> F64 {
   total
 }
 
-// The swap that would help most, going by floating point. Returns none if none would help.
+// The swap that would help most, going by floating point. Returns none if none would help. A long
+// period has a great many trades, so they're only tried if no lone purchase or drop helps.
 fn Draft.best_swap(self, market: Market, mix: Mix, edit effort: Int) -> Swap? {
-  var best: Swap? = none, lowest = @fined()
+  now = Estimate { cost: 0.0, excesses: @excesses.map(excess => in_cents(excess)) }
+  var best = Candidate { chosen: none, score: @fined() }
+  @try_purchases(edit best, market, mix, none, now, edit effort)
+
   losses = Margins.new(market, mix, 0)
-  var drops: List<Int?> = [none]
-  for at in positive(mix) { drops.push(at) }
-  for dropped in drops {
-    var cost = 0.0, excesses = @excesses.map(excess => in_cents(excess))
-    if dropped is some(at) {
-      cost = -losses.cost_of(market.options[at])
-      var score = cost
-      for limit, fine in @fines {
-        excesses[limit] -= losses.spending_of(market.options[at], limit)
-        score += fine * max(excesses[limit], 0.0)
-      }
-
-      if score < lowest { (best, lowest) = (Swap { dropped, added: none }, score) }
-    }
-
-    gains = Margins.new(market, Swap { dropped, added: none }.applied(mix, 1), 1)
-    effort += upkeep + (market.options.size + 4 * market.forecast.size) * (@fines.size + 4) / 4
-    for at, option in market.options {
-      var score = cost + gains.cost_of(option)
-      for limit, fine in @fines {
-        score += fine * max(excesses[limit] + gains.spending_of(option, limit), 0.0)
-      }
-
-      if score < lowest and dropped != at { (best, lowest) = (Swap { dropped, added: at }, score) }
+  drops = positive(mix).map(at => (at, now.without(market.options[at], losses)))
+  for (at, after) in drops {
+    var score = after.cost
+    for limit, fine in @fines { score += fine * max(after.excesses[limit], 0.0) }
+    if score < best.score {
+      best = Candidate { chosen: Swap { dropped: at, added: none }, score }
     }
   }
 
-  best
+  if best.chosen is none {
+    for (at, after) in drops {
+      @try_purchases(edit best, market, mix, at, after, edit effort)
+    }
+  }
+
+  best.chosen
+}
+
+// `score` is the change in cost, plus the fines that would be left.
+data Candidate { chosen: Swap?, score: F64 }
+
+// A change in the cost, and the excesses after it, in cents.
+data Estimate { cost: F64, excesses: List<F64> }
+
+fn Estimate.without(self, option: Option, losses: Margins) -> Estimate {
+  Estimate {
+    cost: @cost - losses.cost_of(option),
+    excesses: List.filled_by(@excesses.size, at => @excesses[at] - losses.spending_of(option, at)),
+  }
+}
+
+// Tries one more server on each option. `after` is the estimate once any server has been dropped.
+fn Draft.try_purchases(
+  self,
+  edit best: Candidate,
+  market: Market,
+  mix: Mix,
+  dropped: Int?,
+  after: Estimate,
+  edit effort: Int,
+) {
+  gains = Margins.new(market, Swap { dropped, added: none }.applied(mix, 1), 1)
+  effort += upkeep + (market.options.size + 4 * market.forecast.size) * (@fines.size + 4) / 4
+  for at, option in market.options {
+    var score = after.cost + gains.cost_of(option)
+    for limit, fine in @fines {
+      score += fine * max(after.excesses[limit] + gains.spending_of(option, limit), 0.0)
+    }
+
+    if score < best.score and dropped != at {
+      best = Candidate { chosen: Swap { dropped, added: at }, score }
+    }
+  }
 }
 
 // The cents of rental that one server saves before each month, in the expected cost and toward

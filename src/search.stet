@@ -182,7 +182,12 @@ fn first_plan(
   if round(problem, widest, root, edit repairer, 0, max_effort) is some(mixes) { return mixes }
   var best: Leader? = none
   for share in [2000, 110] {
-    lower = try relaxation.solve(problem.with_budgets_cut(share), widest, root.blends, max_effort)
+    lower = try relaxation.solve(
+      problem.with_budgets_cut(share),
+      widest,
+      root.blends,
+      root.effort + max_effort,
+    )
     repaired = repairer.round(problem, widest, lower, repairer.effort + max_effort)
     consider(edit best, problem, repaired)
     consider(edit best, problem, rounding.round(problem, lower.blends))
