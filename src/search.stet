@@ -182,12 +182,9 @@ fn first_plan(
   if round(problem, widest, root, edit repairer, 0, max_effort) is some(mixes) { return mixes }
   var best: Leader? = none
   for share in [2000, 110] {
-    lower = try relaxation.solve(
-      problem.with_budgets_cut(share),
-      widest,
-      root.blends,
-      root.effort + max_effort,
-    )
+    // Like the unrounded optimum, this has no work limit, as a blend that's cut short may
+    // overspend.
+    lower = try relaxation.solve(problem.with_budgets_cut(share), widest)
     repaired = repairer.round(problem, widest, lower, repairer.effort + max_effort)
     consider(edit best, problem, repaired)
     consider(edit best, problem, rounding.round(problem, lower.blends))
