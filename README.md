@@ -1,8 +1,8 @@
 # Hosting Commitment Planner
 
 Finds the cheapest mix of long-term server commitments and hourly rental, across uncertain demand
-and yearly spending caps. It prints a purchase calendar, each fiscal year's payments, the expected
-idle capacity, and the gap from the unrounded optimum.
+and yearly caps and budgets. It prints a purchase calendar, each fiscal year's payments and whole
+spending, the expected idle capacity, and the gap from the unrounded optimum.
 
     stet build -o out/planner
     out/planner example/portfolio.json example/demand.csv
@@ -26,8 +26,9 @@ The report begins like this, and [example/plan.txt](example/plan.txt) has all of
       2028-02  2029-01  portal   1-year          2       0.00   176.66   2,119.92
       2028-04  2029-03  portal   1-year          3       0.00   264.99   3,179.88
 
-It exits with 0 for a plan, 1 if existing commitments already exceed a cap, 2 for a mistake in the
-input, 3 if the report couldn't be written, and 141 if its reader closed the pipe.
+It exits with 0 for a plan, 1 if existing commitments already exceed a cap or it has no plan within
+the budgets, 2 for a mistake in the input, 3 if the report couldn't be written, and 141 if its reader
+closed the pipe.
 
 ## The portfolio
 A JSON file, like [example/portfolio.json](example/portfolio.json). Unknown names are refused.
@@ -37,14 +38,15 @@ A JSON file, like [example/portfolio.json](example/portfolio.json). Unknown name
 | `first_month`, `last_month` | The planning period, such as `"2027-04"`. A purchase may start in any of its months. |
 | `fiscal_year_starts` | A month from 1 to 12. A fiscal year is named for the calendar year in which it ends. |
 | `caps` | Each has a `fiscal_year` and an `amount`. A year that's left out has no cap. Hourly rental doesn't count toward a cap. |
+| `budgets` | Optional. Each has a `fiscal_year`, an `amount`, and perhaps a `scenario`. See [Budgets](#budgets). |
 | `scenarios` | Each has a `name` and a `probability`. The probabilities add up to exactly 1. |
 | `services` | Each has a `name` and an `hourly_rate`. It may have `offers`, `commitments` and `retires`, its last month in service. |
 | an offer | A `name`, `term_months`, and prices per server: `upfront`, due in the first month, `monthly`, or both. |
 | a commitment | An existing contract. It has an offer's fields, with `servers` and its `start` month. |
 
-Prices and caps have up to 2 decimal places, and rates and probabilities up to 6. The arithmetic
-allows periods and terms of 600 months, 1,000,000 servers, prices of 10,000,000, hourly rates of
-10,000 and caps of 1,000,000,000,000.
+Prices, caps and budgets have up to 2 decimal places, and rates and probabilities up to 6. The
+arithmetic allows periods and terms of 600 months, 1,000,000 servers, prices of 10,000,000, hourly
+rates of 10,000, and caps and budgets of 1,000,000,000,000.
 
 **A plan can commit money in years after the period.** A new contract may outlast the period, and a
 year with no cap is unlimited. So a one-year plan with one cap can buy three-year contracts. To limit
@@ -53,6 +55,50 @@ what's committed in those later years, give them caps too.
 To catch a mistyped year, a cap is refused if its fiscal year is more than 50 years before that of
 `first_month`, or more than 50 after that of `last_month`. The same limit applies to the fiscal year
 in which a commitment starts, but not to `retires`. A nearer slip, such as 2072 for 2027, isn't caught.
+
+## Budgets
+A cap limits what's committed, and a budget limits the whole bill. A scenario's *spending* in a fiscal
+year is that whole year's committed payments, old and new, plus the scenario's hourly rental in the
+year's months inside the period. Every report lists it. In that table rental is rounded up to the
+cent, so a printed total is always enough as a budget.
+
+Add this to the example's portfolio:
+
+    "budgets": [
+      {"fiscal_year": 2028, "amount": 50000},
+      {"fiscal_year": 2029, "amount": 25000},
+      {"fiscal_year": 2029, "scenario": "growth", "amount": 38000}
+    ],
+
+The plan above would spend 38,579.99 in FY2029 if demand grew, so two contracts now start later:
+
+    Spending by fiscal year and scenario
+      Year    Rental months       Scenario    Committed     Rental      Total     Budget       Left
+      FY2028  2027-04 to 2028-03  steady      29,923.52   9,414.82  39,338.34  50,000.00  10,661.66
+      FY2028  2027-04 to 2028-03  growth      29,923.52  19,909.92  49,833.44  50,000.00     166.56
+      FY2028  2027-04 to 2028-03  (expected)  29,923.52  12,563.35  42,486.87
+      FY2029  2028-04 to 2029-03  steady      11,253.68   9,314.31  20,567.99  25,000.00   4,432.01
+      FY2029  2028-04 to 2029-03  growth      11,253.68  26,583.75  37,837.43  38,000.00     162.57
+      FY2029  2028-04 to 2029-03  (expected)  11,253.68  14,495.14  25,748.82
+
+- A budget with no `scenario` limits each scenario that has none of its own for that year. Scenarios
+  with probability 0 count too, so they can be stress tests. Spending may equal its budget.
+- A budget is refused if its year has no month in the period or its scenario is unknown. So are two
+  for one year with the same scenario, or both with none.
+- If the plan that you'd get without budgets keeps them all, you get those same purchases.
+- A budget may call for contracts that don't pay off on average. So where buying nothing breaks a
+  budget, the saving may be negative.
+
+**Where the period covers only part of a fiscal year, take the other months' rental off its budget.**
+The planner counts all twelve months' committed payments, but knows of no demand outside the period.
+
+If there's no plan, it prints no report, and lists what the plan without budgets overspends. With
+36000 in place of 38000 above, it says:
+
+    planner: no plan fits the budgets
+    planner: the plan without budgets overspends in FY2029, growth, by 2,579.99
+
+If the first line is "the search stopped early without a plan within the budgets", one may exist.
 
 ## The demand
 A CSV file, like [example/demand.csv](example/demand.csv). Its header begins with
@@ -67,62 +113,80 @@ value above zero. Such a service is otherwise accepted, since you may still be p
 
 ## How it plans
 Each month's hours become an expected cost curve. The *unrounded optimum* is the cheapest plan within
-the caps if servers came in fractions. The planner rounds that to whole servers, and searches for a
-better rounding for a few seconds' worth of steps. The report says if that search stopped early, and
-the gap is then the most that a better plan could save.
+the caps and budgets if servers came in fractions. The planner rounds that to whole servers, and
+searches for a better rounding for a few seconds' worth of steps. The report says if that search
+stopped early, and the gap is then the most that a better plan could save.
+
+It plans without budgets first. If that plan breaks one, it searches again with them, swaps servers to
+mend each rounding, and keeps going for longer while it has no plan.
 
 A cap for a year in which no allowed purchase could have a payment, past or future, changes nothing
 in the report but the table of fiscal years. Existing commitments still have to fit it.
 
 Payments are exact. Expected amounts are rounded only as they're printed, so the months' rental may
 differ from its total by some cents. The unrounded optimum errs low. In tests, that's by up to a cent
-or about one part in ten billion of the cost of buying nothing.
+or about one part in ten billion of the cost of buying nothing. It can be much lower if buying nothing
+would spend many thousands of times a budget.
 
 Fifty services over five years take about 5 seconds. There is no limit on the work of finding the
 unrounded optimum, and many services or tightly capped years slow it. Two thousand services took 50
 seconds, and fifty years took 35. Fifty caps that swung between cents and billions took over 9 minutes.
 
+Budgets that bind take longer. With three scenarios, six services over three years took up to 20
+seconds, and fifty over five years took 10. Five hundred services took 3 minutes, two over thirty years
+took over 2, and two over fifty years took 25. Those last two ended with gaps of 2%.
+
 ## What's proved, and what isn't
-**Proved,** for any portfolio and monthly demand curves, once they've been read:
+**Proved,** for any portfolio, budgets and monthly demand curves, once they've been read:
 - Every purchase is a whole number of servers, on one of its service's offers. It starts inside the
   period, and ends no later than the service's retirement month. Every such offer and month is among
   the planner's options.
 - A plan has each existing commitment exactly as many times as the portfolio gives it.
 - A portfolio that's accepted has no cap, and no commitment's start, outside the allowed years.
-- Once the files are accepted, a plan is refused if existing commitments exceed a cap, and for no
-  other reason.
+- Once the files are accepted, a plan is refused if existing commitments exceed a cap. Otherwise it
+  can only be refused if buying nothing breaks a budget.
+- If the planner is certain that no plan fits the budgets, no allowed whole-server purchases keep both
+  the caps and the budgets.
 - The search is given a year's cap just if some allowed purchase would have a payment in that year.
 - A fiscal year's total is the sum of the contracts' monthly bills in that year, and a contract's
   years add up to its whole price, to the cent. The plan's years include each that has a payment or
   a cap, once.
 - The plan's cost is the whole price of its purchases, plus the expected rental for what they and
   all of the existing commitments leave unserved. src/costs.stet defines that. It's never more than
-  the cost of buying nothing.
-- No allowed whole-server purchases within the caps cost less than the unrounded optimum. So no plan
-  could save more than the gap, even if the search stopped early.
-- If a plan is called the cheapest, no allowed whole-server purchases within the caps save a cent on it.
+  the cost of buying nothing, unless buying nothing breaks a budget.
+- The step that applies the budgets leaves alone any purchases that keep them all. That it's given
+  the purchases of a run without budgets is only tested.
+- No allowed whole-server purchases within the caps and budgets cost less than the unrounded optimum.
+  So no plan could save more than the gap, even if the search stopped early.
+- If a plan is called the cheapest, no allowed whole-server purchases within the caps and budgets save
+  a cent on it.
 - A month's curve gives the rented and idle hours for exactly the hours that were added to it.
 
 The proofs stop at the plan's exact figures, before they're rounded and printed. They cover the runs
 that finish, so they don't rule out a crash or an endless search. The claims on `make` in
 src/plan.stet are the place to start, and src/proofs/ has the arguments for the gap and the verdict.
 
-**Checked on every run:** a plan's payments, old and new, are within each cap. The check is proved
-to pass exactly the contracts that fit. If the optimizer ever broke a cap, the program would stop
-without a plan.
+**Checked on every run:** a plan's payments, old and new, are within each cap, and its exact spending
+is within each budget. Both checks are proved to pass exactly the contracts that fit. If the optimizer
+ever broke a cap or a budget, the program would stop without a plan.
 
 **Only tested:**
 - Reading the two files. Demand rows that are cut at random are compared with counting the hours,
   and a missing or repeated day has to be refused. So does demand for a service that retired before
   the period, which is tried on both sides of the period's edges.
+- Which budgets are refused, and which scenarios a budget with no scenario limits.
 - That a cap which no purchase reaches leaves the rest of the report the same. Reports for random
   portfolios are compared with and without such caps.
-- Printing the report, including each month's idle capacity and rental. Reports for random periods
-  of up to 40 months are read back, and compared with a model that goes through the hours and the
-  bills. A script also re-bills the printed contracts of large plans.
+- Printing the report, including each year's spending and each month's idle capacity and rental.
+  Reports for random periods of up to 40 months are read back, and compared with a model that goes
+  through the hours and the bills. So are the overspent amounts. Scripts also re-bill the printed
+  contracts of large plans.
 - That the unrounded optimum isn't too low, which would overstate the gap. It's compared with a
   plain linear program, for up to 40 months.
 - That "No whole-server plan is cheaper" is printed just when the search says so, and that small
   searches get that far. Plans are compared with trying every plan for up to 4 months, also with caps
   that are within a cent of a purchase, and with a separate search for up to 40.
 - That a plan is found at all, with amounts and periods up to the largest allowed.
+- That a plan is found when one has 1% to spare in every budget. test/budgets.py tries three hard
+  portfolios of six services, and more if it's given seeds. For up to 4 months, both the plan and "no
+  plan fits the budgets" are compared with trying every plan.
