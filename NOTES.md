@@ -26,8 +26,8 @@ None.
 ## Other rules
 - Hourly rental doesn't count toward a cap.
 - A new contract may outlast the period. Its whole price counts against it and its later months earn
-  nothing, so it's bought only if it pays off inside the period. Its later payments obey any caps
-  given for those years.
+  nothing, so it's bought only if it pays off inside the period or helps to keep a budget. Its later
+  payments obey any caps given for those years, and no budget limits them.
 - A year with no cap is unlimited, also after the period. The report says "no cap" beside it.
 - The retirement month is in service, so a contract may end in that month.
 - Finding the unrounded optimum has no work limit.
@@ -48,4 +48,6 @@ None.
 - A budget with no scenario is accepted even if every scenario has its own for that year.
 - When there's no plan, each overspent amount is rounded up to the cent, so it's never 0.00.
 - If buying nothing costs 0.00, a negative saving has "-" for its percentage.
+- If the plan without budgets keeps them but its search stopped early, there is no further search, so
+  the report still says that it stopped early, unless the gap is now under a cent.
 - The same files always give the same plan.

@@ -87,7 +87,8 @@ The plan above would spend 38,579.99 in FY2029 if demand grew, so two contracts 
   for one year with the same scenario, or both with none.
 - If the plan that you'd get without budgets keeps them all, you get those same purchases.
 - A budget may call for contracts that don't pay off on average. So where buying nothing breaks a
-  budget, the saving may be negative.
+  budget, the saving may be negative. Such a contract may run on after the period, where only caps
+  limit it.
 
 **Where the period covers only part of a fiscal year, take the other months' rental off its budget.**
 The planner counts all twelve months' committed payments, but knows of no demand outside the period.
