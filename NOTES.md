@@ -1,12 +1,15 @@
 # Notes
 
 ## Open questions
-None.
+- Should a commitment renew past its service's retirement? The ticket on renewals counts each one that
+  starts by `last_month`, and doesn't mention retirement. But it calls a renewal a new contract, and
+  SPEC.md lets no new contract run past retirement. So rule 3 is kept: the renewals stop before the
+  first that would. One that will be signed anyway has to be given as a commitment of its own.
 
 ## Rules that must always hold
 1. I'm only told to buy whole servers, on terms that I was offered.
-2. Committed payments, old and new together, never exceed a fiscal year's cap.
-3. No new contract runs past its service's retirement month.
+2. Committed payments, old, renewed and new together, never exceed a fiscal year's cap.
+3. No new contract runs past its service's retirement month, whether it's a purchase or a renewal.
 4. Each year's payment total matches the listed contracts to the cent.
 5. Every hour of every scenario counts once, at its probability. Missing demand isn't taken for zero.
 6. The plan never costs more than buying nothing, unless buying nothing breaks a budget. The gap
@@ -22,6 +25,9 @@ None.
 12. "no plan fits the budgets" is never said when one does.
 13. No whole-server plan within the caps and budgets costs less than the unrounded optimum.
 14. If the plan that I'd get without budgets keeps them all, I get those same purchases.
+15. Each renewal starts in the month after the contract that it follows ends, with the same servers,
+    term and prices.
+16. Every listed renewal's payments count toward my caps and budgets, exactly once.
 
 ## Other rules
 - Hourly rental doesn't count toward a cap.
@@ -31,10 +37,14 @@ None.
 - A year with no cap is unlimited, also after the period. The report says "no cap" beside it.
 - The retirement month is in service, so a contract may end in that month.
 - Finding the unrounded optimum has no work limit.
-- If existing commitments already exceed a cap, there is no plan, even if that year is in the past.
+- If existing commitments and their renewals already exceed a cap, there is no plan, even if that year
+  is in the past or after the period.
 - Whether a purchase could reach a cap goes by the offers, the period and the retirements alone. It
   counts even if there's no demand for it, or another year's cap leaves no room for it.
 - An existing commitment may run past its service's retirement. It's still paid for.
+- A commitment whose first renewal would start before the period is refused even if its service's
+  retirement would rule that renewal out.
+- A renewal that's also typed in as a commitment counts as two contracts, as any two alike do.
 - Every day has 24 hours. There are no time zones or clock changes.
 - Money isn't discounted, and prices don't change over the period.
 - A server committed to one service can't serve another.
