@@ -7,7 +7,10 @@ import ./months { FiscalCalendar }
 // `caps` is keyed by fiscal year. A year that isn't in it has no cap.
 pub data FiscalRules { calendar: FiscalCalendar, caps: Map<Int, Cap> }
 
-pub data Entry { service: Text, contract: Contract, is_new: Bool }
+// A new contract is one that the planner chose.
+pub type Status = existing | new
+
+pub data Entry { service: Text, contract: Contract, status: Status }
 
 pub type Ledger { pub readonly fiscal: FiscalRules, pub readonly entries: List<Entry> }
   claim is_within_caps(@fiscal, @entries)

@@ -9,7 +9,7 @@ fn ledger_capped_at(year: Int, cap: Cap) -> Ledger {
     caps: Map.of_pairs([(year, cap)]),
   }
 
-  Ledger.new(fiscal, [Entry { service: "portal", contract, is_new: true }])
+  Ledger.new(fiscal, [Entry { service: "portal", contract, status: :new }])
 }
 
 test "a cap may be met, but not exceeded by a cent" {

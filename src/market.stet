@@ -416,7 +416,7 @@ pub fn Market.purchases(self, mix: Mix) -> List<Entry> {
 
     if count == 0 { continue }
     contract = Contract { ..@options[at].contract, servers: Servers(count) }
-    entries.push(Entry { service: @service.name, contract, is_new: true })
+    entries.push(Entry { service: @service.name, contract, status: :new })
   }
 
   proof costs_agree(self, mix, entries)
@@ -424,7 +424,7 @@ pub fn Market.purchases(self, mix: Mix) -> List<Entry> {
 }
 
 pub spec fn is_bought_from(market: Market, entry: Entry) -> Bool {
-  entry.is_new
+  entry.status is :new
     and entry.service == market.service.name
     and entry.contract.servers >= 1
     and any option in market.options { is_option_for(option, entry.contract) }
@@ -447,7 +447,7 @@ pub proof fn costs_agree(market: Market, mix: [Int], purchases: [Entry]) {
 }
 
 pub spec fn is_purchase_for(portfolio: Portfolio, service: Service, entry: Entry) -> Bool {
-  entry.is_new
+  entry.status is :new
     and entry.service == service.name
     and entry.contract.servers >= 1
     and is_allowed(portfolio, service, entry.contract)

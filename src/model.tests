@@ -11,7 +11,7 @@ pub data Purchase { site: Int, holding: Holding }
 pub const unit: Cost = 100_000_000
 
 pub fn purchases_in(world: World, plan: Plan) -> List<Purchase> {
-  plan.ledger.entries.filter(entry => entry.is_new).map(entry => {
+  plan.ledger.entries.filter(entry => entry.status is :new).map(entry => {
     site = entry.service.to_int() else panic("a service is named by its position")
     deal = entry.contract.offer.name.to_int() else panic("so is an offer")
     holding = Holding {

@@ -247,19 +247,21 @@ spec fn has_no_plan(portfolio: Portfolio, demands: [Demand], budgets: [Budget]) 
   every others: List<Entry> { not are_legal(portfolio, demands, budgets, others) }
 }
 
-spec fn new_in(ledger: Ledger) -> [Entry] { ledger.entries.filter(entry => entry.is_new) }
+spec fn new_in(ledger: Ledger) -> [Entry] { ledger.entries.filter(entry => entry.status is :new) }
 
-spec fn existing_in(ledger: Ledger) -> [Entry] { ledger.entries.filter(entry => not entry.is_new) }
+spec fn existing_in(ledger: Ledger) -> [Entry] {
+  ledger.entries.filter(entry => entry.status is not :new)
+}
 
 fn ledger_for(portfolio: Portfolio, purchases: [Entry]) -> Ledger {
-  proved require every entry in purchases { entry.is_new }
+  proved require every entry in purchases { entry.status is :new }
   claim identical(result.fiscal, portfolio.fiscal)
   claim identical(existing_in(result), portfolio.commitment_entries())
   claim identical(new_in(result), purchases)
 
   // These steps aren't strictly needed, but the search is slow without them.
-  proof filter_none(portfolio.commitment_entries(), entry => entry.is_new)
-  proof filter_all(purchases, entry => entry.is_new)
+  proof filter_none(portfolio.commitment_entries(), entry => entry.status is :new)
+  proof filter_all(purchases, entry => entry.status is :new)
 
   entries = portfolio.commitment_entries() + purchases
   Ledger.new(portfolio.fiscal, entries) catch _ { panic("the optimizer broke a cap") }

@@ -86,24 +86,32 @@ pub fn Service.committed_in(self, month: Int) -> Int {
 // How many times the portfolio gives this entry as an existing commitment.
 pub spec fn times_given(services: [Service], entry: Entry) -> Int {
   services.sum(service => {
-    is_owner = not entry.is_new and service.name == entry.service
+    is_owner = entry.status is :existing and service.name == entry.service
     if is_owner { service.commitments.count_of(entry.contract) } else { 0 }
   })
 }
 
 pub spec fn existing_entries(portfolio: Portfolio) -> [Entry] {
   portfolio.services.flat_map(service => {
-    service.commitments.map(contract => Entry { service: service.name, contract, is_new: false })
+    service.commitments.map(contract => Entry {
+      service: service.name,
+      contract,
+      status: :existing,
+    })
   })
 }
 
 pub fn Portfolio.commitment_entries(self) -> List<Entry> {
   claim identical(result, existing_entries(self))
   claim every entry: Entry { result.count_of(entry) == times_given(@services, entry) }
-  claim every entry in result { not entry.is_new }
+  claim every entry in result { entry.status is not :new }
 
   @services.flat_map(service => {
-    service.commitments.map(contract => Entry { service: service.name, contract, is_new: false })
+    service.commitments.map(contract => Entry {
+      service: service.name,
+      contract,
+      status: :existing,
+    })
   })
 }
 

@@ -12,8 +12,8 @@ pub fn text(plan: Plan) -> Text {
   entries = plan.ledger.entries.sorted_by(entry => entry.contract.start)
   sections = [
     summary(plan),
-    contract_list("Purchase calendar", entries.filter(entry => entry.is_new)),
-    contract_list("Existing commitments", entries.filter(entry => not entry.is_new)),
+    contract_list("Purchase calendar", entries.filter(entry => entry.status is :new)),
+    contract_list("Existing commitments", entries.filter(entry => entry.status is :existing)),
     year_totals(plan.ledger),
     year_spending(plan.spending),
     year_details(plan.ledger, entries),
@@ -24,7 +24,8 @@ pub fn text(plan: Plan) -> Text {
 }
 
 fn summary(plan: Plan) -> Text {
-  purchases = plan.ledger.entries.filter(entry => entry.is_new).sum(entry => entry.contract.total())
+  purchases =
+    plan.ledger.entries.filter(entry => entry.status is :new).sum(entry => entry.contract.total())
   cost = nearest_cents(plan.cost)
   unrounded = nearest_cents(plan.unrounded_cost)
   without = nearest_cents(plan.cost_without_purchases)
@@ -113,7 +114,7 @@ fn year_details(ledger: Ledger, entries: [Entry]) -> Text {
       contract = entry.contract
       due = contract.due_in(ledger.fiscal.calendar, year)
       if due == 0 { continue }
-      status = if entry.is_new { "new" } else { "existing" }
+      status = entry.status.name
       start = months.text(contract.start)
       rows.push(["FY{year}", start, entry.service, contract.offer.name, status, money.text(due)])
     }
