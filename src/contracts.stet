@@ -13,6 +13,48 @@ pub fn Contract.last_month(self) -> Int { @start + @offer.term_months - 1 }
 
 pub fn Contract.covers(self, month: Int) -> Bool { @start <= month <= @last_month() }
 
+// `renewal` is the same contract, a whole number of terms later. Like any new contract, it's
+// running in no month after its service retires.
+pub spec fn is_renewal_of(
+  renewal: Contract,
+  contract: Contract,
+  last_start: Int,
+  retires: Month?,
+) -> Bool {
+  term = contract.offer.term_months
+  renewal.offer == contract.offer
+    and renewal.servers == contract.servers
+    and contract.start < renewal.start <= last_start
+    and (renewal.start - contract.start) % term == 0
+    and if retires is some(last) { renewal.start + term <= last + 1 }
+}
+
+// The renewals that start by `last_start`, in order. They stop before one would outlast the
+// service.
+pub fn Contract.renewals(self, last_start: Month, retires: Month?) -> List<Contract> {
+  claim every at, renewal in result {
+    before = if at == 0 { self } else { result[at - 1] }
+    renewal.start == before.last_month() + 1
+      and renewal.servers == before.servers
+      and renewal.offer == before.offer
+  }
+
+  // None is left out or repeated.
+  claim every renewal: Contract {
+    result.count_of(renewal) == Int(is_renewal_of(renewal, self, last_start, retires))
+  }
+
+  var renewals = List<Contract>(), start = @last_month() + 1
+  while start <= last_start {
+    renewal = Contract { ..self, start }
+    if retires is some(last) and renewal.last_month() > last { break }
+    renewals.push(renewal)
+    start = renewal.last_month() + 1
+  }
+
+  renewals
+}
+
 pub spec fn servers_in(contract: Contract, month: Int) -> Int {
   if contract.start <= month < contract.start + contract.offer.term_months {
     contract.servers

@@ -1,7 +1,7 @@
 // The officer's JSON file: the period, caps, budgets, scenarios, services, offers and commitments.
 import json { Json }
 import time
-import ./contracts { Contract, Offer, Servers, servers_in }
+import ./contracts { Contract, Offer, Servers, is_renewal_of, servers_in }
 import ./ledger { FiscalRules, Entry }
 import ./money { Cap, HourlyRate, Price, Probability }
 import ./months { FiscalCalendar, Month, MonthCount, year_start }
@@ -22,6 +22,16 @@ pub type Portfolio {
   // No plan is made from a cap or a commitment whose year is far from the period.
   claim are_near(@first_month, @last_month, @fiscal, @services)
   claim every budget in @budgets { 0 <= budget.scenario < @scenarios.size }
+
+  // No renewal is backdated, starts after the period or runs past its service's retirement.
+  claim every service in @services { renews_in_time(service, @first_month, @last_month) }
+
+spec fn renews_in_time(service: Service, first_month: Int, last_month: Int) -> Bool {
+  every renewal in service.renewals {
+    first_month <= renewal.start <= last_month
+      and if service.retires is some(last) { renewal.start + renewal.offer.term_months <= last + 1 }
+  }
+}
 
 spec fn are_near(
   first_month: Int,
@@ -54,6 +64,7 @@ pub data Service {
   retires: Month?,  // This is its last month in service.
   offers: List<Offer>,
   commitments: List<Contract>,
+  renewals: List<Contract>,  // These are in the order of the commitments that they follow.
 }
 
 pub data Invalid { message: Text }
@@ -152,6 +163,7 @@ data CommitmentFile is Json {
   term_months: MonthCount,
   upfront: Price = 0,
   monthly: Price = 0,
+  renews: Bool = false,
 }
 
 pub fn read(source: [u8]) -> Portfolio {
@@ -177,7 +189,7 @@ pub fn read(source: [u8]) -> Portfolio {
     caps: Map.of(file.caps, cap => (cap.fiscal_year, cap.amount)),
   }
 
-  services = file.services.map(service => read_service(service))
+  services = file.services.map(service => read_service(service, first_month, last_month))
   check_years(first_month, last_month, fiscal, services)
   (first_year, last_year) =
     (fiscal.calendar.year_of(first_month), fiscal.calendar.year_of(last_month))
@@ -254,8 +266,18 @@ fn check_years(first_month: Month, last_month: Month, fiscal: FiscalRules, servi
   }
 }
 
-fn read_service(file: ServiceFile) -> Service {
+fn read_service(file: ServiceFile, first_month: Month, last_month: Month) -> Service {
   claim if succeeds { result.name == file.name }
+  claim if succeeds { renews_in_time(result, first_month, last_month) }
+
+  // It has each renewal once for each commitment that renews into it.
+  claim if succeeds {
+    every renewal: Contract {
+      result.renewals.count_of(renewal) == file.commitments.count(given => {
+        given.renews and is_renewal_of(renewal, given.contract(), last_month, result.retires)
+      })
+    }
+  }
 
   check_unique(file.offers.map(offer => "{offer.name}"), "offers for {file.name} named")
 
@@ -264,12 +286,29 @@ fn read_service(file: ServiceFile) -> Service {
     fail Invalid { message: "the offer {free.name} for {file.name} has no price" }
   }
 
+  retires = file.retires.map(month => months.of(month))
+  var renewals = List<Contract>()
+  for commitment in file.commitments {
+    if not commitment.renews { continue }
+    contract = commitment.contract()
+    next_start = contract.last_month() + 1
+    if next_start < first_month {
+      fail Invalid {
+        message: "the commitment {commitment.name} for {file.name} would renew in "
+          + "{months.text(next_start)}, before first_month, so give its current term",
+      }
+    }
+
+    renewals.append(contract.renewals(last_month, retires))
+  }
+
   Service {
     name: file.name,
     hourly_rate: file.hourly_rate,
-    retires: file.retires.map(month => months.of(month)),
+    retires,
     offers: file.offers.map(offer => offer.terms()),
     commitments: file.commitments.map(commitment => commitment.contract()),
+    renewals,
   }
 }
 

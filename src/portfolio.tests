@@ -147,3 +147,61 @@ test "a budget's amount has a cap's limits" {
   expect budget_complaint([for_all.replace("10", each("-1", "0.001", "1000000000000.01"))])
     .contains("budgets[0].amount")
 }
+
+// The sample's period is 2027-04 to 2028-03. This gives its commitment a new term, and has it
+// renew.
+fn renewing(start: Str, term: Int, retires: Str = "9999-12") -> Text {
+  fields = "\"{start}\", \"term_months\": {term}, \"renews\": true"
+  sample.replace("2027-12", retires).replace(`"2026-07", "term_months": 24`, fields)
+}
+
+fn renewal_starts(source: Str) -> List<Text> {
+  read(source).services[0].renewals.map(renewal => months.text(renewal.start))
+}
+
+test "a commitment renews for as long as its renewals start in the period" {
+  expect renewal_starts(renewing("2026-12", 4)) == ["2027-04", "2027-08", "2027-12"]
+  expect renewal_starts(renewing("2027-03", 4)) == ["2027-07", "2027-11", "2028-03"]
+  expect renewal_starts(renewing("2027-04", 12)).is_empty()
+  expect renewal_starts(renewing("2030-01", 1)).is_empty()
+}
+
+test "a commitment renews only if it says so" {
+  given = renewing("2027-03", 4).replace(`, "renews": true`, each("", `, "renews": false`))
+  expect renewal_starts(given).is_empty()
+}
+
+test "a renewal may end in its service's last month, but no later" {
+  expect renewal_starts(renewing("2026-12", 4, retires: "2027-11")) == ["2027-04", "2027-08"]
+  expect renewal_starts(renewing("2026-12", 4, retires: "2027-10")) == ["2027-04"]
+  expect renewal_starts(renewing("2026-12", 4, retires: each("2027-06", "2020-01"))).is_empty()
+
+  // That holds after the period too.
+  expect renewal_starts(renewing("2027-03", 12, retires: "2029-02")) == ["2028-03"]
+  expect renewal_starts(renewing("2027-03", 12, retires: "2029-01")).is_empty()
+}
+
+test "a renewal may start in the last month that can be written" {
+  given = `
+    {
+      "first_month": "9999-12", "last_month": "9999-12", "fiscal_year_starts": 1, "caps": [],
+      "scenarios": [{"name": "base", "probability": 1}],
+      "services": [{
+        "name": "portal", "hourly_rate": 1,
+        "commitments": [{"name": "old", "servers": 1, "start": "9949-12", "term_months": 600, "renews": true}]
+      }]
+    }
+    `
+  expect renewal_starts(given) == ["9999-12"]
+}
+
+test "a commitment that would have renewed before the period is refused" {
+  expect complaint(sample, renewing("2026-11", 4, retires: each("9999-12", "2027-02")))
+    == "the commitment old for portal would renew in 2027-03, before first_month, "
+      + "so give its current term"
+}
+
+test "renews has to be true or false" {
+  given = renewing("2027-03", 4).replace("true", each(`"yes"`, `"true"`, "1", "0", "null", "[]"))
+  expect complaint(sample, given).contains("services[0].commitments[0].renews")
+}
