@@ -6,7 +6,7 @@ import ./demand { Demand, Forecast }
 import ./ledger { Entry, billed_in }
 import ./money { cent }
 import ./months { year_start }
-import ./portfolio { Budget, Portfolio, Service, already_committed, existing_entries }
+import ./portfolio { Budget, Portfolio, Service, already_committed, given_entries }
 
 pub spec fn plan_cost(portfolio: Portfolio, demands: [Demand], purchases: [Entry]) -> Int {
   range_list(0, min(portfolio.services.size, demands.size)).sum(at => {
@@ -24,8 +24,8 @@ pub spec fn bought_for(service: Service, purchases: [Entry]) -> [Entry] {
   purchases.filter(entry => entry.service == service.name)
 }
 
-// The whole price of the purchases, plus the rental for what they and the existing commitments
-// leave unserved.
+// The whole price of the purchases, plus the rental for what they, the existing commitments and
+// the renewals leave unserved.
 pub spec fn service_cost(
   service: Service,
   first_month: Int,
@@ -57,7 +57,7 @@ pub spec fn keeps_budgets(
   }
 }
 
-// The whole year's committed payments, old and new, plus the scenario's rental.
+// The whole year's committed payments, old, renewed and new, plus the scenario's rental.
 pub spec fn spent_in(
   portfolio: Portfolio,
   demands: [Demand],
@@ -65,7 +65,7 @@ pub spec fn spent_in(
   year: Int,
   scenario: Int,
 ) -> Int {
-  billed_in(portfolio.fiscal.calendar, existing_entries(portfolio) + purchases, year) * cent
+  billed_in(portfolio.fiscal.calendar, given_entries(portfolio) + purchases, year) * cent
     + scenario_rental(portfolio, demands, purchases, year, scenario)
 }
 

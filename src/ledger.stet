@@ -7,8 +7,8 @@ import ./months { FiscalCalendar }
 // `caps` is keyed by fiscal year. A year that isn't in it has no cap.
 pub data FiscalRules { calendar: FiscalCalendar, caps: Map<Int, Cap> }
 
-// A new contract is one that the planner chose.
-pub type Status = existing | new
+// Only a new contract is the planner's choice. The others follow from the portfolio.
+pub type Status = existing | renewal | new
 
 pub data Entry { service: Text, contract: Contract, status: Status }
 

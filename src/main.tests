@@ -396,3 +396,156 @@ test "a search that stopped early says so, and rounds up what's overspent" {
     "the plan without budgets overspends in FY2028, base, by 0.01",
   ]
 }
+
+const renewing_portfolio = `
+  {
+    "first_month": "2027-08", "last_month": "2028-01", "fiscal_year_starts": 10, "caps": [],
+    "scenarios": [{"name": "base", "probability": 1}],
+    "services": [{
+      "name": "portal", "hourly_rate": 0.2,
+      "offers": [{"name": "half-year", "term_months": 6, "monthly": 90}],
+      "commitments": [{
+        "name": "support deal", "servers": 3, "start": "2027-06", "term_months": 3,
+        "upfront": 60.01, "monthly": 80, "renews": true
+      }]
+    }]
+  }
+  `
+const renewing_demand = "scenario,service,from,to,servers\nbase,portal,2027-08-01,2028-01-31,5\n"
+const renewals_plan: Str = embed "../golden/renewals.txt"
+
+test "servers that renew aren't bought again" with scenarios {
+  with_files(renewing_portfolio, renewing_demand, () => {
+    expect run_command("p.json d.csv") == CommandResult { stdout: renewals_plan }
+  })
+}
+
+const renewals_in_order_plan: Str = embed "../golden/renewals_in_order.txt"
+
+test "renewals are listed by start, between the existing contracts and the new" with scenarios {
+  given = `
+    {
+      "first_month": "2027-09", "last_month": "2027-11", "fiscal_year_starts": 10, "caps": [],
+      "scenarios": [{"name": "base", "probability": 1}],
+      "services": [
+        {
+          "name": "portal", "hourly_rate": 0.2,
+          "offers": [{"name": "quarter", "term_months": 3, "upfront": 300}],
+          "commitments": [
+            {"name": "yearly", "servers": 2, "start": "2026-09", "term_months": 12, "monthly": 70, "renews": true},
+            {"name": "ends last", "servers": 1, "start": "2027-06", "term_months": 6, "monthly": 75, "renews": true}
+          ]
+        },
+        {
+          "name": "mail", "hourly_rate": 0.1,
+          "commitments": [
+            {"name": "monthly", "servers": 1, "start": "2027-08", "term_months": 1, "monthly": 50, "renews": true},
+            {"name": "signed", "servers": 1, "start": "2027-09", "term_months": 2, "upfront": 99.99, "renews": true}
+          ]
+        }
+      ]
+    }
+    `
+  rows = """
+    scenario,service,from,to,servers
+    base,portal,2027-09-01,2027-11-30,4
+    base,mail,2027-09-01,2027-11-30,3
+    """
+  with_files(given, rows, () => {
+    expect run_command("p.json d.csv") == CommandResult { stdout: renewals_in_order_plan }
+  })
+}
+
+const renewals_under_a_cap_plan: Str = embed "../golden/renewals_under_a_cap.txt"
+
+test "renewals leave less of a cap for purchases" with scenarios {
+  caps = `"caps": [{"fiscal_year": 2028, "amount": 1740.03}]`
+  with_files(renewing_portfolio.replace(`"caps": []`, caps), renewing_demand, () => {
+    expect run_command("p.json d.csv") == CommandResult { stdout: renewals_under_a_cap_plan }
+  })
+}
+
+const no_renewal_plan: Str = embed "../golden/no_renewal.txt"
+
+test "with no renewal in the period, the report doesn't mention renewals" with scenarios {
+  given = `
+    {
+      "first_month": "2027-08", "last_month": "2027-10", "fiscal_year_starts": 10, "caps": [],
+      "scenarios": [{"name": "base", "probability": 1}],
+      "services": [{
+        "name": "portal", "hourly_rate": 0.2,
+        "commitments": [
+          {"name": "ends last", "servers": 2, "start": "2026-11", "term_months": 12, "monthly": 70, "renews": true},
+          {"name": "lapses", "servers": 1, "start": "2026-09", "term_months": 12, "monthly": 75, "renews": false},
+          {"name": "long gone", "servers": 1, "start": "2025-01", "term_months": 3, "monthly": 75, "renews": false}
+        ]
+      }]
+    }
+    `
+  with_files(given, "scenario,service,from,to,servers\nbase,portal,2027-08-01,2027-10-31,3", () => {
+    expect run_command("p.json d.csv") == CommandResult { stdout: no_renewal_plan }
+  })
+}
+
+test "there is no plan if a renewal breaks a cap after the period" with scenarios {
+  given = example_portfolio.replace("79.50", `79.50, "renews": true`)
+  with_files(given, example_demand, () => {
+    stderr = "planner: existing commitments of 1,908.00 in FY2030 already exceed its cap of 0.00\n"
+    expect run_command("p.json d.csv") == CommandResult { exit_code: 1, stderr }
+  })
+}
+
+test "a renewal's upfront price counts toward a budget" with scenarios {
+  given = `
+    {
+      "first_month": "2027-10", "last_month": "2028-03", "fiscal_year_starts": 10, "caps": [],
+      "budgets": [{"fiscal_year": 2028, "amount": 2878.39}],
+      "scenarios": [{"name": "base", "probability": 1}],
+      "services": [{
+        "name": "portal", "hourly_rate": 0.2,
+        "commitments": [
+          {"name": "prepaid", "servers": 2, "start": "2027-01", "term_months": 12, "upfront": 1000, "renews": true}
+        ]
+      }]
+    }
+    `
+  stderr = "planner: no plan fits the budgets\n"
+    + "planner: the plan without budgets overspends in FY2028, base, by 0.01\n"
+  with_files(given, "scenario,service,from,to,servers\nbase,portal,2027-10-01,2028-03-31,3", () => {
+    expect run_command("p.json d.csv") == CommandResult { exit_code: 1, stderr }
+  })
+}
+
+test "a renewing commitment that isn't in its current term is refused" with scenarios {
+  given = renewing_portfolio
+    .replace("support deal", "stale order")
+    .replace(`"2027-06", "term_months": 3`, `"2026-07", "term_months": 12`)
+  with_files(given, renewing_demand, () => {
+    expect run_command("p.json d.csv") == refusal(
+      "p.json: the commitment stale order for portal would renew in 2027-07, before first_month, "
+        + "so give its current term"
+    )
+  })
+}
+
+test "a renews that isn't true or false is refused" with scenarios {
+  with_files(renewing_portfolio.replace("true", `"yes"`), renewing_demand, () => {
+    outcome = run_command("p.json d.csv")
+    expect outcome.exit_code == 2 and outcome.stdout.is_empty()
+    expect outcome.stderr.contains("services[0].commitments[0].renews")
+  })
+}
+
+test "a renewal that would outlast its service is neither listed nor paid for" with scenarios {
+  given = renewing_portfolio.replace(`"offers"`, `"retires": "2028-01", "offers"`)
+  with_files(given, renewing_demand, () => {
+    rows = run_command("p.json d.csv").stdout.lines().map(line => line.words().list().join(" "))
+    expect rows.filter(row => row.contains(" renewal ")) == [
+      "FY2027 2027-09 portal support deal renewal 420.03",
+      "FY2028 2027-09 portal support deal renewal 480.00",
+    ]
+
+    // Its servers are rented instead.
+    expect rows.has("portal 2027-12 2 0 0.00% 2,232 446.40")
+  })
+}

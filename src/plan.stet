@@ -15,7 +15,7 @@ import ./market {
 }
 import ./money { Cost, cent }
 import ./months { FiscalCalendar, Month }
-import ./portfolio { Budget, Portfolio, existing_entries }
+import ./portfolio { Budget, Portfolio, given_entries }
 import ./problem {
   Problem, cost_in, costs_match, empty_mixes, has_markets_for, has_rooms_for, is_affordable,
   is_room_for, total_cost, total_paid, total_spent,
@@ -24,7 +24,8 @@ import ./relaxation { Rivals }
 import ./search { are_mixes_for, is_impossible, is_mix_for, is_never_beaten }
 import ./spending { Overrun, Spending }
 
-// Each cost is for new contracts and expected rental, and leaves out the existing commitments.
+// Each cost is for new contracts and expected rental, and leaves out the existing commitments and
+// their renewals.
 pub data Plan {
   ledger: Ledger,
   spending: List<Spending>,
@@ -50,15 +51,16 @@ pub data Usage {
 // would be made without budgets.
 pub data OverBudget { is_certain: Bool, overruns: List<Overrun> }
 
-// Fails if the existing commitments already exceed a cap, or it finds no plan within the budgets.
-// It can't read a clock or a random number, so the same input always gives the same plan.
+// Fails if the existing commitments and renewals already exceed a cap, or it finds no plan within
+// the budgets. It can't read a clock or a random number, so the same input always gives the same
+// plan.
 pub fn make(portfolio: Portfolio, demands: [Demand], max_effort: Int = search.usual_effort) -> Plan
     uses nothing {
   proved require demand.covers(portfolio, demands)
   claim (fails OverCap { .. })
     == not is_within_caps(portfolio.fiscal, portfolio.commitment_entries())
   claim if succeeds { identical(result.ledger.fiscal, portfolio.fiscal) }
-  claim if succeeds { existing_in(result.ledger) == portfolio.commitment_entries() }
+  claim if succeeds { given_in(result.ledger) == portfolio.commitment_entries() }
   claim if succeeds { are_allowed(portfolio, new_in(result.ledger)) }
   claim if succeeds {
     result.cost == plan_cost(portfolio, demands, new_in(result.ledger))
@@ -231,7 +233,7 @@ spec fn are_legal(
   purchases: [Entry],
 ) -> Bool {
   are_allowed(portfolio, purchases)
-    and is_within_caps(portfolio.fiscal, existing_entries(portfolio) + purchases)
+    and is_within_caps(portfolio.fiscal, given_entries(portfolio) + purchases)
     and keeps_budgets(portfolio, demands, budgets, purchases)
 }
 
@@ -249,14 +251,14 @@ spec fn has_no_plan(portfolio: Portfolio, demands: [Demand], budgets: [Budget]) 
 
 spec fn new_in(ledger: Ledger) -> [Entry] { ledger.entries.filter(entry => entry.status is :new) }
 
-spec fn existing_in(ledger: Ledger) -> [Entry] {
+spec fn given_in(ledger: Ledger) -> [Entry] {
   ledger.entries.filter(entry => entry.status is not :new)
 }
 
 fn ledger_for(portfolio: Portfolio, purchases: [Entry]) -> Ledger {
   proved require every entry in purchases { entry.status is :new }
   claim identical(result.fiscal, portfolio.fiscal)
-  claim identical(existing_in(result), portfolio.commitment_entries())
+  claim identical(given_in(result), portfolio.commitment_entries())
   claim identical(new_in(result), purchases)
 
   // These steps aren't strictly needed, but the search is slow without them.

@@ -2,7 +2,7 @@
 import json { Json }
 import time
 import ./contracts { Contract, Offer, Servers, is_renewal_of, servers_in }
-import ./ledger { FiscalRules, Entry }
+import ./ledger { FiscalRules, Entry, Status }
 import ./money { Cap, HourlyRate, Price, Probability }
 import ./months { FiscalCalendar, Month, MonthCount, year_start }
 
@@ -83,47 +83,53 @@ pub fn Portfolio.months_in_service(self, service: Service) -> Int {
   max(last - @first_month + 1, 0)
 }
 
-// The servers that the service's existing commitments provide in a month.
+// The servers that the service's existing commitments and renewals provide in a month.
 pub spec fn already_committed(service: Service, month: Int) -> Int {
   service.commitments.sum(contract => servers_in(contract, month))
+    + service.renewals.sum(contract => servers_in(contract, month))
 }
 
 pub fn Service.committed_in(self, month: Int) -> Int {
   claim result == already_committed(self, month)
 
-  @commitments.sum(contract => if contract.covers(month) { Int(contract.servers) } else { 0 })
+  running_in(@commitments, month) + running_in(@renewals, month)
 }
 
-// How many times the portfolio gives this entry as an existing commitment.
+fn running_in(contracts: [Contract], month: Int) -> Int {
+  claim result == contracts.sum(contract => servers_in(contract, month))
+
+  contracts.sum(contract => if contract.covers(month) { Int(contract.servers) } else { 0 })
+}
+
+// How many times the portfolio has this entry, as an existing commitment or a renewal.
 pub spec fn times_given(services: [Service], entry: Entry) -> Int {
   services.sum(service => {
-    is_owner = entry.status is :existing and service.name == entry.service
-    if is_owner { service.commitments.count_of(entry.contract) } else { 0 }
+    if service.name != entry.service { return 0 }
+    match entry.status {
+      :existing => service.commitments.count_of(entry.contract)
+      :renewal => service.renewals.count_of(entry.contract)
+      :new => 0
+    }
   })
 }
 
-pub spec fn existing_entries(portfolio: Portfolio) -> [Entry] {
-  portfolio.services.flat_map(service => {
-    service.commitments.map(contract => Entry {
-      service: service.name,
-      contract,
-      status: :existing,
-    })
-  })
+pub spec fn given_entries(portfolio: Portfolio) -> [Entry] {
+  portfolio.services.flat_map(service => service.entries(service.commitments, :existing))
+    + portfolio.services.flat_map(service => service.entries(service.renewals, :renewal))
 }
 
+// The existing commitments, and then their renewals, each in the portfolio's order.
 pub fn Portfolio.commitment_entries(self) -> List<Entry> {
-  claim identical(result, existing_entries(self))
+  claim identical(result, given_entries(self))
   claim every entry: Entry { result.count_of(entry) == times_given(@services, entry) }
   claim every entry in result { entry.status is not :new }
 
-  @services.flat_map(service => {
-    service.commitments.map(contract => Entry {
-      service: service.name,
-      contract,
-      status: :existing,
-    })
-  })
+  @services.flat_map(service => service.entries(service.commitments, :existing))
+    + @services.flat_map(service => service.entries(service.renewals, :renewal))
+}
+
+fn Service.entries(self, contracts: [Contract], status: Status) -> List<Entry> {
+  contracts.map(contract => Entry { service: @name, contract, status })
 }
 
 type Name = Text where not it.is_blank(), "can't be blank"

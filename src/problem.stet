@@ -9,13 +9,14 @@ import ./market {
 }
 import ./money { Cents, Cost, cent }
 import ./months { year_start }
-import ./portfolio { Budget, Portfolio, Service, existing_entries }
+import ./portfolio { Budget, Portfolio, Service, given_entries }
 
-// `rooms` is what each limit has left after existing commitments. A budget's may be negative.
+// `rooms` is what each limit has left after existing commitments and renewals. A budget's may be
+// negative.
 pub data Problem { markets: List<Market>, limits: List<Limit>, rooms: List<Cents> }
 
 // The problem of keeping the portfolio's caps and these budgets. Fails if the existing commitments
-// already exceed a cap.
+// and renewals already exceed a cap.
 pub fn Problem.new(portfolio: Portfolio, demands: [Demand], budgets: [Budget] = []) -> Problem {
   proved require demand.covers(portfolio, demands)
   claim succeeds == is_within_caps(portfolio.fiscal, portfolio.commitment_entries())
@@ -40,7 +41,7 @@ fn limits_and_rooms(
   budgets: [Budget],
 ) -> (List<Limit>, List<Cents>) {
   proved require identical(existing.fiscal, portfolio.fiscal),
-    identical(existing.entries, existing_entries(portfolio))
+    identical(existing.entries, given_entries(portfolio))
   claim result.0.size == result.1.size
   claim every at, limit in result.0 { is_room_for(result.1[at], limit, portfolio, budgets) }
   claim has_reachable_caps(result.0, portfolio)
@@ -117,7 +118,7 @@ pub spec fn has_rooms_for(problem: Problem, portfolio: Portfolio, budgets: [Budg
 }
 
 pub spec fn is_room_for(room: Int, limit: Limit, portfolio: Portfolio, budgets: [Budget]) -> Bool {
-  amount = room + billed_in(portfolio.fiscal.calendar, existing_entries(portfolio), limit.year)
+  amount = room + billed_in(portfolio.fiscal.calendar, given_entries(portfolio), limit.year)
   if limit.scenario is some(scenario) {
     any budget in budgets {
       budget.year == limit.year and budget.scenario == scenario and budget.amount.units == amount

@@ -9,11 +9,17 @@ import ./plan { Plan, Usage }
 import ./spending { Spending }
 
 pub fn text(plan: Plan) -> Text {
+  // Contracts that start together keep the ledger's order: existing ones, renewals, and new ones.
   entries = plan.ledger.entries.sorted_by(entry => entry.contract.start)
-  sections = [
-    summary(plan),
+  renewals = entries.filter(entry => entry.status is :renewal)
+  var sections: List<Text> = [
+    summary(plan, has_renewals: not renewals.is_empty()),
     contract_list("Purchase calendar", entries.filter(entry => entry.status is :new)),
     contract_list("Existing commitments", entries.filter(entry => entry.status is :existing)),
+  ]
+
+  if not renewals.is_empty() { sections.push(contract_list("Renewals", renewals)) }
+  sections += [
     year_totals(plan.ledger),
     year_spending(plan.spending),
     year_details(plan.ledger, entries),
@@ -23,7 +29,7 @@ pub fn text(plan: Plan) -> Text {
   sections.join("\n")
 }
 
-fn summary(plan: Plan) -> Text {
+fn summary(plan: Plan, has_renewals: Bool) -> Text {
   purchases =
     plan.ledger.entries.filter(entry => entry.status is :new).sum(entry => entry.contract.total())
   cost = nearest_cents(plan.cost)
@@ -45,7 +51,8 @@ fn summary(plan: Plan) -> Text {
     "The search stopped early. A cheaper whole-server plan may exist, within the gap."
   }
 
-  section("Expected cost, apart from existing commitments", rows, text_columns: 1) + "  {verdict}\n"
+  left_out = if has_renewals { "existing commitments and renewals" } else { "existing commitments" }
+  section("Expected cost, apart from {left_out}", rows, text_columns: 1) + "  {verdict}\n"
 }
 
 fn contract_list(title: Str, entries: [Entry]) -> Text {
