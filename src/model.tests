@@ -73,7 +73,7 @@ pub fn provided(purchase: Purchase, site: Int, month: Int) -> Int {
 }
 
 pub fn committed(world: World, purchases: [Purchase], site: Int, month: Int) -> Int {
-  world.sites[site].existing.sum(holding => servers_in(holding, month))
+  world.already_held(world.sites[site]).sum(holding => servers_in(holding, month))
     + purchases.sum(purchase => provided(purchase, site, month))
 }
 

@@ -216,3 +216,37 @@ test "with no plan, each budget that the usual plan breaks is listed, in order" 
     return
   }
 }
+
+test "with renewals, the plan is the cheapest of all, and no plan fits just if none does" {
+  var refused = 0, renewed = 0
+  for seed in u32(0)..200 {
+    usual = if seed % 3 == 0 { worlds.generate_near_caps(seed) } else { worlds.generate(seed) }
+    var world = worlds.with_renewals(usual, seed)
+    if seed % 2 == 0 { world = model.with_budgets(world, seed) }
+    cheapest = costs_of_legal_plans(world).min() else {
+      expect world.plan() fails OverBudget { is_certain: true, .. }
+      refused += 1
+      continue
+    }
+
+    plan = world.plan()
+    purchases = purchases_in(world, plan)
+    expect is_legal(world, purchases) and plan.cost == expected_cost(world, purchases)
+    expect plan.is_cheapest and plan.cost < cheapest + money.cent
+    renewed += Int(plan.ledger.entries.any(entry => entry.status is :renewal))
+  }
+
+  expect refused >= 10 and renewed >= 50
+}
+
+test "commitments and renewals may use up a cap, but not exceed it by a cent" (seed: u32) {
+  usual = worlds.with_renewals(worlds.generate_long(seed), seed)
+  for year in worlds.years {
+    due = usual.already_due(year)
+    if due == 0 { continue }
+    var world = World { ..usual, caps: Map.of_pairs([(year, due)]) }
+    expect world.plan(max_effort: 0).ledger.due_in(year) == due
+    world.caps[year] -= 1
+    expect world.plan(max_effort: 0) fails OverCap { year, due, cap: due - 1 }
+  }
+}

@@ -56,7 +56,7 @@ fn listed(world: World, row: Row) -> Purchase {
 
 // The words that should list a contract.
 fn row_for(world: World, site: Int, name: Str, holding: Holding) -> Row {
-  Holding { deal, start, servers } = holding
+  Holding { deal, start, servers, .. } = holding
   amounts = [servers * deal.upfront, servers * deal.monthly, model.price(holding)]
   labels: Row = [
     world.month_text(start),
@@ -72,10 +72,20 @@ fn purchases_in(world: World, report: Str) -> List<Purchase> {
   rows_of(report, "Purchase calendar")[1..].map(row => listed(world, row))
 }
 
+fn renewals_in(report: Str) -> List<Row> {
+  if report.contains("\nRenewals\n") { rows_of(report, "Renewals")[1..] } else { [] }
+}
+
+// A test that calls this runs both with and without commitments that renew.
+fn each_world(seed: u32) -> World {
+  world = worlds.generate_long(seed)
+  if each(false, true) { worlds.with_renewals(world, seed) } else { world }
+}
+
 fn plan_for(world: World) -> Plan { world.plan(max_effort: 100_000) }
 
 test "the lists have each purchase and each existing commitment once" (seed: u32) {
-  world = worlds.generate_long(seed)
+  world = each_world(seed)
   plan = plan_for(world)
   report = text(plan)
   calendar = rows_of(report, "Purchase calendar")[1..]
@@ -97,17 +107,54 @@ test "the lists have each purchase and each existing commitment once" (seed: u32
   expect rows_of(report, "Existing commitments")[1..].sorted() == existing.sorted()
 }
 
-test "each year's figures match the listed contracts to the cent" (seed: u32) {
-  world = worlds.generate_long(seed)
+test "renewals are listed by start and then in the portfolio's order, if there are any" (
+  seed: u32,
+) {
+  world = each_world(seed)
   report = text(plan_for(world))
-  new = rows_of(report, "Purchase calendar")[1..]
-  contracts = new + rows_of(report, "Existing commitments")[1..]
+  var renewals = List<Row>()
+  for month in 0..world.month_count {
+    for at, site in world.sites {
+      starting = world.renewals(site).filter(holding => holding.start == month)
+      renewals.append(starting.map(holding => row_for(world, at, "old", holding)))
+    }
+  }
+
+  expect renewals_in(report) == renewals
+  expect report.lower_ascii().contains("renewal") == not renewals.is_empty()
+  expect report.lines()[0].ends_with(" and renewals") == not renewals.is_empty()
+}
+
+test "renewing gives the same plan as typing in every renewal" (seed: u32) {
+  world = worlds.with_renewals(worlds.generate_long(seed), seed)
+  var typed = copy world
+  for edit site in typed.sites {
+    site.existing = world.already_held(site).map(holding => Holding { ..holding, renews: false })
+  }
+
+  reports = [world, typed].map(each => text(plan_for(each)))
+  for title in [
+    "Expected cost",
+    "Purchase",
+    "Committed payments by fiscal",
+    "Spending",
+    "Expected idle",
+  ] {
+    expect rows_of(reports[0], title) == rows_of(reports[1], title)
+  }
+}
+
+test "each year's figures match the listed contracts to the cent" (seed: u32) {
+  world = each_world(seed)
+  report = text(plan_for(world))
+  contracts = rows_of(report, "Existing commitments")[1..].map(row => ("existing", row))
+    + renewals_in(report).map(row => ("renewal", row))
+    + rows_of(report, "Purchase calendar")[1..].map(row => ("new", row))
   var totals = List<Row>(), details = List<Row>()
   for year in worlds.years {
     var total = 0
-    for at, row in contracts {
+    for (status, row) in contracts.sorted_by(((_, row)) => month_in(world, row[0])) {
       due = world.billed(listed(world, row).holding, year)
-      status = if at < new.size { "new" } else { "existing" }
       if due > 0 {
         details.push(["FY{year}", row[0], row[2], row[3], status, money.text(due)])
       }
@@ -127,11 +174,11 @@ test "each year's figures match the listed contracts to the cent" (seed: u32) {
     .map(row => row[..1] + row[4..])
     .filter(row => row[1..].join(" ") != "0.00 no cap")
   expect printed == totals
-  expect rows_of(report, "Committed payments by contract")[1..].sorted() == details.sorted()
+  expect rows_of(report, "Committed payments by contract")[1..] == details
 }
 
 test "each fiscal year is shown with its own twelve months" (seed: u32) {
-  world = worlds.generate_long(seed)
+  world = each_world(seed)
   for row in rows_of(text(plan_for(world)), "Committed payments by fiscal year")[1..] {
     expect number(row[1][5..]) == world.fiscal_year_starts
     expect month_in(world, row[3]) == month_in(world, row[1]) + 11
@@ -140,7 +187,7 @@ test "each fiscal year is shown with its own twelve months" (seed: u32) {
 }
 
 test "each year's spending is that of the listed contracts, in each scenario" (seed: u32) {
-  var world = worlds.generate_long(seed)
+  var world = each_world(seed)
   if each(false, true) { world = model.with_budgets(world, seed) }
   report = text(plan_for(world)) catch OverBudget(_) { return }
   purchases = purchases_in(world, report)
@@ -170,7 +217,7 @@ fn spending_cells(due: Int, rental: Int) -> Text {
 }
 
 test "the summary gives the listed purchases' cost, and the true gap" (seed: u32) {
-  world = worlds.generate_long(seed)
+  world = each_world(seed)
   report = text(plan_for(world))
   purchases = purchases_in(world, report)
   prices = purchases.sum(purchase => model.price(purchase.holding))
@@ -190,7 +237,7 @@ test "the summary gives the listed purchases' cost, and the true gap" (seed: u32
 }
 
 test "each month's idle and rented hours are those of the listed contracts" (seed: u32) {
-  world = worlds.generate_long(seed)
+  world = each_world(seed)
   report = text(plan_for(world))
   purchases = purchases_in(world, report)
   var expected = List<List<Int>>()
@@ -214,7 +261,7 @@ test "each month's idle and rented hours are those of the listed contracts" (see
 }
 
 test "the total of idle and rented hours leaves out no month" (seed: u32) {
-  world = worlds.generate_long(seed)
+  world = each_world(seed)
   report = text(plan_for(world))
   purchases = purchases_in(world, report)
   idle = model.over_hours(world, purchases, (_, needed, have) => max(have - needed, 0))

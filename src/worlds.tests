@@ -8,7 +8,7 @@ import ./search
 
 // Prices are in cents, and months are counted from the period's first, which is month 0.
 pub data Deal { term: Int, upfront: Int, monthly: Int }
-pub data Holding { deal: Deal, start: Int, servers: Int }
+pub data Holding { deal: Deal, start: Int, servers: Int, renews: Bool = false }
 
 pub data Site {
   rate: Int,
@@ -68,8 +68,27 @@ pub fn World.billed(self, holding: Holding, fiscal_year: Int) -> Int {
   due
 }
 
+// Goes through the period's months, and renews each contract that ended in the month before, unless
+// the renewal would run past the site's retirement.
+pub fn World.renewals(self, site: Site) -> List<Holding> {
+  var current = site.existing.filter(holding => holding.renews), renewals = List<Holding>()
+  if current.is_empty() { return [] }
+  for month in 0..@month_count {
+    for edit holding in current {
+      has_ended = holding.start + holding.deal.term == month
+      if not has_ended or month + holding.deal.term - 1 > site.retires { continue }
+      holding.start = month
+      renewals.push(holding)
+    }
+  }
+
+  renewals
+}
+
+pub fn World.already_held(self, site: Site) -> List<Holding> { site.existing + @renewals(site) }
+
 pub fn World.already_due(self, year: Int) -> Int {
-  @sites.sum(site => site.existing.sum(holding => @billed(holding, year)))
+  @sites.sum(site => @already_held(site).sum(holding => @billed(holding, year)))
 }
 
 // There are at most six possible purchases, so a test can try every plan. Here and below, the caps
@@ -166,6 +185,26 @@ pub fn generate_largest(seed: u32) -> World {
   }
 }
 
+// Adds commitments that renew, some of them twice over. Each cap keeps the room that it had.
+pub fn with_renewals(usual: World, seed: u32) -> World {
+  var rng = random.new(seed), world = copy usual
+  for edit site in world.sites {
+    for _ in 0..rng.between(1, 2) {
+      deal = random_deal(edit rng, [1, 2, 3, 12])
+      start = rng.between(-deal.term, 2)
+      holding = Holding { deal, start, servers: rng.below(3), renews: true }
+      site.existing.insert(rng.below(site.existing.size + 1), holding)
+      if rng.chance(0.2) { site.existing.push(holding) }
+    }
+  }
+
+  for year, cap in usual.caps {
+    world.caps[year] = cap + world.already_due(year) - usual.already_due(year)
+  }
+
+  world
+}
+
 // A number from 1 to 10^digits. It's often one of those two.
 fn any_size(edit rng: random.Rng, digits: Int) -> Int {
   most = 10.pow(rng.between(-2, digits + 2).clamp(0, digits))
@@ -257,7 +296,8 @@ fn Deal.fields(self) -> Text {
 
 fn Holding.json(self, world: World) -> Text {
   start = world.month_text(@start)
-  "\{\"name\": \"old\", \"servers\": {@servers}, \"start\": \"{start}\", {@deal.fields()}}"
+  terms = "{@deal.fields()}, \"renews\": {@renews}"
+  "\{\"name\": \"old\", \"servers\": {@servers}, \"start\": \"{start}\", {terms}}"
 }
 
 fn Site.json(self, world: World, name: Int) -> Text {
