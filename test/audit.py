@@ -77,6 +77,34 @@ def generate(service_count, years, peak, top_rate):
     }
 
 
+def with_renewals(portfolio):
+    """Has every commitment renew, and adds one to each service that renews every month."""
+    for service in portfolio["services"]:
+        monthly = round(service["hourly_rate"] * 500, 2)
+        service["commitments"].append(
+            {"name": "rolling", "servers": 3, "start": "2026-12", "term_months": 1, "monthly": monthly}
+        )
+        for commitment in service["commitments"]:
+            commitment["renews"] = True
+    return portfolio
+
+
+def renewals_due(portfolio):
+    """Returns each renewal's start, service, name and servers, in the order of the report."""
+    due = []
+    for service in portfolio["services"]:
+        retires = month_number(service.get("retires", "9999-12"))
+        for given in service["commitments"]:
+            term = given["term_months"]
+            starts = range(month_number(given["start"]), month_number(portfolio["last_month"]) + 1, term)
+            due += [
+                (start, service["name"], given["name"], given["servers"])
+                for start in starts[1:]
+                if given.get("renews") and start + term - 1 <= retires
+            ]
+    return sorted(due, key=lambda renewal: renewal[0])
+
+
 def read_report(text):
     """Returns each section's rows, as lists of cells, without its title."""
     sections = [section.splitlines()[1:] for section in text.split("\n\n")]
@@ -88,13 +116,17 @@ def audit(portfolio):
         json.dump(portfolio, file)
     command = [os.environ["PROGRAM"], "portfolio.json", "demand.csv"]
     report = subprocess.run(command, check=True, stdout=subprocess.PIPE, text=True).stdout
-    summary, purchases, existing, years, _, payments, _ = read_report(report)
+    sections, due = read_report(report), renewals_due(portfolio)
+    renewals = sections.pop(3) if due else []
+    summary, purchases, existing, years, _, payments, _ = sections
     services = {service["name"]: service for service in portfolio["services"]}
-    assert len(purchases) > 1 and len(existing) == 1 + len(services)
+    assert len(purchases) > 1
+    assert len(existing) == 1 + sum(len(service["commitments"]) for service in services.values())
+    assert [(month_number(row[0]), row[2], row[3], int(row[4])) for row in renewals[1:]] == due
 
     # Bill every listed contract month by month, at the prices in the portfolio.
     billed = collections.Counter()
-    for rows, kind in ((purchases, "offers"), (existing, "commitments")):
+    for rows, kind in ((purchases, "offers"), (existing, "commitments"), (renewals, "commitments")):
         for start, end, name, offer, servers, upfront, monthly, total in rows[1:]:
             terms = next(each for each in services[name][kind] if each["name"] == offer)
             first, last = month_number(start), month_number(end)
@@ -129,4 +161,5 @@ if sys.argv[1:] == ["longest"]:
     audit(generate(service_count=2, years=50, peak=1000, top_rate=2))
 else:
     audit(generate(service_count=50, years=5, peak=200, top_rate=2))
+    audit(with_renewals(generate(service_count=50, years=5, peak=200, top_rate=2)))
     audit(generate(service_count=3, years=3, peak=1_000_000, top_rate=10_000))
