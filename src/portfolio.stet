@@ -121,14 +121,33 @@ pub spec fn given_entries(portfolio: Portfolio) -> [Entry] {
 // The existing commitments, and then their renewals, each in the portfolio's order.
 pub fn Portfolio.commitment_entries(self) -> List<Entry> {
   claim identical(result, given_entries(self))
-  claim every entry: Entry { result.count_of(entry) == times_given(@services, entry) }
+  claim every entry: Entry { result.count_of(entry) == times_given(@services, entry) } by {
+    entries_are_counted(@services, entry)
+  }
+
   claim every entry in result { entry.status is not :new }
 
   @services.flat_map(service => service.entries(service.commitments, :existing))
     + @services.flat_map(service => service.entries(service.renewals, :renewal))
 }
 
+proof fn entries_are_counted(services: [Service], entry: Entry) {
+  decreases services.size
+  claim services
+        .flat_map(service => service.entries(service.commitments, :existing))
+        .count_of(entry)
+      + services.flat_map(service => service.entries(service.renewals, :renewal)).count_of(entry)
+    == times_given(services, entry)
+
+  if services.size > 0 { entries_are_counted(services[..services.size - 1], entry) }
+}
+
 fn Service.entries(self, contracts: [Contract], status: Status) -> List<Entry> {
+  claim every entry: Entry {
+    is_owner = entry.service == @name and entry.status == status
+    result.count_of(entry) == if is_owner { contracts.count_of(entry.contract) } else { 0 }
+  }
+
   contracts.map(contract => Entry { service: @name, contract, status })
 }
 
