@@ -26,9 +26,9 @@ The report begins like this, and [example/plan.txt](example/plan.txt) has all of
       2028-02  2029-01  portal   1-year          2       0.00   176.66   2,119.92
       2028-04  2029-03  portal   1-year          3       0.00   264.99   3,179.88
 
-It exits with 0 for a plan, 1 if existing commitments already exceed a cap or it has no plan within
-the budgets, 2 for a mistake in the input, 3 if the report couldn't be written, and 141 if its reader
-closed the pipe.
+It exits with 0 for a plan, 1 if existing commitments and their renewals already exceed a cap or it has
+no plan within the budgets, 2 for a mistake in the input, 3 if the report couldn't be written, and 141
+if its reader closed the pipe.
 
 ## The portfolio
 A JSON file, like [example/portfolio.json](example/portfolio.json). Unknown names are refused.
@@ -42,7 +42,7 @@ A JSON file, like [example/portfolio.json](example/portfolio.json). Unknown name
 | `scenarios` | Each has a `name` and a `probability`. The probabilities add up to exactly 1. |
 | `services` | Each has a `name` and an `hourly_rate`. It may have `offers`, `commitments` and `retires`, its last month in service. |
 | an offer | A `name`, `term_months`, and prices per server: `upfront`, due in the first month, `monthly`, or both. |
-| a commitment | An existing contract. It has an offer's fields, with `servers` and its `start` month. |
+| a commitment | An existing contract. It has an offer's fields, with `servers`, its `start` month, and perhaps `renews`. See [Renewals](#renewals). |
 
 Prices, caps and budgets have up to 2 decimal places, and rates and probabilities up to 6. The
 arithmetic allows periods and terms of 600 months, 1,000,000 servers, prices of 10,000,000, hourly
@@ -56,10 +56,38 @@ To catch a mistyped year, a cap is refused if its fiscal year is more than 50 ye
 `first_month`, or more than 50 after that of `last_month`. The same limit applies to the fiscal year
 in which a commitment starts, but not to `retires`. A nearer slip, such as 2072 for 2027, isn't caught.
 
+## Renewals
+Give a commitment `"renews": true` if you renew it as a matter of course. It's false if left out.
+
+    {"name": "support deal", "servers": 3, "start": "2027-06", "term_months": 3,
+     "upfront": 60.01, "monthly": 80, "renews": true}
+
+A *renewal* starts in the month after the contract ends, with the same name, servers, term and prices.
+Its upfront price is due again, and it renews in turn. Each one that starts by `last_month` counts,
+with all of its payments, even those after the period. For a period that ends in 2028-01, the report
+gains this table:
+
+    Renewals
+      Start    End      Service  Contract      Servers  Upfront  Monthly   Total
+      2027-09  2027-11  portal   support deal        3   180.03   240.00  900.03
+      2027-12  2028-02  portal   support deal        3   180.03   240.00  900.03
+
+- Renewals serve demand, and their payments count toward caps, spending and budgets. The message that
+  existing commitments exceed a cap includes them in its sum.
+- The planner doesn't choose them, so they aren't in the purchase calendar or the summary's costs.
+  "Buying nothing" still has their servers.
+- Give the commitment's current term. It's refused if its first renewal would start before
+  `first_month`.
+- Remove any renewals of it that you typed in before, or you'll be counted as holding both.
+
+**Renewals stop before the first that would run past the service's retirement month,** since no new
+contract may. That one isn't listed or paid for, and the plan covers its months in other ways. If it
+will be signed anyway, give it as a commitment of its own.
+
 ## Budgets
 A cap limits what's committed, and a budget limits the whole bill. A scenario's *spending* in a fiscal
-year is that whole year's committed payments, old and new, plus the scenario's hourly rental in the
-year's months inside the period. Every report lists it. In that table rental is rounded up to the
+year is that whole year's committed payments, old, renewed and new, plus the scenario's hourly rental
+in the year's months inside the period. Every report lists it. In that table rental is rounded up to the
 cent, so a printed total is always enough as a budget.
 
 Add this to the example's portfolio:
@@ -122,7 +150,7 @@ It plans without budgets first. If that plan breaks one, it searches again with 
 mend each rounding, and keeps going for longer while it has no plan.
 
 A cap for a year in which no allowed purchase could have a payment, past or future, changes nothing
-in the report but the table of fiscal years. Existing commitments still have to fit it.
+in the report but the table of fiscal years. Existing commitments and renewals still have to fit it.
 
 Payments are exact. Expected amounts are rounded only as they're printed, so the months' rental may
 differ from its total by some cents. The unrounded optimum errs low. In tests, that's by up to a cent
@@ -137,15 +165,21 @@ Budgets that bind take longer. With three scenarios, six services over three yea
 seconds, and fifty over five years took 10. Five hundred services took 3 minutes, two over thirty years
 took over 2, and two over fifty years took 25. Those last two ended with gaps of 2%.
 
+A thousand commitments that each renew monthly for fifty years took 7 seconds and 860 MB.
+
 ## What's proved, and what isn't
 **Proved,** for any portfolio, budgets and monthly demand curves, once they've been read:
 - Every purchase is a whole number of servers, on one of its service's offers. It starts inside the
   period, and ends no later than the service's retirement month. Every such offer and month is among
   the planner's options.
-- A plan has each existing commitment exactly as many times as the portfolio gives it.
+- Each renewal starts in the month after the contract that it follows ends, with the same servers, term
+  and prices. It starts inside the period, and ends no later than the service's retirement month. A
+  service has every such renewal, once for each commitment that renews into it.
+- A plan has each existing commitment and each renewal exactly as many times as the portfolio does.
+  Those are the payments that the caps and budgets below count, along with the purchases'.
 - A portfolio that's accepted has no cap, and no commitment's start, outside the allowed years.
-- Once the files are accepted, a plan is refused if existing commitments exceed a cap. Otherwise it
-  can only be refused if buying nothing breaks a budget.
+- Once the files are accepted, a plan is refused if existing commitments and renewals exceed a cap.
+  Otherwise it can only be refused if buying nothing breaks a budget.
 - If the planner is certain that no plan fits the budgets, no allowed whole-server purchases keep both
   the caps and the budgets.
 - The search is given a year's cap just if some allowed purchase would have a payment in that year.
@@ -153,8 +187,8 @@ took over 2, and two over fifty years took 25. Those last two ended with gaps of
   years add up to its whole price, to the cent. The plan's years include each that has a payment or
   a cap, once.
 - The plan's cost is the whole price of its purchases, plus the expected rental for what they and
-  all of the existing commitments leave unserved. src/costs.stet defines that. It's never more than
-  the cost of buying nothing, unless buying nothing breaks a budget.
+  all of the existing commitments and renewals leave unserved. src/costs.stet defines that. It's never
+  more than the cost of buying nothing, unless buying nothing breaks a budget.
 - The step that applies the budgets leaves alone any purchases that keep them all. That it's given
   the purchases of a run without budgets is only tested.
 - No allowed whole-server purchases within the caps and budgets cost less than the unrounded optimum.
@@ -167,15 +201,18 @@ The proofs stop at the plan's exact figures, before they're rounded and printed.
 that finish, so they don't rule out a crash or an endless search. The claims on `make` in
 src/plan.stet are the place to start, and src/proofs/ has the arguments for the gap and the verdict.
 
-**Checked on every run:** a plan's payments, old and new, are within each cap, and its exact spending
-is within each budget. Both checks are proved to pass exactly the contracts that fit. If the optimizer
-ever broke a cap or a budget, the program would stop without a plan.
+**Checked on every run:** a plan's payments, old, renewed and new, are within each cap, and its exact
+spending is within each budget. Both checks are proved to pass exactly the contracts that fit. If the
+optimizer ever broke a cap or a budget, the program would stop without a plan.
 
 **Only tested:**
 - Reading the two files. Demand rows that are cut at random are compared with counting the hours,
   and a missing or repeated day has to be refused. So does demand for a service that retired before
   the period, which is tried on both sides of the period's edges.
 - Which budgets are refused, and which scenarios a budget with no scenario limits.
+- Reading `renews`, which commitments are refused for it, and how renewals are listed and ordered.
+  Random portfolios that renew are compared with a model that goes through the months, and with the
+  same portfolios with every renewal typed in.
 - That a cap which no purchase reaches leaves the rest of the report the same. Reports for random
   portfolios are compared with and without such caps.
 - Printing the report, including each year's spending and each month's idle capacity and rental.
