@@ -168,42 +168,45 @@ took over 2, and two over fifty years took 25. Those last two ended with gaps of
 A thousand commitments that each renew monthly for fifty years took 7 seconds and 860 MB.
 
 ## What's proved, and what isn't
-**Proved,** for any portfolio, budgets and monthly demand curves, once they've been read:
-- Every purchase is a whole number of servers, on one of its service's offers. It starts inside the
-  period, and ends no later than the service's retirement month. Every such offer and month is among
-  the planner's options.
+**Proved,** for any portfolio and monthly demand, once they've been read from the files:
+- Every purchase is *allowed*: it's a whole number of servers on one of its service's offers, starts
+  inside the period, and ends no later than the service's retirement month.
 - Each renewal starts in the month after the contract that it follows ends, with the same servers, term
-  and prices. It starts inside the period, and ends no later than the service's retirement month. A
-  service has every such renewal, once for each commitment that renews into it.
-- A plan has each existing commitment and each renewal exactly as many times as the portfolio does.
-  Those are the payments that the caps and budgets below count, along with the purchases'.
-- A portfolio that's accepted has no cap, and no commitment's start, outside the allowed years.
-- Once the files are accepted, a plan is refused if existing commitments and renewals exceed a cap.
-  Otherwise it can only be refused if buying nothing breaks a budget.
-- If the planner is certain that no plan fits the budgets, no allowed whole-server purchases keep both
-  the caps and the budgets.
-- The search is given a year's cap just if some allowed purchase would have a payment in that year.
-- A fiscal year's total is the sum of the contracts' monthly bills in that year, and a contract's
-  years add up to its whole price, to the cent. The plan's years include each that has a payment or
-  a cap, once.
-- The plan's cost is the whole price of its purchases, plus the expected rental for what they and
-  all of the existing commitments and renewals leave unserved. src/costs.stet defines that. It's never
-  more than the cost of buying nothing, unless buying nothing breaks a budget.
-- The step that applies the budgets leaves alone any purchases that keep them all. That it's given
-  the purchases of a run without budgets is only tested.
-- No allowed whole-server purchases within the caps and budgets cost less than the unrounded optimum.
-  So no plan could save more than the gap, even if the search stopped early.
-- If a plan is called the cheapest, no allowed whole-server purchases within the caps and budgets save
-  a cent on it.
-- A month's curve gives the rented and idle hours for exactly the hours that were added to it.
+  and prices. Renewals go on until the next would start after the period or run past retirement.
+- Each existing commitment and each renewal counts toward the caps and budgets exactly once.
+- A fiscal year's total is the sum of the contracts' bills in that year, and a contract's years add up
+  to its whole price, to the cent. No year with a payment or a cap is left out or repeated.
+- The plan's cost is the whole price of its purchases, plus the expected rental for the demand that no
+  contract serves. It's never more than the cost of buying nothing, unless buying nothing breaks a
+  budget.
+- No allowed purchases within the caps and budgets cost less than the unrounded optimum. So no plan
+  could save more than the gap, even if the search stopped early.
+- If a plan is called the cheapest, no allowed purchases within the caps and budgets save a cent on it.
+- There is no plan if existing commitments and renewals exceed a cap. Otherwise, a plan can only be
+  refused if buying nothing breaks a budget.
+- If the planner is certain that no plan fits the budgets, no allowed purchases keep both the caps and
+  the budgets.
+- No cap, and no commitment's start, is accepted more than 50 fiscal years from the period.
 
 The proofs stop at the plan's exact figures, before they're rounded and printed. They cover the runs
 that finish, so they don't rule out a crash or an endless search. The claims on `make` in
-src/plan.stet are the place to start, and src/proofs/ has the arguments for the gap and the verdict.
+src/plan.stet are the place to start. src/costs.stet defines cost and spending, and src/proofs/ has
+the longer arguments.
 
 **Checked on every run:** a plan's payments, old, renewed and new, are within each cap, and its exact
 spending is within each budget. Both checks are proved to pass exactly the contracts that fit. If the
 optimizer ever broke a cap or a budget, the program would stop without a plan.
+
+**Proved in part:**
+- Every hour of every scenario counts once, at its probability. A month's rented and idle hours are
+  proved right for the demand that was counted in it. Putting each row's hours in their months, and
+  weighting the scenarios by probability, are only tested. Every expected cost above relies on both.
+- If the plan that you'd get without budgets keeps them all, you get those same purchases. It's proved
+  that the step which applies budgets doesn't change a plan that keeps them. That it starts from the
+  plan you'd get without budgets is only tested.
+- A cap for a year in which no allowed purchase has a payment changes only the table of fiscal years.
+  It's proved that the search leaves out those caps, and no others. That the report stays the same is
+  only tested, on random portfolios with and without such caps.
 
 **Only tested:**
 - Reading the two files. Demand rows that are cut at random are compared with counting the hours,
@@ -213,8 +216,6 @@ optimizer ever broke a cap or a budget, the program would stop without a plan.
 - Reading `renews`, which commitments are refused for it, and how renewals are listed and ordered.
   Random portfolios that renew are compared with a model that goes through the months, and with the
   same portfolios with every renewal typed in.
-- That a cap which no purchase reaches leaves the rest of the report the same. Reports for random
-  portfolios are compared with and without such caps.
 - Printing the report, including each year's spending and each month's idle capacity and rental.
   Reports for random periods of up to 40 months are read back, and compared with a model that goes
   through the hours and the bills. So are the overspent amounts. Scripts also re-bill the printed
@@ -227,4 +228,5 @@ optimizer ever broke a cap or a budget, the program would stop without a plan.
 - That a plan is found at all, with amounts and periods up to the largest allowed.
 - That a plan is found when one has 1% to spare in every budget. test/budgets.py tries three hard
   portfolios of six services, and more if it's given seeds. For up to 4 months, both the plan and "no
-  plan fits the budgets" are compared with trying every plan.
+  plan fits the budgets" are compared with trying every plan. With less to spare, the search may stop
+  without a plan, even if the budgets are another plan's printed totals.
