@@ -63,3 +63,59 @@ stands, that buys 5 servers and costs 206,280.00.
 README.md's other gaps did no harm in what I tried. Two services over thirty years with budgets took
 up to 35 seconds. With a stress test millions of times its budget, the gap was overstated by 12% of the
 plan, which was still rightly called the cheapest. I didn't repeat README.md's runs of 9 and 25 minutes.
+
+## 2027-01-08, at 76a16b5
+**One bug found,** in time and memory. I saw no wrong figure.
+
+### Bug: with thousands of scenarios, a yearly budget takes minutes and gigabytes
+**Input.** Plan 2027-01 to 2031-12, with fiscal years from January and no caps.
+- One service, `a`, rents at 0.2 an hour. It has offers of 12 months at 105 monthly, and 36 at 73.
+- There are 2,000 scenarios, `s1` to `s2000`, each at 0.0005, as a simulation might give.
+- The budgets for FY2027 to FY2031 are 250,000, 380,000, 420,000, 620,000 and 750,000, with no `scenario`.
+- This prints the demand:
+
+      print("scenario,service,from,to")
+      for i in range(1, 2001):
+          for y in range(1, 6):
+              print(f"s{i},a,{2026 + y}-01-01,{2026 + y}-12-31,{100 + 100 * y * i // 2000}")
+
+**The right answer** is a plan within seconds. No scenario ever needs more servers than `s2000`, so
+adding `"scenario": "s2000"` to each budget allows exactly the same plans. Written that way, it takes
+17 seconds and 29 MB. With no budgets, it takes a second. README.md puts no limit on this work, but it
+warns only of many services, long periods and tight caps, and not of many scenarios.
+
+**The program** took 200 seconds and 1.6 GB, for a plan that's 71.99 dearer. Two other inputs did worse:
+- With 2,000 scenarios whose demand drifts at random each month, and each year's budget 3% under its
+  worst total, it had printed nothing when I stopped it after 23 minutes. Other jobs shared the machine.
+  Budgeting only each year's worst scenario took 19 seconds, and that plan kept all of the budgets.
+- With 5,000 in place of 2,000 above, and budgets of 1,000,000 that the usual plan already keeps, it took
+  9.7 GB, against 73 MB without them. At that rate 10,000 need nearly 40 GB, so I didn't try them.
+
+### What I tried
+- Budgets from 40% to 150% of the worst scenario's spending, on 17 portfolios of up to 2,000 scenarios,
+  30 services or 15 years. Apart from the run above, each plan took under 90 seconds, and each "no plan
+  fits the budgets" took 10 at most.
+- 138 portfolios of up to 20 services, 8 scenarios and 7 years, with seasons, jumps and few servers, and
+  budgets 1% or 3% above a known plan. Each got a plan.
+- Reversing their services, offers and scenarios, wherever the search stopped early. The unrounded
+  optimum stayed within two cents, and the plan's cost within 0.2%.
+- Dropping one server from each of their plans. That improved two plans with caps alone, by under 33.00
+  in over 23 million. Both reports said that the search stopped early.
+- Nulls, quoted and overflowing numbers, stray quotes, dates with times, a repeated header, names with
+  commas and line breaks, wrong arguments and a closed output. Each was read rightly or refused.
+
+### For the owner to decide
+These start from the first review's portfolio and demand row.
+
+10. **Should a cap leave room for a renewal that starts just after the period?** Start fiscal years in
+    April, and cap FY2027 to FY2029 at 5,000 each. Add a renewing commitment of 2 servers from 2027-01,
+    for 12 months at 960 upfront. The plan commits 4,320.00 in FY2028, and shows 680.00 left. The
+    renewal in 2028-01 then takes that year to 6,240.00. The ticket asks for it to be left out, but the
+    report doesn't say that the cap's year has one to come.
+11. **Should a week with a blank weekend be refused?** Remove the cap, and make the offer 120 monthly.
+    Give the row 120 values of 120, and then 48 empty cells. It's read as five days that repeat with no
+    weekend, and the plan commits 172,800.00. With zeros in those cells, it buys nothing and costs
+    150,336.00. This is like question 7, but the row is complete.
+12. **Should a commitment that ended long before the period get a warning?** Add one of 4 servers for
+    12 months at 80, and mistype its start of 2027-01 as 2017-01. The plan spends 4,800.00 of the cap,
+    so FY2027 really commits 8,640.00. Only the dates in the report's tables show it.
