@@ -95,6 +95,27 @@ fn refusal(message: Str) -> CommandResult {
   CommandResult { exit_code: 2, stderr: "planner: {message}\n" }
 }
 
+fn part_week_refusal(line: Int, days: Int) -> CommandResult {
+  refusal(
+    "d.csv: line {line}: {24 * days} values would repeat every {days} days, so give a whole week "
+      + "or all of the row's hours, with 0 where no servers are needed"
+  )
+}
+
+test "a week with a blank weekend is refused" with scenarios {
+  week = ",120".repeat(120) + ",".repeat(48)
+  with_files(web_portfolio, web_demand.replace(",10", week), () => {
+    expect run_command("p.json d.csv") == part_week_refusal(line: 2, days: 5)
+  })
+}
+
+test "two days' values for three days are refused" with scenarios {
+  rows = web_demand.replace("12-31", "12-28") + "base,web,2027-12-29,2027-12-31" + ",2".repeat(48)
+  with_files(web_portfolio, rows, () => {
+    expect run_command("p.json d.csv") == part_week_refusal(line: 3, days: 2)
+  })
+}
+
 test "a cap with a mistyped year is refused" with scenarios {
   year = each(27, 20_277, -2027)
   with_files(web_portfolio.replace(": 2027,", ": {year},"), web_demand, () => {
