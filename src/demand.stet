@@ -72,7 +72,11 @@ fn without_padding(cells: [Text]) -> [Text] {
 }
 
 // `scenario` and `service` are positions in the portfolio.
-data Row { scenario: Int, service: Int, from: time.Date, to: time.Date, pattern: List<Servers> }
+type Row { scenario: Int, service: Int, from: time.Date, to: time.Date, pattern: List<Servers> }
+  // Values that repeat are for an hour, a day, or at least a week.
+  claim if @pattern.size != 24 * (time.days_between(@from, @to) + 1) {
+    @pattern.size == 1 or @pattern.size == 24 or @pattern.size >= 168
+  }
 
 fn parse_row(portfolio: Portfolio, cells: [Text]) -> Row {
   if cells.size <= columns.size {

@@ -64,6 +64,30 @@ test "a malformed row is refused, with its line" {
     == `line 3: "2028-02-30" isn't a date such as 2027-04-01`
 }
 
+test "two to six days' values are accepted just if they don't repeat, wherever the row is" {
+  days = each(1..=16)
+  pattern_days = each(1..=days)
+  padding = each("", ",", ", ".repeat(48))
+
+  // The service's days in the period are 31..91.
+  from = each(1, 28, 40, 100)
+  others = file_of([
+    Stretch { scenario: "low", from: 0, to: 120, pattern: [0] },
+    Stretch { scenario: "high", from: 0, to: from - 1, pattern: [0] },
+    Stretch { scenario: "high", from: from + days, to: 120, pattern: [0] },
+  ])
+
+  row = "high,web,{date_of(from)},{date_of(from + days - 1)}" + ",3".repeat(24 * pattern_days)
+  if 2 <= pattern_days <= 6 and pattern_days < days {
+    expect read(portfolio.read(sample), others + row + padding) fails Invalid {
+      message: "line 5: {24 * pattern_days} values would repeat every {pattern_days} days, so give "
+        + "a whole week or all of the row's hours, with 0 where no servers are needed",
+    }
+  } else {
+    expect read(portfolio.read(sample), others + row + padding) succeeds
+  }
+}
+
 test "the header is required" {
   expect read(portfolio.read(sample), each("", "low,web,2028-02-01,2028-03-31,0")) fails Invalid {
     message: "the first row must begin with scenario,service,from,to",
