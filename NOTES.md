@@ -28,6 +28,7 @@
 15. Each renewal starts in the month after the contract that it follows ends, with the same servers,
     term and prices.
 16. Every listed renewal's payments count toward my caps and budgets, exactly once.
+17. A row that repeats two to six days never gives me a plan.
 
 ## Other rules
 - Hourly rental doesn't count toward a cap.
@@ -51,6 +52,7 @@
 - An offer with no price is refused, as are two caps for a year, and two scenarios, two services or
   two of a service's offers with the same name.
 - A demand row with more values than its days have hours is refused.
+- A row that repeats two to six days is refused even if all of its days are outside the period.
 - A row that reaches into the period, for a service that retired before it, is refused even if its
   only values above zero fall on days outside the period, or its scenario's probability is 0.
 - Empty cells at the end of a demand row are ignored, so one value and 23 blanks is flat demand.

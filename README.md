@@ -133,7 +133,11 @@ If the first line is "the search stopped early without a plan within the budgets
 A CSV file, like [example/demand.csv](example/demand.csv). Its header begins with
 `scenario,service,from,to`. Each row has those four cells, and then the whole servers needed in each
 hour from midnight on `from`. The values repeat until the end of the day `to`, so a row can hold one
-value for flat demand, 24 for a typical day, 168 for a typical week, or any number of whole days.
+value for flat demand, 24 for a typical day, 168 for a typical week, or another number of whole days.
+
+**Two to six days' values may not repeat,** since they may be a week whose weekend was left blank. So a
+row with 48, 72, 96, 120 or 144 values is refused if its days have more hours than that, whether or not
+empty cells follow. Give the whole week, with 0 for each hour that needs no servers.
 
 Every scenario has to cover each service's days exactly once, until the period ends or the service
 retires. Other days are ignored, with one exception that catches a mistyped `retires`. If a service

@@ -102,6 +102,14 @@ fn parse_row(portfolio: Portfolio, cells: [Text]) -> Row {
     fail Invalid { message: "there are {pattern.size} values for only {hours} hours" }
   }
 
+  // This is probably a week whose last days were left blank.
+  if 24 < pattern.size < min(hours, 7 * 24) {
+    fail Invalid {
+      message: "{pattern.size} values would repeat every {pattern.size / 24} days, so give a whole "
+        + "week or all of the row's hours, with 0 where no servers are needed",
+    }
+  }
+
   Row { scenario, service, from, to, pattern }
 }
 

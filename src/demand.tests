@@ -28,11 +28,11 @@ test "each hour counts once, at its scenario's probability" {
 }
 
 test "a pattern repeats from its own first day, even one before the period" {
-  two_days = ",0".repeat(23) + ",4" + ",0".repeat(24)
-  from_february = forecast("high,web,2028-02-01,2029-01-01{two_days}")
-  expect from_february.map(curve => curve.rented(0)) == [15 * hour, 15 * hour]
-  from_january = forecast("high,web,2028-01-31,2029-01-01{two_days}")
-  expect from_january.map(curve => curve.rented(0)) == [14 * hour, 16 * hour]
+  week = ",0".repeat(23) + ",4" + ",0".repeat(6 * 24)
+  from_february = forecast("high,web,2028-02-01,2029-01-01{week}")
+  expect from_february.map(curve => curve.rented(0)) == [5 * hour, 4 * hour]
+  from_january = forecast("high,web,2028-01-31,2029-01-01{week}")
+  expect from_january.map(curve => curve.rented(0)) == [4 * hour, 4 * hour]
 }
 
 test "a spreadsheet's byte-order mark, line endings and padding are accepted" {
@@ -112,14 +112,16 @@ fn file_of(stretches: [Stretch]) -> Text {
   "scenario,service,from,to\n" + rows.join("")
 }
 
-// Rows in any order, which cut January to April at random days and repeat patterns of any length.
+// Rows in any order, which cut January to April at random days and repeat patterns of any length
+// that's allowed.
 fn random_stretches(edit rng: random.Rng) -> List<Stretch> {
   var stretches = List<Stretch>()
   for scenario in ["low", "high"] {
     var from = rng.below(32)
     while from < 91 {
       days = rng.between(1, 30)
-      size = if rng.chance(0.2) { 1 } else { 24 * rng.between(1, days) }
+      var size = if rng.chance(0.2) { 1 } else { 24 * rng.between(1, days) }
+      if 48 <= size <= 144 { size = 24 * min(days, 7) }
       pattern = List.filled_by(size, _ => rng.below(6))
       stretches.push(Stretch { scenario, from, to: from + days - 1, pattern })
       from += days

@@ -116,6 +116,35 @@ test "two days' values for three days are refused" with scenarios {
   })
 }
 
+const padded_rows_plan: Str = embed "../golden/padded_rows.txt"
+
+fn working_day(peak: Int) -> Text { ",2".repeat(8) + ",{peak}".repeat(10) + ",2".repeat(6) }
+
+test "other padded rows are accepted, and so is a commitment's price of 0" with scenarios {
+  given = `
+    {
+      "first_month": "2027-01", "last_month": "2027-03", "fiscal_year_starts": 1,
+      "caps": [{"fiscal_year": 2027, "amount": 5000}], "scenarios": [{"name": "s", "probability": 1}],
+      "services": [{
+        "name": "a", "hourly_rate": 0.2, "offers": [{"name": "q", "term_months": 3, "monthly": 100}],
+        "commitments": [{"name": "donated", "servers": 1, "start": "2026-03", "term_months": 12, "monthly": 0}]
+      }]
+    }
+    `
+  rows = """
+    scenario,service,from,to
+    s,a,2027-01-01,2027-01-05{working_day(6).repeat(5)}{",".repeat(72)}
+    s,a,2027-01-06,2027-01-07{",0".repeat(48)}{",".repeat(144)}
+    s,a,2027-01-08,2027-01-31{working_day(6).repeat(5)}{",0".repeat(48)}{",".repeat(24)}
+    s,a,2027-02-01,2027-02-14{working_day(7)}{",".repeat(168)}
+    s,a,2027-02-15,2027-02-28,4{",".repeat(191)}
+    s,a,2027-03-01,2027-03-31{working_day(5).repeat(7)}{working_day(9)}
+    """
+  with_files(given, rows, () => {
+    expect run_command("p.json d.csv") == CommandResult { stdout: padded_rows_plan }
+  })
+}
+
 test "a cap with a mistyped year is refused" with scenarios {
   year = each(27, 20_277, -2027)
   with_files(web_portfolio.replace(": 2027,", ": {year},"), web_demand, () => {
