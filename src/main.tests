@@ -165,6 +165,16 @@ test "a commitment with a mistyped start is refused" with scenarios {
   })
 }
 
+test "a commitment with no price is refused" with scenarios {
+  order = `{"name": "bulk order", "servers": 100, "start": "2027-01", "term_months": 12}`
+  given = web_portfolio.replace(`"offers"`, "\"commitments\": [{order}], \"offers\"")
+  with_files(given, web_demand, () => {
+    expect run_command("p.json d.csv") == refusal(
+      "p.json: the commitment bulk order for web has no price, so give upfront or monthly"
+    )
+  })
+}
+
 const distant_caps_plan: Str = embed "../golden/distant_caps.txt"
 
 test "a cap may be fifty fiscal years from the period, and no more" with scenarios {
