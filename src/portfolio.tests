@@ -67,6 +67,43 @@ test "a file that contradicts itself is refused" {
   expect complaint(`, "upfront": 200`, "") == "the offer long for portal has no price"
 }
 
+// Each way to write a price or leave it out, with the cents that it gives.
+fn each_price(name: Str) -> (Text, Int?) {
+  prices: List<(Text, Int?)> = [("", none), (", \"{name}\": 0", 0), (", \"{name}\": 0.01", 1)]
+  each(prices)
+}
+
+test "a commitment is billed at the prices that it gives, and is refused if it gives none" {
+  (upfront_text, upfront) = each_price("upfront")
+  (monthly_text, monthly) = each_price("monthly")
+  (start, renews) = each(("2020-01", false), ("2027-04", true), ("2030-01", each(false, true)))
+  servers = each(0, 100)
+  terms = "\"servers\": {servers}, \"start\": \"{start}\", \"term_months\": 3, \"renews\": {renews}"
+  var orders: List<Text> = ["\{\"name\": \"other\", {terms}, \"monthly\": 5}"]
+  at = each(0, 1)
+  orders.insert(at, "\{\"name\": \"order\", {terms}{upfront_text}{monthly_text}}")
+  given = sample.replace(`"mail"`, "\"mail\", \"commitments\": [{orders.join(",")}]")
+  if upfront is none and monthly is none {
+    expect complaint(sample, given)
+      == "the commitment order for mail has no price, so give upfront or monthly"
+  } else {
+    expect read(given).services[1].commitments[at].total()
+      == servers * ((upfront else 0) + 3 * (monthly else 0))
+  }
+}
+
+test "an offer is refused unless it gives a price above zero" {
+  (upfront_text, upfront) = each_price("upfront")
+  (monthly_text, monthly) = each_price("monthly")
+  expect is_accepted(sample.replace(`, "upfront": 200`, upfront_text + monthly_text))
+    == (upfront == 1 or monthly == 1)
+}
+
+test "a price of null is refused, even beside another price" {
+  expect complaint("19.99", each("null", `null, "upfront": 1`))
+    .contains("services[0].commitments[0].monthly")
+}
+
 test "a misspelled name or a bad value is refused, with its place" {
   expect complaint("retires", "retire").contains("retire")
   expect complaint("19.99", "19.999").contains("services[0].commitments[0].monthly")
