@@ -28,7 +28,7 @@
 15. Each renewal starts in the month after the contract that it follows ends, with the same servers,
     term and prices.
 16. Every listed renewal's payments count toward my caps and budgets, exactly once.
-17. A row that repeats two to six days never gives me a plan.
+17. A row that repeats two to six days, or a commitment that gives no price, never gives me a plan.
 
 ## Other rules
 - Hourly rental doesn't count toward a cap.
@@ -49,8 +49,8 @@
 - Every day has 24 hours. There are no time zones or clock changes.
 - Money isn't discounted, and prices don't change over the period.
 - A server committed to one service can't serve another.
-- An offer with no price is refused, as are two caps for a year, and two scenarios, two services or
-  two of a service's offers with the same name.
+- An offer with no price above 0 is refused, as are two caps for a year, and two scenarios, two
+  services or two of a service's offers with the same name.
 - A demand row with more values than its days have hours is refused.
 - A row that repeats two to six days is refused even if all of its days are outside the period.
 - A row that reaches into the period, for a service that retired before it, is refused even if its

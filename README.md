@@ -48,6 +48,8 @@ Prices, caps and budgets have up to 2 decimal places, and rates and probabilitie
 arithmetic allows periods and terms of 600 months, 1,000,000 servers, prices of 10,000,000, hourly
 rates of 10,000, and caps and budgets of 1,000,000,000,000.
 
+A commitment that gives neither `upfront` nor `monthly` is refused. If it's free, write a price of 0.
+
 **A plan can commit money in years after the period.** A new contract may outlast the period, and a
 year with no cap is unlimited. So a one-year plan with one cap can buy three-year contracts. To limit
 what's committed in those later years, give them caps too.

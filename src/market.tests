@@ -10,7 +10,7 @@ fn market_retiring(month: Str, scenario: Int? = none) -> Market {
       "services": [{
         "name": "web", "hourly_rate": 0.1, "retires": "MONTH",
         "offers": [{"name": "two", "term_months": 2, "upfront": 5, "monthly": 20}],
-        "commitments": [{"name": "old", "servers": 1, "start": "2027-02", "term_months": 3}]
+        "commitments": [{"name": "old", "servers": 1, "start": "2027-02", "term_months": 3, "monthly": 0}]
       }]
     }
     `

@@ -181,15 +181,17 @@ data OfferFile is Json {
   monthly: Price = 0,
 }
 
-data CommitmentFile is Json {
+data CommitmentFile {
   name: Name,
   servers: Servers,
   start: time.YearMonth,
   term_months: MonthCount,
-  upfront: Price = 0,
-  monthly: Price = 0,
+  upfront: Price?,
+  monthly: Price?,
   renews: Bool = false,
 }
+
+CommitmentFile is Json { null_is_none = false }
 
 pub fn read(source: [u8]) -> Portfolio {
   file = json.decode_strict<PortfolioFile>(source) catch e { fail Invalid { message: "{e}" } }
@@ -314,6 +316,14 @@ fn read_service(file: ServiceFile, first_month: Month, last_month: Month) -> Ser
   retires = file.retires.map(month => months.of(month))
   var renewals = List<Contract>()
   for commitment in file.commitments {
+    // Unlike an offer, a commitment may be free, but only if it says so.
+    if commitment.upfront is none and commitment.monthly is none {
+      fail Invalid {
+        message: "the commitment {commitment.name} for {file.name} has no price, so give upfront "
+          + "or monthly",
+      }
+    }
+
     if not commitment.renews { continue }
     contract = commitment.contract()
     next_start = contract.last_month() + 1
@@ -342,7 +352,8 @@ fn OfferFile.terms(self) -> Offer {
 }
 
 fn CommitmentFile.contract(self) -> Contract {
-  offer = Offer { name: @name, term_months: @term_months, upfront: @upfront, monthly: @monthly }
+  (upfront, monthly) = (@upfront else 0, @monthly else 0)
+  offer = Offer { name: @name, term_months: @term_months, upfront, monthly }
   Contract { offer, start: months.of(@start), servers: @servers }
 }
 

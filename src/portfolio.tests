@@ -42,7 +42,7 @@ test "a portfolio is read" {
 }
 
 test "overlapping commitments add up, even if they're identical" {
-  twin = `{"name": "twin", "servers": 3, "start": "2028-06", "term_months": 2},`
+  twin = `{"name": "twin", "servers": 3, "start": "2028-06", "term_months": 2, "monthly": 0},`
   portal = read(sample.replace(`"commitments": [`, `"commitments": [` + twin + twin)).services[0]
   june = 2028 * 12 + 5
   expect [-1, 0, 1, 2].map(later => portal.committed_in(june + later)) == [2, 8, 6, 0]
@@ -133,8 +133,8 @@ test "in any calendar, caps and commitments are accepted just within fifty years
   // Only the start counts, however long the commitment runs.
   orders = `
     "mail", "commitments": [
-      {"name": "a", "servers": 1, "start": "2027-01", "term_months": 1},
-      {"name": "b", "servers": 0, "start": "START", "term_months": 600}
+      {"name": "a", "servers": 1, "start": "2027-01", "term_months": 1, "monthly": 0},
+      {"name": "b", "servers": 0, "start": "START", "term_months": 600, "monthly": 0}
     ]
     `
   for edge in [earliest, latest] {
@@ -225,7 +225,7 @@ test "a renewal may start in the last month that can be written" {
       "scenarios": [{"name": "base", "probability": 1}],
       "services": [{
         "name": "portal", "hourly_rate": 1,
-        "commitments": [{"name": "old", "servers": 1, "start": "9949-12", "term_months": 600, "renews": true}]
+        "commitments": [{"name": "old", "servers": 1, "start": "9949-12", "term_months": 600, "monthly": 0, "renews": true}]
       }]
     }
     `
