@@ -547,6 +547,30 @@ test "with no renewal in the period, the report doesn't mention renewals" with s
   })
 }
 
+const renewal_after_the_period_plan: Str = embed "../golden/renewal_after_the_period.txt"
+
+test "a cap leaves room for a renewal that starts in its year, after the period" with scenarios {
+  given = `
+    {
+      "first_month": "2027-01", "last_month": "2027-12", "fiscal_year_starts": 4,
+      "caps": [
+        {"fiscal_year": 2027, "amount": 5000}, {"fiscal_year": 2028, "amount": 5000},
+        {"fiscal_year": 2029, "amount": 5000}
+      ],
+      "scenarios": [{"name": "s", "probability": 1}],
+      "services": [{
+        "name": "a", "hourly_rate": 0.2, "offers": [{"name": "y", "term_months": 12, "monthly": 80}],
+        "commitments": [
+          {"name": "deal", "servers": 2, "start": "2027-01", "term_months": 12, "upfront": 960, "renews": true}
+        ]
+      }]
+    }
+    `
+  with_files(given, "scenario,service,from,to\ns,a,2027-01-01,2027-12-31,120", () => {
+    expect run_command("p.json d.csv") == CommandResult { stdout: renewal_after_the_period_plan }
+  })
+}
+
 test "there is no plan if a renewal breaks a cap after the period" with scenarios {
   given = example_portfolio.replace("79.50", `79.50, "renews": true`)
   with_files(given, example_demand, () => {
