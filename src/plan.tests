@@ -250,3 +250,17 @@ test "commitments and renewals may use up a cap, but not exceed it by a cent" (s
     expect world.plan(max_effort: 0) fails OverCap { year, due, cap: due - 1 }
   }
 }
+
+test "a longer period finds no more renewals to pay for in this period's fiscal years" (seed: u32) {
+  longer = worlds.with_renewals(worlds.generate_long(seed), seed)
+  world = World { ..longer, month_count: each(1..=13) }
+  ledgers = [world, longer].map(each => {
+    given = portfolio.read(each.json())
+    Ledger.new(given.fiscal, given.commitment_entries())
+  })
+
+  for month in 0..world.month_count {
+    year = world.fiscal_year_of(month)
+    expect ledgers[0].due_in(year) == ledgers[1].due_in(year)
+  }
+}

@@ -113,7 +113,7 @@ test "renewals are listed by start and then in the portfolio's order, if there a
   world = each_world(seed)
   report = text(plan_for(world))
   var renewals = List<Row>()
-  for month in 0..world.month_count {
+  for month in world.renewal_months() {
     for at, site in world.sites {
       starting = world.renewals(site).filter(holding => holding.start == month)
       renewals.append(starting.map(holding => row_for(world, at, "old", holding)))

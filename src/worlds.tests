@@ -68,12 +68,19 @@ pub fn World.billed(self, holding: Holding, fiscal_year: Int) -> Int {
   due
 }
 
-// Goes through the period's months, and renews each contract that ended in the month before, unless
-// the renewal would run past the site's retirement.
+// The period's months, and then the rest of its last fiscal year.
+pub fn World.renewal_months(self) -> List<Int> {
+  List
+    .filled_by(@month_count + 12, month => month)
+    .filter(month => @fiscal_year_of(month) <= @fiscal_year_of(@month_count - 1))
+}
+
+// Goes through those months, and renews each contract that ended in the month before, unless the
+// renewal would run past the site's retirement.
 pub fn World.renewals(self, site: Site) -> List<Holding> {
   var current = site.existing.filter(holding => holding.renews), renewals = List<Holding>()
   if current.is_empty() { return [] }
-  for month in 0..@month_count {
+  for month in @renewal_months() {
     for edit holding in current {
       has_ended = holding.start + holding.deal.term == month
       if not has_ended or month + holding.deal.term - 1 > site.retires { continue }

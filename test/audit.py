@@ -91,12 +91,14 @@ def with_renewals(portfolio):
 
 def renewals_due(portfolio):
     """Returns each renewal's start, service, name and servers, in the order of the report."""
-    due = []
+    due, last_start = [], month_number(portfolio["last_month"])
+    while (last_start + 1) % 12 + 1 != FISCAL_YEAR_STARTS:
+        last_start += 1
     for service in portfolio["services"]:
         retires = month_number(service.get("retires", "9999-12"))
         for given in service["commitments"]:
             term = given["term_months"]
-            starts = range(month_number(given["start"]), month_number(portfolio["last_month"]) + 1, term)
+            starts = range(month_number(given["start"]), last_start + 1, term)
             due += [
                 (start, service["name"], given["name"], given["servers"])
                 for start in starts[1:]
