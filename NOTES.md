@@ -45,6 +45,7 @@
 - An existing commitment may run past its service's retirement. It's still paid for.
 - A commitment whose first renewal would start before the period is refused even if its service's
   retirement would rule that renewal out.
+- A renewal in the period's last fiscal year counts even if it starts after 9999-12.
 - A renewal that's also typed in as a commitment counts as two contracts, as any two alike do.
 - Every day has 24 hours. There are no time zones or clock changes.
 - Money isn't discounted, and prices don't change over the period.

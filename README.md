@@ -65,22 +65,29 @@ Give a commitment `"renews": true` if you renew it as a matter of course. It's f
      "upfront": 60.01, "monthly": 80, "renews": true}
 
 A *renewal* starts in the month after the contract ends, with the same name, servers, term and prices.
-Its upfront price is due again, and it renews in turn. Each one that starts by `last_month` counts,
-with all of its payments, even those after the period. For a period that ends in 2028-01, the report
-gains this table:
+Its upfront price is due again, and it renews in turn. Each one that starts by the end of the fiscal
+year that holds `last_month` counts, with all of its payments, even those after that. For a period that
+ends in 2028-01, in a fiscal year that ends in 2028-09, the report gains this table:
 
     Renewals
       Start    End      Service  Contract      Servers  Upfront  Monthly   Total
       2027-09  2027-11  portal   support deal        3   180.03   240.00  900.03
       2027-12  2028-02  portal   support deal        3   180.03   240.00  900.03
+      2028-03  2028-05  portal   support deal        3   180.03   240.00  900.03
+      2028-06  2028-08  portal   support deal        3   180.03   240.00  900.03
+      2028-09  2028-11  portal   support deal        3   180.03   240.00  900.03
 
 - Renewals serve demand, and their payments count toward caps, spending and budgets. The message that
   existing commitments exceed a cap includes them in its sum.
 - The planner doesn't choose them, so they aren't in the purchase calendar or the summary's costs.
   "Buying nothing" still has their servers.
+- Demand, purchases and the table of idle capacity stop at `last_month`, even if renewals go on.
 - Give the commitment's current term. It's refused if its first renewal would start before
   `first_month`.
 - Remove any renewals of it that you typed in before, or you'll be counted as holding both.
+
+**A later year's cap leaves no room for later renewals.** Those that start after the period's last
+fiscal year aren't counted, so take them off the caps that you give for the years after it.
 
 **Renewals stop before the first that would run past the service's retirement month,** since no new
 contract may. That one isn't listed or paid for, and the plan covers its months in other ways. If it
@@ -178,7 +185,8 @@ A thousand commitments that each renew monthly for fifty years took 7 seconds an
 - Every purchase is *allowed*: it's a whole number of servers on one of its service's offers, starts
   inside the period, and ends no later than the service's retirement month.
 - Each renewal starts in the month after the contract that it follows ends, with the same servers, term
-  and prices. Renewals go on until the next would start after the period or run past retirement.
+  and prices. Renewals go on until the next would start after the period's last fiscal year or run
+  past retirement.
 - Each existing commitment and each renewal counts toward the caps and budgets exactly once.
 - A fiscal year's total is the sum of the contracts' bills in that year, and a contract's years add up
   to its whole price, to the cent. No year with a payment or a cap is left out or repeated.
@@ -221,7 +229,8 @@ optimizer ever broke a cap or a budget, the program would stop without a plan.
 - Which budgets are refused, and which scenarios a budget with no scenario limits.
 - Reading `renews`, which commitments are refused for it, and how renewals are listed and ordered.
   Random portfolios that renew are compared with a model that goes through the months, and with the
-  same portfolios with every renewal typed in.
+  same portfolios with every renewal typed in. Each fiscal year has to owe the same wherever in it
+  the period ends.
 - Printing the report, including each year's spending and each month's idle capacity and rental.
   Reports for random periods of up to 40 months are read back, and compared with a model that goes
   through the hours and the bills. So are the overspent amounts. Scripts also re-bill the printed

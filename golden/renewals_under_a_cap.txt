@@ -20,18 +20,22 @@ Renewals
   Start    End      Service  Contract      Servers  Upfront  Monthly   Total
   2027-09  2027-11  portal   support deal        3   180.03   240.00  900.03
   2027-12  2028-02  portal   support deal        3   180.03   240.00  900.03
+  2028-03  2028-05  portal   support deal        3   180.03   240.00  900.03
+  2028-06  2028-08  portal   support deal        3   180.03   240.00  900.03
+  2028-09  2028-11  portal   support deal        3   180.03   240.00  900.03
 
 Committed payments by fiscal year
   Year    Months              Committed       Cap  Left
   FY2027  2026-10 to 2027-09   1,500.06    no cap
-  FY2028  2027-10 to 2028-09   1,740.03  1,740.03  0.00
+  FY2028  2027-10 to 2028-09   3,960.12  3,960.12  0.00
+  FY2029  2028-10 to 2029-09     480.00    no cap
 
 Spending by fiscal year and scenario
   Year    Rental months       Scenario    Committed  Rental     Total     Budget  Left
   FY2027  2027-08 to 2027-09  base         1,500.06  292.80  1,792.86  no budget
   FY2027  2027-08 to 2027-09  (expected)   1,500.06  292.80  1,792.86
-  FY2028  2027-10 to 2028-01  base         1,740.03  590.40  2,330.43  no budget
-  FY2028  2027-10 to 2028-01  (expected)   1,740.03  590.40  2,330.43
+  FY2028  2027-10 to 2028-01  base         3,960.12  590.40  4,550.52  no budget
+  FY2028  2027-10 to 2028-01  (expected)   3,960.12  590.40  4,550.52
 
 Committed payments by contract
   Year    Start    Service  Contract      Status    Payments
@@ -41,6 +45,10 @@ Committed payments by contract
   FY2028  2027-08  portal   half-year     new         360.00
   FY2028  2027-09  portal   support deal  renewal     480.00
   FY2028  2027-12  portal   support deal  renewal     900.03
+  FY2028  2028-03  portal   support deal  renewal     900.03
+  FY2028  2028-06  portal   support deal  renewal     900.03
+  FY2028  2028-09  portal   support deal  renewal     420.03
+  FY2029  2028-09  portal   support deal  renewal     480.00
 
 Expected idle capacity and rental, in server-hours
   Service  Month    Servers  Idle  Idle share  Rented  Rental

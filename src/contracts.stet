@@ -1,13 +1,13 @@
 // Offers, the contracts that are signed on them, and when each payment falls due.
 import ./money { Cents, Price }
-import ./months { FiscalCalendar, Month, MonthCount }
+import ./months { FiscalCalendar, Month, MonthCount, StartMonth }
 
 pub type Servers = Int where 0 <= it <= 1_000_000
 
 // Prices are for one server. `upfront` is due in the first month, and `monthly` in every month.
 pub data Offer { name: Text, term_months: MonthCount, upfront: Price, monthly: Price }
 
-pub data Contract { offer: Offer, start: Month, servers: Servers }
+pub data Contract { offer: Offer, start: StartMonth, servers: Servers }
 
 pub fn Contract.last_month(self) -> Int { @start + @offer.term_months - 1 }
 
@@ -31,7 +31,7 @@ pub spec fn is_renewal_of(
 
 // The renewals that start by `last_start`, in order. They stop before one would outlast the
 // service.
-pub fn Contract.renewals(self, last_start: Month, retires: Month?) -> List<Contract> {
+pub fn Contract.renewals(self, last_start: StartMonth, retires: Month?) -> List<Contract> {
   claim every at, renewal in result {
     before = if at == 0 { self } else { result[at - 1] }
     renewal.start == before.last_month() + 1

@@ -518,16 +518,23 @@ test "renewals are listed by start, between the existing contracts and the new" 
 
 const renewals_under_a_cap_plan: Str = embed "../golden/renewals_under_a_cap.txt"
 
-test "renewals leave less of a cap for purchases" with scenarios {
-  caps = `"caps": [{"fiscal_year": 2028, "amount": 1740.03}]`
+test "renewals leave less of a cap for purchases, or exceed it" with scenarios {
+  stderr =
+    "planner: existing commitments of 3,600.12 in FY2028 already exceed its cap of 1,740.03\n"
+  (amount, expected) = each(
+    ("3960.12", CommandResult { stdout: renewals_under_a_cap_plan }),
+    ("1740.03", CommandResult { exit_code: 1, stderr }),
+  )
+  caps = "\"caps\": [\{\"fiscal_year\": 2028, \"amount\": {amount}}]"
   with_files(renewing_portfolio.replace(`"caps": []`, caps), renewing_demand, () => {
-    expect run_command("p.json d.csv") == CommandResult { stdout: renewals_under_a_cap_plan }
+    expect run_command("p.json d.csv") == expected
   })
 }
 
 const no_renewal_plan: Str = embed "../golden/no_renewal.txt"
+const lapsing_plan: Str = embed "../golden/lapsing.txt"
 
-test "with no renewal in the period, the report doesn't mention renewals" with scenarios {
+test "the report mentions renewals only if one starts in the period's fiscal years" with scenarios {
   given = `
     {
       "first_month": "2027-08", "last_month": "2027-10", "fiscal_year_starts": 10, "caps": [],
@@ -542,8 +549,10 @@ test "with no renewal in the period, the report doesn't mention renewals" with s
       }]
     }
     `
-  with_files(given, "scenario,service,from,to,servers\nbase,portal,2027-08-01,2027-10-31,3", () => {
-    expect run_command("p.json d.csv") == CommandResult { stdout: no_renewal_plan }
+  rows = "scenario,service,from,to,servers\nbase,portal,2027-08-01,2027-10-31,3"
+  (term, stdout) = each((12, lapsing_plan), (23, no_renewal_plan))
+  with_files(given.replace(`12, "monthly": 70`, "{term}, \"monthly\": 70"), rows, () => {
+    expect run_command("p.json d.csv") == CommandResult { stdout }
   })
 }
 

@@ -8,6 +8,9 @@ pub const max_months = 600
 pub type Month = Int where 0 <= it < 120_000
 pub type MonthCount = Int where 1 <= it <= max_months
 
+// A renewal may start up to eleven months after the last Month, in the same fiscal year.
+pub type StartMonth = Int where 0 <= it < 120_011
+
 pub fn of(month: time.YearMonth) -> Month { month.year * 12 + month.month - 1 }
 
 pub fn in_calendar(month: Month) -> time.YearMonth {
@@ -42,6 +45,14 @@ pub fn FiscalCalendar.year_of(self, month: Int) -> Int {
   claim year_start(self, result) <= month < year_start(self, result + 1)
 
   (month + (13 - @start_month) % 12).floor_div(12)
+}
+
+// The last month of the fiscal year that holds this one.
+pub fn FiscalCalendar.year_end(self, month: Month) -> StartMonth {
+  claim month <= result < month + 12
+  claim (result + 1) % 12 + 1 == @start_month
+
+  @first_month(@year_of(month)) + 11
 }
 
 expect text(of(time.YearMonth { year: 2027, month: 3 })) == "2027-03"

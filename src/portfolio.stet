@@ -23,12 +23,15 @@ pub type Portfolio {
   claim are_near(@first_month, @last_month, @fiscal, @services)
   claim every budget in @budgets { 0 <= budget.scenario < @scenarios.size }
 
-  // No renewal is backdated, starts after the period or runs past its service's retirement.
-  claim every service in @services { renews_in_time(service, @first_month, @last_month) }
+  // No renewal is backdated, starts after the period's last fiscal year or runs past its service's
+  // retirement.
+  claim every service in @services {
+    renews_in_time(service, @first_month, @fiscal.calendar.year_end(@last_month))
+  }
 
-spec fn renews_in_time(service: Service, first_month: Int, last_month: Int) -> Bool {
+spec fn renews_in_time(service: Service, first_month: Int, last_start: Int) -> Bool {
   every renewal in service.renewals {
-    first_month <= renewal.start <= last_month
+    first_month <= renewal.start <= last_start
       and if service.retires is some(last) { renewal.start + renewal.offer.term_months <= last + 1 }
   }
 }
@@ -216,7 +219,8 @@ pub fn read(source: [u8]) -> Portfolio {
     caps: Map.of(file.caps, cap => (cap.fiscal_year, cap.amount)),
   }
 
-  services = file.services.map(service => read_service(service, first_month, last_month))
+  services =
+    file.services.map(service => read_service(service, first_month, last_month, fiscal.calendar))
   check_years(first_month, last_month, fiscal, services)
   (first_year, last_year) =
     (fiscal.calendar.year_of(first_month), fiscal.calendar.year_of(last_month))
@@ -293,15 +297,28 @@ fn check_years(first_month: Month, last_month: Month, fiscal: FiscalRules, servi
   }
 }
 
-fn read_service(file: ServiceFile, first_month: Month, last_month: Month) -> Service {
+fn read_service(
+  file: ServiceFile,
+  first_month: Month,
+  last_month: Month,
+  calendar: FiscalCalendar,
+) -> Service {
   claim if succeeds { result.name == file.name }
-  claim if succeeds { renews_in_time(result, first_month, last_month) }
+  claim if succeeds {
+    renews_in_time(result, first_month, calendar.year_end(last_month))
+  }
 
   // It has each renewal once for each commitment that renews into it.
   claim if succeeds {
     every renewal: Contract {
       result.renewals.count_of(renewal) == file.commitments.count(given => {
-        given.renews and is_renewal_of(renewal, given.contract(), last_month, result.retires)
+        given.renews
+          and is_renewal_of(
+            renewal,
+            given.contract(),
+            calendar.year_end(last_month),
+            result.retires,
+          )
       })
     }
   }
@@ -334,7 +351,7 @@ fn read_service(file: ServiceFile, first_month: Month, last_month: Month) -> Ser
       }
     }
 
-    renewals.append(contract.renewals(last_month, retires))
+    renewals.append(contract.renewals(calendar.year_end(last_month), retires))
   }
 
   Service {

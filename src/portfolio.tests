@@ -196,11 +196,14 @@ fn renewal_starts(source: Str) -> List<Text> {
   read(source).services[0].renewals.map(renewal => months.text(renewal.start))
 }
 
-test "a commitment renews for as long as its renewals start in the period" {
+test "a commitment renews for as long as its renewals start in the period's fiscal years" {
   expect renewal_starts(renewing("2026-12", 4)) == ["2027-04", "2027-08", "2027-12"]
   expect renewal_starts(renewing("2027-03", 4)) == ["2027-07", "2027-11", "2028-03"]
   expect renewal_starts(renewing("2027-04", 12)).is_empty()
   expect renewal_starts(renewing("2030-01", 1)).is_empty()
+
+  shorter = renewing("2027-03", 4).replace("2028-03", each("2027-04", "2028-02"))
+  expect renewal_starts(shorter) == ["2027-07", "2027-11", "2028-03"]
 }
 
 test "a commitment renews only if it says so" {
@@ -218,7 +221,7 @@ test "a renewal may end in its service's last month, but no later" {
   expect renewal_starts(renewing("2027-03", 12, retires: "2029-01")).is_empty()
 }
 
-test "a renewal may start in the last month that can be written" {
+test "a renewal may start in the last month that can be written, or later in its year" {
   given = `
     {
       "first_month": "9999-12", "last_month": "9999-12", "fiscal_year_starts": 1, "caps": [],
@@ -230,6 +233,9 @@ test "a renewal may start in the last month that can be written" {
     }
     `
   expect renewal_starts(given) == ["9999-12"]
+
+  later = given.replace(`"fiscal_year_starts": 1`, `"fiscal_year_starts": 12`)
+  expect renewal_starts(later.replace("9949-12", "9950-11")) == ["10000-11"]
 }
 
 test "a commitment that would have renewed before the period is refused" {
