@@ -642,3 +642,63 @@ test "a renewal that would outlast its service is neither listed nor paid for" w
     expect rows.has("portal 2027-12 2 0 0.00% 2,232 446.40")
   })
 }
+
+const do_not_renew_plan: Str = embed "../golden/do_not_renew.txt"
+
+test "the report says not to renew past retirement" with scenarios {
+  given = `
+    {
+      "first_month": "2027-01", "last_month": "2027-12", "fiscal_year_starts": 1,
+      "caps": [{"fiscal_year": 2027, "amount": 5000}], "scenarios": [{"name": "s", "probability": 1}],
+      "services": [{
+        "name": "a", "hourly_rate": 0.2, "retires": "2028-05",
+        "offers": [{"name": "y", "term_months": 12, "monthly": 80}],
+        "commitments": [
+          {"name": "deal", "servers": 5, "start": "2026-07", "term_months": 12, "monthly": 80, "renews": true}
+        ]
+      }]
+    }
+    `
+  with_files(given, "scenario,service,from,to\ns,a,2027-01-01,2027-12-31,120", () => {
+    expect run_command("p.json d.csv") == CommandResult { stdout: do_not_renew_plan }
+  })
+}
+
+const do_not_renew_in_order_plan: Str = embed "../golden/do_not_renew_in_order.txt"
+
+test "renewals that retirement stops follow the others, even if they start after it"
+    with scenarios {
+  given = `
+    {
+      "first_month": "2027-11", "last_month": "2027-12", "fiscal_year_starts": 4, "caps": [],
+      "budgets": [{"fiscal_year": 2028, "amount": 9000}], "scenarios": [{"name": "s", "probability": 1}],
+      "services": [
+        {
+          "name": "web", "hourly_rate": 0.2, "retires": "2028-02",
+          "commitments": [
+            {"name": "quarterly", "servers": 2, "start": "2027-09", "term_months": 3, "upfront": 10.01, "monthly": 80, "renews": true},
+            {"name": "year end", "servers": 1, "start": "2027-04", "term_months": 12, "monthly": 70, "renews": true}
+          ]
+        },
+        {
+          "name": "mail", "hourly_rate": 0.2, "retires": "2027-11",
+          "commitments": [
+            {"name": "half year", "servers": 1, "start": "2027-05", "term_months": 6, "monthly": 60, "renews": true},
+            {"name": "signed", "servers": 1, "start": "2027-03", "term_months": 12, "monthly": 50, "renews": true}
+          ]
+        },
+        {
+          "name": "files", "hourly_rate": 0.2,
+          "commitments": [
+            {"name": "march", "servers": 1, "start": "2027-03", "term_months": 12, "upfront": 900, "renews": true},
+            {"name": "april", "servers": 1, "start": "2027-04", "term_months": 12, "upfront": 900, "renews": true}
+          ]
+        }
+      ]
+    }
+    `
+  rows = ["web", "mail", "files"].map(service => "s,{service},2027-11-01,2027-12-31,3\n")
+  with_files(given, "scenario,service,from,to\n" + rows.join(""), () => {
+    expect run_command("p.json d.csv") == CommandResult { stdout: do_not_renew_in_order_plan }
+  })
+}
