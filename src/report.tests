@@ -7,6 +7,7 @@ import ./reference
 
 const finished = "No whole-server plan is cheaper."
 const stopped = "The search stopped early. A cheaper whole-server plan may exist, within the gap."
+const do_not_renew = "Do not renew: these would run past retirement"
 
 type Row = List<Text>
 
@@ -123,6 +124,39 @@ test "renewals are listed by start and then in the portfolio's order, if there a
   expect renewals_in(report) == renewals
   expect report.lower_ascii().contains("renewal") == not renewals.is_empty()
   expect report.lines()[0].ends_with(" and renewals") == not renewals.is_empty()
+}
+
+test "each commitment's renewals are listed to the last year's end, or to one that says to stop" (
+  seed: u32,
+) {
+  var rng = random.new(seed), world = worlds.generate_long(seed)
+  for edit site in world.sites { site.retires = rng.below(world.month_count + 24) }
+  world = worlds.with_renewals(world, seed)
+  report = text(plan_for(world))
+
+  // Follows each commitment through the listed renewals, and uses each of those once.
+  var unused = renewals_in(report), missing = List<Row>()
+  for at, site in world.sites {
+    for holding in site.existing.filter(each => each.renews) {
+      term = holding.deal.term
+      for start in holding.start + term..world.renewal_months().size by term {
+        row = row_for(world, at, "old", Holding { ..holding, start })
+        place = unused.find(row) else {
+          expect start + term - 1 > site.retires
+          missing.push(row)
+          break
+        }
+
+        _ = unused.remove(place)
+      }
+    }
+  }
+
+  expect unused.is_empty()
+  expect report.contains(do_not_renew) == not missing.is_empty()
+  if not missing.is_empty() {
+    expect rows_of(report, do_not_renew)[1..] == missing.sorted_by(row => month_in(world, row[0]))
+  }
 }
 
 test "renewing gives the same plan as typing in every renewal" (seed: u32) {
