@@ -1,10 +1,7 @@
 # Notes
 
 ## Open questions
-- Should a commitment renew past its service's retirement? The ticket on renewals counts each one that
-  starts by `last_month`, and doesn't mention retirement. But it calls a renewal a new contract, and
-  SPEC.md lets no new contract run past retirement. So rule 3 is kept: the renewals stop before the
-  first that would. One that will be signed anyway has to be given as a commitment of its own.
+None.
 
 ## Rules that must always hold
 1. I'm only told to buy whole servers, on terms that I was offered.
@@ -29,6 +26,8 @@
     term and prices.
 16. Every listed renewal's payments count toward my caps and budgets, exactly once.
 17. A row that repeats two to six days, or a commitment that gives no price, never gives me a plan.
+18. Each renewing commitment's renewals count through the end of the period's last fiscal year, or the
+    report shows where retirement stops them.
 
 ## Other rules
 - Hourly rental doesn't count toward a cap.
@@ -47,6 +46,7 @@
   retirement would rule that renewal out.
 - A renewal in the period's last fiscal year counts even if it starts after 9999-12.
 - A renewal that's also typed in as a commitment counts as two contracts, as any two alike do.
+- A renewal that retirement stops is listed under "Do not renew" even if it's also typed in.
 - Every day has 24 hours. There are no time zones or clock changes.
 - Money isn't discounted, and prices don't change over the period.
 - A server committed to one service can't serve another.

@@ -90,8 +90,15 @@ ends in 2028-01, in a fiscal year that ends in 2028-09, the report gains this ta
 fiscal year aren't counted, so take them off the caps that you give for the years after it.
 
 **Renewals stop before the first that would run past the service's retirement month,** since no new
-contract may. That one isn't listed or paid for, and the plan covers its months in other ways. If it
-will be signed anyway, give it as a commitment of its own.
+contract may. That one counts nowhere, and the plan may spend its money on something else. So if it
+would otherwise have counted, the report lists it, even if it starts after the retirement month. If the
+portal above retired in 2028-04, this table would follow its first two renewals:
+
+    Do not renew: these would run past retirement
+      Start    End      Service  Contract      Servers  Upfront  Monthly   Total
+      2028-03  2028-05  portal   support deal        3   180.03   240.00  900.03
+
+If it will be signed anyway, give it as a commitment of its own.
 
 ## Budgets
 A cap limits what's committed, and a budget limits the whole bill. A scenario's *spending* in a fiscal
@@ -187,6 +194,8 @@ A thousand commitments that each renew monthly for fifty years took 7 seconds an
 - Each renewal starts in the month after the contract that it follows ends, with the same servers, term
   and prices. Renewals go on until the next would start after the period's last fiscal year or run
   past retirement.
+- If retirement stops a commitment's renewals by the end of that year, the first that it stops is
+  found, and no other.
 - Each existing commitment and each renewal counts toward the caps and budgets exactly once.
 - A fiscal year's total is the sum of the contracts' bills in that year, and a contract's years add up
   to its whole price, to the cent. No year with a payment or a cap is left out or repeated.
@@ -231,6 +240,8 @@ optimizer ever broke a cap or a budget, the program would stop without a plan.
   Random portfolios that renew are compared with a model that goes through the months, and with the
   same portfolios with every renewal typed in. Each fiscal year has to owe the same wherever in it
   the period ends.
+- Printing "Do not renew". Each renewing commitment of a random portfolio is followed through the
+  report, and has to reach either the end of the last fiscal year or a row of that table.
 - Printing the report, including each year's spending and each month's idle capacity and rental.
   Reports for random periods of up to 40 months are read back, and compared with a model that goes
   through the hours and the bills. So are the overspent amounts. Scripts also re-bill the printed

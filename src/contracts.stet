@@ -55,6 +55,36 @@ pub fn Contract.renewals(self, last_start: StartMonth, retires: Month?) -> List<
   renewals
 }
 
+// Only retirement rules `renewal` out, and it follows the contract or a renewal that counts.
+pub spec fn is_stopped_renewal_of(
+  renewal: Contract,
+  contract: Contract,
+  last_start: Int,
+  retires: Month?,
+) -> Bool {
+  last = retires else return false
+  term = contract.offer.term_months
+  is_renewal_of(renewal, contract, last_start, none)
+    and renewal.start + term > last + 1
+    and (renewal.start == contract.start + term or renewal.start <= last + 1)
+}
+
+// The first renewal that starts by `last_start` but would outlast the service.
+pub fn Contract.stopped_renewal(self, last_start: StartMonth, retires: Month?) -> Contract? {
+  claim every renewal: Contract {
+    (result == renewal) == is_stopped_renewal_of(renewal, self, last_start, retires)
+  }
+
+  // If nothing is stopped, the contract or one of its renewals lasts until `last_start`.
+  claim if result is none {
+    @last_month() >= last_start
+      or any renewal in @renewals(last_start, retires) { renewal.last_month() >= last_start }
+  }
+
+  start = (@renewals(last_start, retires).last()?.last_month() else @last_month()) + 1
+  if start <= last_start { Contract { ..self, start } } else { none }
+}
+
 pub spec fn servers_in(contract: Contract, month: Int) -> Int {
   if contract.start <= month < contract.start + contract.offer.term_months {
     contract.servers

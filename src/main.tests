@@ -629,7 +629,7 @@ test "a renews that isn't true or false is refused" with scenarios {
   })
 }
 
-test "a renewal that would outlast its service is neither listed nor paid for" with scenarios {
+test "a renewal that would outlast its service is neither counted nor paid for" with scenarios {
   given = renewing_portfolio.replace(`"offers"`, `"retires": "2028-01", "offers"`)
   with_files(given, renewing_demand, () => {
     rows = run_command("p.json d.csv").stdout.lines().map(line => line.words().list().join(" "))

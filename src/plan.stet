@@ -28,6 +28,7 @@ import ./spending { Overrun, Spending }
 // their renewals.
 pub data Plan {
   ledger: Ledger,
+  stopped_renewals: List<Entry>,  // These would run past retirement, and aren't in the ledger.
   spending: List<Spending>,
   usage: List<Usage>,
   cost: Cost,
@@ -110,6 +111,7 @@ pub fn make(portfolio: Portfolio, demands: [Demand], max_effort: Int = search.us
   for at, market in problem.markets { usage.append(usage_of(portfolio, market, found.mixes[at])) }
   Plan {
     ledger,
+    stopped_renewals: portfolio.stopped_renewals(),
     spending: spending.rows(portfolio, demands, found.purchases),
     usage,
     cost: found.cost,

@@ -1,7 +1,7 @@
 // The officer's JSON file: the period, caps, budgets, scenarios, services, offers and commitments.
 import json { Json }
 import time
-import ./contracts { Contract, Offer, Servers, is_renewal_of, servers_in }
+import ./contracts { Contract, Offer, Servers, is_renewal_of, is_stopped_renewal_of, servers_in }
 import ./ledger { FiscalRules, Entry, Status }
 import ./money { Cap, HourlyRate, Price, Probability }
 import ./months { FiscalCalendar, Month, MonthCount, year_start }
@@ -67,7 +67,8 @@ pub data Service {
   retires: Month?,  // This is its last month in service.
   offers: List<Offer>,
   commitments: List<Contract>,
-  renewals: List<Contract>,  // These are in the order of the commitments that they follow.
+  renewals: List<Contract>,          // These are in the order of the commitments that they follow.
+  stopped_renewals: List<Contract>,  // Retirement rules these out, so they're only reported.
 }
 
 pub data Invalid { message: Text }
@@ -132,6 +133,10 @@ pub fn Portfolio.commitment_entries(self) -> List<Entry> {
 
   @services.flat_map(service => service.entries(service.commitments, :existing))
     + @services.flat_map(service => service.entries(service.renewals, :renewal))
+}
+
+pub fn Portfolio.stopped_renewals(self) -> List<Entry> {
+  @services.flat_map(service => service.entries(service.stopped_renewals, :renewal))
 }
 
 proof fn entries_are_counted(services: [Service], entry: Entry) {
@@ -303,22 +308,24 @@ fn read_service(
   last_month: Month,
   calendar: FiscalCalendar,
 ) -> Service {
+  spec year_end = calendar.year_end(last_month)
   claim if succeeds { result.name == file.name }
-  claim if succeeds {
-    renews_in_time(result, first_month, calendar.year_end(last_month))
-  }
+  claim if succeeds { renews_in_time(result, first_month, year_end) }
 
   // It has each renewal once for each commitment that renews into it.
   claim if succeeds {
     every renewal: Contract {
       result.renewals.count_of(renewal) == file.commitments.count(given => {
-        given.renews
-          and is_renewal_of(
-            renewal,
-            given.contract(),
-            calendar.year_end(last_month),
-            result.retires,
-          )
+        given.renews and is_renewal_of(renewal, given.contract(), year_end, result.retires)
+      })
+    }
+  }
+
+  // Likewise, it has the first renewal of each commitment that retirement stops.
+  claim if succeeds {
+    every renewal: Contract {
+      result.stopped_renewals.count_of(renewal) == file.commitments.count(given => {
+        given.renews and is_stopped_renewal_of(renewal, given.contract(), year_end, result.retires)
       })
     }
   }
@@ -331,7 +338,8 @@ fn read_service(
   }
 
   retires = file.retires.map(month => months.of(month))
-  var renewals = List<Contract>()
+  last_start = calendar.year_end(last_month)
+  var renewals = List<Contract>(), stopped_renewals = List<Contract>()
   for commitment in file.commitments {
     // Unlike an offer, a commitment may be free, but only if it says so.
     if commitment.upfront is none and commitment.monthly is none {
@@ -351,7 +359,10 @@ fn read_service(
       }
     }
 
-    renewals.append(contract.renewals(calendar.year_end(last_month), retires))
+    renewals.append(contract.renewals(last_start, retires))
+    if contract.stopped_renewal(last_start, retires) is some(stopped) {
+      stopped_renewals.push(stopped)
+    }
   }
 
   Service {
@@ -361,6 +372,7 @@ fn read_service(
     offers: file.offers.map(offer => offer.terms()),
     commitments: file.commitments.map(commitment => commitment.contract()),
     renewals,
+    stopped_renewals,
   }
 }
 

@@ -19,6 +19,11 @@ pub fn text(plan: Plan) -> Text {
   ]
 
   if not renewals.is_empty() { sections.push(contract_list("Renewals", renewals)) }
+  if not plan.stopped_renewals.is_empty() {
+    stopped = plan.stopped_renewals.sorted_by(entry => entry.contract.start)
+    sections.push(contract_list("Do not renew: these would run past retirement", stopped))
+  }
+
   sections += [
     year_totals(plan.ledger),
     year_spending(plan.spending),
