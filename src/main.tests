@@ -448,6 +448,32 @@ test "no plan fits budgets that only a fraction of a server would" with scenario
   })
 }
 
+// The busy scenario spends the most until servers are bought for it, and then the spiky one does.
+test "every scenario's budget counts, and not just that of the dearest" with scenarios {
+  given = `
+    {
+      "first_month": "2027-01", "last_month": "2027-01", "fiscal_year_starts": 1, "caps": [],
+      "budgets": [{"fiscal_year": 2027, "amount": 1290}],
+      "scenarios": [
+        {"name": "quiet", "probability": 0.8}, {"name": "busy", "probability": 0.2},
+        {"name": "spiky", "probability": 0}
+      ],
+      "services": [{"name": "a", "hourly_rate": 0.2, "offers": [{"name": "m", "term_months": 1, "monthly": 100}]}]
+    }
+    `
+  rows = """
+    scenario,service,from,to
+    quiet,a,2027-01-01,2027-01-31,2
+    busy,a,2027-01-01,2027-01-31,10
+    spiky,a,2027-01-01,2027-01-31,0,0,0,0,0,0,0,0,0,0,0,0,0,0,0,0,0,0,0,0,40,40,40,40
+    """
+  stderr = "planner: no plan fits the budgets\n"
+    + "planner: the plan without budgets overspends in FY2027, busy, by 100.40\n"
+  with_files(given, rows, () => {
+    expect run_command("p.json d.csv") == CommandResult { exit_code: 1, stderr }
+  })
+}
+
 test "a search that stopped early says so, and rounds up what's overspent" {
   overruns = [2027, 2028].map(year => Overrun { year, scenario: "base", amount: 1 })
   expect explain_budgets(OverBudget { is_certain: false, overruns }) == [
