@@ -3,6 +3,8 @@
 
 Each run is stopped after 40 seconds of processor time. Its plan needs a gap under 0.05%, and its
 spending is worked out again, exactly, in every scenario.
+
+With seeds as its arguments, it only tries the random portfolios for those.
 """
 import calendar
 import collections
@@ -13,6 +15,7 @@ import random
 import re
 import resource
 import subprocess
+import sys
 
 YEARS = range(2027, 2032)
 MONTHS = [(year, month) for year in YEARS for month in range(1, 13)]
@@ -116,7 +119,27 @@ def under_the_worst(demand, percent):
     return yearly(max(spent[year, name] for name in demand) * (100 - percent) // 100 / 100 for year in YEARS)
 
 
-audit(ramps(2000), yearly([250_000, 380_000, 420_000, 620_000, 750_000]))
-audit(ramps(5000), yearly([1_000_000] * 5))
-drifting = walks(random.Random(1), 2000, "a")
-audit(drifting, under_the_worst(drifting, percent=3))
+def audit_random(seed):
+    """Gives every scenario its own budgets, all nearly binding, so that no few can stand for the rest.
+
+    They leave a little to spare in the plan for one scenario. An even seed has many identical ones.
+    """
+    rng = random.Random(seed)
+    demand = walks(rng, rng.choice([2000, 2500, 4000]), rng.choice(["a", "ab", "abc"]))
+    if seed % 2 == 0:
+        demand = {name: demand[f"s{rng.randint(1, 8)}"] for name in demand}
+    spent = spending(demand, run({"s1": demand["s1"]}, [])[1])
+    spare = rng.uniform(0.005, 0.01)
+    audit(demand, [
+        {"fiscal_year": year, "scenario": scenario, "amount": int(amount * (1 + spare)) / 100}
+        for (year, scenario), amount in spent.items()
+    ])
+
+
+if not sys.argv[1:]:
+    audit(ramps(2000), yearly([250_000, 380_000, 420_000, 620_000, 750_000]))
+    audit(ramps(5000), yearly([1_000_000] * 5))
+    drifting = walks(random.Random(1), 2000, "a")
+    audit(drifting, under_the_worst(drifting, percent=3))
+for seed in sys.argv[1:] or [1, 2]:
+    audit_random(int(seed))
