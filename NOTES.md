@@ -18,7 +18,7 @@ None.
    plan is called the cheapest.
 10. "No whole-server plan is cheaper" is never printed when one within the caps and budgets is.
 11. No plan that I'm given spends more than a budget, in any scenario that it limits, by even a
-    fraction of a cent. Scenarios with probability 0 count too.
+    fraction of a cent. That holds however many scenarios I give, and for those with probability 0.
 12. "no plan fits the budgets" is never said when one does.
 13. No whole-server plan within the caps and budgets costs less than the unrounded optimum.
 14. If the plan that I'd get without budgets keeps them all, I get those same purchases.

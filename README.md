@@ -169,6 +169,10 @@ stopped early, and the gap is then the most that a better plan could save.
 It plans without budgets first. If that plan breaks one, it searches again with them, swaps servers to
 mend each rounding, and keeps going for longer while it has no plan.
 
+With over 1,000 budgets, counting one for each year and scenario, the search starts with a *shortlist*
+of each year's tightest. Its answer is checked against them all, and if it breaks one, the list grows
+and the search runs again. So every scenario's budget counts, toward the unrounded optimum too.
+
 A cap for a year in which no allowed purchase could have a payment, past or future, changes nothing
 in the report but the table of fiscal years. Existing commitments and renewals still have to fit it.
 
@@ -184,6 +188,10 @@ seconds, and fifty years took 35. Fifty caps that swung between cents and billio
 Budgets that bind take longer. With three scenarios, six services over three years took up to 20
 seconds, and fifty over five years took 10. Five hundred services took 3 minutes, two over thirty years
 took over 2, and two over fifty years took 25. Those last two ended with gaps of 2%.
+
+One service over five years, with binding budgets in 2,000 scenarios, took under 10 seconds and 35 MB.
+With 5,000 scenarios and budgets that didn't bind, it took 2 seconds and 75 MB. Six small services,
+with tight budgets of their own in each of 1,000 scenarios, took up to 25 seconds.
 
 A thousand commitments that each renew monthly for fifty years took 7 seconds and 860 MB.
 
@@ -251,6 +259,10 @@ optimizer ever broke a cap or a budget, the program would stop without a plan.
 - That "No whole-server plan is cheaper" is printed just when the search says so, and that small
   searches get that far. Plans are compared with trying every plan for up to 4 months, also with caps
   that are within a cent of a purchase, and with a separate search for up to 40.
+- That thousands of scenarios' budgets take under 40 seconds, with a gap under 0.05%.
+  test/scenarios.py tries five portfolios, and more if it's given seeds. Memory is only measured by hand.
+  With up to 14 scenarios, plans from the shortest shortlists are compared with trying every plan, and
+  their unrounded optimum with a plain linear program that has every budget.
 - That a plan is found at all, with amounts and periods up to the largest allowed.
 - That a plan is found when one has 1% to spare in every budget. test/budgets.py tries three hard
   portfolios of six services, and more if it's given seeds. For up to 4 months, both the plan and "no

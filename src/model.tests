@@ -126,10 +126,10 @@ pub fn spending(world: World, purchases: [Purchase], year: Int, scenario: Int) -
   due_in(world, purchases, year) + rental_in(world, purchases, year, scenario)
 }
 
-// Random purchases within the caps. Most of them help one scenario, with no regard for the other.
+// Random purchases within the caps. Most of them help one scenario, with no regard for the rest.
 pub fn one_sided_purchases(world: World, edit rng: random.Rng) -> List<Purchase> {
-  percent = 100 * rng.below(2)
-  favored = World { ..world, percents: [percent, 100 - percent] }
+  var favored = World { ..world, percents: world.percents.map(_ => 0) }
+  favored.percents[1 - rng.below(2)] = 100
   all = choices(world)
   var bought = List<Purchase>()
   for _ in 0..20 {
@@ -155,7 +155,7 @@ pub fn with_budgets(take world: World, seed: u32) -> World {
   bought = one_sided_purchases(world, edit rng)
   percent = rng.between(100, 101)
   for year in worlds.years.filter(each => not world.months_in(each).is_empty()) {
-    for scenario in 0..2 {
+    for scenario in 0..world.percents.size {
       amount = spending(world, bought, year, scenario) * percent / 100 - Int(rng.chance(0.2))
       if rng.chance(0.7) { world.budgets[(year, scenario)] = max(amount, 0) }
     }

@@ -22,6 +22,7 @@ import ./problem {
 }
 import ./relaxation { Rivals }
 import ./search { are_mixes_for, is_impossible, is_mix_for, is_never_beaten }
+import ./shortlist { Shortlist, Sizes }
 import ./spending { Overrun, Spending }
 
 // Each cost is for new contracts and expected rental, and leaves out the existing commitments and
@@ -55,8 +56,12 @@ pub data OverBudget { is_certain: Bool, overruns: List<Overrun> }
 // Fails if the existing commitments and renewals already exceed a cap, or it finds no plan within
 // the budgets. It can't read a clock or a random number, so the same input always gives the same
 // plan.
-pub fn make(portfolio: Portfolio, demands: [Demand], max_effort: Int = search.usual_effort) -> Plan
-    uses nothing {
+pub fn make(
+  portfolio: Portfolio,
+  demands: [Demand],
+  max_effort: Int = search.usual_effort,
+  sizes: Sizes = Sizes {},
+) -> Plan uses nothing {
   proved require demand.covers(portfolio, demands)
   claim (fails OverCap { .. })
     == not is_within_caps(portfolio.fiscal, portfolio.commitment_entries())
@@ -101,7 +106,7 @@ pub fn make(portfolio: Portfolio, demands: [Demand], max_effort: Int = search.us
   }
 
   if not portfolio.budgets.is_empty() {
-    found = within_budgets(portfolio, demands, found, max_effort)
+    found = within_budgets(portfolio, demands, found, max_effort, sizes)
   }
 
   proof costs_match(problem, portfolio, demands, [])
@@ -184,6 +189,7 @@ fn within_budgets(
   demands: [Demand],
   take usual: Choice,
   max_effort: Int,
+  sizes: Sizes,
 ) -> Choice {
   proved require demand.covers(portfolio, demands)
   proved require is_sound(usual, portfolio, demands, [])
@@ -206,26 +212,31 @@ fn within_budgets(
     (fails OverCap { .. }) or (succeeds and result.purchases == (old usual).purchases)
   }
 
-  problem = Problem.new(portfolio, demands, portfolio.budgets)
+  var shortlist = Shortlist.new(portfolio, sizes)
+  shortlist.extend(portfolio, demands, usual.purchases)
   overruns = spending.overruns(portfolio, demands, usual.purchases)
   if overruns.is_empty() {
     // The budgets may still rule out the fractions that were cheapest.
+    budgets = shortlist.budgets(portfolio)
+    problem = Problem.new(portfolio, demands, budgets)
     root = search.unrounded(problem) else panic("the usual choice fits")
-    proof no_purchases_beat(problem, portfolio, demands, portfolio.budgets, root.floor)
+    proof no_purchases_beat(problem, portfolio, demands, budgets, root.floor)
     unrounded_cost = max(root.floor, usual.unrounded_cost)
     is_cheapest = usual.is_cheapest or usual.cost < unrounded_cost + cent
     return Choice { ..usual, unrounded_cost, is_cheapest }
   }
 
-  found = choose(problem, portfolio, demands, portfolio.budgets, max_effort) catch e {
-    fail OverBudget { is_certain: e.is_certain, overruns }
-  }
+  loop {
+    budgets = shortlist.budgets(portfolio)
+    problem = Problem.new(portfolio, demands, budgets)
+    found = choose(problem, portfolio, demands, budgets, max_effort) catch e {
+      fail OverBudget { is_certain: e.is_certain, overruns }
+    }
 
-  if not spending.overruns(portfolio, demands, found.purchases).is_empty() {
-    panic("the optimizer broke a budget")
+    if spending.overruns(portfolio, demands, found.purchases).is_empty() { return found }
+    if shortlist.is_complete() { panic("the optimizer broke a budget") }
+    shortlist.extend(portfolio, demands, found.purchases)
   }
-
-  found
 }
 
 spec fn are_legal(

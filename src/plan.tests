@@ -264,3 +264,51 @@ test "a longer period finds no more renewals to pay for in this period's fiscal 
     expect ledgers[0].due_in(year) == ledgers[1].due_in(year)
   }
 }
+
+// The search starts with just one of each year's budgets.
+const one_at_a_time = Sizes { few: 0, batch: 1 }
+
+test "with a shortlist, the plan is the cheapest of all, and no plan fits just if none does" {
+  var refused = 0, changed = 0
+  for seed in u32(0)..400 {
+    usual = if seed % 3 == 0 { worlds.generate_near_caps(seed) } else { worlds.generate(seed) }
+    world = model.with_budgets(worlds.with_scenarios(usual, seed), seed)
+    cheapest = costs_of_legal_plans(world).min() else {
+      expect world.plan(sizes: one_at_a_time) fails OverBudget { is_certain: true, .. }
+      refused += 1
+      continue
+    }
+
+    plan = world.plan(sizes: one_at_a_time)
+    purchases = purchases_in(world, plan)
+    expect is_legal(world, purchases) and plan.cost == expected_cost(world, purchases)
+    expect (in_cents(plan.unrounded_cost) - reference.unrounded_cents(world)).abs() < 0.01
+    expect plan.is_cheapest and plan.cost < cheapest + money.cent
+    changed += Int(plan.cost > World { ..world, budgets: Map() }.plan().cost)
+  }
+
+  expect refused >= 50 and changed >= 50
+}
+
+test "over several years, a shortlist gives the unrounded optimum for all of the budgets" (
+  seed: u32,
+) {
+  world = model.with_budgets(worlds.with_scenarios(worlds.generate_long(seed), seed), seed)
+  plan = world.plan(max_effort: 100_000, sizes: one_at_a_time) catch OverBudget(over) {
+    expect over.is_certain or reference.fractions_fit(world)
+    return
+  }
+
+  expect is_legal(world, purchases_in(world, plan))
+  expect (in_cents(plan.unrounded_cost) - reference.unrounded_cents(world)).abs() < 0.001
+}
+
+test "with amounts of any size, a shortlist gives a plan within budgets that have 1% to spare" {
+  seed = u32(each(0..150))
+  world = with_budgets_for_one_side(worlds.generate_extreme(seed), spare_percent: 1)
+  plan = world.plan(300_000, one_at_a_time) catch OverBudget { is_certain: false, .. } {
+    world.plan(20_000_000, one_at_a_time)
+  }
+
+  expect is_legal(world, purchases_in(world, plan))
+}

@@ -1,8 +1,10 @@
 // A fiscal year's whole bill in each scenario: its committed payments, plus the hourly rental.
-import ./costs { all_committed, hours_rented, keeps_budgets, scenario_rental, servers_bought }
+import ./costs {
+  all_committed, hours_rented, keeps_budgets, scenario_rental, servers_bought, spent_in,
+}
 import ./curve { Hours, hour }
 import ./demand { Demand, Forecast }
-import ./ledger { Entry }
+import ./ledger { Entry, billed_in }
 import ./money { Cap, Cents, Cost, cent }
 import ./portfolio { Portfolio, Service }
 
@@ -57,16 +59,13 @@ pub fn overruns(portfolio: Portfolio, demands: [Demand], purchases: [Entry]) -> 
   proved require demand.covers(portfolio, demands)
   claim result.is_empty() == keeps_budgets(portfolio, demands, portfolio.budgets, purchases)
 
-  entries = portfolio.commitment_entries() + purchases
-  capacities = capacities_with(portfolio, purchases)
+  amounts = excesses(portfolio, demands, purchases)
   var found = List<Overrun>()
   for at, budget in portfolio.budgets {
     invariant found.is_empty()
       == keeps_budgets(portfolio, demands, portfolio.budgets[..at], purchases)
 
-    committed = ledger.total_due(portfolio.fiscal.calendar, entries, budget.year)
-    rental = rental_in(portfolio, demands, capacities, budget.year, budget.scenario)
-    amount = (committed - budget.amount.units) * cent + rental
+    amount = amounts[at]
     if amount <= 0 { continue }
     found.push(Overrun {
       year: budget.year,
@@ -76,6 +75,34 @@ pub fn overruns(portfolio: Portfolio, demands: [Demand], purchases: [Entry]) -> 
   }
 
   found
+}
+
+// How far these purchases are over each budget, which is negative if they're under it.
+pub fn excesses(portfolio: Portfolio, demands: [Demand], purchases: [Entry]) -> List<Cost> {
+  proved require demand.covers(portfolio, demands)
+  claim result.size == portfolio.budgets.size
+  claim every at, budget in portfolio.budgets {
+    result[at]
+      == spent_in(portfolio, demands, purchases, budget.year, budget.scenario)
+        - budget.amount.units * cent
+  }
+
+  calendar = portfolio.fiscal.calendar
+  entries = portfolio.commitment_entries() + purchases
+  capacities = capacities_with(portfolio, purchases)
+  var amounts = List<Cost>(), due_by_year = Map<Int, Cents>()
+  for budget in portfolio.budgets {
+    invariant every year, due in due_by_year { due == billed_in(calendar, entries, year) }
+
+    committed = due_by_year.get_or_insert_by(
+      budget.year,
+      () => ledger.total_due(calendar, entries, budget.year),
+    )
+    rental = rental_in(portfolio, demands, capacities, budget.year, budget.scenario)
+    amounts.push((committed - budget.amount.units) * cent + rental)
+  }
+
+  amounts
 }
 
 // A service's committed servers, old and new, in each of the period's months until it retires.

@@ -5,6 +5,7 @@ import ./plan { Plan }
 import ./portfolio
 import ./problem { Problem }
 import ./search
+import ./shortlist { Sizes }
 
 // Prices are in cents, and months are counted from the period's first, which is month 0.
 pub data Deal { term: Int, upfront: Int, monthly: Int }
@@ -212,6 +213,24 @@ pub fn with_renewals(usual: World, seed: u32) -> World {
   world
 }
 
+// Adds up to twelve scenarios, which each take some or none of the first one's probability.
+pub fn with_scenarios(take world: World, seed: u32) -> World {
+  var rng = random.new(seed)
+  for _ in 0..rng.between(2, 12) {
+    percent = rng.below(world.percents[0] / 4 + 1)
+    world.percents[0] -= percent
+    world.percents.push(percent)
+    for edit site in world.sites {
+      site.demand.push(List.filled_by(world.month_count, _ => {
+        most = rng.below(peak + 1)
+        random_day(edit rng, rng.below(most + 1), most)
+      }))
+    }
+  }
+
+  world
+}
+
 // A number from 1 to 10^digits. It's often one of those two.
 fn any_size(edit rng: random.Rng, digits: Int) -> Int {
   most = 10.pow(rng.between(-2, digits + 2).clamp(0, digits))
@@ -326,15 +345,16 @@ pub fn World.json(self) -> Text {
     "\{\"fiscal_year\": {year}, \"scenario\": \"{scenario}\", \"amount\": {dollars(cents)}}"
   })
 
+  scenarios = List.filled_by(@percents.size, at => {
+    "\{\"name\": \"{at}\", \"probability\": {dollars(@percents[at])}}"
+  })
+
   """
     \{
       "first_month": "{@month_text(0)}", "last_month": "{@month_text(@month_count - 1)}",
       "fiscal_year_starts": {@fiscal_year_starts}, "caps": [{caps.join(",")}],
       "budgets": [{budgets.join(",")}],
-      "scenarios": [
-        \{"name": "0", "probability": {dollars(@percents[0])}},
-        \{"name": "1", "probability": {dollars(@percents[1])}}
-      ],
+      "scenarios": [{scenarios.join(",")}],
       "services": [{List.filled_by(@sites.size, at => @sites[at].json(self, at)).join(",")}]
     }
     """
@@ -359,9 +379,9 @@ pub fn World.problem(self) -> Problem {
   Problem.new(given, demand.read(given, @csv()), given.budgets)
 }
 
-pub fn World.plan(self, max_effort: Int = search.usual_effort) -> Plan {
+pub fn World.plan(self, max_effort: Int = search.usual_effort, sizes: Sizes = Sizes {}) -> Plan {
   given = portfolio.read(@json())
-  plan.make(given, demand.read(given, @csv()), max_effort)
+  plan.make(given, demand.read(given, @csv()), max_effort, sizes)
 }
 
 // Every list of `size` counts from 0 to the peak demand.
