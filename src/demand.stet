@@ -41,11 +41,13 @@ pub fn read(portfolio: Portfolio, text: Str) -> List<Demand> {
     fail Invalid { message: "the first row must begin with {columns.join(",")}" }
   }
 
+  var scenarios = Map<Text, Int>()
+  for at, scenario in portfolio.scenarios { scenarios[scenario.name] = at }
   while next_row(edit reader) {
     cells = without_padding(reader.row)
     if cells.is_empty() { continue }
     {
-      row = parse_row(portfolio, cells)
+      row = parse_row(portfolio, scenarios, cells)
       check_retirement(portfolio, row)
       tallies[row.service].add(portfolio, row)
     } catch e {
@@ -78,12 +80,13 @@ type Row { scenario: Int, service: Int, from: time.Date, to: time.Date, pattern:
     @pattern.size == 1 or @pattern.size == 24 or @pattern.size >= 168
   }
 
-fn parse_row(portfolio: Portfolio, cells: [Text]) -> Row {
+// `scenarios` has each scenario's position, by its name.
+fn parse_row(portfolio: Portfolio, scenarios: Map<Text, Int>, cells: [Text]) -> Row {
   if cells.size <= columns.size {
     fail Invalid { message: "expected a scenario, a service, two dates and the hourly demand" }
   }
 
-  scenario = portfolio.scenarios.find_where(each => each.name == cells[0])
+  scenario = scenarios.get(cells[0])
     else fail Invalid { message: "there is no scenario named \"{cells[0]}\"" }
   service = portfolio.services.find_where(each => each.name == cells[1])
     else fail Invalid { message: "there is no service named \"{cells[1]}\"" }

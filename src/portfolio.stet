@@ -240,6 +240,7 @@ fn BudgetFile.label(self) -> Text {
 }
 
 fn check_budgets(file: PortfolioFile, first_year: Int, last_year: Int) {
+  names = Set.of(file.scenarios.map(scenario => "{scenario.name}"))
   for budget in file.budgets {
     if budget.fiscal_year < first_year or budget.fiscal_year > last_year {
       fail Invalid {
@@ -247,7 +248,7 @@ fn check_budgets(file: PortfolioFile, first_year: Int, last_year: Int) {
       }
     }
 
-    if budget.scenario is some(name) and not file.scenarios.any(each => each.name == name) {
+    if budget.scenario is some(name) and not names.has(name) {
       fail Invalid { message: "there is a budget for {budget.label()}, but no such scenario" }
     }
   }
@@ -257,21 +258,16 @@ fn check_budgets(file: PortfolioFile, first_year: Int, last_year: Int) {
 
 // A budget with no scenario stands in for each scenario that has none of its own in that year.
 fn budgets_by_scenario(file: PortfolioFile, first_year: Int, last_year: Int) -> List<Budget> {
+  amounts = Map.of(file.budgets, budget => ((budget.fiscal_year, budget.scenario), budget.amount))
   var budgets = List<Budget>()
   for year in first_year..last_year + 1 {
     for at, scenario in file.scenarios {
-      amount = amount_for(file.budgets, year, scenario.name) else continue
+      amount = amounts.get((year, scenario.name)) else amounts.get((year, none)) else continue
       budgets.push(Budget { year, scenario: at, amount })
     }
   }
 
   budgets
-}
-
-fn amount_for(given: [BudgetFile], year: Int, scenario: Str) -> Cap? {
-  own = given.first_where(each => each.fiscal_year == year and each.scenario == scenario)
-  if own is some(budget) { return budget.amount }
-  given.first_where(each => each.fiscal_year == year and each.scenario is none)?.amount
 }
 
 // A cap or a commitment that's further than this from the period is taken to be mistyped.

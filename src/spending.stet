@@ -25,6 +25,7 @@ pub fn rows(portfolio: Portfolio, demands: [Demand], purchases: [Entry]) -> List
   calendar = portfolio.fiscal.calendar
   entries = portfolio.commitment_entries() + purchases
   capacities = capacities_with(portfolio, purchases)
+  budgets = Map.of(portfolio.budgets, budget => ((budget.year, budget.scenario), budget.amount))
   var all = List<Spending>()
   for year in calendar.year_of(portfolio.first_month)..=calendar.year_of(portfolio.last_month) {
     var expected = Spending {
@@ -39,8 +40,8 @@ pub fn rows(portfolio: Portfolio, demands: [Demand], purchases: [Entry]) -> List
 
     for at, scenario in portfolio.scenarios {
       rental = rental_in(portfolio, demands, capacities, year, at)
-      budget = portfolio.budgets.first_where(each => each.year == year and each.scenario == at)
-      all.push(Spending { ..expected, scenario: scenario.name, rental, budget: budget?.amount })
+      budget = budgets.get((year, at))
+      all.push(Spending { ..expected, scenario: scenario.name, rental, budget })
 
       // A scenario rents whole hours, so this division is exact.
       expected.rental += rental / hour * scenario.probability.units
