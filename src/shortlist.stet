@@ -6,7 +6,6 @@
 // for all of the budgets too.
 import ./demand { Demand }
 import ./ledger { Entry, is_within_caps }
-import ./market { Mix }
 import ./portfolio { Budget, Portfolio }
 import ./problem { Problem, has_distinct_names }
 import ./relaxation { Blend }
