@@ -90,21 +90,22 @@ def with_renewals(portfolio):
 
 
 def renewals_due(portfolio):
-    """Returns each renewal's start, service, name and servers, in the order of the report."""
-    due, last_start = [], month_number(portfolio["last_month"])
+    """Returns the renewals that count, and then those that retirement stops, in the report's order.
+
+    Each is a start, a service, a name and its servers.
+    """
+    due, stopped, last_start = [], [], month_number(portfolio["last_month"])
     while (last_start + 1) % 12 + 1 != FISCAL_YEAR_STARTS:
         last_start += 1
     for service in portfolio["services"]:
         retires = month_number(service.get("retires", "9999-12"))
         for given in service["commitments"]:
             term = given["term_months"]
-            starts = range(month_number(given["start"]), last_start + 1, term)
-            due += [
-                (start, service["name"], given["name"], given["servers"])
-                for start in starts[1:]
-                if given.get("renews") and start + term - 1 <= retires
-            ]
-    return sorted(due, key=lambda renewal: renewal[0])
+            starts = range(month_number(given["start"]), last_start + 1, term) if given.get("renews") else []
+            renewals = [(start, service["name"], given["name"], given["servers"]) for start in starts[1:]]
+            due += [renewal for renewal in renewals if renewal[0] + term - 1 <= retires]
+            stopped += [renewal for renewal in renewals if renewal[0] + term - 1 > retires][:1]
+    return [sorted(renewals, key=lambda renewal: renewal[0]) for renewals in (due, stopped)]
 
 
 def read_report(text):
@@ -118,13 +119,15 @@ def audit(portfolio):
         json.dump(portfolio, file)
     command = [os.environ["PROGRAM"], "portfolio.json", "demand.csv"]
     report = subprocess.run(command, check=True, stdout=subprocess.PIPE, text=True).stdout
-    sections, due = read_report(report), renewals_due(portfolio)
+    sections, (due, stopped) = read_report(report), renewals_due(portfolio)
     renewals = sections.pop(3) if due else []
+    do_not_renew = sections.pop(3) if stopped else []
     summary, purchases, existing, years, _, payments, _ = sections
     services = {service["name"]: service for service in portfolio["services"]}
     assert len(purchases) > 1
     assert len(existing) == 1 + sum(len(service["commitments"]) for service in services.values())
-    assert [(month_number(row[0]), row[2], row[3], int(row[4])) for row in renewals[1:]] == due
+    for rows, expected in ((renewals, due), (do_not_renew, stopped)):
+        assert [(month_number(row[0]), row[2], row[3], int(row[4])) for row in rows[1:]] == expected
 
     # Bill every listed contract month by month, at the prices in the portfolio.
     billed = collections.Counter()
