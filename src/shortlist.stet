@@ -48,6 +48,7 @@ pub fn Shortlist.extend(edit self, portfolio: Portfolio, demands: [Demand], purc
     not is_within_caps(portfolio.fiscal, portfolio.commitment_entries())
   }
 
+  if @is_complete() { return }
   excesses = spending.excesses(portfolio, demands, purchases).map(excess => F64(excess))
   for year in by_year(portfolio) { _ = @add_tightest(year, excesses, above: -F64.infinity()) }
   while not @is_complete() {
