@@ -5,39 +5,67 @@ import ./spending { Overrun }
 const example_portfolio: Str = embed "../example/portfolio.json"
 const example_demand: Str = embed "../example/demand.csv"
 const example_plan: Str = embed "../example/plan.txt"
+const golden = embed "../golden/"
+
+const both_files = "p.json d.csv"
 
 fn with_files(portfolio_text: [u8], demand_text: [u8], scene: fn()) {
   files: [(Str, [u8])] = [("p.json", portfolio_text), ("d.csv", demand_text)]
   scenarios.run(main, autostart: false, files: files, scene)
 }
 
+fn run_planner(portfolio_text: [u8], demand_text: [u8]) -> CommandResult {
+  var outcome = CommandResult {}
+  with_files(portfolio_text, demand_text, () => { outcome = run_command(both_files) })
+  outcome
+}
+
+// A run that prints the report in golden/NAME.txt.
+fn golden_plan(name: Str) -> CommandResult {
+  (_, report) =
+    golden.first_where(file => file.0 == "{name}.txt") else panic("no report is named {name}")
+  CommandResult { stdout: report.utf8() else panic("a report is text") }
+}
+
+fn refusal(message: Str) -> CommandResult {
+  CommandResult { exit_code: 2, stderr: "planner: {message}\n" }
+}
+
+fn over_cap(year: Int, due: Str, cap: Str) -> CommandResult {
+  stderr = "planner: existing commitments of {due} in FY{year} already exceed its cap of {cap}\n"
+  CommandResult { exit_code: 1, stderr }
+}
+
+fn over_budget(year: Int, scenario: Str, amount: Str) -> CommandResult {
+  stderr = "planner: no plan fits the budgets\n"
+    + "planner: the plan without budgets overspends in FY{year}, {scenario}, by {amount}\n"
+  CommandResult { exit_code: 1, stderr }
+}
+
+// The report's lines, with one space between their words.
+fn printed_rows(outcome: CommandResult) -> List<Text> {
+  outcome.stdout.lines().map(line => line.words().list().join(" "))
+}
+
 test "the example prints its plan" with scenarios {
-  with_files(example_portfolio, example_demand, () => {
-    expect run_command("p.json d.csv") == CommandResult { stdout: example_plan }
-  })
+  expect run_planner(example_portfolio, example_demand) == CommandResult { stdout: example_plan }
 }
 
 test "there is no plan if existing commitments break a cap" with scenarios {
-  with_files(example_portfolio.replace("30000", "1907.99"), example_demand, () => {
-    stderr =
-      "planner: existing commitments of 1,908.00 in FY2028 already exceed its cap of 1,907.99\n"
-    expect run_command("p.json d.csv") == CommandResult { exit_code: 1, stderr }
-  })
+  expect run_planner(example_portfolio.replace("30000", "1907.99"), example_demand)
+    == over_cap(2028, due: "1,908.00", cap: "1,907.99")
 }
 
 test "a cap that existing commitments use up leaves that year without purchases" with scenarios {
-  with_files(example_portfolio.replace("30000", "1908"), example_demand, () => {
-    rows = run_command("p.json d.csv").stdout.lines().map(line => line.words().list().join(" "))
-    expect rows.has("FY2028 2027-04 to 2028-03 1,908.00 1,908.00 0.00")
-  })
+  rows = printed_rows(run_planner(example_portfolio.replace("30000", "1908"), example_demand))
+  expect rows.has("FY2028 2027-04 to 2028-03 1,908.00 1,908.00 0.00")
 }
 
 test "a mistake in the input names its file" with scenarios {
   with_files(example_portfolio, example_demand.replace("2028-06-30,7", "2028-06-29,7"), () => {
-    gap = "planner: d.csv: there is no demand for archive on 2028-06-30 in the scenario growth\n"
-    expect run_command("p.json d.csv") == CommandResult { exit_code: 2, stderr: gap }
-    expect run_command("x d.csv")
-      == CommandResult { exit_code: 2, stderr: "planner: x: no such file or folder\n" }
+    expect run_command(both_files)
+      == refusal("d.csv: there is no demand for archive on 2028-06-30 in the scenario growth")
+    expect run_command("x d.csv") == refusal("x: no such file or folder")
     swapped = run_command("d.csv p.json")
     expect swapped.exit_code == 2 and swapped.stderr.starts_with("planner: d.csv: ")
     expect run_command("p.json").exit_code == 2
@@ -51,9 +79,8 @@ test "a portfolio with no services has an empty plan" with scenarios {
       "scenarios": [{"name": "base", "probability": 1}], "services": []
     }
     `
-  with_files(empty, "scenario,service,from,to", () => {
-    expect run_command("p.json d.csv").stdout.contains("Purchase calendar\n  None\n")
-  })
+  expect run_planner(empty, "scenario,service,from,to").stdout
+    .contains("Purchase calendar\n  None\n")
 }
 
 test "a damaged file gets a plan or a message, and never a crash" (
@@ -64,16 +91,14 @@ test "a damaged file gets a plan or a message, and never a crash" (
   var files = [copy example_portfolio.bytes, copy example_demand.bytes]
   edit damaged = files[Int(is_demand)]
   damaged[Int(position) % damaged.size] = "0123456789-.,\"\n".bytes[Int(digit) % 15]
-  with_files(files[0], files[1], () => {
-    outcome = run_command("p.json d.csv")
-    expect outcome.exit_code <= 2
-    expect outcome.stdout.is_empty() == (outcome.exit_code != 0)
-  })
+  outcome = run_planner(files[0], files[1])
+  expect outcome.exit_code <= 2
+  expect outcome.stdout.is_empty() == (outcome.exit_code != 0)
 }
 
 test "a reader that goes away ends the tool with 141" with scenarios {
   with_files(example_portfolio, example_demand, () => {
-    process = start_command("p.json d.csv")
+    process = start_command(both_files)
     process.close_output()
     expect process.wait_for_exit(1m) == 141
   })
@@ -91,10 +116,6 @@ const web_portfolio = `
   `
 const web_demand = "scenario,service,from,to,servers\nbase,web,2027-01-01,2027-12-31,10\n"
 
-fn refusal(message: Str) -> CommandResult {
-  CommandResult { exit_code: 2, stderr: "planner: {message}\n" }
-}
-
 fn part_week_refusal(line: Int, days: Int) -> CommandResult {
   refusal(
     "d.csv: line {line}: {24 * days} values would repeat every {days} days, so give a whole week "
@@ -104,19 +125,14 @@ fn part_week_refusal(line: Int, days: Int) -> CommandResult {
 
 test "a week with a blank weekend is refused" with scenarios {
   week = ",120".repeat(120) + ",".repeat(48)
-  with_files(web_portfolio, web_demand.replace(",10", week), () => {
-    expect run_command("p.json d.csv") == part_week_refusal(line: 2, days: 5)
-  })
+  expect run_planner(web_portfolio, web_demand.replace(",10", week))
+    == part_week_refusal(line: 2, days: 5)
 }
 
 test "two days' values for three days are refused" with scenarios {
   rows = web_demand.replace("12-31", "12-28") + "base,web,2027-12-29,2027-12-31" + ",2".repeat(48)
-  with_files(web_portfolio, rows, () => {
-    expect run_command("p.json d.csv") == part_week_refusal(line: 3, days: 2)
-  })
+  expect run_planner(web_portfolio, rows) == part_week_refusal(line: 3, days: 2)
 }
-
-const padded_rows_plan: Str = embed "../golden/padded_rows.txt"
 
 fn working_day(peak: Int) -> Text { ",2".repeat(8) + ",{peak}".repeat(10) + ",2".repeat(6) }
 
@@ -140,42 +156,31 @@ test "other padded rows are accepted, and so is a commitment's price of 0" with 
     s,a,2027-02-15,2027-02-28,4{",".repeat(191)}
     s,a,2027-03-01,2027-03-31{working_day(5).repeat(7)}{working_day(9)}
     """
-  with_files(given, rows, () => {
-    expect run_command("p.json d.csv") == CommandResult { stdout: padded_rows_plan }
-  })
+  expect run_planner(given, rows) == golden_plan("padded_rows")
 }
 
 test "a cap with a mistyped year is refused" with scenarios {
   year = each(27, 20_277, -2027)
-  with_files(web_portfolio.replace(": 2027,", ": {year},"), web_demand, () => {
-    expect run_command("p.json d.csv")
-      == refusal("p.json: a cap has the fiscal_year {year}, outside the allowed years 1977 to 2077")
-  })
+  expect run_planner(web_portfolio.replace(": 2027,", ": {year},"), web_demand)
+    == refusal("p.json: a cap has the fiscal_year {year}, outside the allowed years 1977 to 2077")
 }
 
 test "a commitment with a mistyped start is refused" with scenarios {
   order =
     `{"name": "old order", "servers": 3, "start": "2207-01", "term_months": 12, "monthly": 90}`
   given = web_portfolio.replace(`"offers"`, "\"commitments\": [{order}], \"offers\"")
-  with_files(given, web_demand, () => {
-    expect run_command("p.json d.csv") == refusal(
-      "p.json: the commitment old order for web starts in 2207-01, which is in FY2207, "
-        + "outside the allowed years 1977 to 2077"
-    )
-  })
+  expect run_planner(given, web_demand) == refusal(
+    "p.json: the commitment old order for web starts in 2207-01, which is in FY2207, "
+      + "outside the allowed years 1977 to 2077"
+  )
 }
 
 test "a commitment with no price is refused" with scenarios {
   order = `{"name": "bulk order", "servers": 100, "start": "2027-01", "term_months": 12}`
   given = web_portfolio.replace(`"offers"`, "\"commitments\": [{order}], \"offers\"")
-  with_files(given, web_demand, () => {
-    expect run_command("p.json d.csv") == refusal(
-      "p.json: the commitment bulk order for web has no price, so give upfront or monthly"
-    )
-  })
+  expect run_planner(given, web_demand)
+    == refusal("p.json: the commitment bulk order for web has no price, so give upfront or monthly")
 }
-
-const distant_caps_plan: Str = embed "../golden/distant_caps.txt"
 
 test "a cap may be fifty fiscal years from the period, and no more" with scenarios {
   caps = `
@@ -186,25 +191,15 @@ test "a cap may be fifty fiscal years from the period, and no more" with scenari
     .replace(`"fiscal_year_starts": 1`, `"fiscal_year_starts": 4`)
     .replace(`{"fiscal_year": 2027, "amount": 5000}`, caps)
   too_late = "p.json: a cap has the fiscal_year 2079, outside the allowed years 1977 to 2078"
-  (year, expected) =
-    each(("2078", CommandResult { stdout: distant_caps_plan }), ("2079", refusal(too_late)))
-  with_files(given.replace("2078", year), web_demand, () => {
-    expect run_command("p.json d.csv") == expected
-  })
+  (year, expected) = each(("2078", golden_plan("distant_caps")), ("2079", refusal(too_late)))
+  expect run_planner(given.replace("2078", year), web_demand) == expected
 }
 
 test "demand for a service with a mistyped retirement is refused" with scenarios {
-  with_files(
-    web_portfolio.replace(`"offers"`, `"retires": "2017-12", "offers"`),
-    web_demand,
-    () => {
-      expect run_command("p.json d.csv")
-        == refusal("d.csv: line 2: web has demand in the period, but it retired in 2017-12")
-    },
-  )
+  given = web_portfolio.replace(`"offers"`, `"retires": "2017-12", "offers"`)
+  expect run_planner(given, web_demand)
+    == refusal("d.csv: line 2: web has demand in the period, but it retired in 2017-12")
 }
-
-const retired_services_plan: Str = embed "../golden/retired_services.txt"
 
 test "a retired service with no demand in the period is still paid for" with scenarios {
   others = `
@@ -220,12 +215,9 @@ test "a retired service with no demand in the period is still paid for" with sce
     base,fax,2027-01-01,2027-12-31,0
     base,mail,2027-01-01,2027-12-31,1
     """
-  with_files(web_portfolio.replace("100}]}", others), web_demand + rows, () => {
-    expect run_command("p.json d.csv") == CommandResult { stdout: retired_services_plan }
-  })
+  expect run_planner(web_portfolio.replace("100}]}", others), web_demand + rows)
+    == golden_plan("retired_services")
 }
-
-const past_caps_plan: Str = embed "../golden/past_caps.txt"
 
 test "twenty past caps don't stop the search early" with scenarios {
   caps = List.filled_by(21, at => "\{\"fiscal_year\": {2007 + at}, \"amount\": 291000}")
@@ -252,19 +244,13 @@ test "twenty past caps don't stop the search early" with scenarios {
     }
     `
   given = sample.replace("CAPS", caps.join(",")).replace("SERVICES", services.join(","))
-  with_files(given, rows, () => {
-    expect run_command("p.json d.csv") == CommandResult { stdout: past_caps_plan }
-  })
+  expect run_planner(given, rows) == golden_plan("past_caps")
 }
 
 test "there is no plan if existing commitments broke a past cap" with scenarios {
-  with_files(example_portfolio.replace("2030", "2026"), example_demand, () => {
-    stderr = "planner: existing commitments of 1,908.00 in FY2026 already exceed its cap of 0.00\n"
-    expect run_command("p.json d.csv") == CommandResult { exit_code: 1, stderr }
-  })
+  expect run_planner(example_portfolio.replace("2030", "2026"), example_demand)
+    == over_cap(2026, due: "1,908.00", cap: "0.00")
 }
-
-const nothing_to_split_plan: Str = embed "../golden/nothing_to_split.txt"
 
 // The cap is so large that rounding error hides the fraction that the search should split. Buying
 // 1,000,000 of a, 1 of b and 2 of c would save 371,999.33.
@@ -287,13 +273,11 @@ test "a search with nothing left to split doesn't call its plan the cheapest" wi
     base,b,2027-01-01,2027-01-31,10
     base,c,2027-01-01,2027-01-31,2
     """
-  with_files(given, rows, () => {
-    expect run_command("p.json d.csv") == CommandResult { stdout: nothing_to_split_plan }
-  })
+  expect run_planner(given, rows) == golden_plan("nothing_to_split")
 }
 
 // Runs a year of one service, which spans two fiscal years, with one budget.
-fn expect_with_budget(budget: Str, expected: CommandResult) {
+fn run_with_budget(budget: Str) -> CommandResult {
   given = `
     {
       "first_month": "2027-07", "last_month": "2028-06", "fiscal_year_starts": 1,
@@ -311,17 +295,11 @@ fn expect_with_budget(budget: Str, expected: CommandResult) {
     growth,portal,2027-07-01,2027-12-31,17
     growth,portal,2028-01-01,2028-06-30,22
     """
-  with_files(given.replace("BUDGET", budget), rows, () => {
-    expect run_command("p.json d.csv") == expected
-  })
+  run_planner(given.replace("BUDGET", budget), rows)
 }
 
-const budget_met_plan: Str = embed "../golden/budget_met.txt"
-
 test "a printed total is enough as a budget" with scenarios {
-  expect_with_budget(`{"fiscal_year": 2027, "amount": 11244.18}`, CommandResult {
-    stdout: budget_met_plan,
-  })
+  expect run_with_budget(`{"fiscal_year": 2027, "amount": 11244.18}`) == golden_plan("budget_met")
 }
 
 test "a budget outside the period, or for an unknown scenario, is refused" with scenarios {
@@ -332,27 +310,18 @@ test "a budget outside the period, or for an unknown scenario, is refused" with 
       "FY2028 in the scenario grwoth, but no such scenario",
     ),
   )
-  expect_with_budget(budget, refusal("p.json: there is a budget for {message}"))
+  expect run_with_budget(budget) == refusal("p.json: there is a budget for {message}")
 }
 
 test "a budget that the cap puts out of reach gives no plan" with scenarios {
-  stderr = "planner: no plan fits the budgets\n"
-    + "planner: the plan without budgets overspends in FY2028, growth, by 2,379.40\n"
-  expect_with_budget(`{"fiscal_year": 2028, "amount": 13000}`, CommandResult {
-    exit_code: 1,
-    stderr,
-  })
+  expect run_with_budget(`{"fiscal_year": 2028, "amount": 13000}`)
+    == over_budget(2028, "growth", amount: "2,379.40")
 }
-
-const cent_short_plan: Str = embed "../golden/budget_a_cent_short.txt"
 
 test "a budget that's short by a fraction of a cent calls for another server" with scenarios {
-  expect_with_budget(`{"fiscal_year": 2027, "amount": 11244.17}`, CommandResult {
-    stdout: cent_short_plan,
-  })
+  expect run_with_budget(`{"fiscal_year": 2027, "amount": 11244.17}`)
+    == golden_plan("budget_a_cent_short")
 }
-
-const stress_test_plan: Str = embed "../golden/stress_test.txt"
 
 test "a budget for a scenario that can't happen may make the saving negative" with scenarios {
   given = `
@@ -371,12 +340,8 @@ test "a budget for a scenario that can't happen may make the saving negative" wi
     usual,claims,2027-10-01,2028-09-30,2
     emergency,claims,2027-10-01,2028-09-30,10
     """
-  with_files(given, rows, () => {
-    expect run_command("p.json d.csv") == CommandResult { stdout: stress_test_plan }
-  })
+  expect run_planner(given, rows) == golden_plan("stress_test")
 }
-
-const shared_budget_plan: Str = embed "../golden/shared_budget.txt"
 
 test "a budget with no scenario limits those that have none of their own" with scenarios {
   given = `
@@ -415,9 +380,7 @@ test "a budget with no scenario limits those that have none of their own" with s
     steady,archive,2027-10-01,2028-09-30,3
     growth,archive,2027-10-01,2028-09-30,5
     """
-  with_files(given, rows, () => {
-    expect run_command("p.json d.csv") == CommandResult { stdout: shared_budget_plan }
-  })
+  expect run_planner(given, rows) == golden_plan("shared_budget")
 }
 
 // One budget needs at least 4.44 servers, and the other allows at most 4.79.
@@ -441,11 +404,7 @@ test "no plan fits budgets that only a fraction of a server would" with scenario
     low,web,2027-01-01,2027-12-31,2
     high,web,2027-01-01,2027-12-31,10
     """
-  stderr = "planner: no plan fits the budgets\n"
-    + "planner: the plan without budgets overspends in FY2027, high, by 4,840.00\n"
-  with_files(given, rows, () => {
-    expect run_command("p.json d.csv") == CommandResult { exit_code: 1, stderr }
-  })
+  expect run_planner(given, rows) == over_budget(2027, "high", amount: "4,840.00")
 }
 
 // The busy scenario spends the most until servers are bought for it, and then the spiky one does.
@@ -467,11 +426,7 @@ test "every scenario's budget counts, and not just that of the dearest" with sce
     busy,a,2027-01-01,2027-01-31,10
     spiky,a,2027-01-01,2027-01-31,0,0,0,0,0,0,0,0,0,0,0,0,0,0,0,0,0,0,0,0,40,40,40,40
     """
-  stderr = "planner: no plan fits the budgets\n"
-    + "planner: the plan without budgets overspends in FY2027, busy, by 100.40\n"
-  with_files(given, rows, () => {
-    expect run_command("p.json d.csv") == CommandResult { exit_code: 1, stderr }
-  })
+  expect run_planner(given, rows) == over_budget(2027, "busy", amount: "100.40")
 }
 
 test "a search that stopped early says so, and rounds up what's overspent" {
@@ -498,15 +453,10 @@ const renewing_portfolio = `
   }
   `
 const renewing_demand = "scenario,service,from,to,servers\nbase,portal,2027-08-01,2028-01-31,5\n"
-const renewals_plan: Str = embed "../golden/renewals.txt"
 
 test "servers that renew aren't bought again" with scenarios {
-  with_files(renewing_portfolio, renewing_demand, () => {
-    expect run_command("p.json d.csv") == CommandResult { stdout: renewals_plan }
-  })
+  expect run_planner(renewing_portfolio, renewing_demand) == golden_plan("renewals")
 }
-
-const renewals_in_order_plan: Str = embed "../golden/renewals_in_order.txt"
 
 test "renewals are listed by start, between the existing contracts and the new" with scenarios {
   given = `
@@ -537,28 +487,17 @@ test "renewals are listed by start, between the existing contracts and the new" 
     base,portal,2027-09-01,2027-11-30,4
     base,mail,2027-09-01,2027-11-30,3
     """
-  with_files(given, rows, () => {
-    expect run_command("p.json d.csv") == CommandResult { stdout: renewals_in_order_plan }
-  })
+  expect run_planner(given, rows) == golden_plan("renewals_in_order")
 }
-
-const renewals_under_a_cap_plan: Str = embed "../golden/renewals_under_a_cap.txt"
 
 test "renewals leave less of a cap for purchases, or exceed it" with scenarios {
-  stderr =
-    "planner: existing commitments of 3,600.12 in FY2028 already exceed its cap of 1,740.03\n"
   (amount, expected) = each(
-    ("3960.12", CommandResult { stdout: renewals_under_a_cap_plan }),
-    ("1740.03", CommandResult { exit_code: 1, stderr }),
+    ("3960.12", golden_plan("renewals_under_a_cap")),
+    ("1740.03", over_cap(2028, due: "3,600.12", cap: "1,740.03")),
   )
   caps = "\"caps\": [\{\"fiscal_year\": 2028, \"amount\": {amount}}]"
-  with_files(renewing_portfolio.replace(`"caps": []`, caps), renewing_demand, () => {
-    expect run_command("p.json d.csv") == expected
-  })
+  expect run_planner(renewing_portfolio.replace(`"caps": []`, caps), renewing_demand) == expected
 }
-
-const no_renewal_plan: Str = embed "../golden/no_renewal.txt"
-const lapsing_plan: Str = embed "../golden/lapsing.txt"
 
 test "the report mentions renewals only if one starts in the period's fiscal years" with scenarios {
   given = `
@@ -576,13 +515,10 @@ test "the report mentions renewals only if one starts in the period's fiscal yea
     }
     `
   rows = "scenario,service,from,to,servers\nbase,portal,2027-08-01,2027-10-31,3"
-  (term, stdout) = each((12, lapsing_plan), (23, no_renewal_plan))
-  with_files(given.replace(`12, "monthly": 70`, "{term}, \"monthly\": 70"), rows, () => {
-    expect run_command("p.json d.csv") == CommandResult { stdout }
-  })
+  (term, name) = each((12, "lapsing"), (23, "no_renewal"))
+  expect run_planner(given.replace(`12, "monthly": 70`, "{term}, \"monthly\": 70"), rows)
+    == golden_plan(name)
 }
-
-const renewal_after_the_period_plan: Str = embed "../golden/renewal_after_the_period.txt"
 
 test "a cap leaves room for a renewal that starts in its year, after the period" with scenarios {
   given = `
@@ -601,17 +537,13 @@ test "a cap leaves room for a renewal that starts in its year, after the period"
       }]
     }
     `
-  with_files(given, "scenario,service,from,to\ns,a,2027-01-01,2027-12-31,120", () => {
-    expect run_command("p.json d.csv") == CommandResult { stdout: renewal_after_the_period_plan }
-  })
+  expect run_planner(given, "scenario,service,from,to\ns,a,2027-01-01,2027-12-31,120")
+    == golden_plan("renewal_after_the_period")
 }
 
 test "there is no plan if a renewal breaks a cap after the period" with scenarios {
   given = example_portfolio.replace("79.50", `79.50, "renews": true`)
-  with_files(given, example_demand, () => {
-    stderr = "planner: existing commitments of 1,908.00 in FY2030 already exceed its cap of 0.00\n"
-    expect run_command("p.json d.csv") == CommandResult { exit_code: 1, stderr }
-  })
+  expect run_planner(given, example_demand) == over_cap(2030, due: "1,908.00", cap: "0.00")
 }
 
 test "a renewal's upfront price counts toward a budget" with scenarios {
@@ -628,48 +560,37 @@ test "a renewal's upfront price counts toward a budget" with scenarios {
       }]
     }
     `
-  stderr = "planner: no plan fits the budgets\n"
-    + "planner: the plan without budgets overspends in FY2028, base, by 0.01\n"
-  with_files(given, "scenario,service,from,to,servers\nbase,portal,2027-10-01,2028-03-31,3", () => {
-    expect run_command("p.json d.csv") == CommandResult { exit_code: 1, stderr }
-  })
+  expect run_planner(given, "scenario,service,from,to,servers\nbase,portal,2027-10-01,2028-03-31,3")
+    == over_budget(2028, "base", amount: "0.01")
 }
 
 test "a renewing commitment that isn't in its current term is refused" with scenarios {
   given = renewing_portfolio
     .replace("support deal", "stale order")
     .replace(`"2027-06", "term_months": 3`, `"2026-07", "term_months": 12`)
-  with_files(given, renewing_demand, () => {
-    expect run_command("p.json d.csv") == refusal(
-      "p.json: the commitment stale order for portal would renew in 2027-07, before first_month, "
-        + "so give its current term"
-    )
-  })
+  expect run_planner(given, renewing_demand) == refusal(
+    "p.json: the commitment stale order for portal would renew in 2027-07, before first_month, "
+      + "so give its current term"
+  )
 }
 
 test "a renews that isn't true or false is refused" with scenarios {
-  with_files(renewing_portfolio.replace("true", `"yes"`), renewing_demand, () => {
-    outcome = run_command("p.json d.csv")
-    expect outcome.exit_code == 2 and outcome.stdout.is_empty()
-    expect outcome.stderr.contains("services[0].commitments[0].renews")
-  })
+  outcome = run_planner(renewing_portfolio.replace("true", `"yes"`), renewing_demand)
+  expect outcome.exit_code == 2 and outcome.stdout.is_empty()
+  expect outcome.stderr.contains("services[0].commitments[0].renews")
 }
 
 test "a renewal that would outlast its service is neither counted nor paid for" with scenarios {
   given = renewing_portfolio.replace(`"offers"`, `"retires": "2028-01", "offers"`)
-  with_files(given, renewing_demand, () => {
-    rows = run_command("p.json d.csv").stdout.lines().map(line => line.words().list().join(" "))
-    expect rows.filter(row => row.contains(" renewal ")) == [
-      "FY2027 2027-09 portal support deal renewal 420.03",
-      "FY2028 2027-09 portal support deal renewal 480.00",
-    ]
+  rows = printed_rows(run_planner(given, renewing_demand))
+  expect rows.filter(row => row.contains(" renewal ")) == [
+    "FY2027 2027-09 portal support deal renewal 420.03",
+    "FY2028 2027-09 portal support deal renewal 480.00",
+  ]
 
-    // Its servers are rented instead.
-    expect rows.has("portal 2027-12 2 0 0.00% 2,232 446.40")
-  })
+  // Its servers are rented instead.
+  expect rows.has("portal 2027-12 2 0 0.00% 2,232 446.40")
 }
-
-const do_not_renew_plan: Str = embed "../golden/do_not_renew.txt"
 
 test "the report says not to renew past retirement" with scenarios {
   given = `
@@ -685,12 +606,9 @@ test "the report says not to renew past retirement" with scenarios {
       }]
     }
     `
-  with_files(given, "scenario,service,from,to\ns,a,2027-01-01,2027-12-31,120", () => {
-    expect run_command("p.json d.csv") == CommandResult { stdout: do_not_renew_plan }
-  })
+  expect run_planner(given, "scenario,service,from,to\ns,a,2027-01-01,2027-12-31,120")
+    == golden_plan("do_not_renew")
 }
-
-const do_not_renew_in_order_plan: Str = embed "../golden/do_not_renew_in_order.txt"
 
 test "renewals that retirement stops follow the others, even if they start after it"
     with scenarios {
@@ -724,7 +642,6 @@ test "renewals that retirement stops follow the others, even if they start after
     }
     `
   rows = ["web", "mail", "files"].map(service => "s,{service},2027-11-01,2027-12-31,3\n")
-  with_files(given, "scenario,service,from,to\n" + rows.join(""), () => {
-    expect run_command("p.json d.csv") == CommandResult { stdout: do_not_renew_in_order_plan }
-  })
+  expect run_planner(given, "scenario,service,from,to\n" + rows.join(""))
+    == golden_plan("do_not_renew_in_order")
 }
