@@ -50,10 +50,13 @@ pub fn over_cap(year: Int, due: Str, cap: Str) -> CommandResult {
   CommandResult { exit_code: 1, stderr }
 }
 
-pub fn over_budget(year: Int, scenario: Str, amount: Str) -> CommandResult {
-  stderr = "planner: no plan fits the budgets\n"
-    + "planner: the plan without budgets overspends in FY{year}, {scenario}, by {amount}\n"
-  CommandResult { exit_code: 1, stderr }
+// No plan fits, and the one without budgets overspends by `amount` in each of the named scenarios.
+pub fn over_budget(year: Int, names: [Text], amount: Str) -> CommandResult {
+  overruns = names.map(name => {
+    "planner: the plan without budgets overspends in FY{year}, {name}, by {amount}\n"
+  })
+
+  CommandResult { exit_code: 1, stderr: "planner: no plan fits the budgets\n" + overruns.join("") }
 }
 
 // The report's lines, with one space between their words.
@@ -80,11 +83,11 @@ test "a portfolio with no services has an empty plan" with scenarios {
   empty = `
     {
       "first_month": "2027-04", "last_month": "2027-04", "fiscal_year_starts": 1, "caps": [],
-      "scenarios": [{"name": "base", "probability": 1}], "services": []
+      "scenarios": [{"name": "s", "probability": 1}], "services": []
     }
     `
-  expect run_planner(empty, "scenario,service,from,to").stdout
-    .contains("Purchase calendar\n  None\n")
+  expect run_planner(empty, "scenario,service,from,to" + each("", "\n"))
+    == golden_plan("no_services")
 }
 
 test "a damaged file gets a plan or a message, and never a crash" (

@@ -94,28 +94,78 @@ test "the largest amounts over the longest period give a legal plan" {
   expect report.text(plan) succeeds
 }
 
-test "with budgets, the plan is the cheapest of all, and no plan fits just if none does" {
-  var refused = 0, changed = 0, dearer_than_nothing = 0
-  for seed in u32(0)..600 {
+// How many worlds had each kind of answer, so that a test can see that it tried enough of them.
+data Answers {
+  refused: Int = 0,
+  changed_by_budgets: Int = 0,
+  dearer_than_nothing: Int = 0,
+  renewed: Int = 0,
+}
+
+// Makes `count` small worlds, and passes each through `vary`. Its plan has to be the cheapest of
+// all, and no plan may fit just if none does.
+fn compare_with_every_plan(count: u32, sizes: Sizes, vary: fn(World, u32) -> World) -> Answers {
+  var answers = Answers {}
+  for seed in 0..count {
     usual = if seed % 3 == 0 { worlds.generate_near_caps(seed) } else { worlds.generate(seed) }
-    world = model.with_budgets(usual, seed)
+    world = vary(usual, seed)
     cheapest = costs_of_legal_plans(world).min() else {
-      expect world.plan() fails OverBudget { is_certain: true, .. }
-      refused += 1
+      expect world.plan(sizes: sizes) fails OverBudget { is_certain: true, .. }
+      answers.refused += 1
       continue
     }
 
-    plan = world.plan()
+    plan = world.plan(sizes: sizes)
     purchases = purchases_in(world, plan)
     expect is_legal(world, purchases) and plan.cost == expected_cost(world, purchases)
     expect plan.unrounded_cost <= cheapest
     expect (in_cents(plan.unrounded_cost) - reference.unrounded_cents(world)).abs() < 0.01
     expect plan.is_cheapest and plan.cost < cheapest + money.cent
-    changed += Int(plan.cost > World { ..world, budgets: Map() }.plan().cost)
-    dearer_than_nothing += Int(plan.cost > plan.cost_without_purchases)
+    answers.changed_by_budgets += Int(plan.cost > World { ..world, budgets: Map() }.plan().cost)
+    answers.dearer_than_nothing += Int(plan.cost > plan.cost_without_purchases)
+    answers.renewed += Int(plan.ledger.entries.any(entry => entry.status is :renewal))
   }
 
-  expect refused >= 50 and changed >= 20 and dearer_than_nothing > 0
+  answers
+}
+
+test "with budgets, the answer is that of trying every plan" {
+  answers = compare_with_every_plan(600, Sizes {}, (world, seed) => model.with_budgets(world, seed))
+  expect answers.refused >= 50 and answers.changed_by_budgets >= 20
+  expect answers.dearer_than_nothing > 0
+}
+
+test "with renewals, the answer is that of trying every plan" {
+  answers = compare_with_every_plan(200, Sizes {}, (usual, seed) => {
+    world = worlds.with_renewals(usual, seed)
+    if seed % 2 == 0 { model.with_budgets(world, seed) } else { world }
+  })
+
+  expect answers.refused >= 10 and answers.renewed >= 50
+}
+
+// The search starts with just one of each year's budgets.
+const one_at_a_time = Sizes { few: 0, batch: 1 }
+
+test "with a shortlist, the answer is that of trying every plan" {
+  answers = compare_with_every_plan(400, one_at_a_time, (world, seed) => {
+    model.with_budgets(worlds.with_scenarios(world, seed), seed)
+  })
+
+  expect answers.refused >= 50 and answers.changed_by_budgets >= 50
+}
+
+test "over several years, a shortlist gives the unrounded optimum for all of the budgets" (
+  seed: u32,
+) {
+  world = model.with_budgets(worlds.with_scenarios(worlds.generate_long(seed), seed), seed)
+  plan = world.plan(max_effort: 100_000, sizes: one_at_a_time) catch OverBudget(over) {
+    expect over.is_certain or reference.fractions_fit(world)
+    return
+  }
+
+  expect is_legal(world, purchases_in(world, plan))
+  expect (in_cents(plan.unrounded_cost) - reference.unrounded_cents(world)).abs() < 0.001
 }
 
 // The search is cut short, so that searching again with the budgets would often buy something else.
@@ -173,10 +223,11 @@ test "amounts of any size give a plan within budgets that have 1% to spare" {
   // The last few once gave no plan.
   seed = u32(each(List.filled_by(150, at => at) + [301, 334, 666, 849, 1002, 1138, 1312]))
   world = with_budgets_for_one_side(worlds.generate_extreme(seed), spare_percent: 1)
+  sizes = each(Sizes {}, one_at_a_time)
 
   // A search uses all of its effort, so only the few that need more are given it.
-  plan = world.plan(max_effort: 300_000) catch OverBudget { is_certain: false, .. } {
-    world.plan(max_effort: 20_000_000)
+  plan = world.plan(300_000, sizes) catch OverBudget { is_certain: false, .. } {
+    world.plan(20_000_000, sizes)
   }
 
   expect is_legal(world, purchases_in(world, plan))
@@ -217,28 +268,6 @@ test "with no plan, each budget that the usual plan breaks is listed, in order" 
   }
 }
 
-test "with renewals, the plan is the cheapest of all, and no plan fits just if none does" {
-  var refused = 0, renewed = 0
-  for seed in u32(0)..200 {
-    usual = if seed % 3 == 0 { worlds.generate_near_caps(seed) } else { worlds.generate(seed) }
-    var world = worlds.with_renewals(usual, seed)
-    if seed % 2 == 0 { world = model.with_budgets(world, seed) }
-    cheapest = costs_of_legal_plans(world).min() else {
-      expect world.plan() fails OverBudget { is_certain: true, .. }
-      refused += 1
-      continue
-    }
-
-    plan = world.plan()
-    purchases = purchases_in(world, plan)
-    expect is_legal(world, purchases) and plan.cost == expected_cost(world, purchases)
-    expect plan.is_cheapest and plan.cost < cheapest + money.cent
-    renewed += Int(plan.ledger.entries.any(entry => entry.status is :renewal))
-  }
-
-  expect refused >= 10 and renewed >= 50
-}
-
 test "commitments and renewals may use up a cap, but not exceed it by a cent" (seed: u32) {
   usual = worlds.with_renewals(worlds.generate_long(seed), seed)
   for year in worlds.years {
@@ -263,52 +292,4 @@ test "a longer period finds no more renewals to pay for in this period's fiscal 
     year = world.fiscal_year_of(month)
     expect ledgers[0].due_in(year) == ledgers[1].due_in(year)
   }
-}
-
-// The search starts with just one of each year's budgets.
-const one_at_a_time = Sizes { few: 0, batch: 1 }
-
-test "with a shortlist, the plan is the cheapest of all, and no plan fits just if none does" {
-  var refused = 0, changed = 0
-  for seed in u32(0)..400 {
-    usual = if seed % 3 == 0 { worlds.generate_near_caps(seed) } else { worlds.generate(seed) }
-    world = model.with_budgets(worlds.with_scenarios(usual, seed), seed)
-    cheapest = costs_of_legal_plans(world).min() else {
-      expect world.plan(sizes: one_at_a_time) fails OverBudget { is_certain: true, .. }
-      refused += 1
-      continue
-    }
-
-    plan = world.plan(sizes: one_at_a_time)
-    purchases = purchases_in(world, plan)
-    expect is_legal(world, purchases) and plan.cost == expected_cost(world, purchases)
-    expect (in_cents(plan.unrounded_cost) - reference.unrounded_cents(world)).abs() < 0.01
-    expect plan.is_cheapest and plan.cost < cheapest + money.cent
-    changed += Int(plan.cost > World { ..world, budgets: Map() }.plan().cost)
-  }
-
-  expect refused >= 50 and changed >= 50
-}
-
-test "over several years, a shortlist gives the unrounded optimum for all of the budgets" (
-  seed: u32,
-) {
-  world = model.with_budgets(worlds.with_scenarios(worlds.generate_long(seed), seed), seed)
-  plan = world.plan(max_effort: 100_000, sizes: one_at_a_time) catch OverBudget(over) {
-    expect over.is_certain or reference.fractions_fit(world)
-    return
-  }
-
-  expect is_legal(world, purchases_in(world, plan))
-  expect (in_cents(plan.unrounded_cost) - reference.unrounded_cents(world)).abs() < 0.001
-}
-
-test "with amounts of any size, a shortlist gives a plan within budgets that have 1% to spare" {
-  seed = u32(each(0..150))
-  world = with_budgets_for_one_side(worlds.generate_extreme(seed), spare_percent: 1)
-  plan = world.plan(300_000, one_at_a_time) catch OverBudget { is_certain: false, .. } {
-    world.plan(20_000_000, one_at_a_time)
-  }
-
-  expect is_legal(world, purchases_in(world, plan))
 }

@@ -93,9 +93,28 @@ test "a budget for a scenario that can't happen may make the saving negative" wi
   expect run_planner(given, rows) == golden_plan("stress_test")
 }
 
+test "a negative saving has no percentage if buying nothing is free" with scenarios {
+  given = `
+    {
+      "first_month": "2027-04", "last_month": "2027-04", "fiscal_year_starts": 4, "caps": [],
+      "budgets": [{"fiscal_year": 2028, "amount": 1000}],
+      "scenarios": [{"name": "calm", "probability": 1}, {"name": "flood", "probability": 0}],
+      "services": [
+        {"name": "alerts", "hourly_rate": 0.5, "offers": [{"name": "month", "term_months": 1, "monthly": 150}]}
+      ]
+    }
+    `
+  rows = """
+    scenario,service,from,to
+    calm,alerts,2027-04-01,2027-04-30,0
+    flood,alerts,2027-04-01,2027-04-30,4
+    """
+  expect run_planner(given, rows) == golden_plan("nothing_expected")
+}
+
 test "a budget that the cap puts out of reach gives no plan" with scenarios {
   expect run_with_budget(`{"fiscal_year": 2028, "amount": 13000}`)
-    == over_budget(2028, "growth", amount: "2,379.40")
+    == over_budget(2028, ["growth"], amount: "2,379.40")
 }
 
 // One budget needs at least 4.44 servers, and the other allows at most 4.79.
@@ -119,7 +138,7 @@ test "no plan fits budgets that only a fraction of a server would" with scenario
     low,web,2027-01-01,2027-12-31,2
     high,web,2027-01-01,2027-12-31,10
     """
-  expect run_planner(given, rows) == over_budget(2027, "high", amount: "4,840.00")
+  expect run_planner(given, rows) == over_budget(2027, ["high"], amount: "4,840.00")
 }
 
 // The busy scenario spends the most until servers are bought for it, and then the spiky one does.
@@ -141,7 +160,34 @@ test "every scenario's budget counts, and not just that of the dearest" with sce
     busy,a,2027-01-01,2027-01-31,10
     spiky,a,2027-01-01,2027-01-31,0,0,0,0,0,0,0,0,0,0,0,0,0,0,0,0,0,0,0,0,40,40,40,40
     """
-  expect run_planner(given, rows) == over_budget(2027, "busy", amount: "100.40")
+  expect run_planner(given, rows) == over_budget(2027, ["busy"], amount: "100.40")
+}
+
+// Fifty years of 21 scenarios make 1,050 budgets. The busy scenarios fill the first shortlist.
+test "a budget that the shortlist leaves out at first still counts" with scenarios {
+  sample = `
+    {
+      "first_month": "2027-01", "last_month": "2076-12", "fiscal_year_starts": 1, "caps": [],
+      "budgets": [BUDGETS],
+      "scenarios": [{"name": "quiet", "probability": 0.81}, BUSY, {"name": "spiky", "probability": 0}],
+      "services": [{
+        "name": "a", "hourly_rate": 0.2, "retires": "2027-01",
+        "offers": [{"name": "m", "term_months": 1, "monthly": 100}]
+      }]
+    }
+    `
+  busy = List.filled_by(19, at => "busy{at + 1}")
+  budgets = List.filled_by(50, at => "\{\"fiscal_year\": {2027 + at}, \"amount\": 1290}")
+  given = sample
+    .replace("BUDGETS", budgets.join(","))
+    .replace("BUSY", busy.map(name => "\{\"name\": \"{name}\", \"probability\": 0.01}").join(","))
+  rows = """
+    scenario,service,from,to
+    quiet,a,2027-01-01,2027-01-31,2
+    {busy.map(name => "{name},a,2027-01-01,2027-01-31,10").join("\n")}
+    spiky,a,2027-01-01,2027-01-31{",0".repeat(20)}{",40".repeat(4)}
+    """
+  expect run_planner(given, rows) == over_budget(2027, busy, amount: "100.40")
 }
 
 test "a budget outside the period, or for an unknown scenario, is refused" with scenarios {

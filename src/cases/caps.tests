@@ -10,6 +10,24 @@ test "a cap that existing commitments use up leaves that year without purchases"
   expect rows.has("FY2028 2027-04 to 2028-03 1,908.00 1,908.00 0.00")
 }
 
+test "a cap after the period limits monthly payments, but not a prepaid contract" with scenarios {
+  given = `
+    {
+      "first_month": "2027-11", "last_month": "2027-12", "fiscal_year_starts": 1,
+      "caps": [{"fiscal_year": 2028, "amount": 25}], "scenarios": [{"name": "s", "probability": 1}],
+      "services": [{
+        "name": "web", "hourly_rate": 1,
+        "offers": [
+          {"name": "monthly", "term_months": 3, "monthly": 10},
+          {"name": "prepaid", "term_months": 15, "upfront": 800}
+        ]
+      }]
+    }
+    `
+  expect run_planner(given, "scenario,service,from,to\ns,web,2027-11-01,2027-12-31,3\n")
+    == golden_plan("later_cap")
+}
+
 test "there is no plan if existing commitments break a cap" with scenarios {
   expect run_planner(example_portfolio.replace("30000", "1907.99"), example_demand)
     == over_cap(2028, due: "1,908.00", cap: "1,907.99")

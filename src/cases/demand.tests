@@ -1,4 +1,4 @@
-// How the command reads the demand file.
+// How the command reads the scenarios and their demand.
 import server/scenarios { CommandResult }
 import ../main { golden_plan, refusal, run_planner, web_demand, web_portfolio }
 
@@ -25,6 +25,67 @@ test "other padded rows are accepted, and so is a commitment's price of 0" with 
     s,a,2027-03-01,2027-03-31{working_day(5).repeat(7)}{working_day(9)}
     """
   expect run_planner(given, rows) == golden_plan("padded_rows")
+}
+
+test "a spreadsheet's week repeats from before the period, through a leap day" with scenarios {
+  given = `
+    {
+      "first_month": "2028-02", "last_month": "2028-02", "fiscal_year_starts": 4, "caps": [],
+      "scenarios": [{"name": "s", "probability": 1}],
+      "services": [
+        {"name": "tax, online", "hourly_rate": 0.25, "offers": [{"name": "month", "term_months": 1, "monthly": 120}]}
+      ]
+    }
+    `
+  week = [6, 9, 4, 4, 4, 1, 1].map(servers => ",{servers}".repeat(24)).join("")
+  rows = "\u{feff}scenario,service,from,to\r\ns,\"tax, online\",2028-01-31,2028-03-05{week}\r\n"
+  expect run_planner(given, rows) == golden_plan("spreadsheet_week")
+}
+
+const leap_year_portfolio = `
+  {
+    "first_month": "2028-02", "last_month": "2028-03", "fiscal_year_starts": 1, "caps": [],
+    "scenarios": [{"name": "usual", "probability": 1}, {"name": "stress", "probability": 0}],
+    "services": [{"name": "web", "hourly_rate": 0.2}]
+  }
+  `
+
+test "a missing leap day is refused, even in a scenario that can't happen" with scenarios {
+  rows = """
+    scenario,service,from,to
+    usual,web,2028-02-01,2028-03-31,3
+    stress,web,2028-02-01,2028-02-28,9
+    stress,web,2028-03-01,2028-03-31,9
+    """
+  expect run_planner(leap_year_portfolio, rows)
+    == refusal("d.csv: there is no demand for web on 2028-02-29 in the scenario stress")
+}
+
+test "a day that's given twice is refused, even with the same demand" with scenarios {
+  rows = """
+    scenario,service,from,to
+    usual,web,2028-02-01,2028-03-01,3
+    stress,web,2028-02-01,2028-03-31,9
+    usual,web,2028-03-01,2028-03-31,3
+    """
+  expect run_planner(leap_year_portfolio, rows)
+    == refusal("d.csv: line 4: an earlier row already gives this demand for 2028-03-01")
+}
+
+test "probabilities that add up to a millionth under 1 are refused" with scenarios {
+  given = `
+    {
+      "first_month": "2028-02", "last_month": "2028-03", "fiscal_year_starts": 1, "caps": [],
+      "scenarios": [
+        {"name": "a", "probability": 0.333333}, {"name": "b", "probability": 0.333333},
+        {"name": "c", "probability": 0.333333}
+      ],
+      "services": [{"name": "web", "hourly_rate": 0.2}]
+    }
+    `
+  rows = ["a", "b", "c"].map(scenario => "{scenario},web,2028-02-01,2028-03-31,3\n")
+  expect run_planner(given, "scenario,service,from,to\n" + rows.join(""))
+    == refusal("p.json: the scenarios' probabilities add up to 0.999999, and not to 1")
 }
 
 fn part_week_refusal(line: Int, days: Int) -> CommandResult {

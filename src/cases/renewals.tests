@@ -128,7 +128,7 @@ test "a renewal's upfront price counts toward a budget" with scenarios {
     }
     `
   expect run_planner(given, "scenario,service,from,to,servers\nbase,portal,2027-10-01,2028-03-31,3")
-    == over_budget(2028, "base", amount: "0.01")
+    == over_budget(2028, ["base"], amount: "0.01")
 }
 
 test "a renewal that would outlast its service is neither counted nor paid for" with scenarios {
