@@ -6,32 +6,17 @@ other probabilities. The new plan's spending is worked out again, exactly, from 
 
 The arguments are seeds. The usual ones have few servers, and rounding alone finds them no plan.
 """
-import calendar
 import collections
-import json
 import math
-import os
 import random
-import re
-import subprocess
 import sys
 from concurrent.futures import ThreadPoolExecutor
 from fractions import Fraction
 
+from planner import cents, count, days_in, demand_row, fiscal_year, month_number, months_of, run
+
 GROWTH = {"low": (0.4, 1), "base": (0.9, 1.3), "high": (1.2, 2.5)}
 FIRST_MONTH = 2027 * 12
-
-
-def month_number(text):
-    return int(text[:4]) * 12 + int(text[5:]) - 1
-
-
-def days_in(month):
-    return calendar.monthrange(month // 12, month % 12 + 1)[1]
-
-
-def cents(text):
-    return int(re.sub("[,.]", "", text))
 
 
 def random_service(rng, name, peak, rate):
@@ -70,21 +55,13 @@ def random_days(rng, peak):
     return days
 
 
-def run(seed, portfolio, demand):
-    """Returns each section's rows, as lists of cells, without its title or header."""
-    with open(f"{seed}.json", "w") as file:
-        json.dump(portfolio, file)
-    with open(f"{seed}.csv", "w") as file:
-        file.write("scenario,service,from,to\n")
-        for service, days in demand.items():
-            for (scenario, month), day in days.items():
-                name = f"{month // 12}-{month % 12 + 1:02}"
-                cells = [scenario, service, f"{name}-01", f"{name}-{days_in(month)}", *day]
-                print(*cells, sep=",", file=file)
-    command = [os.environ["PROGRAM"], f"{seed}.json", f"{seed}.csv"]
-    report = subprocess.run(command, check=True, stdout=subprocess.PIPE, text=True).stdout
-    sections = [section.splitlines()[2:] for section in report.split("\n\n")]
-    return [[re.split(" {2,}", line.strip()) for line in lines] for lines in sections]
+def report_for(seed, portfolio, demand):
+    rows = [
+        demand_row(scenario, service, month, day)
+        for service, days in demand.items()
+        for (scenario, month), day in days.items()
+    ]
+    return run(portfolio, rows, name=seed)
 
 
 def scenarios(probabilities):
@@ -92,7 +69,7 @@ def scenarios(probabilities):
 
 
 def limit(row, amount):
-    return {"fiscal_year": int(row[0][2:]), "amount": amount / 100}
+    return {"fiscal_year": int(row["Year"][2:]), "amount": amount / 100}
 
 
 def generate(seed):
@@ -112,22 +89,23 @@ def generate(seed):
         "services": services,
     }
 
-    _, _, _, years, spending, payments, _ = run(seed, portfolio, demand)
+    report = report_for(seed, portfolio, demand)
     if rng.random() < 0.5:
-        for year in years:
-            old = sum(cents(row[5]) for row in payments if (row[0], row[4]) == (year[0], "existing"))
-            amount = max(old, int(cents(year[2]) * rng.uniform(0.5, 1.1)))
+        existing = [row for row in report.payments if row["Status"] == "existing"]
+        for year in report.years:
+            old = sum(cents(row["Payments"]) for row in existing if row["Year"] == year["Year"])
+            amount = max(old, int(cents(year["Committed"]) * rng.uniform(0.5, 1.1)))
             portfolio["caps"].append(limit(year, amount))
-        _, _, _, years, spending, _, _ = run(seed, portfolio, demand)
+        report = report_for(seed, portfolio, demand)
 
     # The caps may leave that plan nothing to spare, be dropped, or stay.
     fate = rng.random()
     if fate < 0.55:
-        portfolio["caps"] = [limit(year, cents(year[2])) for year in years if fate < 0.3]
+        portfolio["caps"] = [limit(year, cents(year["Committed"])) for year in report.years if fate < 0.3]
     portfolio["budgets"] = [
-        {**limit(row, cents(row[5]) * 101 // 100 + 1), "scenario": row[2]}
-        for row in spending
-        if row[2] in GROWTH
+        {**limit(row, cents(row["Total"]) * 101 // 100 + 1), "scenario": row["Scenario"]}
+        for row in report.spending
+        if row["Scenario"] in GROWTH
     ]
     portfolio["scenarios"] = scenarios(rng.choice([(0.2, 0.5, 0.3), (0.6, 0.4, 0), (0.3, 0.6, 0.1)]))
     return portfolio, demand
@@ -135,25 +113,22 @@ def generate(seed):
 
 def audit(seed):
     portfolio, demand = generate(seed)
-    _, purchases, existing, _, spending, _, _ = run(seed, portfolio, demand)
-
-    def year_of(month):
-        return month // 12 + (1 < portfolio["fiscal_year_starts"] <= month % 12 + 1)
+    report = report_for(seed, portfolio, demand)
 
     billed, committed, rental = (collections.Counter() for _ in range(3))
-    for start, end, service, _, servers, upfront, monthly, _ in purchases + existing:
-        billed[year_of(month_number(start))] += cents(upfront)
-        for month in range(month_number(start), month_number(end) + 1):
-            billed[year_of(month)] += cents(monthly)
-            committed[service, month] += int(servers.replace(",", ""))
+    for row in report.purchases + report.existing:
+        billed[fiscal_year(month_number(row["Start"]), portfolio)] += cents(row["Upfront"])
+        for month in months_of(row):
+            billed[fiscal_year(month, portfolio)] += cents(row["Monthly"])
+            committed[row["Service"], month] += count(row["Servers"])
     for service in portfolio["services"]:
         name, rate = service["name"], 100 * Fraction(str(service["hourly_rate"]))
         for (scenario, month), day in demand[name].items():
             if month <= month_number(service.get("retires", portfolio["last_month"])):
                 daily = sum(max(servers - committed[name, month], 0) for servers in day)
-                rental[year_of(month), scenario] += daily * days_in(month) * rate
+                rental[fiscal_year(month, portfolio), scenario] += daily * days_in(month) * rate
 
-    totals = {(row[0], row[2]): cents(row[5]) for row in spending}
+    totals = {(row["Year"], row["Scenario"]): cents(row["Total"]) for row in report.spending}
     for budget in portfolio["budgets"]:
         year, scenario = budget["fiscal_year"], budget["scenario"]
         spent = billed[year] + rental[year, scenario]

@@ -6,20 +6,16 @@ spending is worked out again, exactly, in every scenario.
 
 With seeds as its arguments, it only tries the random portfolios for those.
 """
-import calendar
 import collections
 import itertools
-import json
-import os
 import random
-import re
-import resource
-import subprocess
 import sys
 
+from planner import cents, count, days_in, demand_row, month_text, months_of, run
+
+# The fiscal years are calendar years.
 YEARS = range(2027, 2032)
-MONTHS = [(year, month) for year in YEARS for month in range(1, 13)]
-DAYS = [calendar.monthrange(*month)[1] for month in MONTHS]
+MONTHS = range(12 * YEARS.start, 12 * YEARS.stop)
 CENTS_AN_HOUR = 20
 OFFERS = [
     {"name": "short", "term_months": 12, "monthly": 105},
@@ -27,69 +23,48 @@ OFFERS = [
 ]
 
 
-def cents(text):
-    return int(re.sub("[,.]", "", text))
-
-
-def month_text(at):
-    return "{}-{:02}".format(*MONTHS[at])
-
-
-def month_position(text):
-    return 12 * (int(text[:4]) - YEARS[0]) + int(text[5:]) - 1
-
-
-def run(demand, budgets):
-    """Returns each section's rows, as lists of cells. `demand` is by scenario, service and month."""
-    with open("portfolio.json", "w") as file:
-        json.dump({
-            "first_month": month_text(0), "last_month": month_text(-1), "fiscal_year_starts": 1,
-            "caps": [], "budgets": budgets,
-            "scenarios": [{"name": name, "probability": 1 / len(demand)} for name in demand],
-            "services": [
-                {"name": name, "hourly_rate": CENTS_AN_HOUR / 100, "offers": OFFERS} for name in demand["s1"]
-            ],
-        }, file)
-    with open("demand.csv", "w") as file:
-        file.write("scenario,service,from,to\n")
-        dates = [f"{month_text(at)}-01,{month_text(at)}-{days}" for at, days in enumerate(DAYS)]
-        for scenario, services in demand.items():
-            for service, levels in services.items():
-                file.writelines(f"{scenario},{service},{days},{level}\n" for days, level in zip(dates, levels))
-
-    command = [os.environ["PROGRAM"], "portfolio.json", "demand.csv"]
-    with subprocess.Popen(command, stdout=subprocess.PIPE, text=True) as process:
-        resource.prlimit(process.pid, resource.RLIMIT_CPU, (40, 40))
-        report = process.stdout.read()
-    assert process.returncode == 0, f"no plan within 40 seconds (status {process.returncode})"
-    sections = [section.splitlines()[1:] for section in report.split("\n\n")]
-    return [[re.split(" {2,}", line.strip()) for line in lines] for lines in sections]
+def report_for(demand, budgets):
+    """`demand` is by scenario, service and month."""
+    portfolio = {
+        "first_month": month_text(MONTHS[0]), "last_month": month_text(MONTHS[-1]), "fiscal_year_starts": 1,
+        "caps": [], "budgets": budgets,
+        "scenarios": [{"name": name, "probability": 1 / len(demand)} for name in demand],
+        "services": [
+            {"name": name, "hourly_rate": CENTS_AN_HOUR / 100, "offers": OFFERS} for name in demand["s1"]
+        ],
+    }
+    rows = (
+        demand_row(scenario, service, month, [level])
+        for scenario, services in demand.items()
+        for service, levels in services.items()
+        for month, level in zip(MONTHS, levels)
+    )
+    return run(portfolio, rows, cpu_seconds=40)
 
 
 def spending(demand, purchases):
     """Returns the cents that the listed purchases spend, by year and scenario."""
     billed, committed = collections.Counter(), collections.Counter()
-    for start, end, service, _, servers, _, monthly, _ in purchases[1:]:
-        for at in range(month_position(start), month_position(end) + 1):
-            billed[YEARS[0] + at // 12] += cents(monthly)
-            committed[service, at] += int(servers)
+    for row in purchases:
+        for month in months_of(row):
+            billed[month // 12] += cents(row["Monthly"])
+            committed[row["Service"], month] += count(row["Servers"])
 
     spent = {(year, scenario): billed[year] for year in YEARS for scenario in demand}
     for scenario, services in demand.items():
         for service, levels in services.items():
-            for at, level in enumerate(levels):
-                hours = max(level - committed[service, at], 0) * 24 * DAYS[at]
-                spent[MONTHS[at][0], scenario] += hours * CENTS_AN_HOUR
+            for month, level in zip(MONTHS, levels):
+                hours = max(level - committed[service, month], 0) * 24 * days_in(month)
+                spent[month // 12, scenario] += hours * CENTS_AN_HOUR
     return spent
 
 
 def audit(demand, budgets):
-    summary, purchases, *_ = run(demand, budgets)
-    costs = {row[0]: cents(row[1]) for row in summary[:-1]}
-    assert 0 <= costs["Gap"] < costs["Unrounded optimum"] * 0.0005
+    report = report_for(demand, budgets)
+    assert 0 <= report.costs["Gap"] < report.costs["Unrounded optimum"] * 0.0005
 
     amounts = {(each["fiscal_year"], each.get("scenario")): round(each["amount"] * 100) for each in budgets}
-    for (year, scenario), spent in spending(demand, purchases).items():
+    for (year, scenario), spent in spending(demand, report.purchases).items():
         assert spent <= amounts.get((year, scenario), amounts.get((year, None))), (year, scenario)
 
 
@@ -97,25 +72,25 @@ def yearly(amounts):
     return [{"fiscal_year": year, "amount": amount} for year, amount in zip(YEARS, amounts)]
 
 
-def ramps(count):
+def ramps(scenario_count):
     """Each scenario grows a little faster than the one before."""
     return {
-        f"s{i}": {"a": [100 + 100 * (at // 12 + 1) * i // count for at in range(len(MONTHS))]}
-        for i in range(1, count + 1)
+        f"s{i}": {"a": [100 + 100 * (at // 12 + 1) * i // scenario_count for at in range(len(MONTHS))]}
+        for i in range(1, scenario_count + 1)
     }
 
 
-def walks(rng, count, services):
+def walks(rng, scenario_count, services):
     """Each scenario starts at 100 servers, and moves by -8 to 12 a month."""
     def walk():
         steps = [rng.randint(-8, 12) for _ in MONTHS[1:]]
         return list(itertools.accumulate(steps, lambda level, step: max(level + step, 0), initial=100))
 
-    return {f"s{i}": {service: walk() for service in services} for i in range(1, count + 1)}
+    return {f"s{i}": {service: walk() for service in services} for i in range(1, scenario_count + 1)}
 
 
 def under_the_worst(demand, percent):
-    spent = spending(demand, run(demand, [])[1])
+    spent = spending(demand, report_for(demand, []).purchases)
     return yearly(max(spent[year, name] for name in demand) * (100 - percent) // 100 / 100 for year in YEARS)
 
 
@@ -128,7 +103,7 @@ def audit_random(seed):
     demand = walks(rng, rng.choice([2000, 2500, 4000]), rng.choice(["a", "ab", "abc"]))
     if seed % 2 == 0:
         demand = {name: demand[f"s{rng.randint(1, 8)}"] for name in demand}
-    spent = spending(demand, run({"s1": demand["s1"]}, [])[1])
+    spent = spending(demand, report_for({"s1": demand["s1"]}, []).purchases)
     spare = rng.uniform(0.005, 0.01)
     audit(demand, [
         {"fiscal_year": year, "scenario": scenario, "amount": int(amount * (1 + spare)) / 100}
