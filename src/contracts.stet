@@ -29,32 +29,6 @@ pub spec fn is_renewal_of(
     and if retires is some(last) { renewal.start + term <= last + 1 }
 }
 
-// The renewals that start by `last_start`, in order. They stop before one would outlast the
-// service.
-pub fn Contract.renewals(self, last_start: StartMonth, retires: Month?) -> List<Contract> {
-  claim every at, renewal in result {
-    before = if at == 0 { self } else { result[at - 1] }
-    renewal.start == before.last_month() + 1
-      and renewal.servers == before.servers
-      and renewal.offer == before.offer
-  }
-
-  // None is left out or repeated.
-  claim every renewal: Contract {
-    result.count_of(renewal) == Int(is_renewal_of(renewal, self, last_start, retires))
-  }
-
-  var renewals = List<Contract>(), start = @last_month() + 1
-  while start <= last_start {
-    renewal = Contract { ..self, start }
-    if retires is some(last) and renewal.last_month() > last { break }
-    renewals.push(renewal)
-    start = renewal.last_month() + 1
-  }
-
-  renewals
-}
-
 // Only retirement rules `renewal` out, and it follows the contract or a renewal that counts.
 pub spec fn is_stopped_renewal_of(
   renewal: Contract,
@@ -69,20 +43,45 @@ pub spec fn is_stopped_renewal_of(
     and (renewal.start == contract.start + term or renewal.start <= last + 1)
 }
 
-// The first renewal that starts by `last_start` but would outlast the service.
-pub fn Contract.stopped_renewal(self, last_start: StartMonth, retires: Month?) -> Contract? {
+// `counted` is in order. `stopped` would have come next, but it would outlast the service.
+pub data Renewals { counted: List<Contract>, stopped: Contract? }
+
+// The renewals that start by `last_start`.
+pub fn Contract.renewals(self, last_start: StartMonth, retires: Month?) -> Renewals {
+  claim every at, renewal in result.counted {
+    before = if at == 0 { self } else { result.counted[at - 1] }
+    renewal.start == before.last_month() + 1
+      and renewal.servers == before.servers
+      and renewal.offer == before.offer
+  }
+
+  // None is left out or repeated.
   claim every renewal: Contract {
-    (result == renewal) == is_stopped_renewal_of(renewal, self, last_start, retires)
+    result.counted.count_of(renewal) == Int(is_renewal_of(renewal, self, last_start, retires))
+  }
+
+  claim every renewal: Contract {
+    (result.stopped == renewal) == is_stopped_renewal_of(renewal, self, last_start, retires)
   }
 
   // If nothing is stopped, the contract or one of its renewals lasts until `last_start`.
-  claim if result is none {
+  claim if result.stopped is none {
     @last_month() >= last_start
-      or any renewal in @renewals(last_start, retires) { renewal.last_month() >= last_start }
+      or any renewal in result.counted { renewal.last_month() >= last_start }
   }
 
-  start = (@renewals(last_start, retires).last()?.last_month() else @last_month()) + 1
-  if start <= last_start { Contract { ..self, start } } else { none }
+  var counted = List<Contract>(), start = @last_month() + 1
+  while start <= last_start {
+    renewal = Contract { ..self, start }
+    if retires is some(last) and renewal.last_month() > last {
+      return Renewals { counted, stopped: renewal }
+    }
+
+    counted.push(renewal)
+    start = renewal.last_month() + 1
+  }
+
+  Renewals { counted, stopped: none }
 }
 
 pub spec fn servers_in(contract: Contract, month: Int) -> Int {

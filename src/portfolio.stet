@@ -1,10 +1,12 @@
 // What a plan is made for: the period, caps, budgets, scenarios, services, offers and commitments.
 part portfolio_file
 
-import ./contracts { Contract, Offer, Servers, is_renewal_of, is_stopped_renewal_of, servers_in }
+import ./contracts {
+  Contract, Offer, Renewals, Servers, is_renewal_of, is_stopped_renewal_of, servers_in,
+}
 import ./ledger { FiscalRules, Entry, Status }
 import ./money { Cap, HourlyRate, Price, Probability }
-import ./months { FiscalCalendar, Month, MonthCount, year_start }
+import ./months { FiscalCalendar, Month, MonthCount, StartMonth, year_start }
 
 pub type Portfolio {
   pub readonly first_month: Month,

@@ -71,8 +71,8 @@ pub fn read(source: [u8]) -> Portfolio {
     caps: Map.of(file.caps, cap => (cap.fiscal_year, cap.amount)),
   }
 
-  services =
-    file.services.map(service => read_service(service, first_month, last_month, fiscal.calendar))
+  last_start = fiscal.calendar.year_end(last_month)
+  services = file.services.map(service => read_service(service, first_month, last_start))
   check_years(first_month, last_month, fiscal, services)
   (first_year, last_year) =
     (fiscal.calendar.year_of(first_month), fiscal.calendar.year_of(last_month))
@@ -145,69 +145,26 @@ fn check_years(first_month: Month, last_month: Month, fiscal: FiscalRules, servi
   }
 }
 
-fn read_service(
-  file: ServiceFile,
-  first_month: Month,
-  last_month: Month,
-  calendar: FiscalCalendar,
-) -> Service {
-  spec year_end = calendar.year_end(last_month)
+// `last_start` is the last month in which a renewal may start.
+fn read_service(file: ServiceFile, first_month: Month, last_start: StartMonth) -> Service {
   claim if succeeds { result.name == file.name }
-  claim if succeeds { renews_in_time(result, first_month, year_end) }
-
-  // It has each renewal once for each commitment that renews into it.
+  claim if succeeds { renews_in_time(result, first_month, last_start) }
   claim if succeeds {
-    every renewal: Contract {
-      result.renewals.count_of(renewal) == file.commitments.count(given => {
-        given.renews and is_renewal_of(renewal, given.contract(), year_end, result.retires)
-      })
-    }
+    are_renewals_for(result.renewals, file.commitments, last_start, result.retires)
   }
 
-  // Likewise, it has the first renewal of each commitment that retirement stops.
   claim if succeeds {
-    every renewal: Contract {
-      result.stopped_renewals.count_of(renewal) == file.commitments.count(given => {
-        given.renews and is_stopped_renewal_of(renewal, given.contract(), year_end, result.retires)
-      })
-    }
+    are_stopped_for(result.stopped_renewals, file.commitments, last_start, result.retires)
   }
 
-  check_unique(file.offers.map(offer => "{offer.name}"), "offers for {file.name} named")
-
-  // Both prices are optional, so a forgotten one would otherwise make the servers look free.
-  if file.offers.first_where(offer => offer.upfront == 0 and offer.monthly == 0) is some(free) {
-    fail Invalid { message: "the offer {free.name} for {file.name} has no price" }
+  check_offers(file)
+  for commitment in file.commitments {
+    check_price(commitment, file.name)
+    check_current_term(commitment, file.name, first_month)
   }
 
   retires = file.retires.map(month => months.of(month))
-  last_start = calendar.year_end(last_month)
-  var renewals = List<Contract>(), stopped_renewals = List<Contract>()
-  for commitment in file.commitments {
-    // Unlike an offer, a commitment may be free, but only if it says so.
-    if commitment.upfront is none and commitment.monthly is none {
-      fail Invalid {
-        message: "the commitment {commitment.name} for {file.name} has no price, so give upfront "
-          + "or monthly",
-      }
-    }
-
-    if not commitment.renews { continue }
-    contract = commitment.contract()
-    next_start = contract.last_month() + 1
-    if next_start < first_month {
-      fail Invalid {
-        message: "the commitment {commitment.name} for {file.name} would renew in "
-          + "{months.text(next_start)}, before first_month, so give its current term",
-      }
-    }
-
-    renewals.append(contract.renewals(last_start, retires))
-    if contract.stopped_renewal(last_start, retires) is some(stopped) {
-      stopped_renewals.push(stopped)
-    }
-  }
-
+  (renewals, stopped_renewals) = renewals_of(file.commitments, last_start, retires)
   Service {
     name: file.name,
     hourly_rate: file.hourly_rate,
@@ -216,6 +173,83 @@ fn read_service(
     commitments: file.commitments.map(commitment => commitment.contract()),
     renewals,
     stopped_renewals,
+  }
+}
+
+fn check_offers(file: ServiceFile) {
+  check_unique(file.offers.map(offer => "{offer.name}"), "offers for {file.name} named")
+
+  // Both prices are optional, so a forgotten one would otherwise make the servers look free.
+  if file.offers.first_where(offer => offer.upfront == 0 and offer.monthly == 0) is some(free) {
+    fail Invalid { message: "the offer {free.name} for {file.name} has no price" }
+  }
+}
+
+// Unlike an offer, a commitment may be free, but only if it says so.
+fn check_price(commitment: CommitmentFile, service: Str) {
+  if commitment.upfront is none and commitment.monthly is none {
+    fail Invalid {
+      message: "the commitment {commitment.name} for {service} has no price, so give upfront "
+        + "or monthly",
+    }
+  }
+}
+
+fn check_current_term(commitment: CommitmentFile, service: Str, first_month: Month) {
+  next_start = commitment.contract().last_month() + 1
+  if commitment.renews and next_start < first_month {
+    fail Invalid {
+      message: "the commitment {commitment.name} for {service} would renew in "
+        + "{months.text(next_start)}, before first_month, so give its current term",
+    }
+  }
+}
+
+// The renewals that count, and those that retirement stops.
+fn renewals_of(
+  commitments: [CommitmentFile],
+  last_start: StartMonth,
+  retires: Month?,
+) -> (List<Contract>, List<Contract>) {
+  claim are_renewals_for(result.0, commitments, last_start, retires)
+  claim are_stopped_for(result.1, commitments, last_start, retires)
+
+  var all_counted = List<Contract>(), all_stopped = List<Contract>()
+  for commitment in commitments {
+    if not commitment.renews { continue }
+    Renewals { counted, stopped } = commitment.contract().renewals(last_start, retires)
+    all_counted.append(counted)
+    if stopped is some(renewal) { all_stopped.push(renewal) }
+  }
+
+  (all_counted, all_stopped)
+}
+
+// The list has each renewal once for each commitment that renews into it.
+spec fn are_renewals_for(
+  renewals: [Contract],
+  commitments: [CommitmentFile],
+  last_start: Int,
+  retires: Month?,
+) -> Bool {
+  every renewal: Contract {
+    renewals.count_of(renewal) == commitments.count(given => {
+      given.renews and is_renewal_of(renewal, given.contract(), last_start, retires)
+    })
+  }
+}
+
+// Likewise, it has the first renewal of each commitment that retirement stops.
+spec fn are_stopped_for(
+  stopped: [Contract],
+  commitments: [CommitmentFile],
+  last_start: Int,
+  retires: Month?,
+) -> Bool {
+  every renewal: Contract {
+    stopped.count_of(renewal) == commitments.count(given => {
+      given.renews and is_stopped_renewal_of(renewal, given.contract(), last_start, retires)
+    })
   }
 }
 
