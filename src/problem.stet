@@ -130,11 +130,11 @@ pub spec fn is_room_for(room: Int, limit: Limit, portfolio: Portfolio, budgets: 
 
 pub fn Problem.has_budgets(self) -> Bool { @limits.any(limit => limit.scenario is not none) }
 
-// Takes one part in `share` off each budget's room.
-pub fn Problem.with_budgets_cut(self, share: Int) -> Problem {
+// Takes a share off each budget's room.
+pub fn Problem.with_budgets_cut(self, one_part_in: Int) -> Problem {
   var tighter = copy self
   for at, limit in @limits {
-    if limit.scenario is not none { tighter.rooms[at] -= @rooms[at] / share }
+    if limit.scenario is not none { tighter.rooms[at] -= @rooms[at] / one_part_in }
   }
 
   tighter

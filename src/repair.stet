@@ -12,73 +12,86 @@ import ./problem { Problem }
 import ./relaxation { Relaxation }
 import ./rounding
 
-const rounds = 40
+// Each pass has one plain turn and one shaken one.
+const passes = 40
 const drops_per_shake = 3
 
-// The effort of looking through even the smallest market, in the units of `Relaxation.effort`.
-const upkeep = 200
+// Breaking a limit pays unless its fine is above its price. So a fine starts at its price with a
+// markup, plus a little more, since a limit that the fractions don't reach has no price.
+const fine_markup = 1.2
+const base_fine = 0.05
+
+// After each pass, every fine is eased if the plan fits, and otherwise those being paid are raised.
+const fine_easing = 0.7
+const fine_raise = 1.6
 
 // One is kept for a whole search. Its seed is fixed, so the same input always gives the same plan.
 pub type Repairer { rng: random.Rng, pub readonly effort: Int }
 
 pub fn Repairer.new() -> Repairer { Repairer { rng: random.new(1), effort: 0 } }
 
+// The plan that a repair would start from, which takes no effort.
+pub fn nearest_if_it_fits(problem: Problem, widest: [Bounds], relaxed: Relaxation) -> List<Mix>? {
+  plan = FinedPlan.new(problem, widest, relaxed)
+  if plan.fits() { plan.mixes } else { none }
+}
+
 // Returns the cheapest plan within the limits that it comes across. It stops swapping once its
-// effort, over all of its calls, reaches `max_effort`.
-pub fn Repairer.round(
+// effort, over all of its calls, reaches `stop_at`.
+pub fn Repairer.repair(
   edit self,
   problem: Problem,
   widest: [Bounds],
   relaxed: Relaxation,
-  max_effort: Int,
+  stop_at: Int,
 ) -> List<Mix>? {
-  var draft = Draft.new(problem, widest, relaxed)
-  var best: Draft? = if draft.fits() { draft } else { none }
-  for turn in 0..2 * rounds {
-    if @effort >= max_effort { break }
+  var plan = FinedPlan.new(problem, widest, relaxed)
+  var best: FinedPlan? = if plan.fits() { plan } else { none }
+  for turn in 0..2 * passes {
+    if @effort >= stop_at { break }
 
     // Every other turn starts from a shaken copy, to find trades that no single swap would.
     is_shaken = turn % 2 == 1
-    var trial = copy draft
+    var trial = copy plan
     if is_shaken { @shake(edit trial, problem) }
-    @settle(edit trial, problem, widest, max_effort)
+    @settle(edit trial, problem, widest, stop_at)
     if trial.fits() and trial.cost < (best?.cost else Cost.max_value()) { best = trial }
-    if trial.score() < draft.score() { draft = trial }
-    if is_shaken { draft.adjust_fines() }
+    if trial.score() < plan.score() { plan = trial }
+    if is_shaken { plan.adjust_fines() }
   }
 
   best?.mixes
 }
 
 // Gives up a few servers at random, so that another service can use their room.
-fn Repairer.shake(edit self, edit draft: Draft, problem: Problem) {
+fn Repairer.shake(edit self, edit plan: FinedPlan, problem: Problem) {
   for _ in 0..drops_per_shake {
-    at = @rng.choice(positive(draft.mixes.map(mix => mix.sum()))) else return
-    drop = Swap { dropped: @rng.choice(positive(draft.mixes[at])), added: none }
-    draft.set_mix(problem.markets[at], at, drop.applied(draft.mixes[at], 1))
+    at = @rng.choice(positive(plan.mixes.map(mix => mix.sum()))) else return
+    drop = Swap { dropped: @rng.choice(positive(plan.mixes[at])), added: none }
+    plan.set_mix(problem.markets[at], at, drop.applied(plan.mixes[at], 1))
   }
 }
 
 // Makes each market's best swap, in a random order, until none has one that helps.
 fn Repairer.settle(
   edit self,
-  edit draft: Draft,
+  edit plan: FinedPlan,
   problem: Problem,
   widest: [Bounds],
-  max_effort: Int,
+  stop_at: Int,
 ) {
   var has_moved = true, order = List.filled_by(widest.size, at => at)
   @rng.shuffle(edit order)
   while has_moved {
     has_moved = false
     for at in order {
-      if @effort >= max_effort { return }
+      if @effort >= stop_at { return }
       market = problem.markets[at]
-      chosen = draft.best_swap(market, draft.mixes[at], edit @effort) else continue
+      chosen = plan.best_swap(market, plan.mixes[at], edit @effort) else continue
 
       // A swap grows while it succeeds, since it may take many cheap servers to offset a dear one.
       var servers = 1
-      while draft.adopt(market, at, widest[at].nearest(chosen.applied(draft.mixes[at], servers))) {
+      while plan.adopt(market, at, widest[at].nearest(chosen.applied(plan.mixes[at], servers))) {
         (servers, has_moved) = (2 * servers, true)
       }
     }
@@ -92,30 +105,29 @@ fn positive(counts: [Int]) -> List<Int> {
 
 // `excesses` is how far the mixes are over each limit, and `fines` is the charge for a cent of
 // that.
-type Draft { mixes: List<Mix>, cost: Cost, excesses: List<Cost>, fines: List<F64> }
+type FinedPlan { mixes: List<Mix>, cost: Cost, excesses: List<Cost>, fines: List<F64> }
 
 // It gives up a server on one of a market's options, or buys one, or both.
 data Swap { dropped: Int?, added: Int? }
 
 fn in_cents(cost: Cost) -> F64 { F64(cost) / F64(cent) }
 
-fn Draft.new(problem: Problem, widest: [Bounds], relaxed: Relaxation) -> Draft {
+fn FinedPlan.new(problem: Problem, widest: [Bounds], relaxed: Relaxation) -> FinedPlan {
   mixes = List.filled_by(widest.size, at => {
     widest[at].nearest(rounding.nearest(problem.markets[at], relaxed.blends[at]))
   })
 
-  // Breaking a limit pays unless its fine is above its price.
-  fines = relaxed.prices.map(price => 1.2 * in_cents(price) + 0.05)
-  Draft { cost: problem.cost(mixes), excesses: problem.excesses(mixes), mixes, fines }
+  fines = relaxed.prices.map(price => fine_markup * in_cents(price) + base_fine)
+  FinedPlan { cost: problem.cost(mixes), excesses: problem.excesses(mixes), mixes, fines }
 }
 
-fn Draft.fits(self) -> Bool { @excesses.all(excess => excess <= 0) }
+fn FinedPlan.fits(self) -> Bool { @excesses.all(excess => excess <= 0) }
 
 // Once a plan fits, lower fines let it cross a limit on the way to a cheaper one.
-fn Draft.adjust_fines(edit self) {
+fn FinedPlan.adjust_fines(edit self) {
   fits = @fits()
   for limit, excess in @excesses {
-    if fits { @fines[limit] *= 0.7 } else if excess > 0 { @fines[limit] *= 1.6 }
+    if fits { @fines[limit] *= fine_easing } else if excess > 0 { @fines[limit] *= fine_raise }
   }
 }
 
@@ -127,7 +139,7 @@ fn Swap.applied(self, mix: Mix, servers: Int) -> Mix {
 }
 
 // Gives a market this mix if that lowers the cost plus the fines.
-fn Draft.adopt(edit self, market: Market, at: Int, take mix: Mix) -> Bool {
+fn FinedPlan.adopt(edit self, market: Market, at: Int, take mix: Mix) -> Bool {
   (before, previous) = (@score(), @mixes[at])
   @set_mix(market, at, mix)
   if @score() < before { return true }
@@ -135,16 +147,16 @@ fn Draft.adopt(edit self, market: Market, at: Int, take mix: Mix) -> Bool {
   false
 }
 
-fn Draft.set_mix(edit self, market: Market, at: Int, take mix: Mix) {
+fn FinedPlan.set_mix(edit self, market: Market, at: Int, take mix: Mix) {
   @cost += market.cost(mix) - market.cost(@mixes[at])
   (before, after) = (market.spending(@mixes[at], @fines.size), market.spending(mix, @fines.size))
   for limit in 0..@fines.size { @excesses[limit] += after[limit] - before[limit] }
   @mixes[at] = mix
 }
 
-fn Draft.score(self) -> F64 { in_cents(@cost) + @fined() }
+fn FinedPlan.score(self) -> F64 { in_cents(@cost) + @fined() }
 
-fn Draft.fined(self) -> F64 {
+fn FinedPlan.fined(self) -> F64 {
   var total = 0.0
   for limit, excess in @excesses { total += @fines[limit] * in_cents(max(excess, 0)) }
   total
@@ -152,7 +164,7 @@ fn Draft.fined(self) -> F64 {
 
 // The swap that would help most, going by floating point. Returns none if none would help. A long
 // period has a great many trades, so they're only tried if no lone purchase or drop helps.
-fn Draft.best_swap(self, market: Market, mix: Mix, edit effort: Int) -> Swap? {
+fn FinedPlan.best_swap(self, market: Market, mix: Mix, edit effort: Int) -> Swap? {
   now = Estimate { cost: 0.0, excesses: @excesses.map(excess => in_cents(excess)) }
   var best = Candidate { chosen: none, score: @fined() }
   @try_purchases(edit best, market, mix, none, now, edit effort)
@@ -190,7 +202,7 @@ fn Estimate.without(self, option: Option, losses: Margins) -> Estimate {
 }
 
 // Tries one more server on each option. `after` is the estimate once any server has been dropped.
-fn Draft.try_purchases(
+fn FinedPlan.try_purchases(
   self,
   edit best: Candidate,
   market: Market,
@@ -200,7 +212,7 @@ fn Draft.try_purchases(
   edit effort: Int,
 ) {
   gains = Margins.new(market, Swap { dropped, added: none }.applied(mix, 1), 1)
-  effort += upkeep + (market.options.size + 4 * market.forecast.size) * (@fines.size + 4) / 4
+  effort += effort_to_try(market, @fines.size)
   for at, option in market.options {
     var score = after.cost + gains.cost_of(option)
     for limit, fine in @fines {
@@ -211,6 +223,19 @@ fn Draft.try_purchases(
       best = Candidate { chosen: Swap { dropped, added: at }, score }
     }
   }
+}
+
+// These are in the units of `Relaxation.effort`, in which pricing one option takes 1.
+const upkeep = 200  // Even the smallest market takes this.
+const effort_per_month = 4
+
+// Checking this many limits takes as long again as working out the cost.
+const limits_per_cost = 4
+
+// The effort of trying one more server on each of a market's options.
+fn effort_to_try(market: Market, limit_count: Int) -> Int {
+  for_cost = market.options.size + effort_per_month * market.forecast.size
+  upkeep + for_cost + for_cost * limit_count / limits_per_cost
 }
 
 // The cents of rental that one server saves before each month, in the expected cost and toward

@@ -9,8 +9,9 @@ test "a repaired plan keeps every limit, and is found where the nearest one isn'
     relaxed = search.unrounded(problem) else continue
     widest = problem.markets.map(market => Bounds.widest(market))
     var repairer = Repairer.new()
-    nearest = repairer.round(problem, widest, relaxed, max_effort: 0)
-    repaired = repairer.round(problem, widest, relaxed, max_effort: 500_000)
+    nearest = nearest_if_it_fits(problem, widest, relaxed)
+    expect repairer.repair(problem, widest, relaxed, stop_at: 0) == nearest
+    repaired = repairer.repair(problem, widest, relaxed, stop_at: 500_000)
     expect repairer.effort < 550_000
     if repaired is some(mixes) {
       expect problem.can_afford(mixes) and problem.cost(mixes) >= relaxed.floor

@@ -1,4 +1,7 @@
-// Turns fractions of servers into whole ones.
+// The quick ways to turn fractions of servers into whole ones. rounder.stet chooses among them.
+//
+// Rounding down keeps the payments within every limit's room. That keeps the caps, but it may break
+// a budget, which counts rental too.
 import ./market { Market, Mix }
 import ./money { Cents, Cost, cent }
 import ./problem { Problem }
@@ -7,30 +10,30 @@ import ./relaxation { Blend }
 // A number of servers that's this close to a whole one is rounded to it.
 const noise = 1e-6
 
-// Rounds every purchase down, and then spends what that frees. It never breaks a cap.
-pub fn round(problem: Problem, blends: [Blend]) -> List<Mix> {
-  var draft = rounded_down(problem, blends)
-  draft.top_up(problem)
-  draft.mixes
+// Rounds every purchase down, and then spends what that frees.
+pub fn down_and_top_up(problem: Problem, blends: [Blend]) -> List<Mix> {
+  var basket = rounded_down(problem, blends)
+  basket.top_up(problem)
+  basket.mixes
 }
 
 // The same, without spending what's freed.
 pub fn down(problem: Problem, blends: [Blend]) -> List<Mix> { rounded_down(problem, blends).mixes }
 
-fn rounded_down(problem: Problem, blends: [Blend]) -> Draft {
-  var draft = Draft.new(problem)
+fn rounded_down(problem: Problem, blends: [Blend]) -> Basket {
+  var basket = Basket.new(problem)
   for market, blend in blends {
     for option in 0..problem.markets[market].options.size {
       pick = Pick { market, option }
       wanted = (blend.servers(option) + noise).floor().to_int() else panic("a blend is finite")
 
-      // Floating point can leave a blend just over a cap, so the exact rooms have the last word.
-      servers = draft.affordable(problem, pick, wanted)
-      if servers > 0 { draft.buy(problem, pick, servers) }
+      // Floating point can leave a blend just over a limit, so the exact rooms have the last word.
+      servers = basket.affordable(problem, pick, wanted)
+      if servers > 0 { basket.buy(problem, pick, servers) }
     }
   }
 
-  draft
+  basket
 }
 
 // Rounds each offer's running total of purchases, so that no month's servers stray far from the
@@ -50,11 +53,11 @@ pub fn nearest(market: Market, blend: Blend) -> Mix {
 
 data Pick { market: Int, option: Int }
 
-// A whole-server plan that's within the caps.
-type Draft { mixes: List<Mix>, rooms: List<Cents> }
+// Whole servers, and what their payments leave of each limit's room.
+type Basket { mixes: List<Mix>, rooms: List<Cents> }
 
-fn Draft.new(problem: Problem) -> Draft {
-  Draft { mixes: problem.no_purchases(), rooms: problem.rooms }
+fn Basket.new(problem: Problem) -> Basket {
+  Basket { mixes: problem.no_purchases(), rooms: problem.rooms }
 }
 
 // What one more server would save on each option, after paying for it.
@@ -69,24 +72,24 @@ fn gains_in(market: Market, mix: Mix) -> List<Cost> {
   })
 }
 
-// How many of the wanted servers the caps have room for.
-fn Draft.affordable(self, problem: Problem, pick: Pick, wanted: Int) -> Int {
+// How many of the wanted servers the limits have room to pay for.
+fn Basket.affordable(self, problem: Problem, pick: Pick, wanted: Int) -> Int {
   var servers = wanted
-  for year, due in problem.markets[pick.market].options[pick.option].payments {
-    if due * servers > @rooms[year] { servers = Int(@rooms[year] / due) }
+  for limit, due in problem.markets[pick.market].options[pick.option].payments {
+    if due * servers > @rooms[limit] { servers = Int(@rooms[limit] / due) }
   }
 
   servers
 }
 
-fn Draft.buy(edit self, problem: Problem, pick: Pick, servers: Int) {
+fn Basket.buy(edit self, problem: Problem, pick: Pick, servers: Int) {
   market = problem.markets[pick.market]
   @mixes[pick.market][pick.option] += servers
-  for year, due in market.options[pick.option].payments { @rooms[year] -= due * servers }
+  for limit, due in market.options[pick.option].payments { @rooms[limit] -= due * servers }
 }
 
 // Keeps buying on the affordable option that saves the most, until none saves anything.
-fn Draft.top_up(edit self, problem: Problem) {
+fn Basket.top_up(edit self, problem: Problem) {
   var gains = List.filled_by(@mixes.size, at => gains_in(problem.markets[at], @mixes[at]))
   while @best_addition(problem, gains) is some(pick) {
     @buy(problem, pick, @batch(problem, pick))
@@ -96,7 +99,7 @@ fn Draft.top_up(edit self, problem: Problem) {
 
 // The money freed by one dear server may buy a million cheap ones, so they're bought in batches. A
 // batch is at most half of what would pay off, which leaves the other options a turn.
-fn Draft.batch(self, problem: Problem, pick: Pick) -> Int {
+fn Basket.batch(self, problem: Problem, pick: Pick) -> Int {
   market = problem.markets[pick.market]
   option = market.options[pick.option]
   capacity = market.capacity(@mixes[pick.market])
@@ -110,7 +113,7 @@ fn Draft.batch(self, problem: Problem, pick: Pick) -> Int {
   }
 }
 
-fn Draft.best_addition(self, problem: Problem, market_gains: [List<Cost>]) -> Pick? {
+fn Basket.best_addition(self, problem: Problem, market_gains: [List<Cost>]) -> Pick? {
   var best: Pick? = none, best_gain: Cost = 0
   for market, gains in market_gains {
     for option, gain in gains {

@@ -11,7 +11,7 @@ test "a rounded plan fits the caps, and no one more server would improve it" (se
   problem = worlds.generate(seed).problem()
   relaxed = relaxation.solve(problem, problem.markets.map(market => Bounds.widest(market)))
     else panic("buying nothing is within the caps")
-  mixes = round(problem, relaxed.blends)
+  mixes = down_and_top_up(problem, relaxed.blends)
   expect fits(problem, mixes)
   expect problem.cost(mixes) >= relaxed.floor
   for market, mix in mixes {
@@ -29,7 +29,7 @@ test "a blend that is far over the caps is cut down to them" (seed: u32) {
     Blend { mixes: [List.filled(market.options.size, 1000)], weights: [1.0] }
   })
 
-  expect fits(problem, round(problem, blends))
+  expect fits(problem, down_and_top_up(problem, blends))
 }
 
 // Buying them one at a time once made the search take minutes, as it rounds thousands of times.
@@ -52,8 +52,8 @@ test "money left over from a dear server buys cheap ones in bulk" {
     """
   given = portfolio.read(sample)
   problem = Problem.new(given, demand.read(given, rows))
-  var draft = Draft.new(problem)
-  expect draft.batch(problem, Pick { market: 1, option: 0 }) == 262_144
-  draft.top_up(problem)
-  expect draft.mixes == [[0], [900_000]]
+  var basket = Basket.new(problem)
+  expect basket.batch(problem, Pick { market: 1, option: 0 }) == 262_144
+  basket.top_up(problem)
+  expect basket.mixes == [[0], [900_000]]
 }

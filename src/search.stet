@@ -15,8 +15,7 @@ import ./market {
 import ./money { Cost, cent }
 import ./problem { Problem, cost_of, empty_mixes, is_affordable, total_cost, total_spent }
 import ./relaxation { Relaxation, Rivals, are_within, has_no_plan, is_at_most, is_floor }
-import ./repair { Repairer }
-import ./rounding
+import ./rounder { Rounder }
 
 // The work allowed, in the units of `Relaxation.effort`. It takes a few seconds. It isn't a time
 // limit, so that the same input always gives the same plan.
@@ -77,9 +76,9 @@ pub fn best_plan(problem: Problem, max_effort: Int = usual_effort) -> Outcome {
 
   widest = problem.markets.map(market => Bounds.widest(market))
   root = unrounded(problem) else fail NoPlan { is_certain: true }
-  var best: Leader? = none, is_thorough = true, effort = 0, repairer = Repairer.new()
+  var best: Leader? = none, is_thorough = true, effort = 0, rounder = Rounder.new()
   consider(edit best, problem, problem.no_purchases())
-  consider(edit best, problem, first_plan(problem, widest, root, edit repairer, max_effort))
+  consider(edit best, problem, rounder.plan_for_root(problem, widest, root, max_effort))
   var open = Heap<Branch>()
   open.push(Branch { cuts: [], relaxed: root }, has_lower_floor)
   while open.pop(has_lower_floor) is some(branch) and may_lose_to(best, branch.relaxed) {
@@ -120,8 +119,8 @@ pub fn best_plan(problem: Problem, max_effort: Int = usual_effort) -> Outcome {
       relaxed = relaxation.solve(problem, bounds, branch.relaxed.blends, effort_left) else continue
       effort += relaxed.effort
       if not may_lose_to(best, relaxed) { continue }
-      rounded =
-        round(problem, widest, relaxed, edit repairer, patience(best) * effort, allowed - effort)
+      earned = patience(best) * effort
+      rounded = rounder.plan_for_branch(problem, widest, relaxed, earned, allowed - effort)
       consider(edit best, problem, rounded)
       spec before = open.items()
       spec added = Branch { cuts, relaxed }
@@ -168,46 +167,6 @@ fn may_lose_to(best: Leader?, relaxed: Relaxation) -> Bool {
 // A search that has no plan yet works this many times as long.
 fn patience(best: Leader?) -> Int {
   if best is none { 2 } else { 1 }
-}
-
-// Rounds the unrounded optimum. That often just meets its budgets, so if it gives no plan, this
-// aims at lower ones, up to nearly 1%, which leaves room for the rounding.
-fn first_plan(
-  problem: Problem,
-  widest: [Bounds],
-  root: Relaxation,
-  edit repairer: Repairer,
-  max_effort: Int,
-) -> List<Mix>? {
-  if round(problem, widest, root, edit repairer, 0, max_effort) is some(mixes) { return mixes }
-  var best: Leader? = none
-  for share in [2000, 110] {
-    // Like the unrounded optimum, this has no work limit, as a blend that's cut short may
-    // overspend.
-    lower = try relaxation.solve(problem.with_budgets_cut(share), widest)
-    repaired = repairer.round(problem, widest, lower, repairer.effort + max_effort)
-    consider(edit best, problem, repaired)
-    consider(edit best, problem, rounding.round(problem, lower.blends))
-    consider(edit best, problem, rounding.down(problem, lower.blends))
-    if best is some(leader) { return leader.mixes }
-  }
-
-  none
-}
-
-// With budgets, a repair only begins if those so far have taken no more effort than the search has
-// `earned` for them, which leaves it time to finish. One repair may go `max_effort` past that.
-fn round(
-  problem: Problem,
-  widest: [Bounds],
-  relaxed: Relaxation,
-  edit repairer: Repairer,
-  earned: Int,
-  max_effort: Int,
-) -> List<Mix>? {
-  if not problem.has_budgets() { return rounding.round(problem, relaxed.blends) }
-  until = if repairer.effort <= earned { earned + max_effort } else { 0 }
-  repairer.round(problem, widest, relaxed, until)
 }
 
 spec fn is_sound(problem: Problem, best: Leader?) -> Bool {
