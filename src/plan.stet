@@ -6,7 +6,6 @@ import ./costs {
   bought_for, hours_rented, keeps_budgets, plan_cost, scenario_rental, servers_bought,
   service_rental,
 }
-import ./curve { Hours, hour }
 import ./demand { Demand }
 import ./ledger { Entry, Ledger, OverCap, billed_in, is_within_caps }
 import ./market {
@@ -14,7 +13,7 @@ import ./market {
   is_meter_for, is_option_for, metered, mix_cost, over_mix, paid, servers_added, serves, spent,
 }
 import ./money { Cost, cent }
-import ./months { FiscalCalendar, Month }
+import ./months { FiscalCalendar }
 import ./portfolio { Budget, Portfolio, given_entries }
 import ./problem {
   Problem, cost_in, costs_match, empty_mixes, has_markets_for, has_rooms_for, is_affordable,
@@ -24,6 +23,7 @@ import ./relaxation { Rivals }
 import ./search { are_mixes_for, is_impossible, is_mix_for, is_never_beaten }
 import ./shortlist { Shortlist, Sizes }
 import ./spending { Overrun, Spending }
+import ./usage { Usage }
 
 // Each cost is for new contracts and expected rental, and leaves out the existing commitments and
 // their renewals.
@@ -36,17 +36,6 @@ pub data Plan {
   unrounded_cost: Cost,
   cost_without_purchases: Cost,
   is_cheapest: Bool,  // The search ruled out every other whole-server plan.
-}
-
-// One service's month. `available`, `idle` and `rented` are in server-hours.
-pub data Usage {
-  service: Text,
-  month: Month,
-  committed: Int,
-  available: Hours,
-  idle: Hours,
-  rented: Hours,
-  rental: Cost,
 }
 
 // `is_certain` says that the search ruled out every plan. `overruns` are those of the plan that
@@ -111,14 +100,11 @@ pub fn make(
 
   proof costs_match(problem, portfolio, demands, [])
   ledger = ledger_for(portfolio, found.purchases)
-
-  var usage = List<Usage>()
-  for at, market in problem.markets { usage.append(usage_of(portfolio, market, found.mixes[at])) }
   Plan {
     ledger,
     stopped_renewals: portfolio.stopped_renewals(),
     spending: spending.rows(portfolio, demands, found.purchases),
-    usage,
+    usage: usage.rows(portfolio, problem.markets, found.mixes),
     cost: found.cost,
     unrounded_cost: found.unrounded_cost,
     cost_without_purchases: problem.cost(problem.no_purchases()),
@@ -280,32 +266,4 @@ fn ledger_for(portfolio: Portfolio, purchases: [Entry]) -> Ledger {
 
   entries = portfolio.commitment_entries() + purchases
   Ledger.new(portfolio.fiscal, entries) catch _ { panic("the optimizer broke a cap") }
-}
-
-fn usage_of(portfolio: Portfolio, market: Market, mix: Mix) -> List<Usage> {
-  var usage = List<Usage>()
-  for at, committed in market.capacity(mix) {
-    curve = market.forecast[at]
-    usage.push(Usage {
-      ..idle_month(market.service.name, portfolio.first_month + at, committed),
-      idle: curve.idle(committed),
-      rented: curve.rented(committed),
-      rental: market.rental(at, committed),
-    })
-  }
-
-  // An existing commitment can outlive its service, and then does nothing.
-  for month in portfolio.first_month + market.forecast.size..=portfolio.last_month {
-    committed = market.service.committed_in(month)
-    if committed > 0 {
-      usage.push(idle_month(market.service.name, month, committed))
-    }
-  }
-
-  usage
-}
-
-fn idle_month(service: Str, month: Month, committed: Int) -> Usage {
-  available = hour * 24 * months.in_calendar(month).last_day().day * committed
-  Usage { service, month, committed, available, idle: available, rented: 0, rental: 0 }
 }

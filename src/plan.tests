@@ -1,4 +1,5 @@
 // Checks whole plans against the slow model.
+import ./curve { hour }
 import ./model { due_in, expected_cost, is_legal, over_hours, purchases_in }
 import ./reference { in_cents }
 import ./worlds { World }

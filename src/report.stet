@@ -5,8 +5,9 @@ import ./curve { Hours, hour }
 import ./ledger { Entry, Ledger }
 import ./money { Cents, nearest_cents }
 import ./months
-import ./plan { Plan, Usage }
+import ./plan { Plan }
 import ./spending { Spending }
+import ./usage { Usage }
 
 pub fn text(plan: Plan) -> Text {
   // Contracts that start together keep the ledger's order: existing ones, renewals, and new ones.
