@@ -21,7 +21,7 @@ import ./problem {
 }
 import ./relaxation { Rivals }
 import ./search { are_mixes_for, is_impossible, is_mix_for, is_never_beaten }
-import ./shortlist { Shortlist, Sizes }
+import ./shortlist { Shortlist, ShortlistSizes }
 import ./spending { Overrun, Spending }
 import ./usage { Usage }
 
@@ -49,7 +49,7 @@ pub fn make(
   portfolio: Portfolio,
   demands: [Demand],
   max_effort: Int = search.usual_effort,
-  sizes: Sizes = Sizes {},
+  sizes: ShortlistSizes = ShortlistSizes {},
 ) -> Plan uses nothing {
   proved require demand.covers(portfolio, demands)
   claim (fails OverCap { .. })
@@ -175,7 +175,7 @@ fn within_budgets(
   demands: [Demand],
   take usual: Choice,
   max_effort: Int,
-  sizes: Sizes,
+  sizes: ShortlistSizes,
 ) -> Choice {
   proved require demand.covers(portfolio, demands)
   proved require is_sound(usual, portfolio, demands, [])
@@ -198,30 +198,71 @@ fn within_budgets(
     (fails OverCap { .. }) or (succeeds and result.purchases == (old usual).purchases)
   }
 
-  var shortlist = Shortlist.new(portfolio, sizes)
-  shortlist.extend(portfolio, demands, usual.purchases)
+  shortlist = Shortlist.new(portfolio, demands, usual.purchases, sizes)
   overruns = spending.overruns(portfolio, demands, usual.purchases)
   if overruns.is_empty() {
-    // The budgets may still rule out the fractions that were cheapest.
-    budgets = shortlist.budgets(portfolio)
-    problem = Problem.new(portfolio, demands, budgets)
-    root = search.unrounded(problem) else panic("the usual choice fits")
-    proof no_purchases_beat(problem, portfolio, demands, budgets, root.floor)
-    unrounded_cost = max(root.floor, usual.unrounded_cost)
-    is_cheapest = usual.is_cheapest or usual.cost < unrounded_cost + cent
-    return Choice { ..usual, unrounded_cost, is_cheapest }
+    return with_floor_for(portfolio, demands, shortlist.budgets(portfolio), usual)
+  }
+
+  choose_with_shortlist(portfolio, demands, shortlist, max_effort) catch search.NoPlan(e) {
+    fail OverBudget { is_certain: e.is_certain, overruns }
+  }
+}
+
+// Budgets that the usual choice keeps may still rule out the fractions that were cheapest, which
+// narrows its gap.
+fn with_floor_for(
+  portfolio: Portfolio,
+  demands: [Demand],
+  budgets: [Budget],
+  take usual: Choice,
+) -> Choice {
+  proved require demand.covers(portfolio, demands)
+  proved require is_sound(usual, portfolio, demands, [])
+  claim succeeds == is_within_caps(portfolio.fiscal, portfolio.commitment_entries())
+  claim if succeeds { is_sound(result, portfolio, demands, budgets) }
+  claim if succeeds {
+    result.purchases == (old usual).purchases and result.cost == (old usual).cost
+  }
+
+  problem = Problem.new(portfolio, demands, budgets)
+  root = search.unrounded(problem) else panic("the usual choice fits")
+  proof no_purchases_beat(problem, portfolio, demands, budgets, root.floor)
+  unrounded_cost = max(root.floor, usual.unrounded_cost)
+  is_cheapest = usual.is_cheapest or usual.cost < unrounded_cost + cent
+  Choice { ..usual, unrounded_cost, is_cheapest }
+}
+
+// Searches with the listed budgets, and again with more of them until its choice keeps them all.
+fn choose_with_shortlist(
+  portfolio: Portfolio,
+  demands: [Demand],
+  take shortlist: Shortlist,
+  max_effort: Int,
+) -> Choice {
+  proved require demand.covers(portfolio, demands)
+  claim (fails OverCap { .. })
+    == not is_within_caps(portfolio.fiscal, portfolio.commitment_entries())
+  claim if succeeds { is_sound(result, portfolio, demands, portfolio.budgets) }
+  claim if succeeds {
+    keeps_budgets(portfolio, demands, portfolio.budgets, result.purchases)
+  }
+
+  claim if fails search.NoPlan { is_certain: true } {
+    has_no_plan(portfolio, demands, portfolio.budgets)
+  }
+
+  claim if are_legal(portfolio, demands, portfolio.budgets, []) {
+    succeeds and result.cost <= plan_cost(portfolio, demands, [])
   }
 
   loop {
     budgets = shortlist.budgets(portfolio)
     problem = Problem.new(portfolio, demands, budgets)
-    found = choose(problem, portfolio, demands, budgets, max_effort) catch e {
-      fail OverBudget { is_certain: e.is_certain, overruns }
-    }
-
+    found = choose(problem, portfolio, demands, budgets, max_effort)
     if spending.overruns(portfolio, demands, found.purchases).is_empty() { return found }
     if shortlist.is_complete() { panic("the optimizer broke a budget") }
-    shortlist.extend(portfolio, demands, found.purchases)
+    shortlist.grow(portfolio, demands, found.purchases)
   }
 }
 

@@ -105,7 +105,11 @@ data Answers {
 
 // Makes `count` small worlds, and passes each through `vary`. Its plan has to be the cheapest of
 // all, and no plan may fit just if none does.
-fn compare_with_every_plan(count: u32, sizes: Sizes, vary: fn(World, u32) -> World) -> Answers {
+fn compare_with_every_plan(
+  count: u32,
+  sizes: ShortlistSizes,
+  vary: fn(World, u32) -> World,
+) -> Answers {
   var answers = Answers {}
   for seed in 0..count {
     usual = if seed % 3 == 0 { worlds.generate_near_caps(seed) } else { worlds.generate(seed) }
@@ -131,13 +135,17 @@ fn compare_with_every_plan(count: u32, sizes: Sizes, vary: fn(World, u32) -> Wor
 }
 
 test "with budgets, the answer is that of trying every plan" {
-  answers = compare_with_every_plan(600, Sizes {}, (world, seed) => model.with_budgets(world, seed))
+  answers = compare_with_every_plan(
+    600,
+    ShortlistSizes {},
+    (world, seed) => model.with_budgets(world, seed),
+  )
   expect answers.refused >= 50 and answers.changed_by_budgets >= 20
   expect answers.dearer_than_nothing > 0
 }
 
 test "with renewals, the answer is that of trying every plan" {
-  answers = compare_with_every_plan(200, Sizes {}, (usual, seed) => {
+  answers = compare_with_every_plan(200, ShortlistSizes {}, (usual, seed) => {
     world = worlds.with_renewals(usual, seed)
     if seed % 2 == 0 { model.with_budgets(world, seed) } else { world }
   })
@@ -146,7 +154,7 @@ test "with renewals, the answer is that of trying every plan" {
 }
 
 // The search starts with just one of each year's budgets.
-const one_at_a_time = Sizes { few: 0, batch: 1 }
+const one_at_a_time = ShortlistSizes { list_all_up_to: 0, first_batch: 1 }
 
 test "with a shortlist, the answer is that of trying every plan" {
   answers = compare_with_every_plan(400, one_at_a_time, (world, seed) => {
@@ -224,7 +232,7 @@ test "amounts of any size give a plan within budgets that have 1% to spare" {
   // The last few once gave no plan.
   seed = u32(each(List.filled_by(150, at => at) + [301, 334, 666, 849, 1002, 1138, 1312]))
   world = with_budgets_for_one_side(worlds.generate_extreme(seed), spare_percent: 1)
-  sizes = each(Sizes {}, one_at_a_time)
+  sizes = each(ShortlistSizes {}, one_at_a_time)
 
   // A search uses all of its effort, so only the few that need more are given it.
   plan = world.plan(300_000, sizes) catch OverBudget { is_certain: false, .. } {

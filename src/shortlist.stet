@@ -12,19 +12,52 @@ import ./relaxation { Blend }
 import ./search
 import ./spending
 
-pub data Sizes {
-  few: Int = 1000,    // The search is quick enough with this many budgets to be given them all.
-  batch: Batch = 10,  // Otherwise, up to this many of each year's are added at a time.
+// How many budgets are listed, at first and as the list grows.
+pub data ShortlistSizes {
+  list_all_up_to: Int = 1000,  // The search is quick enough with this many to be given them all.
+  first_batch: Batch = 10,
 }
 
+// The most of each year's budgets that are added at a time.
 pub type Batch = Int where it >= 1
 
 // `is_listed` has a flag for each of the portfolio's budgets.
 pub type Shortlist { is_listed: List<Bool>, batch: Batch }
 
-pub fn Shortlist.new(portfolio: Portfolio, sizes: Sizes) -> Shortlist {
-  count = portfolio.budgets.size
-  Shortlist { is_listed: List.filled(count, count <= sizes.few), batch: sizes.batch }
+// Starts with the budgets that matter most for these purchases, or with all of them if they're few.
+pub fn Shortlist.new(
+  portfolio: Portfolio,
+  demands: [Demand],
+  purchases: [Entry],
+  sizes: ShortlistSizes,
+) -> Shortlist {
+  proved require demand.covers(portfolio, demands)
+  claim if fails {
+    not is_within_caps(portfolio.fiscal, portfolio.commitment_entries())
+  }
+
+  are_few = portfolio.budgets.size <= sizes.list_all_up_to
+  is_listed = List.filled(portfolio.budgets.size, are_few)
+  var shortlist = Shortlist { is_listed, batch: sizes.first_batch }
+  if not are_few {
+    shortlist.add_tightest(portfolio, demands, purchases)
+    shortlist.add_until_fractions_fit(portfolio, demands)
+  }
+
+  shortlist
+}
+
+// Adds more, after a search whose purchases broke a budget that wasn't listed.
+pub fn Shortlist.grow(edit self, portfolio: Portfolio, demands: [Demand], purchases: [Entry]) {
+  proved require demand.covers(portfolio, demands)
+  claim if fails {
+    not is_within_caps(portfolio.fiscal, portfolio.commitment_entries())
+  }
+
+  // Each call costs another search, so it adds more than the last.
+  @batch *= 2
+  @add_tightest(portfolio, demands, purchases)
+  @add_until_fractions_fit(portfolio, demands)
 }
 
 pub fn Shortlist.is_complete(self) -> Bool { not @is_listed.has(false) }
@@ -40,60 +73,56 @@ pub fn Shortlist.budgets(self, portfolio: Portfolio) -> List<Budget> {
   listed
 }
 
-// Adds the budgets that are tightest for these purchases. It then adds any that the unrounded
-// optimum breaks, since finding that again is far quicker than another search.
-pub fn Shortlist.extend(edit self, portfolio: Portfolio, demands: [Demand], purchases: [Entry]) {
+// Adds each year's budgets that are tightest for these purchases, whether or not they're broken.
+fn Shortlist.add_tightest(edit self, portfolio: Portfolio, demands: [Demand], purchases: [Entry]) {
   proved require demand.covers(portfolio, demands)
-  claim if fails {
-    not is_within_caps(portfolio.fiscal, portfolio.commitment_entries())
-  }
 
-  if @is_complete() { return }
   excesses = spending.excesses(portfolio, demands, purchases).map(excess => F64(excess))
-  for year in by_year(portfolio) { _ = @add_tightest(year, excesses, above: -F64.infinity()) }
+  for positions in positions_by_year(portfolio) {
+    @add_batch(positions.filter(at => not @is_listed[at]), excesses)
+  }
+}
+
+// Adds the budgets that the unrounded optimum breaks, since finding that again is far quicker than
+// another search.
+fn Shortlist.add_until_fractions_fit(edit self, portfolio: Portfolio, demands: [Demand]) {
+  proved require demand.covers(portfolio, demands)
+
   while not @is_complete() {
     problem = Problem.new(portfolio, demands, @budgets(portfolio))
-    root = search.unrounded(problem) else break
-    blended = blended_excesses(portfolio, demands, problem, root.blends)
-    if not @add_broken(portfolio, blended) { break }
+    root = search.unrounded(problem) else return
+    excesses = blended_excesses(portfolio, demands, problem, root.blends)
+    broken_by_year =
+      positions_by_year(portfolio).map(positions => @broken_among(positions, excesses))
+    if broken_by_year.all(broken => broken.is_empty()) { return }
+    for broken in broken_by_year { @add_batch(broken, excesses) }
+  }
+}
+
+// Rounding error can leave a blend just over a listed budget, and over thousands that are like it.
+// So another only counts as broken if the blend is further over that.
+fn Shortlist.broken_among(self, positions: [Int], excesses: [F64]) -> List<Int> {
+  var noise = 0.0
+  for at in positions {
+    if @is_listed[at] { noise = max(noise, excesses[at]) }
   }
 
-  // Each call costs another search, so the next one adds more.
-  @batch *= 2
+  positions.filter(at => not @is_listed[at] and excesses[at] > noise)
+}
+
+// Adds a batch of the budgets at these positions, those with the largest excesses.
+fn Shortlist.add_batch(edit self, positions: [Int], excesses: [F64]) {
+  for at in positions.sorted_by(each => -excesses[each]).first_items(@batch) {
+    @is_listed[at] = true
+  }
 }
 
 // The positions of each fiscal year's budgets.
-fn by_year(portfolio: Portfolio) -> List<List<Int>> {
+fn positions_by_year(portfolio: Portfolio) -> List<List<Int>> {
   List
     .filled_by(portfolio.budgets.size, at => at)
     .group_by(at => portfolio.budgets[at].year)
     .values()
-}
-
-// Rounding error can leave a blend just over a listed budget, and over thousands that are like it.
-// So another only counts as broken if the blend is further over that. Returns false if none is.
-fn Shortlist.add_broken(edit self, portfolio: Portfolio, excesses: [F64]) -> Bool {
-  var has_grown = false
-  for year in by_year(portfolio) {
-    var noise = 0.0
-    for at in year {
-      if @is_listed[at] { noise = max(noise, excesses[at]) }
-    }
-
-    if @add_tightest(year, excesses, above: noise) { has_grown = true }
-  }
-
-  has_grown
-}
-
-// Adds a batch of these budgets, those with the largest excesses. Returns false if it adds none.
-fn Shortlist.add_tightest(edit self, positions: [Int], excesses: [F64], above: F64) -> Bool {
-  candidates = positions.filter(at => not @is_listed[at] and excesses[at] > above)
-  for at in candidates.sorted_by(each => -excesses[each]).first_items(@batch) {
-    @is_listed[at] = true
-  }
-
-  not candidates.is_empty()
 }
 
 // How far the blends are over each of the portfolio's budgets. Services' spending adds up, so this

@@ -5,7 +5,7 @@ import ./plan { Plan }
 import ./portfolio
 import ./problem { Problem }
 import ./search
-import ./shortlist { Sizes }
+import ./shortlist { ShortlistSizes }
 
 // Prices are in cents, and months are counted from the period's first, which is month 0.
 pub data Deal { term: Int, upfront: Int, monthly: Int }
@@ -379,7 +379,11 @@ pub fn World.problem(self) -> Problem {
   Problem.new(given, demand.read(given, @csv()), given.budgets)
 }
 
-pub fn World.plan(self, max_effort: Int = search.usual_effort, sizes: Sizes = Sizes {}) -> Plan {
+pub fn World.plan(
+  self,
+  max_effort: Int = search.usual_effort,
+  sizes: ShortlistSizes = ShortlistSizes {},
+) -> Plan {
   given = portfolio.read(@json())
   plan.make(given, demand.read(given, @csv()), max_effort, sizes)
 }
