@@ -1,8 +1,9 @@
 // What a list of purchases is expected to cost, and what it spends in a scenario. The claims use
 // these definitions, and the code doesn't, so they say nothing of how a plan is found.
 import ./contracts { price, servers_in }
-import ./curve { Curve, hour, shortfall }
+import ./curve { Curve, shortfall }
 import ./demand { Demand, Forecast }
+import ./hours { Millionths, Whole, millionths_per_hour }
 import ./ledger { Entry, billed_in }
 import ./money { cent }
 import ./months { year_start }
@@ -29,7 +30,7 @@ pub spec fn bought_for(service: Service, purchases: [Entry]) -> [Entry] {
 pub spec fn service_cost(
   service: Service,
   first_month: Int,
-  forecast: Forecast,
+  forecast: Forecast<Millionths>,
   purchases: [Entry],
 ) -> Int {
   rental = range_list(0, forecast.size).sum(at => {
@@ -90,13 +91,14 @@ pub spec fn service_rental(
   scenario: Int,
 ) -> Int {
   forecast = needed.by_scenario.get(scenario) else return 0
-  hours_rented(portfolio, service, forecast, purchases, year) * service.hourly_rate.units * hour
+  hours_rented(portfolio, service, forecast, purchases, year) * service.hourly_rate.units
+    * millionths_per_hour
 }
 
 pub spec fn hours_rented(
   portfolio: Portfolio,
   service: Service,
-  forecast: [Curve],
+  forecast: [Curve<Whole>],
   purchases: [Entry],
   year: Int,
 ) -> Int {

@@ -1,16 +1,14 @@
 // One service's demand in one month, as a curve over the number of committed servers.
 // The order of the hours doesn't affect what they cost, so only each level's frequency is kept.
 import ./contracts { Servers }
-import ./money
+import ./hours { Hours, Millionths, Whole, WholeHours, at_probability }
+import ./money { Probability }
 
-// Expected hours and server-hours are in millionths, which is a Probability's unit. A single
-// scenario's are whole.
-pub type Hours = i128
-
-pub const hour: Hours = 1_000_000
+// Hours in the unit of the histogram or the curve that holds them.
+type Count = i128
 
 // A number of servers, and the hours in which exactly that many are expected to be needed.
-pub type Level = MapEntry<Int, Hours>
+pub type Level = MapEntry<Int, Count>
 
 // The server-hours that demand is above the committed servers, and below them.
 pub spec fn shortfall(levels: [Level], committed: Int) -> Int {
@@ -22,30 +20,40 @@ pub spec fn surplus(levels: [Level], committed: Int) -> Int {
 }
 
 // The hours that demand is expected to spend at each level.
-pub type Histogram { pub readonly hours_at: Map<Int, Hours> = Map() }
+pub type Histogram<Unit> { pub readonly hours_at: Map<Int, Count> = Map() }
   claim every servers, hours in @hours_at { servers >= 0 and hours >= 0 }
 
-pub fn Histogram.new() -> Histogram {
+pub fn Histogram.new() -> Histogram<Unit> {
   claim result.hours_at.is_empty()
 
   Histogram {}
 }
 
-pub fn Histogram.add(edit self, demand: Servers, hours: Hours) {
+pub fn Histogram.add(edit self, demand: Servers, hours: Hours<Unit>) {
   require hours >= 0
   claim every servers: Int {
-    added = if servers == demand { hours } else { 0 }
+    added = if servers == demand { i128(hours) } else { 0 }
     (@hours_at.get(servers) else 0) == ((old @hours_at).get(servers) else 0) + added
   }
 
-  @hours_at.get_or_insert(demand, 0) += hours
+  @hours_at.get_or_insert(demand, 0) += i128(hours)
+}
+
+pub fn add_scenario(
+  edit expected: Histogram<Millionths>,
+  scenario: Histogram<Whole>,
+  probability: Probability,
+) {
+  for servers, count in scenario.hours_at {
+    expected.add(servers, at_probability(WholeHours(count), probability))
+  }
 }
 
 // Totals over the hours in which at least `servers` are needed.
-data Tail { servers: Int, hours: Hours, server_hours: Hours }
+data Tail { servers: Int, hours: Count, server_hours: Count }
 
 // `tails` has one item for each of the levels, from the highest down.
-pub type Curve { tails: List<Tail>, pub readonly levels: ProofOnly<List<Level>> }
+pub type Curve<Unit> { tails: List<Tail>, pub readonly levels: ProofOnly<List<Level>> }
   claim every level in @levels { level.key >= 0 and level.value >= 0 }
   claim every i in 0..@levels.size {
     every j in i..@levels.size { @levels[i].key >= @levels[j].key }
@@ -60,11 +68,11 @@ spec fn is_total(tail: Tail, levels: [Level]) -> Bool {
     and tail.server_hours == levels.sum(level => level.key * level.value)
 }
 
-pub fn Curve.new(histogram: Histogram) -> Curve {
+pub fn Curve.new(histogram: Histogram<Unit>) -> Curve<Unit> {
   claim is_permutation(result.levels, histogram.hours_at.entry_list())
 
   levels = histogram.hours_at.entry_list().sorted_by(level => -level.key)
-  var tails = List<Tail>(), hours: Hours = 0, server_hours: Hours = 0
+  var tails = List<Tail>(), hours: Count = 0, server_hours: Count = 0
   for done, level in levels {
     invariant tails.size == done
     invariant hours == levels[..done].sum(each => each.value)
@@ -98,29 +106,29 @@ pub fn Curve.peak(self) -> Int {
 
 // The hours in which the nth committed server is needed, and so the rental that it saves. This
 // never rises with n, which makes the cost curve convex. The optimizer depends on that.
-pub fn Curve.busy_hours(self, nth: Int) -> Hours {
-  claim result == shortfall(@levels, nth - 1) - shortfall(@levels, nth)
+pub fn Curve.busy_hours(self, nth: Int) -> Hours<Unit> {
+  claim i128(result) == shortfall(@levels, nth - 1) - shortfall(@levels, nth)
 
-  @tail(nth).hours
+  Hours<Unit>(@tail(nth).hours)
 }
 
 // The server-hours that have to be rented on top of the committed servers.
-pub fn Curve.rented(self, committed: Int) -> Hours {
-  claim result == shortfall(@levels, committed)
+pub fn Curve.rented(self, committed: Int) -> Hours<Unit> {
+  claim i128(result) == shortfall(@levels, committed)
 
   proof shortfall_from_totals(@levels, committed)
   above = @tail(committed)
-  above.server_hours - above.hours * committed
+  Hours<Unit>(above.server_hours - above.hours * committed)
 }
 
 // The server-hours in which a committed server has nothing to do.
-pub fn Curve.idle(self, committed: Int) -> Hours {
-  claim result == surplus(@levels, committed)
+pub fn Curve.idle(self, committed: Int) -> Hours<Unit> {
+  claim i128(result) == surplus(@levels, committed)
 
   proof surplus_from_totals(@levels, committed)
   whole = @tail(0)
-  used = whole.server_hours - @rented(committed)
-  whole.hours * committed - used
+  used = whole.server_hours - i128(@rented(committed))
+  Hours<Unit>(whole.hours * committed - used)
 }
 
 // The curve is convex: it never goes below the line through two neighboring points.
@@ -158,14 +166,16 @@ proof fn surplus_from_totals(levels: [Level], committed: Int) {
 type Few = Int where 0 <= it <= 9
 
 test "a curve agrees with adding up the hours one by one" (
-  hours: List<(Few, money.Probability)>,
+  hours: List<(Few, Probability)>,
   committed: Few,
 ) {
-  var histogram = Histogram.new()
-  for (demand, probability) in hours { histogram.add(demand, probability.units) }
+  var histogram = Histogram<Millionths>.new()
+  for (demand, probability) in hours { histogram.add(demand, at_probability(1, probability)) }
   curve = Curve.new(histogram)
-  expect curve.rented(committed) == hours.sum(((demand, p)) => max(demand - committed, 0) * p.units)
-  expect curve.idle(committed) == hours.sum(((demand, p)) => max(committed - demand, 0) * p.units)
+  expect i128(curve.rented(committed))
+    == hours.sum(((demand, p)) => max(demand - committed, 0) * p.units)
+  expect i128(curve.idle(committed))
+    == hours.sum(((demand, p)) => max(committed - demand, 0) * p.units)
   expect curve.busy_hours(committed + 1) == curve.rented(committed) - curve.rented(committed + 1)
   expect curve.rented(curve.peak()) == 0
 }

@@ -4,16 +4,17 @@ import csv
 import time
 import ./contracts { Servers }
 import ./curve { Curve, Histogram }
+import ./hours { Millionths, Whole }
 import ./months
 import ./portfolio { Invalid, Portfolio }
 
 const columns: List<Text> = ["scenario", "service", "from", "to"]
 
 // A service's curves, one for each of the period's months until it retires.
-pub type Forecast = List<Curve>
+pub type Forecast<Unit> = List<Curve<Unit>>
 
 // `expected` counts each scenario at its probability. `by_scenario` is in the portfolio's order.
-pub data Demand { expected: Forecast, by_scenario: List<Forecast> }
+pub data Demand { expected: Forecast<Millionths>, by_scenario: List<Forecast<Whole>> }
 
 pub spec fn is_complete(demand: Demand, scenario_count: Int, month_count: Int) -> Bool {
   demand.expected.size == month_count
@@ -142,7 +143,11 @@ fn check_retirement(portfolio: Portfolio, row: Row) {
 
 // One service's demand so far. `days` are those that have to be covered, and `is_given` has a flag
 // for each of them in each scenario. `histograms` is by month, and then by scenario.
-type Tally { days: List<time.Date>, is_given: List<List<Bool>>, histograms: List<List<Histogram>> }
+type Tally {
+  days: List<time.Date>,
+  is_given: List<List<Bool>>,
+  histograms: List<List<Histogram<Whole>>>,
+}
 
 fn Tally.new(portfolio: Portfolio, month_count: Int) -> Tally {
   claim result.histograms.size == month_count
@@ -154,7 +159,8 @@ fn Tally.new(portfolio: Portfolio, month_count: Int) -> Tally {
   }
 
   is_given = List.filled(portfolio.scenarios.size, List.filled(days.size, false))
-  histograms = List.filled(month_count, List.filled(portfolio.scenarios.size, Histogram.new()))
+  histograms =
+    List.filled(month_count, List.filled(portfolio.scenarios.size, Histogram<Whole>.new()))
   Tally { days, is_given, histograms }
 }
 
@@ -198,12 +204,10 @@ fn Tally.demand(self, portfolio: Portfolio) -> Demand {
   }
 }
 
-fn expected_curve(portfolio: Portfolio, by_scenario: [Histogram]) -> Curve {
-  var expected = Histogram.new()
+fn expected_curve(portfolio: Portfolio, by_scenario: [Histogram<Whole>]) -> Curve<Millionths> {
+  var expected = Histogram<Millionths>.new()
   for at, scenario in portfolio.scenarios {
-    for servers, hours in by_scenario[at].hours_at {
-      expected.add(servers, hours * scenario.probability.units)
-    }
+    curve.add_scenario(edit expected, by_scenario[at], scenario.probability)
   }
 
   Curve.new(expected)

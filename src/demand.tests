@@ -1,5 +1,7 @@
 import random
-import ./curve { hour }
+import ./hours { ExpectedHours, Hours, WholeHours }
+
+const hour = ExpectedHours(1_000_000)
 
 // February 2028 has 29 days, and the service retires a month before the period ends.
 const sample = `
@@ -11,7 +13,7 @@ const sample = `
   `
 
 // Reads these rows after one that gives the low scenario no demand at all.
-fn forecast(rows: Str) -> Forecast {
+fn forecast(rows: Str) -> Forecast<Millionths> {
   text = "scenario,service,from,to,servers\nlow,web,2028-02-01,2028-03-31,0\n{rows}"
   read(portfolio.read(sample), text)[0].expected
 }
@@ -135,8 +137,8 @@ fn random_stretches(edit rng: random.Rng) -> List<Stretch> {
 test "however the rows are cut, every hour counts once, at its probability" (seed: u32) {
   var rng = random.new(seed)
   stretches = random_stretches(edit rng)
-  var hours_at = List.filled(2, List.filled(6, i128(0)))
-  var by_scenario = List.filled(2, hours_at)
+  var hours_at = List.filled(2, List.filled(6, ExpectedHours(0)))
+  var by_scenario = List.filled(2, List.filled(2, List.filled(6, WholeHours(0))))
   for stretch in stretches {
     weight = if stretch.scenario == "low" { 3 * hour / 4 } else { hour / 4 }
     for at in 0..24 * (stretch.to - stretch.from + 1) {
@@ -153,7 +155,7 @@ test "however the rows are cut, every hour counts once, at its probability" (see
   expect found.by_scenario.map(curves => hours_at_each_level(curves)) == by_scenario
 }
 
-fn hours_at_each_level(curves: Forecast) -> List<List<i128>> {
+fn hours_at_each_level<Unit>(curves: Forecast<Unit>) -> List<List<Hours<Unit>>> {
   curves.map(curve => {
     List.filled_by(6, servers => curve.busy_hours(servers) - curve.busy_hours(servers + 1))
   })
@@ -197,7 +199,8 @@ test "each of many scenarios is required, and counts at its own probability" {
     Stretch { scenario: "{millionths[at]}", from: 0, to: 120, pattern: [Int(at == busy)] }
   })
 
-  expect read(given, file_of(stretches))[0].expected[0].rented(0) == 29 * 24 * millionths[busy]
+  expect read(given, file_of(stretches))[0].expected[0].rented(0)
+    == ExpectedHours(29 * 24 * millionths[busy])
   missing = stretches.remove(busy).scenario
   expect read(given, file_of(stretches)) fails Invalid {
     message: "there is no demand for web on 2028-02-01 in the scenario {missing}",

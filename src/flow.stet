@@ -23,7 +23,7 @@ pub type Charge = Cost where it >= 0
 // What a mix is charged for.
 pub data Tariff {
   charges: List<Cost>,   // For a server on each option.
-  hourly: List<Charge>,  // For a rented server-hour that counts toward each limit.
+  hourly: List<Charge>,  // For a whole rented server-hour that counts toward each limit.
   counts_cost: Bool,     // The expected rental is charged too.
 }
 
@@ -209,7 +209,7 @@ fn savings(market: Market, tariff: Tariff, capacity: [Int], beyond: Int) -> List
         saving == before[month] + if month < meter.from + at { more } else { 0 }
       }
 
-      saved[meter.from + at] += curve.busy_hours(capacity[meter.from + at] + beyond) * charge
+      saved[meter.from + at] += i128(curve.busy_hours(capacity[meter.from + at] + beyond)) * charge
     }
   }
 

@@ -2,8 +2,9 @@
 // expected to cost.
 import ./contracts { Contract, Servers, billed_between, price }
 import ./costs { is_in_year, servers_bought, service_cost }
-import ./curve { Curve, Hours, hour, shortfall }
+import ./curve { Curve, shortfall }
 import ./demand { Demand, Forecast }
+import ./hours { Millionths, Whole, WholeHours, expected_rental, millionths_per_hour, whole_rental }
 import ./ledger { Entry }
 import ./money { Cents, Cost, cent }
 import ./months { FiscalCalendar, Month, year_start }
@@ -13,7 +14,7 @@ import ./portfolio { Portfolio, Service, already_committed }
 pub data Limit { year: Int, scenario: Int? }
 
 // The demand whose rental counts toward a limit, in each month from `from` on. A cap has none.
-pub data Meter { from: Int, curves: List<Curve> }
+pub data Meter { from: Int, curves: List<Curve<Whole>> }
 
 // An offer taken up in one particular month.
 pub data Option {
@@ -29,7 +30,7 @@ pub type Mix = List<Int>
 pub type Market {
   pub readonly service: Service,
   pub readonly first_month: Month,
-  pub readonly forecast: Forecast,
+  pub readonly forecast: Forecast<Millionths>,
   pub readonly existing: List<Int>,  // The servers already committed in each month of the forecast.
   pub readonly options: List<Option>,
   pub readonly meters: List<Meter>,  // One for each limit.
@@ -209,7 +210,7 @@ pub spec fn mix_cost(market: Market, mix: [Int]) -> Int {
   over_mix(market.options, mix, option => price(option.contract)) * cent + mix_rental(market, mix)
 }
 
-// The rented server-hours that count toward a limit.
+// The whole rented server-hours that count toward a limit.
 pub spec fn metered_in(market: Market, limit: Int, month: Int, committed: Int) -> Int {
   claim result >= 0
 
@@ -236,7 +237,7 @@ pub spec fn spent(market: Market, mix: [Int], limit: Int) -> Int {
   claim result >= paid(market.options, mix, limit) * cent
 
   paid(market.options, mix, limit) * cent
-    + metered(market, mix, limit) * market.service.hourly_rate.units * hour
+    + metered(market, mix, limit) * market.service.hourly_rate.units * millionths_per_hour
 }
 
 // The committed servers in each month of the forecast, old and new.
@@ -265,7 +266,7 @@ pub fn Market.rental(self, month: Int, committed: Int) -> Cost {
   require 0 <= month < @forecast.size
   claim result == rental_in(self, month, committed)
 
-  @forecast[month].rented(committed) * @service.hourly_rate.units
+  expected_rental(@forecast[month].rented(committed), @service.hourly_rate)
 }
 
 // The rental that the nth committed server saves in a month.
@@ -273,7 +274,7 @@ pub fn Market.saving(self, month: Int, nth: Int) -> Cost {
   require 0 <= month < @forecast.size
   claim result == rental_in(self, month, nth - 1) - rental_in(self, month, nth)
 
-  @forecast[month].busy_hours(nth) * @service.hourly_rate.units
+  expected_rental(@forecast[month].busy_hours(nth), @service.hourly_rate)
 }
 
 // The whole price of the new contracts, plus the expected rental. Existing commitments are left
@@ -326,22 +327,22 @@ pub fn Market.payments(self, mix: Mix, limit_count: Int) -> List<Cents> {
   totals
 }
 
-pub fn Market.metered_hours(self, mix: Mix, limit_count: Int) -> List<Hours> {
+pub fn Market.metered_hours(self, mix: Mix, limit_count: Int) -> List<WholeHours> {
   require mix.size == @options.size, limit_count == @meters.size
   claim result.size == limit_count
-  claim every limit, hours in result { hours == metered(self, mix, limit) }
+  claim every limit, hours in result { i128(hours) == metered(self, mix, limit) }
 
   capacity = @capacity(mix)
   List.filled_by(limit_count, limit => @rented_toward(limit, capacity))
 }
 
-fn Market.rented_toward(self, limit: Int, capacity: [Int]) -> Hours {
-  claim result
+fn Market.rented_toward(self, limit: Int, capacity: [Int]) -> WholeHours {
+  claim i128(result)
     == range_list(0, capacity.size).sum(month => metered_in(self, limit, month, capacity[month]))
 
   meter = @meters[limit]
   if meter.curves.is_empty() { return 0 }
-  var hours: Hours = 0
+  var hours: WholeHours = 0
   for month, committed in capacity {
     if meter.curves.get(month - meter.from) is some(curve) { hours += curve.rented(committed) }
   }
@@ -349,8 +350,9 @@ fn Market.rented_toward(self, limit: Int, capacity: [Int]) -> Hours {
   hours
 }
 
-// What it costs to rent this many whole server-hours.
-pub fn Market.rental_for(self, hours: Hours) -> Cost { hours * @service.hourly_rate.units * hour }
+pub fn Market.rental_for(self, hours: WholeHours) -> Cost {
+  whole_rental(hours, @service.hourly_rate)
+}
 
 pub fn Market.spending(self, mix: Mix, limit_count: Int) -> List<Cost> {
   claim result.size == limit_count

@@ -17,6 +17,15 @@ pub type Cost = i128
 
 pub const cent: Cost = 10_000_000_000
 
+// A Probability of 1, in its units.
+const certainty = 1_000_000
+
+// One scenario's share of an expected cost. It's exact for a cost in whole millionths of a dollar,
+// such as the rental for whole hours.
+pub fn expected_share(cost: Cost, probability: Probability) -> Cost {
+  cost / certainty * probability.units
+}
+
 pub fn nearest_cents(cost: Cost) -> Cents { (cost + cent / 2).floor_div(cent) }
 
 pub fn cents_rounded_up(cost: Cost) -> Cents { (cost + cent - 1).floor_div(cent) }
@@ -27,6 +36,7 @@ pub fn text(amount: Cents) -> Text {
   "{sign}{(amount.abs() / 100).text().with_commas()}.{Int(amount.abs() % 100).zero_pad(2)}"
 }
 
+expect expected_share(8 * cent, 0.25) == 2 * cent
 expect text(0) == "0.00"
 expect text(123_456_705) == "1,234,567.05"
 expect text(-5) == "-0.05"

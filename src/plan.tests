@@ -1,9 +1,12 @@
 // Checks whole plans against the slow model.
-import ./curve { hour }
+import ./hours { ExpectedHours }
 import ./model { due_in, expected_cost, is_legal, over_hours, purchases_in }
 import ./reference { in_cents }
 import ./worlds { World }
 import ./report
+
+// The model counts hours at their percentages.
+const hundredth_hour = ExpectedHours(10_000)
 
 fn cheapest_by_trying_all(world: World) -> Cost {
   costs_of_legal_plans(world).min() else panic("buying nothing is legal")
@@ -35,9 +38,9 @@ test "a plan is legal, and its figures match the model's" (seed: u32) {
   expect plan.cost_without_purchases == expected_cost(world, [])
   expect plan.cost <= plan.cost_without_purchases
   idle = over_hours(world, purchases, (_, needed, have) => max(have - needed, 0))
-  expect plan.usage.sum(month => month.idle) == hour / 100 * idle
+  expect plan.usage.sum(month => month.idle) == hundredth_hour * idle
   available = over_hours(world, purchases, (_, _, have) => have)
-  expect plan.usage.sum(month => month.available) == hour / 100 * available
+  expect plan.usage.sum(month => month.available) == hundredth_hour * available
 }
 
 test "no legal plan beats the unrounded optimum, or saves a cent on the one that's found" {

@@ -9,10 +9,10 @@
 part proofs/relaxation
 
 import ./contracts
-import ./curve { Hours, hour }
 import ./flow {
   Bounds, Charge, Rival, Tariff, charged, charged_rental, is_unbeaten, is_within, metered_charges,
 }
+import ./hours { WholeHours }
 import ./market {
   Market, Mix, Option, due_on, metered, metered_in, mix_cost, mix_rental, over_mix, paid,
   servers_added, spent,
@@ -63,7 +63,7 @@ pub spec fn has_no_plan(problem: Problem, bounds: [Bounds]) -> Bool {
 pub type LimitPrice = Charge
 
 // A mix, with its cost, and the payments and rented server-hours that count toward each limit.
-data Proposal { mix: Mix, cost: Cost, payments: List<Cents>, hours: List<Hours> }
+data Proposal { mix: Mix, cost: Cost, payments: List<Cents>, hours: List<WholeHours> }
 
 // A market's proposals so far. The first buys the least that its bounds allow.
 data Pool { bounds: Bounds, proposals: List<Proposal> }
@@ -208,22 +208,19 @@ fn hourly_charges(market: Market, prices: [LimitPrice]) -> List<Charge> {
 fn Proposal.priced(self, prices: [LimitPrice], hourly: [Charge], counts_cost: Bool) -> Cost? {
   claim if result is some(priced) { priced == priced_figures(self, prices, hourly, counts_cost) }
 
-  charges =
-    try (try checked_worth(@payments, prices)).checked_add(try checked_worth(@hours, hourly))
+  for_payments = try checked_worth(prices, limit => @payments[limit])
+  for_hours = try checked_worth(hourly, limit => i128(@hours[limit]))
+  charges = try for_payments.checked_add(for_hours)
   if counts_cost { @cost.checked_add(charges) } else { charges }
 }
 
-fn checked_worth(amounts: [i128], prices: [LimitPrice]) -> Cost? {
-  require amounts.size == prices.size
-  claim if result is some(total) {
-    total == at_prices(prices, limit => amounts.get(limit) else 0)
-  }
+fn checked_worth(prices: [LimitPrice], amount_for: fn(Int) -> i128) -> Cost? {
+  claim if result is some(total) { total == at_prices(prices, limit => amount_for(limit)) }
 
   var total: Cost = 0
-  for limit, amount in amounts {
-    if amount != 0 {
-      total = try total.checked_add(try amount.checked_mul(prices[limit]))
-    }
+  for limit, price in prices {
+    amount = amount_for(limit)
+    if amount != 0 { total = try total.checked_add(try amount.checked_mul(price)) }
   }
 
   total

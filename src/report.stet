@@ -1,7 +1,7 @@
 // The plan as text.
 import unicode { Align }
 import ./contracts { Contract }
-import ./curve { Hours, hour }
+import ./hours { ExpectedHours, nearest_whole }
 import ./ledger { Entry, Ledger }
 import ./money { Cents, nearest_cents }
 import ./months
@@ -152,13 +152,13 @@ fn usage_figures(usage: [Usage]) -> List<Text> {
   idle = usage.sum(month => month.idle)
   [
     hours_text(idle),
-    percent(idle, usage.sum(month => month.available)),
+    percent(i128(idle), i128(usage.sum(month => month.available))),
     hours_text(usage.sum(month => month.rented)),
     money.text(nearest_cents(usage.sum(month => month.rental))),
   ]
 }
 
-fn hours_text(hours: Hours) -> Text { ((hours + hour / 2) / hour).text().with_commas() }
+fn hours_text(hours: ExpectedHours) -> Text { i128(nearest_whole(hours)).text().with_commas() }
 
 fn percent(part: i128, whole: i128) -> Text {
   if whole == 0 { return "-" }

@@ -2,8 +2,8 @@
 import ./costs {
   all_committed, hours_rented, keeps_budgets, scenario_rental, servers_bought, spent_in,
 }
-import ./curve { Hours, hour }
 import ./demand { Demand, Forecast }
+import ./hours { Whole, WholeHours, whole_rental }
 import ./ledger { Entry, billed_in }
 import ./money { Cap, Cents, Cost, cent }
 import ./portfolio { Portfolio, Service }
@@ -42,9 +42,7 @@ pub fn rows(portfolio: Portfolio, demands: [Demand], purchases: [Entry]) -> List
       rental = rental_in(portfolio, demands, capacities, year, at)
       budget = budgets.get((year, at))
       all.push(Spending { ..expected, scenario: scenario.name, rental, budget })
-
-      // A scenario rents whole hours, so this division is exact.
-      expected.rental += rental / hour * scenario.probability.units
+      expected.rental += money.expected_share(rental, scenario.probability)
     }
 
     all.push(expected)
@@ -176,21 +174,26 @@ fn rental_in(
     }
 
     hours = rented_in(portfolio, demands[at].by_scenario[scenario], capacities[at], year)
-    rental += hours * service.hourly_rate.units * hour
+    rental += whole_rental(hours, service.hourly_rate)
   }
 
   rental
 }
 
-fn rented_in(portfolio: Portfolio, forecast: Forecast, capacity: Capacity, year: Int) -> Hours {
+fn rented_in(
+  portfolio: Portfolio,
+  forecast: Forecast<Whole>,
+  capacity: Capacity,
+  year: Int,
+) -> WholeHours {
   claim every service: Service, purchases: List<Entry> {
     if is_capacity(capacity, portfolio, service, purchases) {
-      result == hours_rented(portfolio, service, forecast, purchases, year)
+      i128(result) == hours_rented(portfolio, service, forecast, purchases, year)
     }
   }
 
   from = portfolio.fiscal.calendar.first_month(year) - portfolio.first_month
-  var hours: Hours = 0
+  var hours: WholeHours = 0
   for at, curve in forecast {
     if from <= at < from + 12 { hours += curve.rented(capacity[at]) }
   }

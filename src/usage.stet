@@ -1,5 +1,5 @@
 // The table of idle capacity: how much of each month's committed servers a plan is expected to use.
-import ./curve { Hours, hour }
+import ./hours { ExpectedHours, WholeHours, certain }
 import ./market { Market, Mix }
 import ./money { Cost }
 import ./months { Month }
@@ -10,9 +10,9 @@ pub data Usage {
   service: Text,
   month: Month,
   committed: Int,
-  available: Hours,
-  idle: Hours,
-  rented: Hours,
+  available: ExpectedHours,
+  idle: ExpectedHours,
+  rented: ExpectedHours,
   rental: Cost,
 }
 
@@ -47,6 +47,6 @@ fn usage_of(portfolio: Portfolio, market: Market, mix: Mix) -> List<Usage> {
 }
 
 fn idle_month(service: Str, month: Month, committed: Int) -> Usage {
-  available = hour * 24 * months.in_calendar(month).last_day().day * committed
+  available = certain(WholeHours(24 * months.in_calendar(month).last_day().day) * committed)
   Usage { service, month, committed, available, idle: available, rented: 0, rental: 0 }
 }

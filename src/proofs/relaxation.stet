@@ -44,7 +44,7 @@ spec fn has_true_figures(proposal: Proposal, market: Market, limit_count: Int) -
     and every limit, total in proposal.payments {
       total == paid(market.options, proposal.mix, limit)
     }
-    and every limit, hours in proposal.hours { hours == metered(market, proposal.mix, limit) }
+    and every limit, hours in proposal.hours { i128(hours) == metered(market, proposal.mix, limit) }
 }
 
 spec fn priced_figures(
@@ -55,7 +55,7 @@ spec fn priced_figures(
 ) -> Int {
   counted(counts_cost, proposal.cost)
     + at_prices(prices, limit => proposal.payments.get(limit) else 0)
-    + at_prices(hourly, limit => proposal.hours.get(limit) else 0)
+    + at_prices(hourly, limit => i128(proposal.hours.get(limit) else 0))
 }
 
 proof fn figures_are_priced(
@@ -69,7 +69,7 @@ proof fn figures_are_priced(
   claim priced_figures(proposal, prices, hourly, counts_cost)
     == priced_cost(market, prices, counts_cost, proposal.mix)
 
-  prove at_prices(hourly, limit => proposal.hours.get(limit) else 0)
+  prove at_prices(hourly, limit => i128(proposal.hours.get(limit) else 0))
     == priced_hours(market, prices, proposal.mix)
 }
 
