@@ -7,7 +7,7 @@
 part proofs/flow
 
 import ./curve { above_its_slopes, shortfall }
-import ./market { Market, Mix, Option, is_enough, metered_in, rental_in, servers_added, serves }
+import ./market { Market, Mix, Option, is_enough, metered_in, month_rental, servers_added, serves }
 import ./money { Cost }
 
 // The fewest and the most servers that each option may have.
@@ -30,7 +30,7 @@ pub data Tariff {
 pub spec fn charged_in(market: Market, tariff: Tariff, month: Int, committed: Int) -> Int {
   require 0 <= month < market.forecast.size
 
-  expected = if tariff.counts_cost { rental_in(market, month, committed) } else { 0 }
+  expected = if tariff.counts_cost { month_rental(market, month, committed) } else { 0 }
   expected + metered_charges(market, tariff.hourly, month, committed)
 }
 
@@ -45,7 +45,7 @@ pub spec fn charged_rental(market: Market, tariff: Tariff, mix: [Int]) -> Int {
       market,
       tariff,
       month,
-      market.existing[month] + servers_added(market.options, mix, month),
+      market.already_committed[month] + servers_added(market.options, mix, month),
     )
   })
 }

@@ -1,11 +1,11 @@
 // The payments that a set of contracts commits the department to. Every plan is printed from a
 // Ledger, and a Ledger that breaks a cap can't be made.
 import ./contracts { Contract, billed_between, paid_only_while_running }
-import ./money { Cap, Cents }
+import ./money { LimitAmount, Cents }
 import ./months { FiscalCalendar }
 
 // `caps` is keyed by fiscal year. A year that isn't in it has no cap.
-pub data FiscalRules { calendar: FiscalCalendar, caps: Map<Int, Cap> }
+pub data FiscalRules { calendar: FiscalCalendar, caps: Map<Int, LimitAmount> }
 
 // Only a new contract is the planner's choice. The others follow from the portfolio.
 pub type Status = existing | renewal | new

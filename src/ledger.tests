@@ -1,7 +1,7 @@
 import ./contracts { Offer }
 
 // Three servers from July 2027 pay 390.93 in the fiscal year 2027, and 272.70 in 2028.
-fn ledger_capped_at(year: Int, cap: Cap) -> Ledger {
+fn ledger_capped_at(year: Int, cap: LimitAmount) -> Ledger {
   offer = Offer { name: "1-year", term_months: 12, upfront: 100.01, monthly: 10.10 }
   contract = Contract { offer, start: 2027 * 12 + 6, servers: 3 }
   fiscal = FiscalRules {

@@ -31,7 +31,8 @@ pub type Market {
   pub readonly service: Service,
   pub readonly first_month: Month,
   pub readonly forecast: Forecast<Millionths>,
-  pub readonly existing: List<Int>,  // The servers already committed in each month of the forecast.
+  // By month of the forecast, with renewals.
+  pub readonly already_committed: List<Int>,
   pub readonly options: List<Option>,
   pub readonly meters: List<Meter>,  // One for each limit.
 }
@@ -40,8 +41,10 @@ pub type Market {
     every due in option.payments { due >= 0 }
   }
   claim every meter in @meters { 0 <= meter.from <= @forecast.size - meter.curves.size }
-  claim @existing.size == @forecast.size
-  claim every at, servers in @existing { servers == already_committed(@service, @first_month + at) }
+  claim @already_committed.size == @forecast.size
+  claim every at, servers in @already_committed {
+    servers == already_committed(@service, @first_month + at)
+  }
 
 pub spec fn serves_its_term(option: Option, first_month: Int, month_count: Int) -> Bool {
   option.contract.servers == 1
@@ -155,9 +158,16 @@ pub fn Market.new(
     Option { contract, from, to, payments }
   })
 
-  existing = List.filled_by(forecast.size, at => service.committed_in(portfolio.first_month + at))
+  committed = List.filled_by(forecast.size, at => service.committed_in(portfolio.first_month + at))
   meters = limits.map(limit => Meter.new(portfolio, needed, limit))
-  Market { service, first_month: portfolio.first_month, forecast, existing, options, meters }
+  Market {
+    service,
+    first_month: portfolio.first_month,
+    forecast,
+    already_committed: committed,
+    options,
+    meters,
+  }
 }
 
 fn Meter.new(portfolio: Portfolio, needed: Demand, limit: Limit) -> Meter {
@@ -194,7 +204,7 @@ pub spec fn paid(options: [Option], mix: [Int], limit: Int) -> Int {
 
 pub spec fn due_on(option: Option, limit: Int) -> Int { option.payments.get(limit) else 0 }
 
-pub spec fn rental_in(market: Market, month: Int, committed: Int) -> Int {
+pub spec fn month_rental(market: Market, month: Int, committed: Int) -> Int {
   require 0 <= month < market.forecast.size
 
   shortfall(market.forecast[month].levels, committed) * market.service.hourly_rate.units
@@ -202,7 +212,11 @@ pub spec fn rental_in(market: Market, month: Int, committed: Int) -> Int {
 
 pub spec fn mix_rental(market: Market, mix: [Int]) -> Int {
   range_list(0, market.forecast.size).sum(month => {
-    rental_in(market, month, market.existing[month] + servers_added(market.options, mix, month))
+    month_rental(
+      market,
+      month,
+      market.already_committed[month] + servers_added(market.options, mix, month),
+    )
   })
 }
 
@@ -227,7 +241,7 @@ pub spec fn metered(market: Market, mix: [Int], limit: Int) -> Int {
       market,
       limit,
       month,
-      market.existing[month] + servers_added(market.options, mix, month),
+      market.already_committed[month] + servers_added(market.options, mix, month),
     )
   })
 }
@@ -245,13 +259,13 @@ pub fn Market.capacity(self, mix: Mix) -> List<Int> {
   require mix.size == @options.size
   claim result.size == @forecast.size
   claim every month, servers in result {
-    servers == @existing[month] + servers_added(@options, mix, month)
+    servers == @already_committed[month] + servers_added(@options, mix, month)
   }
 
-  var capacity = copy @existing
+  var capacity = copy @already_committed
   for at, servers in mix {
     invariant every month, total in capacity {
-      total == @existing[month] + servers_added(@options, mix[..at], month)
+      total == @already_committed[month] + servers_added(@options, mix[..at], month)
     }
 
     if servers == 0 { continue }
@@ -264,7 +278,7 @@ pub fn Market.capacity(self, mix: Mix) -> List<Int> {
 // The expected cost of renting what the committed servers can't serve in a month.
 pub fn Market.rental(self, month: Int, committed: Int) -> Cost {
   require 0 <= month < @forecast.size
-  claim result == rental_in(self, month, committed)
+  claim result == month_rental(self, month, committed)
 
   expected_rental(@forecast[month].rented(committed), @service.hourly_rate)
 }
@@ -272,7 +286,7 @@ pub fn Market.rental(self, month: Int, committed: Int) -> Cost {
 // The rental that the nth committed server saves in a month.
 pub fn Market.saving(self, month: Int, nth: Int) -> Cost {
   require 0 <= month < @forecast.size
-  claim result == rental_in(self, month, nth - 1) - rental_in(self, month, nth)
+  claim result == month_rental(self, month, nth - 1) - month_rental(self, month, nth)
 
   expected_rental(@forecast[month].busy_hours(nth), @service.hourly_rate)
 }
@@ -293,8 +307,13 @@ pub fn Market.cost(self, mix: Mix) -> Cost {
   spec prices = cost
   for month, committed in @capacity(mix) {
     invariant cost
-      == prices + range_list(0, month)
-        .sum(each => rental_in(self, each, @existing[each] + servers_added(@options, mix, each)))
+      == prices + range_list(0, month).sum(
+        each => month_rental(
+          self,
+          each,
+          @already_committed[each] + servers_added(@options, mix, each),
+        )
+      )
 
     cost += @rental(month, committed)
   }
@@ -367,9 +386,9 @@ pub fn Market.spending(self, mix: Mix, limit_count: Int) -> List<Cost> {
 pub spec fn is_enough(market: Market, option: Option, servers: Int) -> Bool {
   servers >= 0 and every month, curve in market.forecast {
     if option.from <= month < option.to {
-      every level in curve.levels { level.key <= market.existing[month] + servers }
+      every level in curve.levels { level.key <= market.already_committed[month] + servers }
         and every meter in market.meters {
-          is_covered(meter, month, market.existing[month] + servers)
+          is_covered(meter, month, market.already_committed[month] + servers)
         }
     }
   }
@@ -387,7 +406,7 @@ pub fn Market.most_useful(self, option: Option) -> Int {
 
   var most = 0
   for month in option.from..option.to {
-    most = max(most, @forecast[month].peak() - @existing[month])
+    most = max(most, @forecast[month].peak() - @already_committed[month])
   }
 
   for meter in @meters { most = max(most, @most_metered(option, meter)) }
@@ -395,13 +414,13 @@ pub fn Market.most_useful(self, option: Option) -> Int {
 }
 
 fn Market.most_metered(self, option: Option, meter: Meter) -> Int {
-  claim every month, existing in @existing {
-    if option.from <= month < option.to { is_covered(meter, month, existing + result) }
+  claim every month, held in @already_committed {
+    if option.from <= month < option.to { is_covered(meter, month, held + result) }
   }
 
   var most = 0
   for month in max(option.from, meter.from)..min(option.to, meter.from + meter.curves.size) {
-    most = max(most, meter.curves[month - meter.from].peak() - @existing[month])
+    most = max(most, meter.curves[month - meter.from].peak() - @already_committed[month])
   }
 
   most

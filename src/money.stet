@@ -6,7 +6,7 @@ pub type Chance = Decimal(6)
 
 // These ranges are far above any real price. They keep the optimizer's sums inside an i128.
 pub type Price = Dollars where 0 <= it <= 10_000_000
-pub type Cap = Dollars where 0 <= it <= 1_000_000_000_000
+pub type LimitAmount = Dollars where 0 <= it <= 1_000_000_000_000  // A cap or a budget.
 pub type HourlyRate = Rate where 0 <= it <= 10_000
 pub type Probability = Chance where 0 <= it <= 1
 

@@ -53,9 +53,9 @@ pub fn make(
 ) -> Plan uses nothing {
   proved require demand.covers(portfolio, demands)
   claim (fails OverCap { .. })
-    == not is_within_caps(portfolio.fiscal, portfolio.commitment_entries())
+    == not is_within_caps(portfolio.fiscal, portfolio.existing_and_renewals())
   claim if succeeds { identical(result.ledger.fiscal, portfolio.fiscal) }
-  claim if succeeds { given_in(result.ledger) == portfolio.commitment_entries() }
+  claim if succeeds { given_in(result.ledger) == portfolio.existing_and_renewals() }
   claim if succeeds { are_allowed(portfolio, new_in(result.ledger)) }
   claim if succeeds {
     result.cost == plan_cost(portfolio, demands, new_in(result.ledger))
@@ -122,7 +122,7 @@ data Choice {
 }
 
 // Its figures are true of the plans that keep these budgets.
-spec fn is_sound(
+spec fn figures_hold(
   choice: Choice,
   portfolio: Portfolio,
   demands: [Demand],
@@ -144,7 +144,7 @@ fn choose(
   max_effort: Int,
 ) -> Choice {
   proved require is_problem_for(problem, portfolio, demands, budgets)
-  claim if succeeds { is_sound(result, portfolio, demands, budgets) }
+  claim if succeeds { figures_hold(result, portfolio, demands, budgets) }
   claim if fails search.NoPlan { is_certain: true } { has_no_plan(portfolio, demands, budgets) }
   claim if are_legal(portfolio, demands, budgets, []) {
     succeeds and result.cost <= plan_cost(portfolio, demands, [])
@@ -178,10 +178,10 @@ fn within_budgets(
   sizes: ShortlistSizes,
 ) -> Choice {
   proved require demand.covers(portfolio, demands)
-  proved require is_sound(usual, portfolio, demands, [])
+  proved require figures_hold(usual, portfolio, demands, [])
   claim (fails OverCap { .. })
-    == not is_within_caps(portfolio.fiscal, portfolio.commitment_entries())
-  claim if succeeds { is_sound(result, portfolio, demands, portfolio.budgets) }
+    == not is_within_caps(portfolio.fiscal, portfolio.existing_and_renewals())
+  claim if succeeds { figures_hold(result, portfolio, demands, portfolio.budgets) }
   claim if succeeds {
     keeps_budgets(portfolio, demands, portfolio.budgets, result.purchases)
   }
@@ -218,9 +218,9 @@ fn with_floor_for(
   take usual: Choice,
 ) -> Choice {
   proved require demand.covers(portfolio, demands)
-  proved require is_sound(usual, portfolio, demands, [])
-  claim succeeds == is_within_caps(portfolio.fiscal, portfolio.commitment_entries())
-  claim if succeeds { is_sound(result, portfolio, demands, budgets) }
+  proved require figures_hold(usual, portfolio, demands, [])
+  claim succeeds == is_within_caps(portfolio.fiscal, portfolio.existing_and_renewals())
+  claim if succeeds { figures_hold(result, portfolio, demands, budgets) }
   claim if succeeds {
     result.purchases == (old usual).purchases and result.cost == (old usual).cost
   }
@@ -242,8 +242,8 @@ fn choose_with_shortlist(
 ) -> Choice {
   proved require demand.covers(portfolio, demands)
   claim (fails OverCap { .. })
-    == not is_within_caps(portfolio.fiscal, portfolio.commitment_entries())
-  claim if succeeds { is_sound(result, portfolio, demands, portfolio.budgets) }
+    == not is_within_caps(portfolio.fiscal, portfolio.existing_and_renewals())
+  claim if succeeds { figures_hold(result, portfolio, demands, portfolio.budgets) }
   claim if succeeds {
     keeps_budgets(portfolio, demands, portfolio.budgets, result.purchases)
   }
@@ -298,13 +298,13 @@ spec fn given_in(ledger: Ledger) -> [Entry] {
 fn ledger_for(portfolio: Portfolio, purchases: [Entry]) -> Ledger {
   proved require every entry in purchases { entry.status is :new }
   claim identical(result.fiscal, portfolio.fiscal)
-  claim identical(given_in(result), portfolio.commitment_entries())
+  claim identical(given_in(result), portfolio.existing_and_renewals())
   claim identical(new_in(result), purchases)
 
   // These steps aren't strictly needed, but the search is slow without them.
-  proof filter_none(portfolio.commitment_entries(), entry => entry.status is :new)
+  proof filter_none(portfolio.existing_and_renewals(), entry => entry.status is :new)
   proof filter_all(purchases, entry => entry.status is :new)
 
-  entries = portfolio.commitment_entries() + purchases
+  entries = portfolio.existing_and_renewals() + purchases
   Ledger.new(portfolio.fiscal, entries) catch _ { panic("the optimizer broke a cap") }
 }

@@ -297,7 +297,7 @@ test "a longer period finds no more renewals to pay for in this period's fiscal 
   world = World { ..longer, month_count: each(1..=13) }
   ledgers = [world, longer].map(each => {
     given = portfolio.read(each.json())
-    Ledger.new(given.fiscal, given.commitment_entries())
+    Ledger.new(given.fiscal, given.existing_and_renewals())
   })
 
   for month in 0..world.month_count {

@@ -5,7 +5,7 @@ import ./contracts {
   Contract, Offer, Renewals, Servers, is_renewal_of, is_stopped_renewal_of, servers_in,
 }
 import ./ledger { FiscalRules, Entry, Status }
-import ./money { Cap, HourlyRate, Price, Probability }
+import ./money { LimitAmount, HourlyRate, Price, Probability }
 import ./months { FiscalCalendar, Month, MonthCount, StartMonth, year_start }
 
 pub type Portfolio {
@@ -63,7 +63,7 @@ type Name = Text where not it.is_blank(), "can't be blank"
 pub data Scenario { name: Name, probability: Probability }
 
 // A limit on one scenario's spending in one fiscal year. `scenario` is a position in the portfolio.
-pub data Budget { year: Int, scenario: Int, amount: Cap }
+pub data Budget { year: Int, scenario: Int, amount: LimitAmount }
 
 pub data Service {
   name: Text,
@@ -125,7 +125,7 @@ pub spec fn given_entries(portfolio: Portfolio) -> [Entry] {
 }
 
 // The existing commitments, and then their renewals, each in the portfolio's order.
-pub fn Portfolio.commitment_entries(self) -> List<Entry> {
+pub fn Portfolio.existing_and_renewals(self) -> List<Entry> {
   claim identical(result, given_entries(self))
   claim every entry: Entry { result.count_of(entry) == times_given(@services, entry) } by {
     entries_are_counted(@services, entry)

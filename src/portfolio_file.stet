@@ -18,8 +18,8 @@ data PortfolioFile is Json {
 
 Scenario is Json
 
-data CapFile is Json { fiscal_year: Int, amount: Cap }
-data BudgetFile is Json { fiscal_year: Int, amount: Cap, scenario: Text? }
+data CapFile is Json { fiscal_year: Int, amount: LimitAmount }
+data BudgetFile is Json { fiscal_year: Int, amount: LimitAmount, scenario: Text? }
 
 data ServiceFile is Json {
   name: Name,

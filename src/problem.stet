@@ -19,15 +19,15 @@ pub data Problem { markets: List<Market>, limits: List<Limit>, rooms: List<Cents
 // and renewals already exceed a cap.
 pub fn Problem.new(portfolio: Portfolio, demands: [Demand], budgets: [Budget] = []) -> Problem {
   proved require demand.covers(portfolio, demands)
-  claim succeeds == is_within_caps(portfolio.fiscal, portfolio.commitment_entries())
+  claim succeeds == is_within_caps(portfolio.fiscal, portfolio.existing_and_renewals())
   claim if succeeds { has_markets_for(result, portfolio, demands) }
   claim if succeeds { has_rooms_for(result, portfolio, budgets) }
 
   // The search is given every cap that could limit a purchase, and never learns of the others.
   claim if succeeds { has_reachable_caps(result.limits, portfolio) }
 
-  existing = Ledger.new(portfolio.fiscal, portfolio.commitment_entries())
-  (limits, rooms) = limits_and_rooms(portfolio, existing, budgets)
+  given = Ledger.new(portfolio.fiscal, portfolio.existing_and_renewals())
+  (limits, rooms) = limits_and_rooms(portfolio, given, budgets)
   markets = List.filled_by(portfolio.services.size, at => {
     Market.new(portfolio, portfolio.services[at], demands[at], limits)
   })
@@ -37,23 +37,23 @@ pub fn Problem.new(portfolio: Portfolio, demands: [Demand], budgets: [Budget] = 
 
 fn limits_and_rooms(
   portfolio: Portfolio,
-  existing: Ledger,
+  given: Ledger,
   budgets: [Budget],
 ) -> (List<Limit>, List<Cents>) {
-  proved require identical(existing.fiscal, portfolio.fiscal),
-    identical(existing.entries, given_entries(portfolio))
+  proved require identical(given.fiscal, portfolio.fiscal),
+    identical(given.entries, given_entries(portfolio))
   claim result.0.size == result.1.size
   claim every at, limit in result.0 { is_room_for(result.1[at], limit, portfolio, budgets) }
   claim has_reachable_caps(result.0, portfolio)
 
   years = reachable_caps(portfolio)
   var limits = years.map(year => Limit { year, scenario: none })
-  var rooms = years.map(year => existing.room_in(year) else panic("the year has a cap"))
+  var rooms = years.map(year => given.room_in(year) else panic("the year has a cap"))
   for budget in budgets {
     invariant limits.size == rooms.size and has_reachable_caps(limits, portfolio)
 
     limits.push(Limit { year: budget.year, scenario: budget.scenario })
-    rooms.push(budget.amount.units - existing.due_in(budget.year))
+    rooms.push(budget.amount.units - given.due_in(budget.year))
   }
 
   (limits, rooms)

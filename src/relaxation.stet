@@ -45,7 +45,7 @@ pub spec fn are_within(bounds: [Bounds], mixes: [Mix]) -> Bool {
   mixes.size == bounds.size and every at, mix in mixes { is_within(bounds[at], mix) }
 }
 
-pub spec fn is_floor(problem: Problem, bounds: [Bounds], floor: Int) -> Bool {
+pub spec fn is_floor_within(problem: Problem, bounds: [Bounds], floor: Int) -> Bool {
   every rivals: Rivals {
     if are_within(bounds, rivals.mixes) and is_affordable(problem, rivals.mixes) {
       floor <= total_cost(problem.markets, rivals.mixes)
@@ -53,7 +53,7 @@ pub spec fn is_floor(problem: Problem, bounds: [Bounds], floor: Int) -> Bool {
   }
 }
 
-pub spec fn has_no_plan(problem: Problem, bounds: [Bounds]) -> Bool {
+pub spec fn has_no_plan_within(problem: Problem, bounds: [Bounds]) -> Bool {
   every rivals: Rivals {
     not (are_within(bounds, rivals.mixes) and is_affordable(problem, rivals.mixes))
   }
@@ -80,8 +80,8 @@ pub fn solve(
   hints: [Blend] = [],
   max_effort: Int = Int.max_value(),
 ) -> Relaxation? {
-  claim if result is some(relaxed) { is_floor(problem, bounds, relaxed.floor) }
-  claim if result is none { has_no_plan(problem, bounds) }
+  claim if result is some(relaxed) { is_floor_within(problem, bounds, relaxed.floor) }
+  claim if result is none { has_no_plan_within(problem, bounds) }
 
   // Only the first round may begin once the effort is used up.
   claim before best_blends(_, _, _, _, used) { used == 0 or used < max_effort }
@@ -105,7 +105,7 @@ pub fn solve(
   var effort = 0, stage = 0, best: Trial? = none
   loop {
     invariant bounds_of(pools) == open
-    invariant if best is some(trial) { is_floor(problem, open, trial.floor) }
+    invariant if best is some(trial) { is_floor_within(problem, open, trial.floor) }
 
     (blends, prices, overspends) =
       best_blends(problem.markets, pools, rooms, penalties[stage], edit effort)
@@ -148,8 +148,8 @@ fn try_prices(
 ) -> Trial {
   require pools.size == problem.markets.size
   claim bounds_of(pools) == bounds_of(old pools)
-  claim if counts_cost { is_floor(problem, bounds_of(pools), result.floor) }
-  claim if not counts_cost and result.floor > 0 { has_no_plan(problem, bounds_of(pools)) }
+  claim if counts_cost { is_floor_within(problem, bounds_of(pools), result.floor) }
+  claim if not counts_cost and result.floor > 0 { has_no_plan_within(problem, bounds_of(pools)) }
 
   spec bounds = bounds_of(pools)
   var floor = -worth(problem.rooms, prices), has_news = false

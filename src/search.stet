@@ -9,12 +9,14 @@ import ./contracts { price }
 import ./curve { shortfall }
 import ./flow { Bounds, are_widest, is_within }
 import ./market {
-  Market, Mix, Option, is_covered, metered, metered_in, mix_cost, over_mix, rental_in,
+  Market, Mix, Option, is_covered, metered, metered_in, mix_cost, over_mix, month_rental,
   servers_added, serves, spent,
 }
 import ./money { Cost, cent }
 import ./problem { Problem, cost_of, empty_mixes, is_affordable, total_cost, total_spent }
-import ./relaxation { Relaxation, Rivals, are_within, has_no_plan, is_at_most, is_floor }
+import ./relaxation {
+  Relaxation, Rivals, are_within, has_no_plan_within, is_at_most, is_floor_within,
+}
 import ./rounder { Rounder }
 
 // The work allowed, in the units of `Relaxation.effort`. It takes a few seconds. It isn't a time
@@ -83,7 +85,7 @@ pub fn best_plan(problem: Problem, max_effort: Int = usual_effort) -> Outcome {
   open.push(Branch { cuts: [], relaxed: root }, has_lower_floor)
   while open.pop(has_lower_floor) is some(branch) and may_lose_to(best, branch.relaxed) {
     invariant is_heap(open.items(), has_lower_floor)
-    invariant is_sound(problem, best) and beats_nothing(problem, best)
+    invariant has_true_cost(problem, best) and beats_nothing(problem, best)
     invariant if is_thorough {
       loses_no_winner(problem, widest, best?.cost, open.items(), [], [])
     }
@@ -169,7 +171,7 @@ fn patience(best: Leader?) -> Int {
   if best is none { 2 } else { 1 }
 }
 
-spec fn is_sound(problem: Problem, best: Leader?) -> Bool {
+spec fn has_true_cost(problem: Problem, best: Leader?) -> Bool {
   if best is some(leader) {
     leader.mixes.size == problem.markets.size
       and leader.cost == total_cost(problem.markets, leader.mixes)
@@ -183,7 +185,7 @@ spec fn beats_nothing(problem: Problem, best: Leader?) -> Bool {
 }
 
 fn consider(edit best: Leader?, problem: Problem, take found: List<Mix>?) {
-  claim if is_sound(problem, old best) { is_sound(problem, best) }
+  claim if has_true_cost(problem, old best) { has_true_cost(problem, best) }
   claim if old best is some(before) { best is some(after) and after.cost <= before.cost }
   claim if old found is some(given) and is_affordable(problem, given) {
     best is some(after) and after.cost <= total_cost(problem.markets, given)

@@ -33,7 +33,7 @@ pub fn Shortlist.new(
 ) -> Shortlist {
   proved require demand.covers(portfolio, demands)
   claim if fails {
-    not is_within_caps(portfolio.fiscal, portfolio.commitment_entries())
+    not is_within_caps(portfolio.fiscal, portfolio.existing_and_renewals())
   }
 
   are_few = portfolio.budgets.size <= sizes.list_all_up_to
@@ -51,7 +51,7 @@ pub fn Shortlist.new(
 pub fn Shortlist.grow(edit self, portfolio: Portfolio, demands: [Demand], purchases: [Entry]) {
   proved require demand.covers(portfolio, demands)
   claim if fails {
-    not is_within_caps(portfolio.fiscal, portfolio.commitment_entries())
+    not is_within_caps(portfolio.fiscal, portfolio.existing_and_renewals())
   }
 
   // Each call costs another search, so it adds more than the last.

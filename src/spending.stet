@@ -5,7 +5,7 @@ import ./costs {
 import ./demand { Demand, Forecast }
 import ./hours { Whole, WholeHours, whole_rental }
 import ./ledger { Entry, billed_in }
-import ./money { Cap, Cents, Cost, cent }
+import ./money { LimitAmount, Cents, Cost, cent }
 import ./portfolio { Portfolio, Service }
 
 pub data Spending {
@@ -15,7 +15,7 @@ pub data Spending {
   scenario: Text?,  // This is none for the expected spending.
   committed: Cents,
   rental: Cost,
-  budget: Cap?,
+  budget: LimitAmount?,
 }
 
 // Each of the period's fiscal years has a row for each scenario, and then an expected one.
@@ -23,7 +23,7 @@ pub fn rows(portfolio: Portfolio, demands: [Demand], purchases: [Entry]) -> List
   proved require demand.covers(portfolio, demands)
 
   calendar = portfolio.fiscal.calendar
-  entries = portfolio.commitment_entries() + purchases
+  entries = portfolio.existing_and_renewals() + purchases
   capacities = capacities_with(portfolio, purchases)
   budgets = Map.of(portfolio.budgets, budget => ((budget.year, budget.scenario), budget.amount))
   var all = List<Spending>()
@@ -39,7 +39,7 @@ pub fn rows(portfolio: Portfolio, demands: [Demand], purchases: [Entry]) -> List
     }
 
     for at, scenario in portfolio.scenarios {
-      rental = rental_in(portfolio, demands, capacities, year, at)
+      rental = year_rental(portfolio, demands, capacities, year, at)
       budget = budgets.get((year, at))
       all.push(Spending { ..expected, scenario: scenario.name, rental, budget })
       expected.rental += money.expected_share(rental, scenario.probability)
@@ -87,7 +87,7 @@ pub fn excesses(portfolio: Portfolio, demands: [Demand], purchases: [Entry]) -> 
   }
 
   calendar = portfolio.fiscal.calendar
-  entries = portfolio.commitment_entries() + purchases
+  entries = portfolio.existing_and_renewals() + purchases
   capacities = capacities_with(portfolio, purchases)
   var amounts = List<Cost>(), due_by_year = Map<Int, Cents>()
   for budget in portfolio.budgets {
@@ -97,7 +97,7 @@ pub fn excesses(portfolio: Portfolio, demands: [Demand], purchases: [Entry]) -> 
       budget.year,
       () => ledger.total_due(calendar, entries, budget.year),
     )
-    rental = rental_in(portfolio, demands, capacities, budget.year, budget.scenario)
+    rental = year_rental(portfolio, demands, capacities, budget.year, budget.scenario)
     amounts.push((committed - budget.amount.units) * cent + rental)
   }
 
@@ -151,7 +151,7 @@ fn running_in(purchases: [Entry], month: Int) -> Int {
   servers
 }
 
-fn rental_in(
+fn year_rental(
   portfolio: Portfolio,
   demands: [Demand],
   capacities: [Capacity],

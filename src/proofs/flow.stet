@@ -25,7 +25,7 @@ spec fn rental_with(market: Market, tariff: Tariff, mix: [Int], month: Int, extr
     market,
     tariff,
     month,
-    market.existing[month] + servers_added(market.options, mix, month) + extra,
+    market.already_committed[month] + servers_added(market.options, mix, month) + extra,
   )
 }
 
@@ -255,7 +255,7 @@ proof fn between_slopes(
 ) {
   require 0 <= month < market.forecast.size
 
-  committed = market.existing[month] + added
+  committed = market.already_committed[month] + added
   here = charged_in(market, tariff, month, committed)
 
   require here - charged_in(market, tariff, month, committed + 1)
@@ -263,9 +263,9 @@ proof fn between_slopes(
     <= charged_in(market, tariff, month, committed - 1) - here
 
   claim here + added * value
-    <= charged_in(market, tariff, month, market.existing[month] + other) + other * value
+    <= charged_in(market, tariff, month, market.already_committed[month] + other) + other * value
 
-  there = market.existing[month] + other
+  there = market.already_committed[month] + other
   charges_are_convex(market, tariff, month, committed, there)
 }
 
@@ -347,7 +347,7 @@ spec fn hours_saved(market: Market, limit: Int, month: Int, nth: Int) -> Int {
 spec fn saved_so_far(market: Market, tariff: Tariff, end: Int, month: Int, nth: Int) -> Int {
   require 0 <= month < market.forecast.size, 0 <= end <= tariff.hourly.size
 
-  expected = rental_in(market, month, nth - 1) - rental_in(market, month, nth)
+  expected = month_rental(market, month, nth - 1) - month_rental(market, month, nth)
   metered_charges(market, tariff.hourly[..end], month, nth - 1)
     - metered_charges(market, tariff.hourly[..end], month, nth)
     + if tariff.counts_cost { expected } else { 0 }

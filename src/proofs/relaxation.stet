@@ -130,8 +130,8 @@ proof fn tariff_is_priced(market: Market, prices: [LimitPrice], tariff: Tariff, 
     == counted(tariff.counts_cost, mix_rental(market, mix)) + priced_hours(market, prices, mix)
 }
 
-spec fn servers_in(market: Market, mix: [Int], month: Int) -> Int {
-  (market.existing.get(month) else 0) + servers_added(market.options, mix, month)
+spec fn capacity_in(market: Market, mix: [Int], month: Int) -> Int {
+  (market.already_committed.get(month) else 0) + servers_added(market.options, mix, month)
 }
 
 // The charges for rented hours come to the same by month as by limit.
@@ -139,14 +139,14 @@ proof fn hours_either_way(market: Market, hourly: [Charge], mix: [Int]) {
   decreases hourly.size
 
   all = range_list(0, market.forecast.size)
-  claim all.sum(month => metered_charges(market, hourly, month, servers_in(market, mix, month)))
+  claim all.sum(month => metered_charges(market, hourly, month, capacity_in(market, mix, month)))
     == at_prices(hourly, limit => metered(market, mix, limit))
 
   last = hourly.size - 1
   if last >= 0 {
     hours_either_way(market, hourly[..last], mix)
     prove every month in 0..market.forecast.size {
-      servers = servers_in(market, mix, month)
+      servers = capacity_in(market, mix, month)
       metered_charges(market, hourly, month, servers)
         == metered_charges(market, hourly[..last], month, servers)
           + hourly[last] * metered_in(market, last, month, servers)
@@ -155,11 +155,11 @@ proof fn hours_either_way(market: Market, hourly: [Charge], mix: [Int]) {
     sum_scaled(
       all,
       hourly[last],
-      month => metered_in(market, last, month, servers_in(market, mix, month)),
-      month => hourly[last] * metered_in(market, last, month, servers_in(market, mix, month)),
+      month => metered_in(market, last, month, capacity_in(market, mix, month)),
+      month => hourly[last] * metered_in(market, last, month, capacity_in(market, mix, month)),
     )
     prove metered(market, mix, last)
-      == all.sum(month => metered_in(market, last, month, servers_in(market, mix, month)))
+      == all.sum(month => metered_in(market, last, month, capacity_in(market, mix, month)))
     prove at_prices(hourly, limit => metered(market, mix, limit))
       == at_prices(hourly[..last], limit => metered(market, mix, limit))
         + metered(market, mix, last) * hourly[last]
@@ -407,7 +407,7 @@ proof fn more_is_no_better(problem: Problem, bounds: [Bounds]) {
   require bounds.size == problem.markets.size
   require any limit, room in problem.rooms { total_paid(problem.markets, least, limit) > room }
 
-  claim has_no_plan(problem, bounds)
+  claim has_no_plan_within(problem, bounds)
 
   prove every rivals: Rivals {
     if are_within(bounds, rivals.mixes) { not is_affordable(problem, rivals.mixes) }

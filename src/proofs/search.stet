@@ -5,7 +5,7 @@
 part of search
 
 proof fn widest_lose_nothing(problem: Problem, widest: [Bounds], floor: Int) {
-  require are_all_widest(problem.markets, widest), is_floor(problem, widest, floor)
+  require are_all_widest(problem.markets, widest), is_floor_within(problem, widest, floor)
   claim is_never_beaten(problem, floor)
 
   prove every rivals: Rivals {
@@ -18,7 +18,7 @@ proof fn widest_lose_nothing(problem: Problem, widest: [Bounds], floor: Int) {
 }
 
 proof fn widest_miss_no_plan(problem: Problem, widest: [Bounds]) {
-  require are_all_widest(problem.markets, widest), has_no_plan(problem, widest)
+  require are_all_widest(problem.markets, widest), has_no_plan_within(problem, widest)
   claim is_impossible(problem)
 
   prove every rivals: Rivals {
@@ -73,9 +73,9 @@ proof fn trimming_spends_no_more(market: Market, widest: Bounds, mix: [Int], lim
   claim spent(market, smaller, limit) <= spent(market, mix, limit)
 
   relaxation.paid_more(market, smaller, mix, limit)
-  prove every month, existing in market.existing {
-    metered_in(market, limit, month, existing + servers_added(market.options, smaller, month))
-      <= metered_in(market, limit, month, existing + servers_added(market.options, mix, month))
+  prove every month, held in market.already_committed {
+    metered_in(market, limit, month, held + servers_added(market.options, smaller, month))
+      <= metered_in(market, limit, month, held + servers_added(market.options, mix, month))
   } by {
     trimming_rents_no_more(market, widest, mix, month, limit)
   }
@@ -102,9 +102,9 @@ proof fn trimming_helps(market: Market, widest: Bounds, mix: [Int]) {
 
   prove over_mix(options, smaller, option => price(option.contract))
     <= over_mix(options, mix, option => price(option.contract))
-  prove every month, existing in market.existing {
-    rental_in(market, month, existing + servers_added(options, smaller, month))
-      <= rental_in(market, month, existing + servers_added(options, mix, month))
+  prove every month, held in market.already_committed {
+    month_rental(market, month, held + servers_added(options, smaller, month))
+      <= month_rental(market, month, held + servers_added(options, mix, month))
   } by {
     trimming_rents_no_more(market, widest, mix, month, 0)
   }
@@ -120,9 +120,9 @@ proof fn trimming_rents_no_more(
   require are_widest(market, widest), is_mix_for(market, mix), 0 <= month < market.forecast.size
 
   (options, smaller) = (market.options, trimmed(widest, mix))
-  after = market.existing[month] + servers_added(options, smaller, month)
-  before = market.existing[month] + servers_added(options, mix, month)
-  claim rental_in(market, month, after) <= rental_in(market, month, before)
+  after = market.already_committed[month] + servers_added(options, smaller, month)
+  before = market.already_committed[month] + servers_added(options, mix, month)
+  claim month_rental(market, month, after) <= month_rental(market, month, before)
   claim metered_in(market, limit, month, after) <= metered_in(market, limit, month, before)
 
   levels = market.forecast[month].levels
