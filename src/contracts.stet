@@ -92,6 +92,12 @@ pub spec fn servers_in(contract: Contract, month: Int) -> Int {
   }
 }
 
+pub fn running_in(contracts: [Contract], month: Int) -> Int {
+  claim result == contracts.sum(contract => servers_in(contract, month))
+
+  contracts.sum(contract => if contract.covers(month) { Int(contract.servers) } else { 0 })
+}
+
 // The price of the whole term, for all of its servers.
 pub spec fn price(contract: Contract) -> Int {
   contract.servers

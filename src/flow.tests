@@ -49,7 +49,7 @@ test "no mix is cheaper when scenarios' rented hours are charged for" (
 fn bill(market: Market, tariff: Tariff, mix: Mix) -> Cost {
   prices = market.purchases(mix).sum(entry => entry.contract.total()) * cent
   var total = if tariff.counts_cost { market.cost(mix) } else { prices }
-  for limit, hours in market.metered_hours(mix, 4) { total += i128(hours) * tariff.hourly[limit] }
+  for limit, hours in market.metered_hours(mix) { total += i128(hours) * tariff.hourly[limit] }
   total
 }
 

@@ -254,6 +254,8 @@ pub spec fn spent(market: Market, mix: [Int], limit: Int) -> Int {
     + metered(market, mix, limit) * market.service.hourly_rate.units * millionths_per_hour
 }
 
+pub fn Market.limit_count(self) -> Int { @meters.size }
+
 // The committed servers in each month of the forecast, old and new.
 pub fn Market.capacity(self, mix: Mix) -> List<Int> {
   require mix.size == @options.size
@@ -322,12 +324,12 @@ pub fn Market.cost(self, mix: Mix) -> Cost {
 }
 
 // The new contracts' payments toward each of the limits.
-pub fn Market.payments(self, mix: Mix, limit_count: Int) -> List<Cents> {
+pub fn Market.payments(self, mix: Mix) -> List<Cents> {
   require mix.size == @options.size
-  claim result.size == limit_count
+  claim result.size == @limit_count()
   claim every limit, total in result { total == paid(@options, mix, limit) }
 
-  var totals = List.filled(limit_count, Cents(0))
+  var totals = List.filled(@limit_count(), Cents(0))
   for at, servers in mix {
     invariant every limit, total in totals { total == paid(@options, mix[..at], limit) }
 
@@ -346,13 +348,13 @@ pub fn Market.payments(self, mix: Mix, limit_count: Int) -> List<Cents> {
   totals
 }
 
-pub fn Market.metered_hours(self, mix: Mix, limit_count: Int) -> List<WholeHours> {
-  require mix.size == @options.size, limit_count == @meters.size
-  claim result.size == limit_count
+pub fn Market.metered_hours(self, mix: Mix) -> List<WholeHours> {
+  require mix.size == @options.size
+  claim result.size == @limit_count()
   claim every limit, hours in result { i128(hours) == metered(self, mix, limit) }
 
   capacity = @capacity(mix)
-  List.filled_by(limit_count, limit => @rented_toward(limit, capacity))
+  List.filled_by(@limit_count(), limit => @rented_toward(limit, capacity))
 }
 
 fn Market.rented_toward(self, limit: Int, capacity: [Int]) -> WholeHours {
@@ -373,13 +375,13 @@ pub fn Market.rental_for(self, hours: WholeHours) -> Cost {
   whole_rental(hours, @service.hourly_rate)
 }
 
-pub fn Market.spending(self, mix: Mix, limit_count: Int) -> List<Cost> {
-  claim result.size == limit_count
+pub fn Market.spending(self, mix: Mix) -> List<Cost> {
+  claim result.size == @limit_count()
   claim every limit, total in result { total == spent(self, mix, limit) }
 
-  payments = @payments(mix, limit_count)
-  hours = @metered_hours(mix, limit_count)
-  List.filled_by(limit_count, limit => payments[limit] * cent + @rental_for(hours[limit]))
+  payments = @payments(mix)
+  hours = @metered_hours(mix)
+  List.filled_by(@limit_count(), limit => payments[limit] * cent + @rental_for(hours[limit]))
 }
 
 // With this many servers on an option, nothing is rented in any of its months.

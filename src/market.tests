@@ -36,14 +36,14 @@ test "a mix costs its contracts in full, plus the rental that's left" {
   mix: Mix = [0, 1, 3]
   expect market.capacity(mix) == [1, 1, 4]
   expect market.cost(mix) == (4 * 4500 + 2 * (720 + 744) * 10) * cent
-  expect market.payments(mix, 2) == [2500, 2000 + 3 * 4500]
+  expect market.payments(mix) == [2500, 2000 + 3 * 4500]
   expect market.purchases(mix).map(entry => entry.contract.servers) == [1, 3]
 }
 
 test "a budget counts its own year's rental until the service retires, and a cap counts none" {
   mix: Mix = [0, 1, 1]
-  expect market_retiring("2030-01").spending(mix, 2) == [2500 * cent, 6500 * cent]
-  expect market_retiring("2030-01", scenario: 0).metered_hours(mix, 2) == [2 * (720 + 744), 720]
-  expect market_retiring("2030-01", scenario: 0).spending(mix, 2)[1] == (6500 + 7200) * cent
-  expect market_retiring("2027-04", scenario: 0).metered_hours([], 2) == [2 * 720, 0]
+  expect market_retiring("2030-01").spending(mix) == [2500 * cent, 6500 * cent]
+  expect market_retiring("2030-01", scenario: 0).metered_hours(mix) == [2 * (720 + 744), 720]
+  expect market_retiring("2030-01", scenario: 0).spending(mix)[1] == (6500 + 7200) * cent
+  expect market_retiring("2027-04", scenario: 0).metered_hours([]) == [2 * 720, 0]
 }

@@ -2,7 +2,7 @@
 part portfolio_file
 
 import ./contracts {
-  Contract, Offer, Renewals, Servers, is_renewal_of, is_stopped_renewal_of, servers_in,
+  Contract, Offer, Renewals, Servers, is_renewal_of, is_stopped_renewal_of, running_in, servers_in,
 }
 import ./ledger { FiscalRules, Entry, Status }
 import ./money { LimitAmount, HourlyRate, Price, Probability }
@@ -75,8 +75,6 @@ pub data Service {
   stopped_renewals: List<Contract>,  // Retirement rules these out, so they're only reported.
 }
 
-pub fn Portfolio.month_count(self) -> Int { @last_month - @first_month + 1 }
-
 // How many of the period's months, counted from its first, come before the service has retired.
 pub fn Portfolio.months_in_service(self, service: Service) -> Int {
   claim result >= 0
@@ -99,12 +97,6 @@ pub fn Service.committed_in(self, month: Int) -> Int {
   claim result == already_committed(self, month)
 
   running_in(@commitments, month) + running_in(@renewals, month)
-}
-
-fn running_in(contracts: [Contract], month: Int) -> Int {
-  claim result == contracts.sum(contract => servers_in(contract, month))
-
-  contracts.sum(contract => if contract.covers(month) { Int(contract.servers) } else { 0 })
 }
 
 // How many times the portfolio has this entry, as an existing commitment or a renewal.

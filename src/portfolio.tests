@@ -32,7 +32,8 @@ fn is_accepted(source: Str) -> Bool {
 
 test "a portfolio is read" {
   portfolio = read(sample)
-  expect portfolio.month_count() == 12
+  expect [portfolio.first_month, portfolio.last_month].map(month => months.text(month))
+    == ["2027-04", "2028-03"]
   expect portfolio.services.map(service => portfolio.months_in_service(service)) == [9, 12]
   expect portfolio.fiscal.caps.get(2028) == 5000
   portal = portfolio.services[0]

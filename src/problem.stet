@@ -13,7 +13,12 @@ import ./portfolio { Budget, Portfolio, Service, given_entries }
 
 // `rooms` is what each limit has left after existing commitments and renewals. A budget's may be
 // negative.
-pub data Problem { markets: List<Market>, limits: List<Limit>, rooms: List<Cents> }
+pub type Problem {
+  pub readonly markets: List<Market>,
+  pub readonly limits: List<Limit>,
+  pub readonly rooms: List<Cents>,
+}
+  claim every market in @markets { market.limit_count() == @rooms.size }
 
 // The problem of keeping the portfolio's caps and these budgets. Fails if the existing commitments
 // and renewals already exceed a cap.
@@ -202,7 +207,7 @@ pub fn Problem.excesses(self, mixes: [Mix]) -> List<Cost> {
   for at, market in @markets {
     invariant excesses.size == @rooms.size
 
-    for limit, amount in market.spending(mixes[at], excesses.size) { excesses[limit] += amount }
+    for limit, amount in market.spending(mixes[at]) { excesses[limit] += amount }
   }
 
   excesses
@@ -218,7 +223,7 @@ pub fn Problem.rooms_after(self, mixes: [Mix]) -> List<Cents> {
   for at, market in @markets {
     invariant rooms.size == @rooms.size
 
-    for limit, due in market.payments(mixes[at], rooms.size) { rooms[limit] -= due }
+    for limit, due in market.payments(mixes[at]) { rooms[limit] -= due }
   }
 
   rooms

@@ -98,7 +98,7 @@ pub fn solve(
   for at, hint in hints {
     for mix in hint.mixes {
       nearest = pools[at].bounds.nearest(mix)
-      pools[at].proposals.push_unique(Proposal.new(problem.markets[at], nearest, rooms.size))
+      pools[at].proposals.push_unique(Proposal.new(problem.markets[at], nearest))
     }
   }
 
@@ -185,13 +185,13 @@ fn worth(amounts: [Cents], prices: [LimitPrice]) -> Cost {
   total
 }
 
-fn Proposal.new(market: Market, take mix: Mix, limit_count: Int) -> Proposal {
-  claim result.mix == old mix and has_true_figures(result, market, limit_count)
+fn Proposal.new(market: Market, take mix: Mix) -> Proposal {
+  claim result.mix == old mix and has_true_figures(result, market)
 
   Proposal {
     cost: market.cost(mix),
-    payments: market.payments(mix, limit_count),
-    hours: market.metered_hours(mix, limit_count),
+    payments: market.payments(mix),
+    hours: market.metered_hours(mix),
     mix,
   }
 }
@@ -239,7 +239,7 @@ fn Pool.new(market: Market, take bounds: Bounds, rooms: [Cents]) -> Pool {
     }
   }
 
-  Pool { proposals: [Proposal.new(market, bounds.least, rooms.size)], bounds }
+  Pool { proposals: [Proposal.new(market, bounds.least)], bounds }
 }
 
 // The cheapest mix at these prices. It's only a new one if it beats all of those in the pool.
@@ -250,7 +250,7 @@ fn Pool.best_proposal(
   counts_cost: Bool,
   edit effort: Int,
 ) -> Proposal {
-  claim has_true_figures(result, market, prices.size)
+  claim has_true_figures(result, market)
   claim is_best_at_prices(market, @bounds, prices, counts_cost, result.mix)
 
   effort += upkeep + market.options.size * prices.size
@@ -265,7 +265,7 @@ fn Pool.best_proposal(
   tariff = Tariff { charges, hourly, counts_cost }
   mix = flow.cheapest(market, @bounds, tariff, start.mix, edit effort)
   proof best_at_charges(market, @bounds, prices, tariff, mix)
-  Proposal.new(market, mix, prices.size)
+  Proposal.new(market, mix)
 }
 
 // The resources are the limits' rooms, followed by one for each pool, which its proposals share.

@@ -119,9 +119,7 @@ fn what_the_blend_leaves(problem: Problem) -> (List<F64>, F64) {
     expect (blend.weights.sum() - 1.0).abs() < 1e-9
     for i, mix in blend.mixes {
       cost += blend.weights[i] * F64(market.cost(mix))
-      for year, due in market.payments(mix, rooms.size) {
-        rooms[year] -= blend.weights[i] * F64(due)
-      }
+      for year, due in market.payments(mix) { rooms[year] -= blend.weights[i] * F64(due) }
     }
   }
 

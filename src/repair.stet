@@ -149,7 +149,7 @@ fn FinedPlan.adopt(edit self, market: Market, at: Int, take mix: Mix) -> Bool {
 
 fn FinedPlan.set_mix(edit self, market: Market, at: Int, take mix: Mix) {
   @cost += market.cost(mix) - market.cost(@mixes[at])
-  (before, after) = (market.spending(@mixes[at], @fines.size), market.spending(mix, @fines.size))
+  (before, after) = (market.spending(@mixes[at]), market.spending(mix))
   for limit in 0..@fines.size { @excesses[limit] += after[limit] - before[limit] }
   @mixes[at] = mix
 }
@@ -212,7 +212,7 @@ fn FinedPlan.try_purchases(
   edit effort: Int,
 ) {
   gains = Margins.new(market, Swap { dropped, added: none }.applied(mix, 1), 1)
-  effort += effort_to_try(market, @fines.size)
+  effort += effort_to_try(market)
   for at, option in market.options {
     var score = after.cost + gains.cost_of(option)
     for limit, fine in @fines {
@@ -233,9 +233,9 @@ const effort_per_month = 4
 const limits_per_cost = 4
 
 // The effort of trying one more server on each of a market's options.
-fn effort_to_try(market: Market, limit_count: Int) -> Int {
+fn effort_to_try(market: Market) -> Int {
   for_cost = market.options.size + effort_per_month * market.forecast.size
-  upkeep + for_cost + for_cost * limit_count / limits_per_cost
+  upkeep + for_cost + for_cost * market.limit_count() / limits_per_cost
 }
 
 // The cents of rental that one server saves before each month, in the expected cost and toward

@@ -1,7 +1,6 @@
 // A fiscal year's whole bill in each scenario: its committed payments, plus the hourly rental.
-import ./costs {
-  all_committed, hours_rented, keeps_budgets, scenario_rental, servers_bought, spent_in,
-}
+import ./contracts { running_in }
+import ./costs { all_committed, hours_rented, keeps_budgets, scenario_rental, spent_in }
 import ./demand { Demand, Forecast }
 import ./hours { Whole, WholeHours, whole_rental }
 import ./ledger { Entry, billed_in }
@@ -133,22 +132,11 @@ fn capacities_with(portfolio: Portfolio, purchases: [Entry]) -> List<Capacity> {
 fn capacity_of(portfolio: Portfolio, service: Service, purchases: [Entry]) -> Capacity {
   claim is_capacity(result, portfolio, service, purchases)
 
-  bought = purchases.filter(entry => entry.service == service.name)
+  bought = purchases.filter(entry => entry.service == service.name).map(entry => entry.contract)
   List.filled_by(portfolio.months_in_service(service), at => {
     month = portfolio.first_month + at
     service.committed_in(month) + running_in(bought, month)
   })
-}
-
-fn running_in(purchases: [Entry], month: Int) -> Int {
-  claim result == servers_bought(purchases, month)
-
-  var servers = 0
-  for entry in purchases {
-    if entry.contract.covers(month) { servers += entry.contract.servers }
-  }
-
-  servers
 }
 
 fn year_rental(

@@ -38,9 +38,9 @@ spec fn are_hourly_for(market: Market, prices: [LimitPrice], hourly: [Charge]) -
     and every limit, charge in hourly { charge == hourly_at(market, prices[limit]) }
 }
 
-spec fn has_true_figures(proposal: Proposal, market: Market, limit_count: Int) -> Bool {
+spec fn has_true_figures(proposal: Proposal, market: Market) -> Bool {
   proposal.cost == mix_cost(market, proposal.mix)
-    and proposal.payments.size == proposal.hours.size == limit_count
+    and proposal.payments.size == proposal.hours.size == market.limit_count()
     and every limit, total in proposal.payments {
       total == paid(market.options, proposal.mix, limit)
     }
@@ -65,7 +65,8 @@ proof fn figures_are_priced(
   hourly: [Charge],
   counts_cost: Bool,
 ) {
-  require has_true_figures(proposal, market, prices.size), are_hourly_for(market, prices, hourly)
+  require has_true_figures(proposal, market), prices.size == market.limit_count()
+  require are_hourly_for(market, prices, hourly)
   claim priced_figures(proposal, prices, hourly, counts_cost)
     == priced_cost(market, prices, counts_cost, proposal.mix)
 
