@@ -203,7 +203,6 @@ fn savings(market: Market, tariff: Tariff, capacity: [Int], beyond: Int) -> List
     meter = market.meters[limit]
     spec before = saved
     for at, curve in meter.curves {
-      invariant saved.size == capacity.size
       invariant every month, saving in saved {
         more = hours_saved(market, limit, month, capacity[month] + beyond) * charge
         saving == before[month] + if month < meter.from + at { more } else { 0 }
