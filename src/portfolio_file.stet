@@ -71,8 +71,8 @@ pub fn read(source: [u8]) -> Portfolio {
     caps: Map.of(file.caps, cap => (cap.fiscal_year, cap.amount)),
   }
 
-  last_start = fiscal.calendar.year_end(last_month)
-  services = file.services.map(service => read_service(service, first_month, last_start))
+  services =
+    file.services.map(service => read_service(service, first_month, last_month, fiscal.calendar))
   check_years(first_month, last_month, fiscal, services)
   (first_year, last_year) =
     (fiscal.calendar.year_of(first_month), fiscal.calendar.year_of(last_month))
@@ -145,16 +145,18 @@ fn check_years(first_month: Month, last_month: Month, fiscal: FiscalRules, servi
   }
 }
 
-// `last_start` is the last month in which a renewal may start.
-fn read_service(file: ServiceFile, first_month: Month, last_start: StartMonth) -> Service {
+fn read_service(
+  file: ServiceFile,
+  first_month: Month,
+  last_month: Month,
+  calendar: FiscalCalendar,
+) -> Service {
   claim if succeeds { result.name == file.name }
-  claim if succeeds { renews_in_time(result, first_month, last_start) }
   claim if succeeds {
-    are_renewals_for(result.renewals, file.commitments, last_start, result.retires)
-  }
-
-  claim if succeeds {
-    are_stopped_for(result.stopped_renewals, file.commitments, last_start, result.retires)
+    last_start = calendar.year_end(last_month)
+    renews_in_time(result, first_month, last_start)
+      and are_renewals_for(result.renewals, file.commitments, last_start, result.retires)
+      and are_stopped_for(result.stopped_renewals, file.commitments, last_start, result.retires)
   }
 
   check_offers(file)
@@ -164,6 +166,7 @@ fn read_service(file: ServiceFile, first_month: Month, last_start: StartMonth) -
   }
 
   retires = file.retires.map(month => months.of(month))
+  last_start = calendar.year_end(last_month)
   (renewals, stopped_renewals) = renewals_of(file.commitments, last_start, retires)
   Service {
     name: file.name,
