@@ -206,24 +206,20 @@ fn hourly_charges(market: Market, prices: [LimitPrice]) -> List<Charge> {
 // Returns none if it's too large for a Cost, which can only happen to a mix that's far over the
 // limits.
 fn Proposal.priced(self, prices: [LimitPrice], hourly: [Charge], counts_cost: Bool) -> Cost? {
+  require @payments.size == prices.size, @hours.size == hourly.size
   claim if result is some(priced) { priced == priced_figures(self, prices, hourly, counts_cost) }
 
-  for_payments = try checked_worth(prices, limit => @payments[limit])
-  for_hours = try checked_worth(hourly, limit => i128(@hours[limit]))
-  charges = try for_payments.checked_add(for_hours)
-  if counts_cost { @cost.checked_add(charges) } else { charges }
+  var total: Cost = if counts_cost { @cost } else { 0 }
+  for limit, due in @payments { total = try plus_charge(total, due, prices[limit]) }
+  for limit, hours in @hours { total = try plus_charge(total, i128(hours), hourly[limit]) }
+  total
 }
 
-fn checked_worth(prices: [LimitPrice], amount_for: fn(Int) -> i128) -> Cost? {
-  claim if result is some(total) { total == at_prices(prices, limit => amount_for(limit)) }
+fn plus_charge(total: Cost, amount: i128, charge: Charge) -> Cost? {
+  claim if result is some(sum) { sum == total + amount * charge }
 
-  var total: Cost = 0
-  for limit, price in prices {
-    amount = amount_for(limit)
-    if amount != 0 { total = try total.checked_add(try amount.checked_mul(price)) }
-  }
-
-  total
+  if amount == 0 { return total }
+  total.checked_add(try amount.checked_mul(charge))
 }
 
 // A limit with no room can't be shared out in fractions, so options that pay toward one are ruled
