@@ -1,13 +1,17 @@
 # Hosting Commitment Planner
 
-Finds the cheapest mix of long-term server commitments and hourly rental, across uncertain demand
-and yearly caps and budgets. It prints a purchase calendar, each fiscal year's payments and whole
-spending, the expected idle capacity, and the gap from the unrounded optimum.
+A department can rent servers by the hour, or commit to them for years at a discount. This command
+tells its budget officer what to commit to, and when. It finds the cheapest mix of the two across
+uncertain demand, within each fiscal year's limits on spending.
+
+## A first plan
+A plan takes two files. The *portfolio* has the period, the prices and the limits, and the *demand* has
+the servers that are needed in each hour. To plan the example, run this in the project's folder:
 
     stet build -o out/planner
     out/planner example/portfolio.json example/demand.csv
 
-The report begins like this, and [example/plan.txt](example/plan.txt) has all of it.
+The report begins like this:
 
     Expected cost, apart from existing commitments
       New contracts      39,269.20
@@ -26,37 +30,72 @@ The report begins like this, and [example/plan.txt](example/plan.txt) has all of
       2028-02  2029-01  portal   1-year          2       0.00   176.66   2,119.92
       2028-04  2029-03  portal   1-year          3       0.00   264.99   3,179.88
 
-It exits with 0 for a plan, 1 if existing commitments and their renewals already exceed a cap or it has
-no plan within the budgets, 2 for a mistake in the input, 3 if the report couldn't be written, and 141
-if its reader closed the pipe.
+The *unrounded optimum* is what the cheapest plan would cost if servers came in fractions. The *gap* is
+what this plan costs above that, and so the most that a better plan could save. The rest of the report,
+in [example/plan.txt](example/plan.txt), gives each fiscal year's payments and spending, and the
+expected idle capacity.
+
+To make your own plan, copy the example's two files and change them as the next two sections describe.
+[Renewals](#renewals) and [budgets](#budgets) are optional.
+
+| Exit code | Meaning |
+|-|-|
+| 0 | It printed a plan. |
+| 1 | Existing commitments and their renewals already exceed a cap, or it has no plan within the budgets. |
+| 2 | There is a mistake in the input. |
+| 3 | The report couldn't be written. |
+| 141 | The report's reader closed the pipe. |
 
 ## The portfolio
-A JSON file, like [example/portfolio.json](example/portfolio.json). Unknown names are refused.
+The portfolio is a JSON file, like [example/portfolio.json](example/portfolio.json). Unknown names are
+refused.
 
 | Name | Meaning |
 |-|-|
 | `first_month`, `last_month` | The planning period, such as `"2027-04"`. A purchase may start in any of its months. |
 | `fiscal_year_starts` | A month from 1 to 12. A fiscal year is named for the calendar year in which it ends. |
-| `caps` | Each has a `fiscal_year` and an `amount`. A year that's left out has no cap. Hourly rental doesn't count toward a cap. |
-| `budgets` | Optional. Each has a `fiscal_year`, an `amount`, and perhaps a `scenario`. See [Budgets](#budgets). |
-| `scenarios` | Each has a `name` and a `probability`. The probabilities add up to exactly 1. |
+| `caps` | Limits on committed payments. Each has a `fiscal_year` and an `amount`. A year that's left out has no cap. Hourly rental doesn't count toward a cap. |
+| `budgets` | Optional limits on the whole bill. See [Budgets](#budgets). |
+| `scenarios` | The ways that demand may turn out. Each has a `name` and a `probability`. The probabilities add up to exactly 1. |
 | `services` | Each has a `name` and an `hourly_rate`. It may have `offers`, `commitments` and `retires`, its last month in service. |
 | an offer | A `name`, `term_months`, and prices per server: `upfront`, due in the first month, `monthly`, or both. |
 | a commitment | An existing contract. It has an offer's fields, with `servers`, its `start` month, and perhaps `renews`. See [Renewals](#renewals). |
 
-Prices, caps and budgets have up to 2 decimal places, and rates and probabilities up to 6. The
-arithmetic allows periods and terms of 600 months, 1,000,000 servers, prices of 10,000,000, hourly
-rates of 10,000, and caps and budgets of 1,000,000,000,000.
+Prices, caps and budgets have up to 2 decimal places, and rates and probabilities up to 6. The most
+that's allowed is 600 months for a period or a term, 1,000,000 servers, 10,000,000 for a price, 10,000
+for an hourly rate, and 1,000,000,000,000 for a cap or a budget.
 
 A commitment that gives neither `upfront` nor `monthly` is refused. If it's free, write a price of 0.
 
-**A plan can commit money in years after the period.** A new contract may outlast the period, and a
-year with no cap is unlimited. So a one-year plan with one cap can buy three-year contracts. To limit
-what's committed in those later years, give them caps too.
+**A plan can commit money in years after the period.** A new contract may outlast the period, so a
+one-year plan with one cap can buy three-year contracts. To limit those later years, give them caps too.
 
-To catch a mistyped year, a cap is refused if its fiscal year is more than 50 years before that of
-`first_month`, or more than 50 after that of `last_month`. The same limit applies to the fiscal year
-in which a commitment starts, but not to `retires`. A nearer slip, such as 2072 for 2027, isn't caught.
+Existing commitments and renewals have to fit every cap, past or future. Apart from that, a cap for a
+year in which no allowed purchase could have a payment changes only the report's table of fiscal years.
+
+To catch a mistyped year, a cap or a commitment's start is refused if its fiscal year is more than 50
+before that of `first_month`, or more than 50 after that of `last_month`. That doesn't apply to
+`retires`, and a nearer slip, such as 2072 for 2027, isn't caught.
+
+## The demand
+The demand is a CSV file, like [example/demand.csv](example/demand.csv). Its header begins with
+`scenario,service,from,to`. Each row has those four cells, and then the whole servers needed in each
+hour from midnight on `from`. The values repeat until the end of the day `to`, so a row can hold one
+value for flat demand, 24 for a typical day, 168 for a typical week, or another number of whole days.
+Here the archive needs 5 servers around the clock in one scenario, and 7 in the other:
+
+    scenario,service,from,to,servers
+    steady,archive,2027-04-01,2028-06-30,5
+    growth,archive,2027-04-01,2028-06-30,7
+
+**Two to six days' values may not repeat,** since they may be a week whose weekend was left blank. So a
+row with 48, 72, 96, 120 or 144 values is refused if its days have more hours than that, whether or not
+empty cells follow. Give the whole week, with 0 for each hour that needs no servers.
+
+Every scenario has to cover each service's days exactly once, until the period ends or the service
+retires. Other days are ignored, with one exception that catches a mistyped `retires`. If a service
+retired before `first_month`, a row for it is refused if it covers any day of the period and has any
+value above zero. Such a service is otherwise accepted, since you may still be paying for it.
 
 ## Renewals
 Give a commitment `"renews": true` if you renew it as a matter of course. It's false if left out.
@@ -66,16 +105,8 @@ Give a commitment `"renews": true` if you renew it as a matter of course. It's f
 
 A *renewal* starts in the month after the contract ends, with the same name, servers, term and prices.
 Its upfront price is due again, and it renews in turn. Each one that starts by the end of the fiscal
-year that holds `last_month` counts, with all of its payments, even those after that. For a period that
-ends in 2028-01, in a fiscal year that ends in 2028-09, the report gains this table:
-
-    Renewals
-      Start    End      Service  Contract      Servers  Upfront  Monthly   Total
-      2027-09  2027-11  portal   support deal        3   180.03   240.00  900.03
-      2027-12  2028-02  portal   support deal        3   180.03   240.00  900.03
-      2028-03  2028-05  portal   support deal        3   180.03   240.00  900.03
-      2028-06  2028-08  portal   support deal        3   180.03   240.00  900.03
-      2028-09  2028-11  portal   support deal        3   180.03   240.00  900.03
+year that holds `last_month` counts, with all of its payments, even those after that. The report lists
+them under "Renewals".
 
 - Renewals serve demand, and their payments count toward caps, spending and budgets. The message that
   existing commitments exceed a cap includes them in its sum.
@@ -91,14 +122,8 @@ fiscal year aren't counted, so take them off the caps that you give for the year
 
 **Renewals stop before the first that would run past the service's retirement month,** since no new
 contract may. That one counts nowhere, and the plan may spend its money on something else. So if it
-would otherwise have counted, the report lists it, even if it starts after the retirement month. If the
-portal above retired in 2028-04, this table would follow its first two renewals:
-
-    Do not renew: these would run past retirement
-      Start    End      Service  Contract      Servers  Upfront  Monthly   Total
-      2028-03  2028-05  portal   support deal        3   180.03   240.00  900.03
-
-If it will be signed anyway, give it as a commitment of its own.
+would otherwise have counted, the report lists it under "Do not renew", even if it starts after the
+retirement month. If it will be signed anyway, give it as a commitment of its own.
 
 ## Budgets
 A cap limits what's committed, and a budget limits the whole bill. A scenario's *spending* in a fiscal
@@ -106,7 +131,8 @@ year is that whole year's committed payments, old, renewed and new, plus the sce
 in the year's months inside the period. Every report lists it. In that table rental is rounded up to the
 cent, so a printed total is always enough as a budget.
 
-Add this to the example's portfolio:
+Each budget has a `fiscal_year`, an `amount`, and perhaps a `scenario`. To try some, add these to
+the example's portfolio, before `"scenarios"`:
 
     "budgets": [
       {"fiscal_year": 2028, "amount": 50000},
@@ -118,9 +144,7 @@ The plan above would spend 38,579.99 in FY2029 if demand grew, so two contracts 
 
     Spending by fiscal year and scenario
       Year    Rental months       Scenario    Committed     Rental      Total     Budget       Left
-      FY2028  2027-04 to 2028-03  steady      29,923.52   9,414.82  39,338.34  50,000.00  10,661.66
-      FY2028  2027-04 to 2028-03  growth      29,923.52  19,909.92  49,833.44  50,000.00     166.56
-      FY2028  2027-04 to 2028-03  (expected)  29,923.52  12,563.35  42,486.87
+      ...
       FY2029  2028-04 to 2029-03  steady      11,253.68   9,314.31  20,567.99  25,000.00   4,432.01
       FY2029  2028-04 to 2029-03  growth      11,253.68  26,583.75  37,837.43  38,000.00     162.57
       FY2029  2028-04 to 2029-03  (expected)  11,253.68  14,495.14  25,748.82
@@ -145,58 +169,30 @@ If there's no plan, it prints no report, and lists what the plan without budgets
 
 If the first line is "the search stopped early without a plan within the budgets", one may exist.
 
-## The demand
-A CSV file, like [example/demand.csv](example/demand.csv). Its header begins with
-`scenario,service,from,to`. Each row has those four cells, and then the whole servers needed in each
-hour from midnight on `from`. The values repeat until the end of the day `to`, so a row can hold one
-value for flat demand, 24 for a typical day, 168 for a typical week, or another number of whole days.
-
-**Two to six days' values may not repeat,** since they may be a week whose weekend was left blank. So a
-row with 48, 72, 96, 120 or 144 values is refused if its days have more hours than that, whether or not
-empty cells follow. Give the whole week, with 0 for each hour that needs no servers.
-
-Every scenario has to cover each service's days exactly once, until the period ends or the service
-retires. Other days are ignored, with one exception that catches a mistyped `retires`. If a service
-retired before `first_month`, a row for it is refused if it covers any day of the period and has any
-value above zero. Such a service is otherwise accepted, since you may still be paying for it.
-
 ## How it plans
-Each month's hours become an expected cost curve. The *unrounded optimum* is the cheapest plan within
-the caps and budgets if servers came in fractions. The planner rounds that to whole servers, and
-searches for a better rounding for a few seconds' worth of steps. The report says if that search
-stopped early, and the gap is then the most that a better plan could save.
+Each month's hours become an expected cost curve. The planner finds the unrounded optimum within the
+caps and budgets, rounds it to whole servers, and searches for a better rounding for a few seconds'
+worth of steps. The report says if that search stopped early.
 
-It plans without budgets first. If that plan breaks one, it searches again with them, swaps servers to
-mend each rounding, and keeps going for longer while it has no plan.
-
-With over 1,000 budgets, counting one for each year and scenario, the search starts with a *shortlist*
-of each year's tightest. Its answer is checked against them all, and if it breaks one, the list grows
-and the search runs again. So every scenario's budget counts, toward the unrounded optimum too.
-
-A cap for a year in which no allowed purchase could have a payment, past or future, changes nothing
-in the report but the table of fiscal years. Existing commitments and renewals still have to fit it.
+It plans without budgets first. If that plan breaks one, it searches again with them, and keeps going
+for longer while it has no plan. With over 1,000 budgets, counting one for each year and scenario, it
+starts with a *shortlist* of each year's tightest, and adds more until its answer keeps them all. So
+every scenario's budget counts, toward the unrounded optimum too.
 
 Payments are exact. Expected amounts are rounded only as they're printed, so the months' rental may
 differ from its total by some cents. The unrounded optimum errs low. In tests, that's by up to a cent
 or about one part in ten billion of the cost of buying nothing. It can be much lower if buying nothing
 would spend many thousands of times a budget.
 
-Fifty services over five years take about 5 seconds. There is no limit on the work of finding the
-unrounded optimum, and many services or tightly capped years slow it. Two thousand services took 50
-seconds, and fifty years took 35. Fifty caps that swung between cents and billions took over 9 minutes.
-
-Budgets that bind take longer. With three scenarios, six services over three years took up to 20
-seconds, and fifty over five years took 10. Five hundred services took 3 minutes, two over thirty years
-took over 2, and two over fifty years took 25. Those last two ended with gaps of 2%.
-
-One service over five years, with binding budgets in 2,000 scenarios, took under 10 seconds and 35 MB.
-With 5,000 scenarios and budgets that didn't bind, it took 2 seconds and 75 MB. Six small services,
-with tight budgets of their own in each of 1,000 scenarios, took up to 25 seconds.
-
-A thousand commitments that each renew monthly for fifty years took 7 seconds and 860 MB.
+Most plans take seconds. On the test machine, fifty services over five years took about 5 seconds, and
+binding budgets for six services or for 2,000 scenarios took about 10, all in under 100 MB. Finding the
+unrounded optimum has no work limit, so many services, long periods and tight limits can take minutes.
+Fifty capped years took about one, thirty years with budgets took two, and two thousand services took
+four and 1.4 GB. A thousand commitments that each renew monthly for fifty years took 740 MB.
 
 ## What's proved, and what isn't
-**Proved,** for any portfolio and monthly demand, once they've been read from the files:
+### Proved
+These hold for any portfolio and monthly demand, once they've been read from the files:
 - Every purchase is *allowed*: it's a whole number of servers on one of its service's offers, starts
   inside the period, and ends no later than the service's retirement month.
 - Each renewal starts in the month after the contract that it follows ends, with the same servers, term
@@ -224,11 +220,12 @@ that finish, so they don't rule out a crash or an endless search. The claims on 
 src/plan.stet are the place to start. src/costs.stet defines cost and spending, and src/proofs/ has
 the longer arguments.
 
-**Checked on every run:** a plan's payments, old, renewed and new, are within each cap, and its exact
+### Checked on every run
+A plan's payments, old, renewed and new, are within each cap, and its exact
 spending is within each budget. Both checks are proved to pass exactly the contracts that fit. If the
 optimizer ever broke a cap or a budget, the program would stop without a plan.
 
-**Proved in part:**
+### Proved in part
 - Every hour of every scenario counts once, at its probability. A month's rented and idle hours are
   proved right for the demand that was counted in it. Putting each row's hours in their months, and
   weighting the scenarios by probability, are only tested. Every expected cost above relies on both.
@@ -239,32 +236,24 @@ optimizer ever broke a cap or a budget, the program would stop without a plan.
   It's proved that the search leaves out those caps, and no others. That the report stays the same is
   only tested, on random portfolios with and without such caps.
 
-**Only tested:**
-- Reading the two files. Demand rows that are cut at random are compared with counting the hours,
-  and a missing or repeated day has to be refused. So does demand for a service that retired before
-  the period, which is tried on both sides of the period's edges.
-- Which budgets are refused, and which scenarios a budget with no scenario limits.
-- Reading `renews`, which commitments are refused for it, and how renewals are listed and ordered.
-  Random portfolios that renew are compared with a model that goes through the months, and with the
-  same portfolios with every renewal typed in. Each fiscal year has to owe the same wherever in it
-  the period ends.
-- Printing "Do not renew". Each renewing commitment of a random portfolio is followed through the
-  report, and has to reach either the end of the last fiscal year or a row of that table.
-- Printing the report, including each year's spending and each month's idle capacity and rental.
-  Reports for random periods of up to 40 months are read back, and compared with a model that goes
-  through the hours and the bills. So are the overspent amounts. Scripts also re-bill the printed
-  contracts of large plans.
-- That the unrounded optimum isn't too low, which would overstate the gap. It's compared with a
-  plain linear program, for up to 40 months.
-- That "No whole-server plan is cheaper" is printed just when the search says so, and that small
-  searches get that far. Plans are compared with trying every plan for up to 4 months, also with caps
-  that are within a cent of a purchase, and with a separate search for up to 40.
-- That thousands of scenarios' budgets take under 40 seconds, with a gap under 0.05%.
-  test/scenarios.py tries five portfolios, and more if it's given seeds. Memory is only measured by hand.
-  With up to 14 scenarios, plans from the shortest shortlists are compared with trying every plan, and
-  their unrounded optimum with a plain linear program that has every budget.
-- That a plan is found at all, with amounts and periods up to the largest allowed.
-- That a plan is found when one has 1% to spare in every budget. test/budgets.py tries three hard
-  portfolios of six services, and more if it's given seeds. For up to 4 months, both the plan and "no
-  plan fits the budgets" are compared with trying every plan. With less to spare, the search may stop
-  without a plan, even if the budgets are another plan's printed totals.
+### Only tested
+- Reading the two files is only tested. That includes which rows, commitments and budgets are refused,
+  which commitments renew, and which scenarios a budget with no scenario limits.
+- Printing the report is only tested. Reports for random periods of up to 40 months are read back, and
+  compared with a slow model that goes through the hours and the bills. That covers renewals, "Do not
+  renew", spending and idle capacity, and the overspent amounts are compared too. Scripts re-bill the
+  printed contracts of large plans.
+- The unrounded optimum shouldn't be too low, which would overstate the gap. It's compared with a plain
+  linear program for up to 40 months, also when the search has a shortlist.
+- "No whole-server plan is cheaper" should be printed just when the search says so, and small searches
+  should get that far. Plans, and "no plan fits the budgets", are compared with trying every plan for up
+  to 4 months. Plans with caps alone are also compared with a separate search for up to 40.
+- A plan should be found with amounts and periods up to the largest allowed, and whenever one has 1% to
+  spare in every budget. With less to spare, the search may stop without a plan, even if the budgets
+  are another plan's printed totals.
+- Budgets for thousands of scenarios should take under 40 seconds, with a gap under 0.05%. Memory is
+  only measured by hand.
+
+To check all of this, run `stet prove --thorough` and then `stet test --thorough --scripts`. The scripts
+test/budgets.py and test/scenarios.py try more portfolios if they're given seeds, and slow/longest.sh
+tries the longest period. [NOTES.md](NOTES.md) has the finer rules.

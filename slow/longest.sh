@@ -1,6 +1,6 @@
 #!/bin/sh
 # Audits a plan for the longest period allowed, 600 months, with a tight cap on every year.
-# It takes up to a minute. Set PROGRAM to the built program's full path.
+# It takes about a minute. Set PROGRAM to the built program's full path.
 set -eu
 
 audit=$(cd "$(dirname "$0")/../test" && pwd)/audit.py
